@@ -1,0 +1,20 @@
+# Notes
+
+## Open questions about the spec
+- **Does a kind that "can be shared" link records?** We read it as "several entities may hold one
+  value", like a household's phone, so it links nothing. "Chains of shared identifiers" is read as
+  identifiers that records have in common.
+- **Is a weak match against a strong mismatch a conflict?** We let the ranking settle it: the records
+  stay apart, each is created or updated, and the weak identifier is reported as withheld.
+- **May a strong match replace a weaker single value,** such as a corrected birth date? We say no.
+  It's a conflict, since nothing says which value is right.
+- **May a batch merge two stored entities?** We say no. It's a conflict, even if one match is
+  stronger than the other, unless a stronger mismatch shows that the two are different.
+
+## Rules that must always hold
+1. Nobody ends up with two values of a single-valued identifier.
+2. Two people with different account numbers are never made one because something weaker matches.
+3. A value that I declared meaningless links nothing.
+4. Shuffling my batch doesn't change which records are grouped together.
+5. Every record that I send is decided exactly once, and I'm shown the identifiers that decided it.
+6. A value that can't be shared is never given to a second entity.
