@@ -1,0 +1,10 @@
+// A value and the name of its kind, such as "email". Both are compared byte for byte.
+pub data Identifier { kind: Text, value: Text }
+
+Identifier is Ordered
+
+pub Identifier is Shown {
+  fn text(self) -> Text { "{@kind} {@value}" }
+}
+
+pub fn Identifier.new(kind: Str, value: Str) -> Identifier { Identifier { kind, value } }

@@ -1,0 +1,48 @@
+// What the user says about each kind of identifier.
+
+import ./identifier { Identifier }
+
+pub data Kind {
+  name: Text,
+
+  // An entity has at most one value of this kind, so two values are a mismatch.
+  is_single_valued: Bool = false,
+
+  // Placeholders such as "n/a", which are treated as if they weren't there.
+  meaningless: List<Text> = [],
+}
+
+pub data RepeatedKind { name: Text }
+
+pub RepeatedKind is Shown {
+  fn text(self) -> Text { "the kind \"{@name}\" is ranked twice" }
+}
+
+pub type Policy { pub readonly kinds: List<Kind>, meaningless: Set<Identifier> }
+
+// Ranks the kinds in the order that they're given, strongest first.
+pub fn Policy.new(take kinds: List<Kind>) -> Policy fails RepeatedKind {
+  for rank, kind in kinds {
+    if kinds[..rank].any(stronger => stronger.name == kind.name) {
+      fail RepeatedKind { name: kind.name }
+    }
+  }
+
+  var meaningless = Set<Identifier>()
+  for kind in kinds {
+    for value in kind.meaningless { meaningless.add(Identifier(kind.name, value)) }
+  }
+
+  Policy { kinds, meaningless }
+}
+
+pub fn Policy.has_kind(self, name: Str) -> Bool { @kinds.any(kind => kind.name == name) }
+
+pub fn Policy.is_single_valued(self, name: Str) -> Bool {
+  @kinds.any(kind => kind.name == name and kind.is_single_valued)
+}
+
+// A blank value needs no declaration, or every empty cell of an import would link to the others.
+pub fn Policy.is_meaningful(self, identifier: Identifier) -> Bool {
+  not identifier.value.is_blank() and not @meaningless.has(identifier)
+}
