@@ -8,3 +8,10 @@ pub Identifier is Shown {
 }
 
 pub fn Identifier.new(kind: Str, value: Str) -> Identifier { Identifier { kind, value } }
+
+// Sorts identifiers by kind and then by value, and drops the repeats.
+pub fn distinct(take identifiers: List<Identifier>) -> List<Identifier> {
+  identifiers.sort()
+  identifiers.dedup()
+  identifiers
+}

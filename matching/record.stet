@@ -1,0 +1,56 @@
+// Records as the caller gives them, and the canonical form that they're matched in.
+
+import ./identifier { Identifier, distinct }
+import ./policy { Policy }
+
+// An incoming record or a stored entity. The id only names it, and is never matched.
+pub data Record { id: Text, identifiers: List<Identifier> }
+
+Record is Ordered
+
+// Makes a record from (kind, value) pairs.
+pub fn Record.new(id: Str, identifiers: [(Str, Str)]) -> Record {
+  Record { id, identifiers: identifiers.map(((kind, value)) => Identifier(kind, value)) }
+}
+
+pub type Source = stored | batch
+pub type Flaw = repeated_id | unknown_kind(Text)
+pub data InvalidRecord { source: Source, id: Text, flaw: Flaw }
+
+pub InvalidRecord is Shown {
+  fn text(self) -> Text {
+    match @flaw {
+      :repeated_id => "two {@source.name} records have the id \"{@id}\""
+      :unknown_kind(name) => "{@source.name} record \"{@id}\" has the unranked kind \"{name}\""
+    }
+  }
+}
+
+// Drops what mustn't affect a plan: the order of the records, the order of their identifiers,
+// repeated identifiers and meaningless ones.
+pub fn canonical(policy: Policy, records: [Record]) -> List<Record> {
+  var cleaned = records.map(record => record.cleaned(policy))
+  cleaned.sort()
+  cleaned
+}
+
+fn Record.cleaned(self, policy: Policy) -> Record {
+  meaningful = @identifiers.filter(identifier => policy.is_meaningful(identifier))
+  Record { id: @id, identifiers: distinct(meaningful) }
+}
+
+// Checks canonical records. A repeated id would leave a plan unclear about which record it means,
+// and a misspelled kind could hide a mismatch.
+pub fn validate(policy: Policy, records: [Record], source: Source) fails InvalidRecord {
+  for at, record in records {
+    if at > 0 and records[at - 1].id == record.id {
+      fail InvalidRecord { source, id: record.id, flaw: :repeated_id }
+    }
+
+    for identifier in record.identifiers {
+      if not policy.has_kind(identifier.kind) {
+        fail InvalidRecord { source, id: record.id, flaw: :unknown_kind(identifier.kind) }
+      }
+    }
+  }
+}
