@@ -3,8 +3,11 @@
 
 pub module
 
+import ./matching/grouping
 import ./matching/identifier as identifiers
+import ./matching/plan as plans
 import ./matching/policy as policies
+import ./matching/pool as pools
 import ./matching/record as records
 
 pub type Identifier = identifiers.Identifier
@@ -16,3 +19,22 @@ pub type Record = records.Record
 pub type InvalidRecord = records.InvalidRecord
 pub type Source = records.Source
 pub type Flaw = records.Flaw
+
+pub type Plan = plans.Plan
+pub type Creation = plans.Creation
+pub type Update = plans.Update
+pub type Conflict = plans.Conflict
+pub type Reason = plans.Reason
+pub type Match = pools.Match
+
+// Links a batch to the stored entities and to itself, and says what to do with each of its records.
+// It fails if either list repeats an id, or has a value of a kind that the policy doesn't rank.
+pub fn resolve(policy: Policy, stored: [Record], batch: [Record]) -> Plan fails InvalidRecord {
+  entities = records.canonical(policy, stored)
+  incoming = records.canonical(policy, batch)
+  records.validate(policy, entities, :stored)
+  records.validate(policy, incoming, :batch)
+
+  pool = pools.Pool(entities, incoming)
+  plans.decide(policy, grouping.find_groups(policy, pool))
+}
