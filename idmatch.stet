@@ -23,6 +23,7 @@ pub type Flaw = records.Flaw
 pub type Plan = plans.Plan
 pub type Creation = plans.Creation
 pub type Update = plans.Update
+pub type Withheld = plans.Withheld
 pub type Conflict = plans.Conflict
 pub type Reason = plans.Reason
 pub type Match = pools.Match

@@ -1,12 +1,25 @@
 // Sorts a pool into groups that each stand for one entity, by following chains of identifiers.
+// The kinds are matched strongest first, and a group is never split. All the values of a kind are
+// judged against the groups as the stronger kinds left them, so that no order decides between
+// equals.
 
 import graph { UnionFind }
+import ./anchors { Anchors }
+import ./identifier { Identifier }
 import ./policy { Policy }
-import ./pool { Match, Overlap, Pool }
+import ./pool { Match, Pool }
 import ./record { Record }
+import ./ties { Tie, chains, groups_in }
 
 // What an identifier that several members hold means for one group.
-pub type Ruling = link
+pub type Ruling =
+  // All of its holders are in this group.
+  | link
+  // Other groups hold it too, and this stronger identifier shows that they're different.
+  | overruled(Identifier)
+  // Other groups hold it too, and nothing shows whether this one is the same entity as any of them.
+  | ambiguous
+
 pub data Finding { ruling: Ruling, evidence: Frozen<Match> }
 
 // The findings are in order of strength.
@@ -14,6 +27,14 @@ pub data Group {
   records: List<read Record> = [],
   stored: List<read Record> = [],
   findings: List<Finding> = [],
+}
+
+// The evidence for each finding with this ruling. Groups that were joined later may each have had
+// the same finding, and it's listed once.
+pub fn Group.evidence(self, ruling: Ruling) -> List<Frozen<Match>> {
+  var found = @findings.filter(finding => finding.ruling == ruling).map(finding => finding.evidence)
+  found.dedup_by(evidence => evidence.identifier)
+  found
 }
 
 // Each finding is filed under a member, and goes to whichever group that member ends up in.
@@ -24,16 +45,55 @@ pub fn find_groups(policy: Policy, pool: Pool) -> List<Group> {
   from pool
 
   var linker = Linker { sets: UnionFind() }
-  for kind in policy.kinds { linker.link(pool.overlaps(kind.name)) }
+  for rank, kind in policy.kinds {
+    labels = linker.sets.labels(pool.members.size)
+    anchors = Anchors(policy.kinds[..rank], pool, labels)
+    all_ties = pool.overlaps(kind.name).map(overlap => Tie(overlap, labels))
+    for chain in chains(all_ties, _ => true) { linker.follow(chain, anchors) }
+  }
+
   linker.groups(pool)
 }
 
-fn Linker.link(edit self, overlaps: [Overlap]) {
-  for overlap in overlaps {
-    first = overlap.holders[0]
-    for other in overlap.holders[1..] { _ = @sets.union(first, other) }
-    @findings.push((first, Finding { ruling: :link, evidence: overlap.evidence }))
+// Links a whole chain, unless that would overrule a stronger mismatch. Then the chain is cut at its
+// anchored groups, and only the pieces that don't run between two of them are linked.
+fn Linker.follow(edit self, chain: [Tie], anchors: Anchors) {
+  if not anchors.have_mismatch(groups_in(chain)) {
+    for tie in chain { @link(tie) }
+    return
   }
+
+  for piece in chains(chain, group => not anchors.is_anchored(group)) {
+    is_bridge = groups_in(piece).count(group => anchors.is_anchored(group)) > 1
+    for tie in piece {
+      if is_bridge and tie.groups.size > 1 { @dispute(tie, anchors) } else { @link(tie) }
+    }
+  }
+}
+
+fn Linker.link(edit self, tie: Tie) {
+  for other in tie.groups[1..] { _ = @sets.union(tie.groups[0], other) }
+  @file(tie.groups[0], :link, tie)
+}
+
+// Rules on a tie that can't be linked. A loose group could belong to either end of its bridge. An
+// anchored one has only the other anchored groups for rivals, and keeps the value if it has none.
+fn Linker.dispute(edit self, tie: Tie, anchors: Anchors) {
+  var rivals = List<Size>()
+  for group in tie.groups {
+    if anchors.is_anchored(group) { rivals.push(group) } else { @file(group, :ambiguous, tie) }
+  }
+
+  if rivals.size < 2 { return }
+  if anchors.telling_apart(rivals) is some(identifiers) {
+    for at, group in rivals { @file(group, :overruled(identifiers[at]), tie) }
+  } else {
+    for group in rivals { @file(group, :ambiguous, tie) }
+  }
+}
+
+fn Linker.file(edit self, member: Size, take ruling: Ruling, tie: Tie) {
+  @findings.push((member, Finding { ruling, evidence: tie.evidence }))
 }
 
 fn Linker.groups(self, pool: Pool) -> List<Group> {

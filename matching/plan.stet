@@ -22,6 +22,7 @@ pub data Creation {
 
   // The matches that put these records together, strongest first.
   links: List<Frozen<Match>>,
+  withheld: List<Withheld>,
 }
 
 // Batch records that belong to one stored entity.
@@ -33,7 +34,12 @@ pub data Update {
   identifiers: List<Identifier>,
   added: List<Identifier>,
   links: List<Frozen<Match>>,
+  withheld: List<Withheld>,
 }
+
+// An identifier that the records carry but the entity isn't given, because a different entity has
+// it too. `overruled_by` is this entity's stronger identifier, which shows that they're different.
+pub data Withheld { disputed: Frozen<Match>, overruled_by: Identifier }
 
 // Batch records that someone has to look at. Nothing should be stored for them.
 pub data Conflict {
@@ -50,6 +56,8 @@ pub type Reason =
   | several_values(List<Identifier>)
   // The links lead to more than one stored entity.
   | several_stored
+  // This match points outside the group, and nothing shows whether that's the same entity.
+  | ambiguous(Frozen<Match>)
 
 pub Reason is Shown {
   fn text(self) -> Text {
@@ -57,6 +65,7 @@ pub Reason is Shown {
       :several_values(values) =>
         "one entity can't have {values.map(each => "{each}").join(" and ")}"
       :several_stored => "more than one stored entity matches"
+      :ambiguous(evidence) => "{evidence} is ambiguous"
     }
   }
 }
@@ -69,23 +78,23 @@ pub fn decide(policy: Policy, groups: [Group]) -> Plan {
 
 fn Plan.add(edit self, policy: Policy, group: Group) {
   records = group.records.map(record => record.id)
-  links = group.findings.map(finding => finding.evidence)
+  links = group.evidence(:link)
   known = group.stored.flat_map(entity => entity.identifiers)
-  added = without(distinct(group.records.flat_map(record => record.identifiers)), known)
-  identifiers = distinct(known + added)
-
-  reasons = objections(policy, group, identifiers)
+  held = distinct(known + group.records.flat_map(record => record.identifiers))
+  reasons = objections(policy, group, held)
   if not reasons.is_empty() {
-    @conflicts.push(Conflict {
-      records,
-      stored: group.stored.map(entity => entity.id),
-      reasons,
-      links,
-    })
-  } else if group.stored.first() is some(entity) {
-    @updates.push(Update { records, stored: entity.id, identifiers, added, links })
+    stored = group.stored.map(entity => entity.id)
+    @conflicts.push(Conflict { records, stored, reasons, links })
+    return
+  }
+
+  withheld = withheld_from(group, known)
+  identifiers = without(held, withheld.map(each => each.disputed.identifier))
+  if group.stored.first() is some(entity) {
+    added = without(identifiers, known)
+    @updates.push(Update { records, stored: entity.id, identifiers, added, links, withheld })
   } else {
-    @creations.push(Creation { records, identifiers, links })
+    @creations.push(Creation { records, identifiers, links, withheld })
   }
 }
 
@@ -99,7 +108,18 @@ fn objections(policy: Policy, group: Group, identifiers: [Identifier]) -> List<R
   }
 
   if group.stored.size > 1 { reasons.push(:several_stored) }
+  for evidence in group.evidence(:ambiguous) { reasons.push(:ambiguous(evidence)) }
   reasons
+}
+
+// A stored entity keeps the identifiers that it's known by, even those that are disputed.
+fn withheld_from(group: Group, known: [Identifier]) -> List<Withheld> {
+  kept = Set.of(known)
+  group.findings.filter_map(finding => {
+    :overruled(overruled_by) = finding.ruling else return none
+    if kept.has(finding.evidence.identifier) { return none }
+    Withheld { disputed: finding.evidence, overruled_by }
+  })
 }
 
 fn without(take identifiers: List<Identifier>, unwanted: [Identifier]) -> List<Identifier> {
