@@ -19,6 +19,8 @@ pub type Ruling =
   | overruled(Identifier)
   // Other groups hold it too, and nothing shows whether this one is the same entity as any of them.
   | ambiguous
+  // Its kind can be shared, so it's no proof either way.
+  | shareable
 
 pub data Finding { ruling: Ruling, evidence: Frozen<Match> }
 
@@ -29,10 +31,14 @@ pub data Group {
   findings: List<Finding> = [],
 }
 
-// The evidence for each finding with this ruling. Groups that were joined later may each have had
-// the same finding, and it's listed once.
-pub fn Group.evidence(self, ruling: Ruling) -> List<Frozen<Match>> {
-  var found = @findings.filter(finding => finding.ruling == ruling).map(finding => finding.evidence)
+// The evidence for each finding whose ruling is wanted. Groups that were joined later may each have
+// had the same finding, and it's listed once.
+pub fn Group.evidence(self, is_wanted: fn(Ruling) -> Bool) -> List<Frozen<Match>> {
+  var found = List<Frozen<Match>>()
+  for finding in @findings {
+    if is_wanted(finding.ruling) { found.push(finding.evidence) }
+  }
+
   found.dedup_by(evidence => evidence.identifier)
   found
 }
@@ -46,10 +52,17 @@ pub fn find_groups(policy: Policy, pool: Pool) -> List<Group> {
 
   var linker = Linker { sets: UnionFind() }
   for rank, kind in policy.kinds {
-    labels = linker.sets.labels(pool.members.size)
-    anchors = Anchors(policy.kinds[..rank], pool, labels)
-    all_ties = pool.overlaps(kind.name).map(overlap => Tie(overlap, labels))
-    for chain in chains(all_ties, _ => true) { linker.follow(chain, anchors) }
+    overlaps = pool.overlaps(kind.name)
+    if kind.can_be_shared {
+      for overlap in overlaps {
+        for member in overlap.holders { linker.file(member, :shareable, overlap.evidence) }
+      }
+    } else {
+      labels = linker.sets.labels(pool.members.size)
+      anchors = Anchors(policy.kinds[..rank], pool, labels)
+      all_ties = overlaps.map(overlap => Tie(overlap, labels))
+      for chain in chains(all_ties, _ => true) { linker.follow(chain, anchors) }
+    }
   }
 
   linker.groups(pool)
@@ -73,7 +86,7 @@ fn Linker.follow(edit self, chain: [Tie], anchors: Anchors) {
 
 fn Linker.link(edit self, tie: Tie) {
   for other in tie.groups[1..] { _ = @sets.union(tie.groups[0], other) }
-  @file(tie.groups[0], :link, tie)
+  @file(tie.groups[0], :link, tie.evidence)
 }
 
 // Rules on a tie that can't be linked. A loose group could belong to either end of its bridge. An
@@ -81,19 +94,23 @@ fn Linker.link(edit self, tie: Tie) {
 fn Linker.dispute(edit self, tie: Tie, anchors: Anchors) {
   var rivals = List<Size>()
   for group in tie.groups {
-    if anchors.is_anchored(group) { rivals.push(group) } else { @file(group, :ambiguous, tie) }
+    if anchors.is_anchored(group) {
+      rivals.push(group)
+    } else {
+      @file(group, :ambiguous, tie.evidence)
+    }
   }
 
   if rivals.size < 2 { return }
   if anchors.telling_apart(rivals) is some(identifiers) {
-    for at, group in rivals { @file(group, :overruled(identifiers[at]), tie) }
+    for at, group in rivals { @file(group, :overruled(identifiers[at]), tie.evidence) }
   } else {
-    for group in rivals { @file(group, :ambiguous, tie) }
+    for group in rivals { @file(group, :ambiguous, tie.evidence) }
   }
 }
 
-fn Linker.file(edit self, member: Size, take ruling: Ruling, tie: Tie) {
-  @findings.push((member, Finding { ruling, evidence: tie.evidence }))
+fn Linker.file(edit self, member: Size, take ruling: Ruling, evidence: Frozen<Match>) {
+  @findings.push((member, Finding { ruling, evidence }))
 }
 
 fn Linker.groups(self, pool: Pool) -> List<Group> {

@@ -78,19 +78,17 @@ pub fn decide(policy: Policy, groups: [Group]) -> Plan {
 
 fn Plan.add(edit self, policy: Policy, group: Group) {
   records = group.records.map(record => record.id)
-  links = group.evidence(:link)
+  links = group.evidence(ruling => ruling is :link)
   known = group.stored.flat_map(entity => entity.identifiers)
   held = distinct(known + group.records.flat_map(record => record.identifiers))
-  reasons = objections(policy, group, held)
+  withheld = withheld_from(group, known)
+  identifiers = without(held, withheld.map(each => each.disputed.identifier))
+
+  reasons = contradictions(policy, group, held) + doubts(policy, group, identifiers)
   if not reasons.is_empty() {
     stored = group.stored.map(entity => entity.id)
     @conflicts.push(Conflict { records, stored, reasons, links })
-    return
-  }
-
-  withheld = withheld_from(group, known)
-  identifiers = without(held, withheld.map(each => each.disputed.identifier))
-  if group.stored.first() is some(entity) {
+  } else if group.stored.first() is some(entity) {
     added = without(identifiers, known)
     @updates.push(Update { records, stored: entity.id, identifiers, added, links, withheld })
   } else {
@@ -98,18 +96,26 @@ fn Plan.add(edit self, policy: Policy, group: Group) {
   }
 }
 
-// The reasons why a group that holds these identifiers can't be stored as one entity.
-fn objections(policy: Policy, group: Group, identifiers: [Identifier]) -> List<Reason> {
+// Withheld identifiers count here too, since a second value is no less wrong for being someone
+// else's.
+fn contradictions(policy: Policy, group: Group, held: [Identifier]) -> List<Reason> {
   var reasons = List<Reason>()
   for kind in policy.kinds {
-    if kind.is_single_valued and identifiers.count(identifier => identifier.kind == kind.name) > 1 {
-      reasons.push(:several_values(identifiers.filter(identifier => identifier.kind == kind.name)))
+    if kind.is_single_valued and held.count(identifier => identifier.kind == kind.name) > 1 {
+      reasons.push(:several_values(held.filter(identifier => identifier.kind == kind.name)))
     }
   }
 
   if group.stored.size > 1 { reasons.push(:several_stored) }
-  for evidence in group.evidence(:ambiguous) { reasons.push(:ambiguous(evidence)) }
   reasons
+}
+
+// If a new entity would have only shareable identifiers, no later import could find it, and each
+// would create it again. So then any match at all is a reason to ask.
+fn doubts(policy: Policy, group: Group, identifiers: [Identifier]) -> List<Reason> {
+  is_findable = identifiers.any(identifier => not policy.can_be_shared(identifier.kind))
+  unsettled = group.evidence(ruling => ruling is :ambiguous or not is_findable)
+  unsettled.map(evidence => Reason.ambiguous(evidence))
 }
 
 // A stored entity keeps the identifiers that it's known by, even those that are disputed.

@@ -8,6 +8,9 @@ pub data Kind {
   // An entity has at most one value of this kind, so two values are a mismatch.
   is_single_valued: Bool = false,
 
+  // Different entities may hold the same value, as a household does its phone, so it links nothing.
+  can_be_shared: Bool = false,
+
   // Placeholders such as "n/a", which are treated as if they weren't there.
   meaningless: List<Text> = [],
 }
@@ -40,6 +43,10 @@ pub fn Policy.has_kind(self, name: Str) -> Bool { @kinds.any(kind => kind.name =
 
 pub fn Policy.is_single_valued(self, name: Str) -> Bool {
   @kinds.any(kind => kind.name == name and kind.is_single_valued)
+}
+
+pub fn Policy.can_be_shared(self, name: Str) -> Bool {
+  @kinds.any(kind => kind.name == name and kind.can_be_shared)
 }
 
 // A blank value needs no declaration, or every empty cell of an import would link to the others.

@@ -7,7 +7,9 @@ pub fn contact_policy() -> Policy {
     Kind { name: "account", is_single_valued: true, meaningless: ["0"] },
     Kind { name: "email", meaningless: ["none"] },
     Kind { name: "card", is_single_valued: true },
+    Kind { name: "born", is_single_valued: true, can_be_shared: true },
     Kind { name: "mobile" },
+    Kind { name: "home", can_be_shared: true },
   ])
 }
 
