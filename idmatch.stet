@@ -39,3 +39,10 @@ pub fn resolve(policy: Policy, stored: [Record], batch: [Record]) -> Plan fails 
   pool = pools.Pool(entities, incoming)
   plans.decide(policy, grouping.find_groups(policy, pool))
 }
+
+// The batch's meaningful identifiers, sorted and without repeats. Only the stored entities that
+// hold one of them affect the plan, so a caller with a large store can load just those, each with
+// all of its identifiers.
+pub fn identifiers_to_look_up(policy: Policy, batch: [Record]) -> List<Identifier> {
+  identifiers.distinct(batch.flat_map(record => record.cleaned(policy).identifiers))
+}

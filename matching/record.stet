@@ -34,7 +34,7 @@ pub fn canonical(policy: Policy, records: [Record]) -> List<Record> {
   cleaned
 }
 
-fn Record.cleaned(self, policy: Policy) -> Record {
+pub fn Record.cleaned(self, policy: Policy) -> Record {
   meaningful = @identifiers.filter(identifier => policy.is_meaningful(identifier))
   Record { id: @id, identifiers: distinct(meaningful) }
 }
