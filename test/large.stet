@@ -1,0 +1,69 @@
+// Resolves large imports, including the shapes that would take quadratic time or memory if records
+// were compared in pairs. It prints how long each takes. An argument sets the number of records.
+
+import idmatch { Kind, Policy, Record, resolve }
+
+const default_size = 50_000
+
+data Counts { creations: Int = 0, updates: Int = 0, conflicts: Int = 0 }
+data WrongCounts { shape: Text, actual: Counts, expected: Counts }
+data NotASize {}
+
+fn run(shape: Str, stored: [Record], batch: [Record], expected: Counts) {
+  policy = Policy([
+    Kind { name: "account", is_single_valued: true },
+    Kind { name: "email" },
+    Kind { name: "card", is_single_valued: true },
+    Kind { name: "phone", can_be_shared: true },
+  ])
+
+  start = Clock.monotonic()
+  plan = resolve(policy, stored, batch)
+  Console.print("{shape}: {(Clock.monotonic() - start).ms()} ms")
+
+  actual = Counts {
+    creations: plan.creations.size,
+    updates: plan.updates.size,
+    conflicts: plan.conflicts.size,
+  }
+
+  if actual != expected { fail WrongCounts { shape, actual, expected } }
+}
+
+fn contact(n: Int) -> Record {
+  Record("{n}", [
+    ("account", "A-{n}"),
+    ("email", "{n}@home.example"),
+    ("email", "{n}@work.example"),
+    ("phone", "555-{n / 3}"),
+  ])
+}
+
+fn main() {
+  size: Size = match Env.args() {
+    [] => default_size
+    [argument] if argument.to_int() is some(n) and Size.of(n) is some(given) and given > 1 => given
+    else => fail NotASize {}
+  }
+
+  half = size / 2
+  run(
+    "contacts, half of them new",
+    List.filled_by(size, contact),
+    List.filled_by(size, n => contact(n + half)),
+    Counts { creations: half, updates: size - half },
+  )
+
+  chain = List.filled_by(size, n => Record("{n}", [("email", "{n}"), ("email", "{n + 1}")]))
+  run("one long chain", [], chain, Counts { creations: 1 })
+
+  ends = [0, size].map(n => Record("{n}", [("account", "{n}"), ("email", "{n}")]))
+  run("a chain between two accounts", ends, chain, Counts { conflicts: size })
+
+  accounts = List.filled_by(size, n => Record("{n}", [("account", "{n}"), ("email", "tbd")]))
+  run("many accounts with one email", [], accounts, Counts { creations: size })
+
+  cards = List.filled_by(size, n => Record("{n}", [("email", "tbd"), ("card", "{n}")]))
+  run("records that could be any of those", accounts, cards, Counts { conflicts: size })
+  run("one email with many cards", [], cards, Counts { conflicts: 1 })
+}
