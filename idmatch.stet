@@ -31,6 +31,8 @@ pub type Match = pools.Match
 // Links a batch to the stored entities and to itself, and says what to do with each of its records.
 // It fails if either list repeats an id, or has a value of a kind that the policy doesn't rank.
 pub fn resolve(policy: Policy, stored: [Record], batch: [Record]) -> Plan fails InvalidRecord {
+  claim if succeeds { result.keeps_single_values(policy) }
+
   entities = records.canonical(policy, stored)
   incoming = records.canonical(policy, batch)
   records.validate(policy, entities, :stored)

@@ -70,13 +70,27 @@ pub Reason is Shown {
   }
 }
 
+pub spec fn Plan.keeps_single_values(self, policy: Policy) -> Bool {
+  (every creation in @creations { policy.allows(creation.identifiers) })
+    and every update in @updates { policy.allows(update.identifiers) }
+}
+
 pub fn decide(policy: Policy, groups: [Group]) -> Plan {
+  claim result.keeps_single_values(policy)
+
   var plan = Plan {}
-  for group in groups { plan.add(policy, group) }
+  for group in groups {
+    invariant plan.keeps_single_values(policy)
+
+    plan.add(policy, group)
+  }
+
   plan
 }
 
 fn Plan.add(edit self, policy: Policy, group: Group) {
+  claim if (old self).keeps_single_values(policy) { @keeps_single_values(policy) }
+
   records = group.records.map(record => record.id)
   links = group.evidence(ruling => ruling is :link)
   known = group.stored.flat_map(entity => entity.identifiers)
@@ -99,6 +113,8 @@ fn Plan.add(edit self, policy: Policy, group: Group) {
 // Withheld identifiers count here too, since a second value is no less wrong for being someone
 // else's.
 fn contradictions(policy: Policy, group: Group, held: [Identifier]) -> List<Reason> {
+  claim if result.is_empty() { policy.allows(held) }
+
   var reasons = List<Reason>()
   for kind in policy.kinds {
     if kind.is_single_valued and held.count(identifier => identifier.kind == kind.name) > 1 {

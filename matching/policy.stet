@@ -53,3 +53,17 @@ pub fn Policy.can_be_shared(self, name: Str) -> Bool {
 pub fn Policy.is_meaningful(self, identifier: Identifier) -> Bool {
   not identifier.value.is_blank() and not @meaningless.has(identifier)
 }
+
+// Whether one entity may hold all of these, because no single-valued kind has two values among
+// them.
+pub spec fn Policy.allows(self, identifiers: [Identifier]) -> Bool {
+  every a in identifiers {
+    every b in identifiers { not @is_mismatch(a, b) }
+  }
+}
+
+pub spec fn Policy.is_mismatch(self, a: Identifier, b: Identifier) -> Bool {
+  a.kind == b.kind
+    and a.value != b.value
+    and any kind in @kinds { kind.name == a.kind and kind.is_single_valued }
+}
