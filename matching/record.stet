@@ -29,6 +29,8 @@ pub InvalidRecord is Shown {
 // Drops what mustn't affect a plan: the order of the records, the order of their identifiers,
 // repeated identifiers and meaningless ones.
 pub fn canonical(policy: Policy, records: [Record]) -> List<Record> {
+  claim result == records.map(record => record.cleaned(policy)).sorted()
+
   var cleaned = records.map(record => record.cleaned(policy))
   cleaned.sort()
   cleaned
