@@ -22,9 +22,20 @@ pub RepeatedKind is Shown {
 }
 
 pub type Policy { pub readonly kinds: List<Kind>, meaningless: Set<Identifier> }
+  claim every identifier: Identifier {
+    @meaningless.has(identifier) == declares(@kinds, identifier)
+  }
+
+spec fn declares(kinds: [Kind], identifier: Identifier) -> Bool {
+  any kind in kinds {
+    kind.name == identifier.kind and kind.meaningless.has(identifier.value)
+  }
+}
 
 // Ranks the kinds in the order that they're given, strongest first.
 pub fn Policy.new(take kinds: List<Kind>) -> Policy fails RepeatedKind {
+  claim if succeeds { result.kinds == old kinds }
+
   for rank, kind in kinds {
     if kinds[..rank].any(stronger => stronger.name == kind.name) {
       fail RepeatedKind { name: kind.name }
@@ -32,8 +43,18 @@ pub fn Policy.new(take kinds: List<Kind>) -> Policy fails RepeatedKind {
   }
 
   var meaningless = Set<Identifier>()
-  for kind in kinds {
-    for value in kind.meaningless { meaningless.add(Identifier(kind.name, value)) }
+  for rank, kind in kinds {
+    invariant every each: Identifier { meaningless.has(each) == declares(kinds[..rank], each) }
+
+    for at, value in kind.meaningless {
+      invariant every each: Identifier {
+        meaningless.has(each)
+          == (declares(kinds[..rank], each)
+            or (each.kind == kind.name and kind.meaningless[..at].has(each.value)))
+      }
+
+      meaningless.add(Identifier(kind.name, value))
+    }
   }
 
   Policy { kinds, meaningless }
@@ -51,6 +72,8 @@ pub fn Policy.can_be_shared(self, name: Str) -> Bool {
 
 // A blank value needs no declaration, or every empty cell of an import would link to the others.
 pub fn Policy.is_meaningful(self, identifier: Identifier) -> Bool {
+  claim result == not (identifier.value.is_blank() or declares(@kinds, identifier))
+
   not identifier.value.is_blank() and not @meaningless.has(identifier)
 }
 
