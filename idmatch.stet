@@ -32,11 +32,17 @@ pub type Match = pools.Match
 // It fails if either list repeats an id, or has a value of a kind that the policy doesn't rank.
 pub fn resolve(policy: Policy, stored: [Record], batch: [Record]) -> Plan fails InvalidRecord {
   claim if succeeds { result.keeps_single_values(policy) }
+  claim if succeeds {
+    every record in batch { result.times_decided(record.id) == 1 }
+  }
 
   entities = records.canonical(policy, stored)
   incoming = records.canonical(policy, batch)
   records.validate(policy, entities, :stored)
   records.validate(policy, incoming, :batch)
+  proof records.distinct_ids_occur_once(incoming)
+  prove every record in batch { batch.count(each => each.id == record.id) >= 1 }
+  prove every record in batch { incoming.count(each => each.id == record.id) == 1 }
 
   pool = pools.Pool(entities, incoming)
   plans.decide(policy, grouping.find_groups(policy, pool))

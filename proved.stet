@@ -16,30 +16,8 @@ pub proof fn order_is_ignored(
   }
 
   permutation_map(shuffled, batch, record => record.cleaned(policy))
-  sorting_forgets_order(
-    shuffled.map(record => record.cleaned(policy)),
-    batch.map(record => record.cleaned(policy)),
-  )
-  prove identical(canonical(policy, shuffled), canonical(policy, batch))
+  have_one_canonical_form(policy, batch, shuffled)
 }
-
-proof fn sorting_forgets_order(a: [Record], b: [Record]) {
-  require is_permutation(a, b)
-  claim a.sorted() == b.sorted()
-
-  spec x = a.sorted()
-  spec y = b.sorted()
-  prove is_permutation(x, y)
-  prove x.sorted((p, q) => p < q)
-  prove every i in 1..y.size { not y[i] < y[i - 1] }
-  prove every i in 1..y.size { y[i - 1] < y[i] or identical(y[i - 1], y[i]) } by {
-    records_never_tie(y[i - 1], y[i])
-  }
-
-  permutation_sorted(x, y, (p, q) => p < q)
-}
-
-proof fn records_never_tie(a: Record, b: Record) { claim a < b or b < a or identical(a, b) }
 
 // Adding or removing meaningless values, in the store or the batch, changes nothing in the plan.
 pub proof fn meaningless_values_are_ignored(
@@ -67,11 +45,19 @@ spec fn mean_the_same(policy: Policy, a: [Record], b: [Record]) -> Bool {
   }
 }
 
+// Records whose ids differ have only one order.
 proof fn have_one_canonical_form(policy: Policy, a: [Record], b: [Record]) {
-  require mean_the_same(policy, a, b)
+  require is_permutation(a.map(each => each.cleaned(policy)), b.map(each => each.cleaned(policy)))
 
-  claim canonical(policy, a) == canonical(policy, b)
+  claim if canonical(policy, a).all_distinct(record => record.id) {
+    canonical(policy, a) == canonical(policy, b)
+  }
 
-  prove every i in 0..a.size { a[i].cleaned(policy) == b[i].cleaned(policy) }
-  prove a.map(record => record.cleaned(policy)) == b.map(record => record.cleaned(policy))
+  spec sorted_a = canonical(policy, a)
+  spec sorted_b = canonical(policy, b)
+  if sorted_a.all_distinct(record => record.id) {
+    prove is_permutation(sorted_b, sorted_a)
+    prove every i in 1..sorted_a.size { sorted_a[i - 1].id < sorted_a[i].id }
+    permutation_sorted(sorted_b, sorted_a, (first, second) => first.id < second.id)
+  }
 }

@@ -43,12 +43,20 @@ pub fn Group.evidence(self, is_wanted: fn(Ruling) -> Bool) -> List<Frozen<Match>
   found
 }
 
+pub spec fn times_grouped(groups: [Group], id: Text) -> Int {
+  groups.sum(group => group.records.count(record => record.id == id))
+}
+
 // Each finding is filed under a member, and goes to whichever group that member ends up in.
 type Linker { sets: UnionFind, findings: List<(Size, Finding)> = [] }
 
 // Returns the groups that have a batch record, in the order of their first records.
 pub fn find_groups(policy: Policy, pool: Pool) -> List<Group> {
   from pool
+
+  claim every id: Text {
+    times_grouped(result, id) == pool.batch().count(record => record.id == id)
+  }
 
   var linker = Linker { sets: UnionFind() }
   for rank, kind in policy.kinds {
@@ -116,9 +124,18 @@ fn Linker.file(edit self, member: Size, take ruling: Ruling, evidence: Frozen<Ma
 fn Linker.groups(self, pool: Pool) -> List<Group> {
   from pool
 
+  claim every id: Text {
+    times_grouped(result, id) == pool.batch().count(record => record.id == id)
+  }
+
   labels = @sets.labels(pool.members.size)
   var groups = Map<Size, Group>()
   for member, record in pool.members {
+    invariant every id: Text {
+      times_grouped(groups.values(), id)
+        == pool.batch().first_items(member).count(each => each.id == id)
+    }
+
     if not pool.is_stored(member) {
       groups.get_or_insert(labels[member], Group {}).records.push(record)
     } else if edit groups.get(labels[member]) is some(group) {
@@ -127,6 +144,10 @@ fn Linker.groups(self, pool: Pool) -> List<Group> {
   }
 
   for (member, finding) in @findings {
+    invariant every id: Text {
+      times_grouped(groups.values(), id) == pool.batch().count(record => record.id == id)
+    }
+
     if edit groups.get(labels[member]) is some(group) { group.findings.push(finding) }
   }
 

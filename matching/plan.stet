@@ -1,6 +1,6 @@
 // What to do with each group of records, and why.
 
-import ./grouping { Group }
+import ./grouping { Group, times_grouped }
 import ./identifier { Identifier, distinct }
 import ./policy { Policy }
 import ./pool { Match }
@@ -75,12 +75,21 @@ pub spec fn Plan.keeps_single_values(self, policy: Policy) -> Bool {
     and every update in @updates { policy.allows(update.identifiers) }
 }
 
+// How many times the plan names the batch record with this id.
+pub spec fn Plan.times_decided(self, id: Text) -> Int {
+  @creations.sum(creation => creation.records.count_of(id))
+    + @updates.sum(update => update.records.count_of(id))
+    + @conflicts.sum(conflict => conflict.records.count_of(id))
+}
+
 pub fn decide(policy: Policy, groups: [Group]) -> Plan {
   claim result.keeps_single_values(policy)
+  claim every id: Text { result.times_decided(id) == times_grouped(groups, id) }
 
   var plan = Plan {}
-  for group in groups {
+  for at, group in groups {
     invariant plan.keeps_single_values(policy)
+    invariant every id: Text { plan.times_decided(id) == times_grouped(groups[..at], id) }
 
     plan.add(policy, group)
   }
@@ -90,6 +99,10 @@ pub fn decide(policy: Policy, groups: [Group]) -> Plan {
 
 fn Plan.add(edit self, policy: Policy, group: Group) {
   claim if (old self).keeps_single_values(policy) { @keeps_single_values(policy) }
+  claim every id: Text {
+    @times_decided(id)
+      == (old self).times_decided(id) + group.records.count(record => record.id == id)
+  }
 
   records = group.records.map(record => record.id)
   links = group.evidence(ruling => ruling is :link)

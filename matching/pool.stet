@@ -16,13 +16,17 @@ pub data Overlap { evidence: Frozen<Match>, holders: List<Size> }
 
 // The batch's records come first.
 pub type Pool { pub readonly members: List<Record>, batch_size: Size }
+  where batch_size <= members.size
 
 pub fn Pool.new(take stored: List<Record>, take batch: List<Record>) -> Pool {
+  claim result.batch() == old batch
+
   batch_size = batch.size
   batch.append(stored)
   Pool { members: batch, batch_size }
 }
 
+pub fn Pool.batch(self) -> [Record] { @members[..@batch_size] }
 pub fn Pool.is_stored(self, member: Size) -> Bool { member >= @batch_size }
 
 // Finds the values of one kind that a batch record has in common with any other member. A value

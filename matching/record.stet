@@ -6,8 +6,6 @@ import ./policy { Policy }
 // An incoming record or a stored entity. The id only names it, and is never matched.
 pub data Record { id: Text, identifiers: List<Identifier> }
 
-Record is Ordered
-
 // Makes a record from (kind, value) pairs.
 pub fn Record.new(id: Str, identifiers: [(Str, Str)]) -> Record {
   Record { id, identifiers: identifiers.map(((kind, value)) => Identifier(kind, value)) }
@@ -29,10 +27,15 @@ pub InvalidRecord is Shown {
 // Drops what mustn't affect a plan: the order of the records, the order of their identifiers,
 // repeated identifiers and meaningless ones.
 pub fn canonical(policy: Policy, records: [Record]) -> List<Record> {
-  claim result == records.map(record => record.cleaned(policy)).sorted()
+  claim is_permutation(result, records.map(record => record.cleaned(policy)))
+  claim every id: Text {
+    result.count(record => record.id == id) == records.count(record => record.id == id)
+  }
+
+  claim is_sorted_by_id(result)
 
   var cleaned = records.map(record => record.cleaned(policy))
-  cleaned.sort()
+  cleaned.sort_by(record => record.id)
   cleaned
 }
 
@@ -41,9 +44,13 @@ pub fn Record.cleaned(self, policy: Policy) -> Record {
   Record { id: @id, identifiers: distinct(meaningful) }
 }
 
+pub spec fn is_sorted_by_id(records: [Record]) -> Bool { records.sorted((a, b) => a.id < b.id) }
+
 // Checks canonical records. A repeated id would leave a plan unclear about which record it means,
 // and a misspelled kind could hide a mismatch.
 pub fn validate(policy: Policy, records: [Record], source: Source) fails InvalidRecord {
+  claim if succeeds and is_sorted_by_id(records) { records.all_distinct(record => record.id) }
+
   for at, record in records {
     if at > 0 and records[at - 1].id == record.id {
       fail InvalidRecord { source, id: record.id, flaw: :repeated_id }
@@ -55,4 +62,10 @@ pub fn validate(policy: Policy, records: [Record], source: Source) fails Invalid
       }
     }
   }
+}
+
+pub proof fn distinct_ids_occur_once(records: [Record]) {
+  require records.all_distinct(record => record.id)
+
+  claim every id: Text { records.count(record => record.id == id) <= 1 }
 }
