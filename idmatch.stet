@@ -3,7 +3,6 @@
 
 pub module
 
-import ./matching/grouping
 import ./matching/identifier as identifiers
 import ./matching/plan as plans
 import ./matching/policy as policies
@@ -32,6 +31,7 @@ pub type Match = pools.Match
 // It fails if either list repeats an id, or has a value of a kind that the policy doesn't rank.
 pub fn resolve(policy: Policy, stored: [Record], batch: [Record]) -> Plan fails InvalidRecord {
   claim if succeeds { result.keeps_single_values(policy) }
+  claim if succeeds { result.respects_mismatches(policy, stored, batch) }
   claim if succeeds {
     every record in batch { result.times_decided(record.id) == 1 }
   }
@@ -45,7 +45,9 @@ pub fn resolve(policy: Policy, stored: [Record], batch: [Record]) -> Plan fails 
   prove every record in batch { incoming.count(each => each.id == record.id) == 1 }
 
   pool = pools.Pool(entities, incoming)
-  plans.decide(policy, grouping.find_groups(policy, pool))
+  plan = plans.decide(policy, pool)
+  proof plans.holds_before_cleaning(plan, policy, pool, stored, batch)
+  plan
 }
 
 // The batch's meaningful identifiers, sorted and without repeats. Only the stored entities that

@@ -43,6 +43,11 @@ pub fn Group.evidence(self, is_wanted: fn(Ruling) -> Bool) -> List<Frozen<Match>
   found
 }
 
+pub spec fn Group.is_from(self, stored: [Record], batch: [Record]) -> Bool {
+  (every record in @records { batch.has(record) })
+    and every entity in @stored { stored.has(entity) }
+}
+
 pub spec fn times_grouped(groups: [Group], id: Text) -> Int {
   groups.sum(group => group.records.count(record => record.id == id))
 }
@@ -54,6 +59,7 @@ type Linker { sets: UnionFind, findings: List<(Size, Finding)> = [] }
 pub fn find_groups(policy: Policy, pool: Pool) -> List<Group> {
   from pool
 
+  claim every group in result { group.is_from(pool.stored(), pool.batch()) }
   claim every id: Text {
     times_grouped(result, id) == pool.batch().count(record => record.id == id)
   }
@@ -124,6 +130,7 @@ fn Linker.file(edit self, member: Size, take ruling: Ruling, evidence: Frozen<Ma
 fn Linker.groups(self, pool: Pool) -> List<Group> {
   from pool
 
+  claim every group in result { group.is_from(pool.stored(), pool.batch()) }
   claim every id: Text {
     times_grouped(result, id) == pool.batch().count(record => record.id == id)
   }
@@ -131,6 +138,7 @@ fn Linker.groups(self, pool: Pool) -> List<Group> {
   labels = @sets.labels(pool.members.size)
   var groups = Map<Size, Group>()
   for member, record in pool.members {
+    invariant every _, each in groups { each.is_from(pool.stored(), pool.batch()) }
     invariant every id: Text {
       times_grouped(groups.values(), id)
         == pool.batch().first_items(member).count(each => each.id == id)
@@ -144,6 +152,7 @@ fn Linker.groups(self, pool: Pool) -> List<Group> {
   }
 
   for (member, finding) in @findings {
+    invariant every _, each in groups { each.is_from(pool.stored(), pool.batch()) }
     invariant every id: Text {
       times_grouped(groups.values(), id) == pool.batch().count(record => record.id == id)
     }

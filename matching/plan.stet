@@ -1,9 +1,12 @@
 // What to do with each group of records, and why.
 
-import ./grouping { Group, times_grouped }
+part plan_lemmas
+
+import ./grouping { Group, find_groups, times_grouped }
 import ./identifier { Identifier, distinct }
 import ./policy { Policy }
-import ./pool { Match }
+import ./pool { Match, Pool }
+import ./record { Record, agree, covers }
 
 // Each batch record is in exactly one decision. The ids in a decision are sorted, and each list of
 // decisions is sorted by them.
@@ -75,6 +78,36 @@ pub spec fn Plan.keeps_single_values(self, policy: Policy) -> Bool {
     and every update in @updates { policy.allows(update.identifiers) }
 }
 
+// Whether the records of each creation and update agree with each other, and with its entity.
+pub spec fn Plan.respects_mismatches(
+  self,
+  policy: Policy,
+  stored: [Record],
+  batch: [Record],
+) -> Bool {
+  (every creation in @creations {
+    named_agree(policy, batch, creation.records, batch, creation.records)
+  })
+    and every update in @updates {
+      named_agree(policy, batch, update.records, batch, update.records)
+        and named_agree(policy, batch, update.records, stored, [update.stored])
+    }
+}
+
+spec fn named_agree(
+  policy: Policy,
+  these: [Record],
+  ids: [Text],
+  others: [Record],
+  other_ids: [Text],
+) -> Bool {
+  every record in these {
+    every other in others {
+      if ids.has(record.id) and other_ids.has(other.id) { agree(policy, record, other) }
+    }
+  }
+}
+
 // How many times the plan names the batch record with this id.
 pub spec fn Plan.times_decided(self, id: Text) -> Int {
   @creations.sum(creation => creation.records.count_of(id))
@@ -82,15 +115,24 @@ pub spec fn Plan.times_decided(self, id: Text) -> Int {
     + @conflicts.sum(conflict => conflict.records.count_of(id))
 }
 
-pub fn decide(policy: Policy, groups: [Group]) -> Plan {
-  claim result.keeps_single_values(policy)
-  claim every id: Text { result.times_decided(id) == times_grouped(groups, id) }
+pub fn decide(policy: Policy, pool: Pool) -> Plan {
+  proved require pool.batch().all_distinct(record => record.id)
+  proved require pool.stored().all_distinct(record => record.id)
 
+  claim result.respects_mismatches(policy, pool.stored(), pool.batch())
+  claim result.keeps_single_values(policy)
+  claim every id: Text {
+    result.times_decided(id) == pool.batch().count(record => record.id == id)
+  }
+
+  groups = find_groups(policy, pool)
   var plan = Plan {}
   for at, group in groups {
     invariant plan.keeps_single_values(policy)
+    invariant plan.respects_mismatches(policy, pool.stored(), pool.batch())
     invariant every id: Text { plan.times_decided(id) == times_grouped(groups[..at], id) }
 
+    proof ids_name_the_group(policy, group, pool.stored(), pool.batch())
     plan.add(policy, group)
   }
 
@@ -99,6 +141,19 @@ pub fn decide(policy: Policy, groups: [Group]) -> Plan {
 
 fn Plan.add(edit self, policy: Policy, group: Group) {
   claim if (old self).keeps_single_values(policy) { @keeps_single_values(policy) }
+  claim every creation in @creations {
+    (old @creations).has(creation)
+      or (agrees(policy, group) and creation.records == group.records.map(record => record.id))
+  }
+
+  claim every update in @updates {
+    (old @updates).has(update)
+      or (agrees(policy, group)
+        and update.records == group.records.map(record => record.id)
+        and group.stored.size > 0
+        and update.stored == group.stored[0].id)
+  }
+
   claim every id: Text {
     @times_decided(id)
       == (old self).times_decided(id) + group.records.count(record => record.id == id)
@@ -108,6 +163,15 @@ fn Plan.add(edit self, policy: Policy, group: Group) {
   links = group.evidence(ruling => ruling is :link)
   known = group.stored.flat_map(entity => entity.identifiers)
   held = distinct(known + group.records.flat_map(record => record.identifiers))
+  prove every record in group.records {
+    every each in record.identifiers { held.has(each) }
+  }
+
+  prove every entity in group.stored {
+    every each in entity.identifiers { held.has(each) }
+  }
+
+  prove if policy.allows(held) { agrees(policy, group) }
   withheld = withheld_from(group, known)
   identifiers = without(held, withheld.map(each => each.disputed.identifier))
 
@@ -161,4 +225,11 @@ fn without(take identifiers: List<Identifier>, unwanted: [Identifier]) -> List<I
   unwanted_set = Set.of(unwanted)
   identifiers.retain(identifier => not unwanted_set.has(identifier))
   identifiers
+}
+
+spec fn agrees(policy: Policy, group: Group) -> Bool {
+  every record in group.records {
+    (every other in group.records { agree(policy, record, other) })
+      and every entity in group.stored { agree(policy, record, entity) }
+  }
 }

@@ -19,7 +19,7 @@ pub type Pool { pub readonly members: List<Record>, batch_size: Size }
   where batch_size <= members.size
 
 pub fn Pool.new(take stored: List<Record>, take batch: List<Record>) -> Pool {
-  claim result.batch() == old batch
+  claim result.batch() == old batch and result.stored() == old stored
 
   batch_size = batch.size
   batch.append(stored)
@@ -27,6 +27,7 @@ pub fn Pool.new(take stored: List<Record>, take batch: List<Record>) -> Pool {
 }
 
 pub fn Pool.batch(self) -> [Record] { @members[..@batch_size] }
+pub fn Pool.stored(self) -> [Record] { @members[@batch_size..] }
 pub fn Pool.is_stored(self, member: Size) -> Bool { member >= @batch_size }
 
 // Finds the values of one kind that a batch record has in common with any other member. A value

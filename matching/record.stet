@@ -11,6 +11,15 @@ pub fn Record.new(id: Str, identifiers: [(Str, Str)]) -> Record {
   Record { id, identifiers: identifiers.map(((kind, value)) => Identifier(kind, value)) }
 }
 
+// Whether two records have no mismatch between them, apart from meaningless values.
+pub spec fn agree(policy: Policy, first: Record, second: Record) -> Bool {
+  every a in first.identifiers {
+    every b in second.identifiers {
+      if policy.is_meaningful(a) and policy.is_meaningful(b) { not policy.is_mismatch(a, b) }
+    }
+  }
+}
+
 pub type Source = stored | batch
 pub type Flaw = repeated_id | unknown_kind(Text)
 pub data InvalidRecord { source: Source, id: Text, flaw: Flaw }
@@ -33,15 +42,33 @@ pub fn canonical(policy: Policy, records: [Record]) -> List<Record> {
   }
 
   claim is_sorted_by_id(result)
+  claim covers(policy, result, records)
 
   var cleaned = records.map(record => record.cleaned(policy))
   cleaned.sort_by(record => record.id)
+  prove every record in records { cleaned.has(record.cleaned(policy)) }
   cleaned
 }
 
 pub fn Record.cleaned(self, policy: Policy) -> Record {
+  claim result.id == @id
+  claim every each: Identifier {
+    result.identifiers.has(each) == (@identifiers.has(each) and policy.is_meaningful(each))
+  }
+
   meaningful = @identifiers.filter(identifier => policy.is_meaningful(identifier))
   Record { id: @id, identifiers: distinct(meaningful) }
+}
+
+// Whether each original has a cleaned record with its id and all of its meaningful identifiers.
+pub spec fn covers(policy: Policy, cleaned: [Record], originals: [Record]) -> Bool {
+  every original in originals {
+    any record in cleaned {
+      record.id == original.id and every each in original.identifiers {
+        if policy.is_meaningful(each) { record.identifiers.has(each) }
+      }
+    }
+  }
 }
 
 pub spec fn is_sorted_by_id(records: [Record]) -> Bool { records.sorted((a, b) => a.id < b.id) }
