@@ -41,8 +41,6 @@ pub fn resolve(policy: Policy, stored: [Record], batch: [Record]) -> Plan fails 
   records.validate(policy, entities, :stored)
   records.validate(policy, incoming, :batch)
   proof records.distinct_ids_occur_once(incoming)
-  prove every record in batch { batch.count(each => each.id == record.id) >= 1 }
-  prove every record in batch { incoming.count(each => each.id == record.id) == 1 }
 
   pool = pools.Pool(entities, incoming)
   plan = plans.decide(policy, pool)

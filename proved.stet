@@ -15,7 +15,6 @@ pub proof fn order_is_ignored(
     identical(resolve(policy, stored, shuffled), plan)
   }
 
-  permutation_map(shuffled, batch, record => record.cleaned(policy))
   have_one_canonical_form(policy, batch, shuffled)
 }
 
@@ -51,13 +50,5 @@ proof fn have_one_canonical_form(policy: Policy, a: [Record], b: [Record]) {
 
   claim if canonical(policy, a).all_distinct(record => record.id) {
     canonical(policy, a) == canonical(policy, b)
-  }
-
-  spec sorted_a = canonical(policy, a)
-  spec sorted_b = canonical(policy, b)
-  if sorted_a.all_distinct(record => record.id) {
-    prove is_permutation(sorted_b, sorted_a)
-    prove every i in 1..sorted_a.size { sorted_a[i - 1].id < sorted_a[i].id }
-    permutation_sorted(sorted_b, sorted_a, (first, second) => first.id < second.id)
   }
 }

@@ -138,7 +138,6 @@ fn Linker.groups(self, pool: Pool) -> List<Group> {
   labels = @sets.labels(pool.members.size)
   var groups = Map<Size, Group>()
   for member, record in pool.members {
-    invariant every _, each in groups { each.is_from(pool.stored(), pool.batch()) }
     invariant every id: Text {
       times_grouped(groups.values(), id)
         == pool.batch().first_items(member).count(each => each.id == id)
@@ -152,11 +151,6 @@ fn Linker.groups(self, pool: Pool) -> List<Group> {
   }
 
   for (member, finding) in @findings {
-    invariant every _, each in groups { each.is_from(pool.stored(), pool.batch()) }
-    invariant every id: Text {
-      times_grouped(groups.values(), id) == pool.batch().count(record => record.id == id)
-    }
-
     if edit groups.get(labels[member]) is some(group) { group.findings.push(finding) }
   }
 

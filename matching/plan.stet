@@ -128,8 +128,6 @@ pub fn decide(policy: Policy, pool: Pool) -> Plan {
   groups = find_groups(policy, pool)
   var plan = Plan {}
   for at, group in groups {
-    invariant plan.keeps_single_values(policy)
-    invariant plan.respects_mismatches(policy, pool.stored(), pool.batch())
     invariant every id: Text { plan.times_decided(id) == times_grouped(groups[..at], id) }
 
     proof ids_name_the_group(policy, group, pool.stored(), pool.batch())

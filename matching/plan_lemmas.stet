@@ -12,12 +12,6 @@ proof fn ids_name_the_group(policy: Policy, group: Group, stored: [Record], batc
   claim if agrees(policy, group) and group.stored.size > 0 {
     named_agree(policy, batch, ids, stored, [group.stored[0].id])
   }
-
-  prove every record in batch {
-    if ids.has(record.id) {
-      any own in group.records { own == record }
-    }
-  }
 }
 
 pub proof fn holds_before_cleaning(

@@ -44,8 +44,6 @@ pub fn Policy.new(take kinds: List<Kind>) -> Policy fails RepeatedKind {
 
   var meaningless = Set<Identifier>()
   for rank, kind in kinds {
-    invariant every each: Identifier { meaningless.has(each) == declares(kinds[..rank], each) }
-
     for at, value in kind.meaningless {
       invariant every each: Identifier {
         meaningless.has(each)

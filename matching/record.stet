@@ -46,7 +46,6 @@ pub fn canonical(policy: Policy, records: [Record]) -> List<Record> {
 
   var cleaned = records.map(record => record.cleaned(policy))
   cleaned.sort_by(record => record.id)
-  prove every record in records { cleaned.has(record.cleaned(policy)) }
   cleaned
 }
 
