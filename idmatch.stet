@@ -3,6 +3,7 @@
 
 pub module
 
+import ./matching/deciding
 import ./matching/identifier as identifiers
 import ./matching/plan as plans
 import ./matching/policy as policies
@@ -43,8 +44,8 @@ pub fn resolve(policy: Policy, stored: [Record], batch: [Record]) -> Plan fails 
   proof records.distinct_ids_occur_once(incoming)
 
   pool = pools.Pool(entities, incoming)
-  plan = plans.decide(policy, pool)
-  proof plans.holds_before_cleaning(plan, policy, pool, stored, batch)
+  plan = deciding.decide(policy, pool)
+  proof deciding.holds_before_cleaning(plan, policy, pool, stored, batch)
   plan
 }
 

@@ -1,6 +1,6 @@
 // The steps from "each group agrees" to the same about the records that the caller gave.
 
-part of plan
+part of deciding
 
 // A decision has only ids. As no id is repeated, they name no records but its group's.
 proof fn ids_name_the_group(policy: Policy, group: Group, stored: [Record], batch: [Record]) {
