@@ -1,6 +1,8 @@
 test "a kind can't have two ranks" {
   kinds: List<Kind> = [Kind { name: "email" }, Kind { name: "phone" }, Kind { name: "email" }]
   expect Policy(kinds) fails RepeatedKind { name: "email" }
+  repeated = RepeatedKind { name: "email" }
+  expect "{repeated}" == "the kind \"email\" is ranked twice"
 }
 
 test "a value is meaningless only for the kind that declares it" {

@@ -44,6 +44,7 @@ test "stored entities are never merged" {
   plan = plan_for(["S account=1", "T email=a"], ["r1 account=1 email=a"])
   expect outline(plan) == "conflict r1 S T"
   expect plan.conflicts[0].reasons == [:several_stored]
+  expect "{plan.conflicts[0].reasons[0]}" == "more than one stored entity matches"
   expect plan.conflicts[0].links.map(link => "{link}") == ["account 1 (r1, S)", "email a (r1, T)"]
 }
 
