@@ -18,3 +18,16 @@
 4. Shuffling my batch doesn't change which records are grouped together.
 5. Every record that I send is decided exactly once, and I'm shown the identifiers that decided it.
 6. A value that can't be shared is never given to a second entity.
+
+## Other rules that a user would notice
+- A record with no meaningful identifier is a creation, every time that it's imported.
+- A conflict holds every record of its group, even one that would have been fine alone.
+- A stored entity that already has two single values makes a conflict of any record that's linked to it.
+- Stored entities that have a value in common are left alone, unless the batch has that value too.
+- An update's `identifiers` leave out the meaningless values that the entity had.
+- A second single value is a conflict even if it would have been withheld.
+- A value is overruled only if one stronger kind tells apart all the groups that dispute it and have a
+  stored entity or a stronger single value. If none does, they're all in conflict.
+- A record that's ambiguous by one kind stays in conflict, along with whatever a weaker kind links it to.
+- A kind that's single-valued and can be shared, like a birth date, links nothing but can mismatch.
+- Ids are sorted as text, in a decision and between decisions, so "10" comes before "2".
