@@ -94,7 +94,8 @@ test "a shuffled batch is grouped the same way, even if its ids are row numbers"
 test "every record is decided once, and no entity twice" (seed: u64) {
   for world in worlds_from(seed) {
     all = decisions(world.plan())
-    expect all.flat_map(each => each.records).sorted() == world.batch.map(record => record.id)
+    expect all.flat_map(each => each.records).sorted()
+      == world.batch.map(record => record.id).sorted()
     entities = all.flat_map(each => each.stored)
     expect Set.of(entities).size == entities.size
   }

@@ -1,42 +1,72 @@
-// Small random imports. There are few values of each kind, so that records often collide.
+// Random imports. The small ones have few values of each kind, so that records often collide. In a
+// large one that would make a single conflict of everything, so its records describe people.
 
 import idmatch { Identifier, Kind, Plan, Policy, Record, resolve }
 import random { Rng }
 
-const worlds_per_seed = 20
+const small_worlds_per_seed = 20
+const blanks: List<Text> = ["", " ", "\t\r\n"]
 
 pub data World { kinds: List<Kind>, stored: List<Record>, batch: List<Record> }
 
 pub fn worlds_from(seed: u64) -> List<World> {
   var rng = random.new(seed)
-  List.filled_by(worlds_per_seed, _ => random_world(edit rng))
+  var worlds = List.filled_by(small_worlds_per_seed, _ => small_world(edit rng))
+  worlds.push(large_world(edit rng))
+  worlds
 }
 
-// The store is as dirty as the batch, with duplicates, placeholders and second single values.
-fn random_world(edit rng: Rng) -> World {
-  var names: List<Text> = ["a", "b", "c", "d"]
+fn random_kinds(edit rng: Rng, count: Size) -> List<Kind> {
+  var names: List<Text> = ["a", "b", "c", "d", "e", "f"]
   rng.shuffle(edit names)
-  kinds = names[..2 + rng.below(3)].map(name => Kind {
+  names[..count].map(name => Kind {
     name,
     is_single_valued: rng.below(2) == 0,
     can_be_shared: rng.below(5) == 0,
     meaningless: if rng.below(2) == 0 { ["0"] } else { [] },
   })
+}
 
+// The store is as dirty as the batch, with duplicates, placeholders and second single values.
+fn small_world(edit rng: Rng) -> World {
+  kinds = random_kinds(edit rng, 2 + rng.below(3))
   value_count = 3 + rng.below(10)
-  stored = List.filled_by(rng.below(5), at => random_record(edit rng, "S{at}", kinds, value_count))
-  batch = List.filled_by(rng.below(8), at => random_record(edit rng, "r{at}", kinds, value_count))
+  stored =
+    List.filled_by(rng.below(5), at => { random_record(edit rng, "S{at}", kinds, 0, value_count) })
+
+  batch =
+    List.filled_by(rng.below(8), at => { random_record(edit rng, "r{at}", kinds, 0, value_count) })
+
   World { kinds, stored, batch }
 }
 
-fn random_record(edit rng: Rng, id: Str, kinds: [Kind], value_count: Int) -> Record {
+fn large_world(edit rng: Rng) -> World {
+  kinds = random_kinds(edit rng, 3 + rng.below(4))
+  people = 20 + rng.below(40)
+  stored = List.filled_by(5 + rng.below(26), at => person(edit rng, "S{at}", kinds, people))
+  batch = List.filled_by(8 + rng.below(53), at => person(edit rng, "r{at}", kinds, people))
+  World { kinds, stored, batch }
+}
+
+// A person's values are their number. Some records also have the next people's, which makes chains.
+fn person(edit rng: Rng, id: Str, kinds: [Kind], people: Int) -> Record {
+  number = rng.below(people)
+  value_count = if rng.below(3) == 0 { 3 } else { 1 }
+  random_record(edit rng, id, kinds, number, value_count)
+}
+
+fn random_record(edit rng: Rng, id: Str, kinds: [Kind], lowest: Int, value_count: Int) -> Record {
   var identifiers = List<Identifier>()
   for kind in kinds {
     most = if kind.is_single_valued and rng.below(10) > 0 { 1 } else { 2 }
     for _ in 0..most {
       if rng.below(5) < 3 {
-        identifiers.push(Identifier(kind.name, "{rng.below(value_count)}"))
+        identifiers.push(Identifier(kind.name, "{lowest + rng.below(value_count)}"))
       }
+    }
+
+    if rng.below(6) == 0 {
+      identifiers.push(Identifier(kind.name, blanks[rng.below(blanks.size)]))
     }
   }
 
@@ -50,7 +80,7 @@ pub fn World.kind_of(self, identifier: Identifier) -> Kind {
 }
 
 pub fn World.is_meaningful(self, identifier: Identifier) -> Bool {
-  not @kind_of(identifier).meaningless.has(identifier.value)
+  not blanks.has(identifier.value) and not @kind_of(identifier).meaningless.has(identifier.value)
 }
 
 // The meaningful identifiers of the batch records and stored entities with these ids.
@@ -73,4 +103,18 @@ pub fn World.after(self, plan: Plan) -> World {
   }
 
   World { ..self, stored }
+}
+
+test "the large imports have every kind of outcome" {
+  var rng = random.new(1)
+  plans = List.filled_by(20, _ => large_world(edit rng).plan())
+  creations = plans.flat_map(plan => plan.creations)
+  updates = plans.flat_map(plan => plan.updates)
+  reasons = plans.flat_map(plan => plan.conflicts).flat_map(conflict => conflict.reasons)
+  expect creations.any(each => each.records.size > 3) and updates.any(each => each.records.size > 3)
+  expect creations.any(each => each.withheld.size > 0)
+  expect updates.any(each => each.withheld.size > 0)
+  expect reasons.any(reason => reason is :several_values(_))
+  expect reasons.any(reason => reason is :several_stored)
+  expect reasons.any(reason => reason is :ambiguous(_))
 }
