@@ -38,7 +38,8 @@ pub data Update {
 }
 
 // An identifier that the records carry but the entity isn't given, because a different entity has
-// it too. `overruled_by` is this entity's stronger identifier, which shows that they're different.
+// it too. `overruled_by` is the stronger identifier on this side, which shows that they're
+// different. It may be withheld itself.
 pub data Withheld { disputed: Frozen<Match>, overruled_by: Identifier }
 
 // Batch records that someone has to look at. Nothing should be stored for them.
@@ -56,7 +57,7 @@ pub type Reason =
   | several_values(List<Identifier>)
   // The links lead to more than one stored entity.
   | several_stored
-  // This match points outside the group, and nothing shows whether that's the same entity.
+  // This match leads to others, and nothing as strong shows whether they're the same entity.
   | ambiguous(Frozen<Match>)
 
 pub Reason is Shown {

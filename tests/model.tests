@@ -1,24 +1,47 @@
 // A slow, plain version of the matching rules, which uses none of the package's logic.
 
-import idmatch { Identifier, Kind }
-import ./contacts { outline }
+import idmatch { Conflict, Creation, Identifier, Kind, Plan, Reason, Update, Withheld }
 import ./worlds { World, worlds_from }
 
-// The ids of some batch records and stored entities, and their meaningful identifiers.
-data Group { ids: List<Text> = [], held: Set<Identifier> = Set() }
-
-data Model {
-  world: World,
-  groups: List<Group>,
-  in_doubt: Set<Text> = Set(),
-  overruled: Set<Identifier> = Set(),
+// The ids of some batch records and stored entities, their meaningful identifiers, and what was
+// ruled about those that others hold too.
+data Group {
+  ids: List<Text> = [],
+  held: Set<Identifier> = Set(),
+  links: Set<Identifier> = Set(),
+  in_doubt: Set<Identifier> = Set(),
+  overruled_by: Map<Identifier, Identifier> = Map(),
 }
 
-test "plans agree with the plain version" (seed: u64) {
-  for world in worlds_from(seed) { expect outline(world.plan()) == expected_outline(world) }
+data Model { world: World, groups: List<Group> }
+
+test "plans agree with the plain version, evidence included" (seed: u64) {
+  for world in worlds_from(seed) {
+    expect with_sorted_evidence(world.plan()) == with_sorted_evidence(expected_plan(world))
+  }
 }
 
-fn expected_outline(world: World) -> Text {
+// No order is promised between matches of one kind.
+fn with_sorted_evidence(take plan: Plan) -> Plan {
+  for edit creation in plan.creations {
+    creation.links.sort_by(link => link.identifier)
+    creation.withheld.sort_by(each => each.disputed.identifier)
+  }
+
+  for edit update in plan.updates {
+    update.links.sort_by(link => link.identifier)
+    update.withheld.sort_by(each => each.disputed.identifier)
+  }
+
+  for edit conflict in plan.conflicts {
+    conflict.links.sort_by(link => link.identifier)
+    conflict.reasons.sort_by(reason => "{reason}")
+  }
+
+  plan
+}
+
+fn expected_plan(world: World) -> Plan {
   var model = Model { world, groups: [] }
   for record in world.batch + world.stored {
     model.groups.push(Group { ids: [record.id], held: world.held_by([record.id]) })
@@ -29,55 +52,92 @@ fn expected_outline(world: World) -> Text {
     if not kind.can_be_shared { model = model.after_matching(kind, stronger) }
   }
 
-  verdicts = model.groups.filter_map(group => model.verdict(group)).sorted()
-  order = ["create", "update", "conflict"]
-  order.flat_map(word => verdicts.filter(verdict => verdict.starts_with(word))).join("; ")
+  var plan = Plan {}
+  for group in model.groups.sorted_by(group => group.records()) {
+    if not group.records().is_empty() { model.decide(group, edit plan) }
+  }
+
+  plan
 }
 
 // Each value is judged by itself, against the groups as they were before this kind.
 fn Model.after_matching(self, kind: Kind, stronger: [Kind]) -> Model {
-  var next = copy self
-  var values = @world.held_by(@world.batch.map(record => record.id))
-  values.retain(value => value.kind == kind.name)
+  var next = copy self, linked = List<Identifier>()
+  values = Set.of(@world.matching_values().filter(value => value.kind == kind.name))
   loose = @groups.filter(group => not group.is_anchored(stronger))
   for value in values {
     holders = @holders(Set.of([value]))
-    if holders.size == 1 { continue }
-
     chain = joined(@holders(reach(value, values, @groups)))
     ends = @holders(reach(value, values, loose)).count(group => group.is_anchored(stronger))
-    if ends <= 1 or not chain.has_two_values(stronger) {
-      next.join(value)
+    if holders.size == 1 or ends <= 1 or not chain.has_two_values(stronger) {
+      linked.push(value)
       continue
     }
 
     rivals = holders.filter(group => group.is_anchored(stronger))
-    are_different = stronger.any(each => all_differ_by(rivals, each))
-    if rivals.size > 1 and are_different { next.overruled.add(value) }
-    for group in holders {
-      if loose.has(group) or (rivals.size > 1 and not are_different) {
-        next.in_doubt.extend(group.ids)
+    deciding_kind = stronger.first_where(each => all_differ_by(rivals, each))
+    for at, group in @groups {
+      if not holders.has(group) or rivals == [group] { continue }
+      if rivals.has(group) and deciding_kind is some(deciding) {
+        next.groups[at].overruled_by[value] = group.values_of(deciding)[0]
+      } else {
+        next.groups[at].in_doubt.add(value)
       }
     }
   }
 
+  for value in linked { next.join(value) }
   next
 }
 
-fn Model.verdict(self, group: Group) -> Text? {
-  records = group.ids.filter(id => not is_stored(id)).sorted()
+fn Model.decide(self, group: Group, edit plan: Plan) {
+  records = group.records()
   stored = group.ids.filter(is_stored).sorted()
-  if records.is_empty() { return none }
+  links = group.links.map(value => @world.match_of(value))
+  reasons = @reasons(group)
+  if not reasons.is_empty() {
+    plan.conflicts.push(Conflict { records, stored, reasons, links })
+    return
+  }
 
-  has_its_own =
-    group.held.any(each => not @world.kind_of(each).can_be_shared and not @overruled.has(each))
-  is_conflict = stored.size > 1
-    or group.has_two_values(@world.kinds.filter(kind => kind.is_single_valued))
-    or group.ids.any(id => @in_doubt.has(id))
-    or (not has_its_own and @holders(group.held).size > 1)
+  known = @world.held_by(stored)
+  var added = List<Identifier>(), withheld = List<Withheld>()
+  for value in group.held.difference(known).keys().sorted() {
+    if group.overruled_by.get(value) is some(overruled_by) {
+      withheld.push(Withheld { disputed: @world.match_of(value), overruled_by })
+    } else {
+      added.push(value)
+    }
+  }
 
-  word = if is_conflict { "conflict" } else if stored.is_empty() { "create" } else { "update" }
-  "{word} {(records + stored).join(" ")}"
+  if stored is [entity] {
+    identifiers = (known.keys() + added).sorted()
+    plan.updates.push(Update { records, stored: entity, identifiers, added, links, withheld })
+  } else {
+    plan.creations.push(Creation { records, identifiers: added, links, withheld })
+  }
+}
+
+fn Model.reasons(self, group: Group) -> List<Reason> {
+  var reasons = List<Reason>()
+  for kind in @world.kinds {
+    values = group.values_of(kind).sorted()
+    if kind.is_single_valued and values.size > 1 { reasons.push(:several_values(values)) }
+  }
+
+  if group.ids.count(is_stored) > 1 { reasons.push(:several_stored) }
+
+  has_its_own = group.held.any(each => {
+    not @world.kind_of(each).can_be_shared and not group.overruled_by.has(each)
+  })
+
+  for value in group.held {
+    if group.in_doubt.has(value) or (not has_its_own and @holders(Set.of([value])).size > 1) {
+      reasons.push(:ambiguous(@world.match_of(value)))
+    }
+  }
+
+  reasons
 }
 
 fn is_stored(id: Str) -> Bool { id.starts_with("S") }
@@ -87,9 +147,10 @@ fn Model.holders(self, values: Set<Identifier>) -> List<Group> {
 }
 
 fn Model.join(edit self, value: Identifier) {
-  holders = @holders(Set.of([value]))
+  var all = joined(@holders(Set.of([value])))
+  all.links.add(value)
   @groups.retain(group => not group.held.has(value))
-  @groups.push(joined(holders))
+  @groups.push(all)
 }
 
 fn joined(groups: [Group]) -> Group {
@@ -97,6 +158,9 @@ fn joined(groups: [Group]) -> Group {
   for group in groups {
     all.ids.extend(group.ids)
     all.held.add_all(group.held)
+    all.links.add_all(group.links)
+    all.in_doubt.add_all(group.in_doubt)
+    for value, stronger in group.overruled_by { all.overruled_by[value] = stronger }
   }
 
   all
@@ -114,6 +178,8 @@ fn reach(start: Identifier, values: Set<Identifier>, through: [Group]) -> Set<Id
 
   reached
 }
+
+fn Group.records(self) -> List<Text> { @ids.filter(id => not is_stored(id)).sorted() }
 
 fn Group.is_anchored(self, stronger: [Kind]) -> Bool {
   @ids.any(is_stored) or stronger.any(kind => not @values_of(kind).is_empty())

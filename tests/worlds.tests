@@ -1,7 +1,7 @@
 // Random imports. The small ones have few values of each kind, so that records often collide. In a
 // large one that would make a single conflict of everything, so its records describe people.
 
-import idmatch { Identifier, Kind, Plan, Policy, Record, resolve }
+import idmatch { Identifier, Kind, Match, Plan, Policy, Record, resolve }
 import random { Rng }
 
 const small_worlds_per_seed = 20
@@ -87,6 +87,22 @@ pub fn World.is_meaningful(self, identifier: Identifier) -> Bool {
 pub fn World.held_by(self, ids: [Text]) -> Set<Identifier> {
   holders = (@batch + @stored).filter(record => ids.has(record.id))
   Set.of(holders.flat_map(record => record.identifiers).filter(each => @is_meaningful(each)))
+}
+
+// The meaningful identifiers that a batch record has in common with another record or an entity.
+pub fn World.matching_values(self) -> List<Identifier> {
+  everyone = @batch + @stored
+  in_batch = @held_by(@batch.map(record => record.id))
+  in_batch.keys().filter(value => everyone.count(record => record.identifiers.has(value)) > 1)
+}
+
+pub fn World.match_of(self, identifier: Identifier) -> Frozen<Match> {
+  records = ids_holding(@batch, identifier)
+  Frozen.of(Match { identifier, records, stored: ids_holding(@stored, identifier) })
+}
+
+fn ids_holding(records: [Record], identifier: Identifier) -> List<Text> {
+  records.filter(record => record.identifiers.has(identifier)).map(record => record.id).sorted()
 }
 
 // The world once a plan has been carried out. A new entity is named after its first record.
