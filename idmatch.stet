@@ -31,6 +31,7 @@ pub type Match = pools.Match
 // Links a batch to the stored entities and to itself, and says what to do with each of its records.
 // It fails if either list repeats an id, or has a value of a kind that the policy doesn't rank.
 pub fn resolve(policy: Policy, stored: [Record], batch: [Record]) -> Plan fails InvalidRecord {
+  claim succeeds == (records.are_valid(policy, stored) and records.are_valid(policy, batch))
   claim if succeeds { result.keeps_single_values(policy) }
   claim if succeeds { result.respects_mismatches(policy, stored, batch) }
   claim if succeeds {

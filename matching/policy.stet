@@ -22,6 +22,7 @@ pub RepeatedKind is Shown {
 }
 
 pub type Policy { pub readonly kinds: List<Kind>, meaningless: Set<Identifier> }
+  claim @kinds.all_distinct(kind => kind.name)
   claim every identifier: Identifier {
     @meaningless.has(identifier) == declares(@kinds, identifier)
   }
@@ -34,6 +35,7 @@ spec fn declares(kinds: [Kind], identifier: Identifier) -> Bool {
 
 // Ranks the kinds in the order that they're given, strongest first.
 pub fn Policy.new(take kinds: List<Kind>) -> Policy fails RepeatedKind {
+  claim succeeds == (old kinds).all_distinct(kind => kind.name)
   claim if succeeds { result.kinds == old kinds }
 
   for rank, kind in kinds {

@@ -41,8 +41,9 @@ pub fn canonical(policy: Policy, records: [Record]) -> List<Record> {
     result.count(record => record.id == id) == records.count(record => record.id == id)
   }
 
-  claim is_sorted_by_id(result)
+  claim is_canonical(policy, result)
   claim covers(policy, result, records)
+  claim are_valid(policy, result) == are_valid(policy, records)
 
   var cleaned = records.map(record => record.cleaned(policy))
   cleaned.sort_by(record => record.id)
@@ -50,7 +51,7 @@ pub fn canonical(policy: Policy, records: [Record]) -> List<Record> {
 }
 
 pub fn Record.cleaned(self, policy: Policy) -> Record {
-  claim result.id == @id
+  claim result.id == @id, result.identifiers.all_distinct(each => each)
   claim every each: Identifier {
     result.identifiers.has(each) == (@identifiers.has(each) and policy.is_meaningful(each))
   }
@@ -70,12 +71,28 @@ pub spec fn covers(policy: Policy, cleaned: [Record], originals: [Record]) -> Bo
   }
 }
 
-pub spec fn is_sorted_by_id(records: [Record]) -> Bool { records.sorted((a, b) => a.id < b.id) }
+pub spec fn is_canonical(policy: Policy, records: [Record]) -> Bool {
+  records.sorted((a, b) => a.id < b.id) and every record in records {
+    record.identifiers.all_distinct(each => each)
+      and every each in record.identifiers { policy.is_meaningful(each) }
+  }
+}
+
+// Whether no id is repeated, and each meaningful value is of a kind that's ranked.
+pub spec fn are_valid(policy: Policy, records: [Record]) -> Bool {
+  records.all_distinct(record => record.id) and every record in records {
+    every each in record.identifiers {
+      if policy.is_meaningful(each) {
+        any kind in policy.kinds { kind.name == each.kind }
+      }
+    }
+  }
+}
 
 // Checks canonical records. A repeated id would leave a plan unclear about which record it means,
 // and a misspelled kind could hide a mismatch.
 pub fn validate(policy: Policy, records: [Record], source: Source) fails InvalidRecord {
-  claim if succeeds and is_sorted_by_id(records) { records.all_distinct(record => record.id) }
+  claim if is_canonical(policy, records) { succeeds == are_valid(policy, records) }
 
   for at, record in records {
     if at > 0 and records[at - 1].id == record.id {
