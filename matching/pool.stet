@@ -1,7 +1,7 @@
 // The batch and the stored entities in one list, and the identifiers that they have in common.
 
 import ./identifier { Identifier }
-import ./record { Record }
+import ./record { Name, Record }
 
 // An identifier, and the ids of all the batch records and stored entities that hold it.
 pub data Match { identifier: Identifier, records: List<Text>, stored: List<Text> }
@@ -17,8 +17,10 @@ pub data Overlap { evidence: Frozen<Match>, holders: List<Size> }
 // The batch's records come first.
 pub type Pool { pub readonly members: List<Record>, batch_size: Size }
   where batch_size <= members.size
+  claim every record in @members { record.identifiers.all_distinct(each => each) }
 
 pub fn Pool.new(take stored: List<Record>, take batch: List<Record>) -> Pool {
+  proved require every record in batch + stored { record.identifiers.all_distinct(each => each) }
   claim result.batch() == old batch and result.stored() == old stored
 
   batch_size = batch.size
@@ -34,9 +36,53 @@ pub fn Pool.is_stored(self, member: Size) -> Bool { member >= @batch_size }
 // that only stored entities hold is left out, so that a caller can load just those that the batch
 // mentions, and get the same plan.
 pub fn Pool.overlaps(self, kind: Str) -> List<Overlap> {
+  claim every overlap in result {
+    @is_overlap(overlap) and overlap.evidence.identifier.kind == kind
+  }
+
+  claim every identifier: Identifier {
+    if identifier.kind == kind and @is_common(identifier) {
+      any overlap in result { overlap.evidence.identifier == identifier }
+    }
+  }
+
+  @holders_by_value(kind).filter_map((value, holders) => {
+    if holders.size > 1 { @overlap(Identifier(kind, value), holders) } else { none }
+  })
+}
+
+// Lists all the holders of each value of this kind that the batch has.
+fn Pool.holders_by_value(self, kind: Str) -> Map<Text, List<Size>> {
+  claim every each: Identifier {
+    if each.kind == kind {
+      @are_holders_before(@members.size, each, result.get(each.value) else [])
+    }
+  }
+
   var holders_by_value = Map<Text, List<Size>>()
   for member, record in @members {
-    for identifier in record.identifiers {
+    invariant every _, holders in holders_by_value { holders.size > 0 and holders.has(holders[0]) }
+    invariant every each: Identifier {
+      if each.kind == kind {
+        @are_holders_before(member, each, holders_by_value.get(each.value) else [])
+      }
+    }
+
+    for at, identifier in record.identifiers {
+      invariant every _, holders in holders_by_value {
+        holders.size > 0 and holders.has(holders[0])
+      }
+
+      invariant every each: Identifier {
+        if each.kind == kind {
+          @are_holders_before(
+            if record.identifiers[..at].has(each) { member + 1 } else { member },
+            each,
+            holders_by_value.get(each.value) else [],
+          )
+        }
+      }
+
       if identifier.kind != kind { continue }
       if not @is_stored(member) {
         holders_by_value.get_or_insert(identifier.value, []).push(member)
@@ -46,17 +92,71 @@ pub fn Pool.overlaps(self, kind: Str) -> List<Overlap> {
     }
   }
 
-  holders_by_value.filter_map((value, holders) => {
-    if holders.size > 1 { @overlap(Identifier(kind, value), holders) } else { none }
-  })
+  holders_by_value
 }
 
 fn Pool.overlap(self, take identifier: Identifier, holders: [Size]) -> Overlap {
+  claim result.evidence.identifier == old identifier
+  claim if holders.size > 1 and @are_holders_before(@members.size, old identifier, holders) {
+    @is_overlap(result)
+  } by {
+    prove @holds(holders[0], old identifier)
+      and @holds(holders[1], old identifier)
+      and holders[0] != holders[1]
+  }
+
   var records = List<Text>(), stored = List<Text>()
-  for member in holders {
+  for at, member in holders {
+    invariant every name: Name {
+      name.is_among(records, stored) == any holder in holders[..at] { @is_named(holder, name) }
+    }
+
     edit ids = if @is_stored(member) { stored } else { records }
     ids.push(@members[member].id)
   }
 
   Overlap { evidence: Frozen.of(Match { identifier, records, stored }), holders }
+}
+
+pub spec fn Pool.is_named(self, member: Int, name: Name) -> Bool {
+  0 <= member < @members.size
+    and @members[member].id == name.id
+    and (name.source is :batch) == (member < @batch_size)
+}
+
+pub spec fn Pool.holds(self, member: Int, identifier: Identifier) -> Bool {
+  0 <= member < @members.size and @members[member].identifiers.has(identifier)
+}
+
+// Whether a batch record has this identifier in common with another member.
+pub spec fn Pool.is_common(self, identifier: Identifier) -> Bool {
+  any record in 0..@batch_size {
+    @holds(record, identifier)
+      and any other in 0..@members.size { other != record and @holds(other, identifier) }
+  }
+}
+
+// Whether this is a real match, which names all the holders of its identifier and nobody else.
+pub spec fn Pool.is_match(self, evidence: Match) -> Bool {
+  @is_common(evidence.identifier) and every name: Name {
+    name.is_among(evidence.records, evidence.stored) == any member in 0..@members.size {
+      @is_named(member, name) and @holds(member, evidence.identifier)
+    }
+  }
+}
+
+pub spec fn Pool.is_overlap(self, overlap: Overlap) -> Bool {
+  @is_match(overlap.evidence) and every member: Size {
+    overlap.holders.has(member) == @holds(member, overlap.evidence.identifier)
+  }
+}
+
+// Whether these are the identifier's holders up to `end`, once each, or none if the batch lacks it.
+spec fn Pool.are_holders_before(self, end: Int, identifier: Identifier, holders: [Size]) -> Bool {
+  holders.all_distinct(each => each) and every member: Size {
+    holders.has(member)
+      == (member < end
+        and @holds(member, identifier)
+        and any record in 0..@batch_size { @holds(record, identifier) })
+  }
 }

@@ -21,6 +21,14 @@ pub spec fn agree(policy: Policy, first: Record, second: Record) -> Bool {
 }
 
 pub type Source = stored | batch
+
+// A batch record and a stored entity may have the same id, so a proof says which list it means.
+pub spec data Name { source: Source, id: Text }
+
+pub spec fn Name.is_among(self, records: [Text], stored: [Text]) -> Bool {
+  if @source is :batch { records.has(@id) } else { stored.has(@id) }
+}
+
 pub type Flaw = repeated_id | unknown_kind(Text)
 pub data InvalidRecord { source: Source, id: Text, flaw: Flaw }
 
