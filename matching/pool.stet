@@ -15,7 +15,7 @@ pub Match is Shown {
 pub data Overlap { evidence: Frozen<Match>, holders: List<Size> }
 
 // The batch's records come first.
-pub type Pool { pub readonly members: List<Record>, batch_size: Size }
+pub type Pool { pub readonly members: List<Record>, pub readonly batch_size: Size }
   where batch_size <= members.size
   claim every record in @members { record.identifiers.all_distinct(each => each) }
 

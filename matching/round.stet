@@ -1,0 +1,39 @@
+// The terms for what's claimed of matching one kind. They mention no order of records or values.
+
+import ./identifier { Identifier }
+import ./policy { Kind }
+import ./pool { Pool }
+
+// The groups as the stronger kinds left them. `labels` gives each member's group.
+pub spec data Round { stronger: List<Kind>, pool: Pool, labels: List<Size> }
+
+pub spec fn Round.holds(self, group: Int, identifier: Identifier) -> Bool {
+  any member in 0..@labels.size { @labels[member] == group and @pool.holds(member, identifier) }
+}
+
+pub spec fn Round.has_stored(self, group: Int) -> Bool {
+  any member in 0..@labels.size { @labels[member] == group and member >= @pool.batch_size }
+}
+
+pub spec fn Round.is_anchor(self, identifier: Identifier) -> Bool {
+  any kind in @stronger { kind.name == identifier.kind and kind.is_single_valued }
+}
+
+pub spec fn Round.is_anchored(self, group: Int) -> Bool {
+  @has_stored(group) or any each: Identifier { @is_anchor(each) and @holds(group, each) }
+}
+
+// Whether these groups hold this stronger single value, and another of its kind.
+pub spec fn Round.mismatch_on(self, groups: [Size], identifier: Identifier) -> Bool {
+  @is_anchor(identifier)
+    and (any group in groups { @holds(group, identifier) })
+    and any other: Identifier {
+      other.kind == identifier.kind
+        and other.value != identifier.value
+        and any group in groups { @holds(group, other) }
+    }
+}
+
+pub spec fn Round.have_mismatch(self, groups: [Size]) -> Bool {
+  any identifier: Identifier { @mismatch_on(groups, identifier) }
+}
