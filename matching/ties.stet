@@ -7,6 +7,11 @@ import ./pool { Match, Overlap }
 pub data Tie { evidence: Frozen<Match>, groups: List<Size> }
 
 pub fn Tie.new(overlap: Overlap, labels: [Size]) -> Tie {
+  claim result.evidence == overlap.evidence, result.groups.all_distinct(group => group)
+  claim every group: Size {
+    result.groups.has(group) == any member in overlap.holders { labels.get(member) == group }
+  }
+
   Tie {
     evidence: overlap.evidence,
     groups: distinct(overlap.holders.map(member => labels[member])),
@@ -16,22 +21,149 @@ pub fn Tie.new(overlap: Overlap, labels: [Size]) -> Tie {
 // Splits ties into chains. Two ties are in one chain if they meet in a group that `passes_through`
 // accepts.
 pub fn chains(ties: [Tie], passes_through: fn(Size) -> Bool) -> List<List<Tie>> {
+  claim every chain in result {
+    every tie in chain { ties.has(tie) }
+  }
+
+  claim every tie in ties {
+    any chain in result { chain.has(tie) }
+  }
+
+  // A chain goes as far as it can, and no further.
+  claim every chain in result {
+    every tie in chain {
+      every other in ties {
+        if any group in tie.groups { passes_through(group) and other.groups.has(group) } {
+          chain.has(other)
+        }
+      }
+    }
+  }
+
+  claim every side: [Size] {
+    if no_tie_leaves(side, ties, passes_through) {
+      every chain in result {
+        every a in chain {
+          every b in chain { a.is_within(side) == b.is_within(side) }
+        }
+      }
+    }
+  }
+
   var sets = UnionFind(), first_tie_of = Map<Size, Size>()
   for at, tie in ties {
-    for group in tie.groups {
+    invariant every group, first in first_tie_of {
+      first < ties.size and ties[first].groups.has(group)
+    }
+
+    invariant every done in 0..at {
+      has_joined(sets, first_tie_of, done, ties[done].groups, passes_through)
+    }
+
+    invariant joins_only_chains(sets, ties, passes_through)
+
+    for position, group in tie.groups {
+      invariant every each, first in first_tie_of {
+        first < ties.size and ties[first].groups.has(each)
+      }
+
+      invariant every done in 0..at {
+        has_joined(sets, first_tie_of, done, ties[done].groups, passes_through)
+      }
+
+      invariant has_joined(sets, first_tie_of, at, tie.groups[..position], passes_through)
+      invariant joins_only_chains(sets, ties, passes_through)
+
       if passes_through(group) { _ = sets.union(at, first_tie_of.get_or_insert(group, at)) }
     }
   }
 
-  var by_root = Map<Size, List<Tie>>()
-  for at, tie in ties { by_root.get_or_insert(sets.find(at), []).push(tie) }
-  by_root.values()
+  split_by_label(ties, sets.labels(ties.size))
 }
 
-pub fn groups_in(chain: [Tie]) -> List<Size> { distinct(chain.flat_map(tie => tie.groups)) }
+fn split_by_label(ties: [Tie], labels: [Size]) -> List<List<Tie>> {
+  require labels.size == ties.size
+
+  claim every tie in ties {
+    any chain in result { chain.has(tie) }
+  }
+
+  claim every chain in result {
+    any label: Size {
+      every tie: Tie {
+        chain.has(tie) == any at in 0..ties.size { ties[at] == tie and labels[at] == label }
+      }
+    }
+  }
+
+  var by_label = Map<Size, List<Tie>>()
+  for at, tie in ties {
+    invariant every done in 0..at { by_label.has(labels[done]) }
+    invariant every label, chain in by_label {
+      every each: Tie {
+        chain.has(each) == any done in 0..at { ties[done] == each and labels[done] == label }
+      }
+    }
+
+    by_label.get_or_insert(labels[at], []).push(tie)
+  }
+
+  by_label.values()
+}
+
+pub fn groups_in(chain: [Tie]) -> List<Size> {
+  claim result.all_distinct(group => group)
+  claim every group: Size {
+    result.has(group) == any tie in chain { tie.groups.has(group) }
+  }
+
+  distinct(chain.flat_map(tie => tie.groups))
+}
 
 fn distinct(take labels: List<Size>) -> List<Size> {
   labels.sort()
   labels.dedup()
   labels
+}
+
+pub spec fn Tie.is_within(self, side: [Size]) -> Bool {
+  every group in @groups { side.has(group) }
+}
+
+pub spec fn no_tie_leaves(side: [Size], ties: [Tie], passes_through: fn(Size) -> Bool) -> Bool {
+  every tie in ties {
+    every group in tie.groups {
+      if passes_through(group) and side.has(group) { tie.is_within(side) }
+    }
+  }
+}
+
+// Whether the tie at this position is in one set with the first tie of each group that it passes.
+spec fn has_joined(
+  sets: UnionFind,
+  first_tie_of: Map<Size, Size>,
+  at: Int,
+  groups: [Size],
+  passes_through: fn(Size) -> Bool,
+) -> Bool {
+  every group in groups {
+    if passes_through(group) {
+      first_tie_of.get(group) is some(first)
+        and sets.smallest_in_set(first) == sets.smallest_in_set(at)
+    }
+  }
+}
+
+spec fn joins_only_chains(sets: UnionFind, ties: [Tie], passes_through: fn(Size) -> Bool) -> Bool {
+  every side: [Size] {
+    if no_tie_leaves(side, ties, passes_through) {
+      every a in 0..ties.size {
+        every b in 0..ties.size {
+          if sets.smallest_in_set(a) == sets.smallest_in_set(b) {
+            ties[a].is_within(side) == ties[b].is_within(side)
+          }
+        }
+      }
+    }
+  }
 }
