@@ -97,6 +97,13 @@ pub fn Anchors.is_anchored(self, group: Size) -> Bool {
   @has_stored[group] or @columns.any(column => column.held[group] is not :nothing)
 }
 
+// Whether joining these groups would join two that are anchored.
+pub fn Anchors.is_bridge(self, groups: [Size]) -> Bool {
+  claim if groups.all_distinct(group => group) { result == @round.is_bridge(groups) }
+
+  groups.count(group => @is_anchored(group)) > 1
+}
+
 // Whether joining these groups would put two values of a stronger single-valued kind together.
 pub fn Anchors.have_mismatch(self, groups: [Size]) -> Bool {
   claim result == @round.have_mismatch(groups)

@@ -5,11 +5,12 @@
 
 import graph { UnionFind }
 import ./anchors { Anchors }
+import ./cutting { Cut }
 import ./identifier { Identifier }
 import ./policy { Policy }
 import ./pool { Match, Pool }
 import ./record { Record }
-import ./ties { Tie, chains, groups_in }
+import ./ties { Tie }
 
 // What an identifier that several members hold means for one group.
 pub type Ruling =
@@ -74,28 +75,13 @@ pub fn find_groups(policy: Policy, pool: Pool) -> List<Group> {
     } else {
       labels = linker.sets.labels(pool.members.size)
       anchors = Anchors(policy.kinds[..rank], pool, labels)
-      all_ties = overlaps.map(overlap => Tie(overlap, labels))
-      for chain in chains(all_ties, _ => true) { linker.follow(chain, anchors) }
+      cut = Cut(overlaps.map(overlap => Tie(overlap, labels)), anchors)
+      for tie in cut.linked { linker.link(tie) }
+      for tie in cut.disputed { linker.dispute(tie, anchors) }
     }
   }
 
   linker.groups(pool)
-}
-
-// Links a whole chain, unless that would overrule a stronger mismatch. Then the chain is cut at its
-// anchored groups, and only the pieces that don't run between two of them are linked.
-fn Linker.follow(edit self, chain: [Tie], anchors: Anchors) {
-  if not anchors.have_mismatch(groups_in(chain)) {
-    for tie in chain { @link(tie) }
-    return
-  }
-
-  for piece in chains(chain, group => not anchors.is_anchored(group)) {
-    is_bridge = groups_in(piece).count(group => anchors.is_anchored(group)) > 1
-    for tie in piece {
-      if is_bridge and tie.groups.size > 1 { @dispute(tie, anchors) } else { @link(tie) }
-    }
-  }
 }
 
 fn Linker.link(edit self, tie: Tie) {

@@ -20,6 +20,7 @@ pub spec fn Round.is_anchor(self, identifier: Identifier) -> Bool {
 }
 
 pub spec fn Round.is_anchored(self, group: Int) -> Bool {
+  opaque
   @has_stored(group) or any each: Identifier { @is_anchor(each) and @holds(group, each) }
 }
 
@@ -36,4 +37,10 @@ pub spec fn Round.mismatch_on(self, groups: [Size], identifier: Identifier) -> B
 
 pub spec fn Round.have_mismatch(self, groups: [Size]) -> Bool {
   any identifier: Identifier { @mismatch_on(groups, identifier) }
+}
+
+pub spec fn Round.is_bridge(self, groups: [Size]) -> Bool {
+  any a in groups {
+    @is_anchored(a) and any b in groups { a != b and @is_anchored(b) }
+  }
 }

@@ -18,37 +18,13 @@ pub fn Tie.new(overlap: Overlap, labels: [Size]) -> Tie {
   }
 }
 
-// Splits ties into chains. Two ties are in one chain if they meet in a group that `passes_through`
-// accepts.
-pub fn chains(ties: [Tie], passes_through: fn(Size) -> Bool) -> List<List<Tie>> {
-  claim every chain in result {
-    every tie in chain { ties.has(tie) }
-  }
-
+// Splits ties into chains. Two ties are in one chain if they meet in a group that isn't a stop.
+pub fn chains(ties: [Tie], stops: Set<Size>) -> List<List<Tie>> {
   claim every tie in ties {
     any chain in result { chain.has(tie) }
   }
 
-  // A chain goes as far as it can, and no further.
-  claim every chain in result {
-    every tie in chain {
-      every other in ties {
-        if any group in tie.groups { passes_through(group) and other.groups.has(group) } {
-          chain.has(other)
-        }
-      }
-    }
-  }
-
-  claim every side: [Size] {
-    if no_tie_leaves(side, ties, passes_through) {
-      every chain in result {
-        every a in chain {
-          every b in chain { a.is_within(side) == b.is_within(side) }
-        }
-      }
-    }
-  }
+  claim every chain in result { is_chain(chain, ties, stops) }
 
   var sets = UnionFind(), first_tie_of = Map<Size, Size>()
   for at, tie in ties {
@@ -57,10 +33,10 @@ pub fn chains(ties: [Tie], passes_through: fn(Size) -> Bool) -> List<List<Tie>> 
     }
 
     invariant every done in 0..at {
-      has_joined(sets, first_tie_of, done, ties[done].groups, passes_through)
+      has_joined(sets, first_tie_of, done, ties[done].groups, stops)
     }
 
-    invariant joins_only_chains(sets, ties, passes_through)
+    invariant joins_only_chains(sets, ties, stops)
 
     for position, group in tie.groups {
       invariant every each, first in first_tie_of {
@@ -68,13 +44,13 @@ pub fn chains(ties: [Tie], passes_through: fn(Size) -> Bool) -> List<List<Tie>> 
       }
 
       invariant every done in 0..at {
-        has_joined(sets, first_tie_of, done, ties[done].groups, passes_through)
+        has_joined(sets, first_tie_of, done, ties[done].groups, stops)
       }
 
-      invariant has_joined(sets, first_tie_of, at, tie.groups[..position], passes_through)
-      invariant joins_only_chains(sets, ties, passes_through)
+      invariant has_joined(sets, first_tie_of, at, tie.groups[..position], stops)
+      invariant joins_only_chains(sets, ties, stops)
 
-      if passes_through(group) { _ = sets.union(at, first_tie_of.get_or_insert(group, at)) }
+      if not stops.has(group) { _ = sets.union(at, first_tie_of.get_or_insert(group, at)) }
     }
   }
 
@@ -113,9 +89,7 @@ fn split_by_label(ties: [Tie], labels: [Size]) -> List<List<Tie>> {
 
 pub fn groups_in(chain: [Tie]) -> List<Size> {
   claim result.all_distinct(group => group)
-  claim every group: Size {
-    result.has(group) == any tie in chain { tie.groups.has(group) }
-  }
+  claim are_groups_in(result, chain)
 
   distinct(chain.flat_map(tie => tie.groups))
 }
@@ -124,6 +98,30 @@ fn distinct(take labels: List<Size>) -> List<Size> {
   labels.sort()
   labels.dedup()
   labels
+}
+
+// Whether these are some of the ties, which go as far as they can and can't be split in two.
+pub spec fn is_chain(chain: [Tie], ties: [Tie], stops: Set<Size>) -> Bool {
+  (every tie in chain {
+    ties.has(tie) and every other in ties {
+      every group in tie.groups {
+        if not stops.has(group) and other.groups.has(group) { chain.has(other) }
+      }
+    }
+  })
+    and every side: [Size] {
+      if no_tie_leaves(side, ties, group => not stops.has(group)) {
+        every a in chain {
+          every b in chain { a.is_within(side) == b.is_within(side) }
+        }
+      }
+    }
+}
+
+pub spec fn are_groups_in(groups: [Size], chain: [Tie]) -> Bool {
+  every group: Size {
+    groups.has(group) == any tie in chain { tie.groups.has(group) }
+  }
 }
 
 pub spec fn Tie.is_within(self, side: [Size]) -> Bool {
@@ -144,19 +142,19 @@ spec fn has_joined(
   first_tie_of: Map<Size, Size>,
   at: Int,
   groups: [Size],
-  passes_through: fn(Size) -> Bool,
+  stops: Set<Size>,
 ) -> Bool {
   every group in groups {
-    if passes_through(group) {
+    if not stops.has(group) {
       first_tie_of.get(group) is some(first)
         and sets.smallest_in_set(first) == sets.smallest_in_set(at)
     }
   }
 }
 
-spec fn joins_only_chains(sets: UnionFind, ties: [Tie], passes_through: fn(Size) -> Bool) -> Bool {
+spec fn joins_only_chains(sets: UnionFind, ties: [Tie], stops: Set<Size>) -> Bool {
   every side: [Size] {
-    if no_tie_leaves(side, ties, passes_through) {
+    if no_tie_leaves(side, ties, group => not stops.has(group)) {
       every a in 0..ties.size {
         every b in 0..ties.size {
           if sets.smallest_in_set(a) == sets.smallest_in_set(b) {
