@@ -3,12 +3,48 @@
 part cutting_lemmas
 
 import ./anchors { Anchors }
+import ./identifier { Identifier }
+import ./pool { Pool }
 import ./round { Round }
-import ./ties { Tie, are_groups_in, chains, groups_in, is_chain, no_tie_leaves }
+import ./ties {
+  Tie, ties_of, are_all_ties, are_groups_in, chains, groups_in, is_chain, no_tie_leaves,
+}
 
 pub data Cut { linked: List<Tie> = [], disputed: List<Tie> = [] }
 
-pub fn Cut.new(ties: [Tie], anchors: Anchors) -> Cut {
+pub fn Cut.of_kind(kind: Str, pool: Pool, labels: [Size], anchors: Anchors) -> Cut {
+  proved require anchors.round.pool == pool, anchors.round.labels == labels
+
+  claim every tie in result.linked {
+    tie.is_real(anchors.round)
+      and tie.evidence.identifier.kind == kind
+      and not anchors.round.disputes(tie.evidence.identifier)
+  }
+
+  claim every tie in result.disputed {
+    tie.is_real(anchors.round)
+      and tie.evidence.identifier.kind == kind
+      and anchors.round.disputes(tie.evidence.identifier)
+  }
+
+  claim every value: Identifier {
+    if value.kind == kind and pool.is_common(value) {
+      (any tie in result.linked { tie.evidence.identifier == value })
+        or any tie in result.disputed { tie.evidence.identifier == value }
+    }
+  }
+
+  ties = ties_of(kind, pool, labels, anchors.round)
+  prove every tie in ties {
+    is_disputed(tie, ties, anchors.round) == anchors.round.disputes(tie.evidence.identifier)
+  } by {
+    tie_stands_for_its_value(tie, ties, anchors.round)
+  }
+
+  Cut(ties, anchors)
+}
+
+fn Cut.new(ties: [Tie], anchors: Anchors) -> Cut {
   claim every tie in ties { result.has(tie) }
   claim result.is_right(ties, anchors.round)
 
@@ -66,14 +102,14 @@ fn Cut.add_pieces(edit self, chain: [Tie], anchors: Anchors, ties: [Tie]) {
   }
 }
 
-pub spec fn Cut.has(self, tie: Tie) -> Bool { @linked.has(tie) or @disputed.has(tie) }
+spec fn Cut.has(self, tie: Tie) -> Bool { @linked.has(tie) or @disputed.has(tie) }
 
-pub spec fn Cut.is_right(self, ties: [Tie], round: Round) -> Bool {
+spec fn Cut.is_right(self, ties: [Tie], round: Round) -> Bool {
   (every tie in @linked { ties.has(tie) and not is_disputed(tie, ties, round) })
     and every tie in @disputed { ties.has(tie) and is_disputed(tie, ties, round) }
 }
 
-pub spec fn is_disputed(tie: Tie, ties: [Tie], round: Round) -> Bool {
+spec fn is_disputed(tie: Tie, ties: [Tie], round: Round) -> Bool {
   tie.groups.size > 1 and leads_to_mismatch(tie, ties, round) and is_on_bridge(tie, ties, round)
 }
 

@@ -62,3 +62,30 @@ proof fn piece_is_judged_as_one(
     }
   }
 }
+
+proof fn tie_stands_for_its_value(tie: Tie, ties: [Tie], round: Round) {
+  spec value = tie.evidence.identifier
+
+  require are_all_ties(ties, value.kind, round), tie.is_real(round)
+
+  claim is_disputed(tie, ties, round) == round.disputes(value)
+
+  prove if tie.groups.size > 1 {
+    round.holds(tie.groups[0], value)
+      and round.holds(tie.groups[1], value)
+      and tie.groups[0] != tie.groups[1]
+  }
+
+  prove every side: [Size] {
+    round.has_all_reached(side, value, false)
+        == (tie.is_within(side) and no_tie_leaves(side, ties, _ => true))
+      and round.has_all_reached(side, value, true)
+        == (tie.is_within(side)
+          and no_tie_leaves(side, ties, group => not round.is_anchored(group)))
+  } by {
+    prove tie.is_within(side) == round.encloses(side, value)
+    prove every each in ties {
+      each.is_within(side) == round.encloses(side, each.evidence.identifier)
+    }
+  }
+}

@@ -67,15 +67,14 @@ pub fn find_groups(policy: Policy, pool: Pool) -> List<Group> {
 
   var linker = Linker { sets: UnionFind() }
   for rank, kind in policy.kinds {
-    overlaps = pool.overlaps(kind.name)
     if kind.can_be_shared {
-      for overlap in overlaps {
+      for overlap in pool.overlaps(kind.name) {
         for member in overlap.holders { linker.file(member, :shareable, overlap.evidence) }
       }
     } else {
       labels = linker.sets.labels(pool.members.size)
       anchors = Anchors(policy.kinds[..rank], pool, labels)
-      cut = Cut(overlaps.map(overlap => Tie(overlap, labels)), anchors)
+      cut = Cut.of_kind(kind.name, pool, labels, anchors)
       for tie in cut.linked { linker.link(tie) }
       for tie in cut.disputed { linker.dispute(tie, anchors) }
     }

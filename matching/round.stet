@@ -44,3 +44,43 @@ pub spec fn Round.is_bridge(self, groups: [Size]) -> Bool {
     @is_anchored(a) and any b in groups { a != b and @is_anchored(b) }
   }
 }
+
+pub spec fn Round.encloses(self, side: [Size], value: Identifier) -> Bool {
+  every group: Size {
+    if @holds(group, value) { side.has(group) }
+  }
+}
+
+// Whether `side` has the holders of `start`, and all the groups that values of its kind lead on to.
+pub spec fn Round.has_all_reached(
+  self,
+  side: [Size],
+  start: Identifier,
+  stops_at_anchors: Bool,
+) -> Bool {
+  @encloses(side, start) and every value: Identifier {
+    every group in side {
+      if value.kind == start.kind
+          and @pool.is_common(value)
+          and @holds(group, value)
+          and not (stops_at_anchors and @is_anchored(group)) {
+        @encloses(side, value)
+      }
+    }
+  }
+}
+
+// Whether a value mustn't link its holders: its chain has a stronger mismatch, and its piece of
+// that chain runs between two anchored groups.
+pub spec fn Round.disputes(self, value: Identifier) -> Bool {
+  opaque
+  (any a: Size {
+    @holds(a, value) and any b: Size { a != b and @holds(b, value) }
+  })
+    and (every side: [Size] {
+      if @has_all_reached(side, value, stops_at_anchors: false) { @have_mismatch(side) }
+    })
+    and every side: [Size] {
+      if @has_all_reached(side, value, stops_at_anchors: true) { @is_bridge(side) }
+    }
+}

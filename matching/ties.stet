@@ -1,12 +1,21 @@
 // The values of one kind as ties between groups, and the chains that those ties form.
 
 import graph { UnionFind }
-import ./pool { Match, Overlap }
+import ./identifier { Identifier }
+import ./pool { Match, Overlap, Pool }
+import ./round { Round }
 
 // A value, and the labels of the groups that hold it.
 pub data Tie { evidence: Frozen<Match>, groups: List<Size> }
 
-pub fn Tie.new(overlap: Overlap, labels: [Size]) -> Tie {
+pub fn ties_of(kind: Str, pool: Pool, labels: [Size], round: ProofOnly<Round>) -> List<Tie> {
+  proved require round.pool == pool, round.labels == labels
+  claim are_all_ties(result, kind, round)
+
+  pool.overlaps(kind).map(overlap => Tie(overlap, labels))
+}
+
+fn Tie.new(overlap: Overlap, labels: [Size]) -> Tie {
   claim result.evidence == overlap.evidence, result.groups.all_distinct(group => group)
   claim every group: Size {
     result.groups.has(group) == any member in overlap.holders { labels.get(member) == group }
@@ -121,6 +130,21 @@ pub spec fn is_chain(chain: [Tie], ties: [Tie], stops: Set<Size>) -> Bool {
 pub spec fn are_groups_in(groups: [Size], chain: [Tie]) -> Bool {
   every group: Size {
     groups.has(group) == any tie in chain { tie.groups.has(group) }
+  }
+}
+
+pub spec fn are_all_ties(ties: [Tie], kind: Str, round: Round) -> Bool {
+  (every tie in ties { tie.is_real(round) and tie.evidence.identifier.kind == kind })
+    and every value: Identifier {
+      if value.kind == kind and round.pool.is_common(value) {
+        any tie in ties { tie.evidence.identifier == value }
+      }
+    }
+}
+
+pub spec fn Tie.is_real(self, round: Round) -> Bool {
+  round.pool.is_match(@evidence) and @groups.all_distinct(group => group) and every group: Size {
+    @groups.has(group) == round.holds(group, @evidence.identifier)
   }
 }
 
