@@ -4,6 +4,7 @@ part deciding_lemmas
 
 import ./grouping { Group, find_groups, times_grouped }
 import ./identifier { Identifier, distinct }
+import ./linking { Linker }
 import ./plan { Conflict, Creation, Plan, Reason, Update, Withheld, named_agree }
 import ./policy { Policy }
 import ./pool { Pool }
@@ -19,7 +20,7 @@ pub fn decide(policy: Policy, pool: Pool) -> Plan {
     result.times_decided(id) == pool.batch().count(record => record.id == id)
   }
 
-  groups = find_groups(policy, pool)
+  groups = find_groups(Linker(policy, pool), pool)
   var plan = Plan {}
   for at, group in groups {
     invariant every id: Text { plan.times_decided(id) == times_grouped(groups[..at], id) }

@@ -90,3 +90,7 @@ pub spec fn Policy.is_mismatch(self, a: Identifier, b: Identifier) -> Bool {
     and a.value != b.value
     and any kind in @kinds { kind.name == a.kind and kind.is_single_valued }
 }
+
+pub spec fn Policy.links_by(self, identifier: Identifier) -> Bool {
+  any kind in @kinds { kind.name == identifier.kind and not kind.can_be_shared }
+}

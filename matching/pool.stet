@@ -130,6 +130,7 @@ pub spec fn Pool.holds(self, member: Int, identifier: Identifier) -> Bool {
 
 // Whether a batch record has this identifier in common with another member.
 pub spec fn Pool.is_common(self, identifier: Identifier) -> Bool {
+  opaque
   any record in 0..@batch_size {
     @holds(record, identifier)
       and any other in 0..@members.size { other != record and @holds(other, identifier) }
@@ -138,6 +139,7 @@ pub spec fn Pool.is_common(self, identifier: Identifier) -> Bool {
 
 // Whether this is a real match, which names all the holders of its identifier and nobody else.
 pub spec fn Pool.is_match(self, evidence: Match) -> Bool {
+  opaque
   @is_common(evidence.identifier) and every name: Name {
     name.is_among(evidence.records, evidence.stored) == any member in 0..@members.size {
       @is_named(member, name) and @holds(member, evidence.identifier)

@@ -1,0 +1,193 @@
+// Follows chains of identifiers, to find which members of a pool stand for one entity. The kinds
+// are matched strongest first, and a group is never split. All the values of a kind are judged
+// against the groups as the stronger kinds left them, so that no order decides between equals.
+
+part linking_terms
+
+import graph { UnionFind }
+import ./anchors { Anchors }
+import ./cutting { Cut }
+import ./identifier { Identifier }
+import ./policy { Policy }
+import ./pool { Match, Pool }
+import ./round { Round }
+import ./ties { Tie }
+
+// What an identifier that several members hold means for one group.
+pub type Ruling =
+  // All of its holders are in this group.
+  | link
+  // Other groups hold it too, and this stronger identifier shows that they're different.
+  | overruled(Identifier)
+  // Other groups hold it too, and nothing shows whether this one is the same entity as any of them.
+  | ambiguous
+  // Its kind can be shared, so it's no proof either way.
+  | shareable
+
+pub data Finding { ruling: Ruling, evidence: Frozen<Match> }
+
+// Each finding is filed under a member, and goes to whichever group that member ends up in.
+pub type Linker {
+  pub readonly sets: UnionFind,
+  pub readonly findings: List<(Size, Finding)> = [],
+  pub readonly policy: ProofOnly<Policy>,
+  pub readonly pool: ProofOnly<Pool>,
+}
+  claim every member: Size { @are_together(@sets.smallest_in_set(member), member) }
+  claim every (member, finding) in @findings { @is_true(member, finding) }
+
+pub fn Linker.new(policy: Policy, pool: Pool) -> Linker {
+  claim result.is_for(policy, pool), result.has_settled(policy.kinds.size)
+
+  var linker = Linker { sets: UnionFind(), policy: proof_only(policy), pool: proof_only(pool) }
+  for rank, kind in policy.kinds {
+    invariant linker.is_for(policy, pool), linker.has_settled(rank)
+
+    if kind.can_be_shared {
+      linker.note_shared(kind.name, pool)
+    } else {
+      linker.match_kind(rank, policy, pool)
+    }
+  }
+
+  linker
+}
+
+fn Linker.note_shared(edit self, kind: Str, pool: Pool) {
+  proved require @pool == pool
+  proved require every value: Identifier {
+    if value.kind == kind { not @policy.links_by(value) }
+  }
+
+  claim @builds_on(old self)
+
+  for overlap in pool.overlaps(kind) {
+    invariant @builds_on(old self)
+
+    for member in overlap.holders {
+      invariant @builds_on(old self)
+
+      @file(member, :shareable, overlap.evidence)
+    }
+  }
+}
+
+fn Linker.match_kind(edit self, rank: Size, policy: Policy, pool: Pool) {
+  require rank < policy.kinds.size
+  proved require @is_for(policy, pool), not policy.kinds[rank].can_be_shared
+
+  claim @builds_on(old self)
+  claim every value: Identifier {
+    if value.kind == policy.kinds[rank].name and pool.is_common(value) { @is_settled(value) }
+  }
+
+  labels = @sets.labels(pool.members.size)
+  anchors = Anchors(policy.kinds[..rank], pool, labels)
+  cut = Cut.of_kind(policy.kinds[rank].name, pool, labels, anchors)
+  for at, tie in cut.linked {
+    invariant @builds_on(old self), @is_in(anchors.round)
+    invariant every done in cut.linked[..at] { @is_settled(done.evidence.identifier) }
+
+    @link(tie, anchors.round)
+  }
+
+  for at, tie in cut.disputed {
+    invariant @builds_on(old self), @is_in(anchors.round)
+    invariant every done in cut.linked { @is_settled(done.evidence.identifier) }
+    invariant every done in cut.disputed[..at] { @is_settled(done.evidence.identifier) }
+
+    @dispute(tie, anchors)
+  }
+}
+
+fn Linker.link(edit self, tie: Tie, round: ProofOnly<Round>) {
+  proved require @is_in(round), tie.is_real(round), @policy.links_by(tie.evidence.identifier)
+  claim @builds_on(old self), @is_settled(tie.evidence.identifier)
+
+  first = tie.groups[0]
+  for at, group in tie.groups {
+    invariant @builds_on(old self)
+    invariant every done in tie.groups[..at] { @are_together(done, first) }
+
+    @join(first, group)
+  }
+
+  @file(first, :link, tie.evidence)
+}
+
+fn Linker.dispute(edit self, tie: Tie, anchors: Anchors) {
+  proved require @is_in(anchors.round), tie.is_real(anchors.round)
+  claim @builds_on(old self), @is_settled(tie.evidence.identifier)
+
+  rulings = rulings_on(tie, anchors)
+  for at, (group, ruling) in rulings {
+    invariant @builds_on(old self)
+    invariant every (done, _) in rulings[..at] { @is_denied(done, tie.evidence.identifier) }
+
+    @file(group, ruling, tie.evidence)
+  }
+}
+
+// Rules on a tie that can't be linked. A loose group could belong to either end of its bridge. An
+// anchored one has only the other anchored groups for rivals, and keeps the value if it has none.
+fn rulings_on(tie: Tie, anchors: Anchors) -> List<(Size, Ruling)> {
+  claim every (group, ruling) in result {
+    tie.groups.has(group)
+      and (ruling is :ambiguous
+        or (ruling is :overruled(stronger)
+          and anchors.round.holds(group, stronger)
+          and anchors.round.mismatch_on(tie.groups, stronger)))
+  }
+
+  claim every keeper in tie.groups {
+    is_ruled_on(result, keeper) or every other in tie.groups {
+      other == keeper or (is_ruled_on(result, other) and not anchors.round.has_stored(other))
+    }
+  }
+
+  var rulings = List<(Size, Ruling)>(), rivals = List<Size>()
+  for at, group in tie.groups {
+    invariant every each: Size {
+      rivals.has(each) == (tie.groups[..at].has(each) and anchors.round.is_anchored(each))
+    }
+
+    invariant every each in tie.groups[..at] { rivals.has(each) or is_ruled_on(rulings, each) }
+    invariant every (each, ruling) in rulings { tie.groups.has(each) and ruling is :ambiguous }
+
+    if anchors.is_anchored(group) { rivals.push(group) } else { rulings.push((group, :ambiguous)) }
+  }
+
+  if rivals.size > 1 { rulings.append(rulings_between(rivals, anchors)) }
+  rulings
+}
+
+fn rulings_between(rivals: [Size], anchors: Anchors) -> List<(Size, Ruling)> {
+  require rivals.size > 1
+
+  claim every rival in rivals { is_ruled_on(result, rival) }
+  claim every (group, ruling) in result {
+    rivals.has(group)
+      and (ruling is :ambiguous
+        or (ruling is :overruled(stronger)
+          and anchors.round.holds(group, stronger)
+          and anchors.round.mismatch_on(rivals, stronger)))
+  }
+
+  identifiers =
+    anchors.telling_apart(rivals) else return rivals.map(rival => (rival, Ruling.ambiguous))
+  List.filled_by(rivals.size, at => (rivals[at], Ruling.overruled(identifiers[at])))
+}
+
+fn Linker.join(edit self, a: Size, b: Size) {
+  claim @builds_on(old self), @are_together(a, b)
+
+  _ = @sets.union(a, b)
+}
+
+fn Linker.file(edit self, member: Size, ruling: Ruling, evidence: Frozen<Match>) {
+  proved require @is_true(member, Finding { ruling, evidence })
+  claim @builds_on(old self), identical(@sets, old @sets)
+  claim @findings == old @findings + [(member, Finding { ruling, evidence })]
+
+  @findings.push((member, Finding { ruling, evidence }))
+}

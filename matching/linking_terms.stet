@@ -1,0 +1,88 @@
+// The terms for what's claimed of a Linker.
+
+part of linking
+
+pub spec fn Linker.is_for(self, policy: Policy, pool: Pool) -> Bool {
+  identical(@policy, policy) and @pool == pool
+}
+
+pub spec fn Linker.are_together(self, a: Int, b: Int) -> Bool {
+  @sets.smallest_in_set(a) == @sets.smallest_in_set(b)
+}
+
+pub spec fn Linker.group_holds(self, member: Int, value: Identifier) -> Bool {
+  any holder in 0..@pool.members.size {
+    @pool.holds(holder, value) and @are_together(holder, member)
+  }
+}
+
+pub spec fn Linker.is_true(self, member: Int, finding: Finding) -> Bool {
+  value = finding.evidence.identifier
+  @pool.is_match(finding.evidence) and @group_holds(member, value) and match finding.ruling {
+    :link => @policy.links_by(value) and every holder in 0..@pool.members.size {
+      if @pool.holds(holder, value) { @are_together(holder, member) }
+    }
+    :overruled(stronger) => @group_holds(member, stronger)
+    :ambiguous => true
+    :shareable => not @policy.links_by(value)
+  }
+}
+
+pub spec fn Finding.denies(self, value: Identifier) -> Bool {
+  @evidence.identifier == value and (@ruling is :overruled(_) or @ruling is :ambiguous)
+}
+
+pub spec fn Linker.is_denied(self, member: Int, value: Identifier) -> Bool {
+  any (other, finding) in @findings { finding.denies(value) and @are_together(other, member) }
+}
+
+// Whether a holder can only be given this value if those outside its group are denied it, and don't
+// have it stored already.
+pub spec fn Linker.is_settled(self, value: Identifier) -> Bool {
+  every holder in 0..@pool.members.size {
+    every other in 0..@pool.members.size {
+      if @pool.holds(holder, value)
+          and @pool.holds(other, value)
+          and not @are_together(holder, other) {
+        @is_denied(holder, value) or (other < @pool.batch_size and @is_denied(other, value))
+      }
+    }
+  }
+}
+
+// Whether the values of the strongest `count` kinds are all settled.
+pub spec fn Linker.has_settled(self, count: Int) -> Bool {
+  every rank, kind in @policy.kinds {
+    every value: Identifier {
+      if rank < count
+          and not kind.can_be_shared
+          and value.kind == kind.name
+          and @pool.is_common(value) {
+        @is_settled(value)
+      }
+    }
+  }
+}
+
+spec fn Linker.builds_on(self, earlier: Linker) -> Bool {
+  @is_for(earlier.policy, earlier.pool)
+    and (every a: Size {
+      every b: Size {
+        if earlier.are_together(a, b) { @are_together(a, b) }
+      }
+    })
+    and every value: Identifier {
+      if earlier.is_settled(value) { @is_settled(value) }
+    }
+}
+
+// Whether this has kept together the groups that a round began with.
+spec fn Linker.is_in(self, round: Round) -> Bool {
+  round.pool == @pool
+    and round.labels.size == @pool.members.size
+    and every member, label in round.labels { @are_together(member, label) }
+}
+
+spec fn is_ruled_on(rulings: [(Size, Ruling)], group: Size) -> Bool {
+  any (each, _) in rulings { each == group }
+}
