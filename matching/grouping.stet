@@ -36,7 +36,13 @@ pub spec fn times_grouped(groups: [Group], id: Text) -> Int {
 pub fn find_groups(linker: Linker, pool: Pool) -> List<Group> {
   from pool
 
+  proved require linker.pool == pool
+
   claim every group in result { group.is_from(pool.stored(), pool.batch()) }
+  claim every group in result {
+    any member in 0..pool.batch_size { group.is_that_of(member, linker) }
+  }
+
   claim every id: Text {
     times_grouped(result, id) == pool.batch().count(record => record.id == id)
   }
@@ -49,6 +55,13 @@ pub fn find_groups(linker: Linker, pool: Pool) -> List<Group> {
         == pool.batch().first_items(member).count(each => each.id == id)
     }
 
+    invariant every done in 0..min(member, pool.batch_size) { groups.has(labels[done]) }
+    invariant every label, group in groups {
+      is_label_in_batch(label, linker)
+        and group.has_members_before(member, label, linker)
+        and group.findings.is_empty()
+    }
+
     if not pool.is_stored(member) {
       groups.get_or_insert(labels[member], Group {}).records.push(record)
     } else if edit groups.get(labels[member]) is some(group) {
@@ -56,9 +69,49 @@ pub fn find_groups(linker: Linker, pool: Pool) -> List<Group> {
     }
   }
 
-  for (member, finding) in linker.findings {
+  for at, (member, finding) in linker.findings {
+    invariant every label, group in groups {
+      is_label_in_batch(label, linker)
+        and group.has_members_before(pool.members.size, label, linker)
+        and group.has_findings_before(at, label, linker)
+    }
+
     if edit groups.get(labels[member]) is some(group) { group.findings.push(finding) }
   }
 
   groups.values()
+}
+
+// Whether this has just the members that are linked to one of them, and just their findings.
+pub spec fn Group.is_that_of(self, member: Int, linker: Linker) -> Bool {
+  label = linker.sets.smallest_in_set(member)
+  @has_members_before(linker.pool.members.size, label, linker)
+    and @has_findings_before(linker.findings.size, label, linker)
+}
+
+spec fn Group.has_members_before(self, end: Int, label: Int, linker: Linker) -> Bool {
+  members = linker.pool.members
+  (every record: Record {
+    @records.has(record) == any member in 0..linker.pool.batch_size {
+      member < end and members[member] == record and linker.sets.smallest_in_set(member) == label
+    }
+  })
+    and (every entity: Record {
+      @stored.has(entity) == any member in linker.pool.batch_size..members.size {
+        member < end and members[member] == entity and linker.sets.smallest_in_set(member) == label
+      }
+    })
+    and @stored.all_distinct(entity => entity.id)
+}
+
+spec fn Group.has_findings_before(self, end: Int, label: Int, linker: Linker) -> Bool {
+  every finding: Finding {
+    @findings.has(finding) == any at, (member, each) in linker.findings {
+      at < end and each == finding and linker.sets.smallest_in_set(member) == label
+    }
+  }
+}
+
+spec fn is_label_in_batch(label: Int, linker: Linker) -> Bool {
+  any member in 0..linker.pool.batch_size { linker.sets.smallest_in_set(member) == label }
 }

@@ -17,9 +17,15 @@ pub data Overlap { evidence: Frozen<Match>, holders: List<Size> }
 // The batch's records come first.
 pub type Pool { pub readonly members: List<Record>, pub readonly batch_size: Size }
   where batch_size <= members.size
+  claim every a, first in @members {
+    every b, second in @members {
+      if first.id == second.id and (a < @batch_size) == (b < @batch_size) { a == b }
+    }
+  }
   claim every record in @members { record.identifiers.all_distinct(each => each) }
 
 pub fn Pool.new(take stored: List<Record>, take batch: List<Record>) -> Pool {
+  proved require batch.all_distinct(record => record.id), stored.all_distinct(record => record.id)
   proved require every record in batch + stored { record.identifiers.all_distinct(each => each) }
   claim result.batch() == old batch and result.stored() == old stored
 
