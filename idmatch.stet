@@ -4,11 +4,16 @@
 pub module
 
 import ./matching/deciding
+import ./matching/grouping
 import ./matching/identifier as identifiers
+import ./matching/linking
 import ./matching/plan as plans
 import ./matching/policy as policies
 import ./matching/pool as pools
 import ./matching/record as records
+import ./promises { Input }
+import ./proofs/run
+import ./proofs/storing
 
 pub type Identifier = identifiers.Identifier
 pub type Kind = policies.Kind
@@ -31,9 +36,12 @@ pub type Match = pools.Match
 // Links a batch to the stored entities and to itself, and says what to do with each of its records.
 // It fails if either list repeats an id, or has a value of a kind that the policy doesn't rank.
 pub fn resolve(policy: Policy, stored: [Record], batch: [Record]) -> Plan fails InvalidRecord {
+  spec input = Input { policy, stored, batch }
+
   claim succeeds == (records.are_valid(policy, stored) and records.are_valid(policy, batch))
   claim if succeeds { result.keeps_single_values(policy) }
   claim if succeeds { result.respects_mismatches(policy, stored, batch) }
+  claim if succeeds { input.is_accounted_for(result) }
   claim if succeeds {
     every record in batch { result.times_decided(record.id) == 1 }
   }
@@ -45,8 +53,14 @@ pub fn resolve(policy: Policy, stored: [Record], batch: [Record]) -> Plan fails 
   proof records.distinct_ids_occur_once(incoming)
 
   pool = pools.Pool(entities, incoming)
-  plan = deciding.decide(policy, pool)
-  proof deciding.holds_before_cleaning(plan, policy, pool, stored, batch)
+  linker = linking.Linker(policy, pool)
+  plan = deciding.decide(policy, grouping.find_groups(linker, pool))
+  proof {
+    run.cleaning_keeps_what_matters(pool, input)
+    storing.identifiers_are_accounted_for(plan, linker, input)
+    storing.no_decision_has_a_mismatch(plan, input)
+  }
+
   plan
 }
 

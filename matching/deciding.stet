@@ -1,31 +1,24 @@
 // Turns each group of records into a creation, an update or a conflict.
 
-part deciding_lemmas
+part deciding_terms
 
-import ./grouping { Group, find_groups, times_grouped }
+import ./decision { Decision, decisions }
+import ./grouping { Group, times_grouped }
 import ./identifier { Identifier, distinct }
-import ./linking { Linker }
-import ./plan { Conflict, Creation, Plan, Reason, Update, Withheld, named_agree }
+import ./plan { Conflict, Creation, Plan, Reason, Update, Withheld }
 import ./policy { Policy }
-import ./pool { Pool }
-import ./record { Record, agree, covers }
 
-pub fn decide(policy: Policy, pool: Pool) -> Plan {
-  proved require pool.batch().all_distinct(record => record.id)
-  proved require pool.stored().all_distinct(record => record.id)
-
-  claim result.respects_mismatches(policy, pool.stored(), pool.batch())
-  claim result.keeps_single_values(policy)
-  claim every id: Text {
-    result.times_decided(id) == pool.batch().count(record => record.id == id)
+pub fn decide(policy: Policy, groups: [Group]) -> Plan {
+  claim every decision in decisions(result) {
+    any group in groups { is_decision_for(decision, policy, group) }
   }
 
-  groups = find_groups(Linker(policy, pool), pool)
+  claim every id: Text { result.times_decided(id) == times_grouped(groups, id) }
+
   var plan = Plan {}
   for at, group in groups {
     invariant every id: Text { plan.times_decided(id) == times_grouped(groups[..at], id) }
 
-    proof ids_name_the_group(policy, group, pool.stored(), pool.batch())
     add_decision(edit plan, policy, group)
   }
 
@@ -33,18 +26,8 @@ pub fn decide(policy: Policy, pool: Pool) -> Plan {
 }
 
 fn add_decision(edit plan: Plan, policy: Policy, group: Group) {
-  claim if (old plan).keeps_single_values(policy) { plan.keeps_single_values(policy) }
-  claim every creation in plan.creations {
-    (old plan.creations).has(creation)
-      or (agrees(policy, group) and creation.records == group.records.map(record => record.id))
-  }
-
-  claim every update in plan.updates {
-    (old plan.updates).has(update)
-      or (agrees(policy, group)
-        and update.records == group.records.map(record => record.id)
-        and group.stored.size > 0
-        and update.stored == group.stored[0].id)
+  claim every decision in decisions(plan) {
+    decisions(old plan).has(decision) or is_decision_for(decision, policy, group)
   }
 
   claim every id: Text {
@@ -56,15 +39,10 @@ fn add_decision(edit plan: Plan, policy: Policy, group: Group) {
   links = group.evidence(ruling => ruling is :link)
   known = group.stored.flat_map(entity => entity.identifiers)
   held = distinct(known + group.records.flat_map(record => record.identifiers))
-  prove every record in group.records {
-    every each in record.identifiers { held.has(each) }
+  prove every value: Identifier {
+    held.has(value) == group.holds(value) and known.has(value) == group.has_stored(value)
   }
 
-  prove every entity in group.stored {
-    every each in entity.identifiers { held.has(each) }
-  }
-
-  prove if policy.allows(held) { agrees(policy, group) }
   withheld = withheld_from(group, known)
   identifiers = without(held, withheld.map(each => each.disputed.identifier))
 
@@ -83,7 +61,7 @@ fn add_decision(edit plan: Plan, policy: Policy, group: Group) {
 // Withheld identifiers count here too, since a second value is no less wrong for being someone
 // else's.
 fn contradictions(policy: Policy, group: Group, held: [Identifier]) -> List<Reason> {
-  claim if result.is_empty() { policy.allows(held) }
+  claim if result.is_empty() { policy.allows(held) and group.stored.size <= 1 }
 
   var reasons = List<Reason>()
   for kind in policy.kinds {
@@ -99,6 +77,10 @@ fn contradictions(policy: Policy, group: Group, held: [Identifier]) -> List<Reas
 // If a new entity would have only shareable identifiers, no later import could find it, and each
 // would create it again. So then any match at all is a reason to ask.
 fn doubts(policy: Policy, group: Group, identifiers: [Identifier]) -> List<Reason> {
+  claim if result.is_empty() {
+    every finding in group.findings { finding.ruling is not :ambiguous }
+  }
+
   is_findable = identifiers.any(identifier => not policy.can_be_shared(identifier.kind))
   unsettled = group.evidence(ruling => ruling is :ambiguous or not is_findable)
   unsettled.map(evidence => Reason.ambiguous(evidence))
@@ -106,6 +88,11 @@ fn doubts(policy: Policy, group: Group, identifiers: [Identifier]) -> List<Reaso
 
 // A stored entity keeps the identifiers that it's known by, even those that are disputed.
 fn withheld_from(group: Group, known: [Identifier]) -> List<Withheld> {
+  claim every value: Identifier {
+    (any each in result { each.disputed.identifier == value })
+      == (group.is_overruled(value) and not known.has(value))
+  }
+
   kept = Set.of(known)
   group.findings.filter_map(finding => {
     :overruled(overruled_by) = finding.ruling else return none
@@ -115,14 +102,11 @@ fn withheld_from(group: Group, known: [Identifier]) -> List<Withheld> {
 }
 
 fn without(take identifiers: List<Identifier>, unwanted: [Identifier]) -> List<Identifier> {
+  claim every each: Identifier {
+    result.has(each) == ((old identifiers).has(each) and not unwanted.has(each))
+  }
+
   unwanted_set = Set.of(unwanted)
   identifiers.retain(identifier => not unwanted_set.has(identifier))
   identifiers
-}
-
-spec fn agrees(policy: Policy, group: Group) -> Bool {
-  every record in group.records {
-    (every other in group.records { agree(policy, record, other) })
-      and every entity in group.stored { agree(policy, record, entity) }
-  }
 }

@@ -1,5 +1,6 @@
 // Sorts a pool into groups that each stand for one entity.
 
+import ./identifier { Identifier }
 import ./linking { Finding, Linker, Ruling }
 import ./pool { Match, Pool }
 import ./record { Record }
@@ -23,11 +24,6 @@ pub fn Group.evidence(self, is_wanted: fn(Ruling) -> Bool) -> List<Frozen<Match>
   found
 }
 
-pub spec fn Group.is_from(self, stored: [Record], batch: [Record]) -> Bool {
-  (every record in @records { batch.has(record) })
-    and every entity in @stored { stored.has(entity) }
-}
-
 pub spec fn times_grouped(groups: [Group], id: Text) -> Int {
   groups.sum(group => group.records.count(record => record.id == id))
 }
@@ -38,7 +34,6 @@ pub fn find_groups(linker: Linker, pool: Pool) -> List<Group> {
 
   proved require linker.pool == pool
 
-  claim every group in result { group.is_from(pool.stored(), pool.batch()) }
   claim every group in result {
     any member in 0..pool.batch_size { group.is_that_of(member, linker) }
   }
@@ -80,6 +75,20 @@ pub fn find_groups(linker: Linker, pool: Pool) -> List<Group> {
   }
 
   groups.values()
+}
+
+pub spec fn Group.holds(self, value: Identifier) -> Bool {
+  @has_stored(value) or any record in @records { record.identifiers.has(value) }
+}
+
+pub spec fn Group.has_stored(self, value: Identifier) -> Bool {
+  any entity in @stored { entity.identifiers.has(value) }
+}
+
+pub spec fn Group.is_overruled(self, value: Identifier) -> Bool {
+  any finding in @findings {
+    finding.ruling is :overruled(_) and finding.evidence.identifier == value
+  }
 }
 
 // Whether this has just the members that are linked to one of them, and just their findings.

@@ -50,7 +50,7 @@ pub fn canonical(policy: Policy, records: [Record]) -> List<Record> {
   }
 
   claim is_canonical(policy, result)
-  claim covers(policy, result, records)
+  claim are_cleaned(policy, result, records)
   claim are_valid(policy, result) == are_valid(policy, records)
 
   var cleaned = records.map(record => record.cleaned(policy))
@@ -68,14 +68,19 @@ pub fn Record.cleaned(self, policy: Policy) -> Record {
   Record { id: @id, identifiers: distinct(meaningful) }
 }
 
-// Whether each original has a cleaned record with its id and all of its meaningful identifiers.
-pub spec fn covers(policy: Policy, cleaned: [Record], originals: [Record]) -> Bool {
-  every original in originals {
-    any record in cleaned {
-      record.id == original.id and every each in original.identifiers {
-        if policy.is_meaningful(each) { record.identifiers.has(each) }
-      }
+// Whether these are the originals in some order, each with just its meaningful identifiers.
+pub spec fn are_cleaned(policy: Policy, records: [Record], originals: [Record]) -> Bool {
+  (every original in originals {
+    any record in records { is_cleaned(policy, record, original) }
+  })
+    and every record in records {
+      any original in originals { is_cleaned(policy, record, original) }
     }
+}
+
+spec fn is_cleaned(policy: Policy, record: Record, original: Record) -> Bool {
+  record.id == original.id and every each: Identifier {
+    record.identifiers.has(each) == (original.identifiers.has(each) and policy.is_meaningful(each))
   }
 }
 

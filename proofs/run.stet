@@ -1,0 +1,114 @@
+// What each stage of `resolve` claims, gathered in one place, and put in terms of the caller's
+// records.
+
+import /matching/deciding { is_decision_for }
+import /matching/decision { Decision, decisions }
+import /matching/grouping { Group }
+import /matching/identifier { Identifier }
+import /matching/linking { Linker }
+import /matching/plan { Plan }
+import /matching/pool { Pool }
+import /matching/record { Name, Record, are_cleaned }
+import /promises { Input }
+
+pub spec fn is_pool_of(pool: Pool, input: Input) -> Bool {
+  every name: Name {
+    input.has(name) == (any member in 0..pool.members.size { pool.is_named(member, name) })
+      and every value: Identifier {
+        input.holds(name, value) == any member in 0..pool.members.size {
+          pool.is_named(member, name) and pool.holds(member, value)
+        }
+      }
+  }
+}
+
+pub spec fn is_linker_of(linker: Linker, input: Input) -> Bool {
+  identical(linker.policy, input.policy) and is_pool_of(linker.pool, input)
+}
+
+pub proof fn cleaning_keeps_what_matters(pool: Pool, input: Input) {
+  require are_cleaned(input.policy, pool.stored(), input.stored)
+  require are_cleaned(input.policy, pool.batch(), input.batch)
+
+  claim is_pool_of(pool, input)
+}
+
+// One decision, with its group and one of that group's batch records.
+pub spec data Case { input: Input, linker: Linker, decision: Decision, group: Group, member: Int }
+
+pub spec fn Case.is_right(self) -> Bool {
+  is_linker_of(@linker, @input)
+    and 0 <= @member < @linker.pool.batch_size
+    and @group.is_that_of(@member, @linker)
+    and is_decision_for(@decision, @input.policy, @group)
+}
+
+pub spec fn is_plan_of(plan: Plan, linker: Linker, input: Input) -> Bool {
+  is_linker_of(linker, input) and every decision in decisions(plan) {
+    any group: Group {
+      any member in 0..linker.pool.batch_size {
+        Case { input, linker, decision, group, member }.is_right()
+      }
+    }
+  }
+}
+
+pub spec fn name_of(member: Int, pool: Pool) -> Name {
+  require 0 <= member < pool.members.size
+  claim pool.is_named(member, result)
+
+  Name {
+    source: if member < pool.batch_size { :batch } else { :stored },
+    id: pool.members[member].id,
+  }
+}
+
+// Whether a decision names just the members that are linked to this one.
+pub spec fn is_about(decision: Decision, member: Int, linker: Linker) -> Bool {
+  every name: Name {
+    decision.names(name) == any other in 0..linker.pool.members.size {
+      linker.pool.is_named(other, name) and linker.are_together(other, member)
+    }
+  }
+}
+
+pub proof fn ids_name_the_group(case: Case) {
+  require case.is_right()
+
+  claim is_about(case.decision, case.member, case.linker)
+}
+
+pub proof fn group_holds_what_its_members_do(case: Case) {
+  require case.is_right()
+
+  claim every value: Identifier {
+    case.group.holds(value) == case.linker.group_holds(case.member, value)
+  }
+
+  claim every value: Identifier {
+    case.group.holds(value)
+      == case.input.any_holds(case.decision.records, case.decision.stored, value)
+  }
+
+  claim every value: Identifier {
+    case.group.has_stored(value) == case.input.any_holds([], case.decision.stored, value)
+  }
+
+  ids_name_the_group(case)
+  spec pool = case.linker.pool
+  prove every name: Name {
+    every value: Identifier {
+      if name.is_among([], case.decision.stored) and case.input.holds(name, value) {
+        case.group.has_stored(value)
+      }
+    }
+  } by {
+    prove name.source is :stored and case.decision.names(name)
+  }
+
+  prove every member in 0..pool.members.size {
+    every value: Identifier {
+      if pool.holds(member, value) { case.input.holds(name_of(member, pool), value) }
+    }
+  }
+}
