@@ -12,6 +12,7 @@ import ./matching/policy as policies
 import ./matching/pool as pools
 import ./matching/record as records
 import ./promises { Input }
+import ./proofs/dividing
 import ./proofs/run
 import ./proofs/storing
 
@@ -42,6 +43,9 @@ pub fn resolve(policy: Policy, stored: [Record], batch: [Record]) -> Plan fails 
   claim if succeeds { result.keeps_single_values(policy) }
   claim if succeeds { result.respects_mismatches(policy, stored, batch) }
   claim if succeeds { input.is_accounted_for(result) }
+  claim if succeeds { input.is_divided_by(result) }
+  claim if succeeds { input.store_has_no_new_mismatch(result) }
+  claim if succeeds { input.store_loses_nothing(result) }
   claim if succeeds {
     every record in batch { result.times_decided(record.id) == 1 }
   }
@@ -59,6 +63,8 @@ pub fn resolve(policy: Policy, stored: [Record], batch: [Record]) -> Plan fails 
     run.cleaning_keeps_what_matters(pool, input)
     storing.identifiers_are_accounted_for(plan, linker, input)
     storing.no_decision_has_a_mismatch(plan, input)
+    dividing.decisions_are_apart(plan, linker, input)
+    storing.store_keeps_its_rules(plan, input)
   }
 
   plan

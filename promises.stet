@@ -3,7 +3,7 @@
 
 import ./matching/decision { Decision, decisions }
 import ./matching/identifier { Identifier }
-import ./matching/plan { Plan }
+import ./matching/plan { Creation, Plan }
 import ./matching/policy { Policy }
 import ./matching/record { Name, Record }
 
@@ -49,5 +49,68 @@ pub spec fn Input.is_accounted_for_in(self, decision: Decision) -> Bool {
     (is_new or not is_withheld)
       and decision.added.has(value) == (is_new and not is_withheld)
       and decision.identifiers.has(value) == (is_known or decision.added.has(value))
+  }
+}
+
+// Whether each decision has a batch record, and names only real records and entities, which no
+// other decision names.
+pub spec fn Input.is_divided_by(self, plan: Plan) -> Bool {
+  every at, decision in decisions(plan) {
+    decision.records.size > 0 and every name: Name {
+      if decision.names(name) {
+        @has(name)
+          and every other_at, other in decisions(plan) { other_at == at or not other.names(name) }
+      }
+    }
+  }
+}
+
+// An entity once a plan has been carried out, with the ids of all that went into it.
+pub spec data Entity {
+  is_written: Bool,
+  records: List<Text>,
+  stored: List<Text>,
+  identifiers: List<Identifier>,
+}
+
+// This doesn't suppose that an entity is updated only once. The last update wins.
+pub spec fn Entity.updated(before: Record, plan: Plan) -> Entity {
+  updates = plan.updates.filter(update => update.stored == before.id)
+  Entity {
+    is_written: updates.size > 0,
+    records: updates.flat_map(update => update.records),
+    stored: [before.id],
+    identifiers: if updates.last() is some(last) { last.identifiers } else { before.identifiers },
+  }
+}
+
+pub spec fn Entity.created(creation: Creation) -> Entity {
+  Entity {
+    is_written: true,
+    records: creation.records,
+    stored: [],
+    identifiers: creation.identifiers,
+  }
+}
+
+pub spec fn Input.store_after(self, plan: Plan) -> List<Entity> {
+  @stored.map(before => Entity.updated(before, plan))
+    + plan.creations.map(each => Entity.created(each))
+}
+
+// Rules 1 and 2. An entity that isn't written stays as it was, even with two single values.
+pub spec fn Input.store_has_no_new_mismatch(self, plan: Plan) -> Bool {
+  every entity in @store_after(plan) {
+    if entity.is_written {
+      @policy.allows(entity.identifiers) and @have_no_mismatch(entity.records, entity.stored)
+    }
+  }
+}
+
+pub spec fn Input.store_loses_nothing(self, plan: Plan) -> Bool {
+  every at, before in @stored {
+    every value in before.identifiers {
+      if @policy.is_meaningful(value) { @store_after(plan)[at].identifiers.has(value) }
+    }
   }
 }

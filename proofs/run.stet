@@ -78,6 +78,20 @@ pub proof fn ids_name_the_group(case: Case) {
   claim is_about(case.decision, case.member, case.linker)
 }
 
+pub proof fn each_decision_is_about_a_group(plan: Plan, linker: Linker, input: Input) {
+  require is_plan_of(plan, linker, input)
+
+  claim every decision in decisions(plan) {
+    any member in 0..linker.pool.batch_size { is_about(decision, member, linker) }
+  }
+
+  prove every case: Case {
+    if case.is_right() { is_about(case.decision, case.member, case.linker) }
+  } by {
+    ids_name_the_group(case)
+  }
+}
+
 pub proof fn group_holds_what_its_members_do(case: Case) {
   require case.is_right()
 

@@ -4,8 +4,8 @@ import /matching/decision { Decision, decisions }
 import /matching/grouping { Group }
 import /matching/linking { Linker }
 import /matching/plan { Plan }
-import /matching/record { Name }
-import /promises { Input }
+import /matching/record { Name, Record }
+import /promises { Entity, Input }
 import ./run { Case, group_holds_what_its_members_do, is_plan_of }
 
 pub proof fn identifiers_are_accounted_for(plan: Plan, linker: Linker, input: Input) {
@@ -47,5 +47,73 @@ pub proof fn no_decision_has_a_mismatch(plan: Plan, input: Input) {
         input.holds(Name { source: :stored, id: entity.id }, value)
       }
     }
+  }
+}
+
+pub spec fn is_written_by(entity: Entity, decision: Decision) -> Bool {
+  not decision.is_conflict
+    and entity.records == decision.records
+    and entity.stored == decision.stored
+    and entity.identifiers == decision.identifiers
+}
+
+pub proof fn entity_is_updated_once(before: Record, plan: Plan, input: Input) {
+  require input.is_divided_by(plan)
+
+  spec entity = Entity.updated(before, plan)
+  claim if entity.is_written {
+    any decision in decisions(plan) { is_written_by(entity, decision) }
+  }
+
+  spec name = Name { source: :stored, id: before.id }
+  prove every at, update in plan.updates {
+    decisions(plan)[plan.creations.size + at] == Decision.of_update(update)
+      and Decision.of_update(update).names(name) == (update.stored == before.id)
+  }
+
+  prove every a, first in plan.updates {
+    every b, second in plan.updates {
+      if first.stored == before.id and second.stored == before.id { a == b }
+    }
+  }
+
+  spec updates = plan.updates.filter(update => update.stored == before.id)
+  prove updates.size <= 1
+  prove if updates.size == 1 { is_written_by(entity, Decision.of_update(updates[0])) }
+}
+
+pub proof fn store_keeps_its_rules(plan: Plan, input: Input) {
+  require input.is_divided_by(plan), input.is_accounted_for(plan)
+
+  claim input.store_has_no_new_mismatch(plan)
+  claim input.store_loses_nothing(plan)
+
+  prove every before in input.stored {
+    entity = Entity.updated(before, plan)
+    if entity.is_written {
+      any decision in decisions(plan) { is_written_by(entity, decision) }
+    }
+  } by {
+    entity_is_updated_once(before, plan, input)
+  }
+
+  prove every creation in plan.creations {
+    decisions(plan).has(Decision.of_creation(creation))
+      and is_written_by(Entity.created(creation), Decision.of_creation(creation))
+  }
+
+  prove every entity in input.store_after(plan) {
+    if entity.is_written {
+      any decision in decisions(plan) { is_written_by(entity, decision) }
+    }
+  }
+
+  prove every before in input.stored {
+    every value in before.identifiers {
+      if input.policy.is_meaningful(value) { Entity.updated(before, plan).identifiers.has(value) }
+    }
+  } by {
+    prove input.holds(Name { source: :stored, id: before.id }, value)
+    prove input.any_holds([], [before.id], value)
   }
 }
