@@ -13,6 +13,7 @@ import ./matching/pool as pools
 import ./matching/record as records
 import ./promises { Input }
 import ./proofs/dividing
+import ./proofs/giving
 import ./proofs/run
 import ./proofs/storing
 
@@ -45,6 +46,7 @@ pub fn resolve(policy: Policy, stored: [Record], batch: [Record]) -> Plan fails 
   claim if succeeds { input.is_accounted_for(result) }
   claim if succeeds { input.is_divided_by(result) }
   claim if succeeds { input.store_has_no_new_mismatch(result) }
+  claim if succeeds { input.store_has_no_new_duplicate(result) }
   claim if succeeds { input.store_loses_nothing(result) }
   claim if succeeds {
     every record in batch { result.times_decided(record.id) == 1 }
@@ -65,6 +67,7 @@ pub fn resolve(policy: Policy, stored: [Record], batch: [Record]) -> Plan fails 
     storing.no_decision_has_a_mismatch(plan, input)
     dividing.decisions_are_apart(plan, linker, input)
     storing.store_keeps_its_rules(plan, input)
+    giving.no_value_is_given_twice(plan, linker, input)
   }
 
   plan

@@ -114,3 +114,17 @@ pub spec fn Input.store_loses_nothing(self, plan: Plan) -> Bool {
     }
   }
 }
+
+// Rule 6. An entity that gains a value which can't be shared is then its only holder.
+pub spec fn Input.store_has_no_new_duplicate(self, plan: Plan) -> Bool {
+  store = @store_after(plan)
+  every at, entity in store {
+    every value in entity.identifiers {
+      if entity.is_written
+          and @policy.links_by(value)
+          and not @any_holds([], entity.stored, value) {
+        every other_at, other in store { other_at == at or not other.identifiers.has(value) }
+      }
+    }
+  }
+}
