@@ -12,6 +12,7 @@ import ./matching/policy as policies
 import ./matching/pool as pools
 import ./matching/record as records
 import ./promises { Input }
+import ./proofs/connecting
 import ./proofs/dividing
 import ./proofs/giving
 import ./proofs/run
@@ -48,6 +49,7 @@ pub fn resolve(policy: Policy, stored: [Record], batch: [Record]) -> Plan fails 
   claim if succeeds { input.store_has_no_new_mismatch(result) }
   claim if succeeds { input.store_has_no_new_duplicate(result) }
   claim if succeeds { input.store_loses_nothing(result) }
+  claim if succeeds { input.links_are_right(result) }
   claim if succeeds {
     every record in batch { result.times_decided(record.id) == 1 }
   }
@@ -68,6 +70,7 @@ pub fn resolve(policy: Policy, stored: [Record], batch: [Record]) -> Plan fails 
     dividing.decisions_are_apart(plan, linker, input)
     storing.store_keeps_its_rules(plan, input)
     giving.no_value_is_given_twice(plan, linker, input)
+    connecting.links_hold_each_decision_together(plan, linker, input)
   }
 
   plan

@@ -5,6 +5,7 @@ import ./matching/decision { Decision, decisions }
 import ./matching/identifier { Identifier }
 import ./matching/plan { Creation, Plan }
 import ./matching/policy { Policy }
+import ./matching/pool { Match }
 import ./matching/record { Name, Record }
 
 pub spec data Input { policy: Policy, stored: List<Record>, batch: List<Record> }
@@ -127,4 +128,51 @@ pub spec fn Input.store_has_no_new_duplicate(self, plan: Plan) -> Bool {
       }
     }
   }
+}
+
+// Whether a batch record has this value in common with another record, or with a stored entity.
+pub spec fn Input.is_common(self, value: Identifier) -> Bool {
+  any record: Name {
+    record.source is :batch
+      and @holds(record, value)
+      and any other: Name { other != record and @holds(other, value) }
+  }
+}
+
+pub spec fn Input.is_match(self, evidence: Match) -> Bool {
+  @is_common(evidence.identifier) and every name: Name {
+    name.is_among(evidence.records, evidence.stored) == @holds(name, evidence.identifier)
+  }
+}
+
+// Whether `side` has all of a value's holders, or none of them.
+pub spec fn Input.is_on_one_side(self, side: [Name], value: Identifier) -> Bool {
+  every a: Name {
+    every b: Name {
+      if @holds(a, value) and @holds(b, value) { side.has(a) == side.has(b) }
+    }
+  }
+}
+
+// Each link is a real match within the decision. And however the decision's members are split in
+// two, one of its links runs between the parts.
+pub spec fn Input.is_held_together(self, decision: Decision) -> Bool {
+  (every link in decision.links {
+    @is_match(link) and @policy.links_by(link.identifier) and every name: Name {
+      if @holds(name, link.identifier) { decision.names(name) }
+    }
+  })
+    and every side: [Name] {
+      if every link in decision.links { @is_on_one_side(side, link.identifier) } {
+        every a: Name {
+          every b: Name {
+            if decision.names(a) and decision.names(b) { side.has(a) == side.has(b) }
+          }
+        }
+      }
+    }
+}
+
+pub spec fn Input.links_are_right(self, plan: Plan) -> Bool {
+  every decision in decisions(plan) { @is_held_together(decision) }
 }

@@ -7,6 +7,7 @@ import ./grouping { Group, times_grouped }
 import ./identifier { Identifier, distinct }
 import ./plan { Conflict, Creation, Plan, Reason, Update, Withheld }
 import ./policy { Policy }
+import ./pool { Match }
 
 pub fn decide(policy: Policy, groups: [Group]) -> Plan {
   claim every decision in decisions(result) {
@@ -37,6 +38,7 @@ fn add_decision(edit plan: Plan, policy: Policy, group: Group) {
 
   records = group.records.map(record => record.id)
   links = group.evidence(ruling => ruling is :link)
+  prove lists_the_links(links, group)
   known = group.stored.flat_map(entity => entity.identifiers)
   held = distinct(known + group.records.flat_map(record => record.identifiers))
   prove every value: Identifier {

@@ -6,7 +6,19 @@ pub spec fn is_decision_for(decision: Decision, policy: Policy, group: Group) ->
   opaque
   decision.records == group.records.map(record => record.id)
     and decision.stored == group.stored.map(entity => entity.id)
+    and lists_the_links(decision.links, group)
     and (decision.is_conflict or stores_what_it_may(decision, policy, group))
+}
+
+pub spec fn lists_the_links(links: [Frozen<Match>], group: Group) -> Bool {
+  (every link in links {
+    any finding in group.findings { finding.ruling is :link and finding.evidence == link }
+  })
+    and every finding in group.findings {
+      if finding.ruling is :link {
+        any link in links { link.identifier == finding.evidence.identifier }
+      }
+    }
 }
 
 pub spec fn stores_what_it_may(decision: Decision, policy: Policy, group: Group) -> Bool {

@@ -15,13 +15,32 @@ pub data Group {
 // The evidence for each finding whose ruling is wanted. Groups that were joined later may each have
 // had the same finding, and it's listed once.
 pub fn Group.evidence(self, is_wanted: fn(Ruling) -> Bool) -> List<Frozen<Match>> {
-  var found = List<Frozen<Match>>()
-  for finding in @findings {
-    if is_wanted(finding.ruling) { found.push(finding.evidence) }
+  each_once(@findings.filter_map(finding => if is_wanted(finding.ruling) {
+    finding.evidence
+  } else {
+    none
+  }))
+}
+
+fn each_once(take found: List<Frozen<Match>>) -> List<Frozen<Match>> {
+  claim every evidence in result { (old found).has(evidence) }
+  claim every evidence in old found {
+    any kept in result { kept.identifier == evidence.identifier }
   }
 
+  proof one_of_each_is_kept(found)
   found.dedup_by(evidence => evidence.identifier)
   found
+}
+
+proof fn one_of_each_is_kept(found: [Frozen<Match>]) {
+  spec kept = found.deduped_by(evidence => evidence.identifier)
+  claim every evidence in kept { found.has(evidence) }
+  claim every evidence in found {
+    any each in kept { each.identifier == evidence.identifier }
+  }
+
+  if found.size > 0 { one_of_each_is_kept(found[..found.size - 1]) }
 }
 
 pub spec fn times_grouped(groups: [Group], id: Text) -> Int {

@@ -33,8 +33,12 @@ pub type Linker {
   pub readonly policy: ProofOnly<Policy>,
   pub readonly pool: ProofOnly<Pool>,
 }
-  claim every member: Size { @are_together(@sets.smallest_in_set(member), member) }
+  claim has_roots(@sets)
   claim every (member, finding) in @findings { @is_true(member, finding) }
+  // Only links hold a group together.
+  claim every side: [Size] {
+    if @no_link_crosses(side) { @no_group_crosses(side) }
+  }
 
 pub fn Linker.new(policy: Policy, pool: Pool) -> Linker {
   claim result.is_for(policy, pool), result.has_settled(policy.kinds.size)
@@ -104,15 +108,45 @@ fn Linker.link(edit self, tie: Tie, round: ProofOnly<Round>) {
   proved require @is_in(round), tie.is_real(round), @policy.links_by(tie.evidence.identifier)
   claim @builds_on(old self), @is_settled(tie.evidence.identifier)
 
-  first = tie.groups[0]
-  for at, group in tie.groups {
-    invariant @builds_on(old self)
-    invariant every done in tie.groups[..at] { @are_together(done, first) }
-
-    @join(first, group)
+  spec before = self
+  prove every member in 0..@pool.members.size {
+    is_with_any(@sets, member, tie.groups) == @group_holds(member, tie.evidence.identifier)
   }
 
-  @file(first, :link, tie.evidence)
+  join_all(edit @sets, tie.groups)
+  @findings.push((tie.groups[0], Finding { ruling: :link, evidence: tie.evidence }))
+  prove every side: [Size] {
+    if @no_link_crosses(side) { @no_group_crosses(side) }
+  } by {
+    prove before.no_link_crosses(side) and @pool.is_on_one_side(side, tie.evidence.identifier)
+    prove before.no_group_crosses(side)
+  }
+}
+
+fn join_all(edit sets: UnionFind, members: [Size]) {
+  claim every a: Size {
+    every b: Size {
+      (sets.smallest_in_set(a) == sets.smallest_in_set(b))
+        == ((old sets).smallest_in_set(a) == (old sets).smallest_in_set(b)
+          or (is_with_any(old sets, a, members) and is_with_any(old sets, b, members)))
+    }
+  }
+
+  claim if has_roots(old sets) { has_roots(sets) }
+
+  for at, member in members {
+    invariant if has_roots(old sets) { has_roots(sets) }
+    invariant every a: Size {
+      every b: Size {
+        (sets.smallest_in_set(a) == sets.smallest_in_set(b))
+          == ((old sets).smallest_in_set(a) == (old sets).smallest_in_set(b)
+            or (is_with_any(old sets, a, members[..at])
+              and is_with_any(old sets, b, members[..at])))
+      }
+    }
+
+    _ = sets.union(members[0], member)
+  }
 }
 
 fn Linker.dispute(edit self, tie: Tie, anchors: Anchors) {
@@ -176,12 +210,6 @@ fn rulings_between(rivals: [Size], anchors: Anchors) -> List<(Size, Ruling)> {
   identifiers =
     anchors.telling_apart(rivals) else return rivals.map(rival => (rival, Ruling.ambiguous))
   List.filled_by(rivals.size, at => (rivals[at], Ruling.overruled(identifiers[at])))
-}
-
-fn Linker.join(edit self, a: Size, b: Size) {
-  claim @builds_on(old self), @are_together(a, b)
-
-  _ = @sets.union(a, b)
 }
 
 fn Linker.file(edit self, member: Size, ruling: Ruling, evidence: Frozen<Match>) {

@@ -28,6 +28,22 @@ pub spec fn Linker.is_true(self, member: Int, finding: Finding) -> Bool {
   }
 }
 
+// A *side* is any set of members. That no group crosses one unless a link does is a way to say that
+// there's a path of links between any two members of a group.
+pub spec fn Linker.no_link_crosses(self, side: [Size]) -> Bool {
+  every (_, finding) in @findings {
+    if finding.ruling is :link { @pool.is_on_one_side(side, finding.evidence.identifier) }
+  }
+}
+
+pub spec fn Linker.no_group_crosses(self, side: [Size]) -> Bool {
+  every a in 0..@pool.members.size {
+    every b in 0..@pool.members.size {
+      if @are_together(a, b) { side.has(a) == side.has(b) }
+    }
+  }
+}
+
 pub spec fn Finding.denies(self, value: Identifier) -> Bool {
   @evidence.identifier == value and (@ruling is :overruled(_) or @ruling is :ambiguous)
 }
@@ -85,4 +101,15 @@ spec fn Linker.is_in(self, round: Round) -> Bool {
 
 spec fn is_ruled_on(rulings: [(Size, Ruling)], group: Size) -> Bool {
   any (each, _) in rulings { each == group }
+}
+
+spec fn is_with_any(sets: UnionFind, member: Int, others: [Size]) -> Bool {
+  any other in others { sets.smallest_in_set(other) == sets.smallest_in_set(member) }
+}
+
+// Whether a set's label is one of its members, so that a finding can be filed under it.
+spec fn has_roots(sets: UnionFind) -> Bool {
+  every member: Size {
+    sets.smallest_in_set(sets.smallest_in_set(member)) == sets.smallest_in_set(member)
+  }
 }

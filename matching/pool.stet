@@ -134,6 +134,14 @@ pub spec fn Pool.holds(self, member: Int, identifier: Identifier) -> Bool {
   0 <= member < @members.size and @members[member].identifiers.has(identifier)
 }
 
+pub spec fn Pool.is_on_one_side(self, side: [Size], identifier: Identifier) -> Bool {
+  every a in 0..@members.size {
+    every b in 0..@members.size {
+      if @holds(a, identifier) and @holds(b, identifier) { side.has(a) == side.has(b) }
+    }
+  }
+}
+
 // Whether a batch record has this identifier in common with another member.
 pub spec fn Pool.is_common(self, identifier: Identifier) -> Bool {
   opaque
