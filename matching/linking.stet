@@ -10,6 +10,10 @@ import ./cutting { Cut }
 import ./identifier { Identifier }
 import ./policy { Policy }
 import ./pool { Match, Pool }
+import ./reach {
+  dispute_has_grounds, has_grounds, is_contested, is_contested_by, no_match_crosses,
+  rests_on_stronger_kinds,
+}
 import ./round { Round }
 import ./ties { Tie }
 
@@ -45,7 +49,7 @@ pub fn Linker.new(policy: Policy, pool: Pool) -> Linker {
 
   var linker = Linker { sets: UnionFind(), policy: proof_only(policy), pool: proof_only(pool) }
   for rank, kind in policy.kinds {
-    invariant linker.is_for(policy, pool), linker.has_settled(rank)
+    invariant linker.is_for(policy, pool), linker.has_settled(rank), linker.has_only_matched(rank)
 
     if kind.can_be_shared {
       linker.note_shared(kind.name, pool)
@@ -63,13 +67,13 @@ fn Linker.note_shared(edit self, kind: Str, pool: Pool) {
     if value.kind == kind { not @policy.links_by(value) }
   }
 
-  claim @builds_on(old self)
+  claim @builds_on(old self), @has_same_links(old self)
 
   for overlap in pool.overlaps(kind) {
-    invariant @builds_on(old self)
+    invariant @builds_on(old self), @has_same_links(old self)
 
     for member in overlap.holders {
-      invariant @builds_on(old self)
+      invariant @builds_on(old self), @has_same_links(old self)
 
       @file(member, :shareable, overlap.evidence)
     }
@@ -78,7 +82,9 @@ fn Linker.note_shared(edit self, kind: Str, pool: Pool) {
 
 fn Linker.match_kind(edit self, rank: Size, policy: Policy, pool: Pool) {
   require rank < policy.kinds.size
-  proved require @is_for(policy, pool), not policy.kinds[rank].can_be_shared
+  proved require @is_for(policy, pool),
+    not policy.kinds[rank].can_be_shared,
+    @has_only_matched(rank)
 
   claim @builds_on(old self)
   claim every value: Identifier {
@@ -88,17 +94,45 @@ fn Linker.match_kind(edit self, rank: Size, policy: Policy, pool: Pool) {
   labels = @sets.labels(pool.members.size)
   anchors = Anchors(policy.kinds[..rank], pool, labels)
   cut = Cut.of_kind(policy.kinds[rank].name, pool, labels, anchors)
+  prove rests_on_stronger_kinds(anchors.round, policy) by {
+    prove every label in labels { label < labels.size }
+    prove every side: [Size] {
+      if no_match_crosses(side, rank, policy, pool) { @no_link_crosses(side) }
+    }
+  }
+
+  prove every tie in cut.disputed {
+    has_grounds(tie.evidence.identifier, anchors.round, policy)
+  } by {
+    dispute_has_grounds(tie.evidence.identifier, anchors.round, policy)
+  }
+
+  @follow(cut, anchors)
+}
+
+fn Linker.follow(edit self, cut: Cut, anchors: Anchors) {
+  proved require @is_in(anchors.round)
+  proved require every tie in cut.linked {
+    tie.is_real(anchors.round) and @policy.links_by(tie.evidence.identifier)
+  }
+
+  proved require every tie in cut.disputed {
+    tie.is_real(anchors.round) and has_grounds(tie.evidence.identifier, anchors.round, @policy)
+  }
+
+  claim @builds_on(old self), @has_settled_ties(cut.linked), @has_settled_ties(cut.disputed)
+  claim @has_added_links(cut.linked, old self)
+
   for at, tie in cut.linked {
-    invariant @builds_on(old self), @is_in(anchors.round)
-    invariant every done in cut.linked[..at] { @is_settled(done.evidence.identifier) }
+    invariant @builds_on(old self), @has_added_links(cut.linked[..at], old self)
+    invariant @has_settled_ties(cut.linked[..at])
 
     @link(tie, anchors.round)
   }
 
   for at, tie in cut.disputed {
-    invariant @builds_on(old self), @is_in(anchors.round)
-    invariant every done in cut.linked { @is_settled(done.evidence.identifier) }
-    invariant every done in cut.disputed[..at] { @is_settled(done.evidence.identifier) }
+    invariant @builds_on(old self), @has_added_links(cut.linked, old self)
+    invariant @has_settled_ties(cut.linked), @has_settled_ties(cut.disputed[..at])
 
     @dispute(tie, anchors)
   }
@@ -106,7 +140,9 @@ fn Linker.match_kind(edit self, rank: Size, policy: Policy, pool: Pool) {
 
 fn Linker.link(edit self, tie: Tie, round: ProofOnly<Round>) {
   proved require @is_in(round), tie.is_real(round), @policy.links_by(tie.evidence.identifier)
-  claim @builds_on(old self), @is_settled(tie.evidence.identifier)
+  claim @builds_on(old self),
+    @is_settled(tie.evidence.identifier),
+    @has_added_links([tie], old self)
 
   spec before = self
   prove every member in 0..@pool.members.size {
@@ -151,14 +187,23 @@ fn join_all(edit sets: UnionFind, members: [Size]) {
 
 fn Linker.dispute(edit self, tie: Tie, anchors: Anchors) {
   proved require @is_in(anchors.round), tie.is_real(anchors.round)
-  claim @builds_on(old self), @is_settled(tie.evidence.identifier)
+  proved require has_grounds(tie.evidence.identifier, anchors.round, @policy)
+  claim @builds_on(old self), @is_settled(tie.evidence.identifier), @has_same_links(old self)
 
   rulings = rulings_on(tie, anchors)
   for at, (group, ruling) in rulings {
-    invariant @builds_on(old self)
+    invariant @builds_on(old self), @has_same_links(old self)
     invariant every (done, _) in rulings[..at] { @is_denied(done, tie.evidence.identifier) }
 
     @file(group, ruling, tie.evidence)
+  }
+
+  prove every holder, label in anchors.round.labels {
+    if @pool.holds(holder, tie.evidence.identifier) {
+      tie.groups.has(label)
+        and (holder < @pool.batch_size or anchors.round.has_stored(label))
+        and (@is_denied(holder, tie.evidence.identifier) or not is_ruled_on(rulings, label))
+    }
   }
 }
 

@@ -22,8 +22,9 @@ pub spec fn Linker.is_true(self, member: Int, finding: Finding) -> Bool {
     :link => @policy.links_by(value) and every holder in 0..@pool.members.size {
       if @pool.holds(holder, value) { @are_together(holder, member) }
     }
-    :overruled(stronger) => @group_holds(member, stronger)
-    :ambiguous => true
+    :overruled(stronger) =>
+      @group_holds(member, stronger) and is_contested_by(value, stronger, @policy, @pool)
+    :ambiguous => is_contested(value, @policy, @pool)
     :shareable => not @policy.links_by(value)
   }
 }
@@ -31,8 +32,35 @@ pub spec fn Linker.is_true(self, member: Int, finding: Finding) -> Bool {
 // A *side* is any set of members. That no group crosses one unless a link does is a way to say that
 // there's a path of links between any two members of a group.
 pub spec fn Linker.no_link_crosses(self, side: [Size]) -> Bool {
-  every (_, finding) in @findings {
-    if finding.ruling is :link { @pool.is_on_one_side(side, finding.evidence.identifier) }
+  every value: Identifier {
+    if @has_link(value) { @pool.is_on_one_side(side, value) }
+  }
+}
+
+pub spec fn Linker.has_link(self, value: Identifier) -> Bool {
+  any (_, finding) in @findings {
+    finding.ruling is :link and finding.evidence.identifier == value
+  }
+}
+
+spec fn Linker.has_same_links(self, earlier: Linker) -> Bool {
+  identical(@sets, earlier.sets)
+    and every value: Identifier { @has_link(value) == earlier.has_link(value) }
+}
+
+spec fn Linker.has_added_links(self, ties: [Tie], earlier: Linker) -> Bool {
+  every value: Identifier {
+    @has_link(value)
+      == (earlier.has_link(value) or any tie in ties { tie.evidence.identifier == value })
+  }
+}
+
+// Whether each link is a match of one of the strongest `count` kinds.
+spec fn Linker.has_only_matched(self, count: Int) -> Bool {
+  every value: Identifier {
+    if @has_link(value) {
+      @policy.links_by(value) and @policy.rank_of(value) < count and @pool.is_common(value)
+    }
   }
 }
 
@@ -64,6 +92,10 @@ pub spec fn Linker.is_settled(self, value: Identifier) -> Bool {
       }
     }
   }
+}
+
+spec fn Linker.has_settled_ties(self, ties: [Tie]) -> Bool {
+  every tie in ties { @is_settled(tie.evidence.identifier) }
 }
 
 // Whether the values of the strongest `count` kinds are all settled.

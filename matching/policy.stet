@@ -94,3 +94,8 @@ pub spec fn Policy.is_mismatch(self, a: Identifier, b: Identifier) -> Bool {
 pub spec fn Policy.links_by(self, identifier: Identifier) -> Bool {
   any kind in @kinds { kind.name == identifier.kind and not kind.can_be_shared }
 }
+
+// The strongest kind has rank 0.
+pub spec fn Policy.rank_of(self, identifier: Identifier) -> Int {
+  @kinds.find_where(kind => kind.name == identifier.kind) else @kinds.size
+}
