@@ -176,3 +176,49 @@ pub spec fn Input.is_held_together(self, decision: Decision) -> Bool {
 pub spec fn Input.links_are_right(self, plan: Plan) -> Bool {
   every decision in decisions(plan) { @is_held_together(decision) }
 }
+
+// Whether `side` has everyone whom `start` leads to, along matches that are at least as strong.
+pub spec fn Input.has_all_reached(self, side: [Name], start: Identifier) -> Bool {
+  (every name: Name {
+    if @holds(name, start) { side.has(name) }
+  })
+    and every value: Identifier {
+      if @policy.links_by(value)
+          and @policy.rank_of(value) <= @policy.rank_of(start)
+          and @is_common(value) {
+        @is_on_one_side(side, value)
+      }
+    }
+}
+
+pub spec fn Input.mismatch_on(self, side: [Name], value: Identifier) -> Bool {
+  (any name in side { @holds(name, value) }) and any other: Identifier {
+    @policy.is_mismatch(value, other) and any name in side { @holds(name, other) }
+  }
+}
+
+// A value is *contested* if those whom it leads to mismatch on a stronger kind.
+pub spec fn Input.is_contested(self, value: Identifier) -> Bool {
+  opaque
+  @policy.links_by(value) and every side: [Name] {
+    if @has_all_reached(side, value) {
+      any stronger: Identifier {
+        @policy.rank_of(stronger) < @policy.rank_of(value) and @mismatch_on(side, stronger)
+      }
+    }
+  }
+}
+
+// All the holders of a value are in one decision, unless it can be shared or is contested. Nobody
+// is in two decisions, so the same goes for a chain of such values.
+pub spec fn Input.chains_are_followed(self, plan: Plan) -> Bool {
+  every value: Identifier {
+    if @is_common(value) and @policy.links_by(value) and not @is_contested(value) {
+      any decision in decisions(plan) {
+        every name: Name {
+          if @holds(name, value) { decision.names(name) }
+        }
+      }
+    }
+  }
+}

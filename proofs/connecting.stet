@@ -90,8 +90,7 @@ proof fn links_connect(case: Case) {
     // Other groups' links don't cross this part, since it has none of their members.
     spec part = members_where(
       pool.members.size,
-      member => member < pool.members.size
-        and side.has(name_of(member, pool))
+      member => (any name in side { pool.is_named(member, name) })
         and case.linker.are_together(member, case.member),
     )
     prove every (member, finding) in case.linker.findings {
