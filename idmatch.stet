@@ -14,6 +14,7 @@ import ./matching/record as records
 import ./promises { Input }
 import ./proofs/connecting
 import ./proofs/dividing
+import ./proofs/explaining
 import ./proofs/following
 import ./proofs/giving
 import ./proofs/run
@@ -52,6 +53,7 @@ pub fn resolve(policy: Policy, stored: [Record], batch: [Record]) -> Plan fails 
   claim if succeeds { input.store_loses_nothing(result) }
   claim if succeeds { input.links_are_right(result) }
   claim if succeeds { input.chains_are_followed(result) }
+  claim if succeeds { input.reasons_are_right(result) }
   claim if succeeds {
     every record in batch { result.times_decided(record.id) == 1 }
   }
@@ -74,6 +76,7 @@ pub fn resolve(policy: Policy, stored: [Record], batch: [Record]) -> Plan fails 
     giving.no_value_is_given_twice(plan, linker, input)
     connecting.links_hold_each_decision_together(plan, linker, input)
     following.every_chain_is_followed(plan, linker, input)
+    explaining.every_reason_is_true(plan, linker, input)
   }
 
   plan

@@ -63,12 +63,19 @@ fn add_decision(edit plan: Plan, policy: Policy, group: Group) {
 // Withheld identifiers count here too, since a second value is no less wrong for being someone
 // else's.
 fn contradictions(policy: Policy, group: Group, held: [Identifier]) -> List<Reason> {
+  proved require held.all_distinct(value => value)
+  proved require every value: Identifier { held.has(value) == group.holds(value) }
+
+  claim every reason in result { is_reason_for(reason, policy, group) }
   claim if result.is_empty() { policy.allows(held) and group.stored.size <= 1 }
 
   var reasons = List<Reason>()
   for kind in policy.kinds {
     if kind.is_single_valued and held.count(identifier => identifier.kind == kind.name) > 1 {
-      reasons.push(:several_values(held.filter(identifier => identifier.kind == kind.name)))
+      values = held.filter(identifier => identifier.kind == kind.name)
+      prove values.size > 1 and policy.is_mismatch(values[0], values[1])
+      prove is_reason_for(:several_values(values), policy, group)
+      reasons.push(:several_values(values))
     }
   }
 
@@ -79,17 +86,24 @@ fn contradictions(policy: Policy, group: Group, held: [Identifier]) -> List<Reas
 // If a new entity would have only shareable identifiers, no later import could find it, and each
 // would create it again. So then any match at all is a reason to ask.
 fn doubts(policy: Policy, group: Group, identifiers: [Identifier]) -> List<Reason> {
+  proved require every value: Identifier {
+    if group.holds(value) { identifiers.has(value) or group.is_overruled(value) }
+  }
+
+  claim every reason in result { is_reason_for(reason, policy, group) }
   claim if result.is_empty() {
     every finding in group.findings { finding.ruling is not :ambiguous }
   }
 
   is_findable = identifiers.any(identifier => not policy.can_be_shared(identifier.kind))
+  prove is_findable or is_unfindable(policy, group)
   unsettled = group.evidence(ruling => ruling is :ambiguous or not is_findable)
   unsettled.map(evidence => Reason.ambiguous(evidence))
 }
 
 // A stored entity keeps the identifiers that it's known by, even those that are disputed.
 fn withheld_from(group: Group, known: [Identifier]) -> List<Withheld> {
+  claim every each in result { is_withheld_from(each, group) }
   claim every value: Identifier {
     (any each in result { each.disputed.identifier == value })
       == (group.is_overruled(value) and not known.has(value))

@@ -7,6 +7,9 @@ pub spec fn is_decision_for(decision: Decision, policy: Policy, group: Group) ->
   decision.records == group.records.map(record => record.id)
     and decision.stored == group.stored.map(entity => entity.id)
     and lists_the_links(decision.links, group)
+    and decision.is_conflict == (decision.reasons.size > 0)
+    and (every reason in decision.reasons { is_reason_for(reason, policy, group) })
+    and (every each in decision.withheld { is_withheld_from(each, group) })
     and (decision.is_conflict or stores_what_it_may(decision, policy, group))
 }
 
@@ -35,4 +38,32 @@ pub spec fn stores_what_it_may(decision: Decision, policy: Policy, group: Group)
         and decision.added.has(value)
           == (decision.identifiers.has(value) and not group.has_stored(value))
     }
+}
+
+pub spec fn is_withheld_from(withheld: Withheld, group: Group) -> Bool {
+  any finding in group.findings {
+    finding.evidence == withheld.disputed and finding.ruling == :overruled(withheld.overruled_by)
+  }
+}
+
+pub spec fn is_reason_for(reason: Reason, policy: Policy, group: Group) -> Bool {
+  opaque
+  match reason {
+    :several_values(values) => any first in values {
+      (any other in values { policy.is_mismatch(first, other) }) and every value: Identifier {
+        values.has(value) == (value.kind == first.kind and group.holds(value))
+      }
+    }
+    :several_stored => group.stored.size > 1
+    :ambiguous(evidence) => any finding in group.findings {
+      finding.evidence == evidence
+        and (finding.ruling is :ambiguous or is_unfindable(policy, group))
+    }
+  }
+}
+
+pub spec fn is_unfindable(policy: Policy, group: Group) -> Bool {
+  every value: Identifier {
+    if group.holds(value) and policy.links_by(value) { group.is_overruled(value) }
+  }
 }
