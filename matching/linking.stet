@@ -2,7 +2,7 @@
 // are matched strongest first, and a group is never split. All the values of a kind are judged
 // against the groups as the stronger kinds left them, so that no order decides between equals.
 
-part linking_terms
+part linking_lemmas, linking_terms
 
 import graph { UnionFind }
 import ./anchors { Anchors }
@@ -14,7 +14,7 @@ import ./reach {
   dispute_has_grounds, has_grounds, is_contested, is_contested_by, no_match_crosses,
   rests_on_stronger_kinds,
 }
-import ./round { Round }
+import ./round { Round, is_grouping, splits_no_group }
 import ./ties { Tie }
 
 // What an identifier that several members hold means for one group.
@@ -46,16 +46,21 @@ pub type Linker {
 
 pub fn Linker.new(policy: Policy, pool: Pool) -> Linker {
   claim result.is_for(policy, pool), result.has_settled(policy.kinds.size)
+  claim result.has_grouped(policy.kinds.size)
 
   var linker = Linker { sets: UnionFind(), policy: proof_only(policy), pool: proof_only(pool) }
   for rank, kind in policy.kinds {
     invariant linker.is_for(policy, pool), linker.has_settled(rank), linker.has_only_matched(rank)
+    invariant linker.has_grouped(rank)
 
+    spec before = linker
     if kind.can_be_shared {
       linker.note_shared(kind.name, pool)
     } else {
       linker.match_kind(rank, policy, pool)
     }
+
+    proof links_decide_the_groups(before, linker, rank)
   }
 
   linker
@@ -86,7 +91,7 @@ fn Linker.match_kind(edit self, rank: Size, policy: Policy, pool: Pool) {
     not policy.kinds[rank].can_be_shared,
     @has_only_matched(rank)
 
-  claim @builds_on(old self)
+  claim @builds_on(old self), @is_round_after(old self, rank)
   claim every value: Identifier {
     if value.kind == policy.kinds[rank].name and pool.is_common(value) { @is_settled(value) }
   }
@@ -94,6 +99,7 @@ fn Linker.match_kind(edit self, rank: Size, policy: Policy, pool: Pool) {
   labels = @sets.labels(pool.members.size)
   anchors = Anchors(policy.kinds[..rank], pool, labels)
   cut = Cut.of_kind(policy.kinds[rank].name, pool, labels, anchors)
+  prove labels == @labels() and anchors.round == @round(rank)
   prove rests_on_stronger_kinds(anchors.round, policy) by {
     prove every label in labels { label < labels.size }
     prove every side: [Size] {

@@ -10,6 +10,35 @@ pub spec fn Linker.are_together(self, a: Int, b: Int) -> Bool {
   @sets.smallest_in_set(a) == @sets.smallest_in_set(b)
 }
 
+pub spec fn Linker.labels(self) -> List<Size> {
+  opaque
+
+  claim result.size == @pool.members.size
+  claim every member, label in result {
+    label == @sets.smallest_in_set(member) and 0 <= label <= member
+  }
+
+  range_list(0, @pool.members.size).map(member => @sets.smallest_in_set(member))
+}
+
+// Whether the groups are just those that the strongest `count` kinds call for.
+pub spec fn Linker.has_grouped(self, count: Size) -> Bool {
+  opaque
+  count <= @policy.kinds.size and is_grouping(@labels(), @policy.kinds[..count], @pool)
+}
+
+spec fn Linker.round(self, rank: Size) -> Round {
+  Round { stronger: @policy.kinds.first_items(rank), pool: @pool, labels: @labels() }
+}
+
+// Whether this has added just the links that the kind of this rank calls for.
+spec fn Linker.is_round_after(self, earlier: Linker, rank: Size) -> Bool {
+  rank < @policy.kinds.size and every value: Identifier {
+    @has_link(value)
+      == (earlier.has_link(value) or earlier.round(rank).links(@policy.kinds[rank], value))
+  }
+}
+
 pub spec fn Linker.group_holds(self, member: Int, value: Identifier) -> Bool {
   any holder in 0..@pool.members.size {
     @pool.holds(holder, value) and @are_together(holder, member)

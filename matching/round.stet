@@ -84,3 +84,45 @@ pub spec fn Round.disputes(self, value: Identifier) -> Bool {
       if @has_all_reached(side, value, stops_at_anchors: true) { @is_bridge(side) }
     }
 }
+
+pub spec fn Round.links(self, kind: Kind, value: Identifier) -> Bool {
+  value.kind == kind.name
+    and not kind.can_be_shared
+    and @pool.is_common(value)
+    and not @disputes(value)
+}
+
+// Whether `labels` has this round's groups, joined by its links and by nothing else.
+pub spec fn Round.ends_with(self, kind: Kind, labels: [Size]) -> Bool {
+  opaque
+  every side: [Size] {
+    splits_no_group(side, labels)
+      == (splits_no_group(side, @labels) and every value: Identifier {
+        if @links(kind, value) { @pool.is_on_one_side(side, value) }
+      })
+  }
+}
+
+pub spec fn splits_no_group(side: [Size], labels: [Size]) -> Bool {
+  every a in 0..labels.size {
+    every b in 0..labels.size {
+      if labels[a] == labels[b] { side.has(a) == side.has(b) }
+    }
+  }
+}
+
+// Whether these are the groups that a round for each of these kinds leads to.
+pub spec fn is_grouping(labels: [Size], kinds: [Kind], pool: Pool) -> Bool {
+  decreases kinds.size
+
+  if labels.size != pool.members.size or any label in labels { label >= labels.size } {
+    return false
+  }
+
+  weakest = kinds.last() else return labels.all_distinct(label => label)
+  stronger = kinds[..kinds.size - 1]
+  any before: [Size] {
+    is_grouping(before, stronger, pool)
+      and Round { stronger, pool, labels: before }.ends_with(weakest, labels)
+  }
+}
