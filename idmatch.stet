@@ -58,6 +58,9 @@ pub fn resolve(policy: Policy, stored: [Record], batch: [Record]) -> Plan fails 
     every record in batch { result.times_decided(record.id) == 1 }
   }
 
+  // This is for the law about renaming, in proved.stet.
+  claim if succeeds { run.is_grouped_in_rounds(result, input) }
+
   entities = records.canonical(policy, stored)
   incoming = records.canonical(policy, batch)
   records.validate(policy, entities, :stored)

@@ -269,3 +269,34 @@ pub spec fn Input.is_rightly_withheld(self, decision: Decision, withheld: Withhe
       if @has_all_reached(side, value) { @mismatch_on(side, withheld.overruled_by) }
     }
 }
+
+pub spec fn differ_only_in_ids(batch: [Record], renamed: [Record]) -> Bool {
+  batch.size == renamed.size
+    and every at, record in batch { record.identifiers == renamed[at].identifiers }
+}
+
+// Whether two plans put each record with the same records and entities, going by their positions.
+pub spec fn are_grouped_alike(
+  stored: [Record],
+  batch: [Record],
+  plan: Plan,
+  renamed: [Record],
+  other: Plan,
+) -> Bool {
+  names = names_in(batch, stored)
+  new_names = names_in(renamed, stored)
+  batch.size == renamed.size and every a in 0..batch.size {
+    every b in 0..names.size {
+      are_together(plan, names[a], names[b]) == are_together(other, new_names[a], new_names[b])
+    }
+  }
+}
+
+pub spec fn names_in(batch: [Record], stored: [Record]) -> List<Name> {
+  batch.map(record => Name { source: :batch, id: record.id })
+    + stored.map(entity => Name { source: :stored, id: entity.id })
+}
+
+pub spec fn are_together(plan: Plan, a: Name, b: Name) -> Bool {
+  any decision in decisions(plan) { decision.names(a) and decision.names(b) }
+}

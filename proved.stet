@@ -2,6 +2,8 @@
 
 import ./idmatch { Policy, Record, resolve }
 import ./matching/record { canonical }
+import ./promises { Input, are_grouped_alike, differ_only_in_ids }
+import ./proofs/renaming { plans_are_grouped_alike }
 
 pub proof fn order_is_ignored(
   policy: Policy,
@@ -16,6 +18,30 @@ pub proof fn order_is_ignored(
   }
 
   have_one_canonical_form(policy, batch, shuffled)
+}
+
+// A caller whose ids are row numbers renames the records by shuffling them. The same records are
+// still grouped together, and with the same stored entities.
+pub proof fn ids_are_ignored(
+  policy: Policy,
+  stored: [Record],
+  batch: [Record],
+  renamed: [Record],
+  shuffled: [Record],
+) {
+  require differ_only_in_ids(batch, renamed), is_permutation(shuffled, renamed)
+
+  claim if resolve(policy, stored, batch) returns plan {
+    if resolve(policy, stored, shuffled) returns other {
+      are_grouped_alike(stored, batch, plan, renamed, other)
+    }
+  }
+
+  if resolve(policy, stored, batch) returns plan {
+    if resolve(policy, stored, shuffled) returns other {
+      plans_are_grouped_alike(Input { policy, stored, batch }, plan, renamed, shuffled, other)
+    }
+  }
 }
 
 // Adding or removing meaningless values, in the store or the batch, changes nothing in the plan.

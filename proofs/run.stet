@@ -53,6 +53,12 @@ pub spec fn is_plan_of(plan: Plan, linker: Linker, input: Input) -> Bool {
   }
 }
 
+pub spec fn is_grouped_in_rounds(plan: Plan, input: Input) -> Bool {
+  any linker: Linker {
+    is_plan_of(plan, linker, input) and linker.has_grouped(linker.policy.kinds.size)
+  }
+}
+
 pub spec fn name_of(member: Int, pool: Pool) -> Name {
   require 0 <= member < pool.members.size
   claim pool.is_named(member, result)

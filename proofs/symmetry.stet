@@ -1,0 +1,368 @@
+// Why two pools that differ only in their members' names and positions are grouped alike.
+
+import /matching/identifier { Identifier }
+import /matching/policy { Kind }
+import /matching/pool { Pool }
+import /matching/record { Name }
+import /matching/round { Round, is_grouping, splits_no_group }
+import ./connecting { members_where }
+
+// The member that's called `names[at]` in `pool` is called `new_names[at]` in `new_pool`.
+pub spec data Renaming { pool: Pool, names: List<Name>, new_pool: Pool, new_names: List<Name> }
+
+pub spec fn Renaming.pairs(self, member: Int, moved: Int) -> Bool {
+  opaque
+
+  claim if result {
+    0 <= member < @pool.members.size and 0 <= moved < @new_pool.members.size
+  }
+
+  any at in 0..min(@names.size, @new_names.size) {
+    @pool.is_named(member, @names[at]) and @new_pool.is_named(moved, @new_names[at])
+  }
+}
+
+// Whether this pairs the members one to one, each with one that's just like it.
+pub spec fn Renaming.is_faithful(self) -> Bool {
+  (every member in 0..@pool.members.size {
+    any moved: Size { @pairs(member, moved) }
+  })
+    and (every moved in 0..@new_pool.members.size {
+      any member: Size { @pairs(member, moved) }
+    })
+    and every member: Size {
+      every moved: Size {
+        if @pairs(member, moved) {
+          (member < @pool.batch_size) == (moved < @new_pool.batch_size)
+            and (every value: Identifier {
+              @pool.holds(member, value) == @new_pool.holds(moved, value)
+            })
+            and every a: Size {
+              every b: Size {
+                if @pairs(a, b) { (a == member) == (b == moved) }
+              }
+            }
+        }
+      }
+    }
+}
+
+pub spec fn Renaming.keeps_groups(self, labels: [Size], new_labels: [Size]) -> Bool {
+  labels.size == @pool.members.size
+    and new_labels.size == @new_pool.members.size
+    and every a in 0..labels.size {
+      every new_a in 0..new_labels.size {
+        if @pairs(a, new_a) {
+          every b in 0..labels.size {
+            every new_b in 0..new_labels.size {
+              if @pairs(b, new_b) {
+                (labels[a] == labels[b]) == (new_labels[new_a] == new_labels[new_b])
+              }
+            }
+          }
+        }
+      }
+    }
+}
+
+spec fn Renaming.turns(self, round: Round, new_round: Round) -> Bool {
+  @is_faithful()
+    and round.pool == @pool
+    and new_round.pool == @new_pool
+    and round.stronger == new_round.stronger
+    and @keeps_groups(round.labels, new_round.labels)
+    and (every label in round.labels { label < round.labels.size })
+    and every label in new_round.labels { label < new_round.labels.size }
+}
+
+spec fn Renaming.undone(self) -> Renaming {
+  Renaming { pool: @new_pool, names: @new_names, new_pool: @pool, new_names: @names }
+}
+
+pub proof fn groupings_agree(
+  renaming: Renaming,
+  kinds: [Kind],
+  labels: [Size],
+  new_labels: [Size],
+) {
+  require renaming.is_faithful()
+  require is_grouping(labels, kinds, renaming.pool),
+    is_grouping(new_labels, kinds, renaming.new_pool)
+  decreases kinds.size
+
+  claim renaming.keeps_groups(labels, new_labels)
+
+  if kinds.last() is some(weakest) {
+    spec stronger = kinds[..kinds.size - 1]
+    prove every before: [Size] {
+      every new_before: [Size] {
+        if is_grouping(before, stronger, renaming.pool)
+            and is_grouping(new_before, stronger, renaming.new_pool)
+            and Round { stronger, pool: renaming.pool, labels: before }.ends_with(weakest, labels)
+            and Round { stronger, pool: renaming.new_pool, labels: new_before }.ends_with(
+              weakest, new_labels,
+            ) {
+          renaming.keeps_groups(labels, new_labels)
+        }
+      }
+    } by {
+      groupings_agree(renaming, stronger, before, new_before)
+      spec round = Round { stronger, pool: renaming.pool, labels: before }
+      spec new_round = Round { stronger, pool: renaming.new_pool, labels: new_before }
+      rounds_agree(renaming, round, new_round, weakest, labels, new_labels)
+    }
+  }
+}
+
+proof fn rounds_agree(
+  renaming: Renaming,
+  round: Round,
+  new_round: Round,
+  kind: Kind,
+  labels: [Size],
+  new_labels: [Size],
+) {
+  require renaming.turns(round, new_round)
+  require labels.size == round.labels.size, new_labels.size == new_round.labels.size
+  require round.ends_with(kind, labels), new_round.ends_with(kind, new_labels)
+
+  claim renaming.keeps_groups(labels, new_labels)
+
+  spec undone = renaming.undone()
+  prove every a: Size {
+    every b: Size { renaming.pairs(a, b) == undone.pairs(b, a) }
+  }
+
+  prove undone.turns(new_round, round)
+  prove every value: Identifier { round.links(kind, value) == new_round.links(kind, value) } by {
+    dispute_carries_over(renaming, round, new_round, value)
+    dispute_carries_over(undone, new_round, round, value)
+  }
+
+  joins_carry_over(renaming, round, new_round, kind, labels, new_labels)
+  joins_carry_over(undone, new_round, round, kind, new_labels, labels)
+}
+
+proof fn dispute_carries_over(
+  renaming: Renaming,
+  round: Round,
+  new_round: Round,
+  value: Identifier,
+) {
+  require renaming.turns(round, new_round)
+
+  claim if round.pool.is_common(value) { new_round.pool.is_common(value) }
+  claim if round.disputes(value) { new_round.disputes(value) }
+
+  spec twins = Twins { renaming, round, new_round }
+  groups_are_paired(twins)
+  twins_dispute_alike(twins, value)
+}
+
+// The same round in each pool.
+spec data Twins { renaming: Renaming, round: Round, new_round: Round }
+
+spec fn Twins.pairs(self, group: Size, new_group: Size) -> Bool {
+  opaque
+  any member, label in @round.labels {
+    any moved, new_label in @new_round.labels {
+      @renaming.pairs(member, moved) and label == group and new_label == new_group
+    }
+  }
+}
+
+spec fn Twins.are_alike(self) -> Bool {
+  @round.stronger == @new_round.stronger
+    and (every value: Identifier {
+      if @round.pool.is_common(value) { @new_round.pool.is_common(value) }
+    })
+    and (every group: Size {
+      every value: Identifier {
+        if @round.holds(group, value) {
+          any twin: Size { @pairs(group, twin) }
+        }
+      }
+    })
+    and every group: Size {
+      every twin: Size {
+        if @pairs(group, twin) { @are_alike_in(group, twin) }
+      }
+    }
+}
+
+spec fn Twins.are_alike_in(self, group: Size, twin: Size) -> Bool {
+  group < @round.pool.members.size
+    and @round.is_anchored(group) == @new_round.is_anchored(twin)
+    and (every value: Identifier { @round.holds(group, value) == @new_round.holds(twin, value) })
+    and every other: Size {
+      if @pairs(other, twin) { other == group }
+    }
+}
+
+proof fn groups_are_paired(twins: Twins) {
+  require twins.renaming.turns(twins.round, twins.new_round)
+
+  claim twins.are_alike()
+
+  prove every member, group in twins.round.labels {
+    every moved, twin in twins.new_round.labels {
+      if twins.renaming.pairs(member, moved) {
+        twins.pairs(group, twin) and twins.are_alike_in(group, twin)
+      }
+    }
+  } by {
+    paired_groups_are_alike(twins, member, moved)
+  }
+
+  prove every member, group in twins.round.labels {
+    any twin: Size { twins.pairs(group, twin) }
+  } by {
+    prove any moved: Size { twins.renaming.pairs(member, moved) }
+  }
+}
+
+proof fn paired_groups_are_alike(twins: Twins, member: Int, moved: Int) {
+  require twins.renaming.turns(twins.round, twins.new_round), twins.renaming.pairs(member, moved)
+
+  spec group = twins.round.labels[member]
+  spec twin = twins.new_round.labels[moved]
+  claim twins.are_alike_in(group, twin)
+
+  prove every a, label in twins.round.labels {
+    if label == group {
+      any b, new_label in twins.new_round.labels {
+        twins.renaming.pairs(a, b) and new_label == twin
+      }
+    }
+  } by {
+    prove any b: Size { twins.renaming.pairs(a, b) }
+  }
+
+  prove every b, new_label in twins.new_round.labels {
+    if new_label == twin {
+      any a, label in twins.round.labels { twins.renaming.pairs(a, b) and label == group }
+    }
+  } by {
+    prove any a: Size { twins.renaming.pairs(a, b) }
+  }
+
+  prove twins.round.has_stored(group) == twins.new_round.has_stored(twin)
+  prove every value: Identifier {
+    twins.round.holds(group, value) == twins.new_round.holds(twin, value)
+  }
+}
+
+proof fn twins_dispute_alike(twins: Twins, value: Identifier) {
+  require twins.are_alike()
+
+  spec round = twins.round
+  spec new_round = twins.new_round
+  claim if round.disputes(value) { new_round.disputes(value) } by {
+    prove every new_side: [Size] {
+      every stops: Bool {
+        if new_round.has_all_reached(new_side, value, stops) {
+          if stops { new_round.is_bridge(new_side) } else { new_round.have_mismatch(new_side) }
+        }
+      }
+    } by {
+      side_carries_over(twins, value, new_side, stops)
+    }
+  }
+}
+
+proof fn side_carries_over(twins: Twins, value: Identifier, new_side: [Size], stops: Bool) {
+  spec round = twins.round
+  spec new_round = twins.new_round
+
+  require twins.are_alike(), new_round.has_all_reached(new_side, value, stops)
+
+  claim any side: [Size] {
+    round.has_all_reached(side, value, stops)
+      and (new_round.have_mismatch(new_side) or not round.have_mismatch(side))
+      and (new_round.is_bridge(new_side) or not round.is_bridge(side))
+  }
+
+  spec groups = members_where(round.pool.members.size, group => any twin in new_side {
+    twins.pairs(group, twin)
+  })
+
+  prove every each: Identifier {
+    if new_round.encloses(new_side, each) { round.encloses(groups, each) }
+  }
+
+  prove every group in groups {
+    every each: Identifier {
+      if round.holds(group, each) {
+        any twin in new_side { new_round.holds(twin, each) }
+      }
+    }
+  }
+
+  prove round.has_all_reached(groups, value, stops)
+  prove if round.have_mismatch(groups) { new_round.have_mismatch(new_side) }
+  prove if round.is_bridge(groups) { new_round.is_bridge(new_side) }
+}
+
+proof fn joins_carry_over(
+  renaming: Renaming,
+  round: Round,
+  new_round: Round,
+  kind: Kind,
+  labels: [Size],
+  new_labels: [Size],
+) {
+  require renaming.turns(round, new_round)
+  require labels.size == round.labels.size, new_labels.size == new_round.labels.size
+  require round.ends_with(kind, labels), new_round.ends_with(kind, new_labels)
+  require every value: Identifier { round.links(kind, value) == new_round.links(kind, value) }
+
+  claim every new_a in 0..new_labels.size {
+    every new_b in 0..new_labels.size {
+      every a in 0..labels.size {
+        every b in 0..labels.size {
+          if renaming.pairs(a, new_a) and renaming.pairs(b, new_b) and labels[a] == labels[b] {
+            new_labels[new_a] == new_labels[new_b]
+          }
+        }
+      }
+    }
+  } by {
+    spec label = new_labels[new_a]
+    spec new_side =
+      members_where(new_round.pool.members.size, moved => new_labels.get(moved) == label)
+    spec side = members_where(round.pool.members.size, member => any moved in new_side {
+      renaming.pairs(member, moved)
+    })
+
+    prove every member: Size {
+      every moved: Size {
+        if renaming.pairs(member, moved) { side.has(member) == new_side.has(moved) }
+      }
+    }
+
+    prove every member in 0..labels.size {
+      any moved in 0..new_labels.size {
+        renaming.pairs(member, moved) and side.has(member) == new_side.has(moved)
+      }
+    }
+
+    prove splits_no_group(new_side, new_labels)
+    prove splits_no_group(new_side, new_round.labels)
+    prove every c in 0..labels.size {
+      every d in 0..labels.size {
+        if round.labels[c] == round.labels[d] { side.has(c) == side.has(d) }
+      }
+    } by {
+      prove any moved: Size { renaming.pairs(c, moved) }
+      prove any moved: Size { renaming.pairs(d, moved) }
+    }
+
+    prove every value: Identifier {
+      if round.links(kind, value) { round.pool.is_on_one_side(side, value) }
+    } by {
+      prove new_round.pool.is_on_one_side(new_side, value)
+    }
+
+    prove splits_no_group(side, labels)
+  }
+}
