@@ -89,5 +89,10 @@ pub fn resolve(policy: Policy, stored: [Record], batch: [Record]) -> Plan fails 
 // hold one of them affect the plan, so a caller with a large store can load just those, each with
 // all of its identifiers.
 pub fn identifiers_to_look_up(policy: Policy, batch: [Record]) -> List<Identifier> {
+  claim every value: Identifier {
+    result.has(value)
+      == (policy.is_meaningful(value) and any record in batch { record.identifiers.has(value) })
+  }
+
   identifiers.distinct(batch.flat_map(record => record.cleaned(policy).identifiers))
 }
