@@ -36,21 +36,11 @@ pub fn Anchors.new(stronger: [Kind], pool: Pool, labels: [Size]) -> Anchors {
 
   var has_stored = List.filled(labels.size, false)
   for member, label in labels {
-    invariant every group, is_set in has_stored {
-      is_set == any each in 0..member { labels[each] == group and each >= pool.batch_size }
-    }
-
     if pool.is_stored(member) { has_stored[label] = true }
   }
 
   var columns = List<Column>()
-  for rank, kind in stronger {
-    invariant every column in columns { column.is_right(Round { stronger, pool, labels }) }
-    invariant every name: Text {
-      (any column in columns { column.kind == name })
-        == any each in stronger[..rank] { each.name == name and each.is_single_valued }
-    }
-
+  for kind in stronger {
     if kind.is_single_valued { columns.push(Column(kind.name, pool, labels)) }
   }
 
@@ -69,12 +59,6 @@ fn Column.new(kind: Str, pool: Pool, labels: [Size]) -> Column {
 
   var held = List.filled(labels.size, Held.nothing)
   for member, label in labels {
-    invariant every group in 0..held.size {
-      held[group].sums_up(kind, each => any done in 0..member {
-        labels[done] == group and pool.holds(done, each)
-      })
-    }
-
     for at, identifier in pool.members[member].identifiers {
       invariant every group in 0..held.size {
         held[group].sums_up(
@@ -117,13 +101,7 @@ fn Column.held_by(self, groups: [Size], round: ProofOnly<Round>) -> Held {
   }
 
   var held = Held.nothing
-  for at, group in groups {
-    invariant if @is_right(round) {
-      held.sums_up(@kind, each => any done in groups[..at] { round.holds(done, each) })
-    }
-
-    held = combined(held, @held[group])
-  }
+  for group in groups { held = combined(held, @held[group]) }
 
   held
 }

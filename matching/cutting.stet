@@ -55,8 +55,6 @@ fn Cut.new(ties: [Tie], anchors: Anchors) -> Cut {
       every tie in done { cut.has(tie) }
     }
 
-    invariant cut.is_right(ties, anchors.round)
-
     groups = groups_in(chain)
     proof chain_is_judged_as_one(chain, groups, ties, anchors.round)
     if anchors.have_mismatch(groups) {

@@ -17,11 +17,7 @@ pub fn decide(policy: Policy, groups: [Group]) -> Plan {
   claim every id: Text { result.times_decided(id) == times_grouped(groups, id) }
 
   var plan = Plan {}
-  for at, group in groups {
-    invariant every id: Text { plan.times_decided(id) == times_grouped(groups[..at], id) }
-
-    add_decision(edit plan, policy, group)
-  }
+  for group in groups { add_decision(edit plan, policy, group) }
 
   plan
 }

@@ -28,19 +28,8 @@ fn each_once(take found: List<Frozen<Match>>) -> List<Frozen<Match>> {
     any kept in result { kept.identifier == evidence.identifier }
   }
 
-  proof one_of_each_is_kept(found)
   found.dedup_by(evidence => evidence.identifier)
   found
-}
-
-proof fn one_of_each_is_kept(found: [Frozen<Match>]) {
-  spec kept = found.deduped_by(evidence => evidence.identifier)
-  claim every evidence in kept { found.has(evidence) }
-  claim every evidence in found {
-    any each in kept { each.identifier == evidence.identifier }
-  }
-
-  if found.size > 0 { one_of_each_is_kept(found[..found.size - 1]) }
 }
 
 pub spec fn times_grouped(groups: [Group], id: Text) -> Int {

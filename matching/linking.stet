@@ -37,7 +37,6 @@ pub type Linker {
   pub readonly policy: ProofOnly<Policy>,
   pub readonly pool: ProofOnly<Pool>,
 }
-  claim has_roots(@sets)
   claim every (member, finding) in @findings { @is_true(member, finding) }
   // Only links hold a group together.
   claim every side: [Size] {
@@ -50,8 +49,8 @@ pub fn Linker.new(policy: Policy, pool: Pool) -> Linker {
 
   var linker = Linker { sets: UnionFind(), policy: proof_only(policy), pool: proof_only(pool) }
   for rank, kind in policy.kinds {
-    invariant linker.is_for(policy, pool), linker.has_settled(rank), linker.has_only_matched(rank)
-    invariant linker.has_grouped(rank)
+    // The stronger kinds are finished, and nothing weaker has linked anyone.
+    invariant linker.has_settled(rank), linker.has_grouped(rank), linker.has_only_matched(rank)
 
     spec before = linker
     if kind.can_be_shared {
@@ -75,13 +74,7 @@ fn Linker.note_shared(edit self, kind: Str, pool: Pool) {
   claim @builds_on(old self), @has_same_links(old self)
 
   for overlap in pool.overlaps(kind) {
-    invariant @builds_on(old self), @has_same_links(old self)
-
-    for member in overlap.holders {
-      invariant @builds_on(old self), @has_same_links(old self)
-
-      @file(member, :shareable, overlap.evidence)
-    }
+    for member in overlap.holders { @file(member, :shareable, overlap.evidence) }
   }
 }
 
@@ -100,12 +93,6 @@ fn Linker.match_kind(edit self, rank: Size, policy: Policy, pool: Pool) {
   anchors = Anchors(policy.kinds[..rank], pool, labels)
   cut = Cut.of_kind(policy.kinds[rank].name, pool, labels, anchors)
   prove labels == @labels() and anchors.round == @round(rank)
-  prove rests_on_stronger_kinds(anchors.round, policy) by {
-    prove every label in labels { label < labels.size }
-    prove every side: [Size] {
-      if no_match_crosses(side, rank, policy, pool) { @no_link_crosses(side) }
-    }
-  }
 
   prove every tie in cut.disputed {
     has_grounds(tie.evidence.identifier, anchors.round, policy)
@@ -136,12 +123,7 @@ fn Linker.follow(edit self, cut: Cut, anchors: Anchors) {
     @link(tie, anchors.round)
   }
 
-  for at, tie in cut.disputed {
-    invariant @builds_on(old self), @has_added_links(cut.linked, old self)
-    invariant @has_settled_ties(cut.linked), @has_settled_ties(cut.disputed[..at])
-
-    @dispute(tie, anchors)
-  }
+  for tie in cut.disputed { @dispute(tie, anchors) }
 }
 
 fn Linker.link(edit self, tie: Tie, round: ProofOnly<Round>) {
@@ -174,10 +156,7 @@ fn join_all(edit sets: UnionFind, members: [Size]) {
     }
   }
 
-  claim if has_roots(old sets) { has_roots(sets) }
-
   for at, member in members {
-    invariant if has_roots(old sets) { has_roots(sets) }
     invariant every a: Size {
       every b: Size {
         (sets.smallest_in_set(a) == sets.smallest_in_set(b))

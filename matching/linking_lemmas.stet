@@ -12,7 +12,6 @@ proof fn links_decide_the_groups(before: Linker, after: Linker, rank: Size) {
   groups_are_their_links(after)
   spec kinds = before.policy.kinds
   prove before.round(rank).ends_with(kinds[rank], after.labels())
-  prove kinds[..rank + 1][..rank] == kinds[..rank]
 }
 
 proof fn groups_are_their_links(linker: Linker) {

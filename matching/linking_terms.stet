@@ -167,10 +167,3 @@ spec fn is_ruled_on(rulings: [(Size, Ruling)], group: Size) -> Bool {
 spec fn is_with_any(sets: UnionFind, member: Int, others: [Size]) -> Bool {
   any other in others { sets.smallest_in_set(other) == sets.smallest_in_set(member) }
 }
-
-// Whether a set's label is one of its members, so that a finding can be filed under it.
-spec fn has_roots(sets: UnionFind) -> Bool {
-  every member: Size {
-    sets.smallest_in_set(sets.smallest_in_set(member)) == sets.smallest_in_set(member)
-  }
-}

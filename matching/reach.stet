@@ -95,7 +95,6 @@ pub proof fn dispute_has_grounds(value: Identifier, round: Round, policy: Policy
       }
     }
   } by {
-    prove no_match_crosses(side, round.stronger.size, policy, pool)
     prove every member, label in round.labels { side.has(member) == side.has(label) }
     prove round.has_all_reached(side, value, stops_at_anchors: false)
   }

@@ -27,7 +27,6 @@ pub proof fn decisions_are_apart(plan: Plan, linker: Linker, input: Input) {
       if other.records.has(id) { at == other_at }
     } by {
       counted_over_decisions(plan, id)
-      only_one_has(all, id)
     }
   }
 
@@ -62,14 +61,4 @@ proof fn overlapping_decisions_share_a_record(
 
 pub proof fn counted_over_decisions(plan: Plan, id: Text) {
   claim plan.times_decided(id) == decisions(plan).sum(decision => decision.records.count_of(id))
-}
-
-proof fn only_one_has(all: [Decision], id: Text) {
-  require all.sum(decision => decision.records.count_of(id)) <= 1
-
-  claim every a, first in all {
-    every b, second in all {
-      if first.records.has(id) and second.records.has(id) { a == b }
-    }
-  }
 }

@@ -48,7 +48,6 @@ proof fn reason_is_true(case: Case, reason: Reason) {
       }
     } by {
       prove is_contested(value, case.input.policy, case.linker.pool)
-      contest_is_real(value, case.linker.pool, case.input)
     }
   }
 }
@@ -62,6 +61,5 @@ proof fn overruling_is_true(case: Case, withheld: Withheld) {
   group_holds_what_its_members_do(case)
   findings_are_true(case)
   matches_are_real(case.linker.pool, case.input)
-  prove is_contested_by(value, withheld.overruled_by, case.input.policy, case.linker.pool)
   sides_correspond(value, case.linker.pool, case.input)
 }

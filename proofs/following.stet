@@ -56,7 +56,6 @@ proof fn holders_are_together(value: Identifier, linker: Linker) {
   }
 
   prove every (_, finding) in linker.findings { not finding.denies(value) }
-  prove linker.is_settled(value)
 }
 
 pub proof fn contest_is_real(value: Identifier, pool: Pool, input: Input) {

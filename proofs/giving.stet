@@ -111,11 +111,9 @@ proof fn adder_is_sole_keeper(case: Case, value: Identifier) {
     case.linker.pool.holds(holder, value) and case.linker.are_together(holder, case.member)
   }
 
-  prove case.linker.is_settled(value) by { cases case.linker.pool.is_common(value) }
+  prove case.linker.is_settled(value)
   prove every entity in case.linker.pool.batch_size..case.linker.pool.members.size {
     not case.linker.pool.holds(entity, value)
-  } by {
-    prove case.linker.are_together(entity, case.member)
   }
 }
 
@@ -139,8 +137,6 @@ proof fn entity_has_an_origin(at: Int, plan: Plan, input: Input) {
         input.holds(Name { source: :stored, id: before.id }, value)
       }
     }
-  } else {
-    prove is_written_by(entity, decisions(plan)[at - input.stored.size])
   }
 }
 
@@ -158,7 +154,4 @@ proof fn entities_are_apart(a: Int, b: Int, plan: Plan, input: Input) {
 
   entity_has_an_origin(a, plan, input)
   entity_has_an_origin(b, plan, input)
-  spec count = input.stored.size
-  prove if a >= count { is_written_by(store[a], decisions(plan)[a - count]) }
-  prove if b >= count { is_written_by(store[b], decisions(plan)[b - count]) }
 }

@@ -153,12 +153,5 @@ proof fn positions_name_the_members(pool: Pool, input: Input) {
     }
   }
 
-  prove every name: Name { names.has(name) == input.has(name) }
   prove every member in 0..pool.members.size { input.has(name_of(member, pool)) }
-  prove every at, record in input.batch + input.stored {
-    every value: Identifier {
-      input.holds(names[at], value)
-        == (input.policy.is_meaningful(value) and record.identifiers.has(value))
-    }
-  }
 }

@@ -97,11 +97,6 @@ pub proof fn store_keeps_its_rules(plan: Plan, input: Input) {
     entity_is_updated_once(before, plan, input)
   }
 
-  prove every creation in plan.creations {
-    decisions(plan).has(Decision.of_creation(creation))
-      and is_written_by(Entity.created(creation), Decision.of_creation(creation))
-  }
-
   prove every entity in input.store_after(plan) {
     if entity.is_written {
       any decision in decisions(plan) { is_written_by(entity, decision) }

@@ -213,12 +213,6 @@ proof fn groups_are_paired(twins: Twins) {
   } by {
     paired_groups_are_alike(twins, member, moved)
   }
-
-  prove every member, group in twins.round.labels {
-    any twin: Size { twins.pairs(group, twin) }
-  } by {
-    prove any moved: Size { twins.renaming.pairs(member, moved) }
-  }
 }
 
 proof fn paired_groups_are_alike(twins: Twins, member: Int, moved: Int) {
@@ -234,19 +228,14 @@ proof fn paired_groups_are_alike(twins: Twins, member: Int, moved: Int) {
         twins.renaming.pairs(a, b) and new_label == twin
       }
     }
-  } by {
-    prove any b: Size { twins.renaming.pairs(a, b) }
   }
 
   prove every b, new_label in twins.new_round.labels {
     if new_label == twin {
       any a, label in twins.round.labels { twins.renaming.pairs(a, b) and label == group }
     }
-  } by {
-    prove any a: Size { twins.renaming.pairs(a, b) }
   }
 
-  prove twins.round.has_stored(group) == twins.new_round.has_stored(twin)
   prove every value: Identifier {
     twins.round.holds(group, value) == twins.new_round.holds(twin, value)
   }
@@ -299,7 +288,6 @@ proof fn side_carries_over(twins: Twins, value: Identifier, new_side: [Size], st
   }
 
   prove round.has_all_reached(groups, value, stops)
-  prove if round.have_mismatch(groups) { new_round.have_mismatch(new_side) }
   prove if round.is_bridge(groups) { new_round.is_bridge(new_side) }
 }
 
