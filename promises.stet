@@ -300,3 +300,35 @@ pub spec fn names_in(batch: [Record], stored: [Record]) -> List<Name> {
 pub spec fn are_together(plan: Plan, a: Name, b: Name) -> Bool {
   any decision in decisions(plan) { decision.names(a) and decision.names(b) }
 }
+
+// Whether each batch record belongs to one of these people, and has a value that can't be shared.
+pub spec fn Input.describes(self, people: [List<Name>]) -> Bool {
+  (every person in people { @is_one_person(person) }) and every name: Name {
+    if name.source is :batch and @has(name) {
+      (any person in people { person.has(name) })
+        and any value: Identifier { @holds(name, value) and @policy.links_by(value) }
+    }
+  }
+}
+
+// A person doesn't mismatch, isn't stored twice, and has only shareable values in common with
+// others.
+pub spec fn Input.is_one_person(self, person: [Name]) -> Bool {
+  (every value: Identifier {
+    not @mismatch_on(person, value)
+      and (@is_on_one_side(person, value) or not @policy.links_by(value))
+  })
+    and every a in person {
+      every b in person { a == b or a.source is :batch or b.source is :batch }
+    }
+}
+
+pub spec fn goes_through(plan: Plan, people: [List<Name>]) -> Bool {
+  plan.conflicts.is_empty() and every decision in decisions(plan) {
+    decision.withheld.is_empty() and any person in people {
+      every name: Name {
+        if decision.names(name) { person.has(name) }
+      }
+    }
+  }
+}

@@ -1,8 +1,10 @@
-// Laws that compare two calls of `resolve`. This file is only here for its proofs.
+// Laws that compare two calls of `resolve`, or suppose something of its input. This file is only
+// here for its proofs.
 
 import ./idmatch { Policy, Record, resolve }
-import ./matching/record { canonical }
-import ./promises { Input, are_grouped_alike, differ_only_in_ids }
+import ./matching/record { Name, canonical }
+import ./promises { Input, are_grouped_alike, differ_only_in_ids, goes_through }
+import ./proofs/clean { clean_plan_has_no_objection }
 import ./proofs/renaming { plans_are_grouped_alike }
 
 pub proof fn order_is_ignored(
@@ -60,6 +62,22 @@ pub proof fn meaningless_values_are_ignored(
 
   have_one_canonical_form(policy, stored, other_stored)
   have_one_canonical_form(policy, batch, other_batch)
+}
+
+// Good data never needs a review, loses a value, or has two people mixed up.
+pub proof fn clean_import_goes_through(
+  policy: Policy,
+  stored: [Record],
+  batch: [Record],
+  people: [List<Name>],
+) {
+  require Input { policy, stored, batch }.describes(people)
+
+  claim if resolve(policy, stored, batch) returns plan { goes_through(plan, people) }
+
+  if resolve(policy, stored, batch) returns plan {
+    clean_plan_has_no_objection(plan, Input { policy, stored, batch }, people)
+  }
 }
 
 spec fn mean_the_same(policy: Policy, a: [Record], b: [Record]) -> Bool {
