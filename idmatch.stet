@@ -41,6 +41,7 @@ pub type Match = pools.Match
 // Links a batch to the stored entities and to itself, and says what to do with each of its records.
 // It fails if either list repeats an id, or has a value of a kind that the policy doesn't rank.
 pub fn resolve(policy: Policy, stored: [Record], batch: [Record]) -> Plan fails InvalidRecord {
+  // promises.stet spells these out, and README.md has them in plain words.
   spec input = Input { policy, stored, batch }
 
   claim succeeds == (records.are_valid(policy, stored) and records.are_valid(policy, batch))

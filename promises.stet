@@ -197,7 +197,8 @@ pub spec fn Input.mismatch_on(self, side: [Name], value: Identifier) -> Bool {
   }
 }
 
-// A value is *contested* if those whom it leads to mismatch on a stronger kind.
+// A value is *contested* if those whom it leads to mismatch on a stronger kind. They're the
+// smallest of these sides, so a mismatch is in every side only if it's among them.
 pub spec fn Input.is_contested(self, value: Identifier) -> Bool {
   opaque
   @policy.links_by(value) and every side: [Name] {

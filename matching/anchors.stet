@@ -14,7 +14,8 @@ fn combined(a: Held, b: Held) -> Held {
   if a is :nothing or a == b { b } else if b is :nothing { a } else { :several }
 }
 
-// Both `held` and `has_stored` are indexed by a group's label.
+// Both `held` and `has_stored` are indexed by a group's label. `round` is what they sum up, and is
+// only there for the claims.
 type Column { kind: Str, held: List<Held> }
 
 pub type Anchors {

@@ -11,8 +11,7 @@ import ./identifier { Identifier }
 import ./policy { Policy }
 import ./pool { Match, Pool }
 import ./reach {
-  dispute_has_grounds, has_grounds, is_contested, is_contested_by, no_match_crosses,
-  rests_on_stronger_kinds,
+  dispute_has_grounds, has_grounds, is_contested, is_contested_by, rests_on_stronger_kinds,
 }
 import ./round { Round, is_grouping, splits_no_group }
 import ./ties { Tie }
@@ -30,7 +29,8 @@ pub type Ruling =
 
 pub data Finding { ruling: Ruling, evidence: Frozen<Match> }
 
-// Each finding is filed under a member, and goes to whichever group that member ends up in.
+// Each finding is filed under a member, and goes to whichever group that member ends up in. The
+// policy and the pool are only here for the claims, and take no memory.
 pub type Linker {
   pub readonly sets: UnionFind,
   pub readonly findings: List<(Size, Finding)> = [],
@@ -148,23 +148,10 @@ fn Linker.link(edit self, tie: Tie, round: ProofOnly<Round>) {
 }
 
 fn join_all(edit sets: UnionFind, members: [Size]) {
-  claim every a: Size {
-    every b: Size {
-      (sets.smallest_in_set(a) == sets.smallest_in_set(b))
-        == ((old sets).smallest_in_set(a) == (old sets).smallest_in_set(b)
-          or (is_with_any(old sets, a, members) and is_with_any(old sets, b, members)))
-    }
-  }
+  claim has_joined_just(sets, members, old sets)
 
   for at, member in members {
-    invariant every a: Size {
-      every b: Size {
-        (sets.smallest_in_set(a) == sets.smallest_in_set(b))
-          == ((old sets).smallest_in_set(a) == (old sets).smallest_in_set(b)
-            or (is_with_any(old sets, a, members[..at])
-              and is_with_any(old sets, b, members[..at])))
-      }
-    }
+    invariant has_joined_just(sets, members[..at], old sets)
 
     _ = sets.union(members[0], member)
   }
@@ -203,6 +190,7 @@ fn rulings_on(tie: Tie, anchors: Anchors) -> List<(Size, Ruling)> {
           and anchors.round.mismatch_on(tie.groups, stronger)))
   }
 
+  // At most one group keeps the value, and only if no other has it stored.
   claim every keeper in tie.groups {
     is_ruled_on(result, keeper) or every other in tie.groups {
       other == keeper or (is_ruled_on(result, other) and not anchors.round.has_stored(other))

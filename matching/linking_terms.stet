@@ -45,6 +45,7 @@ pub spec fn Linker.group_holds(self, member: Int, value: Identifier) -> Bool {
   }
 }
 
+// Whether a finding is true of this member's group.
 pub spec fn Linker.is_true(self, member: Int, finding: Finding) -> Bool {
   value = finding.evidence.identifier
   @pool.is_match(finding.evidence) and @group_holds(member, value) and match finding.ruling {
@@ -162,6 +163,17 @@ spec fn Linker.is_in(self, round: Round) -> Bool {
 
 spec fn is_ruled_on(rulings: [(Size, Ruling)], group: Size) -> Bool {
   any (each, _) in rulings { each == group }
+}
+
+// Whether the sets that these members were in have become one, and no others have changed.
+spec fn has_joined_just(sets: UnionFind, members: [Size], before: UnionFind) -> Bool {
+  every a: Size {
+    every b: Size {
+      (sets.smallest_in_set(a) == sets.smallest_in_set(b))
+        == (before.smallest_in_set(a) == before.smallest_in_set(b)
+          or (is_with_any(before, a, members) and is_with_any(before, b, members)))
+    }
+  }
 }
 
 spec fn is_with_any(sets: UnionFind, member: Int, others: [Size]) -> Bool {

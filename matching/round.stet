@@ -1,4 +1,8 @@
 // The terms for what's claimed of matching one kind. They mention no order of records or values.
+//
+// A *side* is any set of groups or members. A chain is the smallest side that no value leads out
+// of, so what every such side holds is what the chain holds. That saves the proofs from naming
+// paths.
 
 import ./identifier { Identifier }
 import ./policy { Kind }
