@@ -1,11 +1,11 @@
 // Why a clean import goes through. This uses only what `resolve` claims, so it also shows that
 // those claims leave no room for a needless conflict.
 
-import /matching/decision { Decision, decisions }
-import /matching/identifier { Identifier }
-import /matching/plan { Plan }
-import /matching/record { Name }
-import /promises { Input, goes_through }
+import ../matching/decision { Decision, decisions }
+import ../matching/identifier { Identifier }
+import ../matching/plan { Plan }
+import ../matching/record { Name }
+import ../promises { Input, goes_through }
 
 pub proof fn clean_plan_has_no_objection(plan: Plan, input: Input, people: [List<Name>]) {
   require input.describes(people), every person in people { person.size <= Size.max_items() }

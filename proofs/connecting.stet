@@ -1,11 +1,11 @@
 // Why a decision's links are real, and connect all of its members.
 
-import /matching/identifier { Identifier }
-import /matching/linking { Linker }
-import /matching/plan { Plan }
-import /matching/pool { Match, Pool }
-import /matching/record { Name }
-import /promises { Input }
+import ../matching/identifier { Identifier }
+import ../matching/linking { Linker }
+import ../matching/plan { Plan }
+import ../matching/pool { Match, Pool }
+import ../matching/record { Name }
+import ../promises { Input }
 import ./run { Case, ids_name_the_group, is_plan_of, is_pool_of, name_of }
 
 pub proof fn links_hold_each_decision_together(plan: Plan, linker: Linker, input: Input) {

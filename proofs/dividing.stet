@@ -1,11 +1,11 @@
 // Why no stored entity is in two decisions: they'd be about one group, and decide its records
 // twice.
 
-import /matching/decision { Decision, decisions }
-import /matching/linking { Linker }
-import /matching/plan { Plan }
-import /matching/record { Name }
-import /promises { Input }
+import ../matching/decision { Decision, decisions }
+import ../matching/linking { Linker }
+import ../matching/plan { Plan }
+import ../matching/record { Name }
+import ../promises { Input }
 import ./run { each_decision_is_about_a_group, is_about, is_plan_of, name_of }
 
 pub proof fn decisions_are_apart(plan: Plan, linker: Linker, input: Input) {

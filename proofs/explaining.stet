@@ -1,11 +1,11 @@
 // Why a conflict's reasons, and what a withheld value is overruled by, are true of the records.
 
-import /matching/deciding { is_reason_for, is_unfindable, is_withheld_from }
-import /matching/identifier { Identifier }
-import /matching/linking { Linker }
-import /matching/plan { Plan, Reason, Withheld }
-import /matching/reach { is_contested, is_contested_by }
-import /promises { Input }
+import ../matching/deciding { is_reason_for, is_unfindable, is_withheld_from }
+import ../matching/identifier { Identifier }
+import ../matching/linking { Linker }
+import ../matching/plan { Plan, Reason, Withheld }
+import ../matching/reach { is_contested, is_contested_by }
+import ../promises { Input }
 import ./connecting { findings_are_true, matches_are_real }
 import ./following { contest_is_real, sides_correspond }
 import ./run { Case, group_holds_what_its_members_do, is_plan_of }

@@ -1,13 +1,13 @@
 // Why a match is always followed, unless it leads to a stronger mismatch.
 
-import /matching/decision { decisions }
-import /matching/identifier { Identifier }
-import /matching/linking { Linker }
-import /matching/plan { Plan }
-import /matching/pool { Pool }
-import /matching/reach { has_all_reached, is_contested, mismatch_on }
-import /matching/record { Name }
-import /promises { Input }
+import ../matching/decision { decisions }
+import ../matching/identifier { Identifier }
+import ../matching/linking { Linker }
+import ../matching/plan { Plan }
+import ../matching/pool { Pool }
+import ../matching/reach { has_all_reached, is_contested, mismatch_on }
+import ../matching/record { Name }
+import ../promises { Input }
 import ./connecting { matches_are_real, members_hold_the_same, members_where }
 import ./dividing { counted_over_decisions }
 import ./run { each_decision_is_about_a_group, is_plan_of, is_pool_of, name_of }

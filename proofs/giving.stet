@@ -1,12 +1,12 @@
 // Why a value that can't be shared is never given to a second entity.
 
-import /matching/decision { Decision, decisions }
-import /matching/grouping { Group }
-import /matching/identifier { Identifier }
-import /matching/linking { Linker }
-import /matching/plan { Plan }
-import /matching/record { Name }
-import /promises { Entity, Input }
+import ../matching/decision { Decision, decisions }
+import ../matching/grouping { Group }
+import ../matching/identifier { Identifier }
+import ../matching/linking { Linker }
+import ../matching/plan { Plan }
+import ../matching/record { Name }
+import ../promises { Entity, Input }
 import ./run {
   Case, group_holds_what_its_members_do, ids_name_the_group, is_about, is_linker_of, is_plan_of,
 }

@@ -1,13 +1,13 @@
 // From two pools that are grouped alike, to two plans that are.
 
-import /matching/decision { decisions }
-import /matching/identifier { Identifier }
-import /matching/linking { Linker }
-import /matching/plan { Plan }
-import /matching/pool { Pool }
-import /matching/record { Name, Record }
-import /matching/round { is_grouping }
-import /promises { Input, are_grouped_alike, are_together, differ_only_in_ids, names_in }
+import ../matching/decision { decisions }
+import ../matching/identifier { Identifier }
+import ../matching/linking { Linker }
+import ../matching/plan { Plan }
+import ../matching/pool { Pool }
+import ../matching/record { Name, Record }
+import ../matching/round { is_grouping }
+import ../promises { Input, are_grouped_alike, are_together, differ_only_in_ids, names_in }
 import ./dividing { counted_over_decisions }
 import ./run {
   each_decision_is_about_a_group, is_grouped_in_rounds, is_plan_of, is_pool_of, name_of,

@@ -1,15 +1,15 @@
 // What each stage of `resolve` claims, gathered in one place, and put in terms of the caller's
 // records.
 
-import /matching/deciding { is_decision_for }
-import /matching/decision { Decision, decisions }
-import /matching/grouping { Group }
-import /matching/identifier { Identifier }
-import /matching/linking { Linker }
-import /matching/plan { Plan }
-import /matching/pool { Pool }
-import /matching/record { Name, Record, are_cleaned }
-import /promises { Input }
+import ../matching/deciding { is_decision_for }
+import ../matching/decision { Decision, decisions }
+import ../matching/grouping { Group }
+import ../matching/identifier { Identifier }
+import ../matching/linking { Linker }
+import ../matching/plan { Plan }
+import ../matching/pool { Pool }
+import ../matching/record { Name, Record, are_cleaned }
+import ../promises { Input }
 
 pub spec fn is_pool_of(pool: Pool, input: Input) -> Bool {
   every name: Name {

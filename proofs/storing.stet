@@ -1,11 +1,11 @@
 // Why the store keeps its rules once a plan has been carried out.
 
-import /matching/decision { Decision, decisions }
-import /matching/grouping { Group }
-import /matching/linking { Linker }
-import /matching/plan { Plan }
-import /matching/record { Name, Record }
-import /promises { Entity, Input }
+import ../matching/decision { Decision, decisions }
+import ../matching/grouping { Group }
+import ../matching/linking { Linker }
+import ../matching/plan { Plan }
+import ../matching/record { Name, Record }
+import ../promises { Entity, Input }
 import ./run { Case, group_holds_what_its_members_do, is_plan_of }
 
 pub proof fn identifiers_are_accounted_for(plan: Plan, linker: Linker, input: Input) {

@@ -1,10 +1,10 @@
 // Why two pools that differ only in their members' names and positions are grouped alike.
 
-import /matching/identifier { Identifier }
-import /matching/policy { Kind }
-import /matching/pool { Pool }
-import /matching/record { Name }
-import /matching/round { Round, is_grouping, splits_no_group }
+import ../matching/identifier { Identifier }
+import ../matching/policy { Kind }
+import ../matching/pool { Pool }
+import ../matching/record { Name }
+import ../matching/round { Round, is_grouping, splits_no_group }
 import ./connecting { members_where }
 
 // The member that's called `names[at]` in `pool` is called `new_names[at]` in `new_pool`.
