@@ -10,6 +10,9 @@
   It's a conflict, since nothing says which value is right.
 - **May a batch merge two stored entities?** We say no. It's a conflict, even if one match is
   stronger than the other, unless a stronger mismatch shows that the two are different.
+- **Should a mismatch further along a chain hold up a match?** Today it does. If a row with an account
+  number matches a stored entity that has none by one email, and a different account by another
+  email, the row is `ambiguous`, though nobody else matches that entity. It could be an update.
 
 ## Rules that must always hold
 1. Nobody ends up with two values of a single-valued identifier.
@@ -28,6 +31,8 @@
 - A second single value is a conflict even if it would have been withheld.
 - A value is overruled only if one stronger kind tells apart all the groups that dispute it and have a
   stored entity or a stronger single value. If none does, they're all in conflict.
-- A record that's ambiguous by one kind stays in conflict, along with whatever a weaker kind links it to.
+- A record that's ambiguous by one kind stays in conflict, along with whatever a weaker kind links it to,
+  even if that's everyone in the ambiguous match.
+- A single value that's withheld still overrules weaker matches, so `overruled_by` may not be stored.
 - A kind that's single-valued and can be shared, like a birth date, links nothing but can mismatch.
 - Ids are sorted as text, in a decision and between decisions, so "10" comes before "2".

@@ -78,25 +78,58 @@ million contacts against a million stored ones, with four identifiers each, took
 and 3 GB, input included.
 
 ## What's proved
-For every call of `resolve` that returns a plan:
-- The `identifiers` of a creation or an update never have two values of a single-valued kind.
-- The records of a creation or an update never mismatch each other, or the entity that they update.
-  So no match, weak or strong, overrules a mismatch.
+`resolve` refuses its input if a list repeats an id or has a meaningful value of an unranked kind,
+and never otherwise. The rest holds for every call that returns a plan. A value is *contested* if
+those whom it leads to, along matches at least as strong, mismatch on a stronger kind.
+
+**Of the store, once the creations and updates are carried out:**
+- No entity that's created or updated has two values of a single-valued kind. One that had two
+  already is left as it was.
+- The records that go into an entity never mismatch each other, or what it had. So no match, weak or
+  strong, overrules a mismatch.
+- An entity that gains a value which can't be shared is then its only holder.
+- No entity loses a meaningful identifier. Each new one that its records bring is either stored or
+  reported as `withheld`, nothing else is stored, and `added` has just what it gains.
+
+**Of the decisions:**
+- Each batch record is in exactly one decision, and each stored entity is in at most one.
+- A decision's `links` connect all of its records and entities. Each is a meaningful value that
+  can't be shared, and lists just those who hold it, who are all in that decision.
+- Chains are followed. Everyone who holds a meaningful value of the batch is in one decision, unless
+  that value can be shared or is contested.
+- Each conflict has a reason, and each reason is true. `several_values` lists the two or more values
+  that it has of a single-valued kind, and `several_stored` has two or more entities. `ambiguous`
+  cites a real match of its own, and either that value is contested, or each of the conflict's values
+  is shareable or contested.
+- A withheld value is contested, and `overruled_by` is that decision's side of the stronger mismatch.
+- A clean import has no conflicts, withholds nothing and never joins two people. It's clean if
+  nobody mismatches themselves or is stored twice, people have only shareable values in common, and
+  each batch record has a value that can't be shared.
+
+**Of two calls:**
 - Adding or removing meaningless values, in the batch or the store, leaves the plan the same.
 - Shuffling the batch, with each record keeping its id, leaves the plan the same.
-- Each batch record is in exactly one decision.
+- Shuffling it and giving it new ids, such as row numbers, leaves each record with the same records
+  and stored entities.
+
+`identifiers_to_look_up` is proved to list just the batch's meaningful identifiers. The claims are in
+[idmatch.stet](idmatch.stet) and [proved.stet](proved.stet), and most of their terms are in
+[promises.stet](promises.stet). The proofs stop at the plan: you do the loading and the storing.
 
 ## What's only tested
-The proofs don't say that matches are found, or that a conflict is called for. Those are tested by
-examples, and against a slow, plain model on random imports. These are also tested on random imports:
-- The grouping is the same if the records are renumbered as they're shuffled.
-- No stored entity is updated twice, or is both updated and among a conflict's `stored`.
-- A decision's links are real, and connect all of its records.
-- In a creation or an update, each meaningful identifier is either stored or reported as withheld,
-  and `added` has just the new ones.
-- A value that can't be shared is never given to a second entity.
+Whole plans are compared with a slow, plain model, which shares the package's reading of the spec.
+That's done on random imports of up to 60 records and 30 stored entities, with blank and meaningless
+values. The rules above are tried on them too. These rest on those tests and on examples:
+- What becomes of a contested value. The rules above allow it to be linked, withheld or ambiguous.
+  The groups are proved to follow [matching/round.stet](matching/round.stet), but that restates the
+  design, and the choice between withholding and a conflict isn't proved.
+- A conflict lists all of its reasons, and `overruled_by` is of the strongest kind that would do.
+- A record that has only shareable values, and matches someone, is a conflict and isn't created.
+- After renumbering, a group is still a creation, an update or a conflict, as it was. The order of
+  the store, and of a record's identifiers, doesn't change that or the groups.
+- Lists are in the promised order, and have no repeats.
 - Importing a batch again creates nothing, apart from records with no meaningful identifiers.
 - Loading only the entities that were looked up gives the same plan.
 
-That valid input gets a plan, with no refusal or panic, is only tested. Indexes that the compiler
+That a call ends, with no panic, is only tested, on up to 50,000 records. Indexes that the compiler
 couldn't prove are checked at run time.
