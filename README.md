@@ -119,7 +119,7 @@ those whom it leads to, along matches at least as strong, mismatch on a stronger
 ## What's only tested
 Whole plans are compared with a slow, plain model, which shares the package's reading of the spec.
 That's done on random imports of up to 60 records and 30 stored entities, with blank and meaningless
-values. The rules above are tried on them too. These rest on those tests and on examples:
+values. Most of the rules above are tried on them too. These rest on those tests and on examples:
 - What becomes of a contested value. The rules above allow it to be linked, withheld or ambiguous.
   The groups are proved to follow [matching/round.stet](matching/round.stet), but that restates the
   design, and the choice between withholding and a conflict isn't proved.
