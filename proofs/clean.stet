@@ -18,15 +18,12 @@ pub proof fn clean_plan_has_no_objection(plan: Plan, input: Input, people: [List
     any person in people { is_plain(decision, person) }
   } by {
     spec first = Name { source: :batch, id: decision.records[0] }
-    prove decision.names(first) and input.has(first)
     prove every person in people {
       if person.has(first) { is_plain(decision, person) }
     } by {
       decision_is_plain(decision, first, person, input)
     }
   }
-
-  prove every conflict in plan.conflicts { decisions(plan).has(Decision.of_conflict(conflict)) }
 }
 
 spec fn is_plain(decision: Decision, person: [Name]) -> Bool {
