@@ -68,6 +68,8 @@ pub fn find_groups(linker: Linker, pool: Pool) -> List<Group> {
     if not pool.is_stored(member) {
       groups.get_or_insert(labels[member], Group {}).records.push(record)
     } else if edit groups.get(labels[member]) is some(group) {
+      // The group's entities came earlier in the pool, which repeats no id.
+      prove every entity in group.stored { entity.id != record.id }
       group.stored.push(record)
     }
   }
