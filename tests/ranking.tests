@@ -103,3 +103,20 @@ test "a second single value is a conflict even if it's someone else's" {
   plan = plan_for(["S account=1 card=8", "T account=2 card=9"], ["r1 account=1 card=9"])
   expect outline(plan) == "conflict r1 S"
 }
+
+test "a row with two accounts doesn't hold up those whose account is neither of them" {
+  batch = ["r1 account=1", "r2 account=2 email=a", "r3 account=3 account=4 email=a"]
+  plan = plan_for(["S account=1 email=a"], batch)
+  expect outline(plan) == "create r2; update r1 S; conflict r3"
+  expect plan.creations[0].withheld.map(each => each.overruled_by) == identifiers("account=2")
+}
+
+test "duplicates in the store don't hold up a record that mismatches them both" {
+  stored = ["S account=1 email=a", "T account=1 email=a"]
+  expect outline(plan_for(stored, ["r1 account=2 email=a"])) == "create r1"
+}
+
+test "a record stays in doubt if its stronger value is one of an entity's two" {
+  batch = ["r1 email=a born=1960 mobile=5", "r2 email=b born=1990 mobile=5"]
+  expect outline(plan_for(["S born=1960 born=1961 mobile=5"], batch)) == "create r2; conflict r1"
+}
