@@ -1,7 +1,7 @@
 // What a reviewer is shown has to be true of the records. These check that without the model, which
 // shares the package's reading of the rules.
 
-import idmatch { Identifier }
+import idmatch { Identifier, Kind, Match, Plan }
 import ./contacts { identifiers, outline, plan_for }
 import ./worlds { World, worlds_from }
 
@@ -37,14 +37,16 @@ fn mismatches_behind(world: World, value: Identifier) -> List<Identifier> {
   })
 }
 
+fn is_unfindable(world: World, held: Set<Identifier>) -> Bool {
+  held.all(each => {
+    world.kind_of(each).can_be_shared or not mismatches_behind(world, each).is_empty()
+  })
+}
+
 test "every conflict has a reason, and each reason is true" (seed: u64) {
   for world in worlds_from(seed) {
     for conflict in world.plan().conflicts {
       held = world.held_by(conflict.records + conflict.stored)
-      is_unfindable = held.all(each => {
-        world.kind_of(each).can_be_shared or not mismatches_behind(world, each).is_empty()
-      })
-
       expect not conflict.reasons.is_empty()
       for reason in conflict.reasons {
         expect conflict.reasons.count(other => other == reason) == 1
@@ -57,7 +59,8 @@ test "every conflict has a reason, and each reason is true" (seed: u64) {
           :ambiguous(evidence) => {
             expect evidence == world.match_of(evidence.identifier) and held.has(evidence.identifier)
             expect evidence.records.size + evidence.stored.size > 1
-            expect is_unfindable or not mismatches_behind(world, evidence.identifier).is_empty()
+            expect not mismatches_behind(world, evidence.identifier).is_empty()
+              or is_unfindable(world, held)
           }
         }
       }
@@ -78,6 +81,59 @@ test "a withheld value is overruled by the entity's own side of a stronger misma
         expect (each.disputed.records + each.disputed.stored).any(id => not ids.has(id))
         expect world.held_by(ids).has(each.overruled_by)
         expect mismatches_behind(world, value).has(each.overruled_by)
+      }
+    }
+  }
+}
+
+// The ids in the decision that names this one. An entity that's in no decision is on its own.
+fn decided_with(plan: Plan, id: Text) -> List<Text> {
+  decisions = plan.creations.map(creation => creation.records)
+    + plan.updates.map(update => update.records + [update.stored])
+    + plan.conflicts.map(conflict => conflict.records + conflict.stored)
+  decisions.first_where(ids => ids.has(id)) else [id]
+}
+
+fn values_of(world: World, ids: [Text], kind: Kind) -> List<Identifier> {
+  world.held_by(ids).keys().filter(each => each.kind == kind.name)
+}
+
+// Whether a reviewer would see at once, from a stronger kind, that this holder is none of the
+// others.
+fn is_plainly_someone_else(world: World, plan: Plan, id: Text, evidence: Match) -> Bool {
+  world.kinds[..rank_of(world, evidence.identifier)].any(kind => {
+    [own] = values_of(world, decided_with(plan, id), kind) else return false
+    kind.is_single_valued and (evidence.records + evidence.stored).all(holder => {
+      not values_of(world, [holder], kind).is_empty()
+        and (holder == id or not world.held_by(decided_with(plan, holder)).has(own))
+    })
+  })
+}
+
+test "a match isn't ambiguous for someone who plainly differs from the rest of it" (seed: u64) {
+  for world in worlds_from(seed) {
+    plan = world.plan()
+    for conflict in plan.conflicts {
+      ids = conflict.records + conflict.stored
+      for reason in conflict.reasons {
+        :ambiguous(evidence) = reason else continue
+        holders = (evidence.records + evidence.stored).filter(id => ids.has(id))
+        expect holders.all(id => not is_plainly_someone_else(world, plan, id, evidence))
+          or is_unfindable(world, world.held_by(ids))
+      }
+    }
+  }
+}
+
+test "nobody goes ahead without a value while its stored holder could be them" (seed: u64) {
+  for world in worlds_from(seed) {
+    plan = world.plan()
+    all_withheld = plan.creations.flat_map(creation => creation.withheld)
+      + plan.updates.flat_map(update => update.withheld)
+    for withheld in all_withheld {
+      for entity in withheld.disputed.stored {
+        theirs = values_of(world, decided_with(plan, entity), world.kind_of(withheld.overruled_by))
+        expect not theirs.is_empty() and not theirs.has(withheld.overruled_by)
       }
     }
   }
