@@ -29,8 +29,9 @@
 - Stored entities that have a value in common are left alone, unless the batch has that value too.
 - An update's `identifiers` leave out the meaningless values that the entity had.
 - A second single value is a conflict even if it would have been withheld.
-- A value is overruled only if one stronger kind tells apart all the groups that dispute it and have a
-  stored entity or a stronger single value. If none does, they're all in conflict.
+- A group's rivals for a value are its other holders that have a stored entity or a stronger single
+  value. The group goes ahead without the value if one stronger kind tells it from them all: it has
+  one value of that kind, and each rival has only others. Otherwise it's in conflict.
 - A record that's ambiguous by one kind stays in conflict, along with whatever a weaker kind links it to,
   even if that's everyone in the ambiguous match.
 - A single value that's withheld still overrules weaker matches, so `overruled_by` may not be stored.

@@ -71,6 +71,7 @@ shared. Two values of a single-valued kind are a *mismatch*.
 | A group has two stored entities | A conflict: `several_stored` |
 | A record leads, with equal strength, to groups that mismatch | A conflict for that record: `ambiguous`. Those groups go ahead |
 | Groups that mismatch also match a stored entity that could be either | A conflict for each: `ambiguous` |
+| Groups dispute a weak value, and no one stronger kind tells a group from all the rest | A conflict for that group: `ambiguous` |
 | A new entity would have only shareable identifiers, and matches someone | A conflict: `ambiguous` |
 
 [NOTES.md](NOTES.md) has the finer points. Time and memory grow about in step with the input. A
@@ -122,7 +123,8 @@ That's done on random imports of up to 60 records and 30 stored entities, with b
 values. Most of the rules above are tried on them too. These rest on those tests and on examples:
 - What becomes of a contested value. The rules above allow it to be linked, withheld or ambiguous.
   The groups are proved to follow [matching/round.stet](matching/round.stet), but that restates the
-  design, and the choice between withholding and a conflict isn't proved.
+  design. Which groups a stronger kind tells apart is proved, but not that the plan then withholds
+  the value from just those, and sends the rest to review.
 - A conflict lists all of its reasons, and `overruled_by` is of the strongest kind that would do.
 - A record that has only shareable values, and matches someone, is a conflict and isn't created.
 - After renumbering, a group is still a creation, an update or a conflict, as it was. The order of

@@ -7,17 +7,12 @@ import ./policy { Kind }
 import ./pool { Pool }
 import ./round { Round }
 
-// What a group holds of one single-valued kind.
-type Held = nothing | one(Str) | several
+// What the groups hold of one single-valued kind, by their labels. A group with no value has no
+// entry.
+type Column { kind: Str, held: Map<Size, Set<read Identifier>> = Map() }
 
-fn combined(a: Held, b: Held) -> Held {
-  if a is :nothing or a == b { b } else if b is :nothing { a } else { :several }
-}
-
-// Both `held` and `has_stored` are indexed by a group's label. `round` is what they sum up, and is
-// only there for the claims.
-type Column { kind: Str, held: List<Held> }
-
+// `has_stored` is indexed by a group's label. `round` is what the others sum up, and is only there
+// for the claims.
 pub type Anchors {
   has_stored: List<Bool>,
   columns: List<Column>,
@@ -52,34 +47,29 @@ fn Column.new(kind: Str, pool: Pool, labels: [Size]) -> Column {
   from kind, pool
 
   claim result.kind == kind
-  claim every group, held in result.held {
-    held.sums_up(kind, each => any member in 0..labels.size {
-      labels[member] == group and pool.holds(member, each)
-    })
-  }
+  claim result.sums_up((group, each) => any member in 0..labels.size {
+    labels[member] == group and pool.holds(member, each)
+  })
 
-  var held = List.filled(labels.size, Held.nothing)
+  var column = Column { kind }
   for member, label in labels {
     for at, identifier in pool.members[member].identifiers {
-      invariant every group in 0..held.size {
-        held[group].sums_up(
-          kind,
-          each => (any done in 0..member { labels[done] == group and pool.holds(done, each) })
-            or (group == label and pool.members[member].identifiers[..at].has(each)),
-        )
-      }
+      invariant column.sums_up((group, each) => {
+        (any done in 0..member { labels[done] == group and pool.holds(done, each) })
+          or (group == label and pool.members[member].identifiers[..at].has(each))
+      })
 
-      if identifier.kind == kind { held[label] = combined(held[label], :one(identifier.value)) }
+      if identifier.kind == kind { column.held.get_or_insert(label, Set()).add(identifier) }
     }
   }
 
-  Column { kind, held }
+  column
 }
 
 pub fn Anchors.is_anchored(self, group: Size) -> Bool {
   claim result == @round.is_anchored(group)
 
-  @has_stored[group] or @columns.any(column => column.held[group] is not :nothing)
+  @has_stored[group] or @columns.any(column => column.held.has(group))
 }
 
 // Whether joining these groups would join two that are anchored.
@@ -93,65 +83,136 @@ pub fn Anchors.is_bridge(self, groups: [Size]) -> Bool {
 pub fn Anchors.have_mismatch(self, groups: [Size]) -> Bool {
   claim result == @round.have_mismatch(groups)
 
-  @columns.any(column => column.held_by(groups, @round) is :several)
+  @columns.any(column => column.has_two_values(groups))
 }
 
-fn Column.held_by(self, groups: [Size], round: ProofOnly<Round>) -> Held {
-  claim if @is_right(round) {
-    result.sums_up(@kind, each => any group in groups { round.holds(group, each) })
+fn Column.has_two_values(self, groups: [Size]) -> Bool {
+  claim result == any a: Identifier {
+    @any_holds(groups, a) and any b: Identifier { a != b and @any_holds(groups, b) }
   }
 
-  var held = Held.nothing
-  for group in groups { held = combined(held, @held[group]) }
+  var values = Set<read Identifier>()
+  for at, group in groups {
+    invariant every each: Identifier { values.has(each) == @any_holds(groups[..at], each) }
 
-  held
+    if @held.get(group) is some(held) { values.add_all(held) }
+  }
+
+  values.size > 1
 }
 
-// Finds the strongest kind of which each of these groups has a value of its own, which shows that
-// they're all different entities. Returns those identifiers, in the order of the groups.
-pub fn Anchors.telling_apart(self, groups: [Size]) -> List<Identifier>? {
-  claim if result is some(found) {
-    found.size == groups.size and every at, identifier in found {
-      @round.holds(groups[at], identifier)
-        and (groups.size < 2 or @round.mismatch_on(groups, identifier))
+// Finds the groups that a stronger kind shows to be none of the others, each with its strongest
+// identifier that does.
+pub fn Anchors.telling_apart(self, groups: [Size]) -> Map<Size, Identifier> {
+  claim every group, own in result { @round.sets_apart(own, group, groups) }
+  claim every group in groups {
+    every own: Identifier {
+      if @round.sets_apart(own, group, groups) { result.has(group) }
     }
   }
 
-  for column in @columns {
-    var identifiers = Set<Identifier>()
-    for at, group in groups {
-      invariant identifiers.size <= at
-      invariant if identifiers.size == at {
-        every done, each in identifiers.keys() {
-          each.kind == column.kind and @round.holds(groups[done], each)
+  var found = Map<Size, Identifier>()
+  for at, column in @columns {
+    invariant every group, own in found { @round.sets_apart(own, group, groups) }
+    invariant every done in @columns[..at] {
+      every group in groups {
+        every own: Identifier {
+          if done.sets_apart(own, group, groups) { found.has(group) }
+        }
+      }
+    }
+
+    for own, group in column.sole_holders(groups) { _ = found.get_or_insert(group, own) }
+  }
+
+  found
+}
+
+// Finds each value that sets one of these groups apart from the rest, and that group.
+fn Column.sole_holders(self, groups: [Size]) -> Map<read Identifier, Size> {
+  claim every own: Identifier {
+    every group: Size {
+      (result.get(own) == group) == @sets_apart(own, group, groups)
+    }
+  }
+
+  if not groups.all(group => @held.has(group)) { return Map() }
+
+  var holders = @only_values(groups)
+  spec first = holders
+
+  // A group with thousands of values may be in thousands of ties, so don't loop over its own.
+  candidates = Set.of(holders.keys())
+  for at, group in groups {
+    invariant every own: Identifier {
+      every holder: Size {
+        (holders.get(own) == holder)
+          == (first.get(own) == holder
+            and every other in groups[..at] { other == holder or not @holds(other, own) })
+      }
+    }
+
+    spec before = holders
+    values = candidates.intersection(@held[group]).keys()
+    for done, value in values {
+      invariant every own: Identifier {
+        every holder: Size {
+          (holders.get(own) == holder)
+            == (before.get(own) == holder and (holder == group or not values[..done].has(own)))
         }
       }
 
-      if column.held[group] is :one(value) { identifiers.add(Identifier(column.kind, value)) }
+      if holders.get(value) != group { _ = holders.swap_remove(value) }
     }
-
-    if identifiers.size == groups.size { return identifiers.keys() }
   }
 
-  none
+  holders
 }
 
-// Whether this is right about the identifiers of one kind that `is_held` accepts.
-spec fn Held.sums_up(self, kind: Str, is_held: fn(Identifier) -> Bool) -> Bool {
-  match self {
-    :nothing => every each: Identifier { not (each.kind == kind and is_held(each)) }
-    :one(value) => (any each: Identifier { each.kind == kind and is_held(each) })
-      and every each: Identifier {
-        if each.kind == kind and is_held(each) { each.value == value }
-      }
-    :several => any a: Identifier {
-      a.kind == kind
-        and is_held(a)
-        and any b: Identifier { b.kind == kind and is_held(b) and a.value != b.value }
+// Finds each value that's the only one of any of these groups, and one such group.
+fn Column.only_values(self, groups: [Size]) -> Map<read Identifier, Size> {
+  claim every own, group in result { groups.has(group) and @holds_only(group, own) }
+  claim every group in groups {
+    every own: Identifier {
+      if @holds_only(group, own) { result.has(own) }
     }
+  }
+
+  var holders = Map<read Identifier, Size>()
+  for group in groups {
+    if @held.get(group) is some(held) and held.size == 1 { holders[held.keys()[0]] = group }
+  }
+
+  holders
+}
+
+spec fn Column.sets_apart(self, own: Identifier, group: Size, groups: [Size]) -> Bool {
+  groups.has(group) and @holds_only(group, own) and every other in groups {
+    @held.has(other) and (other == group or not @holds(other, own))
+  }
+}
+
+spec fn Column.holds_only(self, group: Size, own: Identifier) -> Bool {
+  every each: Identifier { @holds(group, each) == (each == own) }
+}
+
+spec fn Column.holds(self, group: Size, identifier: Identifier) -> Bool {
+  @held.get(group) is some(held) and held.has(identifier)
+}
+
+spec fn Column.any_holds(self, groups: [Size], identifier: Identifier) -> Bool {
+  any group in groups { @holds(group, identifier) }
+}
+
+// Whether this has just the identifiers of its kind that `is_held` gives each group.
+spec fn Column.sums_up(self, is_held: fn(Size, Identifier) -> Bool) -> Bool {
+  every group: Size {
+    (every each: Identifier {
+      @holds(group, each) == (each.kind == @kind and is_held(group, each))
+    }) and @held.has(group) == any each: Identifier { @holds(group, each) }
   }
 }
 
 spec fn Column.is_right(self, round: Round) -> Bool {
-  every group, held in @held { held.sums_up(@kind, each => round.holds(group, each)) }
+  @sums_up((group, each) => round.holds(group, each))
 }

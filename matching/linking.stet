@@ -182,6 +182,8 @@ fn Linker.dispute(edit self, tie: Tie, anchors: Anchors) {
 // Rules on a tie that can't be linked. A loose group could belong to either end of its bridge. An
 // anchored one has only the other anchored groups for rivals, and keeps the value if it has none.
 fn rulings_on(tie: Tie, anchors: Anchors) -> List<(Size, Ruling)> {
+  proved require tie.groups.all_distinct(group => group)
+
   claim every (group, ruling) in result {
     tie.groups.has(group)
       and (ruling is :ambiguous
@@ -215,6 +217,7 @@ fn rulings_on(tie: Tie, anchors: Anchors) -> List<(Size, Ruling)> {
 
 fn rulings_between(rivals: [Size], anchors: Anchors) -> List<(Size, Ruling)> {
   require rivals.size > 1
+  proved require rivals.all_distinct(rival => rival)
 
   claim every rival in rivals { is_ruled_on(result, rival) }
   claim every (group, ruling) in result {
@@ -225,9 +228,11 @@ fn rulings_between(rivals: [Size], anchors: Anchors) -> List<(Size, Ruling)> {
           and anchors.round.mismatch_on(rivals, stronger)))
   }
 
-  identifiers =
-    anchors.telling_apart(rivals) else return rivals.map(rival => (rival, Ruling.ambiguous))
-  List.filled_by(rivals.size, at => (rivals[at], Ruling.overruled(identifiers[at])))
+  prove rivals[0] != rivals[1]
+  told_apart = anchors.telling_apart(rivals)
+  rivals.map(rival => {
+    (rival, if told_apart.get(rival) is some(own) { Ruling.overruled(own) } else { :ambiguous })
+  })
 }
 
 fn Linker.file(edit self, member: Size, ruling: Ruling, evidence: Frozen<Match>) {

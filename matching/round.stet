@@ -43,6 +43,20 @@ pub spec fn Round.have_mismatch(self, groups: [Size]) -> Bool {
   any identifier: Identifier { @mismatch_on(groups, identifier) }
 }
 
+// Whether a group has just this value of a stronger single-valued kind, and each of the other
+// groups has that kind, but not this value.
+pub spec fn Round.sets_apart(self, own: Identifier, group: Size, groups: [Size]) -> Bool {
+  @is_anchor(own)
+    and groups.has(group)
+    and (every each: Identifier {
+      (each.kind == own.kind and @holds(group, each)) == (each == own)
+    })
+    and every other in groups {
+      (other == group or not @holds(other, own))
+        and any each: Identifier { each.kind == own.kind and @holds(other, each) }
+    }
+}
+
 pub spec fn Round.is_bridge(self, groups: [Size]) -> Bool {
   any a in groups {
     @is_anchored(a) and any b in groups { a != b and @is_anchored(b) }

@@ -66,4 +66,13 @@ fn main() {
   cards = List.filled_by(size, n => Record("{n}", [("email", "tbd"), ("card", "{n}")]))
   run("records that could be any of those", accounts, cards, Counts { conflicts: size })
   run("one email with many cards", [], cards, Counts { conflicts: 1 })
+
+  others =
+    List.filled_by(size, n => Record("{n}", [("account", "{n}"), ("email", "{n}@home.example")]))
+  everyone = Record {
+    id: "all",
+    identifiers: List.filled_by(size, contact).flat_map(each => each.identifiers),
+  }
+
+  run("an entity with many accounts and emails", [everyone], others, Counts { creations: size })
 }

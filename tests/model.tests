@@ -75,9 +75,9 @@ fn Model.after_matching(self, kind: Kind, stronger: [Kind]) -> Model {
     }
 
     rivals = holders.filter(group => group.is_anchored(stronger))
-    deciding_kind = stronger.first_where(each => all_differ_by(rivals, each))
     for at, group in @groups {
       if not holders.has(group) or rivals == [group] { continue }
+      deciding_kind = stronger.first_where(each => group.stands_out_by(each, rivals))
       if rivals.has(group) and deciding_kind is some(deciding) {
         next.groups[at].overruled_by[value] = group.values_of(deciding)[0]
       } else {
@@ -193,7 +193,8 @@ fn Group.has_two_values(self, kinds: [Kind]) -> Bool {
   kinds.any(kind => @values_of(kind).size > 1)
 }
 
-fn all_differ_by(groups: [Group], kind: Kind) -> Bool {
-  values = groups.map(group => group.values_of(kind))
-  values.all(each => each.size == 1 and values.count(other => other == each) == 1)
+fn Group.stands_out_by(self, kind: Kind, groups: [Group]) -> Bool {
+  [own] = @values_of(kind) else return false
+  groups.all(group => not group.values_of(kind).is_empty())
+    and groups.count(group => group.held.has(own)) == 1
 }
