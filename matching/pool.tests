@@ -21,3 +21,12 @@ test "a value that the batch doesn't mention is left out" {
   )
   expect pool.overlaps("email").is_empty()
 }
+
+test "a match's text names the first few holders from each list, and counts the rest" {
+  batch = List.filled_by(1000, n => Record("{n}", [("phone", "5")]))
+  stored = List.filled_by(6, n => Record("S{n}", [("phone", "5")]))
+  expect "{Pool(stored[..1], batch[..5]).overlaps("phone")[0].evidence}"
+    == "phone 5 (0, 1, 2, 3, 4, S0)"
+  expect "{Pool(stored, batch).overlaps("phone")[0].evidence}"
+    == "phone 5 (0, 1, 2, 3, 4, S0, S1, S2, S3, S4 and 996 more)"
+}
