@@ -1,13 +1,27 @@
 // Resolves large imports, including the shapes that would take quadratic time or memory if records
 // were compared in pairs. It prints how long each takes. An argument sets the number of records.
 
-import idmatch { Kind, Policy, Record, resolve }
+import idmatch { Kind, Plan, Policy, Record, resolve }
 
 const default_size = 50_000
+const max_bytes_per_identifier = 200
 
 data Counts { creations: Int = 0, updates: Int = 0, conflicts: Int = 0 }
 data WrongCounts { shape: Text, actual: Counts, expected: Counts }
+data TooMuchToPrint { shape: Text }
 data NotASize {}
+
+fn evidence_fits(plan: Plan, limit: Int) -> Bool {
+  var left = limit
+  plan.creations.all(each => fits("{each.links} {each.withheld}", edit left))
+    and plan.updates.all(each => fits("{each.links} {each.withheld}", edit left))
+    and plan.conflicts.all(each => fits("{each.links} {each.reasons}", edit left))
+}
+
+fn fits(text: Str, edit left: Int) -> Bool {
+  left -= text.size
+  left >= 0
+}
 
 fn run(shape: Str, stored: [Record], batch: [Record], expected: Counts) {
   policy = Policy([
@@ -28,6 +42,12 @@ fn run(shape: Str, stored: [Record], batch: [Record], expected: Counts) {
   }
 
   if actual != expected { fail WrongCounts { shape, actual, expected } }
+
+  identifier_count =
+    stored.sum(each => each.identifiers.size) + batch.sum(each => each.identifiers.size)
+  if not evidence_fits(plan, identifier_count * max_bytes_per_identifier) {
+    fail TooMuchToPrint { shape }
+  }
 }
 
 fn contact(n: Int) -> Record {
