@@ -57,6 +57,7 @@ review row 4: [one entity can't have account 1002 and account 1003]
 | `conflicts` | The `records`, the `stored` entities and `links` that they're tied to, and the `reasons`. Store nothing for these |
 
 A link is a `Match`: an identifier, with the ids of the records and stored entities that hold it.
+Its text names the first five of each, and counts the rest.
 
 ## How it decides
 Meaningless and blank values are dropped. Then the kinds are matched one at a time, strongest first.

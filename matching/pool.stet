@@ -6,8 +6,16 @@ import ./record { Name, Record }
 // An identifier, and the ids of all the batch records and stored entities that hold it.
 pub data Match { identifier: Identifier, records: List<Text>, stored: List<Text> }
 
+// Each of a match's thousands of holders may print it, so its text names only a few from each list.
+const max_ids_shown = 5
+
 pub Match is Shown {
-  fn text(self) -> Text { "{@identifier} ({(@records + @stored).join(", ")})" }
+  fn text(self) -> Text {
+    ids = @records.first_items(max_ids_shown) + @stored.first_items(max_ids_shown)
+    unnamed = @records.size + @stored.size - ids.size
+    more = if unnamed > 0 { " and {unnamed} more" } else { "" }
+    "{@identifier} ({ids.join(", ")}{more})"
+  }
 }
 
 // A match, with the positions of its holders in the pool. Thousands of decisions can cite one match
