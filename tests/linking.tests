@@ -1,4 +1,4 @@
-import idmatch { InvalidRecord }
+import idmatch { InvalidRecord, Kind, Policy, Record, resolve }
 import ./contacts { identifiers, outline, plan_for }
 
 test "an empty batch changes nothing" {
@@ -98,4 +98,11 @@ test "invalid records are refused, from either list" {
     id: "r1",
     flaw: :unknown_kind("fax"),
   }
+}
+
+test "a policy may have a kind for each of a thousand other systems" {
+  count = 1000
+  policy = Policy(List.filled_by(count, n => Kind { name: "system {n}", is_single_valued: true }))
+  entities = List.filled_by(10_000, n => Record("{n}", [("system {n % count}", "{n}")]))
+  expect resolve(policy, entities, entities).updates.size == entities.size
 }
