@@ -6,8 +6,12 @@ import idmatch { Kind, Plan, Policy, Record, resolve }
 const default_size = 50_000
 const max_bytes_per_identifier = 200
 
+// This is far more than any shape needs, so that a slow machine passes.
+const max_time_per_identifier = 200us
+
 data Counts { creations: Int = 0, updates: Int = 0, conflicts: Int = 0 }
 data WrongCounts { shape: Text, actual: Counts, expected: Counts }
+data TooSlow { shape: Text }
 data TooMuchToPrint { shape: Text }
 data NotASize {}
 
@@ -23,17 +27,19 @@ fn fits(text: Str, edit left: Int) -> Bool {
   left >= 0
 }
 
-fn run(shape: Str, stored: [Record], batch: [Record], expected: Counts) {
-  policy = Policy([
+fn run(shape: Str, stored: [Record], batch: [Record], expected: Counts, weaker: List<Kind> = []) {
+  kinds: List<Kind> = [
     Kind { name: "account", is_single_valued: true },
     Kind { name: "email" },
     Kind { name: "card", is_single_valued: true },
     Kind { name: "phone", can_be_shared: true },
-  ])
+  ]
 
+  policy = Policy(kinds + weaker)
   start = Clock.monotonic()
   plan = resolve(policy, stored, batch)
-  Console.print("{shape}: {(Clock.monotonic() - start).ms()} ms")
+  elapsed = Clock.monotonic() - start
+  Console.print("{shape}: {elapsed.ms()} ms")
 
   actual = Counts {
     creations: plan.creations.size,
@@ -45,6 +51,7 @@ fn run(shape: Str, stored: [Record], batch: [Record], expected: Counts) {
 
   identifier_count =
     stored.sum(each => each.identifiers.size) + batch.sum(each => each.identifiers.size)
+  if elapsed > 1s + max_time_per_identifier * identifier_count { fail TooSlow { shape } }
   if not evidence_fits(plan, identifier_count * max_bytes_per_identifier) {
     fail TooMuchToPrint { shape }
   }
@@ -95,4 +102,8 @@ fn main() {
   }
 
   run("an entity with many accounts and emails", [everyone], others, Counts { creations: size })
+
+  systems = List.filled_by(400, n => Kind { name: "system {n}", is_single_valued: true })
+  spread = List.filled_by(size, n => Record("{n}", [(systems[n % systems.size].name, "{n}")]))
+  run("hundreds of kinds", spread, spread, Counts { updates: size }, systems)
 }
