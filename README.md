@@ -77,7 +77,7 @@ shared. Two values of a single-valued kind are a *mismatch*.
 
 [NOTES.md](NOTES.md) has the finer points. Time and memory grow about in step with the input. A
 million contacts against a million stored ones, with four identifiers each, took about 5 seconds
-and 3 GB, input included.
+and 3 GB, input included. Each kind in the policy takes a few passes over all of the input.
 
 ## What's proved
 `resolve` refuses its input if a list repeats an id or has a meaningful value of an unranked kind,

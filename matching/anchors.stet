@@ -9,20 +9,20 @@ import ./round { Round }
 
 // What the groups hold of one single-valued kind, by their labels. A group with no value has no
 // entry.
-type Column { kind: Str, held: Map<Size, Set<read Identifier>> = Map() }
+type Column { held: Map<Size, Set<read Identifier>> = Map() }
 
-// `has_stored` is indexed by a group's label. `round` is what the others sum up, and is only there
-// for the claims.
+// `has_stored` is indexed by a group's label, and `columns` by a kind's name, strongest first.
+// `round` is what they sum up, and is only there for the claims.
 pub type Anchors {
   has_stored: List<Bool>,
-  columns: List<Column>,
+  columns: Map<Str, Column>,
   pub readonly round: ProofOnly<Round>,
 }
   claim every group, has_stored in @has_stored { has_stored == @round.has_stored(group) }
-  claim every column in @columns { column.is_right(@round) }
-  claim every each: Identifier {
-    @round.is_anchor(each) == any column in @columns { column.kind == each.kind }
+  claim every kind, column in @columns {
+    column.sums_up(kind, (group, each) => @round.holds(group, each))
   }
+  claim every each: Identifier { @round.is_anchor(each) == @columns.has(each.kind) }
 
 // `labels` gives each member's group, as the position of one of that group's members.
 pub fn Anchors.new(stronger: [Kind], pool: Pool, labels: [Size]) -> Anchors {
@@ -35,41 +35,50 @@ pub fn Anchors.new(stronger: [Kind], pool: Pool, labels: [Size]) -> Anchors {
     if pool.is_stored(member) { has_stored[label] = true }
   }
 
-  var columns = List<Column>()
-  for kind in stronger {
-    if kind.is_single_valued { columns.push(Column(kind.name, pool, labels)) }
-  }
-
+  columns = columns_of(stronger, pool, labels)
   Anchors { has_stored, columns, round: proof_only(Round { stronger, pool, labels }) }
 }
 
-fn Column.new(kind: Str, pool: Pool, labels: [Size]) -> Column {
-  from kind, pool
+// This runs for every kind, so it fills all the columns in one pass over the pool.
+fn columns_of(stronger: [Kind], pool: Pool, labels: [Size]) -> Map<Str, Column> {
+  from stronger, pool
 
-  claim result.kind == kind
-  claim result.sums_up((group, each) => any member in 0..labels.size {
-    labels[member] == group and pool.holds(member, each)
-  })
+  spec round = Round { stronger, pool, labels }
 
-  var column = Column { kind }
+  claim every kind, column in result {
+    column.sums_up(kind, (group, each) => round.holds(group, each))
+  }
+
+  claim every each: Identifier { round.is_anchor(each) == result.has(each.kind) }
+
+  var columns = Map<Str, Column>()
+  for kind in stronger {
+    if kind.is_single_valued { columns[kind.name] = Column {} }
+  }
+
   for member, label in labels {
     for at, identifier in pool.members[member].identifiers {
-      invariant column.sums_up((group, each) => {
-        (any done in 0..member { labels[done] == group and pool.holds(done, each) })
-          or (group == label and pool.members[member].identifiers[..at].has(each))
-      })
+      invariant every each: Identifier { round.is_anchor(each) == columns.has(each.kind) }
+      invariant every kind, column in columns {
+        column.sums_up(kind, (group, each) => {
+          (any done in 0..member { labels[done] == group and pool.holds(done, each) })
+            or (group == label and pool.members[member].identifiers[..at].has(each))
+        })
+      }
 
-      if identifier.kind == kind { column.held.get_or_insert(label, Set()).add(identifier) }
+      if edit columns.get(identifier.kind) is some(column) {
+        column.held.get_or_insert(label, Set()).add(identifier)
+      }
     }
   }
 
-  column
+  columns
 }
 
 pub fn Anchors.is_anchored(self, group: Size) -> Bool {
   claim result == @round.is_anchored(group)
 
-  @has_stored[group] or @columns.any(column => column.held.has(group))
+  @has_stored[group] or @columns.any((_, column) => column.held.has(group))
 }
 
 // Whether joining these groups would join two that are anchored.
@@ -83,7 +92,7 @@ pub fn Anchors.is_bridge(self, groups: [Size]) -> Bool {
 pub fn Anchors.have_mismatch(self, groups: [Size]) -> Bool {
   claim result == @round.have_mismatch(groups)
 
-  @columns.any(column => column.has_two_values(groups))
+  @columns.any((_, column) => column.has_two_values(groups))
 }
 
 fn Column.has_two_values(self, groups: [Size]) -> Bool {
@@ -112,12 +121,12 @@ pub fn Anchors.telling_apart(self, groups: [Size]) -> Map<Size, Identifier> {
   }
 
   var found = Map<Size, Identifier>()
-  for at, column in @columns {
+  for _, column in @columns {
     invariant every group, own in found { @round.sets_apart(own, group, groups) }
-    invariant every done in @columns[..at] {
+    invariant every kind, done in @columns {
       every group in groups {
         every own: Identifier {
-          if done.sets_apart(own, group, groups) { found.has(group) }
+          if not _rest.has(kind) and done.sets_apart(own, group, groups) { found.has(group) }
         }
       }
     }
@@ -204,15 +213,11 @@ spec fn Column.any_holds(self, groups: [Size], identifier: Identifier) -> Bool {
   any group in groups { @holds(group, identifier) }
 }
 
-// Whether this has just the identifiers of its kind that `is_held` gives each group.
-spec fn Column.sums_up(self, is_held: fn(Size, Identifier) -> Bool) -> Bool {
+// Whether this has just the identifiers of one kind that `is_held` gives each group.
+spec fn Column.sums_up(self, kind: Str, is_held: fn(Size, Identifier) -> Bool) -> Bool {
   every group: Size {
     (every each: Identifier {
-      @holds(group, each) == (each.kind == @kind and is_held(group, each))
+      @holds(group, each) == (each.kind == kind and is_held(group, each))
     }) and @held.has(group) == any each: Identifier { @holds(group, each) }
   }
-}
-
-spec fn Column.is_right(self, round: Round) -> Bool {
-  @sums_up((group, each) => round.holds(group, each))
 }
