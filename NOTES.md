@@ -13,6 +13,14 @@
 - **Should a mismatch further along a chain hold up a match?** Today it does. If a row with an account
   number matches a stored entity that has none by one email, and a different account by another
   email, the row is `ambiguous`, though nobody else matches that entity. It could be an update.
+  This also affects a retry. With birth date ranked above mobile, a son who gives his own mobile and
+  his stored father's is created, and the same row is `ambiguous` on every later import.
+- **Should one doubtful row hold up everyone who shares its weak value?** Today it can. If different
+  accounts share a mobile, a row with just that mobile is the only conflict. If the row also has a
+  stronger single value that they lack, such as a birth date, all of their rows are conflicts too,
+  even those that match by account. They could go ahead.
+- **Should a row go ahead if it differs from one rival by account, and from another by card?** Today
+  it's `ambiguous`, since `overruled_by` names one identifier. That could become a list.
 
 ## Rules that must always hold
 1. Nobody ends up with two values of a single-valued identifier.
@@ -35,5 +43,7 @@
 - A record that's ambiguous by one kind stays in conflict, along with whatever a weaker kind links it to,
   even if that's everyone in the ambiguous match.
 - A single value that's withheld still overrules weaker matches, so `overruled_by` may not be stored.
+- A record that's in conflict still lends its single values to the entity that it's linked to, so they
+  can overrule someone else's weaker match with that entity.
 - A kind that's single-valued and can be shared, like a birth date, links nothing but can mismatch.
 - Ids are sorted as text, in a decision and between decisions, so "10" comes before "2".

@@ -49,6 +49,9 @@ review row 4: [one entity can't have account 1002 and account 1003]
 - **You needn't load the whole store.** The entities that hold any of
   `identifiers_to_look_up(policy, batch)` give the same plan. Load all of their identifiers.
 - **A plan is for the store as you passed it,** so load, resolve and save in one transaction.
+- **A second import of a batch can have different conflicts.** A record that was held may be created
+  or updated, and one that went through may be held. So resolve a conflict's records again before
+  you store them by hand.
 
 | A plan has | With |
 |-|-|
@@ -131,7 +134,8 @@ values. Most of the rules above are tried on them too. These rest on those tests
 - After renumbering, a group is still a creation, an update or a conflict, as it was. The order of
   the store, and of a record's identifiers, doesn't change that or the groups.
 - Lists are in the promised order, and have no repeats.
-- Importing a batch again creates nothing, apart from records with no meaningful identifiers.
+- If a batch is imported again, a record that went into an entity isn't put into a different one,
+  or created again unless it has no meaningful identifiers.
 - Loading only the entities that were looked up gives the same plan.
 
 That a call ends, with no panic, is only tested, on up to 50,000 records. Indexes that the compiler

@@ -120,3 +120,20 @@ test "a record stays in doubt if its stronger value is one of an entity's two" {
   batch = ["r1 email=a born=1960 mobile=5", "r2 email=b born=1990 mobile=5"]
   expect outline(plan_for(["S born=1960 born=1961 mobile=5"], batch)) == "create r2; conflict r1"
 }
+
+test "a record is in doubt if it takes a different kind to tell it from each rival" {
+  stored = ["S account=1 mobile=5", "T card=8 mobile=5"]
+  expect outline(plan_for(stored, ["r1 account=2 card=9 mobile=5"])) == "conflict r1"
+}
+
+test "a rival that could be anyone holds up even a match by account" {
+  stored = ["S account=1 mobile=5", "T account=2 mobile=5"]
+  expect outline(plan_for(stored, ["r1 account=1", "r2 mobile=5"])) == "update r1 S; conflict r2"
+  expect outline(plan_for(stored, ["r1 account=1", "r2 born=1990 mobile=5"]))
+    == "conflict r1 S; conflict r2"
+}
+
+test "a record that's in conflict still tells its entity from others" {
+  batch = ["r1 account=1 email=a card=8 card=9", "r2 account=2 mobile=5"]
+  expect outline(plan_for(["S email=a mobile=5"], batch)) == "create r2; conflict r1 S"
+}

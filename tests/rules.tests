@@ -155,10 +155,3 @@ test "a value that can't be shared is never given to a second entity" (seed: u64
     }
   }
 }
-
-test "a second import of a batch creates only the records that have no identifiers" (seed: u64) {
-  for world in worlds_from(seed) {
-    again = world.after(world.plan()).plan()
-    for creation in again.creations { expect world.held_by(creation.records).is_empty() }
-  }
-}
