@@ -22,7 +22,7 @@ pub type Ruling =
   | link
   // Other groups hold it too, and this stronger identifier shows that they're different.
   | overruled(Identifier)
-  // Other groups hold it too, and nothing shows whether this one is the same entity as any of them.
+  // Other groups hold it too, and no one stronger kind shows that this one is none of them.
   | ambiguous
   // Its kind can be shared, so it's no proof either way.
   | shareable

@@ -57,7 +57,8 @@ pub type Reason =
   | several_values(List<Identifier>)
   // The links lead to more than one stored entity.
   | several_stored
-  // This match leads to others, and nothing as strong shows whether they're the same entity.
+  // This match leads to others, and no one stronger kind shows that they're all different. Or else
+  // the entity would have no identifier by which a later import could find it.
   | ambiguous(Frozen<Match>)
 
 pub Reason is Shown {
