@@ -1,6 +1,6 @@
 // A policy for contacts, and a short way to write records and plans.
 
-import idmatch { Identifier, Kind, Plan, Policy, Record, resolve }
+import idmatch { Identifier, Kind, Match, Plan, Policy, Record, Withheld, resolve }
 
 pub fn contact_policy() -> Policy {
   Policy([
@@ -39,4 +39,33 @@ pub fn outline(plan: Plan) -> Text {
   conflicts =
     plan.conflicts.map(conflict => "conflict {(conflict.records + conflict.stored).join(" ")}")
   (creations + updates + conflicts).join("; ")
+}
+
+// Writes each decision as in "update r1 S; linked by email a; adds account 1".
+pub fn details(plan: Plan) -> List<Text> {
+  creations = plan.creations.map(each => {
+    "create {each.records.join(" ")}{linked_by(each.links)}"
+      + changes(each.identifiers, each.withheld)
+  })
+
+  updates = plan.updates.map(each => {
+    "update {each.records.join(" ")} {each.stored}{linked_by(each.links)}"
+      + changes(each.added, each.withheld)
+  })
+
+  conflicts = plan.conflicts.map(each => {
+    "conflict {(each.records + each.stored).join(" ")}{linked_by(each.links)}"
+      + each.reasons.map(reason => "; {reason}").join("")
+  })
+
+  creations + updates + conflicts
+}
+
+fn linked_by(links: [Frozen<Match>]) -> Text {
+  links.map(link => "; linked by {link.identifier}").join("")
+}
+
+fn changes(added: [Identifier], withheld: [Withheld]) -> Text {
+  added.map(each => "; adds {each}").join("")
+    + withheld.map(each => "; {each.overruled_by} overrules {each.disputed.identifier}").join("")
 }

@@ -1,5 +1,5 @@
 import idmatch { Identifier, Kind, Policy, resolve }
-import ./contacts { identifiers, outline, plan_for, records }
+import ./contacts { details, identifiers, outline, plan_for, records }
 
 test "a weak match doesn't overrule a strong mismatch" {
   plan = plan_for(["S account=1 email=a"], ["r1 account=2 email=a"])
@@ -123,14 +123,8 @@ test "a record stays in doubt if its stronger value is one of an entity's two" {
 
 test "a record is in doubt if it takes a different kind to tell it from each rival" {
   stored = ["S account=1 mobile=5", "T card=8 mobile=5"]
-  expect outline(plan_for(stored, ["r1 account=2 card=9 mobile=5"])) == "conflict r1"
-}
-
-test "a rival that could be anyone holds up even a match by account" {
-  stored = ["S account=1 mobile=5", "T account=2 mobile=5"]
-  expect outline(plan_for(stored, ["r1 account=1", "r2 mobile=5"])) == "update r1 S; conflict r2"
-  expect outline(plan_for(stored, ["r1 account=1", "r2 born=1990 mobile=5"]))
-    == "conflict r1 S; conflict r2"
+  expect details(plan_for(stored, ["r1 account=2 card=9 mobile=5"]))
+    == ["conflict r1; mobile 5 (r1, S, T) is ambiguous"]
 }
 
 test "a record that's in conflict still tells its entity from others" {

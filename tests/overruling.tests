@@ -1,0 +1,63 @@
+// When a stronger kind settles a disputed value, and when it takes a reviewer.
+
+import idmatch { Record, resolve }
+import ./contacts { contact_policy, details, plan_for }
+
+test "a row that could be anyone doesn't hold up a match by account" {
+  stored = ["S account=1 mobile=5", "T account=2 mobile=5"]
+  for doubtful in ["r2 mobile=5", "r2 born=1990 mobile=5"] {
+    expect details(plan_for(stored, ["r1 account=1", doubtful]))
+      == ["update r1 S; linked by account 1", "conflict r2; mobile 5 (r2, S, T) is ambiguous"]
+  }
+}
+
+test "nor thousands of them, behind one switchboard" {
+  stored = List.filled_by(5000, n => Record("S{n}", [("account", "A-{n}"), ("mobile", "5")]))
+  var batch = List.filled_by(5000, n => Record("r{n}", [("account", "A-{n}")]))
+  batch.push(Record("doubtful", [("born", "1990"), ("mobile", "5")]))
+  plan = resolve(contact_policy(), stored, batch)
+  expect plan.updates.size == 5000
+  expect plan.conflicts.map(conflict => conflict.records) == [["doubtful"]]
+}
+
+test "rivals that are passed over stay in doubt, even if they differ from each other" {
+  batch = [
+    "r1 account=1 mobile=5",
+    "r2 account=2 mobile=5",
+    "r3 born=1990 mobile=5",
+    "r4 born=1991 mobile=5",
+  ]
+
+  expect details(plan_for([], batch)) == [
+    "create r1; adds account 1; account 1 overrules mobile 5",
+    "create r2; adds account 2; account 2 overrules mobile 5",
+    "conflict r3; mobile 5 (r1, r2, r3, r4) is ambiguous",
+    "conflict r4; mobile 5 (r1, r2, r3, r4) is ambiguous",
+  ]
+}
+
+test "a rival that's passed over goes ahead if its own kind tells it from the rest" {
+  batch = ["r1 account=1 card=7 mobile=5", "r2 account=2 card=8 mobile=5", "r3 card=9 mobile=5"]
+  expect details(plan_for([], batch)) == [
+    "create r1; adds account 1; adds card 7; account 1 overrules mobile 5",
+    "create r2; adds account 2; adds card 8; account 2 overrules mobile 5",
+    "create r3; adds card 9; card 9 overrules mobile 5",
+  ]
+}
+
+test "a stored rival is never passed over" {
+  plan = plan_for(["S born=1990 mobile=5"], ["r1 account=1 mobile=5", "r2 account=2 mobile=5"])
+  expect details(plan) == [
+    "conflict r1; mobile 5 (r1, r2, S) is ambiguous",
+    "conflict r2; mobile 5 (r1, r2, S) is ambiguous",
+  ]
+}
+
+test "a row doesn't go ahead by passing over all of its rivals" {
+  batch = ["r1 account=1 mobile=5", "r2 card=8 mobile=5", "r3 card=9 mobile=5"]
+  expect details(plan_for([], batch)) == [
+    "conflict r1; mobile 5 (r1, r2, r3) is ambiguous",
+    "conflict r2; mobile 5 (r1, r2, r3) is ambiguous",
+    "conflict r3; mobile 5 (r1, r2, r3) is ambiguous",
+  ]
+}
