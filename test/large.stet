@@ -94,6 +94,17 @@ fn main() {
   run("records that could be any of those", accounts, cards, Counts { conflicts: size })
   run("one email with many cards", [], cards, Counts { conflicts: 1 })
 
+  mobile = Kind { name: "mobile" }
+  staff = List.filled_by(size, n => Record("{n}", [("account", "{n}"), ("mobile", "5")]))
+  callers = List.filled_by(size, n => Record("caller {n}", [("card", "{n}"), ("mobile", "5")]))
+  run(
+    "accounts behind one switchboard, and as many callers",
+    staff,
+    staff + callers,
+    Counts { updates: size, conflicts: size },
+    [mobile],
+  )
+
   others =
     List.filled_by(size, n => Record("{n}", [("account", "{n}"), ("email", "{n}@home.example")]))
   everyone = Record {

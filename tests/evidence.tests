@@ -98,16 +98,31 @@ fn values_of(world: World, ids: [Text], kind: Kind) -> List<Identifier> {
   world.held_by(ids).keys().filter(each => each.kind == kind.name)
 }
 
+// Whether a holder's whole decision has no stored entity, and no single value of these kinds.
+fn could_be_anyone(world: World, plan: Plan, holder: Text, kinds: [Kind]) -> Bool {
+  ids = decided_with(plan, holder)
+  not world.stored.any(entity => ids.has(entity.id))
+    and kinds.all(kind => not kind.is_single_valued or values_of(world, ids, kind).is_empty())
+}
+
 // Whether a reviewer would see at once, from a stronger kind, that this holder is none of the
-// others.
+// others, apart from rows that could be anyone.
 fn is_plainly_someone_else(world: World, plan: Plan, id: Text, evidence: Match) -> Bool {
-  world.kinds[..rank_of(world, evidence.identifier)].any(kind => {
-    [own] = values_of(world, decided_with(plan, id), kind) else return false
-    kind.is_single_valued and (evidence.records + evidence.stored).all(holder => {
+  for rank, kind in world.kinds[..rank_of(world, evidence.identifier)] {
+    [own] = values_of(world, decided_with(plan, id), kind) else continue
+    known = (evidence.records + evidence.stored).filter(holder => {
+      not could_be_anyone(world, plan, holder, world.kinds[..rank + 1])
+    })
+
+    differs = known.all(holder => {
       not values_of(world, [holder], kind).is_empty()
         and (holder == id or not world.held_by(decided_with(plan, holder)).has(own))
     })
-  })
+
+    if kind.is_single_valued and known.size > 1 and differs { return true }
+  }
+
+  false
 }
 
 test "a match isn't ambiguous for someone who plainly differs from the rest of it" (seed: u64) {
@@ -134,6 +149,31 @@ test "nobody goes ahead without a value while its stored holder could be them" (
       for entity in withheld.disputed.stored {
         theirs = values_of(world, decided_with(plan, entity), world.kind_of(withheld.overruled_by))
         expect not theirs.is_empty() and not theirs.has(withheld.overruled_by)
+      }
+    }
+  }
+}
+
+fn differ_above(world: World, value: Identifier, ids: [Text], other_ids: [Text]) -> Bool {
+  world.kinds[..rank_of(world, value)].any(kind => {
+    [own] = values_of(world, ids, kind) else return false
+    theirs = values_of(world, other_ids, kind)
+    kind.is_single_valued and not theirs.is_empty() and not theirs.has(own)
+  })
+}
+
+test "a row goes ahead apart from its match only if a stronger kind shows they differ" (seed: u64) {
+  for world in worlds_from(seed) {
+    plan = world.plan()
+    held_back = plan.conflicts.flat_map(conflict => conflict.records)
+    for value in world.matching_values().filter(each => not world.kind_of(each).can_be_shared) {
+      evidence = world.match_of(value)
+      going_ahead = evidence.records.filter(id => not held_back.has(id))
+      for row in going_ahead {
+        ids = decided_with(plan, row)
+        for other in going_ahead + evidence.stored {
+          expect ids.has(other) or differ_above(world, value, ids, decided_with(plan, other))
+        }
       }
     }
   }

@@ -74,12 +74,12 @@ fn Model.after_matching(self, kind: Kind, stronger: [Kind]) -> Model {
       continue
     }
 
-    rivals = holders.filter(group => group.is_anchored(stronger))
     for at, group in @groups {
-      if not holders.has(group) or rivals == [group] { continue }
-      deciding_kind = stronger.first_where(each => group.stands_out_by(each, rivals))
-      if rivals.has(group) and deciding_kind is some(deciding) {
-        next.groups[at].overruled_by[value] = group.values_of(deciding)[0]
+      if not holders.has(group) { continue }
+      rivals = @rivals(group, value, stronger)
+      if group.is_anchored(stronger) and rivals.is_empty() { continue }
+      if group.overruling(rivals, stronger) is some(own) {
+        next.groups[at].overruled_by[value] = own
       } else {
         next.groups[at].in_doubt.add(value)
       }
@@ -146,6 +146,10 @@ fn Model.holders(self, values: Set<Identifier>) -> List<Group> {
   @groups.filter(group => group.held.has_any(values))
 }
 
+fn Model.rivals(self, group: Group, value: Identifier, stronger: [Kind]) -> List<Group> {
+  @holders(Set.of([value])).filter(other => other.ids != group.ids and other.is_anchored(stronger))
+}
+
 fn Model.join(edit self, value: Identifier) {
   var all = joined(@holders(Set.of([value])))
   all.links.add(value)
@@ -193,8 +197,15 @@ fn Group.has_two_values(self, kinds: [Kind]) -> Bool {
   kinds.any(kind => @values_of(kind).size > 1)
 }
 
-fn Group.stands_out_by(self, kind: Kind, groups: [Group]) -> Bool {
-  [own] = @values_of(kind) else return false
-  groups.all(group => not group.values_of(kind).is_empty())
-    and groups.count(group => group.held.has(own)) == 1
+// The group's value of the strongest kind that lets it go ahead of these rivals.
+fn Group.overruling(self, rivals: [Group], stronger: [Kind]) -> Identifier? {
+  for rank, kind in stronger {
+    [own] = @values_of(kind) else continue
+    having_it = rivals.filter(rival => not rival.values_of(kind).is_empty())
+    differing = having_it.count(rival => not rival.held.has(own))
+    passed_over = rivals.count(rival => not rival.is_anchored(stronger[..rank + 1]))
+    if not having_it.is_empty() and differing + passed_over == rivals.size { return own }
+  }
+
+  none
 }

@@ -1,6 +1,6 @@
 // When a stronger kind settles a disputed value, and when it takes a reviewer.
 
-import idmatch { Record, resolve }
+import idmatch { Plan, Record, resolve }
 import ./contacts { contact_policy, details, plan_for }
 
 test "a row that could be anyone doesn't hold up a match by account" {
@@ -18,6 +18,33 @@ test "nor thousands of them, behind one switchboard" {
   plan = resolve(contact_policy(), stored, batch)
   expect plan.updates.size == 5000
   expect plan.conflicts.map(conflict => conflict.records) == [["doubtful"]]
+}
+
+// Where an account gives the switchboard's number, and what else a row without an account has.
+type Listing = in_store | in_batch | in_both
+data Stranger { card: u8?, born: u8? }
+
+test "rows with no account never change what becomes of the accounts that share their mobile" (
+  listings: List<Listing>,
+  strangers: List<Stranger>,
+) {
+  var stored: List<Text> = ["S account=s mobile=5", "T account=t mobile=5"], batch = List<Text>()
+  for n, listing in listings {
+    if listing is not :in_batch { stored.push("S{n} account=a{n} mobile=5") }
+    batch.push("r{n} account=a{n} {if listing is :in_store { "" } else { "mobile=5" }}")
+  }
+
+  alone = plan_for(stored.map(line => line[..]), batch.map(line => line[..]))
+  expect alone.conflicts.is_empty()
+
+  for n, stranger in strangers {
+    card = stranger.card.map(value => "card={value}") else ""
+    born = stranger.born.map(value => "born={value}") else ""
+    batch.push("x{n} {card} {born} mobile=5")
+  }
+
+  together = plan_for(stored.map(line => line[..]), batch.map(line => line[..]))
+  expect details(Plan { ..together, conflicts: [] }) == details(alone)
 }
 
 test "rivals that are passed over stay in doubt, even if they differ from each other" {
