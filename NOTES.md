@@ -15,10 +15,6 @@
   email, the row is `ambiguous`, though nobody else matches that entity. It could be an update.
   This also affects a retry. With birth date ranked above mobile, a son who gives his own mobile and
   his stored father's is created, and the same row is `ambiguous` on every later import.
-- **Should one doubtful row hold up everyone who shares its weak value?** Today it can. If different
-  accounts share a mobile, a row with just that mobile is the only conflict. If the row also has a
-  stronger single value that they lack, such as a birth date, all of their rows are conflicts too,
-  even those that match by account. They could go ahead.
 - **Should a row go ahead if it differs from one rival by account, and from another by card?** Today
   it's `ambiguous`, since `overruled_by` names one identifier. That could become a list.
 
@@ -37,9 +33,13 @@
 - Stored entities that have a value in common are left alone, unless the batch has that value too.
 - An update's `identifiers` leave out the meaningless values that the entity had.
 - A second single value is a conflict even if it would have been withheld.
-- A group's rivals for a value are its other holders that have a stored entity or a stronger single
-  value. The group goes ahead without the value if one stronger kind tells it from them all: it has
-  one value of that kind, and each rival has only others. Otherwise it's in conflict.
+- A group's *rivals* for a value are its other holders that have a stored entity or a stronger single
+  value. The value is *overruled* for the group, which goes ahead without it, if for some stronger
+  single-valued kind the group has exactly one value, at least one rival has that kind, and each
+  rival either has only other values of it or is passed over. `overruled_by` is of the strongest such
+  kind. If a value is disputed, any other holder with a rival is `ambiguous`.
+- A rival is *passed over* if it has no stored entity, and no value of that kind or of a single-valued
+  kind above it. It's still judged by the same rule itself.
 - A record that's ambiguous by one kind stays in conflict, along with whatever a weaker kind links it to,
   even if that's everyone in the ambiguous match.
 - A single value that's withheld still overrules weaker matches, so `overruled_by` may not be stored.

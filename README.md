@@ -75,7 +75,8 @@ shared. Two values of a single-valued kind are a *mismatch*.
 | A group has two stored entities | A conflict: `several_stored` |
 | A record leads, with equal strength, to groups that mismatch | A conflict for that record: `ambiguous`. Those groups go ahead |
 | Groups that mismatch also match a stored entity that could be either | A conflict for each: `ambiguous` |
-| Groups dispute a weak value, and no one stronger kind tells a group from all the rest | A conflict for that group: `ambiguous` |
+| Groups that mismatch also match a record with no stored entity, and no single value as strong | Those groups go ahead. The record is `ambiguous`, unless a kind of its own tells it from them |
+| Groups dispute a weak value, and no one stronger kind tells a group from its rivals | A conflict for that group: `ambiguous` |
 | A new entity would have only shareable identifiers, and matches someone | A conflict: `ambiguous` |
 
 [NOTES.md](NOTES.md) has the finer points. Time and memory grow about in step with the input. A

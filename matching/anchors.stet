@@ -11,13 +11,15 @@ import ./round { Round }
 // entry.
 type Column { held: Map<Size, Set<read Identifier>> = Map() }
 
-// `has_stored` is indexed by a group's label, and `columns` by a kind's name, strongest first.
-// `round` is what they sum up, and is only there for the claims.
+// `has_stored` is indexed by a group's label, and `columns` by a kind's name. `round` is what they
+// sum up, and is only there for the claims.
 pub type Anchors {
+  stronger: [Kind],
   has_stored: List<Bool>,
   columns: Map<Str, Column>,
   pub readonly round: ProofOnly<Round>,
 }
+  claim @stronger == @round.stronger
   claim every group, has_stored in @has_stored { has_stored == @round.has_stored(group) }
   claim every kind, column in @columns {
     column.sums_up(kind, (group, each) => @round.holds(group, each))
@@ -36,7 +38,7 @@ pub fn Anchors.new(stronger: [Kind], pool: Pool, labels: [Size]) -> Anchors {
   }
 
   columns = columns_of(stronger, pool, labels)
-  Anchors { has_stored, columns, round: proof_only(Round { stronger, pool, labels }) }
+  Anchors { stronger, has_stored, columns, round: proof_only(Round { stronger, pool, labels }) }
 }
 
 // This runs for every kind, so it fills all the columns in one pass over the pool.
@@ -110,28 +112,30 @@ fn Column.has_two_values(self, groups: [Size]) -> Bool {
   values.size > 1
 }
 
-// Finds the groups that a stronger kind shows to be none of the others, each with its strongest
-// identifier that does.
-pub fn Anchors.telling_apart(self, groups: [Size]) -> Map<Size, Identifier> {
-  claim every group, own in result { @round.sets_apart(own, group, groups) }
-  claim every group in groups {
-    every own: Identifier {
-      if @round.sets_apart(own, group, groups) { result.has(group) }
-    }
+// Finds those of a value's holders that it's overruled for, each with its strongest identifier that
+// tells it from its rivals.
+pub fn Anchors.telling_apart(
+  self,
+  holders: [Size],
+  value: ProofOnly<Identifier>,
+) -> Map<Size, Identifier> {
+  proved require every group: Size { holders.has(group) == @round.holds(group, value) }
+
+  claim every group, own in result { @round.is_overruled_by(own, group, value) }
+  claim every group: Size {
+    if @round.is_overruled(group, value) { result.has(group) }
   }
 
+  // A holder is passed over until the first kind that it has a value of, unless it's stored.
+  var rivals = Set.of(holders.filter(group => @has_stored[group]))
   var found = Map<Size, Identifier>()
-  for _, column in @columns {
-    invariant every group, own in found { @round.sets_apart(own, group, groups) }
-    invariant every kind, done in @columns {
-      every group in groups {
-        every own: Identifier {
-          if not _rest.has(kind) and done.sets_apart(own, group, groups) { found.has(group) }
-        }
-      }
+  for kind in @stronger {
+    if not kind.is_single_valued { continue }
+    column = @columns[kind.name]
+    rivals.extend(holders.filter(group => column.held.has(group)))
+    if rivals.size > 1 {
+      for own, group in column.sole_holders(rivals.keys()) { _ = found.get_or_insert(group, own) }
     }
-
-    for own, group in column.sole_holders(groups) { _ = found.get_or_insert(group, own) }
   }
 
   found

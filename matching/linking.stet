@@ -20,7 +20,7 @@ import ./ties { Tie }
 pub type Ruling =
   // All of its holders are in this group.
   | link
-  // Other groups hold it too, and this stronger identifier shows that they're different.
+  // Other groups hold it too, and this stronger identifier tells this one from its rivals.
   | overruled(Identifier)
   // Other groups hold it too, and no one stronger kind shows that this one is none of them.
   | ambiguous
@@ -182,7 +182,7 @@ fn Linker.dispute(edit self, tie: Tie, anchors: Anchors) {
 // Rules on a tie that can't be linked. A loose group could belong to either end of its bridge. An
 // anchored one has only the other anchored groups for rivals, and keeps the value if it has none.
 fn rulings_on(tie: Tie, anchors: Anchors) -> List<(Size, Ruling)> {
-  proved require tie.groups.all_distinct(group => group)
+  proved require tie.is_real(anchors.round)
 
   claim every (group, ruling) in result {
     tie.groups.has(group)
@@ -199,39 +199,12 @@ fn rulings_on(tie: Tie, anchors: Anchors) -> List<(Size, Ruling)> {
     }
   }
 
-  var rulings = List<(Size, Ruling)>(), rivals = List<Size>()
-  for at, group in tie.groups {
-    invariant every each: Size {
-      rivals.has(each) == (tie.groups[..at].has(each) and anchors.round.is_anchored(each))
-    }
-
-    invariant every each in tie.groups[..at] { rivals.has(each) or is_ruled_on(rulings, each) }
-    invariant every (each, ruling) in rulings { tie.groups.has(each) and ruling is :ambiguous }
-
-    if anchors.is_anchored(group) { rivals.push(group) } else { rulings.push((group, :ambiguous)) }
-  }
-
-  if rivals.size > 1 { rulings.append(rulings_between(rivals, anchors)) }
-  rulings
-}
-
-fn rulings_between(rivals: [Size], anchors: Anchors) -> List<(Size, Ruling)> {
-  require rivals.size > 1
-  proved require rivals.all_distinct(rival => rival)
-
-  claim every rival in rivals { is_ruled_on(result, rival) }
-  claim every (group, ruling) in result {
-    rivals.has(group)
-      and (ruling is :ambiguous
-        or (ruling is :overruled(stronger)
-          and anchors.round.holds(group, stronger)
-          and anchors.round.mismatch_on(rivals, stronger)))
-  }
-
-  prove rivals[0] != rivals[1]
-  told_apart = anchors.telling_apart(rivals)
-  rivals.map(rival => {
-    (rival, if told_apart.get(rival) is some(own) { Ruling.overruled(own) } else { :ambiguous })
+  told_apart = anchors.telling_apart(tie.groups, proof_only(tie.evidence.identifier))
+  has_rivals = anchors.is_bridge(tie.groups)
+  tie.groups.filter_map(group => {
+    if told_apart.get(group) is some(own) { return (group, Ruling.overruled(own)) }
+    if anchors.is_anchored(group) and not has_rivals { return none }
+    (group, Ruling.ambiguous)
   })
 }
 

@@ -43,18 +43,50 @@ pub spec fn Round.have_mismatch(self, groups: [Size]) -> Bool {
   any identifier: Identifier { @mismatch_on(groups, identifier) }
 }
 
-// Whether a group has just this value of a stronger single-valued kind, and each of the other
-// groups has that kind, but not this value.
-pub spec fn Round.sets_apart(self, own: Identifier, group: Size, groups: [Size]) -> Bool {
-  @is_anchor(own)
-    and groups.has(group)
+pub spec fn Round.has_kind(self, group: Int, kind: Str) -> Bool {
+  any each: Identifier { each.kind == kind and @holds(group, each) }
+}
+
+// Whether a group has no stored entity, and no single value of the strongest `count` kinds.
+pub spec fn Round.is_passed_over(self, group: Int, count: Int) -> Bool {
+  not @has_stored(group) and every rank, kind in @stronger {
+    if rank < count and kind.is_single_valued { not @has_kind(group, kind.name) }
+  }
+}
+
+// Whether `own` is a holder's only value of the single-valued kind of this rank, another holder has
+// that kind, and each of the others either has only other values of it or is passed over.
+pub spec fn Round.sets_apart(
+  self,
+  rank: Int,
+  own: Identifier,
+  group: Size,
+  value: Identifier,
+) -> Bool {
+  0 <= rank < @stronger.size
+    and @stronger[rank].is_single_valued
+    and @stronger[rank].name == own.kind
+    and @holds(group, value)
     and (every each: Identifier {
       (each.kind == own.kind and @holds(group, each)) == (each == own)
     })
-    and every other in groups {
-      (other == group or not @holds(other, own))
-        and any each: Identifier { each.kind == own.kind and @holds(other, each) }
+    and (any rival: Size {
+      rival != group and @holds(rival, value) and @has_kind(rival, own.kind)
+    })
+    and every rival: Size {
+      if rival != group and @holds(rival, value) and not @is_passed_over(rival, rank + 1) {
+        @has_kind(rival, own.kind) and not @holds(rival, own)
+      }
     }
+}
+
+pub spec fn Round.is_overruled_by(self, own: Identifier, group: Size, value: Identifier) -> Bool {
+  any rank in 0..@stronger.size { @sets_apart(rank, own, group, value) }
+}
+
+pub spec fn Round.is_overruled(self, group: Size, value: Identifier) -> Bool {
+  opaque
+  any own: Identifier { @is_overruled_by(own, group, value) }
 }
 
 pub spec fn Round.is_bridge(self, groups: [Size]) -> Bool {
