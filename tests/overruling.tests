@@ -88,3 +88,48 @@ test "a row doesn't go ahead by passing over all of its rivals" {
     "conflict r3; mobile 5 (r1, r2, r3) is ambiguous",
   ]
 }
+
+test "a son is updated by his own mobile, though he also gives his father's" {
+  stored = ["S born=1960 mobile=5", "T born=1990 mobile=6"]
+  expect details(plan_for(stored, ["r1 born=1990 mobile=5 mobile=6"]))
+    == ["update r1 T; linked by mobile 6; born 1990 overrules mobile 5"]
+}
+
+test "a match by one email isn't held up because the other is a different account's" {
+  expect details(plan_for(["S email=a"], ["r1 account=1 email=a email=b", "r2 account=2 email=b"]))
+    == [
+      "create r2; adds account 2; account 2 overrules email b",
+      "update r1 S; linked by email a; adds account 1; account 1 overrules email b",
+    ]
+}
+
+test "nor because a third row is in doubt over that email" {
+  stored = ["S email=a", "T account=2 email=b"]
+  expect details(plan_for(stored, ["r1 account=1 email=a email=b", "r2 email=b"])) == [
+    "update r1 S; linked by email a; adds account 1; account 1 overrules email b",
+    "conflict r2; email b (r1, r2, T) is ambiguous",
+  ]
+}
+
+test "a chain still goes on by a value from a holder that it isn't overruled for" {
+  stored = ["S account=1 email=a email=b", "T account=2 email=a"]
+  expect details(plan_for(stored, ["r1 email=a email=b"]))
+    == ["conflict r1; email a (r1, S, T) is ambiguous; email b (r1, S) is ambiguous"]
+}
+
+test "a chain still goes on from a group by its other values" {
+  stored = ["S email=a", "T account=2 email=b", "U email=c email=d", "V account=3 email=d"]
+  plan = plan_for(stored, ["r1 account=1 email=a email=b email=c", "r2 email=d"])
+  expect details(plan) == [
+    "conflict r1; email a (r1, S) is ambiguous; email c (r1, U) is ambiguous",
+    "conflict r2; email d (r2, U, V) is ambiguous",
+  ]
+}
+
+test "the values that are left may still link two stored entities, or two single values" {
+  batch = ["r1 account=1 email=a email=b email=c", "r2 account=2 email=b"]
+  expect details(plan_for(["S email=a", "T email=c"], batch)).last()
+    == "conflict r1 S T; linked by email a; linked by email c; more than one stored entity matches"
+  expect details(plan_for(["S email=a card=8 card=9"], batch)).last()
+    == "conflict r1 S; linked by email a; one entity can't have card 8 and card 9"
+}

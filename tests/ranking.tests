@@ -81,11 +81,6 @@ test "nothing is created while it could be a stored entity" {
   expect outline(plan) == "conflict r1; conflict r2"
 }
 
-test "a mismatch further along a chain holds up a match with a stored entity" {
-  plan = plan_for(["S email=a"], ["r1 account=1 email=a email=b", "r2 account=2 email=b"])
-  expect outline(plan) == "create r2; conflict r1"
-}
-
 test "a weak match doesn't settle what a stronger one left in doubt" {
   stored = ["S account=1 email=a", "T account=2 email=b", "U account=3 mobile=5"]
   expect outline(plan_for(stored, ["r1 email=a email=b mobile=5"])) == "conflict r1 U"

@@ -55,8 +55,7 @@ test "what the first import stored can settle its conflicts" {
   expect second == "create r4; update r1 r2 S; update r3 new r3"
 }
 
-// This is an open question in NOTES.md.
-test "a mismatch further along a chain keeps a record from the entity that it created" {
+test "a son who also gives his father's mobile is created, and then updated" {
   expect outlines_of_two_imports(["S born=1960 mobile=5"], ["r1 born=1990 mobile=5 mobile=6"])
-    == ("create r1", "conflict r1")
+    == ("create r1", "update r1 new r1")
 }
