@@ -1,7 +1,7 @@
 // Resolves large imports, including the shapes that would take quadratic time or memory if records
 // were compared in pairs. It prints how long each takes. An argument sets the number of records.
 
-import idmatch { Kind, Plan, Policy, Record, resolve }
+import idmatch { Identifier, Kind, Plan, Policy, Record, resolve }
 
 const default_size = 50_000
 const max_bytes_per_identifier = 200
@@ -104,6 +104,24 @@ fn main() {
     Counts { updates: size, conflicts: size },
     [mobile],
   )
+
+  homes = List.filled_by(size, n => Record("{n}", [("email", "{n}")]))
+  sons = List.filled_by(size, n => {
+    Record("{n}", [("account", "{n}"), ("email", "{n}"), ("email", "tbd")])
+  })
+
+  run("matches that also give one disputed email", homes, sons, Counts { updates: size })
+
+  // This entity's card ends a chain at each of its mobiles, so it's in as many chains.
+  hub = Record {
+    id: "hub",
+    identifiers: [Identifier("card", "hub")]
+      + List.filled_by(size, n => Identifier("account", "{n}"))
+      + List.filled_by(size, n => Identifier("mobile", "{n}")),
+  }
+
+  spokes = List.filled_by(size, n => Record("{n}", [("card", "{n}"), ("mobile", "{n}")]))
+  run("an entity at the end of many chains", [hub], spokes, Counts { creations: size }, [mobile])
 
   others =
     List.filled_by(size, n => Record("{n}", [("account", "{n}"), ("email", "{n}@home.example")]))

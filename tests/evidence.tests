@@ -5,14 +5,10 @@ import idmatch { Identifier, Kind, Match, Plan }
 import ./contacts { identifiers, outline, plan_for }
 import ./worlds { World, worlds_from }
 
-fn rank_of(world: World, identifier: Identifier) -> Int {
-  world.kinds.find_where(kind => kind.name == identifier.kind) else panic("every kind is ranked")
-}
-
 // What's held by everyone whom a value leads to, along matches that are at least as strong.
 fn in_reach_of(world: World, value: Identifier) -> Set<Identifier> {
   usable = Set.of(world.matching_values().filter(each => {
-    rank_of(world, each) <= rank_of(world, value) and not world.kind_of(each).can_be_shared
+    world.rank_of(each) <= world.rank_of(value) and not world.kind_of(each).can_be_shared
   }))
 
   holdings = (world.batch + world.stored).map(record => world.held_by([record.id]))
@@ -32,7 +28,7 @@ fn mismatches_behind(world: World, value: Identifier) -> List<Identifier> {
   reached = in_reach_of(world, value)
   reached.keys().filter(each => {
     world.kind_of(each).is_single_valued
-      and rank_of(world, each) < rank_of(world, value)
+      and world.rank_of(each) < world.rank_of(value)
       and reached.count(other => other.kind == each.kind) > 1
   })
 }
@@ -108,7 +104,7 @@ fn could_be_anyone(world: World, plan: Plan, holder: Text, kinds: [Kind]) -> Boo
 // Whether a reviewer would see at once, from a stronger kind, that this holder is none of the
 // others, apart from rows that could be anyone.
 fn is_plainly_someone_else(world: World, plan: Plan, id: Text, evidence: Match) -> Bool {
-  for rank, kind in world.kinds[..rank_of(world, evidence.identifier)] {
+  for rank, kind in world.kinds[..world.rank_of(evidence.identifier)] {
     [own] = values_of(world, decided_with(plan, id), kind) else continue
     known = (evidence.records + evidence.stored).filter(holder => {
       not could_be_anyone(world, plan, holder, world.kinds[..rank + 1])
@@ -155,7 +151,7 @@ test "nobody goes ahead without a value while its stored holder could be them" (
 }
 
 fn differ_above(world: World, value: Identifier, ids: [Text], other_ids: [Text]) -> Bool {
-  world.kinds[..rank_of(world, value)].any(kind => {
+  world.kinds[..world.rank_of(value)].any(kind => {
     [own] = values_of(world, ids, kind) else return false
     theirs = values_of(world, other_ids, kind)
     kind.is_single_valued and not theirs.is_empty() and not theirs.has(own)
@@ -186,7 +182,7 @@ test "links are listed strongest first" (seed: u64) {
       + plan.updates.map(each => each.links)
       + plan.conflicts.map(each => each.links)
     for links in lists {
-      expect links.map(link => rank_of(world, link.identifier)).is_sorted()
+      expect links.map(link => world.rank_of(link.identifier)).is_sorted()
     }
   }
 }

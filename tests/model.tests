@@ -13,6 +13,9 @@ data Group {
   overruled_by: Map<Identifier, Identifier> = Map(),
 }
 
+// A chain comes to a group by any value that it holds, and leaves by `ways_on`.
+data Step { group: Group, ways_on: Set<Identifier> }
+
 data Model { world: World, groups: List<Group> }
 
 test "plans agree with the plain version, evidence included" (seed: u64) {
@@ -64,11 +67,12 @@ fn expected_plan(world: World) -> Plan {
 fn Model.after_matching(self, kind: Kind, stronger: [Kind]) -> Model {
   var next = copy self, linked = List<Identifier>()
   values = Set.of(@world.matching_values().filter(value => value.kind == kind.name))
-  loose = @groups.filter(group => not group.is_anchored(stronger))
+  steps = @groups.map(group => Step { group, ways_on: @ways_on(group, values, stronger) })
+  loose = steps.filter(step => not step.group.is_anchored(stronger))
   for value in values {
     holders = @holders(Set.of([value]))
-    chain = joined(@holders(reach(value, values, @groups)))
-    ends = @holders(reach(value, values, loose)).count(group => group.is_anchored(stronger))
+    chain = joined(@holders(reach(value, steps)))
+    ends = @holders(reach(value, loose)).count(group => group.is_anchored(stronger))
     if holders.size == 1 or ends <= 1 or not chain.has_two_values(stronger) {
       linked.push(value)
       continue
@@ -150,6 +154,12 @@ fn Model.rivals(self, group: Group, value: Identifier, stronger: [Kind]) -> List
   @holders(Set.of([value])).filter(other => other.ids != group.ids and other.is_anchored(stronger))
 }
 
+fn Model.ways_on(self, group: Group, values: Set<Identifier>, stronger: [Kind]) -> Set<Identifier> {
+  group.held.intersection(values).filter(value => {
+    group.overruling(@rivals(group, value, stronger), stronger) is none
+  })
+}
+
 fn Model.join(edit self, value: Identifier) {
   var all = joined(@holders(Set.of([value])))
   all.links.add(value)
@@ -171,12 +181,12 @@ fn joined(groups: [Group]) -> Group {
 }
 
 // The values that can be reached from one of them, by passing through the given groups.
-fn reach(start: Identifier, values: Set<Identifier>, through: [Group]) -> Set<Identifier> {
+fn reach(start: Identifier, through: [Step]) -> Set<Identifier> {
   var reached = Set.of([start]), size_before = 0
   while reached.size > size_before {
     size_before = reached.size
-    for group in through {
-      if group.held.has_any(reached) { reached.add_all(group.held.intersection(values)) }
+    for step in through {
+      if step.group.held.has_any(reached) { reached.add_all(step.ways_on) }
     }
   }
 

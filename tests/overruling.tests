@@ -1,7 +1,8 @@
 // When a stronger kind settles a disputed value, and when it takes a reviewer.
 
-import idmatch { Plan, Record, resolve }
-import ./contacts { contact_policy, details, plan_for }
+import idmatch { Identifier, Plan, Record, resolve }
+import ./contacts { contact_policy, details, outline, plan_for }
+import ./worlds { World, worlds_from }
 
 test "a row that could be anyone doesn't hold up a match by account" {
   stored = ["S account=1 mobile=5", "T account=2 mobile=5"]
@@ -109,6 +110,36 @@ test "nor because a third row is in doubt over that email" {
     "update r1 S; linked by email a; adds account 1; account 1 overrules email b",
     "conflict r2; email b (r1, r2, T) is ambiguous",
   ]
+}
+
+// Gives a row a new value of some weaker kind, along with a stored stranger that it mismatches.
+fn with_a_strangers_value(take world: World, row: Size, own: Identifier, weaker: Str) -> World {
+  value = Identifier(weaker, "the stranger's")
+  world.batch[row].identifiers.push(value)
+  world.stored.push(Record { id: "stranger", identifiers: [Identifier(own.kind, "other"), value] })
+  world
+}
+
+test "a row that goes ahead still does if it also gives the value of someone it mismatches" (
+  seed: u64,
+) {
+  for world in worlds_from(seed) {
+    plan = world.plan()
+    held_back = plan.conflicts.flat_map(conflict => conflict.records)
+    for row, record in world.batch {
+      if held_back.has(record.id) or not world.can_find(record.id) { continue }
+      own = world.strongest_single_value(record.id) else continue
+      for kind in world.kinds[world.rank_of(own) + 1..] {
+        if kind.is_single_valued { continue }
+        expect outline(with_a_strangers_value(world, row, own, kind.name).plan()) == outline(plan)
+      }
+    }
+  }
+}
+
+fn World.strongest_single_value(self, id: Text) -> Identifier? {
+  singles = @held_by([id]).keys().filter(each => @kind_of(each).is_single_valued)
+  copy singles.min_by(each => @rank_of(each))
 }
 
 test "a chain still goes on by a value from a holder that it isn't overruled for" {

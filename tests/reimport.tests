@@ -39,6 +39,21 @@ test "a second import never puts a record into a different entity" (seed: u64) {
   }
 }
 
+test "a row that's imported alone and stored then updates that entity, and adds nothing" (
+  seed: u64,
+) {
+  for world in worlds_from(seed) {
+    for row in world.batch.filter(record => world.can_find(record.id)) {
+      alone = World { ..world, batch: [row] }
+      plan = alone.plan()
+      if not plan.conflicts.is_empty() { continue }
+      entity = if plan.updates is [update] { update.stored } else { "new {row.id}" }
+      again = alone.after(plan).plan()
+      expect outline(again) == "update {row.id} {entity}" and again.updates[0].added.is_empty()
+    }
+  }
+}
+
 // Once S has account 3 and both of r1's emails, r1 is plainly S, and r4 is plainly someone else.
 test "what the first import stored can settle its conflicts" {
   (first, second) = outlines_of_two_imports(

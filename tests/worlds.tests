@@ -79,6 +79,10 @@ pub fn World.kind_of(self, identifier: Identifier) -> Kind {
   @kinds.first_where(kind => kind.name == identifier.kind) else panic("every kind is ranked")
 }
 
+pub fn World.rank_of(self, identifier: Identifier) -> Int {
+  @kinds.find_where(kind => kind.name == identifier.kind) else panic("every kind is ranked")
+}
+
 pub fn World.is_meaningful(self, identifier: Identifier) -> Bool {
   not blanks.has(identifier.value) and not @kind_of(identifier).meaningless.has(identifier.value)
 }
@@ -87,6 +91,11 @@ pub fn World.is_meaningful(self, identifier: Identifier) -> Bool {
 pub fn World.held_by(self, ids: [Text]) -> Set<Identifier> {
   holders = (@batch + @stored).filter(record => ids.has(record.id))
   Set.of(holders.flat_map(record => record.identifiers).filter(each => @is_meaningful(each)))
+}
+
+// Whether a record has a meaningful value that can't be shared.
+pub fn World.can_find(self, id: Text) -> Bool {
+  @held_by([id]).any(each => not @kind_of(each).can_be_shared)
 }
 
 // The meaningful identifiers that a batch record has in common with another record or an entity.
