@@ -10,11 +10,6 @@
   It's a conflict, since nothing says which value is right.
 - **May a batch merge two stored entities?** We say no. It's a conflict, even if one match is
   stronger than the other, unless a stronger mismatch shows that the two are different.
-- **Should a mismatch further along a chain hold up a match?** Today it does. If a row with an account
-  number matches a stored entity that has none by one email, and a different account by another
-  email, the row is `ambiguous`, though nobody else matches that entity. It could be an update.
-  This also affects a retry. With birth date ranked above mobile, a son who gives his own mobile and
-  his stored father's is created, and the same row is `ambiguous` on every later import.
 - **Should a row go ahead if it differs from one rival by account, and from another by card?** Today
   it's `ambiguous`, since `overruled_by` names one identifier. That could become a list.
 
@@ -25,6 +20,11 @@
 4. Shuffling my batch doesn't change which records are grouped together.
 5. Every record that I send is decided exactly once, and I'm shown the identifiers that decided it.
 6. A value that can't be shared is never given to a second entity.
+7. If I import one row that has a meaningful value which can't be shared, store its creation or
+   update, and import it again, I get an update of that same entity which adds nothing.
+8. Two rows with such a value in common never go into different entities unless a stronger
+   single-valued kind shows that those differ. Nor does a row go ahead apart from a stored holder of
+   its value without such a difference.
 
 ## Other rules that a user would notice
 - A record with no meaningful identifier is a creation, every time that it's imported.
@@ -33,6 +33,11 @@
 - Stored entities that have a value in common are left alone, unless the batch has that value too.
 - An update's `identifiers` leave out the meaningless values that the entity had.
 - A second single value is a conflict even if it would have been withheld.
+- A value is *disputed*, and links nobody, if it has holders in several groups, its chain has a stronger
+  mismatch, and it lies between two groups that each have a stored entity or a stronger single value.
+- A chain doesn't go on from a group by a value that's overruled for that group. It does go on by the
+  group's other values, and by that value from its other holders. What's then in no dispute links its
+  holders, which may still end in `several_stored` or `several_values`.
 - A group's *rivals* for a value are its other holders that have a stored entity or a stronger single
   value. The value is *overruled* for the group, which goes ahead without it, if for some stronger
   single-valued kind the group has exactly one value, at least one rival has that kind, and each

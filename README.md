@@ -49,7 +49,9 @@ review row 4: [one entity can't have account 1002 and account 1003]
 - **You needn't load the whole store.** The entities that hold any of
   `identifiers_to_look_up(policy, batch)` give the same plan. Load all of their identifiers.
 - **A plan is for the store as you passed it,** so load, resolve and save in one transaction.
-- **A second import of a batch can have different conflicts.** A record that was held may be created
+- **A row that's imported alone can be imported again.** If it has a meaningful value that can't be
+  shared, and you stored its creation or update, it then updates that entity and adds nothing.
+- **A second import of a larger batch can have different conflicts.** A record that was held may be created
   or updated, and one that went through may be held. So resolve a conflict's records again before
   you store them by hand.
 
@@ -71,6 +73,7 @@ shared. Two values of a single-valued kind are a *mismatch*.
 |-|-|
 | A group has no stored entity, or one | A creation, or an update |
 | Groups match, but mismatch on a stronger kind | They stay apart. The weak value is `withheld` from each that doesn't already have it stored |
+| A group that stays apart like that has other matches | They're followed. The mismatch behind the overruled value doesn't count against them |
 | A group has a mismatch, on a kind no stronger than its link | A conflict: `several_values` |
 | A group has two stored entities | A conflict: `several_stored` |
 | A record leads, with equal strength, to groups that mismatch | A conflict for that record: `ambiguous`. Those groups go ahead |

@@ -102,14 +102,17 @@ fn Column.has_two_values(self, groups: [Size]) -> Bool {
     @any_holds(groups, a) and any b: Identifier { a != b and @any_holds(groups, b) }
   }
 
-  var values = Set<read Identifier>()
-  for at, group in groups {
-    invariant every each: Identifier { values.has(each) == @any_holds(groups[..at], each) }
-
-    if @held.get(group) is some(held) { values.add_all(held) }
+  // A group with thousands of values may end thousands of chains, so stop at the second.
+  var first: (read Identifier)? = none
+  for group in groups {
+    held = @held.get(group) else continue
+    for value in held {
+      if first is some(seen) and seen != value { return true }
+      first = value
+    }
   }
 
-  values.size > 1
+  false
 }
 
 // Finds those of a value's holders that it's overruled for, each with its strongest identifier that
@@ -125,6 +128,8 @@ pub fn Anchors.telling_apart(
   claim every group: Size {
     if @round.is_overruled(group, value) { result.has(group) }
   }
+
+  if holders.size < 2 or not @have_mismatch(holders) { return Map() }
 
   // A holder is passed over until the first kind that it has a value of, unless it's stored.
   var rivals = Set.of(holders.filter(group => @has_stored[group]))

@@ -34,7 +34,7 @@ pub fn Cut.of_kind(kind: Str, pool: Pool, labels: [Size], anchors: Anchors) -> C
     }
   }
 
-  ties = ties_of(kind, pool, labels, anchors.round)
+  ties = ties_of(kind, pool, labels, anchors)
   prove every tie in ties {
     is_disputed(tie, ties, anchors.round) == anchors.round.disputes(tie.evidence.identifier)
   } by {

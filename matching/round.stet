@@ -101,6 +101,11 @@ pub spec fn Round.encloses(self, side: [Size], value: Identifier) -> Bool {
   }
 }
 
+// Whether a chain goes on from a group by this value.
+pub spec fn Round.goes_on(self, group: Size, value: Identifier) -> Bool {
+  @holds(group, value) and not @is_overruled(group, value)
+}
+
 // Whether `side` has the holders of `start`, and all the groups that values of its kind lead on to.
 pub spec fn Round.has_all_reached(
   self,
@@ -112,7 +117,7 @@ pub spec fn Round.has_all_reached(
     every group in side {
       if value.kind == start.kind
           and @pool.is_common(value)
-          and @holds(group, value)
+          and @goes_on(group, value)
           and not (stops_at_anchors and @is_anchored(group)) {
         @encloses(side, value)
       }

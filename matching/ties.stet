@@ -1,34 +1,36 @@
 // The values of one kind as ties between groups, and the chains that those ties form.
 
 import graph { UnionFind }
+import ./anchors { Anchors }
 import ./identifier { Identifier }
 import ./pool { Match, Overlap, Pool }
 import ./round { Round }
 
-// A value, and the labels of the groups that hold it.
-pub data Tie { evidence: Frozen<Match>, groups: List<Size> }
+// A value, and the labels of the groups that hold it. A chain comes to all of them by this value,
+// but only goes on by it from `sources`, which are those that it isn't overruled for.
+pub data Tie { evidence: Frozen<Match>, groups: List<Size>, sources: List<Size> }
 
-pub fn ties_of(kind: Str, pool: Pool, labels: [Size], round: ProofOnly<Round>) -> List<Tie> {
-  proved require round.pool == pool, round.labels == labels
-  claim are_all_ties(result, kind, round)
+pub fn ties_of(kind: Str, pool: Pool, labels: [Size], anchors: Anchors) -> List<Tie> {
+  proved require anchors.round.pool == pool, anchors.round.labels == labels
+  claim are_all_ties(result, kind, anchors.round)
 
-  pool.overlaps(kind).map(overlap => Tie(overlap, labels))
+  pool.overlaps(kind).map(overlap => Tie(overlap, labels, anchors))
 }
 
-fn Tie.new(overlap: Overlap, labels: [Size]) -> Tie {
-  claim result.evidence == overlap.evidence, result.groups.all_distinct(group => group)
-  claim every group: Size {
-    result.groups.has(group) == any member in overlap.holders { labels.get(member) == group }
-  }
+fn Tie.new(overlap: Overlap, labels: [Size], anchors: Anchors) -> Tie {
+  proved require anchors.round.pool.is_overlap(overlap), anchors.round.labels == labels
+  claim result.evidence == overlap.evidence, result.is_real(anchors.round)
 
-  Tie {
-    evidence: overlap.evidence,
-    groups: distinct(overlap.holders.map(member => labels[member])),
-  }
+  groups = distinct(overlap.holders.map(member => labels[member]))
+  overruled = anchors.telling_apart(groups, proof_only(overlap.evidence.identifier))
+  sources = groups.filter(group => not overruled.has(group))
+  Tie { evidence: overlap.evidence, groups, sources }
 }
 
-// Splits ties into chains. Two ties are in one chain if they meet in a group that isn't a stop.
+// Splits ties into chains. Two ties are in one chain if they share a source that isn't a stop.
 pub fn chains(ties: [Tie], stops: Set<Size>) -> List<List<Tie>> {
+  proved require every tie in ties { tie.sources.all(group => tie.groups.has(group)) }
+
   claim every tie in ties {
     any chain in result { chain.has(tie) }
   }
@@ -38,25 +40,25 @@ pub fn chains(ties: [Tie], stops: Set<Size>) -> List<List<Tie>> {
   var sets = UnionFind(), first_tie_of = Map<Size, Size>()
   for at, tie in ties {
     invariant every group, first in first_tie_of {
-      first < ties.size and ties[first].groups.has(group)
+      first < ties.size and ties[first].sources.has(group)
     }
 
     invariant every done in 0..at {
-      has_joined(sets, first_tie_of, done, ties[done].groups, stops)
+      has_joined(sets, first_tie_of, done, ties[done].sources, stops)
     }
 
     invariant joins_only_chains(sets, ties, stops)
 
-    for position, group in tie.groups {
+    for position, group in tie.sources {
       invariant every each, first in first_tie_of {
-        first < ties.size and ties[first].groups.has(each)
+        first < ties.size and ties[first].sources.has(each)
       }
 
       invariant every done in 0..at {
-        has_joined(sets, first_tie_of, done, ties[done].groups, stops)
+        has_joined(sets, first_tie_of, done, ties[done].sources, stops)
       }
 
-      invariant has_joined(sets, first_tie_of, at, tie.groups[..position], stops)
+      invariant has_joined(sets, first_tie_of, at, tie.sources[..position], stops)
       invariant joins_only_chains(sets, ties, stops)
 
       if not stops.has(group) { _ = sets.union(at, first_tie_of.get_or_insert(group, at)) }
@@ -113,8 +115,8 @@ fn distinct(take labels: List<Size>) -> List<Size> {
 pub spec fn is_chain(chain: [Tie], ties: [Tie], stops: Set<Size>) -> Bool {
   (every tie in chain {
     ties.has(tie) and every other in ties {
-      every group in tie.groups {
-        if not stops.has(group) and other.groups.has(group) { chain.has(other) }
+      every group in tie.sources {
+        if not stops.has(group) and other.sources.has(group) { chain.has(other) }
       }
     }
   })
@@ -145,6 +147,7 @@ pub spec fn are_all_ties(ties: [Tie], kind: Str, round: Round) -> Bool {
 pub spec fn Tie.is_real(self, round: Round) -> Bool {
   round.pool.is_match(@evidence) and @groups.all_distinct(group => group) and every group: Size {
     @groups.has(group) == round.holds(group, @evidence.identifier)
+      and @sources.has(group) == round.goes_on(group, @evidence.identifier)
   }
 }
 
@@ -154,7 +157,7 @@ pub spec fn Tie.is_within(self, side: [Size]) -> Bool {
 
 pub spec fn no_tie_leaves(side: [Size], ties: [Tie], passes_through: fn(Size) -> Bool) -> Bool {
   every tie in ties {
-    every group in tie.groups {
+    every group in tie.sources {
       if passes_through(group) and side.has(group) { tie.is_within(side) }
     }
   }

@@ -201,8 +201,9 @@ test "a value that's withheld can still overrule a weaker one" {
 }
 
 test "a match stays ambiguous even if a weaker kind then links all of its holders" {
-  batch = ["r1 account=1 email=a email=b mobile=5", "r2 account=2 email=b"]
-  plan = plan_for(["S email=a mobile=5"], batch)
-  expect outline(plan) == "create r2; conflict r1 S"
-  expect plan.conflicts[0].reasons.map(reason => "{reason}") == ["email a (r1, S) is ambiguous"]
+  stored = ["S account=1 email=a mobile=5", "T account=2 email=b"]
+  plan = plan_for(stored, ["r1 email=a email=b mobile=5"])
+  expect outline(plan) == "conflict r1 S"
+  expect plan.conflicts[0].reasons.map(reason => "{reason}")
+    == ["email a (r1, S) is ambiguous", "email b (r1, T) is ambiguous"]
 }

@@ -164,3 +164,17 @@ test "the values that are left may still link two stored entities, or two single
   expect details(plan_for(["S email=a card=8 card=9"], batch)).last()
     == "conflict r1 S; linked by email a; one entity can't have card 8 and card 9"
 }
+
+test "a match that's no longer in dispute takes part in the weaker kinds' matches" {
+  batch = ["r1 account=1 email=a email=b mobile=5", "r2 account=2 email=b"]
+  expect outline(plan_for(["S email=a mobile=5"], batch)) == "create r2; update r1 S"
+
+  longer = [
+    "r1 email=a email=b mobile=5",
+    "r2 account=3 email=b email=c card=3",
+    "r3 account=4 email=c",
+    "r4 account=7 mobile=5",
+  ]
+
+  expect outline(plan_for(["S email=a card=3"], longer)) == "create r3; create r4; update r1 r2 S"
+}

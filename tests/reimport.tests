@@ -57,17 +57,17 @@ test "a row that's imported alone and stored then updates that entity, and adds 
 // Once S has account 3 and both of r1's emails, r1 is plainly S, and r4 is plainly someone else.
 test "what the first import stored can settle its conflicts" {
   (first, second) = outlines_of_two_imports(
-    ["S email=a card=3"],
+    ["S email=a card=3", "T account=4 email=d"],
     [
       "r1 email=a email=b mobile=5",
       "r2 account=3 email=b email=c card=3",
-      "r3 account=4 email=c",
+      "r3 email=c email=d",
       "r4 account=7 mobile=5",
     ],
   )
 
-  expect first == "create r3; update r2 S; conflict r1 r4"
-  expect second == "create r4; update r1 r2 S; update r3 new r3"
+  expect first == "update r2 S; conflict r1 r4; conflict r3"
+  expect second == "create r4; update r1 r2 S; conflict r3"
 }
 
 test "a son who also gives his father's mobile is created, and then updated" {
