@@ -2,10 +2,12 @@
 // if it has a stored entity or a value of a stronger single-valued kind, and otherwise
 // it's *loose*.
 
+part anchors_lemmas
+
 import ./identifier { Identifier }
 import ./policy { Kind }
 import ./pool { Pool }
-import ./round { Round }
+import ./round { Round, overruling_takes_a_mismatch }
 
 // What the groups hold of one single-valued kind, by their labels. A group with no value has no
 // entry.
@@ -104,9 +106,16 @@ fn Column.has_two_values(self, groups: [Size]) -> Bool {
 
   // A group with thousands of values may end thousands of chains, so stop at the second.
   var first: (read Identifier)? = none
-  for group in groups {
+  for at, group in groups {
+    invariant every each: Identifier { (first == each) == @any_holds(groups[..at], each) }
+
     held = @held.get(group) else continue
     for value in held {
+      invariant every each: Identifier {
+        (first == each)
+          == (@any_holds(groups[..at], each) or (held.has(each) and not _rest.has(each)))
+      }
+
       if first is some(seen) and seen != value { return true }
       first = value
     }
@@ -122,28 +131,74 @@ pub fn Anchors.telling_apart(
   holders: [Size],
   value: ProofOnly<Identifier>,
 ) -> Map<Size, Identifier> {
-  proved require every group: Size { holders.has(group) == @round.holds(group, value) }
+  proved require @round.are_holders(holders, value)
 
   claim every group, own in result { @round.is_overruled_by(own, group, value) }
   claim every group: Size {
     if @round.is_overruled(group, value) { result.has(group) }
   }
 
+  proof overruling_takes_a_mismatch(holders, value, @round)
   if holders.size < 2 or not @have_mismatch(holders) { return Map() }
 
   // A holder is passed over until the first kind that it has a value of, unless it's stored.
   var rivals = Set.of(holders.filter(group => @has_stored[group]))
   var found = Map<Size, Identifier>()
-  for kind in @stronger {
+  for rank, kind in @stronger {
+    invariant every group: Size {
+      rivals.has(group) == (holders.has(group) and not @round.is_passed_over(group, rank))
+    }
+
+    invariant every group, own in found { @round.is_overruled_by(own, group, value) }
+    invariant every done in 0..rank {
+      every group: Size {
+        every own: Identifier {
+          if @round.sets_apart(done, own, group, value) { found.has(group) }
+        }
+      }
+    }
+
+    prove every group: Size {
+      @round.is_passed_over(group, rank + 1)
+        == (@round.is_passed_over(group, rank)
+          and not (kind.is_single_valued and @round.has_kind(group, kind.name)))
+    }
+
     if not kind.is_single_valued { continue }
     column = @columns[kind.name]
+    prove every group: Size { column.held.has(group) == @round.has_kind(group, kind.name) }
+    spec before = rivals
     rivals.extend(holders.filter(group => column.held.has(group)))
-    if rivals.size > 1 {
-      for own, group in column.sole_holders(rivals.keys()) { _ = found.get_or_insert(group, own) }
+    prove every group: Size {
+      rivals.has(group) == (before.has(group) or (holders.has(group) and column.held.has(group)))
     }
+
+    prove every group: Size {
+      rivals.has(group)
+        == (@round.holds(group, value) and not @round.is_passed_over(group, rank + 1))
+    }
+
+    prove every group: Size { rivals.keys().has(group) == rivals.has(group) }
+    proof column_settles_its_rank(column, rank, rivals.keys(), value, @round)
+    if rivals.size > 1 { add_new(edit found, column.sole_holders(rivals.keys())) }
   }
 
   found
+}
+
+// A group that was found already keeps its stronger identifier.
+fn add_new(edit found: Map<Size, Identifier>, sole_holders: Map<read Identifier, Size>) {
+  claim every group, own in found {
+    (old found).get(group) == own or sole_holders.get(own) == group
+  }
+
+  claim every group: Size {
+    if (old found).has(group) or any _, holder in sole_holders { holder == group } {
+      found.has(group)
+    }
+  }
+
+  for own, group in sole_holders { _ = found.get_or_insert(group, own) }
 }
 
 // Finds each value that sets one of these groups apart from the rest, and that group.

@@ -5,7 +5,7 @@ part cutting_lemmas
 import ./anchors { Anchors }
 import ./identifier { Identifier }
 import ./pool { Pool }
-import ./round { Round }
+import ./round { Round, overruling_takes_a_mismatch }
 import ./ties {
   Tie, ties_of, are_all_ties, are_groups_in, chains, groups_in, is_chain, no_tie_leaves,
 }
@@ -45,6 +45,8 @@ pub fn Cut.of_kind(kind: Str, pool: Pool, labels: [Size], anchors: Anchors) -> C
 }
 
 fn Cut.new(ties: [Tie], anchors: Anchors) -> Cut {
+  proved require every tie in ties { tie.is_real(anchors.round) }
+
   claim every tie in ties { result.has(tie) }
   claim result.is_right(ties, anchors.round)
 
@@ -70,7 +72,7 @@ fn Cut.new(ties: [Tie], anchors: Anchors) -> Cut {
 // Cuts a chain at its anchored groups, and links only the pieces that don't run between two of
 // them.
 fn Cut.add_pieces(edit self, chain: [Tie], anchors: Anchors, ties: [Tie]) {
-  proved require is_chain(chain, ties, Set())
+  proved require is_chain(chain, ties, Set()), every tie in ties { tie.is_real(anchors.round) }
   proved require every tie in chain { leads_to_mismatch(tie, ties, anchors.round) }
   proved require @is_right(ties, anchors.round)
 
@@ -81,6 +83,7 @@ fn Cut.add_pieces(edit self, chain: [Tie], anchors: Anchors, ties: [Tie]) {
   claim @is_right(ties, anchors.round)
 
   anchored = Set.of(groups_in(chain).filter(group => anchors.is_anchored(group)))
+  proof chains_end_at_mismatches(ties, anchors.round)
   pieces = chains(chain, anchored)
   for at, piece in pieces {
     invariant every tie: Tie {

@@ -13,7 +13,7 @@ import ./pool { Match, Pool }
 import ./reach {
   dispute_has_grounds, has_grounds, is_contested, is_contested_by, rests_on_stronger_kinds,
 }
-import ./round { Round, is_grouping, splits_no_group }
+import ./round { Round, is_grouping, overruling_takes_a_mismatch, splits_no_group }
 import ./ties { Tie }
 
 // What an identifier that several members hold means for one group.
@@ -200,6 +200,7 @@ fn rulings_on(tie: Tie, anchors: Anchors) -> List<(Size, Ruling)> {
   }
 
   told_apart = anchors.telling_apart(tie.groups, proof_only(tie.evidence.identifier))
+  proof overruling_takes_a_mismatch(tie.groups, tie.evidence.identifier, anchors.round)
   has_rivals = anchors.is_bridge(tie.groups)
   tie.groups.filter_map(group => {
     if told_apart.get(group) is some(own) { return (group, Ruling.overruled(own)) }

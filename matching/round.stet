@@ -49,6 +49,7 @@ pub spec fn Round.has_kind(self, group: Int, kind: Str) -> Bool {
 
 // Whether a group has no stored entity, and no single value of the strongest `count` kinds.
 pub spec fn Round.is_passed_over(self, group: Int, count: Int) -> Bool {
+  opaque
   not @has_stored(group) and every rank, kind in @stronger {
     if rank < count and kind.is_single_valued { not @has_kind(group, kind.name) }
   }
@@ -63,6 +64,7 @@ pub spec fn Round.sets_apart(
   group: Size,
   value: Identifier,
 ) -> Bool {
+  opaque
   0 <= rank < @stronger.size
     and @stronger[rank].is_single_valued
     and @stronger[rank].name == own.kind
@@ -89,6 +91,29 @@ pub spec fn Round.is_overruled(self, group: Size, value: Identifier) -> Bool {
   any own: Identifier { @is_overruled_by(own, group, value) }
 }
 
+pub spec fn Round.are_holders(self, groups: [Size], value: Identifier) -> Bool {
+  every group: Size { groups.has(group) == @holds(group, value) }
+}
+
+// So a value that's overruled for anyone is disputed, wherever its chain goes on to.
+pub proof fn overruling_takes_a_mismatch(holders: [Size], value: Identifier, round: Round) {
+  require round.are_holders(holders, value)
+
+  claim every group: Size {
+    every own: Identifier {
+      if round.is_overruled_by(own, group, value) {
+        round.holds(group, own) and round.mismatch_on(holders, own)
+      }
+    }
+  }
+
+  claim every group: Size {
+    if round.is_overruled(group, value) {
+      holders.size > 1 and round.is_anchored(group) and round.have_mismatch(holders)
+    }
+  }
+}
+
 pub spec fn Round.is_bridge(self, groups: [Size]) -> Bool {
   any a in groups {
     @is_anchored(a) and any b in groups { a != b and @is_anchored(b) }
@@ -103,6 +128,7 @@ pub spec fn Round.encloses(self, side: [Size], value: Identifier) -> Bool {
 
 // Whether a chain goes on from a group by this value.
 pub spec fn Round.goes_on(self, group: Size, value: Identifier) -> Bool {
+  opaque
   @holds(group, value) and not @is_overruled(group, value)
 }
 

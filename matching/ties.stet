@@ -29,7 +29,9 @@ fn Tie.new(overlap: Overlap, labels: [Size], anchors: Anchors) -> Tie {
 
 // Splits ties into chains. Two ties are in one chain if they share a source that isn't a stop.
 pub fn chains(ties: [Tie], stops: Set<Size>) -> List<List<Tie>> {
-  proved require every tie in ties { tie.sources.all(group => tie.groups.has(group)) }
+  proved require every tie in ties {
+    every group in tie.sources { tie.groups.has(group) }
+  }
 
   claim every tie in ties {
     any chain in result { chain.has(tie) }

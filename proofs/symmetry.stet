@@ -183,6 +183,13 @@ spec fn Twins.are_alike(self) -> Bool {
         }
       }
     })
+    and (every twin: Size {
+      every value: Identifier {
+        if @new_round.holds(twin, value) {
+          any group: Size { @pairs(group, twin) }
+        }
+      }
+    })
     and every group: Size {
       every twin: Size {
         if @pairs(group, twin) { @are_alike_in(group, twin) }
@@ -192,10 +199,11 @@ spec fn Twins.are_alike(self) -> Bool {
 
 spec fn Twins.are_alike_in(self, group: Size, twin: Size) -> Bool {
   group < @round.pool.members.size
+    and @round.has_stored(group) == @new_round.has_stored(twin)
     and @round.is_anchored(group) == @new_round.is_anchored(twin)
     and (every value: Identifier { @round.holds(group, value) == @new_round.holds(twin, value) })
     and every other: Size {
-      if @pairs(other, twin) { other == group }
+      (other == group or not @pairs(other, twin)) and (other == twin or not @pairs(group, other))
     }
 }
 
@@ -287,8 +295,42 @@ proof fn side_carries_over(twins: Twins, value: Identifier, new_side: [Size], st
     }
   }
 
+  prove every group: Size {
+    every twin: Size {
+      every each: Identifier {
+        if twins.pairs(group, twin) and round.goes_on(group, each) { new_round.goes_on(twin, each) }
+      }
+    }
+  } by {
+    overruling_carries_back(twins, group, twin, each)
+  }
+
   prove round.has_all_reached(groups, value, stops)
   prove if round.is_bridge(groups) { new_round.is_bridge(new_side) }
+}
+
+proof fn overruling_carries_back(twins: Twins, group: Size, twin: Size, value: Identifier) {
+  spec round = twins.round
+  spec new_round = twins.new_round
+
+  require twins.are_alike(), twins.pairs(group, twin)
+
+  claim if new_round.is_overruled(twin, value) { round.is_overruled(group, value) }
+
+  prove every rank in 0..round.stronger.size {
+    every own: Identifier {
+      if new_round.sets_apart(rank, own, twin, value) { round.sets_apart(rank, own, group, value) }
+    }
+  } by {
+    prove every a: Size {
+      every b: Size {
+        if twins.pairs(a, b) {
+          round.has_kind(a, own.kind) == new_round.has_kind(b, own.kind)
+            and round.is_passed_over(a, rank + 1) == new_round.is_passed_over(b, rank + 1)
+        }
+      }
+    }
+  }
 }
 
 proof fn joins_carry_over(
