@@ -106,6 +106,9 @@ those whom it leads to, along matches at least as strong, mismatch on a stronger
   can't be shared, and lists just those who hold it, who are all in that decision.
 - Chains are followed. Everyone who holds a meaningful value of the batch is in one decision, unless
   that value can be shared or is contested.
+- A record that goes ahead is with every stored holder of its values that can't be shared, and every
+  other record that has one and goes ahead, unless their two groups mismatch on a stronger kind. That
+  mismatch may be in a value that's withheld, or that a record in conflict lends to its entity.
 - Each conflict has a reason, and each reason is true. `several_values` lists the two or more values
   that it has of a single-valued kind, and `several_stored` has two or more entities. `ambiguous`
   cites a real match of its own, and either that value is contested, or each of the conflict's values

@@ -17,6 +17,7 @@ import ./proofs/dividing
 import ./proofs/explaining
 import ./proofs/following
 import ./proofs/giving
+import ./proofs/parting
 import ./proofs/run
 import ./proofs/storing
 
@@ -54,6 +55,7 @@ pub fn resolve(policy: Policy, stored: [Record], batch: [Record]) -> Plan fails 
   claim if succeeds { input.store_loses_nothing(result) }
   claim if succeeds { input.links_are_right(result) }
   claim if succeeds { input.chains_are_followed(result) }
+  claim if succeeds { input.only_mismatches_part(result) }
   claim if succeeds { input.reasons_are_right(result) }
   claim if succeeds {
     every record in batch { result.times_decided(record.id) == 1 }
@@ -80,6 +82,7 @@ pub fn resolve(policy: Policy, stored: [Record], batch: [Record]) -> Plan fails 
     giving.no_value_is_given_twice(plan, linker, input)
     connecting.links_hold_each_decision_together(plan, linker, input)
     following.every_chain_is_followed(plan, linker, input)
+    parting.every_parting_has_a_cause(plan, linker, input)
     explaining.every_reason_is_true(plan, linker, input)
   }
 

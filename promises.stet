@@ -224,6 +224,52 @@ pub spec fn Input.chains_are_followed(self, plan: Plan) -> Bool {
   }
 }
 
+// Rule 8. A record that goes ahead is with every holder of its values that can't be shared, apart
+// from records that are in conflict, and those that a stronger kind shows to be someone else.
+pub spec fn Input.only_mismatches_part(self, plan: Plan) -> Bool {
+  every decision in decisions(plan) {
+    every value: Identifier {
+      every other: Name {
+        if not decision.is_conflict
+            and @policy.links_by(value)
+            and @any_holds(decision.records, [], value)
+            and @holds(other, value)
+            and not decision.names(other) {
+          is_held_back(plan, other) or @differs_above(plan, decision, other, value)
+        }
+      }
+    }
+  }
+}
+
+pub spec fn is_held_back(plan: Plan, name: Name) -> Bool {
+  name.source is :batch
+    and any decision in decisions(plan) { decision.is_conflict and decision.names(name) }
+}
+
+// Whether a decision mismatches `other`, or one that's decided with it, on a kind above `value`'s.
+pub spec fn Input.differs_above(
+  self,
+  plan: Plan,
+  decision: Decision,
+  other: Name,
+  value: Identifier,
+) -> Bool {
+  any own: Identifier {
+    @any_holds(decision.records, decision.stored, own)
+      and @policy.rank_of(own) < @policy.rank_of(value)
+      and any theirs: Identifier {
+        @policy.is_mismatch(own, theirs) and @side_holds(plan, other, theirs)
+      }
+  }
+}
+
+pub spec fn Input.side_holds(self, plan: Plan, name: Name, value: Identifier) -> Bool {
+  any holder: Name {
+    (holder == name or are_together(plan, holder, name)) and @holds(holder, value)
+  }
+}
+
 // Rule 5. Each conflict has a reason, and all that a plan gives as a reason is true.
 pub spec fn Input.reasons_are_right(self, plan: Plan) -> Bool {
   every decision in decisions(plan) { @is_explained(decision) }

@@ -11,9 +11,12 @@ import ./identifier { Identifier }
 import ./policy { Policy }
 import ./pool { Match, Pool }
 import ./reach {
-  dispute_has_grounds, has_grounds, is_contested, is_contested_by, rests_on_stronger_kinds,
+  dispute_has_grounds, has_grounds, is_contested, is_contested_by, is_outranked,
+  rests_on_stronger_kinds,
 }
-import ./round { Round, is_grouping, overruling_takes_a_mismatch, splits_no_group }
+import ./round {
+  Round, is_grouping, overruled_group_differs, overruling_takes_a_mismatch, splits_no_group,
+}
 import ./ties { Tie }
 
 // What an identifier that several members hold means for one group.
@@ -96,6 +99,7 @@ fn Linker.match_kind(edit self, rank: Size, policy: Policy, pool: Pool) {
 
   prove every tie in cut.disputed {
     has_grounds(tie.evidence.identifier, anchors.round, policy)
+      and is_outranked(tie.evidence.identifier, anchors.round, policy)
   } by {
     dispute_has_grounds(tie.evidence.identifier, anchors.round, policy)
   }
@@ -110,7 +114,9 @@ fn Linker.follow(edit self, cut: Cut, anchors: Anchors) {
   }
 
   proved require every tie in cut.disputed {
-    tie.is_real(anchors.round) and has_grounds(tie.evidence.identifier, anchors.round, @policy)
+    tie.is_real(anchors.round)
+      and has_grounds(tie.evidence.identifier, anchors.round, @policy)
+      and is_outranked(tie.evidence.identifier, anchors.round, @policy)
   }
 
   claim @builds_on(old self), @has_settled_ties(cut.linked), @has_settled_ties(cut.disputed)
@@ -139,6 +145,7 @@ fn Linker.link(edit self, tie: Tie, round: ProofOnly<Round>) {
 
   join_all(edit @sets, tie.groups)
   @findings.push((tie.groups[0], Finding { ruling: :link, evidence: tie.evidence }))
+  proof reasons_to_part_last(before, self)
   prove every side: [Size] {
     if @no_link_crosses(side) { @no_group_crosses(side) }
   } by {
@@ -160,16 +167,21 @@ fn join_all(edit sets: UnionFind, members: [Size]) {
 fn Linker.dispute(edit self, tie: Tie, anchors: Anchors) {
   proved require @is_in(anchors.round), tie.is_real(anchors.round)
   proved require has_grounds(tie.evidence.identifier, anchors.round, @policy)
+  proved require is_outranked(tie.evidence.identifier, anchors.round, @policy)
   claim @builds_on(old self), @is_settled(tie.evidence.identifier), @has_same_links(old self)
 
   rulings = rulings_on(tie, anchors)
   for at, (group, ruling) in rulings {
     invariant @builds_on(old self), @has_same_links(old self)
     invariant every (done, _) in rulings[..at] { @is_denied(done, tie.evidence.identifier) }
+    invariant every (done, ruled) in rulings[..at] {
+      if ruled is :ambiguous { @is_in_doubt(done, tie.evidence.identifier) }
+    }
 
     @file(group, ruling, tie.evidence)
   }
 
+  proof rulings_part_rightly(self, rulings, tie, anchors.round)
   prove every holder, label in anchors.round.labels {
     if @pool.holds(holder, tie.evidence.identifier) {
       tie.groups.has(label)
@@ -199,8 +211,22 @@ fn rulings_on(tie: Tie, anchors: Anchors) -> List<(Size, Ruling)> {
     }
   }
 
+  claim parts_only_for_cause(result, tie.groups, anchors.round)
+
   told_apart = anchors.telling_apart(tie.groups, proof_only(tie.evidence.identifier))
   proof overruling_takes_a_mismatch(tie.groups, tie.evidence.identifier, anchors.round)
+  prove every group in tie.groups {
+    every other in tie.groups {
+      if other != group
+          and told_apart.has(group)
+          and (told_apart.has(other) or anchors.round.has_stored(other)) {
+        anchors.round.differ(group, other)
+      }
+    }
+  } by {
+    overruled_group_differs(group, other, tie.evidence.identifier, anchors.round)
+  }
+
   has_rivals = anchors.is_bridge(tie.groups)
   tie.groups.filter_map(group => {
     if told_apart.get(group) is some(own) { return (group, Ruling.overruled(own)) }
@@ -214,5 +240,7 @@ fn Linker.file(edit self, member: Size, ruling: Ruling, evidence: Frozen<Match>)
   claim @builds_on(old self), identical(@sets, old @sets)
   claim @findings == old @findings + [(member, Finding { ruling, evidence })]
 
+  spec before = self
   @findings.push((member, Finding { ruling, evidence }))
+  proof reasons_to_part_last(before, self)
 }

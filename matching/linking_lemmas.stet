@@ -19,3 +19,43 @@ proof fn groups_are_their_links(linker: Linker) {
     splits_no_group(side, linker.labels()) == linker.no_link_crosses(side)
   }
 }
+
+proof fn reasons_to_part_last(before: Linker, after: Linker) {
+  require after.is_for(before.policy, before.pool), before.findings.is_prefix_of(after.findings)
+  require every a: Size {
+    every b: Size {
+      if before.are_together(a, b) { after.are_together(a, b) }
+    }
+  }
+
+  claim every value: Identifier {
+    every a: Size {
+      every b: Size {
+        if before.may_part(a, b, value) { after.may_part(a, b, value) }
+      }
+    }
+  }
+}
+
+proof fn rulings_part_rightly(linker: Linker, rulings: [(Size, Ruling)], tie: Tie, round: Round) {
+  spec value = tie.evidence.identifier
+
+  require linker.is_in(round), tie.is_real(round), is_outranked(value, round, linker.policy)
+  require parts_only_for_cause(rulings, tie.groups, round)
+  require every (group, ruling) in rulings {
+    if ruling is :ambiguous { linker.is_in_doubt(group, value) }
+  }
+
+  claim every holder, group in round.labels {
+    every other, other_group in round.labels {
+      if round.pool.holds(holder, value)
+          and round.pool.holds(other, value)
+          and group != other_group {
+        linker.may_part(holder, other, value)
+      }
+    }
+  } by {
+    prove tie.groups.has(group) and tie.groups.has(other_group)
+    prove if round.differ(group, other_group) { linker.differ_above(holder, other, value) }
+  }
+}

@@ -110,15 +110,44 @@ pub spec fn Linker.is_denied(self, member: Int, value: Identifier) -> Bool {
   any (other, finding) in @findings { finding.denies(value) and @are_together(other, member) }
 }
 
+pub spec fn Linker.is_in_doubt(self, member: Int, value: Identifier) -> Bool {
+  any (other, finding) in @findings {
+    finding.evidence.identifier == value
+      and finding.ruling is :ambiguous
+      and @are_together(other, member)
+  }
+}
+
+// Whether two members' groups mismatch on a kind that's stronger than this value's.
+pub spec fn Linker.differ_above(self, member: Int, other: Int, value: Identifier) -> Bool {
+  any own: Identifier {
+    @group_holds(member, own)
+      and @policy.rank_of(own) < @policy.rank_of(value)
+      and any theirs: Identifier {
+        @policy.is_mismatch(own, theirs) and @group_holds(other, theirs)
+      }
+  }
+}
+
+// Whether a holder of this value may be kept apart from another: it's in doubt, they differ, or the
+// other is a batch record that's in doubt.
+pub spec fn Linker.may_part(self, holder: Int, other: Int, value: Identifier) -> Bool {
+  opaque
+  @is_in_doubt(holder, value)
+    or @differ_above(holder, other, value)
+    or (other < @pool.batch_size and @is_in_doubt(other, value))
+}
+
 // Whether a holder can only be given this value if those outside its group are denied it, and don't
-// have it stored already.
+// have it stored already. There's also a reason for their being outside it.
 pub spec fn Linker.is_settled(self, value: Identifier) -> Bool {
   every holder in 0..@pool.members.size {
     every other in 0..@pool.members.size {
       if @pool.holds(holder, value)
           and @pool.holds(other, value)
           and not @are_together(holder, other) {
-        @is_denied(holder, value) or (other < @pool.batch_size and @is_denied(other, value))
+        (@is_denied(holder, value) or (other < @pool.batch_size and @is_denied(other, value)))
+          and @may_part(holder, other, value)
       }
     }
   }
@@ -163,6 +192,18 @@ spec fn Linker.is_in(self, round: Round) -> Bool {
 
 spec fn is_ruled_on(rulings: [(Size, Ruling)], group: Size) -> Bool {
   any (each, _) in rulings { each == group }
+}
+
+// Whether a group only goes ahead of those that it differs from, and of rows that are in doubt.
+spec fn parts_only_for_cause(rulings: [(Size, Ruling)], groups: [Size], round: Round) -> Bool {
+  every group in groups {
+    every other in groups {
+      other == group
+        or rulings.has((group, :ambiguous))
+        or round.differ(group, other)
+        or (not round.has_stored(other) and rulings.has((other, :ambiguous)))
+    }
+  }
 }
 
 // Whether the sets that these members were in have become one, and no others have changed.

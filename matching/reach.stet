@@ -78,11 +78,20 @@ pub spec fn has_grounds(value: Identifier, round: Round, policy: Policy) -> Bool
   }
 }
 
+// Whether a round's stronger single-valued kinds are the policy's, and outrank this value.
+pub spec fn is_outranked(value: Identifier, round: Round, policy: Policy) -> Bool {
+  every own: Identifier {
+    if round.is_anchor(own) {
+      policy.rank_of(own) < policy.rank_of(value) and policy.is_single_valued(own.kind)
+    }
+  }
+}
+
 pub proof fn dispute_has_grounds(value: Identifier, round: Round, policy: Policy) {
   require rests_on_stronger_kinds(round, policy), round.disputes(value)
   require policy.links_by(value), policy.rank_of(value) == round.stronger.size
 
-  claim has_grounds(value, round, policy)
+  claim has_grounds(value, round, policy), is_outranked(value, round, policy)
 
   spec pool = round.pool
   prove every side: [Size] {

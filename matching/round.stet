@@ -114,6 +114,44 @@ pub proof fn overruling_takes_a_mismatch(holders: [Size], value: Identifier, rou
   }
 }
 
+// Whether two groups mismatch on a stronger kind.
+pub spec fn Round.differ(self, group: Size, other: Size) -> Bool {
+  opaque
+  any own: Identifier {
+    @is_anchor(own) and @holds(group, own) and any theirs: Identifier {
+      theirs.kind == own.kind and theirs.value != own.value and @holds(other, theirs)
+    }
+  }
+}
+
+// Two groups can't each pass over the other, since one's kind is at least as strong as the other's.
+pub proof fn overruled_group_differs(group: Size, other: Size, value: Identifier, round: Round) {
+  require round.is_overruled(group, value), round.holds(other, value), other != group
+  require round.has_stored(other) or round.is_overruled(other, value)
+
+  claim round.differ(group, other)
+
+  prove every rank in 0..round.stronger.size {
+    every own: Identifier {
+      if round.sets_apart(rank, own, group, value) {
+        round.holds(group, own)
+          and not round.is_passed_over(group, rank + 1)
+          and (round.is_passed_over(other, rank + 1) or round.differ(group, other))
+      }
+    }
+  }
+
+  prove every rank in 0..round.stronger.size {
+    every own: Identifier {
+      if round.sets_apart(rank, own, other, value) {
+        round.holds(other, own)
+          and not round.is_passed_over(other, rank + 1)
+          and (round.is_passed_over(group, rank + 1) or round.differ(group, other))
+      }
+    }
+  }
+}
+
 pub spec fn Round.is_bridge(self, groups: [Size]) -> Bool {
   any a in groups {
     @is_anchored(a) and any b in groups { a != b and @is_anchored(b) }
