@@ -1,17 +1,9 @@
 # Notes
 
 ## Open questions about the spec
-- **Does a kind that "can be shared" link records?** We read it as "several entities may hold one
-  value", like a household's phone, so it links nothing. "Chains of shared identifiers" is read as
-  identifiers that records have in common.
-- **Is a weak match against a strong mismatch a conflict?** We let the ranking settle it: the records
-  stay apart, each is created or updated, and the weak identifier is reported as withheld.
-- **May a strong match replace a weaker single value,** such as a corrected birth date? We say no.
-  It's a conflict, since nothing says which value is right.
-- **May a batch merge two stored entities?** We say no. It's a conflict, even if one match is
-  stronger than the other, unless a stronger mismatch shows that the two are different.
-- **Should a row go ahead if it differs from one rival by account, and from another by card?** Today
-  it's `ambiguous`, since `overruled_by` names one identifier. That could become a list.
+- **Which values may show that two holders differ, in rule 8?** We count all that their groups have,
+  as the rules below about lent and withheld values did before. So a row can be created apart from a
+  stored entity whose only account number is lent by a row that's in conflict. It could be held too.
 
 ## Rules that must always hold
 1. Nobody ends up with two values of a single-valued identifier.
@@ -28,6 +20,8 @@
 
 ## Other rules that a user would notice
 - A record with no meaningful identifier is a creation, every time that it's imported.
+- A match never replaces a single value, such as a corrected birth date, and never merges two stored
+  entities, even if one of its links is stronger than the other. Each is a conflict.
 - A conflict holds every record of its group, even one that would have been fine alone.
 - A stored entity that already has two single values makes a conflict of any record that's linked to it.
 - Stored entities that have a value in common are left alone, unless the batch has that value too.
@@ -45,6 +39,8 @@
   kind. If a value is disputed, any other holder with a rival is `ambiguous`.
 - A rival is *passed over* if it has no stored entity, and no value of that kind or of a single-valued
   kind above it. It's still judged by the same rule itself.
+- A row that it takes different kinds to tell from its different rivals is `ambiguous`, so
+  `overruled_by` is always one identifier.
 - A record that's ambiguous by one kind stays in conflict, along with whatever a weaker kind links it to,
   even if that's everyone in the ambiguous match.
 - A single value that's withheld still overrules weaker matches, so `overruled_by` may not be stored.

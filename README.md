@@ -66,13 +66,13 @@ Its text names the first five of each, and counts the rest.
 
 ## How it decides
 Meaningless and blank values are dropped. Then the kinds are matched one at a time, strongest first.
-Records with a value in common are grouped, along chains of any length, unless that kind can be
-shared. Two values of a single-valued kind are a *mismatch*.
+Records with a value in common are grouped, along chains of any length. A kind that can be shared
+links nothing. Two values of a single-valued kind are a *mismatch*.
 
 | When | The result |
 |-|-|
 | A group has no stored entity, or one | A creation, or an update |
-| Groups match, but mismatch on a stronger kind | They stay apart. The weak value is `withheld` from each that doesn't already have it stored |
+| Groups match, but mismatch on a stronger kind | They stay apart, with no conflict. The weak value is *overruled*, and `withheld` from each that doesn't already have it stored |
 | A group that stays apart like that has other matches | They're followed. The mismatch behind the overruled value doesn't count against them |
 | A group has a mismatch, on a kind no stronger than its link | A conflict: `several_values` |
 | A group has two stored entities | A conflict: `several_stored` |
@@ -132,15 +132,18 @@ those whom it leads to, along matches at least as strong, mismatch on a stronger
 Whole plans are compared with a slow, plain model, which shares the package's reading of the spec.
 That's done on random imports of up to 60 records and 30 stored entities, with blank and meaningless
 values. Most of the rules above are tried on them too. These rest on those tests and on examples:
-- What becomes of a contested value. The rules above allow it to be linked, withheld or ambiguous.
-  The groups are proved to follow [matching/round.stet](matching/round.stet), but that restates the
-  design. Which groups a stronger kind tells apart is proved, but not that the plan then withholds
-  the value from just those, and sends the rest to review.
+- What becomes of a contested value. The rules above always allow it to be ambiguous, so it's only
+  tested that a settled row goes ahead. The groups are proved to follow
+  [matching/round.stet](matching/round.stet), but that restates the design. Which groups a value is
+  overruled for is proved, but not that the plan then withholds it from just those, and sends the
+  rest to review.
 - A conflict lists all of its reasons, and `overruled_by` is of the strongest kind that would do.
 - A record that has only shareable values, and matches someone, is a conflict and isn't created.
 - After renumbering, a group is still a creation, an update or a conflict, as it was. The order of
   the store, and of a record's identifiers, doesn't change that or the groups.
 - Lists are in the promised order, and have no repeats.
+- A row that's imported alone and stored, and has a meaningful value that can't be shared, then
+  updates that entity and adds nothing.
 - If a batch is imported again, a record that went into an entity isn't put into a different one,
   or created again unless it has no meaningful identifiers.
 - Loading only the entities that were looked up gives the same plan.

@@ -70,6 +70,18 @@ test "what the first import stored can settle its conflicts" {
   expect second == "create r4; update r1 r2 S; conflict r3"
 }
 
+// r1 and r2 pass over r3 only until it's stored, and their card doesn't tell them from each other.
+test "what the first import stored can hold up rows that went through" {
+  batch = [
+    "r1 account=1 card=8 mobile=5",
+    "r2 account=2 card=8 mobile=5",
+    "r3 email=a card=9 mobile=5",
+  ]
+  (first, second) = outlines_of_two_imports([], batch)
+  expect first == "create r1; create r2; create r3"
+  expect second == "update r3 new r3; conflict r1 new r1; conflict r2 new r2"
+}
+
 test "a son who also gives his father's mobile is created, and then updated" {
   expect outlines_of_two_imports(["S born=1960 mobile=5"], ["r1 born=1990 mobile=5 mobile=6"])
     == ("create r1", "update r1 new r1")
