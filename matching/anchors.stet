@@ -158,12 +158,6 @@ pub fn Anchors.telling_apart(
       }
     }
 
-    prove every group: Size {
-      @round.is_passed_over(group, rank + 1)
-        == (@round.is_passed_over(group, rank)
-          and not (kind.is_single_valued and @round.has_kind(group, kind.name)))
-    }
-
     if not kind.is_single_valued { continue }
     column = @columns[kind.name]
     prove every group: Size { column.held.has(group) == @round.has_kind(group, kind.name) }
@@ -171,11 +165,6 @@ pub fn Anchors.telling_apart(
     rivals.extend(holders.filter(group => column.held.has(group)))
     prove every group: Size {
       rivals.has(group) == (before.has(group) or (holders.has(group) and column.held.has(group)))
-    }
-
-    prove every group: Size {
-      rivals.has(group)
-        == (@round.holds(group, value) and not @round.is_passed_over(group, rank + 1))
     }
 
     prove every group: Size { rivals.keys().has(group) == rivals.has(group) }

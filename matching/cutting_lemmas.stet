@@ -87,12 +87,6 @@ proof fn piece_is_judged_as_one(
       }
     }
 
-    prove every other in chain {
-      every group in other.groups {
-        if groups.has(group) and not round.is_anchored(group) { piece.has(other) }
-      }
-    }
-
     prove tie.is_within(groups)
       and no_tie_leaves(groups, ties, group => not round.is_anchored(group))
     prove every side: [Size] {
@@ -104,8 +98,6 @@ proof fn piece_is_judged_as_one(
     } by {
       prove no_tie_leaves(side, chain, group => not round.is_anchored(group))
       prove no_tie_leaves(side, chain, group => not anchored.has(group))
-      prove every each in piece { each.is_within(side) }
-      prove every group in groups { side.has(group) }
     }
   }
 }

@@ -131,6 +131,7 @@ pub proof fn overruled_group_differs(group: Size, other: Size, value: Identifier
 
   claim round.differ(group, other)
 
+  // Each of the two either passes over the other, or differs from it.
   prove every rank in 0..round.stronger.size {
     every own: Identifier {
       if round.sets_apart(rank, own, group, value) {

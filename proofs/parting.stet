@@ -7,7 +7,6 @@ import ../matching/plan { Plan }
 import ../matching/record { Name }
 import ../promises { Input, are_together, is_held_back }
 import ./connecting { members_hold_the_same }
-import ./dividing { counted_over_decisions }
 import ./run { Case, ids_name_the_group, is_about, is_linker_of, is_plan_of, name_of }
 
 pub proof fn every_parting_has_a_cause(plan: Plan, linker: Linker, input: Input) {
@@ -85,7 +84,6 @@ proof fn decisions_heed_doubts(plan: Plan, linker: Linker, input: Input) {
     }
   } by {
     ids_name_the_group(case)
-    prove case.linker.are_together(member, case.member)
     prove every value: Identifier {
       if case.linker.is_in_doubt(member, value) {
         any finding in case.group.findings { finding.ruling is :ambiguous }
@@ -95,8 +93,6 @@ proof fn decisions_heed_doubts(plan: Plan, linker: Linker, input: Input) {
 
   prove every record in 0..linker.pool.batch_size {
     any decision in decisions(plan) { decision.names(name_of(record, linker.pool)) }
-  } by {
-    counted_over_decisions(plan, linker.pool.members[record].id)
   }
 }
 
