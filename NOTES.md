@@ -36,7 +36,8 @@
   value. The value is *overruled* for the group, which goes ahead without it, if for some stronger
   single-valued kind the group has exactly one value, at least one rival has that kind, and each
   rival either has only other values of it or is passed over. `overruled_by` is of the strongest such
-  kind. If a value is disputed, any other holder with a rival is `ambiguous`.
+  kind. Every other holder of a disputed value is `ambiguous`, except one that has no rival and has a
+  stored entity or a stronger single value itself, which keeps it.
 - A rival is *passed over* if it has no stored entity, and no value of that kind or of a single-valued
   kind above it. It's still judged by the same rule itself.
 - A row that it takes different kinds to tell from its different rivals is `ambiguous`, so

@@ -51,9 +51,9 @@ review row 4: [one entity can't have account 1002 and account 1003]
 - **A plan is for the store as you passed it,** so load, resolve and save in one transaction.
 - **A row that's imported alone can be imported again.** If it has a meaningful value that can't be
   shared, and you stored its creation or update, it then updates that entity and adds nothing.
-- **A second import of a larger batch can have different conflicts.** A record that was held may be created
-  or updated, and one that went through may be held. So resolve a conflict's records again before
-  you store them by hand.
+- **A second import of a larger batch can have different conflicts.** A record that was held may be
+  created or updated, and one that went through may be held. So resolve a conflict's records again
+  before you store them by hand.
 
 | A plan has | With |
 |-|-|
