@@ -1,22 +1,29 @@
 # Notes
 
 ## Open questions about the spec
-- **Which values may show that two holders differ, in rule 8?** We count all that their groups have,
-  as the rules below about lent and withheld values did before. So a row can be created apart from a
-  stored entity whose only account number is lent by a row that's in conflict. It could be held too.
+- **Do answers make exceptions to rules 6 to 8?** The ticket's cases need them, so we reworded those
+  rules. A row that's placed with a new person may give up every value that could find it. It's still
+  created, and importing it again, with no answer, may then update whoever has those values.
 
 ## Rules that must always hold
 1. Nobody ends up with two values of a single-valued identifier.
 2. Two people with different account numbers are never made one because something weaker matches.
 3. A value that I declared meaningless links nothing.
-4. Shuffling my batch doesn't change which records are grouped together.
+4. Shuffling my batch doesn't change which records are grouped together. Shuffling it, with the same
+   ids, or shuffling my answers leaves the plan the same.
 5. Every record that I send is decided exactly once, and I'm shown the identifiers that decided it.
-6. A value that can't be shared is never given to a second entity.
+6. A value that can't be shared is never given to a second entity. A merge only moves it, so it ends
+   with at most one holder, or no more than it had.
 7. If I import one row that has a meaningful value which can't be shared, store its creation or
-   update, and import it again, I get an update of that same entity which adds nothing.
+   update, and import it again, I get an update of that same entity which adds nothing. That's with
+   no answers, which are for one call and aren't remembered.
 8. Two rows with such a value in common never go into different entities unless a stronger
    single-valued kind shows that those differ. Nor does a row go ahead apart from a stored holder of
-   its value without such a difference.
+   its value without such a difference. A holder doesn't count here if I struck its value, or if it
+   gave the value up. Values that are withheld, given up or lent do show a difference.
+9. A placed row goes to the person I named or is in a conflict, never elsewhere. If every row is
+   placed, only a mismatch makes a conflict.
+10. No meaningful stored value is lost unless I struck it.
 
 ## Other rules that a user would notice
 - A record with no meaningful identifier is a creation, every time that it's imported.
@@ -49,3 +56,15 @@
   can overrule someone else's weaker match with that entity.
 - A kind that's single-valued and can be shared, like a birth date, links nothing but can mismatch.
 - Ids are sorted as text, in a decision and between decisions, so "10" comes before "2".
+- A strike comes before records are checked, so a value of an unranked kind can be struck.
+- A strike names an entity as it was passed, so a survivor gets a struck value back from a duplicate
+  that still has it. That value isn't `removed`, and nor is a meaningless one.
+- Merging an entity into two others is refused even if those two have one survivor.
+- An entity with two single values is only refused if it's repaired, and not just for being named.
+- A label is never compared with an id, so a new person may have a stored entity's id for a label.
+- A row that gave a value up isn't listed in a link by it, or in a dispute between its other holders.
+- An unplaced row with a given-up value that nobody has stored is `ambiguous` even if another value
+  links it to one of those people, whose group is then in conflict too.
+- A value is both given up and `withheld` if a placed row and an unplaced row of one group have it,
+  and it's overruled for that group.
+- A group with a new person and two stored entities has both `placed_apart` and `several_stored`.
