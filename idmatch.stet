@@ -3,6 +3,7 @@
 
 pub module
 
+import ./matching/answer { Answers }
 import ./matching/deciding
 import ./matching/grouping
 import ./matching/identifier as identifiers
@@ -11,6 +12,7 @@ import ./matching/plan as plans
 import ./matching/policy as policies
 import ./matching/pool as pools
 import ./matching/record as records
+import ./matching/repairing
 import ./promises { Input }
 import ./proofs/connecting
 import ./proofs/dividing
@@ -31,7 +33,11 @@ pub type InvalidRecord = records.InvalidRecord
 pub type Source = records.Source
 pub type Flaw = records.Flaw
 
+pub type Answer = answer.Answer
+pub type InvalidAnswer = answer.InvalidAnswer
+
 pub type Plan = plans.Plan
+pub type Repair = plans.Repair
 pub type Creation = plans.Creation
 pub type Update = plans.Update
 pub type Withheld = plans.Withheld
@@ -89,9 +95,34 @@ pub fn resolve(policy: Policy, stored: [Record], batch: [Record]) -> Plan fails 
   plan
 }
 
+// Resolves a batch as a reviewer's answers say. The plan lists the repairs that they call for, and
+// decides the rows against the repaired store. It fails as `resolve` does, or with InvalidAnswer.
+pub fn resolve_with_answers(
+  policy: Policy,
+  stored: [Record],
+  batch: [Record],
+  answers: [Answer],
+) -> Plan fails InvalidRecord | InvalidAnswer {
+  review = Answers(answers)
+  originals = records.canonical(policy, stored)
+  repairs = repairing.repairs_of(originals, review)
+
+  entities = review.struck(originals, :stored)
+  incoming = review.struck(records.canonical(policy, batch), :batch)
+  records.validate(policy, entities, :stored)
+  records.validate(policy, incoming, :batch)
+  review.check_ids(entities, :stored)
+  review.check_ids(incoming, :batch)
+  repairing.check_single_values(policy, repairs)
+
+  pool = pools.Pool(entities, incoming)
+  linker = linking.Linker(policy, pool)
+  Plan { ..deciding.decide(policy, grouping.find_groups(linker, pool)), repairs }
+}
+
 // The batch's meaningful identifiers, sorted and without repeats. Only the stored entities that
-// hold one of them affect the plan, so a caller with a large store can load just those, each with
-// all of its identifiers.
+// hold one of them, or that an answer names, affect the plan. So a caller with a large store can
+// load just those, each with all of its identifiers.
 pub fn identifiers_to_look_up(policy: Policy, batch: [Record]) -> List<Identifier> {
   claim every value: Identifier {
     result.has(value)

@@ -4,7 +4,7 @@ part deciding_terms
 
 import ./decision { Decision, decisions }
 import ./grouping { Group, times_grouped }
-import ./identifier { Identifier, distinct }
+import ./identifier { Identifier, distinct, without }
 import ./plan { Conflict, Creation, Plan, Reason, Update, Withheld }
 import ./policy { Policy }
 import ./pool { Match }
@@ -111,14 +111,4 @@ fn withheld_from(group: Group, known: [Identifier]) -> List<Withheld> {
     if kept.has(finding.evidence.identifier) { return none }
     Withheld { disputed: finding.evidence, overruled_by }
   })
-}
-
-fn without(take identifiers: List<Identifier>, unwanted: [Identifier]) -> List<Identifier> {
-  claim every each: Identifier {
-    result.has(each) == ((old identifiers).has(each) and not unwanted.has(each))
-  }
-
-  unwanted_set = Set.of(unwanted)
-  identifiers.retain(identifier => not unwanted_set.has(identifier))
-  identifiers
 }

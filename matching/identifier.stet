@@ -15,3 +15,13 @@ pub fn distinct(take identifiers: List<Identifier>) -> List<Identifier> {
   identifiers.dedup()
   identifiers
 }
+
+pub fn without(take identifiers: List<Identifier>, unwanted: [Identifier]) -> List<Identifier> {
+  claim every each: Identifier {
+    result.has(each) == ((old identifiers).has(each) and not unwanted.has(each))
+  }
+
+  unwanted_set = Set.of(unwanted)
+  identifiers.retain(identifier => not unwanted_set.has(identifier))
+  identifiers
+}

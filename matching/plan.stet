@@ -8,9 +8,22 @@ import ./record { Record, agree }
 // Each batch record is in exactly one decision. The ids in a decision are sorted, and each list of
 // decisions is sorted by them.
 pub data Plan {
+  // Carry these out first, whatever becomes of the rows. They're sorted by id.
+  repairs: List<Repair> = [],
   creations: List<Creation> = [],
   updates: List<Update> = [],
   conflicts: List<Conflict> = [],
+}
+
+// A stored entity that lost a value to a strike.
+pub data Repair {
+  stored: Text,
+
+  // What to store in place of the entity's identifiers.
+  identifiers: List<Identifier>,
+
+  // The meaningful values that it had, and now lacks.
+  removed: List<Identifier>,
 }
 
 // Batch records that make one new entity.

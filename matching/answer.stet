@@ -1,0 +1,72 @@
+// What a reviewer decided, and why it may be refused.
+
+import ./identifier { Identifier }
+import ./record { Record, Source }
+
+pub type Answer =
+  // This value is wrong for this batch record or stored entity, and is dropped from it alone.
+  | strike(source: Source, id: Text, value: Identifier)
+
+pub type InvalidAnswer =
+  | unknown_id(source: Source, id: Text)
+  // Its repair would leave this entity with all of these, which are of one single-valued kind.
+  | several_values(entity: Text, values: List<Identifier>)
+
+pub InvalidAnswer is Shown {
+  fn text(self) -> Text {
+    match self {
+      :unknown_id(source, id) =>
+        "an answer names the {source.name} record \"{id}\", which wasn't passed"
+      :several_values(entity, values) =>
+        "\"{entity}\" would be repaired to have {values.map(each => "{each}").join(" and ")}"
+    }
+  }
+}
+
+// A call's answers, once each, with the ids of the rows and entities that they name.
+pub type Answers { pub readonly all: Set<Answer>, rows: Set<Text>, entities: Set<Text> }
+
+// The answers are sorted so that their order can't decide which of two mistakes is reported.
+pub fn Answers.new(answers: [Answer]) -> Answers {
+  all = Set.of(answers.sorted_by(answer => answer.sort_key()))
+  var rows = Set<Text>(), entities = Set<Text>()
+  for answer in all {
+    match answer {
+      :strike(:batch, row, _) => rows.add(row)
+      :strike(:stored, entity, _) => entities.add(entity)
+    }
+  }
+
+  Answers { all, rows, entities }
+}
+
+// Different answers have different keys.
+fn Answer.sort_key(self) -> (Int, Str, Str, Str) {
+  match self {
+    :strike(:stored, entity, struck) => (0, entity, struck.kind, struck.value)
+    :strike(:batch, row, struck) => (1, row, struck.kind, struck.value)
+  }
+}
+
+pub fn Answers.ids_named(self, source: Source) -> read Set<Text> {
+  if source is :batch { @rows } else { @entities }
+}
+
+pub fn Answers.check_ids(self, records: [Record], source: Source) fails InvalidAnswer {
+  var unknown = copy @ids_named(source)
+  for record in records { _ = unknown.swap_remove(record.id) }
+
+  if unknown.keys().min() is some(id) { fail :unknown_id(source, id) }
+}
+
+pub fn Answers.struck(self, take records: List<Record>, source: Source) -> List<Record> {
+  for edit record in records {
+    if @ids_named(source).has(record.id) { record.identifiers = @values_left(record, source) }
+  }
+
+  records
+}
+
+pub fn Answers.values_left(self, record: Record, source: Source) -> List<Identifier> {
+  record.identifiers.filter(value => not @all.has(:strike(source, record.id, value)))
+}
