@@ -8,6 +8,7 @@ import ./matching/deciding
 import ./matching/grouping
 import ./matching/identifier as identifiers
 import ./matching/linking
+import ./matching/merging { Survivors }
 import ./matching/plan as plans
 import ./matching/policy as policies
 import ./matching/pool as pools
@@ -104,8 +105,9 @@ pub fn resolve_with_answers(
   answers: [Answer],
 ) -> Plan fails InvalidRecord | InvalidAnswer {
   review = Answers(answers)
+  survivors = Survivors(review)
   originals = records.canonical(policy, stored)
-  repairs = repairing.repairs_of(originals, review)
+  repairs = repairing.repairs_of(originals, review, survivors)
 
   entities = review.struck(originals, :stored)
   incoming = review.struck(records.canonical(policy, batch), :batch)
@@ -115,7 +117,7 @@ pub fn resolve_with_answers(
   review.check_ids(incoming, :batch)
   repairing.check_single_values(policy, repairs)
 
-  pool = pools.Pool(entities, incoming)
+  pool = pools.Pool(repairing.repaired(entities, repairs), incoming)
   linker = linking.Linker(policy, pool)
   Plan { ..deciding.decide(policy, grouping.find_groups(linker, pool)), repairs }
 }

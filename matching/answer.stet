@@ -6,9 +6,15 @@ import ./record { Record, Source }
 pub type Answer =
   // This value is wrong for this batch record or stored entity, and is dropped from it alone.
   | strike(source: Source, id: Text, value: Identifier)
+  // These stored entities count as one, with the second's id. A chain's last entity survives.
+  | merge(duplicate: Text, into: Text)
 
 pub type InvalidAnswer =
   | unknown_id(source: Source, id: Text)
+  | merged_into_itself(entity: Text)
+  | merged_twice(entity: Text, first: Text, second: Text)
+  // Each of these is merged into the next, and the last into the first.
+  | merged_in_a_circle(entities: List<Text>)
   // Its repair would leave this entity with all of these, which are of one single-valued kind.
   | several_values(entity: Text, values: List<Identifier>)
 
@@ -17,6 +23,11 @@ pub InvalidAnswer is Shown {
     match self {
       :unknown_id(source, id) =>
         "an answer names the {source.name} record \"{id}\", which wasn't passed"
+      :merged_into_itself(entity) => "\"{entity}\" is merged into itself"
+      :merged_twice(entity, first, second) =>
+        "\"{entity}\" is merged into both \"{first}\" and \"{second}\""
+      :merged_in_a_circle(entities) =>
+        "{entities.map(entity => "\"{entity}\"").join(" and ")} are merged round a circle"
       :several_values(entity, values) =>
         "\"{entity}\" would be repaired to have {values.map(each => "{each}").join(" and ")}"
     }
@@ -34,6 +45,7 @@ pub fn Answers.new(answers: [Answer]) -> Answers {
     match answer {
       :strike(:batch, row, _) => rows.add(row)
       :strike(:stored, entity, _) => entities.add(entity)
+      :merge(duplicate, into) => entities.extend([duplicate, into])
     }
   }
 
@@ -45,6 +57,7 @@ fn Answer.sort_key(self) -> (Int, Str, Str, Str) {
   match self {
     :strike(:stored, entity, struck) => (0, entity, struck.kind, struck.value)
     :strike(:batch, row, struck) => (1, row, struck.kind, struck.value)
+    :merge(duplicate, into) => (2, duplicate, into, "")
   }
 }
 

@@ -15,15 +15,18 @@ pub data Plan {
   conflicts: List<Conflict> = [],
 }
 
-// A stored entity that lost a value to a strike.
+// A stored entity that survives the answers, and lost a value or absorbed another entity.
 pub data Repair {
   stored: Text,
 
   // What to store in place of the entity's identifiers.
   identifiers: List<Identifier>,
 
-  // The meaningful values that it had, and now lacks.
+  // The meaningful values that it or its duplicates had, and it now lacks.
   removed: List<Identifier>,
+
+  // The ids of its duplicates, which are to be deleted.
+  absorbed: List<Text>,
 }
 
 // Batch records that make one new entity.

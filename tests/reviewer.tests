@@ -23,6 +23,7 @@ pub fn outcome(stored: [Str], batch: [Str], answers: [Answer]) -> List<Text> {
 fn described(repair: Repair) -> Text {
   "repair {repair.stored} to {repair.identifiers}"
     + repair.removed.map(value => "; removes {value}").join("")
+    + repair.absorbed.map(id => "; absorbs {id}").join("")
 }
 
 // A row's id starts with "r".
