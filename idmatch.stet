@@ -9,6 +9,7 @@ import ./matching/grouping
 import ./matching/identifier as identifiers
 import ./matching/linking
 import ./matching/merging { Survivors }
+import ./matching/placing { Placements }
 import ./matching/plan as plans
 import ./matching/policy as policies
 import ./matching/pool as pools
@@ -35,6 +36,7 @@ pub type Source = records.Source
 pub type Flaw = records.Flaw
 
 pub type Answer = answer.Answer
+pub type Person = answer.Person
 pub type InvalidAnswer = answer.InvalidAnswer
 
 pub type Plan = plans.Plan
@@ -79,7 +81,7 @@ pub fn resolve(policy: Policy, stored: [Record], batch: [Record]) -> Plan fails 
 
   pool = pools.Pool(entities, incoming)
   linker = linking.Linker(policy, pool)
-  plan = deciding.decide(policy, grouping.find_groups(linker, pool))
+  plan = deciding.decide(policy, pool.placements, grouping.find_groups(linker, pool))
   proof {
     run.cleaning_keeps_what_matters(pool, input)
     storing.identifiers_are_accounted_for(plan, linker, input)
@@ -117,9 +119,10 @@ pub fn resolve_with_answers(
   review.check_ids(incoming, :batch)
   repairing.check_single_values(policy, repairs)
 
-  pool = pools.Pool(repairing.repaired(entities, repairs), incoming)
+  var pool = pools.Pool(repairing.repaired(entities, repairs), incoming)
+  pool.placements = Placements(review, survivors)
   linker = linking.Linker(policy, pool)
-  Plan { ..deciding.decide(policy, grouping.find_groups(linker, pool)), repairs }
+  Plan { ..deciding.decide(policy, pool.placements, grouping.find_groups(linker, pool)), repairs }
 }
 
 // The batch's meaningful identifiers, sorted and without repeats. Only the stored entities that

@@ -293,6 +293,7 @@ pub spec fn Input.is_true_of(self, decision: Decision, reason: Reason) -> Bool {
     :ambiguous(evidence) => @is_match(evidence)
       and @any_holds(decision.records, decision.stored, evidence.identifier)
       and (@is_contested(evidence.identifier) or @has_nothing_of_its_own(decision))
+    :placed_apart => false
   }
 }
 

@@ -1,5 +1,5 @@
 // What's settled about each group by the time that a weaker kind is matched. A group is *anchored*
-// if it has a stored entity or a value of a stronger single-valued kind, and otherwise
+// if it has a person, stored or new, or a value of a stronger single-valued kind, and otherwise
 // it's *loose*.
 
 part anchors_lemmas
@@ -13,16 +13,16 @@ import ./round { Round, overruling_takes_a_mismatch }
 // entry.
 type Column { held: Map<Size, Set<read Identifier>> = Map() }
 
-// `has_stored` is indexed by a group's label, and `columns` by a kind's name. `round` is what they
+// `has_person` is indexed by a group's label, and `columns` by a kind's name. `round` is what they
 // sum up, and is only there for the claims.
 pub type Anchors {
   stronger: [Kind],
-  has_stored: List<Bool>,
+  has_person: List<Bool>,
   columns: Map<Str, Column>,
   pub readonly round: ProofOnly<Round>,
 }
   claim @stronger == @round.stronger
-  claim every group, has_stored in @has_stored { has_stored == @round.has_stored(group) }
+  claim every group, has_person in @has_person { has_person == @round.has_person(group) }
   claim every kind, column in @columns {
     column.sums_up(kind, (group, each) => @round.holds(group, each))
   }
@@ -34,13 +34,13 @@ pub fn Anchors.new(stronger: [Kind], pool: Pool, labels: [Size]) -> Anchors {
 
   claim result.round == Round { stronger, pool, labels }
 
-  var has_stored = List.filled(labels.size, false)
+  var has_person = List.filled(labels.size, false)
   for member, label in labels {
-    if pool.is_stored(member) { has_stored[label] = true }
+    if pool.has_person(member) { has_person[label] = true }
   }
 
   columns = columns_of(stronger, pool, labels)
-  Anchors { stronger, has_stored, columns, round: proof_only(Round { stronger, pool, labels }) }
+  Anchors { stronger, has_person, columns, round: proof_only(Round { stronger, pool, labels }) }
 }
 
 // This runs for every kind, so it fills all the columns in one pass over the pool.
@@ -82,7 +82,7 @@ fn columns_of(stronger: [Kind], pool: Pool, labels: [Size]) -> Map<Str, Column> 
 pub fn Anchors.is_anchored(self, group: Size) -> Bool {
   claim result == @round.is_anchored(group)
 
-  @has_stored[group] or @columns.any((_, column) => column.held.has(group))
+  @has_person[group] or @columns.any((_, column) => column.held.has(group))
 }
 
 // Whether joining these groups would join two that are anchored.
@@ -141,8 +141,8 @@ pub fn Anchors.telling_apart(
   proof overruling_takes_a_mismatch(holders, value, @round)
   if holders.size < 2 or not @have_mismatch(holders) { return Map() }
 
-  // A holder is passed over until the first kind that it has a value of, unless it's stored.
-  var rivals = Set.of(holders.filter(group => @has_stored[group]))
+  // A holder is passed over until the first kind that it has a value of, unless it has a person.
+  var rivals = Set.of(holders.filter(group => @has_person[group]))
   var found = Map<Size, Identifier>()
   for rank, kind in @stronger {
     invariant every group: Size {

@@ -3,14 +3,29 @@
 import ./identifier { Identifier }
 import ./record { Record, Source }
 
+// A label only tells new people apart within one call. It isn't stored, or compared with any id.
+pub type Person = stored(id: Text) | new(label: Text)
+
+pub Person is Shown {
+  fn text(self) -> Text {
+    match self {
+      :stored(id) => "the stored entity \"{id}\""
+      :new(label) => "the new person \"{label}\""
+    }
+  }
+}
+
 pub type Answer =
   // This value is wrong for this batch record or stored entity, and is dropped from it alone.
   | strike(source: Source, id: Text, value: Identifier)
   // These stored entities count as one, with the second's id. A chain's last entity survives.
   | merge(duplicate: Text, into: Text)
+  // This batch record belongs to this person, or to their survivor if they're merged.
+  | place(row: Text, person: Person)
 
 pub type InvalidAnswer =
   | unknown_id(source: Source, id: Text)
+  | placed_twice(row: Text, first: Person, second: Person)
   | merged_into_itself(entity: Text)
   | merged_twice(entity: Text, first: Text, second: Text)
   // Each of these is merged into the next, and the last into the first.
@@ -23,6 +38,7 @@ pub InvalidAnswer is Shown {
     match self {
       :unknown_id(source, id) =>
         "an answer names the {source.name} record \"{id}\", which wasn't passed"
+      :placed_twice(row, first, second) => "\"{row}\" is placed with both {first} and {second}"
       :merged_into_itself(entity) => "\"{entity}\" is merged into itself"
       :merged_twice(entity, first, second) =>
         "\"{entity}\" is merged into both \"{first}\" and \"{second}\""
@@ -46,6 +62,10 @@ pub fn Answers.new(answers: [Answer]) -> Answers {
       :strike(:batch, row, _) => rows.add(row)
       :strike(:stored, entity, _) => entities.add(entity)
       :merge(duplicate, into) => entities.extend([duplicate, into])
+      :place(row, person) => {
+        rows.add(row)
+        if person is :stored(entity) { entities.add(entity) }
+      }
     }
   }
 
@@ -58,6 +78,8 @@ fn Answer.sort_key(self) -> (Int, Str, Str, Str) {
     :strike(:stored, entity, struck) => (0, entity, struck.kind, struck.value)
     :strike(:batch, row, struck) => (1, row, struck.kind, struck.value)
     :merge(duplicate, into) => (2, duplicate, into, "")
+    :place(row, :stored(entity)) => (3, row, entity, "")
+    :place(row, :new(label)) => (4, row, label, "")
   }
 }
 

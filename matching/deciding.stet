@@ -5,11 +5,12 @@ part deciding_terms
 import ./decision { Decision, decisions }
 import ./grouping { Group, times_grouped }
 import ./identifier { Identifier, distinct, without }
+import ./placing { Placements }
 import ./plan { Conflict, Creation, Plan, Reason, Update, Withheld }
 import ./policy { Policy }
 import ./pool { Match }
 
-pub fn decide(policy: Policy, groups: [Group]) -> Plan {
+pub fn decide(policy: Policy, placements: Placements, groups: [Group]) -> Plan {
   claim every decision in decisions(result) {
     any group in groups { is_decision_for(decision, policy, group) }
   }
@@ -17,12 +18,12 @@ pub fn decide(policy: Policy, groups: [Group]) -> Plan {
   claim every id: Text { result.times_decided(id) == times_grouped(groups, id) }
 
   var plan = Plan {}
-  for group in groups { add_decision(edit plan, policy, group) }
+  for group in groups { add_decision(edit plan, policy, placements, group) }
 
   plan
 }
 
-fn add_decision(edit plan: Plan, policy: Policy, group: Group) {
+fn add_decision(edit plan: Plan, policy: Policy, placements: Placements, group: Group) {
   claim every decision in decisions(plan) {
     decisions(old plan).has(decision) or is_decision_for(decision, policy, group)
   }
@@ -33,6 +34,7 @@ fn add_decision(edit plan: Plan, policy: Policy, group: Group) {
   }
 
   records = group.records.map(record => record.id)
+  placed = records.filter(row => placements.is_placed(row))
   links = group.evidence(ruling => ruling is :link)
   prove lists_the_links(links, group)
   known = group.stored.flat_map(entity => entity.identifiers)
@@ -44,21 +46,35 @@ fn add_decision(edit plan: Plan, policy: Policy, group: Group) {
   withheld = withheld_from(group, known)
   identifiers = without(held, withheld.map(each => each.disputed.identifier))
 
-  reasons = contradictions(policy, group, held) + doubts(policy, group, identifiers)
+  reasons =
+    contradictions(policy, placements, group, held) + doubts(policy, placements, group, identifiers)
   if not reasons.is_empty() {
     stored = group.stored.map(entity => entity.id)
-    plan.conflicts.push(Conflict { records, stored, reasons, links })
+    plan.conflicts.push(Conflict { records, placed, stored, reasons, links })
   } else if group.stored.first() is some(entity) {
     added = without(identifiers, known)
-    plan.updates.push(Update { records, stored: entity.id, identifiers, added, links, withheld })
+    plan.updates.push(Update {
+      records,
+      placed,
+      stored: entity.id,
+      identifiers,
+      added,
+      links,
+      withheld,
+    })
   } else {
-    plan.creations.push(Creation { records, identifiers, links, withheld })
+    plan.creations.push(Creation { records, placed, identifiers, links, withheld })
   }
 }
 
 // Withheld identifiers count here too, since a second value is no less wrong for being someone
 // else's.
-fn contradictions(policy: Policy, group: Group, held: [Identifier]) -> List<Reason> {
+fn contradictions(
+  policy: Policy,
+  placements: Placements,
+  group: Group,
+  held: [Identifier],
+) -> List<Reason> {
   proved require held.all_distinct(value => value)
   proved require every value: Identifier { held.has(value) == group.holds(value) }
 
@@ -76,12 +92,18 @@ fn contradictions(policy: Policy, group: Group, held: [Identifier]) -> List<Reas
   }
 
   if group.stored.size > 1 { reasons.push(:several_stored) }
+  if placements.are_apart(group) { reasons.push(:placed_apart) }
   reasons
 }
 
 // If a new entity would have only shareable identifiers, no later import could find it, and each
-// would create it again. So then any match at all is a reason to ask.
-fn doubts(policy: Policy, group: Group, identifiers: [Identifier]) -> List<Reason> {
+// would create it again. So then any match at all is a reason to ask, unless a row is placed.
+fn doubts(
+  policy: Policy,
+  placements: Placements,
+  group: Group,
+  identifiers: [Identifier],
+) -> List<Reason> {
   proved require every value: Identifier {
     if group.holds(value) { identifiers.has(value) or group.is_overruled(value) }
   }
@@ -93,7 +115,8 @@ fn doubts(policy: Policy, group: Group, identifiers: [Identifier]) -> List<Reaso
 
   is_findable = identifiers.any(identifier => not policy.can_be_shared(identifier.kind))
   prove is_findable or is_unfindable(policy, group)
-  unsettled = group.evidence(ruling => ruling is :ambiguous or not is_findable)
+  is_placed = group.records.any(record => placements.is_placed(record.id))
+  unsettled = group.evidence(ruling => ruling is :ambiguous or not (is_findable or is_placed))
   unsettled.map(evidence => Reason.ambiguous(evidence))
 }
 

@@ -55,6 +55,7 @@ pub spec fn is_reason_for(reason: Reason, policy: Policy, group: Group) -> Bool 
       }
     }
     :several_stored => group.stored.size > 1
+    :placed_apart => true
     :ambiguous(evidence) => any finding in group.findings {
       finding.evidence == evidence
         and (finding.ruling is :ambiguous or is_unfindable(policy, group))

@@ -8,6 +8,7 @@ import ./record { Name }
 pub spec data Decision {
   is_conflict: Bool = false,
   records: List<Text>,
+  placed: List<Text>,
   stored: List<Text> = [],
   links: List<Frozen<Match>>,
   identifiers: List<Identifier> = [],
@@ -23,18 +24,18 @@ pub spec fn decisions(plan: Plan) -> List<Decision> {
 }
 
 pub spec fn Decision.of_creation(creation: Creation) -> Decision {
-  Creation { records, identifiers, links, withheld } = creation
-  Decision { records, links, identifiers, added: identifiers, withheld }
+  Creation { records, placed, identifiers, links, withheld } = creation
+  Decision { records, placed, links, identifiers, added: identifiers, withheld }
 }
 
 pub spec fn Decision.of_update(update: Update) -> Decision {
-  Update { records, stored, identifiers, added, links, withheld } = update
-  Decision { records, stored: [stored], links, identifiers, added, withheld }
+  Update { records, placed, stored, identifiers, added, links, withheld } = update
+  Decision { records, placed, stored: [stored], links, identifiers, added, withheld }
 }
 
 pub spec fn Decision.of_conflict(conflict: Conflict) -> Decision {
-  Conflict { records, stored, reasons, links } = conflict
-  Decision { is_conflict: true, records, stored, links, reasons }
+  Conflict { records, placed, stored, reasons, links } = conflict
+  Decision { is_conflict: true, records, placed, stored, links, reasons }
 }
 
 pub spec fn Decision.names(self, name: Name) -> Bool { name.is_among(@records, @stored) }

@@ -6,6 +6,7 @@ part linking_lemmas, linking_terms
 
 import graph { UnionFind }
 import ./anchors { Anchors }
+import ./answer { Person }
 import ./cutting { Cut }
 import ./identifier { Identifier }
 import ./policy { Policy }
@@ -50,7 +51,12 @@ pub fn Linker.new(policy: Policy, pool: Pool) -> Linker {
   claim result.is_for(policy, pool), result.has_settled(policy.kinds.size)
   claim result.has_grouped(policy.kinds.size)
 
-  var linker = Linker { sets: UnionFind(), policy: proof_only(policy), pool: proof_only(pool) }
+  var linker = Linker {
+    sets: groups_by_person(pool),
+    policy: proof_only(policy),
+    pool: proof_only(pool),
+  }
+
   for rank, kind in policy.kinds {
     // The stronger kinds are finished, and nothing weaker has linked anyone.
     invariant linker.has_settled(rank), linker.has_grouped(rank), linker.has_only_matched(rank)
@@ -66,6 +72,21 @@ pub fn Linker.new(policy: Policy, pool: Pool) -> Linker {
   }
 
   linker
+}
+
+// A person and the rows that are placed with them begin as one group.
+fn groups_by_person(pool: Pool) -> UnionFind {
+  var sets = UnionFind(), first_row_of = Map<Person, Size>()
+  for member in 0..pool.members.size {
+    person = pool.person_of(member) else continue
+    if first_row_of.get(person) is some(first) {
+      _ = sets.union(first, member)
+    } else if not pool.is_stored(member) {
+      first_row_of[person] = member
+    }
+  }
+
+  sets
 }
 
 fn Linker.note_shared(edit self, kind: Str, pool: Pool) {
@@ -185,7 +206,7 @@ fn Linker.dispute(edit self, tie: Tie, anchors: Anchors) {
   prove every holder, label in anchors.round.labels {
     if @pool.holds(holder, tie.evidence.identifier) {
       tie.groups.has(label)
-        and (holder < @pool.batch_size or anchors.round.has_stored(label))
+        and (holder < @pool.batch_size or anchors.round.has_person(label))
         and (@is_denied(holder, tie.evidence.identifier) or not is_ruled_on(rulings, label))
     }
   }
@@ -204,10 +225,10 @@ fn rulings_on(tie: Tie, anchors: Anchors) -> List<(Size, Ruling)> {
           and anchors.round.mismatch_on(tie.groups, stronger)))
   }
 
-  // At most one group keeps the value, and only if no other has it stored.
+  // At most one group keeps the value, and only if none of the others has a person.
   claim every keeper in tie.groups {
     is_ruled_on(result, keeper) or every other in tie.groups {
-      other == keeper or (is_ruled_on(result, other) and not anchors.round.has_stored(other))
+      other == keeper or (is_ruled_on(result, other) and not anchors.round.has_person(other))
     }
   }
 
@@ -219,7 +240,7 @@ fn rulings_on(tie: Tie, anchors: Anchors) -> List<(Size, Ruling)> {
     every other in tie.groups {
       if other != group
           and told_apart.has(group)
-          and (told_apart.has(other) or anchors.round.has_stored(other)) {
+          and (told_apart.has(other) or anchors.round.has_person(other)) {
         anchors.round.differ(group, other)
       }
     }

@@ -201,7 +201,7 @@ spec fn parts_only_for_cause(rulings: [(Size, Ruling)], groups: [Size], round: R
       other == group
         or rulings.has((group, :ambiguous))
         or round.differ(group, other)
-        or (not round.has_stored(other) and rulings.has((other, :ambiguous)))
+        or (not round.has_person(other) and rulings.has((other, :ambiguous)))
     }
   }
 }

@@ -33,6 +33,9 @@ pub data Repair {
 pub data Creation {
   records: List<Text>,
 
+  // Those of the records that an answer placed.
+  placed: List<Text> = [],
+
   // What to store for the entity.
   identifiers: List<Identifier>,
 
@@ -44,6 +47,7 @@ pub data Creation {
 // Batch records that belong to one stored entity.
 pub data Update {
   records: List<Text>,
+  placed: List<Text> = [],
   stored: Text,
 
   // What to store in place of the entity's identifiers: its meaningful ones, and those in `added`.
@@ -61,8 +65,9 @@ pub data Withheld { disputed: Frozen<Match>, overruled_by: Identifier }
 // Batch records that someone has to look at. Nothing should be stored for them.
 pub data Conflict {
   records: List<Text>,
+  placed: List<Text> = [],
 
-  // The stored entities that `links` lead to.
+  // The stored entities that `links` lead to, or that a record is placed with.
   stored: List<Text>,
   reasons: List<Reason>,
   links: List<Frozen<Match>>,
@@ -76,6 +81,8 @@ pub type Reason =
   // This match leads to others, and no one stronger kind shows that they're all different. Or else
   // the entity would have no identifier by which a later import could find it.
   | ambiguous(Frozen<Match>)
+  // The links join a new person to another person, new or stored.
+  | placed_apart
 
 pub Reason is Shown {
   fn text(self) -> Text {
@@ -84,6 +91,7 @@ pub Reason is Shown {
         "one entity can't have {values.map(each => "{each}").join(" and ")}"
       :several_stored => "more than one stored entity matches"
       :ambiguous(evidence) => "{evidence} is ambiguous"
+      :placed_apart => "a new person matches another person"
     }
   }
 }

@@ -1,6 +1,8 @@
 // The batch and the stored entities in one list, and the identifiers that they have in common.
 
+import ./answer { Person }
 import ./identifier { Identifier }
+import ./placing { Placements }
 import ./record { Name, Record }
 
 // An identifier, and the ids of all the batch records and stored entities that hold it.
@@ -23,8 +25,11 @@ pub Match is Shown {
 pub data Overlap { evidence: Frozen<Match>, holders: List<Size> }
 
 // The batch's records come first.
-pub type Pool { pub readonly members: List<Record>, pub readonly batch_size: Size }
-  where batch_size <= members.size
+pub type Pool {
+  pub readonly members: List<Record>,
+  pub readonly batch_size: Size,
+  pub placements: Placements = Placements {},
+} where batch_size <= members.size
   claim every a, first in @members {
     every b, second in @members {
       if first.id == second.id and (a < @batch_size) == (b < @batch_size) { a == b }
@@ -45,6 +50,16 @@ pub fn Pool.new(take stored: List<Record>, take batch: List<Record>) -> Pool {
 pub fn Pool.batch(self) -> [Record] { @members[..@batch_size] }
 pub fn Pool.stored(self) -> [Record] { @members[@batch_size..] }
 pub fn Pool.is_stored(self, member: Size) -> Bool { member >= @batch_size }
+
+// Whether a member is a stored entity or a placed row.
+pub fn Pool.has_person(self, member: Size) -> Bool {
+  @is_stored(member) or @placements.is_placed(@members[member].id)
+}
+
+pub fn Pool.person_of(self, member: Size) -> Person? {
+  id = @members[member].id
+  if @is_stored(member) { Person.stored(id) } else { copy @placements.people.get(id) }
+}
 
 // Finds the values of one kind that a batch record has in common with any other member. A value
 // that only stored entities hold is left out, so that a caller can load just those that the batch

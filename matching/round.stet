@@ -15,8 +15,10 @@ pub spec fn Round.holds(self, group: Int, identifier: Identifier) -> Bool {
   any member in 0..@labels.size { @labels[member] == group and @pool.holds(member, identifier) }
 }
 
-pub spec fn Round.has_stored(self, group: Int) -> Bool {
-  any member in 0..@labels.size { @labels[member] == group and member >= @pool.batch_size }
+pub spec fn Round.has_person(self, group: Int) -> Bool {
+  any member in 0..@labels.size {
+    @labels[member] == group and member < @pool.members.size and @pool.has_person(member)
+  }
 }
 
 pub spec fn Round.is_anchor(self, identifier: Identifier) -> Bool {
@@ -25,7 +27,7 @@ pub spec fn Round.is_anchor(self, identifier: Identifier) -> Bool {
 
 pub spec fn Round.is_anchored(self, group: Int) -> Bool {
   opaque
-  @has_stored(group) or any each: Identifier { @is_anchor(each) and @holds(group, each) }
+  @has_person(group) or any each: Identifier { @is_anchor(each) and @holds(group, each) }
 }
 
 // Whether these groups hold this stronger single value, and another of its kind.
@@ -47,10 +49,10 @@ pub spec fn Round.has_kind(self, group: Int, kind: Str) -> Bool {
   any each: Identifier { each.kind == kind and @holds(group, each) }
 }
 
-// Whether a group has no stored entity, and no single value of the strongest `count` kinds.
+// Whether a group has no person, and no single value of the strongest `count` kinds.
 pub spec fn Round.is_passed_over(self, group: Int, count: Int) -> Bool {
   opaque
-  not @has_stored(group) and every rank, kind in @stronger {
+  not @has_person(group) and every rank, kind in @stronger {
     if rank < count and kind.is_single_valued { not @has_kind(group, kind.name) }
   }
 }
@@ -127,7 +129,7 @@ pub spec fn Round.differ(self, group: Size, other: Size) -> Bool {
 // Two groups can't each pass over the other, since one's kind is at least as strong as the other's.
 pub proof fn overruled_group_differs(group: Size, other: Size, value: Identifier, round: Round) {
   require round.is_overruled(group, value), round.holds(other, value), other != group
-  require round.has_stored(other) or round.is_overruled(other, value)
+  require round.has_person(other) or round.is_overruled(other, value)
 
   claim round.differ(group, other)
 

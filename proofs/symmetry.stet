@@ -199,7 +199,7 @@ spec fn Twins.are_alike(self) -> Bool {
 
 spec fn Twins.are_alike_in(self, group: Size, twin: Size) -> Bool {
   group < @round.pool.members.size
-    and @round.has_stored(group) == @new_round.has_stored(twin)
+    and @round.has_person(group) == @new_round.has_person(twin)
     and @round.is_anchored(group) == @new_round.is_anchored(twin)
     and (every value: Identifier { @round.holds(group, value) == @new_round.holds(twin, value) })
     and every other: Size {

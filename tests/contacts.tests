@@ -44,25 +44,26 @@ pub fn outline(plan: Plan) -> Text {
 // Writes each decision as in "update r1 S; linked by email a; adds account 1".
 pub fn details(plan: Plan) -> List<Text> {
   creations = plan.creations.map(each => {
-    "create {each.records.join(" ")}{linked_by(each.links)}"
+    "create {each.records.join(" ")}{ties(each.placed, each.links)}"
       + changes(each.identifiers, each.withheld)
   })
 
   updates = plan.updates.map(each => {
-    "update {each.records.join(" ")} {each.stored}{linked_by(each.links)}"
+    "update {each.records.join(" ")} {each.stored}{ties(each.placed, each.links)}"
       + changes(each.added, each.withheld)
   })
 
   conflicts = plan.conflicts.map(each => {
-    "conflict {(each.records + each.stored).join(" ")}{linked_by(each.links)}"
+    "conflict {(each.records + each.stored).join(" ")}{ties(each.placed, each.links)}"
       + each.reasons.map(reason => "; {reason}").join("")
   })
 
   creations + updates + conflicts
 }
 
-fn linked_by(links: [Frozen<Match>]) -> Text {
-  links.map(link => "; linked by {link.identifier}").join("")
+fn ties(placed: [Text], links: [Frozen<Match>]) -> Text {
+  placed.map(row => "; places {row}").join("")
+    + links.map(link => "; linked by {link.identifier}").join("")
 }
 
 fn changes(added: [Identifier], withheld: [Withheld]) -> Text {

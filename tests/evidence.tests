@@ -52,6 +52,7 @@ test "every conflict has a reason, and each reason is true" (seed: u64) {
             expect values == held.keys().filter(each => each.kind == values[0].kind).sorted()
           }
           :several_stored => expect conflict.stored.size > 1
+          :placed_apart => panic("no row was placed")
           :ambiguous(evidence) => {
             expect evidence == world.match_of(evidence.identifier) and held.has(evidence.identifier)
             expect evidence.records.size + evidence.stored.size > 1

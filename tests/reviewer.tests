@@ -30,3 +30,8 @@ fn described(repair: Repair) -> Text {
 pub fn strike(id: Str, value: Str) -> Answer {
   :strike(if id.starts_with("r") { :batch } else { :stored }, id, identifiers(value)[0])
 }
+
+// A stored entity's id is in upper case, and a new person's label is in lower case.
+pub fn place(row: Str, person: Str) -> Answer {
+  :place(row, if person == person.upper_ascii() { :stored(person) } else { :new(person) })
+}
