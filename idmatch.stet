@@ -9,7 +9,7 @@ import ./matching/grouping
 import ./matching/identifier as identifiers
 import ./matching/linking
 import ./matching/merging { Survivors }
-import ./matching/placing { Placements }
+import ./matching/placing { Placements, people_by_row }
 import ./matching/plan as plans
 import ./matching/policy as policies
 import ./matching/pool as pools
@@ -120,7 +120,7 @@ pub fn resolve_with_answers(
   repairing.check_single_values(policy, repairs)
 
   var pool = pools.Pool(repairing.repaired(entities, repairs), incoming)
-  pool.placements = Placements(review, survivors)
+  pool.placements = Placements(policy, pool, people_by_row(review, survivors))
   linker = linking.Linker(policy, pool)
   Plan { ..deciding.decide(policy, pool.placements, grouping.find_groups(linker, pool)), repairs }
 }

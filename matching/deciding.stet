@@ -44,7 +44,9 @@ fn add_decision(edit plan: Plan, policy: Policy, placements: Placements, group: 
   }
 
   withheld = withheld_from(group, known)
-  identifiers = without(held, withheld.map(each => each.disputed.identifier))
+  given_up = given_up_by(group, placements, known)
+  left_out = withheld.map(each => each.disputed.identifier) + given_up.map(each => each.identifier)
+  identifiers = without(held, left_out)
 
   reasons =
     contradictions(policy, placements, group, held) + doubts(policy, placements, group, identifiers)
@@ -61,9 +63,10 @@ fn add_decision(edit plan: Plan, policy: Policy, placements: Placements, group: 
       added,
       links,
       withheld,
+      given_up,
     })
   } else {
-    plan.creations.push(Creation { records, placed, identifiers, links, withheld })
+    plan.creations.push(Creation { records, placed, identifiers, links, withheld, given_up })
   }
 }
 
@@ -117,7 +120,9 @@ fn doubts(
   prove is_findable or is_unfindable(policy, group)
   is_placed = group.records.any(record => placements.is_placed(record.id))
   unsettled = group.evidence(ruling => ruling is :ambiguous or not (is_findable or is_placed))
-  unsettled.map(evidence => Reason.ambiguous(evidence))
+  (unsettled + placements.set_aside_in(group, is_placed: false)).map(
+    evidence => Reason.ambiguous(evidence)
+  )
 }
 
 // A stored entity keeps the identifiers that it's known by, even those that are disputed.
@@ -134,4 +139,12 @@ fn withheld_from(group: Group, known: [Identifier]) -> List<Withheld> {
     if kept.has(finding.evidence.identifier) { return none }
     Withheld { disputed: finding.evidence, overruled_by }
   })
+}
+
+fn given_up_by(group: Group, placements: Placements, known: [Identifier]) -> List<Frozen<Match>> {
+  given_up = placements.set_aside_in(group, is_placed: true)
+  if given_up.is_empty() { return given_up }
+
+  kept = Set.of(known)
+  given_up.filter(evidence => not kept.has(evidence.identifier))
 }

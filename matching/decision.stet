@@ -14,6 +14,7 @@ pub spec data Decision {
   identifiers: List<Identifier> = [],
   added: List<Identifier> = [],
   withheld: List<Withheld> = [],
+  given_up: List<Frozen<Match>> = [],
   reasons: List<Reason> = [],
 }
 
@@ -24,13 +25,13 @@ pub spec fn decisions(plan: Plan) -> List<Decision> {
 }
 
 pub spec fn Decision.of_creation(creation: Creation) -> Decision {
-  Creation { records, placed, identifiers, links, withheld } = creation
-  Decision { records, placed, links, identifiers, added: identifiers, withheld }
+  Creation { records, placed, identifiers, links, withheld, given_up } = creation
+  Decision { records, placed, links, identifiers, added: identifiers, withheld, given_up }
 }
 
 pub spec fn Decision.of_update(update: Update) -> Decision {
-  Update { records, placed, stored, identifiers, added, links, withheld } = update
-  Decision { records, placed, stored: [stored], links, identifiers, added, withheld }
+  Update { records, placed, stored, identifiers, added, links, withheld, given_up } = update
+  Decision { records, placed, stored: [stored], links, identifiers, added, withheld, given_up }
 }
 
 pub spec fn Decision.of_conflict(conflict: Conflict) -> Decision {

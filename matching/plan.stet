@@ -42,6 +42,10 @@ pub data Creation {
   // The matches that put these records together, strongest first.
   links: List<Frozen<Match>>,
   withheld: List<Withheld>,
+
+  // The values that a placed row gave up, because another person has them, and that the entity
+  // doesn't already have. They're sorted, and each lists all who hold it.
+  given_up: List<Frozen<Match>> = [],
 }
 
 // Batch records that belong to one stored entity.
@@ -55,6 +59,7 @@ pub data Update {
   added: List<Identifier>,
   links: List<Frozen<Match>>,
   withheld: List<Withheld>,
+  given_up: List<Frozen<Match>> = [],
 }
 
 // An identifier that the records carry but the entity isn't given, because a different entity has
@@ -79,7 +84,8 @@ pub type Reason =
   // The links lead to more than one stored entity.
   | several_stored
   // This match leads to others, and no one stronger kind shows that they're all different. Or else
-  // the entity would have no identifier by which a later import could find it.
+  // the entity would have no identifier by which a later import could find it. Or the value is one
+  // that placed rows gave up, and no stored entity has.
   | ambiguous(Frozen<Match>)
   // The links join a new person to another person, new or stored.
   | placed_apart

@@ -61,9 +61,13 @@ pub fn Pool.person_of(self, member: Size) -> Person? {
   if @is_stored(member) { Person.stored(id) } else { copy @placements.people.get(id) }
 }
 
+fn Pool.sets_aside(self, member: Size, identifier: Identifier) -> Bool {
+  not @is_stored(member) and @placements.sets_aside(@members[member].id, identifier)
+}
+
 // Finds the values of one kind that a batch record has in common with any other member. A value
 // that only stored entities hold is left out, so that a caller can load just those that the batch
-// mentions, and get the same plan.
+// mentions, and get the same plan. A row doesn't count for a value that's set aside for it.
 pub fn Pool.overlaps(self, kind: Str) -> List<Overlap> {
   claim every overlap in result {
     @is_overlap(overlap) and overlap.evidence.identifier.kind == kind
@@ -112,7 +116,7 @@ fn Pool.holders_by_value(self, kind: Str) -> Map<Text, List<Size>> {
         }
       }
 
-      if identifier.kind != kind { continue }
+      if identifier.kind != kind or @sets_aside(member, identifier) { continue }
       if not @is_stored(member) {
         holders_by_value.get_or_insert(identifier.value, []).push(member)
       } else if edit holders_by_value.get(identifier.value) is some(holders) {

@@ -45,12 +45,12 @@ pub fn outline(plan: Plan) -> Text {
 pub fn details(plan: Plan) -> List<Text> {
   creations = plan.creations.map(each => {
     "create {each.records.join(" ")}{ties(each.placed, each.links)}"
-      + changes(each.identifiers, each.withheld)
+      + changes(each.identifiers, each.withheld, each.given_up)
   })
 
   updates = plan.updates.map(each => {
     "update {each.records.join(" ")} {each.stored}{ties(each.placed, each.links)}"
-      + changes(each.added, each.withheld)
+      + changes(each.added, each.withheld, each.given_up)
   })
 
   conflicts = plan.conflicts.map(each => {
@@ -66,7 +66,8 @@ fn ties(placed: [Text], links: [Frozen<Match>]) -> Text {
     + links.map(link => "; linked by {link.identifier}").join("")
 }
 
-fn changes(added: [Identifier], withheld: [Withheld]) -> Text {
+fn changes(added: [Identifier], withheld: [Withheld], given_up: [Frozen<Match>]) -> Text {
   added.map(each => "; adds {each}").join("")
     + withheld.map(each => "; {each.overruled_by} overrules {each.disputed.identifier}").join("")
+    + given_up.map(each => "; gives up {each}").join("")
 }
