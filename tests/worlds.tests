@@ -93,6 +93,10 @@ pub fn World.held_by(self, ids: [Text]) -> Set<Identifier> {
   Set.of(holders.flat_map(record => record.identifiers).filter(each => @is_meaningful(each)))
 }
 
+pub fn World.has_mismatch(self, values: [Identifier]) -> Bool {
+  values.any(a => @kind_of(a).is_single_valued and values.any(b => b.kind == a.kind and b != a))
+}
+
 // Whether a record has a meaningful value that can't be shared.
 pub fn World.can_find(self, id: Text) -> Bool {
   @held_by([id]).any(each => not @kind_of(each).can_be_shared)
