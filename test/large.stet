@@ -1,7 +1,7 @@
 // Resolves large imports, including the shapes that would take quadratic time or memory if records
 // were compared in pairs. It prints how long each takes. An argument sets the number of records.
 
-import idmatch { Identifier, Kind, Plan, Policy, Record, resolve }
+import idmatch { Answer, Identifier, Kind, Plan, Policy, Record, resolve, resolve_with_answers }
 
 const default_size = 50_000
 const max_bytes_per_identifier = 200
@@ -9,7 +9,7 @@ const max_bytes_per_identifier = 200
 // This is far more than any shape needs, so that a slow machine passes.
 const max_time_per_identifier = 200us
 
-data Counts { creations: Int = 0, updates: Int = 0, conflicts: Int = 0 }
+data Counts { repairs: Int = 0, creations: Int = 0, updates: Int = 0, conflicts: Int = 0 }
 data WrongCounts { shape: Text, actual: Counts, expected: Counts }
 data TooSlow { shape: Text }
 data TooMuchToPrint { shape: Text }
@@ -27,7 +27,14 @@ fn fits(text: Str, edit left: Int) -> Bool {
   left >= 0
 }
 
-fn run(shape: Str, stored: [Record], batch: [Record], expected: Counts, weaker: List<Kind> = []) {
+fn run(
+  shape: Str,
+  stored: [Record],
+  batch: [Record],
+  expected: Counts,
+  weaker: List<Kind> = [],
+  answers: [Answer] = [],
+) {
   kinds: List<Kind> = [
     Kind { name: "account", is_single_valued: true },
     Kind { name: "email" },
@@ -37,11 +44,17 @@ fn run(shape: Str, stored: [Record], batch: [Record], expected: Counts, weaker: 
 
   policy = Policy(kinds + weaker)
   start = Clock.monotonic()
-  plan = resolve(policy, stored, batch)
+  plan = if answers.is_empty() {
+    resolve(policy, stored, batch)
+  } else {
+    resolve_with_answers(policy, stored, batch, answers)
+  }
+
   elapsed = Clock.monotonic() - start
   Console.print("{shape}: {elapsed.ms()} ms")
 
   actual = Counts {
+    repairs: plan.repairs.size,
     creations: plan.creations.size,
     updates: plan.updates.size,
     conflicts: plan.conflicts.size,
@@ -135,4 +148,38 @@ fn main() {
   systems = List.filled_by(400, n => Kind { name: "system {n}", is_single_valued: true })
   spread = List.filled_by(size, n => Record("{n}", [(systems[n % systems.size].name, "{n}")]))
   run("hundreds of kinds", spread, spread, Counts { updates: size }, systems)
+
+  run_repairs(size)
+  run_placements(size)
+}
+
+fn run_repairs(size: Size) {
+  contacts = List.filled_by(size, contact)
+  strikes = List.filled_by(size, n => Answer.strike(:stored, "{n}", Identifier("account", "A-{n}")))
+  each_repaired = Counts { repairs: size, updates: size }
+  run("a strike on every entity", contacts, contacts, each_repaired, answers: strikes)
+
+  one_repaired = Counts { repairs: 1, updates: 1 }
+  upward = List.filled_by(size - 1, n => Answer.merge("{n}", "{n + 1}"))
+  run("one long chain of merges", contacts, contacts[..1], one_repaired, answers: upward + strikes)
+
+  downward = List.filled_by(size - 1, n => Answer.merge("{n + 1}", "{n}"))
+  run("that chain in reverse", contacts, contacts[..1], one_repaired, answers: downward + strikes)
+
+  everyone = Record { id: "all", identifiers: contacts.flat_map(each => each.identifiers) }
+  all_struck = everyone.identifiers.map(value => Answer.strike(:stored, "all", value))
+  run("many strikes on one entity", [everyone], [], Counts { repairs: 1 }, answers: all_struck)
+}
+
+fn run_placements(size: Size) {
+  rows = List.filled_by(size, n => Record("{n}", [("email", "{n}"), ("email", "tbd")]))
+  apart = List.filled_by(size, n => Answer.place("{n}", :new("{n}")))
+  run("new people who give up every value", rows, rows, Counts { creations: size }, answers: apart)
+
+  half = size / 2
+  half_in_doubt = Counts { creations: half, conflicts: size - half }
+  run("unplaced rows with a given-up email", [], rows, half_in_doubt, answers: apart[..half])
+
+  together = List.filled_by(size, n => Answer.place("{n}", :stored("0")))
+  run("every row placed with one entity", rows, rows, Counts { updates: 1 }, answers: together)
 }
