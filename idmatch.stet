@@ -15,7 +15,7 @@ import ./matching/policy as policies
 import ./matching/pool as pools
 import ./matching/record as records
 import ./matching/repairing
-import ./promises { Input }
+import ./promises { Input, shows_no_answers }
 import ./proofs/connecting
 import ./proofs/dividing
 import ./proofs/explaining
@@ -57,6 +57,7 @@ pub fn resolve(policy: Policy, stored: [Record], batch: [Record]) -> Plan fails 
   claim succeeds == (records.are_valid(policy, stored) and records.are_valid(policy, batch))
   claim if succeeds { result.keeps_single_values(policy) }
   claim if succeeds { result.respects_mismatches(policy, stored, batch) }
+  claim if succeeds { shows_no_answers(result) }
   claim if succeeds { input.is_accounted_for(result) }
   claim if succeeds { input.is_divided_by(result) }
   claim if succeeds { input.store_has_no_new_mismatch(result) }
@@ -84,6 +85,7 @@ pub fn resolve(policy: Policy, stored: [Record], batch: [Record]) -> Plan fails 
   plan = deciding.decide(policy, pool.placements, grouping.find_groups(linker, pool))
   proof {
     run.cleaning_keeps_what_matters(pool, input)
+    run.nothing_is_placed(plan, linker, input)
     storing.identifiers_are_accounted_for(plan, linker, input)
     storing.no_decision_has_a_mismatch(plan, input)
     dividing.decisions_are_apart(plan, linker, input)
@@ -111,12 +113,8 @@ pub fn resolve_with_answers(
   originals = records.canonical(policy, stored)
   repairs = repairing.repairs_of(originals, review, survivors)
 
-  entities = review.struck(originals, :stored)
-  incoming = review.struck(records.canonical(policy, batch), :batch)
-  records.validate(policy, entities, :stored)
-  records.validate(policy, incoming, :batch)
-  review.check_ids(entities, :stored)
-  review.check_ids(incoming, :batch)
+  entities = review.struck_and_checked(policy, originals, :stored)
+  incoming = review.struck_and_checked(policy, records.canonical(policy, batch), :batch)
   repairing.check_single_values(policy, repairs)
 
   var pool = pools.Pool(repairing.repaired(entities, repairs), incoming)

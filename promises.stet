@@ -37,7 +37,7 @@ pub spec fn Input.have_no_mismatch(self, records: [Text], stored: [Text]) -> Boo
 }
 
 // Whether each creation and update joins no mismatch, and stores just what its members hold, apart
-// from the new values that it reports as withheld.
+// from the new values that it reports as withheld or given up.
 pub spec fn Input.is_accounted_for(self, plan: Plan) -> Bool {
   every decision in decisions(plan) { decision.is_conflict or @is_accounted_for_in(decision) }
 }
@@ -46,10 +46,17 @@ pub spec fn Input.is_accounted_for_in(self, decision: Decision) -> Bool {
   @have_no_mismatch(decision.records, decision.stored) and every value: Identifier {
     is_known = @any_holds([], decision.stored, value)
     is_new = @any_holds(decision.records, decision.stored, value) and not is_known
-    is_withheld = any each in decision.withheld { each.disputed.identifier == value }
-    (is_new or not is_withheld)
-      and decision.added.has(value) == (is_new and not is_withheld)
+    is_left_out = (any each in decision.withheld { each.disputed.identifier == value })
+      or any each in decision.given_up { each.identifier == value }
+    (is_new or not is_left_out)
+      and decision.added.has(value) == (is_new and not is_left_out)
       and decision.identifiers.has(value) == (is_known or decision.added.has(value))
+  }
+}
+
+pub spec fn shows_no_answers(plan: Plan) -> Bool {
+  plan.repairs.is_empty() and every decision in decisions(plan) {
+    decision.placed.is_empty() and decision.given_up.is_empty()
   }
 }
 

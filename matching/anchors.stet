@@ -32,11 +32,11 @@ pub type Anchors {
 pub fn Anchors.new(stronger: [Kind], pool: Pool, labels: [Size]) -> Anchors {
   from stronger, pool
 
-  claim result.round == Round { stronger, pool, labels }
+  claim identical(result.round, Round { stronger, pool, labels })
 
   var has_person = List.filled(labels.size, false)
   for member, label in labels {
-    if pool.has_person(member) { has_person[label] = true }
+    if pool.is_stored_or_placed(member) { has_person[label] = true }
   }
 
   columns = columns_of(stronger, pool, labels)

@@ -13,7 +13,8 @@ proof fn column_settles_its_rank(
   require column.sums_up(round.stronger[rank].name, (group, each) => round.holds(group, each))
   require rivals.all_distinct(group => group),
     every group: Size {
-      rivals.has(group) == (round.holds(group, value) and not round.is_passed_over(group, rank + 1))
+      rivals.has(group)
+        == (round.offers(group, value) and not round.is_passed_over(group, rank + 1))
     }
 
   claim every own: Identifier {

@@ -1,7 +1,8 @@
 // What a reviewer decided, and why it may be refused.
 
 import ./identifier { Identifier }
-import ./record { Record, Source }
+import ./policy { Policy }
+import ./record { InvalidRecord, Record, Source, is_canonical, repeat_nothing, validate }
 
 // A label only tells new people apart within one call. It isn't stored, or compared with any id.
 pub type Person = stored(id: Text) | new(label: Text)
@@ -52,6 +53,7 @@ pub InvalidAnswer is Shown {
 
 // A call's answers, once each, with the ids of the rows and entities that they name.
 pub type Answers { pub readonly all: Set<Answer>, rows: Set<Text>, entities: Set<Text> }
+  claim every answer in @all { answer.names_only(@rows, @entities) }
 
 // The answers are sorted so that their order can't decide which of two mistakes is reported.
 pub fn Answers.new(answers: [Answer]) -> Answers {
@@ -87,14 +89,36 @@ pub fn Answers.ids_named(self, source: Source) -> read Set<Text> {
   if source is :batch { @rows } else { @entities }
 }
 
-pub fn Answers.check_ids(self, records: [Record], source: Source) fails InvalidAnswer {
+// Drops the struck values from canonical records, and then checks what's left.
+pub fn Answers.struck_and_checked(
+  self,
+  policy: Policy,
+  take records: List<Record>,
+  source: Source,
+) -> List<Record> fails InvalidRecord | InvalidAnswer {
+  proved require is_canonical(policy, records)
+
+  claim if succeeds {
+    @are_struck(result, old records, source) and repeat_nothing(result)
+  }
+
+  struck = @struck(records, source)
+  prove is_canonical(policy, struck)
+  validate(policy, struck, source)
+  @check_ids(struck, source)
+  struck
+}
+
+fn Answers.check_ids(self, records: [Record], source: Source) fails InvalidAnswer {
   var unknown = copy @ids_named(source)
   for record in records { _ = unknown.swap_remove(record.id) }
 
   if unknown.keys().min() is some(id) { fail :unknown_id(source, id) }
 }
 
-pub fn Answers.struck(self, take records: List<Record>, source: Source) -> List<Record> {
+fn Answers.struck(self, take records: List<Record>, source: Source) -> List<Record> {
+  claim @are_struck(result, old records, source)
+
   for edit record in records {
     if @ids_named(source).has(record.id) { record.identifiers = @values_left(record, source) }
   }
@@ -103,5 +127,36 @@ pub fn Answers.struck(self, take records: List<Record>, source: Source) -> List<
 }
 
 pub fn Answers.values_left(self, record: Record, source: Source) -> List<Identifier> {
+  claim @are_left(result, record, source)
+
   record.identifiers.filter(value => not @all.has(:strike(source, record.id, value)))
+}
+
+pub spec fn Answers.are_struck(
+  self,
+  records: [Record],
+  originals: [Record],
+  source: Source,
+) -> Bool {
+  records.size == originals.size and every at, original in originals {
+    records[at].id == original.id and @are_left(records[at].identifiers, original, source)
+  }
+}
+
+spec fn Answers.are_left(self, values: [Identifier], record: Record, source: Source) -> Bool {
+  (values.all_distinct(each => each) or not record.identifiers.all_distinct(each => each))
+    and every value: Identifier { values.has(value) == @leaves(value, record, source) }
+}
+
+pub spec fn Answers.leaves(self, value: Identifier, record: Record, source: Source) -> Bool {
+  record.identifiers.has(value) and not @all.has(:strike(source, record.id, value))
+}
+
+spec fn Answer.names_only(self, rows: Set<Text>, entities: Set<Text>) -> Bool {
+  match self {
+    :strike(:batch, row, _) | :place(row, :new(_)) => rows.has(row)
+    :strike(:stored, entity, _) => entities.has(entity)
+    :merge(duplicate, into) => entities.has(duplicate) and entities.has(into)
+    :place(row, :stored(entity)) => rows.has(row) and entities.has(entity)
+  }
 }

@@ -13,7 +13,7 @@ import ./ties {
 pub data Cut { linked: List<Tie> = [], disputed: List<Tie> = [] }
 
 pub fn Cut.of_kind(kind: Str, pool: Pool, labels: [Size], anchors: Anchors) -> Cut {
-  proved require anchors.round.pool == pool, anchors.round.labels == labels
+  proved require identical(anchors.round.pool, pool), anchors.round.labels == labels
 
   claim every tie in result.linked {
     tie.is_real(anchors.round)

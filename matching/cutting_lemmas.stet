@@ -110,8 +110,8 @@ proof fn tie_stands_for_its_value(tie: Tie, ties: [Tie], round: Round) {
   claim is_disputed(tie, ties, round) == round.disputes(value)
 
   prove if tie.groups.size > 1 {
-    round.holds(tie.groups[0], value)
-      and round.holds(tie.groups[1], value)
+    round.offers(tie.groups[0], value)
+      and round.offers(tie.groups[1], value)
       and tie.groups[0] != tie.groups[1]
   }
 

@@ -12,10 +12,11 @@ import ./pool { Match }
 
 pub fn decide(policy: Policy, placements: Placements, groups: [Group]) -> Plan {
   claim every decision in decisions(result) {
-    any group in groups { is_decision_for(decision, policy, group) }
+    any group in groups { is_decision_for(decision, policy, placements, group) }
   }
 
   claim every id: Text { result.times_decided(id) == times_grouped(groups, id) }
+  claim result.repairs.is_empty()
 
   var plan = Plan {}
   for group in groups { add_decision(edit plan, policy, placements, group) }
@@ -25,7 +26,7 @@ pub fn decide(policy: Policy, placements: Placements, groups: [Group]) -> Plan {
 
 fn add_decision(edit plan: Plan, policy: Policy, placements: Placements, group: Group) {
   claim every decision in decisions(plan) {
-    decisions(old plan).has(decision) or is_decision_for(decision, policy, group)
+    decisions(old plan).has(decision) or is_decision_for(decision, policy, placements, group)
   }
 
   claim every id: Text {
@@ -47,6 +48,11 @@ fn add_decision(edit plan: Plan, policy: Policy, placements: Placements, group: 
   given_up = given_up_by(group, placements, known)
   left_out = withheld.map(each => each.disputed.identifier) + given_up.map(each => each.identifier)
   identifiers = without(held, left_out)
+  prove every value: Identifier {
+    left_out.has(value)
+      == ((any each in withheld { each.disputed.identifier == value })
+        or any each in given_up { each.identifier == value })
+  }
 
   reasons =
     contradictions(policy, placements, group, held) + doubts(policy, placements, group, identifiers)
@@ -81,15 +87,17 @@ fn contradictions(
   proved require held.all_distinct(value => value)
   proved require every value: Identifier { held.has(value) == group.holds(value) }
 
-  claim every reason in result { is_reason_for(reason, policy, group) }
-  claim if result.is_empty() { policy.allows(held) and group.stored.size <= 1 }
+  claim every reason in result { is_reason_for(reason, policy, placements, group) }
+  claim if result.is_empty() {
+    policy.allows(held) and group.stored.size <= 1 and not placements.joins_new_person(group)
+  }
 
   var reasons = List<Reason>()
   for kind in policy.kinds {
     if kind.is_single_valued and held.count(identifier => identifier.kind == kind.name) > 1 {
       values = held.filter(identifier => identifier.kind == kind.name)
       prove values.size > 1 and policy.is_mismatch(values[0], values[1])
-      prove is_reason_for(:several_values(values), policy, group)
+      prove is_reason_for(:several_values(values), policy, placements, group)
       reasons.push(:several_values(values))
     }
   }
@@ -108,17 +116,19 @@ fn doubts(
   identifiers: [Identifier],
 ) -> List<Reason> {
   proved require every value: Identifier {
-    if group.holds(value) { identifiers.has(value) or group.is_overruled(value) }
+    if group.holds(value) {
+      identifiers.has(value)
+        or group.is_overruled(value)
+        or placements.is_set_aside_in(group, value, is_placed: true)
+    }
   }
 
-  claim every reason in result { is_reason_for(reason, policy, group) }
-  claim if result.is_empty() {
-    every finding in group.findings { finding.ruling is not :ambiguous }
-  }
+  claim every reason in result { is_reason_for(reason, policy, placements, group) }
+  claim if result.is_empty() { is_beyond_doubt(placements, group) }
 
   is_findable = identifiers.any(identifier => not policy.can_be_shared(identifier.kind))
-  prove is_findable or is_unfindable(policy, group)
   is_placed = group.records.any(record => placements.is_placed(record.id))
+  prove is_findable or is_placed or is_unfindable(policy, group)
   unsettled = group.evidence(ruling => ruling is :ambiguous or not (is_findable or is_placed))
   (unsettled + placements.set_aside_in(group, is_placed: false)).map(
     evidence => Reason.ambiguous(evidence)
@@ -142,6 +152,12 @@ fn withheld_from(group: Group, known: [Identifier]) -> List<Withheld> {
 }
 
 fn given_up_by(group: Group, placements: Placements, known: [Identifier]) -> List<Frozen<Match>> {
+  claim every each in result { placements.given_up.get(each.identifier) == each }
+  claim every value: Identifier {
+    (any each in result { each.identifier == value })
+      == (placements.is_set_aside_in(group, value, is_placed: true) and not known.has(value))
+  }
+
   given_up = placements.set_aside_in(group, is_placed: true)
   if given_up.is_empty() { return given_up }
 

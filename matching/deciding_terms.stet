@@ -2,15 +2,22 @@
 
 part of deciding
 
-pub spec fn is_decision_for(decision: Decision, policy: Policy, group: Group) -> Bool {
+pub spec fn is_decision_for(
+  decision: Decision,
+  policy: Policy,
+  placements: Placements,
+  group: Group,
+) -> Bool {
   opaque
   decision.records == group.records.map(record => record.id)
     and decision.stored == group.stored.map(entity => entity.id)
+    and decision.placed == decision.records.filter(row => placements.people.has(row))
     and lists_the_links(decision.links, group)
     and decision.is_conflict == (decision.reasons.size > 0)
-    and (every reason in decision.reasons { is_reason_for(reason, policy, group) })
+    and (every reason in decision.reasons { is_reason_for(reason, policy, placements, group) })
     and (every each in decision.withheld { is_withheld_from(each, group) })
-    and (decision.is_conflict or stores_what_it_may(decision, policy, group))
+    and (every each in decision.given_up { placements.given_up.get(each.identifier) == each })
+    and (decision.is_conflict or stores_what_it_may(decision, policy, placements, group))
 }
 
 pub spec fn lists_the_links(links: [Frozen<Match>], group: Group) -> Bool {
@@ -24,8 +31,21 @@ pub spec fn lists_the_links(links: [Frozen<Match>], group: Group) -> Bool {
     }
 }
 
-pub spec fn stores_what_it_may(decision: Decision, policy: Policy, group: Group) -> Bool {
+pub spec fn is_beyond_doubt(placements: Placements, group: Group) -> Bool {
   (every finding in group.findings { finding.ruling is not :ambiguous })
+    and every value: Identifier {
+      not placements.is_set_aside_in(group, value, is_placed: false)
+    }
+}
+
+pub spec fn stores_what_it_may(
+  decision: Decision,
+  policy: Policy,
+  placements: Placements,
+  group: Group,
+) -> Bool {
+  is_beyond_doubt(placements, group)
+    and not placements.joins_new_person(group)
     and (every a: Identifier {
       every b: Identifier {
         if group.holds(a) and group.holds(b) { not policy.is_mismatch(a, b) }
@@ -33,8 +53,13 @@ pub spec fn stores_what_it_may(decision: Decision, policy: Policy, group: Group)
     })
     and every value: Identifier {
       is_withheld = any each in decision.withheld { each.disputed.identifier == value }
+      is_given_up = any each in decision.given_up { each.identifier == value }
       is_withheld == (group.is_overruled(value) and not group.has_stored(value))
-        and decision.identifiers.has(value) == (group.holds(value) and not is_withheld)
+        and is_given_up
+          == (placements.is_set_aside_in(group, value, is_placed: true)
+            and not group.has_stored(value))
+        and decision.identifiers.has(value)
+          == (group.holds(value) and not is_withheld and not is_given_up)
         and decision.added.has(value)
           == (decision.identifiers.has(value) and not group.has_stored(value))
     }
@@ -46,7 +71,12 @@ pub spec fn is_withheld_from(withheld: Withheld, group: Group) -> Bool {
   }
 }
 
-pub spec fn is_reason_for(reason: Reason, policy: Policy, group: Group) -> Bool {
+pub spec fn is_reason_for(
+  reason: Reason,
+  policy: Policy,
+  placements: Placements,
+  group: Group,
+) -> Bool {
   opaque
   match reason {
     :several_values(values) => any first in values {
@@ -55,11 +85,12 @@ pub spec fn is_reason_for(reason: Reason, policy: Policy, group: Group) -> Bool 
       }
     }
     :several_stored => group.stored.size > 1
-    :placed_apart => true
-    :ambiguous(evidence) => any finding in group.findings {
-      finding.evidence == evidence
-        and (finding.ruling is :ambiguous or is_unfindable(policy, group))
-    }
+    :placed_apart => placements.joins_new_person(group)
+    :ambiguous(evidence) => placements.is_set_aside_in(group, evidence.identifier, is_placed: false)
+      or any finding in group.findings {
+        finding.evidence == evidence
+          and (finding.ruling is :ambiguous or is_unfindable(policy, group))
+      }
   }
 }
 

@@ -40,7 +40,7 @@ pub spec fn times_grouped(groups: [Group], id: Text) -> Int {
 pub fn find_groups(linker: Linker, pool: Pool) -> List<Group> {
   from pool
 
-  proved require linker.pool == pool
+  proved require identical(linker.pool, pool)
 
   claim every group in result {
     any member in 0..pool.batch_size { group.is_that_of(member, linker) }

@@ -42,10 +42,11 @@ pub type Linker {
   pub readonly pool: ProofOnly<Pool>,
 }
   claim every (member, finding) in @findings { @is_true(member, finding) }
-  // Only links hold a group together.
+  // Only links and placements hold a group together.
   claim every side: [Size] {
     if @no_link_crosses(side) { @no_group_crosses(side) }
   }
+  claim @keeps_people_together()
 
 pub fn Linker.new(policy: Policy, pool: Pool) -> Linker {
   claim result.is_for(policy, pool), result.has_settled(policy.kinds.size)
@@ -76,8 +77,22 @@ pub fn Linker.new(policy: Policy, pool: Pool) -> Linker {
 
 // A person and the rows that are placed with them begin as one group.
 fn groups_by_person(pool: Pool) -> UnionFind {
+  claim has_joined_people(result, pool.members.size, pool)
+
   var sets = UnionFind(), first_row_of = Map<Person, Size>()
   for member in 0..pool.members.size {
+    invariant every person, first in first_row_of {
+      first < member and pool.belongs_to(first, person)
+    }
+
+    invariant every row in 0..min(member, pool.batch_size) {
+      every person: Person {
+        if pool.belongs_to(row, person) { first_row_of.has(person) }
+      }
+    }
+
+    invariant has_joined_people(sets, member, pool)
+
     person = pool.person_of(member) else continue
     if first_row_of.get(person) is some(first) {
       _ = sets.union(first, member)
@@ -90,7 +105,7 @@ fn groups_by_person(pool: Pool) -> UnionFind {
 }
 
 fn Linker.note_shared(edit self, kind: Str, pool: Pool) {
-  proved require @pool == pool
+  proved require identical(@pool, pool)
   proved require every value: Identifier {
     if value.kind == kind { not @policy.links_by(value) }
   }
@@ -116,7 +131,7 @@ fn Linker.match_kind(edit self, rank: Size, policy: Policy, pool: Pool) {
   labels = @sets.labels(pool.members.size)
   anchors = Anchors(policy.kinds[..rank], pool, labels)
   cut = Cut.of_kind(policy.kinds[rank].name, pool, labels, anchors)
-  prove labels == @labels() and anchors.round == @round(rank)
+  prove labels == @labels() and identical(anchors.round, @round(rank))
 
   prove every tie in cut.disputed {
     has_grounds(tie.evidence.identifier, anchors.round, policy)
@@ -161,7 +176,7 @@ fn Linker.link(edit self, tie: Tie, round: ProofOnly<Round>) {
 
   spec before = self
   prove every member in 0..@pool.members.size {
-    is_with_any(@sets, member, tie.groups) == @group_holds(member, tie.evidence.identifier)
+    is_with_any(@sets, member, tie.groups) == @group_offers(member, tie.evidence.identifier)
   }
 
   join_all(edit @sets, tie.groups)
@@ -204,7 +219,7 @@ fn Linker.dispute(edit self, tie: Tie, anchors: Anchors) {
 
   proof rulings_part_rightly(self, rulings, tie, anchors.round)
   prove every holder, label in anchors.round.labels {
-    if @pool.holds(holder, tie.evidence.identifier) {
+    if @pool.offers(holder, tie.evidence.identifier) {
       tie.groups.has(label)
         and (holder < @pool.batch_size or anchors.round.has_person(label))
         and (@is_denied(holder, tie.evidence.identifier) or not is_ruled_on(rulings, label))

@@ -48,8 +48,8 @@ proof fn rulings_part_rightly(linker: Linker, rulings: [(Size, Ruling)], tie: Ti
 
   claim every holder, group in round.labels {
     every other, other_group in round.labels {
-      if round.pool.holds(holder, value)
-          and round.pool.holds(other, value)
+      if round.pool.offers(holder, value)
+          and round.pool.offers(other, value)
           and group != other_group {
         linker.may_part(holder, other, value)
       }

@@ -3,11 +3,19 @@
 part of linking
 
 pub spec fn Linker.is_for(self, policy: Policy, pool: Pool) -> Bool {
-  identical(@policy, policy) and @pool == pool
+  identical(@policy, policy) and identical(@pool, pool)
 }
 
 pub spec fn Linker.are_together(self, a: Int, b: Int) -> Bool {
   @sets.smallest_in_set(a) == @sets.smallest_in_set(b)
+}
+
+pub spec fn Linker.keeps_people_together(self) -> Bool {
+  every a: Size {
+    every b: Size {
+      if @pool.begin_together(a, b) { @are_together(a, b) }
+    }
+  }
 }
 
 pub spec fn Linker.labels(self) -> List<Size> {
@@ -45,12 +53,18 @@ pub spec fn Linker.group_holds(self, member: Int, value: Identifier) -> Bool {
   }
 }
 
+pub spec fn Linker.group_offers(self, member: Int, value: Identifier) -> Bool {
+  any holder in 0..@pool.members.size {
+    @pool.offers(holder, value) and @are_together(holder, member)
+  }
+}
+
 // Whether a finding is true of this member's group.
 pub spec fn Linker.is_true(self, member: Int, finding: Finding) -> Bool {
   value = finding.evidence.identifier
-  @pool.is_match(finding.evidence) and @group_holds(member, value) and match finding.ruling {
+  @pool.is_match(finding.evidence) and @group_offers(member, value) and match finding.ruling {
     :link => @policy.links_by(value) and every holder in 0..@pool.members.size {
-      if @pool.holds(holder, value) { @are_together(holder, member) }
+      if @pool.offers(holder, value) { @are_together(holder, member) }
     }
     :overruled(stronger) =>
       @group_holds(member, stronger) and is_contested_by(value, stronger, @policy, @pool)
@@ -60,9 +74,9 @@ pub spec fn Linker.is_true(self, member: Int, finding: Finding) -> Bool {
 }
 
 // A *side* is any set of members. That no group crosses one unless a link does is a way to say that
-// there's a path of links between any two members of a group.
+// there's a path of links between any two members of a group. A placement counts as a link here.
 pub spec fn Linker.no_link_crosses(self, side: [Size]) -> Bool {
-  every value: Identifier {
+  @pool.splits_no_person(side) and every value: Identifier {
     if @has_link(value) { @pool.is_on_one_side(side, value) }
   }
 }
@@ -143,8 +157,8 @@ pub spec fn Linker.may_part(self, holder: Int, other: Int, value: Identifier) ->
 pub spec fn Linker.is_settled(self, value: Identifier) -> Bool {
   every holder in 0..@pool.members.size {
     every other in 0..@pool.members.size {
-      if @pool.holds(holder, value)
-          and @pool.holds(other, value)
+      if @pool.offers(holder, value)
+          and @pool.offers(other, value)
           and not @are_together(holder, other) {
         (@is_denied(holder, value) or (other < @pool.batch_size and @is_denied(other, value)))
           and @may_part(holder, other, value)
@@ -185,7 +199,7 @@ spec fn Linker.builds_on(self, earlier: Linker) -> Bool {
 
 // Whether this has kept together the groups that a round began with.
 spec fn Linker.is_in(self, round: Round) -> Bool {
-  round.pool == @pool
+  identical(round.pool, @pool)
     and round.labels.size == @pool.members.size
     and every member, label in round.labels { @are_together(member, label) }
 }
@@ -219,4 +233,14 @@ spec fn has_joined_just(sets: UnionFind, members: [Size], before: UnionFind) -> 
 
 spec fn is_with_any(sets: UnionFind, member: Int, others: [Size]) -> Bool {
   any other in others { sets.smallest_in_set(other) == sets.smallest_in_set(member) }
+}
+
+// Whether just those members before `end` that belong to one person are in one set.
+spec fn has_joined_people(sets: UnionFind, end: Int, pool: Pool) -> Bool {
+  every a: Size {
+    every b: Size {
+      (sets.smallest_in_set(a) == sets.smallest_in_set(b))
+        == (a == b or (a < end and b < end and pool.begin_together(a, b)))
+    }
+  }
 }

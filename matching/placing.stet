@@ -6,18 +6,22 @@ import ./identifier { Identifier, distinct }
 import ./merging { Survivors }
 import ./policy { Policy }
 import ./pool { Match, Pool }
+import ./record { Record }
 
-pub data Placements {
+pub type Placements {
   // Whom each placed row belongs to, by the row's id. A stored person is a survivor.
-  people: Map<Text, Person> = Map(),
+  pub readonly people: Map<Text, Person> = Map(),
 
   // The values that placed rows give up, each with all who hold it.
-  given_up: Map<Identifier, Frozen<Match>> = Map(),
+  pub readonly given_up: Map<Identifier, Frozen<Match>> = Map(),
 }
+  claim every value, evidence in @given_up { evidence.identifier == value }
+
+pub fn Placements.empty() -> Placements { Placements {} }
 
 // The pool has no placements yet, so its overlaps have all of a value's holders.
 pub fn Placements.new(policy: Policy, pool: Pool, take people: Map<Text, Person>) -> Placements {
-  if people.is_empty() { return Placements {} }
+  if people.is_empty() { return Placements.empty() }
 
   var given_up = Map<Identifier, Frozen<Match>>()
   for kind in policy.kinds {
@@ -51,6 +55,8 @@ pub fn people_by_row(answers: Answers, survivors: Survivors) -> Map<Text, Person
   people
 }
 
+pub spec fn Placements.is_empty(self) -> Bool { @people.is_empty() and @given_up.is_empty() }
+
 pub fn Placements.is_placed(self, row: Text) -> Bool { @people.has(row) }
 
 // Whether a value that this row holds links it to nobody. Either the row gave it up, or others did
@@ -61,19 +67,58 @@ pub fn Placements.sets_aside(self, row: Text, value: Identifier) -> Bool {
 
 // The evidence for each value that's set aside for a group's placed rows, or for its others.
 pub fn Placements.set_aside_in(self, group: Group, is_placed: Bool) -> List<Frozen<Match>> {
-  var values = List<Identifier>()
-  for row in group.records {
-    if @is_placed(row.id) == is_placed {
-      values.append(row.identifiers.filter(value => @sets_aside(row.id, value)))
-    }
+  claim every evidence in result { @given_up.get(evidence.identifier) == evidence }
+  claim every value: Identifier {
+    (any evidence in result { evidence.identifier == value })
+      == @is_set_aside_in(group, value, is_placed)
   }
 
-  distinct(values).map(value => @given_up[value])
+  rows = group.records.filter(row => @is_placed(row.id) == is_placed)
+  values = distinct(rows.flat_map(row => @set_aside_for(row)))
+  prove every value: Identifier {
+    values.has(value) == @is_set_aside_in(group, value, is_placed)
+  }
+
+  values.map(value => @given_up[value])
+}
+
+fn Placements.set_aside_for(self, row: Record) -> List<Identifier> {
+  claim every value: Identifier {
+    result.has(value) == (row.identifiers.has(value) and @sets_aside(row.id, value))
+  }
+
+  row.identifiers.filter(value => @sets_aside(row.id, value))
 }
 
 // Whether a group joins a new person to any other person.
 pub fn Placements.are_apart(self, group: Group) -> Bool {
+  claim result == @joins_new_person(group)
+
   people = group.records.filter_map(record => @people.get(record.id))
   new = people.first_where(person => person is :new(_)) else return false
   not group.stored.is_empty() or people.any(person => person != new)
+}
+
+pub spec fn Placements.is_set_aside_in(
+  self,
+  group: Group,
+  value: Identifier,
+  is_placed: Bool,
+) -> Bool {
+  any row in group.records {
+    @is_placed(row.id) == is_placed and row.identifiers.has(value) and @sets_aside(row.id, value)
+  }
+}
+
+pub spec fn Placements.joins_new_person(self, group: Group) -> Bool {
+  opaque
+
+  claim if @is_empty() { not result }
+
+  any row in group.records {
+    @people.get(row.id) is some(new)
+      and new is :new(_)
+      and (group.stored.size > 0
+        or any other in group.records { @people.get(other.id) is some(person) and person != new })
+  }
 }

@@ -28,7 +28,7 @@ pub data Overlap { evidence: Frozen<Match>, holders: List<Size> }
 pub type Pool {
   pub readonly members: List<Record>,
   pub readonly batch_size: Size,
-  pub placements: Placements = Placements {},
+  pub placements: Placements,
 } where batch_size <= members.size
   claim every a, first in @members {
     every b, second in @members {
@@ -41,27 +41,33 @@ pub fn Pool.new(take stored: List<Record>, take batch: List<Record>) -> Pool {
   proved require batch.all_distinct(record => record.id), stored.all_distinct(record => record.id)
   proved require every record in batch + stored { record.identifiers.all_distinct(each => each) }
   claim result.batch() == old batch and result.stored() == old stored
+  claim result.placements.is_empty()
 
   batch_size = batch.size
   batch.append(stored)
-  Pool { members: batch, batch_size }
+  Pool { members: batch, batch_size, placements: Placements.empty() }
 }
 
 pub fn Pool.batch(self) -> [Record] { @members[..@batch_size] }
 pub fn Pool.stored(self) -> [Record] { @members[@batch_size..] }
 pub fn Pool.is_stored(self, member: Size) -> Bool { member >= @batch_size }
 
-// Whether a member is a stored entity or a placed row.
-pub fn Pool.has_person(self, member: Size) -> Bool {
+pub fn Pool.is_stored_or_placed(self, member: Size) -> Bool {
+  claim result == @has_person(member)
+
   @is_stored(member) or @placements.is_placed(@members[member].id)
 }
 
 pub fn Pool.person_of(self, member: Size) -> Person? {
+  claim every person: Person { (result == person) == @belongs_to(member, person) }
+
   id = @members[member].id
   if @is_stored(member) { Person.stored(id) } else { copy @placements.people.get(id) }
 }
 
 fn Pool.sets_aside(self, member: Size, identifier: Identifier) -> Bool {
+  claim @offers(member, identifier) == (@holds(member, identifier) and not result)
+
   not @is_stored(member) and @placements.sets_aside(@members[member].id, identifier)
 }
 
@@ -133,8 +139,8 @@ fn Pool.overlap(self, take identifier: Identifier, holders: [Size]) -> Overlap {
   claim if holders.size > 1 and @are_holders_before(@members.size, old identifier, holders) {
     @is_overlap(result)
   } by {
-    prove @holds(holders[0], old identifier)
-      and @holds(holders[1], old identifier)
+    prove @offers(holders[0], old identifier)
+      and @offers(holders[1], old identifier)
       and holders[0] != holders[1]
   }
 
@@ -161,10 +167,55 @@ pub spec fn Pool.holds(self, member: Int, identifier: Identifier) -> Bool {
   0 <= member < @members.size and @members[member].identifiers.has(identifier)
 }
 
+// Whether a member holds this identifier, and can be matched by it. One that's set aside only
+// counts in a mismatch.
+pub spec fn Pool.offers(self, member: Int, identifier: Identifier) -> Bool {
+  opaque
+
+  claim if result { @holds(member, identifier) }
+  claim if member >= @batch_size or @placements.is_empty() { result == @holds(member, identifier) }
+
+  @holds(member, identifier)
+    and (member >= @batch_size or not @placements.sets_aside(@members[member].id, identifier))
+}
+
+pub spec fn Pool.has_person(self, member: Int) -> Bool {
+  member >= @batch_size or (member >= 0 and @placements.people.has(@members[member].id))
+}
+
+pub spec fn Pool.belongs_to(self, member: Int, person: Person) -> Bool {
+  0 <= member < @members.size
+    and if member < @batch_size {
+      @placements.people.get(@members[member].id) == person
+    } else {
+      person == :stored(@members[member].id)
+    }
+}
+
+pub spec fn Pool.begin_together(self, a: Int, b: Int) -> Bool {
+  opaque
+
+  claim if a == b or @placements.is_empty() { result == (a == b) }
+
+  a == b or any person: Person { @belongs_to(a, person) and @belongs_to(b, person) }
+}
+
+pub spec fn Pool.splits_no_person(self, side: [Size]) -> Bool {
+  opaque
+
+  claim if @placements.is_empty() { result }
+
+  every a in 0..@members.size {
+    every b in 0..@members.size {
+      if @begin_together(a, b) { side.has(a) == side.has(b) }
+    }
+  }
+}
+
 pub spec fn Pool.is_on_one_side(self, side: [Size], identifier: Identifier) -> Bool {
   every a in 0..@members.size {
     every b in 0..@members.size {
-      if @holds(a, identifier) and @holds(b, identifier) { side.has(a) == side.has(b) }
+      if @offers(a, identifier) and @offers(b, identifier) { side.has(a) == side.has(b) }
     }
   }
 }
@@ -173,24 +224,24 @@ pub spec fn Pool.is_on_one_side(self, side: [Size], identifier: Identifier) -> B
 pub spec fn Pool.is_common(self, identifier: Identifier) -> Bool {
   opaque
   any record in 0..@batch_size {
-    @holds(record, identifier)
-      and any other in 0..@members.size { other != record and @holds(other, identifier) }
+    @offers(record, identifier)
+      and any other in 0..@members.size { other != record and @offers(other, identifier) }
   }
 }
 
-// Whether this is a real match, which names all the holders of its identifier and nobody else.
+// Whether this is a real match, which names all who offer its identifier and nobody else.
 pub spec fn Pool.is_match(self, evidence: Match) -> Bool {
   opaque
   @is_common(evidence.identifier) and every name: Name {
     name.is_among(evidence.records, evidence.stored) == any member in 0..@members.size {
-      @is_named(member, name) and @holds(member, evidence.identifier)
+      @is_named(member, name) and @offers(member, evidence.identifier)
     }
   }
 }
 
 pub spec fn Pool.is_overlap(self, overlap: Overlap) -> Bool {
   @is_match(overlap.evidence) and every member: Size {
-    overlap.holders.has(member) == @holds(member, overlap.evidence.identifier)
+    overlap.holders.has(member) == @offers(member, overlap.evidence.identifier)
   }
 }
 
@@ -199,7 +250,21 @@ spec fn Pool.are_holders_before(self, end: Int, identifier: Identifier, holders:
   holders.all_distinct(each => each) and every member: Size {
     holders.has(member)
       == (member < end
-        and @holds(member, identifier)
-        and any record in 0..@batch_size { @holds(record, identifier) })
+        and @offers(member, identifier)
+        and any record in 0..@batch_size { @offers(record, identifier) })
+  }
+}
+
+// Whether the evidence for each given-up value names all of its holders, and nobody else.
+pub spec fn Pool.cites_real_holders(self) -> Bool {
+  opaque
+
+  claim if @placements.is_empty() { result }
+
+  every value, evidence in @placements.given_up {
+    every name: Name {
+      name.is_among(evidence.records, evidence.stored)
+        == any member in 0..@members.size { @is_named(member, name) and @holds(member, value) }
+    }
   }
 }

@@ -9,13 +9,13 @@ import ./round { Round }
 // Whether `side` has every member that `start` leads to.
 pub spec fn has_all_reached(side: [Size], start: Identifier, policy: Policy, pool: Pool) -> Bool {
   (every member in 0..pool.members.size {
-    if pool.holds(member, start) { side.has(member) }
+    if pool.offers(member, start) { side.has(member) }
   }) and no_match_crosses(side, policy.rank_of(start) + 1, policy, pool)
 }
 
 // This only looks at the strongest `count` kinds.
 pub spec fn no_match_crosses(side: [Size], count: Int, policy: Policy, pool: Pool) -> Bool {
-  every value: Identifier {
+  pool.splits_no_person(side) and every value: Identifier {
     if policy.links_by(value) and policy.rank_of(value) < count and pool.is_common(value) {
       pool.is_on_one_side(side, value)
     }
@@ -55,7 +55,7 @@ pub spec fn is_contested_by(
     }
 }
 
-// Whether only matches of the stronger kinds hold a round's groups together.
+// Whether only placements, and matches of the stronger kinds, hold a round's groups together.
 pub spec fn rests_on_stronger_kinds(round: Round, policy: Policy) -> Bool {
   round.labels.size == round.pool.members.size
     and round.stronger.is_prefix_of(policy.kinds)
@@ -71,7 +71,7 @@ pub spec fn has_grounds(value: Identifier, round: Round, policy: Policy) -> Bool
   is_contested(value, policy, round.pool) and every groups: [Size] {
     every stronger: Identifier {
       if round.mismatch_on(groups, stronger)
-          and every group in groups { round.holds(group, value) } {
+          and every group in groups { round.offers(group, value) } {
         is_contested_by(value, stronger, policy, round.pool)
       }
     }
@@ -113,7 +113,7 @@ pub proof fn dispute_has_grounds(value: Identifier, round: Round, policy: Policy
       every stronger: Identifier {
         if round.encloses(side, value)
             and round.mismatch_on(groups, stronger)
-            and every group in groups { round.holds(group, value) } {
+            and every group in groups { round.offers(group, value) } {
           round.mismatch_on(side, stronger)
         }
       }

@@ -91,6 +91,11 @@ pub spec fn is_canonical(policy: Policy, records: [Record]) -> Bool {
   }
 }
 
+pub spec fn repeat_nothing(records: [Record]) -> Bool {
+  records.all_distinct(record => record.id)
+    and every record in records { record.identifiers.all_distinct(each => each) }
+}
+
 // Whether no id is repeated, and each meaningful value is of a kind that's ranked.
 pub spec fn are_valid(policy: Policy, records: [Record]) -> Bool {
   records.all_distinct(record => record.id) and every record in records {

@@ -5,10 +5,12 @@ import ./identifier { distinct, without }
 import ./merging { Survivors }
 import ./plan { Repair }
 import ./policy { Policy }
-import ./record { Record }
+import ./record { Record, repeat_nothing }
 
 // The entities are canonical, and still have their struck values.
 pub fn repairs_of(entities: [Record], answers: Answers, survivors: Survivors) -> List<Repair> {
+  claim every repair in result { repair.identifiers.all_distinct(each => each) }
+
   named = entities.filter(entity => answers.ids_named(:stored).has(entity.id))
   var repairs = List<Repair>()
   for survivor, merged in named.group_by(entity => survivors.of(entity.id)) {
@@ -40,6 +42,11 @@ pub fn check_single_values(policy: Policy, repairs: [Repair]) fails InvalidAnswe
 
 // Carries the repairs out, as the caller will.
 pub fn repaired(take entities: List<Record>, repairs: [Repair]) -> List<Record> {
+  proved require repeat_nothing(entities)
+  proved require every repair in repairs { repair.identifiers.all_distinct(each => each) }
+
+  claim repeat_nothing(result)
+
   absorbed = Set.of(repairs.flat_map(repair => repair.absorbed))
   entities.retain(entity => not absorbed.has(entity.id))
 

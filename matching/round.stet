@@ -15,10 +15,15 @@ pub spec fn Round.holds(self, group: Int, identifier: Identifier) -> Bool {
   any member in 0..@labels.size { @labels[member] == group and @pool.holds(member, identifier) }
 }
 
-pub spec fn Round.has_person(self, group: Int) -> Bool {
+// A round's *holders* of a value are the groups that can be matched by it.
+pub spec fn Round.offers(self, group: Int, identifier: Identifier) -> Bool {
   any member in 0..@labels.size {
-    @labels[member] == group and member < @pool.members.size and @pool.has_person(member)
+    @labels[member] == group and @pool.offers(member, identifier)
   }
+}
+
+pub spec fn Round.has_person(self, group: Int) -> Bool {
+  any member in 0..@labels.size { @labels[member] == group and @pool.has_person(member) }
 }
 
 pub spec fn Round.is_anchor(self, identifier: Identifier) -> Bool {
@@ -70,15 +75,15 @@ pub spec fn Round.sets_apart(
   0 <= rank < @stronger.size
     and @stronger[rank].is_single_valued
     and @stronger[rank].name == own.kind
-    and @holds(group, value)
+    and @offers(group, value)
     and (every each: Identifier {
       (each.kind == own.kind and @holds(group, each)) == (each == own)
     })
     and (any rival: Size {
-      rival != group and @holds(rival, value) and @has_kind(rival, own.kind)
+      rival != group and @offers(rival, value) and @has_kind(rival, own.kind)
     })
     and every rival: Size {
-      if rival != group and @holds(rival, value) and not @is_passed_over(rival, rank + 1) {
+      if rival != group and @offers(rival, value) and not @is_passed_over(rival, rank + 1) {
         @has_kind(rival, own.kind) and not @holds(rival, own)
       }
     }
@@ -94,7 +99,7 @@ pub spec fn Round.is_overruled(self, group: Size, value: Identifier) -> Bool {
 }
 
 pub spec fn Round.are_holders(self, groups: [Size], value: Identifier) -> Bool {
-  every group: Size { groups.has(group) == @holds(group, value) }
+  every group: Size { groups.has(group) == @offers(group, value) }
 }
 
 // So a value that's overruled for anyone is disputed, wherever its chain goes on to.
@@ -128,7 +133,7 @@ pub spec fn Round.differ(self, group: Size, other: Size) -> Bool {
 
 // Two groups can't each pass over the other, since one's kind is at least as strong as the other's.
 pub proof fn overruled_group_differs(group: Size, other: Size, value: Identifier, round: Round) {
-  require round.is_overruled(group, value), round.holds(other, value), other != group
+  require round.is_overruled(group, value), round.offers(other, value), other != group
   require round.has_person(other) or round.is_overruled(other, value)
 
   claim round.differ(group, other)
@@ -163,14 +168,14 @@ pub spec fn Round.is_bridge(self, groups: [Size]) -> Bool {
 
 pub spec fn Round.encloses(self, side: [Size], value: Identifier) -> Bool {
   every group: Size {
-    if @holds(group, value) { side.has(group) }
+    if @offers(group, value) { side.has(group) }
   }
 }
 
 // Whether a chain goes on from a group by this value.
 pub spec fn Round.goes_on(self, group: Size, value: Identifier) -> Bool {
   opaque
-  @holds(group, value) and not @is_overruled(group, value)
+  @offers(group, value) and not @is_overruled(group, value)
 }
 
 // Whether `side` has the holders of `start`, and all the groups that values of its kind lead on to.
@@ -197,7 +202,7 @@ pub spec fn Round.has_all_reached(
 pub spec fn Round.disputes(self, value: Identifier) -> Bool {
   opaque
   (any a: Size {
-    @holds(a, value) and any b: Size { a != b and @holds(b, value) }
+    @offers(a, value) and any b: Size { a != b and @offers(b, value) }
   })
     and (every side: [Size] {
       if @has_all_reached(side, value, stops_at_anchors: false) { @have_mismatch(side) }
@@ -233,6 +238,12 @@ pub spec fn splits_no_group(side: [Size], labels: [Size]) -> Bool {
   }
 }
 
+pub spec fn is_grouped_by_person(labels: [Size], pool: Pool) -> Bool {
+  every a in 0..labels.size {
+    every b in 0..labels.size { (labels[a] == labels[b]) == pool.begin_together(a, b) }
+  }
+}
+
 // Whether these are the groups that a round for each of these kinds leads to.
 pub spec fn is_grouping(labels: [Size], kinds: [Kind], pool: Pool) -> Bool {
   decreases kinds.size
@@ -241,7 +252,7 @@ pub spec fn is_grouping(labels: [Size], kinds: [Kind], pool: Pool) -> Bool {
     return false
   }
 
-  weakest = kinds.last() else return labels.all_distinct(label => label)
+  weakest = kinds.last() else return is_grouped_by_person(labels, pool)
   stronger = kinds[..kinds.size - 1]
   any before: [Size] {
     is_grouping(before, stronger, pool)

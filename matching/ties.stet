@@ -11,7 +11,7 @@ import ./round { Round }
 pub data Tie { evidence: Frozen<Match>, groups: List<Size>, sources: List<Size> }
 
 pub fn ties_of(kind: Str, pool: Pool, labels: [Size], anchors: Anchors) -> List<Tie> {
-  proved require anchors.round.pool == pool, anchors.round.labels == labels
+  proved require identical(anchors.round.pool, pool), anchors.round.labels == labels
   claim are_all_ties(result, kind, anchors.round)
 
   pool.overlaps(kind).map(overlap => Tie(overlap, labels, anchors))
@@ -148,7 +148,7 @@ pub spec fn are_all_ties(ties: [Tie], kind: Str, round: Round) -> Bool {
 
 pub spec fn Tie.is_real(self, round: Round) -> Bool {
   round.pool.is_match(@evidence) and @groups.all_distinct(group => group) and every group: Size {
-    @groups.has(group) == round.holds(group, @evidence.identifier)
+    @groups.has(group) == round.offers(group, @evidence.identifier)
       and @sources.has(group) == round.goes_on(group, @evidence.identifier)
   }
 }

@@ -9,12 +9,13 @@ import ../promises { Input }
 import ./run { Case, ids_name_the_group, is_plan_of, is_pool_of, name_of }
 
 pub proof fn links_hold_each_decision_together(plan: Plan, linker: Linker, input: Input) {
+  require linker.pool.placements.is_empty()
   require is_plan_of(plan, linker, input)
 
   claim input.links_are_right(plan)
 
   prove every case: Case {
-    if case.is_right() { case.input.is_held_together(case.decision) }
+    if case.is_right() and case.has_no_placements() { case.input.is_held_together(case.decision) }
   } by {
     links_are_real(case)
     links_connect(case)
@@ -22,7 +23,7 @@ pub proof fn links_hold_each_decision_together(plan: Plan, linker: Linker, input
 }
 
 pub proof fn matches_are_real(pool: Pool, input: Input) {
-  require is_pool_of(pool, input)
+  require is_pool_of(pool, input), pool.placements.is_empty()
 
   claim every value: Identifier { pool.is_common(value) == input.is_common(value) }
   claim every evidence: Match {
@@ -49,7 +50,7 @@ pub proof fn findings_are_true(case: Case) {
 }
 
 proof fn links_are_real(case: Case) {
-  require case.is_right()
+  require case.is_right(), case.has_no_placements()
 
   claim every link in case.decision.links {
     case.input.is_match(link) and case.input.policy.links_by(link.identifier) and every name: Name {
@@ -72,7 +73,7 @@ pub spec fn members_where(count: Size, is_wanted: fn(Size) -> Bool) -> List<Size
 }
 
 proof fn links_connect(case: Case) {
-  require case.is_right()
+  require case.is_right(), case.has_no_placements()
 
   spec pool = case.linker.pool
   claim every side: [Name] {

@@ -26,7 +26,7 @@ pub proof fn decisions_are_apart(plan: Plan, linker: Linker, input: Input) {
     prove every id in decision.records {
       if other.records.has(id) { at == other_at }
     } by {
-      counted_over_decisions(plan, id)
+      record_is_in_one_decision(plan, id, at, other_at)
     }
   }
 
@@ -57,6 +57,17 @@ proof fn overlapping_decisions_share_a_record(
       first.names(name_of(member, linker.pool)) and second.names(name_of(member, linker.pool))
     }
   }
+}
+
+proof fn record_is_in_one_decision(plan: Plan, id: Text, a: Int, b: Int) {
+  spec all = decisions(plan)
+
+  require plan.times_decided(id) <= 1, 0 <= a < all.size, 0 <= b < all.size
+  require all[a].records.has(id), all[b].records.has(id)
+
+  claim a == b
+
+  counted_over_decisions(plan, id)
 }
 
 pub proof fn counted_over_decisions(plan: Plan, id: Text) {

@@ -11,12 +11,13 @@ import ./following { contest_is_real, sides_correspond }
 import ./run { Case, group_holds_what_its_members_do, is_plan_of }
 
 pub proof fn every_reason_is_true(plan: Plan, linker: Linker, input: Input) {
+  require linker.pool.placements.is_empty()
   require is_plan_of(plan, linker, input)
 
   claim input.reasons_are_right(plan)
 
   prove every case: Case {
-    if case.is_right() { case.input.is_explained(case.decision) }
+    if case.is_right() and case.has_no_placements() { case.input.is_explained(case.decision) }
   } by {
     prove every reason in case.decision.reasons {
       case.input.is_true_of(case.decision, reason)
@@ -33,7 +34,8 @@ pub proof fn every_reason_is_true(plan: Plan, linker: Linker, input: Input) {
 }
 
 proof fn reason_is_true(case: Case, reason: Reason) {
-  require case.is_right(), is_reason_for(reason, case.input.policy, case.group)
+  require case.is_right(), case.has_no_placements()
+  require is_reason_for(reason, case.input.policy, case.linker.pool.placements, case.group)
 
   claim case.input.is_true_of(case.decision, reason)
 
@@ -53,7 +55,7 @@ proof fn reason_is_true(case: Case, reason: Reason) {
 }
 
 proof fn overruling_is_true(case: Case, withheld: Withheld) {
-  require case.is_right(), is_withheld_from(withheld, case.group)
+  require case.is_right(), case.has_no_placements(), is_withheld_from(withheld, case.group)
 
   claim case.input.is_rightly_withheld(case.decision, withheld)
 

@@ -13,6 +13,7 @@ import ./dividing { counted_over_decisions }
 import ./run { each_decision_is_about_a_group, is_plan_of, is_pool_of, name_of }
 
 pub proof fn every_chain_is_followed(plan: Plan, linker: Linker, input: Input) {
+  require linker.pool.placements.is_empty()
   require is_plan_of(plan, linker, input), linker.has_settled(input.policy.kinds.size)
   require every record in linker.pool.batch() { plan.times_decided(record.id) > 0 }
 
@@ -45,6 +46,7 @@ pub proof fn every_chain_is_followed(plan: Plan, linker: Linker, input: Input) {
 }
 
 proof fn holders_are_together(value: Identifier, linker: Linker) {
+  require linker.pool.placements.is_empty()
   require linker.has_settled(linker.policy.kinds.size), linker.pool.is_common(value)
   require linker.policy.links_by(value), not is_contested(value, linker.policy, linker.pool)
 
@@ -59,7 +61,7 @@ proof fn holders_are_together(value: Identifier, linker: Linker) {
 }
 
 pub proof fn contest_is_real(value: Identifier, pool: Pool, input: Input) {
-  require is_pool_of(pool, input)
+  require is_pool_of(pool, input), pool.placements.is_empty()
 
   claim if is_contested(value, input.policy, pool) { input.is_contested(value) }
 
@@ -67,7 +69,7 @@ pub proof fn contest_is_real(value: Identifier, pool: Pool, input: Input) {
 }
 
 pub proof fn sides_correspond(start: Identifier, pool: Pool, input: Input) {
-  require is_pool_of(pool, input)
+  require is_pool_of(pool, input), pool.placements.is_empty()
 
   claim every names: [Name] {
     if input.has_all_reached(names, start) {

@@ -13,6 +13,7 @@ import ./run {
 import ./storing { entity_is_updated_once, is_written_by }
 
 pub proof fn no_value_is_given_twice(plan: Plan, linker: Linker, input: Input) {
+  require linker.pool.cites_real_holders()
   require is_plan_of(plan, linker, input), linker.has_settled(input.policy.kinds.size)
   require input.is_divided_by(plan), input.is_accounted_for(plan)
   require input.stored.all_distinct(entity => entity.id)
@@ -56,6 +57,7 @@ spec fn is_in_store(value: Identifier, input: Input) -> Bool {
 }
 
 proof fn additions_are_exclusive(plan: Plan, linker: Linker, input: Input) {
+  require linker.pool.cites_real_holders()
   require is_plan_of(plan, linker, input), linker.has_settled(input.policy.kinds.size)
 
   claim every decision in decisions(plan) {
@@ -74,6 +76,7 @@ proof fn additions_are_exclusive(plan: Plan, linker: Linker, input: Input) {
     every value: Identifier {
       if case.is_right()
           and case.linker.has_settled(case.input.policy.kinds.size)
+          and case.linker.pool.cites_real_holders()
           and adds(case.decision, value, case.input) {
         is_about(case.decision, case.member, case.linker)
           and is_sole_keeper(case.member, value, case.linker)
@@ -87,10 +90,10 @@ proof fn additions_are_exclusive(plan: Plan, linker: Linker, input: Input) {
   }
 }
 
-// Whether this member's group holds the value, and is the only such group that isn't denied it.
+// Whether this member's group offers the value, and is the only such group that isn't denied it.
 spec fn is_sole_keeper(member: Int, value: Identifier, linker: Linker) -> Bool {
-  linker.group_holds(member, value) and every holder in 0..linker.pool.members.size {
-    if linker.pool.holds(holder, value) {
+  linker.group_offers(member, value) and every holder in 0..linker.pool.members.size {
+    if linker.pool.offers(holder, value) {
       linker.is_denied(holder, value) != linker.are_together(holder, member)
     }
   }
@@ -98,7 +101,7 @@ spec fn is_sole_keeper(member: Int, value: Identifier, linker: Linker) -> Bool {
 
 proof fn adder_is_sole_keeper(case: Case, value: Identifier) {
   require case.is_right(), case.linker.has_settled(case.input.policy.kinds.size)
-  require adds(case.decision, value, case.input)
+  require adds(case.decision, value, case.input), case.linker.pool.cites_real_holders()
 
   claim is_sole_keeper(case.member, value, case.linker), not is_in_store(value, case.input)
   claim any name: Name { case.decision.names(name) }
@@ -108,7 +111,7 @@ proof fn adder_is_sole_keeper(case: Case, value: Identifier) {
   prove every finding in case.group.findings { not finding.denies(value) }
   prove not case.linker.is_denied(case.member, value)
   prove any holder in 0..case.linker.pool.batch_size {
-    case.linker.pool.holds(holder, value) and case.linker.are_together(holder, case.member)
+    case.linker.pool.offers(holder, value) and case.linker.are_together(holder, case.member)
   }
 
   prove case.linker.is_settled(value)

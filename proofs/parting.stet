@@ -10,6 +10,7 @@ import ./connecting { members_hold_the_same }
 import ./run { Case, ids_name_the_group, is_about, is_linker_of, is_plan_of, name_of }
 
 pub proof fn every_parting_has_a_cause(plan: Plan, linker: Linker, input: Input) {
+  require linker.pool.placements.is_empty()
   require is_plan_of(plan, linker, input), linker.has_settled(input.policy.kinds.size)
   require every record in linker.pool.batch() { plan.times_decided(record.id) > 0 }
 
@@ -105,6 +106,7 @@ proof fn parting_has_a_cause(
   linker: Linker,
   input: Input,
 ) {
+  require linker.pool.placements.is_empty()
   require is_linker_of(linker, input), decides_each_record(plan, linker)
   require decides(decision, record, linker), not decision.is_conflict
   require 0 <= member < linker.pool.members.size, linker.may_part(record, member, value)
@@ -132,6 +134,7 @@ proof fn parting_has_a_cause(
 
 // Stored entities are only ever joined through a batch record.
 proof fn group_has_a_record(member: Size, other: Size, linker: Linker) {
+  require linker.pool.placements.is_empty()
   require member < linker.pool.members.size, other < linker.pool.members.size
   require member != other, linker.are_together(other, member)
 

@@ -37,6 +37,7 @@ spec data Grouping { pool: Pool, labels: List<Size> }
 
 spec fn Grouping.explains(self, plan: Plan, input: Input) -> Bool {
   is_pool_of(@pool, input)
+    and @pool.placements.is_empty()
     and is_grouping(@labels, input.policy.kinds, @pool)
     and follows(plan, @pool, @labels)
 }
@@ -76,7 +77,9 @@ proof fn plan_has_a_grouping(plan: Plan, input: Input) {
   claim any grouping: Grouping { grouping.explains(plan, input) }
 
   prove every linker: Linker {
-    if is_plan_of(plan, linker, input) and linker.has_grouped(linker.policy.kinds.size) {
+    if is_plan_of(plan, linker, input)
+        and linker.pool.placements.is_empty()
+        and linker.has_grouped(linker.policy.kinds.size) {
       Grouping { pool: linker.pool, labels: linker.labels() }.explains(plan, input)
     }
   } by {
@@ -112,6 +115,7 @@ proof fn pools_are_paired(input: Input, renamed: [Record], pool: Pool, new_pool:
   require differ_only_in_ids(input.batch, renamed)
   require is_pool_of(pool, input), has_distinct_ids(input)
   require is_pool_of(new_pool, new_input), has_distinct_ids(new_input)
+  require pool.placements.is_empty(), new_pool.placements.is_empty()
 
   claim renaming.is_faithful()
   claim every at, name in renaming.names {

@@ -9,7 +9,7 @@ import ../matching/linking { Linker }
 import ../matching/plan { Plan }
 import ../matching/pool { Pool }
 import ../matching/record { Name, Record, are_cleaned }
-import ../promises { Input }
+import ../promises { Input, shows_no_answers }
 
 pub spec fn is_pool_of(pool: Pool, input: Input) -> Bool {
   every name: Name {
@@ -40,8 +40,10 @@ pub spec fn Case.is_right(self) -> Bool {
   is_linker_of(@linker, @input)
     and 0 <= @member < @linker.pool.batch_size
     and @group.is_that_of(@member, @linker)
-    and is_decision_for(@decision, @input.policy, @group)
+    and is_decision_for(@decision, @input.policy, @linker.pool.placements, @group)
 }
+
+pub spec fn Case.has_no_placements(self) -> Bool { @linker.pool.placements.is_empty() }
 
 pub spec fn is_plan_of(plan: Plan, linker: Linker, input: Input) -> Bool {
   is_linker_of(linker, input) and every decision in decisions(plan) {
@@ -53,9 +55,31 @@ pub spec fn is_plan_of(plan: Plan, linker: Linker, input: Input) -> Bool {
   }
 }
 
+pub proof fn nothing_is_placed(plan: Plan, linker: Linker, input: Input) {
+  require is_plan_of(plan, linker, input),
+    linker.pool.placements.is_empty(),
+    plan.repairs.is_empty()
+
+  claim shows_no_answers(plan)
+
+  prove every case: Case {
+    if case.is_right() and case.has_no_placements() {
+      case.decision.placed.is_empty() and case.decision.given_up.is_empty()
+    }
+  } by {
+    prove every each in case.decision.given_up {
+      case.linker.pool.placements.given_up.has(each.identifier)
+    }
+
+    prove case.decision.given_up.is_empty() or case.decision.given_up.has(case.decision.given_up[0])
+  }
+}
+
 pub spec fn is_grouped_in_rounds(plan: Plan, input: Input) -> Bool {
   any linker: Linker {
-    is_plan_of(plan, linker, input) and linker.has_grouped(linker.policy.kinds.size)
+    is_plan_of(plan, linker, input)
+      and linker.pool.placements.is_empty()
+      and linker.has_grouped(linker.policy.kinds.size)
   }
 }
 

@@ -22,11 +22,13 @@ pub spec fn Renaming.pairs(self, member: Int, moved: Int) -> Bool {
   }
 }
 
-// Whether this pairs the members one to one, each with one that's just like it.
+// Whether this pairs the members one to one, each with one that's just like it. None is placed.
 pub spec fn Renaming.is_faithful(self) -> Bool {
-  (every member in 0..@pool.members.size {
-    any moved: Size { @pairs(member, moved) }
-  })
+  @pool.placements.is_empty()
+    and @new_pool.placements.is_empty()
+    and (every member in 0..@pool.members.size {
+      any moved: Size { @pairs(member, moved) }
+    })
     and (every moved in 0..@new_pool.members.size {
       any member: Size { @pairs(member, moved) }
     })
@@ -67,8 +69,8 @@ pub spec fn Renaming.keeps_groups(self, labels: [Size], new_labels: [Size]) -> B
 
 spec fn Renaming.turns(self, round: Round, new_round: Round) -> Bool {
   @is_faithful()
-    and round.pool == @pool
-    and new_round.pool == @new_pool
+    and identical(round.pool, @pool)
+    and identical(new_round.pool, @new_pool)
     and round.stronger == new_round.stronger
     and @keeps_groups(round.labels, new_round.labels)
     and (every label in round.labels { label < round.labels.size })
@@ -171,8 +173,16 @@ spec fn Twins.pairs(self, group: Size, new_group: Size) -> Bool {
   }
 }
 
+spec fn sets_nothing_aside(round: Round) -> Bool {
+  every group: Size {
+    every value: Identifier { round.offers(group, value) == round.holds(group, value) }
+  }
+}
+
 spec fn Twins.are_alike(self) -> Bool {
   @round.stronger == @new_round.stronger
+    and sets_nothing_aside(@round)
+    and sets_nothing_aside(@new_round)
     and (every value: Identifier {
       if @round.pool.is_common(value) { @new_round.pool.is_common(value) }
     })
