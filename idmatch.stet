@@ -21,9 +21,11 @@ import ./proofs/dividing
 import ./proofs/explaining
 import ./proofs/following
 import ./proofs/giving
+import ./proofs/mending { Reading }
 import ./proofs/parting
 import ./proofs/run
 import ./proofs/storing
+import ./review_promises { Review }
 
 pub type Identifier = identifiers.Identifier
 pub type Kind = policies.Kind
@@ -108,17 +110,24 @@ pub fn resolve_with_answers(
   batch: [Record],
   answers: [Answer],
 ) -> Plan fails InvalidRecord | InvalidAnswer {
-  review = Answers(answers)
-  survivors = Survivors(review)
-  originals = records.canonical(policy, stored)
-  repairs = repairing.repairs_of(originals, review, survivors)
+  // review_promises.stet spells these out.
+  spec review = Review { input: Input { policy, stored, batch }, answers }
 
-  entities = review.struck_and_checked(policy, originals, :stored)
-  incoming = review.struck_and_checked(policy, records.canonical(policy, batch), :batch)
+  claim if succeeds { review.calls_for(result.repairs) }
+
+  given = Answers(answers)
+  survivors = Survivors(given)
+  originals = records.canonical(policy, stored)
+  spec reading = Reading { review, given, survivors, originals }
+  repairs = repairing.repairs_of(originals, given, survivors)
+
+  entities = given.struck_and_checked(policy, originals, :stored)
+  incoming = given.struck_and_checked(policy, records.canonical(policy, batch), :batch)
   repairing.check_single_values(policy, repairs)
+  proof mending.repairs_are_called_for(repairs, reading)
 
   var pool = pools.Pool(repairing.repaired(entities, repairs), incoming)
-  pool.placements = Placements(policy, pool, people_by_row(review, survivors))
+  pool.placements = Placements(policy, pool, people_by_row(given, survivors))
   linker = linking.Linker(policy, pool)
   Plan { ..deciding.decide(policy, pool.placements, grouping.find_groups(linker, pool)), repairs }
 }

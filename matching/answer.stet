@@ -2,7 +2,7 @@
 
 import ./identifier { Identifier }
 import ./policy { Policy }
-import ./record { InvalidRecord, Record, Source, is_canonical, repeat_nothing, validate }
+import ./record { InvalidRecord, Record, Source, has_id, is_canonical, repeat_nothing, validate }
 
 // A label only tells new people apart within one call. It isn't stored, or compared with any id.
 pub type Person = stored(id: Text) | new(label: Text)
@@ -57,6 +57,8 @@ pub type Answers { pub readonly all: Set<Answer>, rows: Set<Text>, entities: Set
 
 // The answers are sorted so that their order can't decide which of two mistakes is reported.
 pub fn Answers.new(answers: [Answer]) -> Answers {
+  claim every answer: Answer { result.all.has(answer) == answers.has(answer) }
+
   all = Set.of(answers.sorted_by(answer => answer.sort_key()))
   var rows = Set<Text>(), entities = Set<Text>()
   for answer in all {
@@ -102,6 +104,8 @@ pub fn Answers.struck_and_checked(
     @are_struck(result, old records, source) and repeat_nothing(result)
   }
 
+  claim if succeeds { @name_only(result, source) }
+
   struck = @struck(records, source)
   prove is_canonical(policy, struck)
   validate(policy, struck, source)
@@ -110,9 +114,18 @@ pub fn Answers.struck_and_checked(
 }
 
 fn Answers.check_ids(self, records: [Record], source: Source) fails InvalidAnswer {
-  var unknown = copy @ids_named(source)
-  for record in records { _ = unknown.swap_remove(record.id) }
+  claim succeeds == @name_only(records, source)
 
+  var unknown = copy @ids_named(source)
+  for at, record in records {
+    invariant every id: Text {
+      unknown.has(id) == (@ids_named(source).has(id) and not has_id(records[..at], id))
+    }
+
+    _ = unknown.swap_remove(record.id)
+  }
+
+  prove every id: Text { unknown.keys().has(id) == unknown.has(id) }
   if unknown.keys().min() is some(id) { fail :unknown_id(source, id) }
 }
 
@@ -130,6 +143,12 @@ pub fn Answers.values_left(self, record: Record, source: Source) -> List<Identif
   claim @are_left(result, record, source)
 
   record.identifiers.filter(value => not @all.has(:strike(source, record.id, value)))
+}
+
+pub spec fn Answers.name_only(self, records: [Record], source: Source) -> Bool {
+  every id: Text {
+    if @ids_named(source).has(id) { has_id(records, id) }
+  }
 }
 
 pub spec fn Answers.are_struck(

@@ -102,6 +102,8 @@ pub Reason is Shown {
   }
 }
 
+pub spec fn Repair.takes_in(self, id: Text) -> Bool { id == @stored or @absorbed.has(id) }
+
 pub spec fn Plan.keeps_single_values(self, policy: Policy) -> Bool {
   (every creation in @creations { policy.allows(creation.identifiers) })
     and every update in @updates { policy.allows(update.identifiers) }

@@ -91,6 +91,14 @@ pub spec fn is_canonical(policy: Policy, records: [Record]) -> Bool {
   }
 }
 
+pub spec fn has_id(records: [Record], id: Text) -> Bool {
+  any record in records { record.id == id }
+}
+
+pub spec fn has_value(records: [Record], id: Text, value: Identifier) -> Bool {
+  any record in records { record.id == id and record.identifiers.has(value) }
+}
+
 pub spec fn repeat_nothing(records: [Record]) -> Bool {
   records.all_distinct(record => record.id)
     and every record in records { record.identifiers.all_distinct(each => each) }
