@@ -3,29 +3,28 @@
 
 pub module
 
-import ./matching/answer { Answers }
+import ./matching/answer
 import ./matching/deciding
 import ./matching/grouping
 import ./matching/identifier as identifiers
 import ./matching/linking
-import ./matching/merging { Survivors }
-import ./matching/placing { Placements, people_by_row }
 import ./matching/plan as plans
 import ./matching/policy as policies
 import ./matching/pool as pools
 import ./matching/record as records
-import ./matching/repairing
 import ./promises { Input, shows_no_answers }
 import ./proofs/connecting
 import ./proofs/dividing
 import ./proofs/explaining
 import ./proofs/following
 import ./proofs/giving
-import ./proofs/mending { Reading }
+import ./proofs/heeding
+import ./proofs/mending
 import ./proofs/parting
 import ./proofs/run
 import ./proofs/storing
 import ./review_promises { Review }
+import ./reviewing { Reviewed, apply_answers }
 
 pub type Identifier = identifiers.Identifier
 pub type Kind = policies.Kind
@@ -114,22 +113,40 @@ pub fn resolve_with_answers(
   spec review = Review { input: Input { policy, stored, batch }, answers }
 
   claim if succeeds { review.calls_for(result.repairs) }
+  claim if succeeds { review.after(result.repairs).is_accounted_for(result) }
+  claim if succeeds { review.after(result.repairs).is_divided_by(result) }
+  claim if succeeds {
+    review.after(result.repairs).store_has_no_new_mismatch(result)
+  }
 
-  given = Answers(answers)
-  survivors = Survivors(given)
-  originals = records.canonical(policy, stored)
-  spec reading = Reading { review, given, survivors, originals }
-  repairs = repairing.repairs_of(originals, given, survivors)
+  claim if succeeds {
+    review.after(result.repairs).store_has_no_new_duplicate(result)
+  }
 
-  entities = given.struck_and_checked(policy, originals, :stored)
-  incoming = given.struck_and_checked(policy, records.canonical(policy, batch), :batch)
-  repairing.check_single_values(policy, repairs)
-  proof mending.repairs_are_called_for(repairs, reading)
+  claim if succeeds { review.loses_only_struck_values(result) }
+  claim if succeeds { review.placements_are_heeded(result) }
+  claim if succeeds and review.places_every_row() { review.each_conflict_has_a_mismatch(result) }
+  claim if succeeds {
+    every record in batch { result.times_decided(record.id) == 1 }
+  }
 
-  var pool = pools.Pool(repairing.repaired(entities, repairs), incoming)
-  pool.placements = Placements(policy, pool, people_by_row(given, survivors))
+  Reviewed { pool, repairs } = apply_answers(policy, stored, batch, answers)
   linker = linking.Linker(policy, pool)
-  Plan { ..deciding.decide(policy, pool.placements, grouping.find_groups(linker, pool)), repairs }
+  groups = grouping.find_groups(linker, pool)
+  plan = Plan { ..deciding.decide(policy, pool.placements, groups), repairs }
+  proof {
+    spec input = review.after(plan.repairs)
+    records.distinct_ids_occur_once(pool.batch())
+    storing.identifiers_are_accounted_for(plan, linker, input)
+    dividing.decisions_are_apart(plan, linker, input)
+    storing.store_keeps_its_rules(plan, input)
+    giving.no_value_is_given_twice(plan, linker, input)
+    mending.only_struck_values_are_lost(plan, review)
+    heeding.placed_rows_go_to_their_people(plan, linker, review)
+    heeding.only_mismatches_hold_placed_rows(plan, linker, review)
+  }
+
+  plan
 }
 
 // The batch's meaningful identifiers, sorted and without repeats. Only the stored entities that

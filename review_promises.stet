@@ -1,10 +1,11 @@
 // The terms for what `resolve_with_answers` claims. Like those in promises.stet, they speak only of
 // the caller's own records and answers, and of the plan.
 
-import ./matching/answer { Answer }
+import ./matching/answer { Answer, Person }
+import ./matching/decision { Decision, decisions }
 import ./matching/identifier { Identifier }
-import ./matching/plan { Repair }
-import ./matching/record { Name }
+import ./matching/plan { Plan, Repair }
+import ./matching/record { Name, Record }
 import ./promises { Input }
 
 pub spec data Review { input: Input, answers: List<Answer> }
@@ -70,4 +71,92 @@ pub spec fn Review.is_right(self, repair: Repair) -> Bool {
       repair.identifiers.has(value) == is_kept
         and repair.removed.has(value) == (had and not is_kept)
     }
+}
+
+// What the rows are decided against: the store once these repairs are carried out, and the batch
+// without its struck values.
+pub spec fn Review.after(self, repairs: [Repair]) -> Input {
+  opaque
+
+  claim identical(result.policy, @input.policy)
+
+  untouched =
+    @input.stored.filter(entity => not any repair in repairs { repair.takes_in(entity.id) })
+  repaired = repairs.map(repair => Record { id: repair.stored, identifiers: repair.identifiers })
+  Input {
+    policy: @input.policy,
+    stored: untouched + repaired,
+    batch: @input.batch.map(row => @struck(row)),
+  }
+}
+
+pub spec fn Review.struck(self, row: Record) -> Record {
+  claim result.id == row.id
+  claim every value: Identifier {
+    result.identifiers.has(value)
+      == (row.identifiers.has(value) and not @answers.has(:strike(:batch, row.id, value)))
+  }
+
+  Record {
+    ..row,
+    identifiers: row.identifiers.filter(value => not @answers.has(:strike(:batch, row.id, value))),
+  }
+}
+
+// Rule 10. Once all of a plan is carried out, each value that isn't struck is with its survivor.
+pub spec fn Review.loses_only_struck_values(self, plan: Plan) -> Bool {
+  every id: Text {
+    every value: Identifier {
+      if @keeps(entity_named(id), value) {
+        any entity in @after(plan.repairs).store_after(plan) {
+          entity.identifiers.has(value)
+            and any survivor in entity.stored { @survives_as(id, survivor) }
+        }
+      }
+    }
+  }
+}
+
+pub spec fn Review.is_placed(self, row: Text) -> Bool {
+  any person: Person { @answers.has(:place(row, person)) }
+}
+
+// Rule 9. Each decision lists its placed rows, and is a conflict or is for the person of each.
+pub spec fn Review.placements_are_heeded(self, plan: Plan) -> Bool {
+  every decision in decisions(plan) { @is_heeded_by(decision) }
+}
+
+pub spec fn Review.is_heeded_by(self, decision: Decision) -> Bool {
+  (every row: Text {
+    decision.placed.has(row) == (decision.records.has(row) and @is_placed(row))
+  })
+    and every row: Text {
+      every person: Person {
+        if decision.records.has(row) and @answers.has(:place(row, person)) {
+          decision.is_conflict or @is_for(decision, person)
+        }
+      }
+    }
+}
+
+// A new person's creation has all of their rows, and none of anyone else's.
+pub spec fn Review.is_for(self, decision: Decision, person: Person) -> Bool {
+  match person {
+    :stored(entity) => any survivor in decision.stored { @survives_as(entity, survivor) }
+    :new(_) => decision.stored.is_empty() and every row: Text {
+      decision.placed.has(row) == @answers.has(:place(row, person))
+    }
+  }
+}
+
+pub spec fn Review.places_every_row(self) -> Bool {
+  every row in @input.batch { @is_placed(row.id) }
+}
+
+pub spec fn Review.each_conflict_has_a_mismatch(self, plan: Plan) -> Bool {
+  every decision in decisions(plan) {
+    if decision.is_conflict {
+      not @after(plan.repairs).have_no_mismatch(decision.records, decision.stored)
+    }
+  }
 }

@@ -127,7 +127,7 @@ fn doubts(
   claim if result.is_empty() { is_beyond_doubt(placements, group) }
 
   is_findable = identifiers.any(identifier => not policy.can_be_shared(identifier.kind))
-  is_placed = group.records.any(record => placements.is_placed(record.id))
+  is_placed = placements.has_row_in(group)
   prove is_findable or is_placed or is_unfindable(policy, group)
   unsettled = group.evidence(ruling => ruling is :ambiguous or not (is_findable or is_placed))
   (unsettled + placements.set_aside_in(group, is_placed: false)).map(

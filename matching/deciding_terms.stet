@@ -89,7 +89,8 @@ pub spec fn is_reason_for(
     :ambiguous(evidence) => placements.is_set_aside_in(group, evidence.identifier, is_placed: false)
       or any finding in group.findings {
         finding.evidence == evidence
-          and (finding.ruling is :ambiguous or is_unfindable(policy, group))
+          and (finding.ruling is :ambiguous
+            or (is_unfindable(policy, group) and not placements.has_row_in(group)))
       }
   }
 }

@@ -1,12 +1,14 @@
 // Which rows a reviewer placed, with whom, and which values they give up.
 
+part placing_terms
+
 import ./answer { Answers, InvalidAnswer, Person }
 import ./grouping { Group }
 import ./identifier { Identifier, distinct }
 import ./merging { Survivors }
 import ./policy { Policy }
 import ./pool { Match, Pool }
-import ./record { Record }
+import ./record { Name, Record }
 
 pub type Placements {
   // Whom each placed row belongs to, by the row's id. A stored person is a survivor.
@@ -21,22 +23,63 @@ pub fn Placements.empty() -> Placements { Placements {} }
 
 // The pool has no placements yet, so its overlaps have all of a value's holders.
 pub fn Placements.new(policy: Policy, pool: Pool, take people: Map<Text, Person>) -> Placements {
+  proved require pool.placements.is_empty()
+
+  claim result.people == old people,
+    result.cite_holders_in(pool),
+    result.give_up_enough(policy, pool)
+
   if people.is_empty() { return Placements.empty() }
 
-  var given_up = Map<Identifier, Frozen<Match>>()
-  for kind in policy.kinds {
-    if kind.can_be_shared { continue }
-    for overlap in pool.overlaps(kind.name) {
-      evidence = overlap.evidence
-      if is_given_up(evidence, people) { given_up[evidence.identifier] = evidence }
-    }
+  given_up = values_given_up(policy, pool, people)
+  Placements { people, given_up }
+}
+
+fn values_given_up(
+  policy: Policy,
+  pool: Pool,
+  people: Map<Text, Person>,
+) -> Map<Identifier, Frozen<Match>> {
+  proved require pool.placements.is_empty()
+
+  claim every value, evidence in result { evidence.identifier == value and pool.is_match(evidence) }
+  claim every value: Identifier {
+    if policy.links_by(value) and two_people_have(value, pool, people) { result.has(value) }
   }
 
-  Placements { people, given_up }
+  var given_up = List<Frozen<Match>>()
+  for rank, kind in policy.kinds {
+    invariant every evidence in given_up { pool.is_match(evidence) }
+    invariant every done in policy.kinds[..rank] {
+      done.can_be_shared or has_all_of_kind(given_up, done.name, pool, people)
+    }
+
+    if not kind.can_be_shared { given_up.append(given_up_of_kind(kind.name, pool, people)) }
+  }
+
+  Map.of(given_up, evidence => (evidence.identifier, evidence))
+}
+
+fn given_up_of_kind(kind: Str, pool: Pool, people: Map<Text, Person>) -> List<Frozen<Match>> {
+  proved require pool.placements.is_empty()
+
+  claim every evidence in result { pool.is_match(evidence) }
+  claim has_all_of_kind(result, kind, pool, people)
+
+  matches = pool.overlaps(kind).map(overlap => overlap.evidence)
+  prove every value: Identifier {
+    if two_people_have(value, pool, people) { pool.is_common(value) }
+  }
+
+  matches.filter(evidence => is_given_up(evidence, people))
 }
 
 // If two people have a value, then each placed row that has it is up against another person.
 fn is_given_up(evidence: Match, people: Map<Text, Person>) -> Bool {
+  claim if are_two_people(name => name.is_among(evidence.records, evidence.stored), people) {
+    result
+  }
+
   placed_with = evidence.records.filter_map(row => people.get(row))
   first = placed_with.first() else return false
   placed_with.any(person => person != first) or evidence.stored.any(id => first != :stored(id))
@@ -44,6 +87,8 @@ fn is_given_up(evidence: Match, people: Map<Text, Person>) -> Bool {
 
 pub fn people_by_row(answers: Answers, survivors: Survivors) -> Map<Text, Person>
     fails InvalidAnswer {
+  claim if succeeds { are_people_in(result, answers, survivors) }
+
   var people = Map<Text, Person>()
   for answer in answers.all {
     :place(row, named) = answer else continue
@@ -58,6 +103,10 @@ pub fn people_by_row(answers: Answers, survivors: Survivors) -> Map<Text, Person
 pub spec fn Placements.is_empty(self) -> Bool { @people.is_empty() and @given_up.is_empty() }
 
 pub fn Placements.is_placed(self, row: Text) -> Bool { @people.has(row) }
+
+pub fn Placements.has_row_in(self, group: Group) -> Bool {
+  group.records.any(row => @is_placed(row.id))
+}
 
 // Whether a value that this row holds links it to nobody. Either the row gave it up, or others did
 // and no stored entity has it.
@@ -97,28 +146,4 @@ pub fn Placements.are_apart(self, group: Group) -> Bool {
   people = group.records.filter_map(record => @people.get(record.id))
   new = people.first_where(person => person is :new(_)) else return false
   not group.stored.is_empty() or people.any(person => person != new)
-}
-
-pub spec fn Placements.is_set_aside_in(
-  self,
-  group: Group,
-  value: Identifier,
-  is_placed: Bool,
-) -> Bool {
-  any row in group.records {
-    @is_placed(row.id) == is_placed and row.identifiers.has(value) and @sets_aside(row.id, value)
-  }
-}
-
-pub spec fn Placements.joins_new_person(self, group: Group) -> Bool {
-  opaque
-
-  claim if @is_empty() { not result }
-
-  any row in group.records {
-    @people.get(row.id) is some(new)
-      and new is :new(_)
-      and (group.stored.size > 0
-        or any other in group.records { @people.get(other.id) is some(person) and person != new })
-  }
 }

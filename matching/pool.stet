@@ -167,6 +167,10 @@ pub spec fn Pool.holds(self, member: Int, identifier: Identifier) -> Bool {
   0 <= member < @members.size and @members[member].identifiers.has(identifier)
 }
 
+pub spec fn Pool.has_holder(self, name: Name, identifier: Identifier) -> Bool {
+  any member in 0..@members.size { @is_named(member, name) and @holds(member, identifier) }
+}
+
 // Whether a member holds this identifier, and can be matched by it. One that's set aside only
 // counts in a mismatch.
 pub spec fn Pool.offers(self, member: Int, identifier: Identifier) -> Bool {
@@ -252,19 +256,5 @@ spec fn Pool.are_holders_before(self, end: Int, identifier: Identifier, holders:
       == (member < end
         and @offers(member, identifier)
         and any record in 0..@batch_size { @offers(record, identifier) })
-  }
-}
-
-// Whether the evidence for each given-up value names all of its holders, and nobody else.
-pub spec fn Pool.cites_real_holders(self) -> Bool {
-  opaque
-
-  claim if @placements.is_empty() { result }
-
-  every value, evidence in @placements.given_up {
-    every name: Name {
-      name.is_among(evidence.records, evidence.stored)
-        == any member in 0..@members.size { @is_named(member, name) and @holds(member, value) }
-    }
   }
 }

@@ -51,6 +51,7 @@ pub fn canonical(policy: Policy, records: [Record]) -> List<Record> {
 
   claim is_canonical(policy, result)
   claim are_cleaned(policy, result, records)
+  claim result.all_distinct(record => record.id) == records.all_distinct(record => record.id)
   claim are_valid(policy, result) == are_valid(policy, records)
 
   var cleaned = records.map(record => record.cleaned(policy))

@@ -13,7 +13,7 @@ import ./run {
 import ./storing { entity_is_updated_once, is_written_by }
 
 pub proof fn no_value_is_given_twice(plan: Plan, linker: Linker, input: Input) {
-  require linker.pool.cites_real_holders()
+  require linker.pool.placements.cite_holders_in(linker.pool)
   require is_plan_of(plan, linker, input), linker.has_settled(input.policy.kinds.size)
   require input.is_divided_by(plan), input.is_accounted_for(plan)
   require input.stored.all_distinct(entity => entity.id)
@@ -57,7 +57,7 @@ spec fn is_in_store(value: Identifier, input: Input) -> Bool {
 }
 
 proof fn additions_are_exclusive(plan: Plan, linker: Linker, input: Input) {
-  require linker.pool.cites_real_holders()
+  require linker.pool.placements.cite_holders_in(linker.pool)
   require is_plan_of(plan, linker, input), linker.has_settled(input.policy.kinds.size)
 
   claim every decision in decisions(plan) {
@@ -76,7 +76,7 @@ proof fn additions_are_exclusive(plan: Plan, linker: Linker, input: Input) {
     every value: Identifier {
       if case.is_right()
           and case.linker.has_settled(case.input.policy.kinds.size)
-          and case.linker.pool.cites_real_holders()
+          and case.linker.pool.placements.cite_holders_in(case.linker.pool)
           and adds(case.decision, value, case.input) {
         is_about(case.decision, case.member, case.linker)
           and is_sole_keeper(case.member, value, case.linker)
@@ -101,7 +101,8 @@ spec fn is_sole_keeper(member: Int, value: Identifier, linker: Linker) -> Bool {
 
 proof fn adder_is_sole_keeper(case: Case, value: Identifier) {
   require case.is_right(), case.linker.has_settled(case.input.policy.kinds.size)
-  require adds(case.decision, value, case.input), case.linker.pool.cites_real_holders()
+  require adds(case.decision, value, case.input),
+    case.linker.pool.placements.cite_holders_in(case.linker.pool)
 
   claim is_sole_keeper(case.member, value, case.linker), not is_in_store(value, case.input)
   claim any name: Name { case.decision.names(name) }

@@ -1,12 +1,15 @@
-// Why the repairs are those that the answers call for.
+// Why the repairs are those that the answers call for, and why the pool has the repaired store.
 
 import ../matching/answer { Answer, Answers }
 import ../matching/identifier { Identifier }
 import ../matching/merging { Survivors }
-import ../matching/plan { Repair }
-import ../matching/record { Record, are_cleaned, has_id, has_value }
-import ../matching/repairing { are_repairs_of, is_repair_of }
+import ../matching/plan { Plan, Repair }
+import ../matching/pool { Pool }
+import ../matching/record { Name, Record, Source, are_cleaned, has_id, has_value }
+import ../matching/repairing { are_repaired, are_repairs_of, is_repair_of }
+import ../promises { Input }
 import ../review_promises { Review, entity_named }
+import ./run { is_pool_of }
 
 // The caller's answers and store, and the forms that they're worked on in.
 pub spec data Reading {
@@ -71,4 +74,130 @@ proof fn repair_is_right(repair: Repair, reading: Reading) {
     repair.takes_in(id)
       == (has_id(reading.originals, id) and reading.survivors.survivor(id) == repair.stored)
   }
+}
+
+// Whether these records have just the ids and meaningful values of one of the input's lists.
+pub spec fn stand_for(records: [Record], source: Source, input: Input) -> Bool {
+  every id: Text {
+    has_id(records, id) == input.has(Name { source, id }) and every value: Identifier {
+      has_value(records, id, value) == input.holds(Name { source, id }, value)
+    }
+  }
+}
+
+pub proof fn lists_make_the_pool(pool: Pool, input: Input) {
+  require stand_for(pool.stored(), :stored, input), stand_for(pool.batch(), :batch, input)
+
+  claim is_pool_of(pool, input)
+}
+
+pub proof fn rows_are_struck(
+  struck: [Record],
+  rows: [Record],
+  repairs: [Repair],
+  reading: Reading,
+) {
+  spec input = reading.review.input
+
+  require reading.is_right(), are_cleaned(input.policy, rows, input.batch)
+  require reading.given.are_struck(struck, rows, :batch)
+
+  claim stand_for(struck, :batch, reading.review.after(repairs))
+  claim every row in input.batch { has_id(struck, row.id) }
+
+  prove stand_for(rows, :batch, input)
+  striking_keeps_the_rest(struck, rows, :batch, reading.given)
+  batch_after_strikes(reading.review, repairs)
+}
+
+proof fn striking_keeps_the_rest(
+  struck: [Record],
+  records: [Record],
+  source: Source,
+  given: Answers,
+) {
+  require given.are_struck(struck, records, source)
+
+  claim every id: Text {
+    has_id(struck, id) == has_id(records, id) and every value: Identifier {
+      has_value(struck, id, value)
+        == (has_value(records, id, value) and not given.all.has(:strike(source, id, value)))
+    }
+  }
+}
+
+proof fn batch_after_strikes(review: Review, repairs: [Repair]) {
+  spec after = review.after(repairs)
+  claim every id: Text {
+    row = Name { source: :batch, id }
+    after.has(row) == review.input.has(row)
+      and every value: Identifier { after.holds(row, value) == review.keeps(row, value) }
+  }
+}
+
+proof fn store_after_repairs(review: Review, repairs: [Repair]) {
+  spec after = review.after(repairs)
+  claim every id: Text {
+    after.has(entity_named(id))
+      == ((any repair in repairs { repair.stored == id })
+        or (review.input.has(entity_named(id))
+          and not any repair in repairs { repair.takes_in(id) }))
+  }
+
+  claim every id: Text {
+    every value: Identifier {
+      after.holds(entity_named(id), value)
+        == ((review.input.policy.is_meaningful(value)
+            and any repair in repairs { repair.stored == id and repair.identifiers.has(value) })
+          or (review.input.holds(entity_named(id), value)
+            and not any repair in repairs { repair.takes_in(id) }))
+    }
+  }
+}
+
+pub proof fn store_is_repaired(
+  entities: [Record],
+  struck: [Record],
+  repairs: [Repair],
+  reading: Reading,
+) {
+  require reading.is_right(), reading.review.calls_for(repairs)
+  require reading.given.are_struck(struck, reading.originals, :stored),
+    are_repaired(entities, struck, repairs)
+
+  claim stand_for(entities, :stored, reading.review.after(repairs))
+
+  originals_are_the_store(reading)
+  striking_keeps_the_rest(struck, reading.originals, :stored, reading.given)
+  store_after_repairs(reading.review, repairs)
+}
+
+pub proof fn repairs_repeat_no_id(repairs: [Repair], review: Review) {
+  require review.calls_for(repairs), review.input.stored.all_distinct(entity => entity.id)
+
+  claim review.after(repairs).stored.all_distinct(entity => entity.id)
+
+  prove repairs.all_distinct(repair => repair.stored)
+}
+
+pub proof fn only_struck_values_are_lost(plan: Plan, review: Review) {
+  spec after = review.after(plan.repairs)
+
+  require review.calls_for(plan.repairs), after.store_loses_nothing(plan)
+
+  claim review.loses_only_struck_values(plan)
+
+  prove every id: Text {
+    every value: Identifier {
+      if review.keeps(entity_named(id), value) {
+        any survivor: Text {
+          review.survives_as(id, survivor) and after.holds(entity_named(survivor), value)
+        }
+      }
+    }
+  } by {
+    store_after_repairs(review, plan.repairs)
+  }
+
+  prove every at, before in after.stored { after.store_after(plan)[at].stored.has(before.id) }
 }

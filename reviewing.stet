@@ -1,0 +1,66 @@
+// Applies a reviewer's answers to the records, before any are matched.
+
+import ./matching/answer { Answer, Answers, InvalidAnswer }
+import ./matching/merging { Survivors }
+import ./matching/placing { Placements, people_by_row }
+import ./matching/plan { Repair }
+import ./matching/policy { Policy }
+import ./matching/pool { Pool }
+import ./matching/record { InvalidRecord, Record, canonical, has_id }
+import ./matching/repairing { check_single_values, repaired, repairs_of }
+import ./promises { Input }
+import ./proofs/heeding
+import ./proofs/mending { Reading }
+import ./proofs/run { is_pool_of }
+import ./review_promises { Review }
+
+// The pool has the repaired store, and the rows as they were struck and placed.
+pub data Reviewed { pool: Pool, repairs: List<Repair> }
+
+pub fn apply_answers(
+  policy: Policy,
+  stored: [Record],
+  batch: [Record],
+  answers: [Answer],
+) -> Reviewed fails InvalidRecord | InvalidAnswer {
+  spec review = Review { input: Input { policy, stored, batch }, answers }
+
+  claim if succeeds { result.follows(review) }
+
+  given = Answers(answers)
+  survivors = Survivors(given)
+  originals = canonical(policy, stored)
+  rows = canonical(policy, batch)
+  spec reading = Reading { review, given, survivors, originals }
+  spec unstruck_rows = rows
+
+  repairs = repairs_of(originals, given, survivors)
+  entities = given.struck_and_checked(policy, originals, :stored)
+  incoming = given.struck_and_checked(policy, rows, :batch)
+  check_single_values(policy, repairs)
+  spec unrepaired = entities
+
+  var pool = Pool(repaired(entities, repairs), incoming)
+  pool.placements = Placements(policy, pool, people_by_row(given, survivors))
+  proof {
+    mending.repairs_are_called_for(repairs, reading)
+    mending.rows_are_struck(pool.batch(), unstruck_rows, repairs, reading)
+    mending.store_is_repaired(pool.stored(), unrepaired, repairs, reading)
+    mending.lists_make_the_pool(pool, review.after(repairs))
+    mending.repairs_repeat_no_id(repairs, review)
+    heeding.people_are_those_named(pool, unrepaired, repairs, reading)
+  }
+
+  Reviewed { pool, repairs }
+}
+
+pub spec fn Reviewed.follows(self, review: Review) -> Bool {
+  after = review.after(@repairs)
+  review.calls_for(@repairs)
+    and is_pool_of(@pool, after)
+    and after.stored.all_distinct(entity => entity.id)
+    and (every row in review.input.batch { has_id(@pool.batch(), row.id) })
+    and heeding.has_people_of(@pool, review)
+    and @pool.placements.cite_holders_in(@pool)
+    and @pool.placements.give_up_enough(review.input.policy, @pool)
+}
