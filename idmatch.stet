@@ -112,6 +112,10 @@ pub fn resolve_with_answers(
   // review_promises.stet spells these out.
   spec review = Review { input: Input { policy, stored, batch }, answers }
 
+  claim if answers.is_empty() {
+    succeeds == (records.are_valid(policy, stored) and records.are_valid(policy, batch))
+  }
+
   claim if succeeds { review.calls_for(result.repairs) }
   claim if succeeds { review.after(result.repairs).is_accounted_for(result) }
   claim if succeeds { review.after(result.repairs).is_divided_by(result) }

@@ -1,11 +1,13 @@
-// Laws that compare two calls of `resolve`, or suppose something of its input. This file is only
-// here for its proofs.
+// Laws that compare two calls of `resolve` or `resolve_with_answers`, or suppose something of the
+// input. This file is only here for its proofs.
 
-import ./idmatch { Policy, Record, resolve }
+import ./idmatch { Answer, Policy, Record, resolve, resolve_with_answers }
+import ./matching/answer { have_one_order, in_order }
 import ./matching/record { Name, canonical }
 import ./promises { Input, are_grouped_alike, differ_only_in_ids, goes_through }
 import ./proofs/clean { clean_plan_has_no_objection }
 import ./proofs/renaming { plans_are_grouped_alike }
+import ./reviewing { apply_answers }
 
 pub proof fn order_is_ignored(
   policy: Policy,
@@ -80,6 +82,52 @@ pub proof fn clean_import_goes_through(
   }
 }
 
+// Whatever is answered, the plan doesn't depend on the order of the batch or of the answers.
+pub proof fn order_is_ignored_with_answers(
+  policy: Policy,
+  stored: [Record],
+  batch: [Record],
+  answers: [Answer],
+  shuffled: [Record],
+  shuffled_answers: [Answer],
+) {
+  require is_permutation(shuffled, batch), is_permutation(shuffled_answers, answers)
+
+  claim if resolve_with_answers(policy, stored, batch, answers) returns plan {
+    identical(resolve_with_answers(policy, stored, shuffled, shuffled_answers), plan)
+  }
+
+  have_one_canonical_form(policy, batch, shuffled)
+  have_one_order(answers, shuffled_answers)
+  answers_are_applied_alike(policy, stored, batch, answers, stored, shuffled, shuffled_answers)
+}
+
+pub proof fn meaningless_values_are_ignored_with_answers(
+  policy: Policy,
+  stored: [Record],
+  batch: [Record],
+  answers: [Answer],
+  other_stored: [Record],
+  other_batch: [Record],
+) {
+  require mean_the_same(policy, stored, other_stored), mean_the_same(policy, batch, other_batch)
+
+  claim if resolve_with_answers(policy, stored, batch, answers) returns plan {
+    identical(resolve_with_answers(policy, other_stored, other_batch, answers), plan)
+  }
+
+  have_one_canonical_form(policy, stored, other_stored)
+  have_one_canonical_form(policy, batch, other_batch)
+  answers_are_applied_alike(policy, stored, batch, answers, other_stored, other_batch, answers)
+}
+
+// So with no answers, all that's claimed of `resolve` holds.
+pub proof fn no_answers_change_nothing(policy: Policy, stored: [Record], batch: [Record]) {
+  claim if resolve(policy, stored, batch) returns plan {
+    if resolve_with_answers(policy, stored, batch, []) returns same { identical(same, plan) }
+  }
+}
+
 spec fn mean_the_same(policy: Policy, a: [Record], b: [Record]) -> Bool {
   a.size == b.size and every i in 0..a.size {
     a[i].id == b[i].id
@@ -94,5 +142,23 @@ proof fn have_one_canonical_form(policy: Policy, a: [Record], b: [Record]) {
 
   claim if canonical(policy, a).all_distinct(record => record.id) {
     canonical(policy, a) == canonical(policy, b)
+  }
+}
+
+proof fn answers_are_applied_alike(
+  policy: Policy,
+  stored: [Record],
+  batch: [Record],
+  answers: [Answer],
+  other_stored: [Record],
+  other_batch: [Record],
+  other_answers: [Answer],
+) {
+  claim if apply_answers(policy, stored, batch, answers) returns reviewed {
+    if canonical(policy, stored) == canonical(policy, other_stored)
+        and canonical(policy, batch) == canonical(policy, other_batch)
+        and in_order(answers) == in_order(other_answers) {
+      identical(apply_answers(policy, other_stored, other_batch, other_answers), reviewed)
+    }
   }
 }

@@ -1,12 +1,12 @@
 // Applies a reviewer's answers to the records, before any are matched.
 
-import ./matching/answer { Answer, Answers, InvalidAnswer }
+import ./matching/answer { Answer, Answers, InvalidAnswer, in_order }
 import ./matching/merging { Survivors }
 import ./matching/placing { Placements, people_by_row }
 import ./matching/plan { Repair }
 import ./matching/policy { Policy }
 import ./matching/pool { Pool }
-import ./matching/record { InvalidRecord, Record, canonical, has_id }
+import ./matching/record { InvalidRecord, Record, are_valid, canonical, has_id }
 import ./matching/repairing { check_single_values, repaired, repairs_of }
 import ./promises { Input }
 import ./proofs/heeding
@@ -26,8 +26,20 @@ pub fn apply_answers(
   spec review = Review { input: Input { policy, stored, batch }, answers }
 
   claim if succeeds { result.follows(review) }
+  claim if succeeds {
+    stored.all_distinct(each => each.id) and batch.all_distinct(each => each.id)
+  }
 
-  given = Answers(answers)
+  claim if answers.is_empty() {
+    succeeds == (are_valid(policy, stored) and are_valid(policy, batch))
+  }
+
+  claim if answers.is_empty() and succeeds {
+    result.repairs.is_empty()
+      and identical(result.pool, Pool(canonical(policy, stored), canonical(policy, batch)))
+  }
+
+  given = Answers(in_order(answers))
   survivors = Survivors(given)
   originals = canonical(policy, stored)
   rows = canonical(policy, batch)

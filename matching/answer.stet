@@ -2,7 +2,9 @@
 
 import ./identifier { Identifier }
 import ./policy { Policy }
-import ./record { InvalidRecord, Record, Source, has_id, is_canonical, repeat_nothing, validate }
+import ./record {
+  InvalidRecord, Record, Source, are_valid, has_id, is_canonical, repeat_nothing, validate,
+}
 
 // A label only tells new people apart within one call. It isn't stored, or compared with any id.
 pub type Person = stored(id: Text) | new(label: Text)
@@ -55,11 +57,11 @@ pub InvalidAnswer is Shown {
 pub type Answers { pub readonly all: Set<Answer>, rows: Set<Text>, entities: Set<Text> }
   claim every answer in @all { answer.names_only(@rows, @entities) }
 
-// The answers are sorted so that their order can't decide which of two mistakes is reported.
 pub fn Answers.new(answers: [Answer]) -> Answers {
   claim every answer: Answer { result.all.has(answer) == answers.has(answer) }
+  claim if answers.is_empty() { result.is_empty() }
 
-  all = Set.of(answers.sorted_by(answer => answer.sort_key()))
+  all = Set.of(answers)
   var rows = Set<Text>(), entities = Set<Text>()
   for answer in all {
     match answer {
@@ -74,6 +76,17 @@ pub fn Answers.new(answers: [Answer]) -> Answers {
   }
 
   Answers { all, rows, entities }
+}
+
+// Sorts a caller's answers, so that their order can't decide which of two mistakes is reported.
+pub fn in_order(answers: [Answer]) -> List<Answer> {
+  answers.sorted_by(answer => answer.sort_key())
+}
+
+pub proof fn have_one_order(answers: [Answer], shuffled: [Answer]) {
+  require is_permutation(shuffled, answers)
+
+  claim in_order(answers) == in_order(shuffled)
 }
 
 // Different answers have different keys.
@@ -105,6 +118,8 @@ pub fn Answers.struck_and_checked(
   }
 
   claim if succeeds { @name_only(result, source) }
+  claim if @is_empty() { succeeds == are_valid(policy, old records) }
+  claim if @is_empty() and succeeds { result == old records }
 
   struck = @struck(records, source)
   prove is_canonical(policy, struck)
@@ -131,6 +146,7 @@ fn Answers.check_ids(self, records: [Record], source: Source) fails InvalidAnswe
 
 fn Answers.struck(self, take records: List<Record>, source: Source) -> List<Record> {
   claim @are_struck(result, old records, source)
+  claim if @is_empty() { result == old records }
 
   for edit record in records {
     if @ids_named(source).has(record.id) { record.identifiers = @values_left(record, source) }
@@ -143,6 +159,10 @@ pub fn Answers.values_left(self, record: Record, source: Source) -> List<Identif
   claim @are_left(result, record, source)
 
   record.identifiers.filter(value => not @all.has(:strike(source, record.id, value)))
+}
+
+pub spec fn Answers.is_empty(self) -> Bool {
+  @all.is_empty() and @rows.is_empty() and @entities.is_empty()
 }
 
 pub spec fn Answers.name_only(self, records: [Record], source: Source) -> Bool {

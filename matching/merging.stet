@@ -6,6 +6,7 @@ pub type Survivors { by_duplicate: Map<Text, Text> }
 
 pub fn Survivors.new(answers: Answers) -> Survivors fails InvalidAnswer {
   claim if succeeds { result.are_right(answers) }
+  claim if answers.is_empty() { succeeds }
 
   merges = merges_in(answers)
   prove every duplicate, into in merges {
@@ -41,6 +42,8 @@ fn merges_in(answers: Answers) -> Map<Text, Text> fails InvalidAnswer {
       }
     }
   }
+
+  claim if answers.is_empty() { succeeds and result.is_empty() }
 
   var merges = Map<Text, Text>()
   for answer in answers.all {

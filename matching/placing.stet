@@ -28,6 +28,7 @@ pub fn Placements.new(policy: Policy, pool: Pool, take people: Map<Text, Person>
   claim result.people == old people,
     result.cite_holders_in(pool),
     result.give_up_enough(policy, pool)
+  claim if (old people).is_empty() { identical(result, Placements.empty()) }
 
   if people.is_empty() { return Placements.empty() }
 
@@ -88,6 +89,7 @@ fn is_given_up(evidence: Match, people: Map<Text, Person>) -> Bool {
 pub fn people_by_row(answers: Answers, survivors: Survivors) -> Map<Text, Person>
     fails InvalidAnswer {
   claim if succeeds { are_people_in(result, answers, survivors) }
+  claim if answers.is_empty() { succeeds and result.is_empty() }
 
   var people = Map<Text, Person>()
   for answer in answers.all {

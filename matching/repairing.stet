@@ -15,6 +15,7 @@ pub fn repairs_of(entities: [Record], answers: Answers, survivors: Survivors) ->
 
   claim every repair in result { repair.identifiers.all_distinct(each => each) }
   claim are_repairs_of(result, entities, answers, survivors)
+  claim if answers.is_empty() { result.is_empty() }
 
   var repairs = repairs_of_named(entities, answers, survivors)
   repairs.retain(repair => not repair.removed.is_empty() or not repair.absorbed.is_empty())
@@ -98,6 +99,7 @@ fn values_left_in(merged: [Record], answers: Answers) -> List<Identifier> {
 }
 
 pub fn check_single_values(policy: Policy, repairs: [Repair]) fails InvalidAnswer {
+  claim if repairs.is_empty() { succeeds }
   claim if succeeds {
     every repair in repairs { policy.allows(repair.identifiers) }
   }
@@ -118,6 +120,7 @@ pub fn repaired(take entities: List<Record>, repairs: [Repair]) -> List<Record> 
   proved require repairs.all_distinct(repair => repair.stored)
 
   claim repeat_nothing(result), are_repaired(result, old entities, repairs)
+  claim if repairs.is_empty() { result == old entities }
 
   absorbed = Set.of(repairs.flat_map(repair => repair.absorbed))
   entities.retain(entity => not absorbed.has(entity.id))
