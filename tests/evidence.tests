@@ -1,8 +1,9 @@
 // What a reviewer is shown has to be true of the records. These check that without the model, which
 // shares the package's reading of the rules.
 
-import idmatch { Identifier, Kind, Match, Plan }
+import idmatch { Identifier, Kind, Match, Person, Plan }
 import ./contacts { identifiers, outline, plan_for }
+import ./reviews { reviews_from }
 import ./worlds { World, worlds_from }
 
 // What's held by everyone whom a value leads to, along matches that are at least as strong.
@@ -166,6 +167,29 @@ test "a row goes ahead apart from its match only if a stronger kind shows they d
     for value in world.matching_values().filter(each => not world.kind_of(each).can_be_shared) {
       evidence = world.match_of(value)
       going_ahead = evidence.records.filter(id => not held_back.has(id))
+      for row in going_ahead {
+        ids = decided_with(plan, row)
+        for other in going_ahead + evidence.stored {
+          expect ids.has(other) or differ_above(world, value, ids, decided_with(plan, other))
+        }
+      }
+    }
+  }
+}
+
+test "that holds with answers too, of the values that aren't struck or given up" (seed: u64) {
+  for review in reviews_from(seed) {
+    plan = review.plan()
+    world = review.after(plan.repairs)
+    held_back = plan.conflicts.flat_map(conflict => conflict.records)
+    for value in world.matching_values().filter(each => not world.kind_of(each).can_be_shared) {
+      evidence = world.match_of(value)
+      people = evidence.stored.map(id => Person.stored(id))
+        + evidence.records.filter_map(id => review.person_of(id))
+      is_given_up = Set.of(people).size > 1
+      going_ahead = evidence.records.filter(
+        id => not held_back.has(id) and (not is_given_up or review.person_of(id) is none)
+      )
       for row in going_ahead {
         ids = decided_with(plan, row)
         for other in going_ahead + evidence.stored {
