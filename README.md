@@ -57,6 +57,7 @@ review row 4: [one entity can't have account 1002 and account 1003]
 
 | A plan has | With |
 |-|-|
+| `repairs` | Only if you give answers, as below: the `stored` entity's id, the `identifiers` to store, those `removed`, and the `absorbed` ids to delete |
 | `creations` | The batch's `records`, the `identifiers` to store, the `links` that joined the records, and what's `withheld` |
 | `updates` | The same, with the `stored` entity's id, and which of its identifiers are `added` |
 | `conflicts` | The `records`, the `stored` entities and `links` that they're tied to, and the `reasons`. Store nothing for these |
@@ -64,10 +65,89 @@ review row 4: [one entity can't have account 1002 and account 1003]
 A link is a `Match`: an identifier, with the ids of the records and stored entities that hold it.
 Its text names the first five of each, and counts the rest.
 
+## Answering a conflict
+Resolve the batch again with `resolve_with_answers`, and a list of what your reviewer decided:
+
+```stet
+import local/idmatch { Answer, Identifier, Kind, Policy, Record, resolve, resolve_with_answers }
+
+fn main() {
+  policy = Policy([
+    Kind { name: "account", is_single_valued: true },
+    Kind { name: "email" },
+    Kind { name: "born", is_single_valued: true, can_be_shared: true },
+  ])
+
+  stored = [
+    Record("ann", [("account", "1001"), ("born", "1990")]),
+    Record("annie", [("email", "ann@example.com"), ("born", "1909")]),
+  ]
+  batch = [
+    Record("row 1", [("account", "1001"), ("email", "ann@example.com")]),
+    Record("row 2", [("born", "1990")]),
+  ]
+
+  for conflict in resolve(policy, stored, batch).conflicts {
+    Console.print("review {conflict.records.join(", ")}: {conflict.reasons}")
+  }
+
+  // Annie is Ann, with a mistyped birth date. Row 2 is someone else.
+  answers: List<Answer> = [
+    :merge(duplicate: "annie", into: "ann"),
+    :strike(:stored, "annie", Identifier("born", "1909")),
+    :place("row 2", :new("Ann's twin")),
+  ]
+
+  plan = resolve_with_answers(policy, stored, batch, answers)
+  for repair in plan.repairs {
+    Console.print("delete {repair.absorbed}, and set {repair.stored} to {repair.identifiers}")
+  }
+
+  for creation in plan.creations { Console.print("create {creation.identifiers}") }
+  for update in plan.updates { Console.print("set {update.stored} to {update.identifiers}") }
+  Console.print("{plan.conflicts.size} conflicts are left")
+}
+```
+```text
+review row 1: [one entity can't have born 1909 and born 1990, more than one stored entity matches]
+review row 2: [born 1990 (row 2, ann) is ambiguous]
+delete ["annie"], and set ann to [account 1001, born 1990, email ann@example.com]
+create [born 1990]
+set ann to [account 1001, born 1990, email ann@example.com]
+0 conflicts are left
+```
+
+| An answer | What it means |
+|-|-|
+| `:strike(source, id, value)` | This value is wrong for this `:batch` row or `:stored` entity. It's dropped from that holder alone, before anything else. If it's absent or meaningless, nothing happens |
+| `:merge(duplicate, into)` | These stored entities count as one, with the survivor's id and the values of both. The last entity of a chain of merges survives |
+| `:place(row, person)` | This row belongs to this *person*: `:stored(id)`, or its survivor, or else `:new(label)`. The label isn't stored. A person and their rows begin as one group, even with no value in common |
+
+- **Carry out the repairs first,** whatever becomes of the rows, which are decided against the
+  repaired store. There's one for each surviving entity that lost a value or absorbed another.
+- **Load the entities that the answers name,** as well as those that you look up.
+- **Answers are for one call,** and aren't remembered. A repeated one counts once.
+- **The call fails with `InvalidAnswer`** if the answers name a row or entity that you didn't pass,
+  place one row with two people, merge an entity into itself, into two others or round a circle, or
+  leave a repaired entity with two values of a single-valued kind.
+
+Every decision lists its `placed` rows. Matching goes on as below, so other rows can join a person's
+group, or bring it into conflict. But:
+- A placed row *gives up* a value that can't be shared if another person has it, stored or in a
+  placed row. That value links the row to nobody and isn't added to its entity, but still counts in
+  a mismatch. If no stored entity has it, it links nobody at all, and each unplaced row with it is
+  `ambiguous`. A creation or update lists it in `given_up`, with all who hold it, unless its entity
+  has it already.
+- A new person counts as a stored entity when a value is disputed. A group that joins a new person
+  to any other person is a conflict: `placed_apart`.
+- A group with a placed row is never `ambiguous` for having only shareable values. So a new person
+  may be created with no value by which a later import could find them.
+
 ## How it decides
 Meaningless and blank values are dropped. Then the kinds are matched one at a time, strongest first.
 Records with a value in common are grouped, along chains of any length. A kind that can be shared
-links nothing. Two values of a single-valued kind are a *mismatch*.
+links nothing. Two values of a single-valued kind are a *mismatch*. A value shows a mismatch even if
+it's withheld or given up, or if it's lent to an entity by a record that's in conflict.
 
 | When | The result |
 |-|-|
@@ -88,8 +168,8 @@ and 3 GB, input included. Each kind in the policy takes a few passes over all of
 
 ## What's proved
 `resolve` refuses its input if a list repeats an id or has a meaningful value of an unranked kind,
-and never otherwise. The rest holds for every call that returns a plan. A value is *contested* if
-those whom it leads to, along matches at least as strong, mismatch on a stronger kind.
+and never otherwise. The rest holds for each call of it that returns a plan. A value is *contested*
+if those whom it leads to, along matches at least as strong, mismatch on a stronger kind.
 
 **Of the store, once the creations and updates are carried out:**
 - No entity that's created or updated has two values of a single-valued kind. One that had two
@@ -124,14 +204,39 @@ those whom it leads to, along matches at least as strong, mismatch on a stronger
 - Shuffling it and giving it new ids, such as row numbers, leaves each record with the same records
   and stored entities.
 
+**Of `resolve_with_answers`,** whatever you answer, for each call that returns a plan:
+- Each entity that's merged, or loses a value, is in exactly one repair, which is its survivor's. A
+  repair has just the meaningful values that its entities had and that weren't struck, `removed` has
+  the rest, and it removes or absorbs something.
+- No repair, creation or update has two values of a single-valued kind. The rows that go into an
+  entity never mismatch each other or the repaired entity, even in a value that's given up.
+- Once the plan is carried out, each meaningful stored value that you didn't strike is with its
+  entity, or that entity's survivor.
+- An entity that gains a value which can't be shared, other than from a duplicate that it absorbs,
+  is then its only holder.
+- Each new value that a creation's or update's rows bring, unless it's struck, is stored or is
+  reported as withheld or given up. Nothing else is added.
+- Each row is in exactly one decision, whose `placed` has it just if you placed it. No entity is in
+  two decisions, and an absorbed one is in none.
+- A placed row is in a conflict or goes to the person you named. A new person's creation has all the
+  rows that you placed with them, and none that you placed with anyone else.
+- If every row is placed, each conflict has a mismatch among its own rows and entities.
+- Shuffling the batch or the answers, or adding or removing the records' meaningless values, leaves
+  the plan the same.
+
+With no answers, it refuses just the input that `resolve` does, and a plan that it returns is the
+same as `resolve`'s, which has no repairs and nothing placed or given up.
+
 `identifiers_to_look_up` is proved to list just the batch's meaningful identifiers. The claims are in
 [idmatch.stet](idmatch.stet) and [proved.stet](proved.stet), and most of their terms are in
-[promises.stet](promises.stet). The proofs stop at the plan: you do the loading and the storing.
+[promises.stet](promises.stet) and [review_promises.stet](review_promises.stet). The proofs stop at
+the plan: you do the loading and the storing.
 
 ## What's only tested
 Whole plans are compared with a slow, plain model, which shares the package's reading of the spec.
 That's done on random imports of up to 60 records and 30 stored entities, with blank and meaningless
-values. Most of the rules above are tried on them too. These rest on those tests and on examples:
+values, and both with random answers and without. Most of the rules above are tried on them too.
+These rest on those tests and on examples:
 - What becomes of a contested value. The rules above always allow it to be ambiguous, so it's only
   tested that a settled row goes ahead. The groups are proved to follow
   [matching/round.stet](matching/round.stet), but that restates the design. Which groups a value is
@@ -146,7 +251,10 @@ values. Most of the rules above are tried on them too. These rest on those tests
   updates that entity and adds nothing.
 - If a batch is imported again, a record that went into an entity isn't put into a different one,
   or created again unless it has no meaningful identifiers.
-- Loading only the entities that were looked up gives the same plan.
+- Loading only the entities that were looked up, or that an answer names, gives the same plan.
+- Which answers are refused, what a refusal says, and that a repeated answer counts once.
+- Just which values are given up, and the holders that are listed for them.
+- With answers, where the unplaced rows go, and that a decision's links and reasons are right.
 
 That a call ends, with no panic, is only tested, on up to 50,000 records. Indexes that the compiler
 couldn't prove are checked at run time.

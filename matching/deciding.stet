@@ -76,8 +76,8 @@ fn add_decision(edit plan: Plan, policy: Policy, placements: Placements, group: 
   }
 }
 
-// Withheld identifiers count here too, since a second value is no less wrong for being someone
-// else's.
+// Identifiers that are withheld or given up count here too, since a second value is no less wrong
+// for being someone else's.
 fn contradictions(
   policy: Policy,
   placements: Placements,

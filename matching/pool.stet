@@ -5,7 +5,8 @@ import ./identifier { Identifier }
 import ./placing { Placements }
 import ./record { Name, Record }
 
-// An identifier, and the ids of all the batch records and stored entities that hold it.
+// An identifier, and the ids of all the batch records and stored entities that hold it. A link or a
+// dispute leaves out the rows that gave the value up.
 pub data Match { identifier: Identifier, records: List<Text>, stored: List<Text> }
 
 // Each of a match's thousands of holders may print it, so its text names only a few from each list.

@@ -1,5 +1,5 @@
 #!/bin/sh
-# Adds the package to an empty project, and runs the README's example there. Some mistakes, such as
+# Adds the package to an empty project, and runs the README's examples there. Some mistakes, such as
 # an import that starts at the project's root, only show once the package is a dependency.
 set -eu
 
@@ -7,13 +7,17 @@ package=$PWD
 work=$(mktemp -d)
 trap 'rm -rf "$work"' EXIT
 
+# Prints the block in the language $1 that comes in the place $2.
 readme_block() {
-  awk -v fence="\`\`\`$1" '/^```/ { is_inside = ($0 == fence); next } is_inside' "$package/README.md"
+  awk -v fence="\`\`\`$1" -v place="$2" \
+    '/^```/ { is_inside = ($0 == fence && ++seen == place); next } is_inside' "$package/README.md"
 }
 
 stet new "$work/user" tool empty
 cd "$work/user"
 stet add "$package" local/idmatch
-readme_block stet > src/main.stet
-stet run src/main.stet > "$work/printed"
-readme_block text | diff - "$work/printed"
+for example in $(seq "$(grep -c '^```stet$' "$package/README.md")"); do
+  readme_block stet "$example" > src/main.stet
+  stet run src/main.stet > "$work/printed"
+  readme_block text "$example" | diff - "$work/printed"
+done
