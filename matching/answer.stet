@@ -122,7 +122,6 @@ pub fn Answers.struck_and_checked(
   claim if @is_empty() and succeeds { result == old records }
 
   struck = @struck(records, source)
-  prove is_canonical(policy, struck)
   validate(policy, struck, source)
   @check_ids(struck, source)
   struck
@@ -140,7 +139,6 @@ fn Answers.check_ids(self, records: [Record], source: Source) fails InvalidAnswe
     _ = unknown.swap_remove(record.id)
   }
 
-  prove every id: Text { unknown.keys().has(id) == unknown.has(id) }
   if unknown.keys().min() is some(id) { fail :unknown_id(source, id) }
 }
 

@@ -81,12 +81,6 @@ proof fn piece_is_judged_as_one(
       }
     }
 
-    prove every other in ties {
-      every group in other.groups {
-        if groups.has(group) and not round.is_anchored(group) { chain.has(other) }
-      }
-    }
-
     prove tie.is_within(groups)
       and no_tie_leaves(groups, ties, group => not round.is_anchored(group))
     prove every side: [Size] {

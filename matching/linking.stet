@@ -186,7 +186,6 @@ fn Linker.link(edit self, tie: Tie, round: ProofOnly<Round>) {
     if @no_link_crosses(side) { @no_group_crosses(side) }
   } by {
     prove before.no_link_crosses(side) and @pool.is_on_one_side(side, tie.evidence.identifier)
-    prove before.no_group_crosses(side)
   }
 }
 

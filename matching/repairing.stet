@@ -18,6 +18,18 @@ pub fn repairs_of(entities: [Record], answers: Answers, survivors: Survivors) ->
   claim if answers.is_empty() { result.is_empty() }
 
   var repairs = repairs_of_named(entities, answers, survivors)
+
+  // A repair that changes nothing is only ever for an entity that's untouched.
+  prove every repair in repairs {
+    every entity in entities {
+      if repair.stored == survivors.survivor(entity.id)
+          and repair.removed.is_empty()
+          and repair.absorbed.is_empty() {
+        is_untouched(entity, answers, survivors)
+      }
+    }
+  }
+
   repairs.retain(repair => not repair.removed.is_empty() or not repair.absorbed.is_empty())
   repairs.sort_by(repair => repair.stored)
   repairs
@@ -47,11 +59,6 @@ fn repairs_of_named(entities: [Record], answers: Answers, survivors: Survivors) 
   }
 
   repairs = by_survivor.map((survivor, merged) => repair_of(survivor, merged, answers))
-  prove every repair in repairs {
-    any survivor, merged in by_survivor {
-      repair.stored == survivor and is_made_from(repair, merged, answers)
-    }
-  }
 
   prove every repair in repairs {
     every survivor, merged in by_survivor {

@@ -66,8 +66,6 @@ proof fn record_is_in_one_decision(plan: Plan, id: Text, a: Int, b: Int) {
   require all[a].records.has(id), all[b].records.has(id)
 
   claim a == b
-
-  counted_over_decisions(plan, id)
 }
 
 pub proof fn counted_over_decisions(plan: Plan, id: Text) {

@@ -39,8 +39,23 @@ pub proof fn every_chain_is_followed(plan: Plan, linker: Linker, input: Input) {
   } by {
     contest_is_real(value, pool, input)
     holders_are_together(value, linker)
+
+    // The decision is that of any batch record which holds the value.
     prove any member in 0..pool.batch_size {
       pool.holds(member, value) and input.holds(name_of(member, pool), value)
+    }
+
+    // It names all the other holders, since they're linked to that record.
+    prove every member in 0..pool.batch_size {
+      every decision in decisions(plan) {
+        every name: Name {
+          if pool.holds(member, value)
+              and decision.names(name_of(member, pool))
+              and input.holds(name, value) {
+            decision.names(name)
+          }
+        }
+      }
     }
   }
 }
@@ -85,8 +100,5 @@ pub proof fn sides_correspond(start: Identifier, pool: Pool, input: Input) {
     spec members =
       members_where(pool.members.size, member => any name in names { pool.is_named(member, name) })
     prove has_all_reached(members, start, input.policy, pool)
-    prove every value: Identifier {
-      if mismatch_on(members, value, input.policy, pool) { input.mismatch_on(names, value) }
-    }
   }
 }

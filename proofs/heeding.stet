@@ -72,7 +72,6 @@ pub proof fn placed_rows_go_to_their_people(plan: Plan, linker: Linker, review: 
       review.is_heeded_by(case.decision)
     }
   } by {
-    placed_rows_are_listed(case, review)
     prove every row: Text {
       every named: Person {
         if case.decision.records.has(row)
@@ -212,6 +211,8 @@ proof fn no_match_leaves_a_person(side: [Size], person: Person, pool: Pool, poli
   } by {
     prove pool.has_holder(name_of(row, pool), value)
       and pool.has_holder(name_of(other, pool), value)
+
+    // Or else the row would have given the value up.
     prove not two_people_have(value, pool, pool.placements.people)
   }
 }

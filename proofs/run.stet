@@ -8,7 +8,7 @@ import ../matching/identifier { Identifier }
 import ../matching/linking { Linker }
 import ../matching/plan { Plan }
 import ../matching/pool { Pool }
-import ../matching/record { Name, Record, are_cleaned }
+import ../matching/record { Name, Record, are_cleaned, has_id }
 import ../promises { Input, shows_no_answers }
 
 pub spec fn is_pool_of(pool: Pool, input: Input) -> Bool {
@@ -67,10 +67,6 @@ pub proof fn nothing_is_placed(plan: Plan, linker: Linker, input: Input) {
       case.decision.placed.is_empty() and case.decision.given_up.is_empty()
     }
   } by {
-    prove every each in case.decision.given_up {
-      case.linker.pool.placements.given_up.has(each.identifier)
-    }
-
     prove case.decision.given_up.is_empty() or case.decision.given_up.has(case.decision.given_up[0])
   }
 }
@@ -106,6 +102,12 @@ pub proof fn ids_name_the_group(case: Case) {
   require case.is_right()
 
   claim is_about(case.decision, case.member, case.linker)
+
+  // Of all that's known of the decision, only its ids matter here.
+  prove every id: Text {
+    case.decision.records.has(id) == has_id(case.group.records, id)
+      and case.decision.stored.has(id) == has_id(case.group.stored, id)
+  }
 }
 
 pub proof fn each_decision_is_about_a_group(plan: Plan, linker: Linker, input: Input) {

@@ -71,15 +71,12 @@ pub proof fn entity_is_updated_once(before: Record, plan: Plan, input: Input) {
       and Decision.of_update(update).names(name) == (update.stored == before.id)
   }
 
+  // Two updates of one entity would both name it.
   prove every a, first in plan.updates {
     every b, second in plan.updates {
       if first.stored == before.id and second.stored == before.id { a == b }
     }
   }
-
-  spec updates = plan.updates.filter(update => update.stored == before.id)
-  prove updates.size <= 1
-  prove if updates.size == 1 { is_written_by(entity, Decision.of_update(updates[0])) }
 }
 
 pub proof fn store_keeps_its_rules(plan: Plan, input: Input) {
