@@ -79,6 +79,8 @@ pub fn Linker.new(policy: Policy, pool: Pool) -> Linker {
 fn groups_by_person(pool: Pool) -> UnionFind {
   claim has_joined_people(result, pool.members.size, pool)
 
+  if pool.placements.people.is_empty() { return UnionFind() }
+
   var sets = UnionFind(), first_row_of = Map<Person, Size>()
   for member in 0..pool.members.size {
     invariant every person, first in first_row_of {

@@ -124,6 +124,8 @@ pub fn Placements.set_aside_in(self, group: Group, is_placed: Bool) -> List<Froz
       == @is_set_aside_in(group, value, is_placed)
   }
 
+  if @given_up.is_empty() { return [] }
+
   rows = group.records.filter(row => @is_placed(row.id) == is_placed)
   values = distinct(rows.flat_map(row => @set_aside_for(row)))
   prove every value: Identifier {
