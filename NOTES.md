@@ -36,7 +36,6 @@
 - A second single value is a conflict even if it would have been withheld.
 - A value is *disputed*, and links nobody, if it has holders in several groups, its chain has a stronger
   mismatch, and it lies between two groups that each have a stored entity or a stronger single value.
-- A new person counts as a stored entity in that rule, and in those below about rivals.
 - A chain doesn't go on from a group by a value that's overruled for that group. It does go on by the
   group's other values, and by that value from its other holders. What's then in no dispute links its
   holders, which may still end in `several_stored` or `several_values`.

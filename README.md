@@ -165,6 +165,7 @@ it's withheld or given up, or if it's lent to an entity by a record that's in co
 [NOTES.md](NOTES.md) has the finer points. Time and memory grow about in step with the input. A
 million contacts against a million stored ones, with four identifiers each, took about 5 seconds
 and 3 GB, input included. Each kind in the policy takes a few passes over all of the input.
+Answers count as input too: a strike on each of a million entities about doubled the time.
 
 ## What's proved
 `resolve` refuses its input if a list repeats an id or has a meaningful value of an unranked kind,
