@@ -1,9 +1,7 @@
 # Notes
 
 ## Open questions about the spec
-- **Do answers make exceptions to rules 6 to 8?** The ticket's cases need them, so we reworded those
-  rules. A row that's placed with a new person may give up every value that could find it. It's still
-  created, and importing it again, with no answer, may then update whoever has those values.
+None.
 
 ## Rules that must always hold
 1. Nobody ends up with two values of a single-valued identifier.
@@ -23,9 +21,15 @@
    gave the value up. Values that are withheld, given up or lent do show a difference.
 9. A placed row goes to the person I named or is in a conflict, never elsewhere. If every row is
    placed, only a mismatch makes a conflict.
-10. No meaningful stored value is lost unless I struck it.
+10. No meaningful stored value is lost unless I struck it. Respelling a value doesn't lose it.
+11. A new person whose rows give up every value is still created, unless those rows mismatch. So
+    importing such a row again, with no answer, may update whoever has those values.
+12. If a kind ignores case, changing the case of its values' letters A to Z, in a row, a stored entity
+    or a strike, never changes the plan. In every rule here, those spellings are one value.
 
 ## Other rules that a user would notice
+- If a kind ignores case, so does its list of meaningless values, as rules 3 and 12 need. Declaring
+  "N/A" covers "n/a" too, and the other way round.
 - A record with no meaningful identifier is a creation, every time that it's imported.
 - A match never replaces a single value, such as a corrected birth date, and never merges two stored
   entities, even if one of its links is stronger than the other. Each is a conflict.
