@@ -58,3 +58,12 @@ test "a value isn't given up to an entity that it's struck from, or that's absor
   expect outcome(stored, ["r1 email=a"], [place("r1", "S"), :merge("T", "S")])
     == ["repair S to [email a]; absorbs T", "update r1 S; places r1; linked by email a"]
 }
+
+test "a new person whose rows give up every value is still created, and can't be found again" {
+  batch = ["r1 account=1", "r2 email=a"]
+  expect outcome(["S account=1 email=a"], batch, [place("r1", "x"), place("r2", "x")])
+    == ["create r1 r2; places r1; places r2; gives up account 1 (r1, S); gives up email a (r2, S)"]
+
+  expect outcome(["S account=1 email=a", "X"], batch, [])
+    == ["update r1 r2 S; linked by account 1; linked by email a"]
+}
