@@ -155,7 +155,8 @@ pub fn resolve_with_answers(
 
 // The batch's meaningful identifiers, sorted and without repeats. Only the stored entities that
 // hold one of them, or that an answer names, affect the plan. So a caller with a large store can
-// load just those, each with all of its identifiers.
+// load just those, each with all of its identifiers. The values of a kind that ignores case are in
+// lower case, and the store has to be searched for them without regard to case.
 pub fn identifiers_to_look_up(policy: Policy, batch: [Record]) -> List<Identifier> {
   claim every value: Identifier {
     result.has(value)

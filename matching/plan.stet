@@ -6,7 +6,7 @@ import ./pool { Match }
 import ./record { Record, agree }
 
 // Each batch record is in exactly one decision. The ids in a decision are sorted, and each list of
-// decisions is sorted by them.
+// decisions is sorted by them. The values of a kind that ignores case are in lower case.
 pub data Plan {
   // Carry these out first, whatever becomes of the rows. They're sorted by id.
   repairs: List<Repair> = [],

@@ -13,6 +13,9 @@ pub data Kind {
 
   // Placeholders such as "n/a", which are treated as if they weren't there.
   meaningless: List<Text> = [],
+
+  // This kind's values, meaningless ones included, are read with the letters A to Z in lower case.
+  ignores_case: Bool = false,
 }
 
 pub data RepeatedKind { name: Text }
@@ -21,7 +24,11 @@ pub RepeatedKind is Shown {
   fn text(self) -> Text { "the kind \"{@name}\" is ranked twice" }
 }
 
-pub type Policy { pub readonly kinds: List<Kind>, meaningless: Set<Identifier> }
+pub type Policy {
+  pub readonly kinds: List<Kind>,
+  meaningless: Set<Identifier>,
+  ignoring_case: Set<Text>,
+}
   claim @kinds.all_distinct(kind => kind.name)
   claim every identifier: Identifier {
     @meaningless.has(identifier) == declares(@kinds, identifier)
@@ -53,11 +60,14 @@ pub fn Policy.new(take kinds: List<Kind>) -> Policy fails RepeatedKind {
             or (each.kind == kind.name and kind.meaningless[..at].has(each.value)))
       }
 
-      meaningless.add(Identifier(kind.name, value))
+      meaningless.add(
+        Identifier(kind.name, if kind.ignores_case { value.lower_ascii() } else { value })
+      )
     }
   }
 
-  Policy { kinds, meaningless }
+  ignoring_case = Set.of(kinds.filter(kind => kind.ignores_case).map(kind => kind.name))
+  Policy { kinds, meaningless, ignoring_case }
 }
 
 pub fn Policy.has_kind(self, name: Str) -> Bool { @kinds.any(kind => kind.name == name) }
@@ -70,11 +80,21 @@ pub fn Policy.can_be_shared(self, name: Str) -> Bool {
   @kinds.any(kind => kind.name == name and kind.can_be_shared)
 }
 
+// The one spelling in which an identifier is compared and reported.
+pub fn Policy.respelled(self, take identifier: Identifier) -> Identifier {
+  if @ignoring_case.has(identifier.kind) { identifier.value = identifier.value.lower_ascii() }
+  identifier
+}
+
 // A blank value needs no declaration, or every empty cell of an import would link to the others.
 pub fn Policy.is_meaningful(self, identifier: Identifier) -> Bool {
   claim result == not (identifier.value.is_blank() or declares(@kinds, identifier))
 
-  not identifier.value.is_blank() and not @meaningless.has(identifier)
+  if identifier.value.is_blank() { return false }
+
+  // Respelling makes a copy, which a kind that's compared exactly shouldn't pay for.
+  if not @ignoring_case.has(identifier.kind) { return not @meaningless.has(identifier) }
+  not @meaningless.has(@respelled(identifier))
 }
 
 // Whether one entity may hold all of these, because no single-valued kind has two values among

@@ -22,3 +22,20 @@ test "a kind is single-valued only if it says so" {
   expect policy.is_single_valued("account") and not policy.is_single_valued("email")
   expect policy.has_kind("email") and not policy.has_kind("Email")
 }
+
+test "only the letters A to Z are respelled, and only in the value of a kind that ignores case" {
+  policy = Policy([Kind { name: "Email", ignores_case: true }, Kind { name: "email" }])
+  expect policy.respelled(Identifier("Email", " @AZ[`az ÉİΣ9"))
+    == Identifier("Email", " @az[`az ÉİΣ9")
+  exact = Identifier(each("email", "unranked"), "Ann")
+  expect policy.respelled(exact) == exact
+}
+
+test "a meaningless value covers its other spellings only if its kind ignores case" {
+  ignores_case = each(false, true)
+  declared = each("n/a", "N/A")
+  given = each("n/a", "N/A", "n/A")
+  policy = Policy([Kind { name: "email", meaningless: [declared], ignores_case }])
+  expect policy.is_meaningful(Identifier("email", given))
+    == (not ignores_case and given != declared)
+}

@@ -42,7 +42,7 @@ pub InvalidRecord is Shown {
 }
 
 // Drops what mustn't affect a plan: the order of the records, the order of their identifiers,
-// repeated identifiers and meaningless ones.
+// repeated identifiers, meaningless ones, and letter case where a kind ignores it.
 pub fn canonical(policy: Policy, records: [Record]) -> List<Record> {
   claim is_permutation(result, records.map(record => record.cleaned(policy)))
   claim every id: Text {
@@ -65,8 +65,9 @@ pub fn Record.cleaned(self, policy: Policy) -> Record {
     result.identifiers.has(each) == (@identifiers.has(each) and policy.is_meaningful(each))
   }
 
-  meaningful = @identifiers.filter(identifier => policy.is_meaningful(identifier))
-  Record { id: @id, identifiers: distinct(meaningful) }
+  var identifiers = @identifiers.map(identifier => policy.respelled(identifier))
+  identifiers.retain(identifier => policy.is_meaningful(identifier))
+  Record { id: @id, identifiers: distinct(identifiers) }
 }
 
 // Whether these are the originals in some order, each with just its meaningful identifiers.

@@ -1,0 +1,72 @@
+import idmatch { InvalidRecord, Kind, Plan, Policy, identifiers_to_look_up, resolve }
+import ./contacts { details, identifiers, plan_for, records }
+
+fn policy() -> Policy {
+  Policy([
+    Kind { name: "account", is_single_valued: true, ignores_case: true },
+    Kind { name: "email", meaningless: ["N/A", "none"], ignores_case: true },
+    Kind { name: "token" },
+    Kind { name: "postcode", can_be_shared: true, ignores_case: true },
+  ])
+}
+
+fn resolved(stored: [Str], batch: [Str]) -> Plan {
+  resolve(policy(), records(stored), records(batch))
+}
+
+const ann: List<Str> = ["S email=Ann@X.com"]
+const anns_rows: List<Str> = ["r1 email=ANN@x.com", "r2 email=ann@x.com email=Work@X.com"]
+
+test "values are looked up in lower case, once each" {
+  expect identifiers_to_look_up(policy(), records(anns_rows))
+    == identifiers("email=ann@x.com email=work@x.com")
+  expect identifiers_to_look_up(policy(), records(["r1 token=Q email=Z email=b email=NONE"]))
+    == identifiers("email=b email=z token=Q")
+}
+
+test "two spellings match, and respelling a value doesn't add it" {
+  plan = resolved(ann, anns_rows)
+  expect details(plan) == ["update r1 r2 S; linked by email ann@x.com; adds email work@x.com"]
+  expect plan.updates[0].identifiers == identifiers("email=ann@x.com email=work@x.com")
+}
+
+test "a kind that doesn't ignore case is compared exactly, and spelled as it's given" {
+  expect details(plan_for(ann, anns_rows))
+    == ["create r1; adds email ANN@x.com", "create r2; adds email Work@X.com; adds email ann@x.com"]
+}
+
+test "two spellings of a single value aren't a mismatch" {
+  plan = resolved(["S account=AB1 account=ab1"], ["r1 account=Ab1"])
+  expect details(plan) == ["update r1 S; linked by account ab1"] and plan.repairs.is_empty()
+  expect plan.updates[0].identifiers == identifiers("account=ab1")
+}
+
+test "a stronger mismatch overrules a match between two spellings" {
+  expect details(resolved(["S account=AB1 email=a"], ["r1 account=AB2 email=A"]))
+    == ["create r1; adds account ab2; account ab2 overrules email a"]
+}
+
+test "values are sorted in lower case, and only the letters A to Z change" {
+  batch = ["r1 token=Q email=Z email=b", "r2 token=q", "r3 email=ÉA", "r4 email=éa"]
+  expect details(resolved([], batch)) == [
+    "create r1; adds email b; adds email z; adds token Q",
+    "create r2; adds token q",
+    "create r3; adds email Éa",
+    "create r4; adds email éa",
+  ]
+}
+
+test "a shareable kind can ignore case, and ids never do" {
+  expect details(resolved(["S postcode=N1", "s postcode=n1"], ["r1 postcode=N1"]))
+    == ["conflict r1; postcode n1 (r1, S, s) is ambiguous"]
+}
+
+test "a kind's name is compared exactly" {
+  expect resolved([], ["r1 Email=a"]) fails InvalidRecord { flaw: :unknown_kind("Email"), .. }
+}
+
+test "a meaningless value links nothing, however it's declared or spelled" {
+  value = each("N/A", "n/a", "none", "None")
+  plan = resolved(["S email={value}"], ["r1 email={value}", "r2 email={value}"])
+  expect details(plan) == ["create r1", "create r2"]
+}
