@@ -2,7 +2,7 @@
 // input. This file is only here for its proofs.
 
 import ./idmatch { Answer, Policy, Record, resolve, resolve_with_answers }
-import ./matching/answer { have_one_order, in_order }
+import ./matching/answer { canonical_answers, have_one_order }
 import ./matching/record { Name, canonical }
 import ./promises { Input, are_grouped_alike, differ_only_in_ids, goes_through }
 import ./proofs/clean { clean_plan_has_no_objection }
@@ -98,7 +98,7 @@ pub proof fn order_is_ignored_with_answers(
   }
 
   have_one_canonical_form(policy, batch, shuffled)
-  have_one_order(answers, shuffled_answers)
+  have_one_order(policy, answers, shuffled_answers)
   answers_are_applied_alike(policy, stored, batch, answers, stored, shuffled, shuffled_answers)
 }
 
@@ -157,7 +157,7 @@ proof fn answers_are_applied_alike(
   claim if apply_answers(policy, stored, batch, answers) returns reviewed {
     if canonical(policy, stored) == canonical(policy, other_stored)
         and canonical(policy, batch) == canonical(policy, other_batch)
-        and in_order(answers) == in_order(other_answers) {
+        and canonical_answers(policy, answers) == canonical_answers(policy, other_answers) {
       identical(apply_answers(policy, other_stored, other_batch, other_answers), reviewed)
     }
   }

@@ -1,6 +1,6 @@
 // Applies a reviewer's answers to the records, before any are matched.
 
-import ./matching/answer { Answer, Answers, InvalidAnswer, in_order }
+import ./matching/answer { Answer, Answers, InvalidAnswer, canonical_answers }
 import ./matching/merging { Survivors }
 import ./matching/placing { Placements, people_by_row }
 import ./matching/plan { Repair }
@@ -39,7 +39,7 @@ pub fn apply_answers(
       and identical(result.pool, Pool(canonical(policy, stored), canonical(policy, batch)))
   }
 
-  given = Answers(in_order(answers))
+  given = Answers(canonical_answers(policy, answers))
   survivors = Survivors(given)
   originals = canonical(policy, stored)
   rows = canonical(policy, batch)

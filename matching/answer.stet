@@ -78,15 +78,23 @@ pub fn Answers.new(answers: [Answer]) -> Answers {
   Answers { all, rows, entities }
 }
 
-// Sorts a caller's answers, so that their order can't decide which of two mistakes is reported.
-pub fn in_order(answers: [Answer]) -> List<Answer> {
-  answers.sorted_by(answer => answer.sort_key())
+// Respells the struck values as the records' are. It also sorts the answers, so that their order
+// can't decide which of two mistakes is reported.
+pub fn canonical_answers(policy: Policy, answers: [Answer]) -> List<Answer> {
+  var respelled = answers.map(answer => answer.respelled(policy))
+  respelled.sort_by(answer => answer.sort_key())
+  respelled
 }
 
-pub proof fn have_one_order(answers: [Answer], shuffled: [Answer]) {
+fn Answer.respelled(self, policy: Policy) -> Answer {
+  :strike(source, id, value) = self else return self
+  :strike(source, id, policy.respelled(value))
+}
+
+pub proof fn have_one_order(policy: Policy, answers: [Answer], shuffled: [Answer]) {
   require is_permutation(shuffled, answers)
 
-  claim in_order(answers) == in_order(shuffled)
+  claim canonical_answers(policy, answers) == canonical_answers(policy, shuffled)
 }
 
 // Different answers have different keys.

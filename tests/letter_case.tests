@@ -1,5 +1,9 @@
-import idmatch { InvalidRecord, Kind, Plan, Policy, identifiers_to_look_up, resolve }
+import idmatch {
+  Answer, InvalidAnswer, InvalidRecord, Kind, Plan, Policy, identifiers_to_look_up, resolve,
+  resolve_with_answers,
+}
 import ./contacts { details, identifiers, plan_for, records }
+import ./reviewer { described, place, strike }
 
 fn policy() -> Policy {
   Policy([
@@ -69,4 +73,55 @@ test "a meaningless value links nothing, however it's declared or spelled" {
   value = each("N/A", "n/a", "none", "None")
   plan = resolved(["S email={value}"], ["r1 email={value}", "r2 email={value}"])
   expect details(plan) == ["create r1", "create r2"]
+}
+
+// A line for each repair and each decision, or else the reason for a refusal.
+fn outcome(stored: [Str], batch: [Str], answers: [Answer]) -> List<Text> {
+  plan = resolve_with_answers(
+    policy(),
+    records(stored),
+    records(batch),
+    answers,
+  ) catch InvalidAnswer(flaw) {
+    return ["refused: {flaw}"]
+  }
+
+  plan.repairs.map(described) + details(plan)
+}
+
+test "a strike drops every spelling of its value, and respelling calls for no repair" {
+  stored = ["S account=1 email=Old email=OLD", "T email=Keep"]
+  expect outcome(stored, ["r1 email=old"], [strike("S", "email=oLd"), strike("T", "email=z")])
+    == ["repair S to [account 1]; removes email old", "create r1; adds email old"]
+}
+
+test "a strike on a row ignores case only if its kind does" {
+  answers = [strike("r1", "email=aB"), strike("r1", "token=aB")]
+  expect outcome([], ["r1 email=Ab token=ab"], answers) == ["create r1; adds token ab"]
+}
+
+test "a repair respells what its entities had, and a placed row gives up any spelling" {
+  stored = ["S account=AB1", "T account=ab1 email=B", "U email=C"]
+  expect outcome(stored, ["r1 email=c"], [:merge("T", "S"), place("r1", "S")]) == [
+    "repair S to [account ab1, email b]; absorbs T",
+    "update r1 S; places r1; gives up email c (r1, U)",
+  ]
+}
+
+test "a refusal gives its values in lower case" {
+  stored = [
+    each("S account=AB1", "S account=ab1 account=aB1"),
+    "T account=AB2 email=B",
+    "U email=C",
+  ]
+  expect outcome(stored, ["r1 email=c"], [:merge("T", "S"), place("r1", "S")])
+    == [`refused: "S" would be repaired to have account ab1 and account ab2`]
+}
+
+test "the ids, labels and kinds in answers are compared exactly" {
+  expect outcome(["S email=a"], [], [strike("s", "email=a")])
+    == [`refused: an answer names the stored record "s", which wasn't passed`]
+  expect outcome(["S email=a"], [], [strike("S", "Email=a")]) == []
+  expect outcome([], ["r1", "r2"], [:place("r1", :new("x")), :place("r2", :new("X"))])
+    == ["create r1; places r1", "create r2; places r2"]
 }

@@ -20,7 +20,7 @@ pub fn outcome(stored: [Str], batch: [Str], answers: [Answer]) -> List<Text> {
   plan.repairs.map(described) + details(plan)
 }
 
-fn described(repair: Repair) -> Text {
+pub fn described(repair: Repair) -> Text {
   "repair {repair.stored} to {repair.identifiers}"
     + repair.removed.map(value => "; removes {value}").join("")
     + repair.absorbed.map(id => "; absorbs {id}").join("")
