@@ -1,8 +1,8 @@
 // The rules that must hold whatever a reviewer answers, tried without regard to how a plan is made.
 
-import idmatch { Identifier, InvalidAnswer, Person, Policy, Record, identifiers_to_look_up }
+import idmatch { Identifier, Person, Policy, Record, identifiers_to_look_up }
 import random
-import ./reviews { Review, ids_in, random_answer, reviews_from }
+import ./reviews { Review, ids_in, random_answer, refusal, reviews_from }
 import ./worlds { worlds_from }
 
 test "with no answers, the plan is the one that `resolve` gives" (seed: u64) {
@@ -74,11 +74,6 @@ test "deleting the meaningless values changes nothing, whatever is answered" (se
 
     expect bare.plan() == review.plan()
   }
-}
-
-fn refusal(review: Review) -> InvalidAnswer? {
-  _ = review.plan() catch InvalidAnswer(flaw) { return flaw }
-  none
 }
 
 test "shuffling the batch, or shuffling or repeating the answers, changes nothing" (seed: u64) {

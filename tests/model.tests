@@ -5,7 +5,8 @@ import idmatch {
   Withheld,
 }
 import random
-import ./reviews { Review, random_answer, reviews_from }
+import ./reviews { Review, random_answer, refusal, reviews_from }
+import ./spellings { lowered_by_hand, mixed_case_reviews_from }
 import ./worlds { World, worlds_from }
 
 // The ids of some batch records and stored entities, their meaningful identifiers, and what was
@@ -49,6 +50,18 @@ test "answers are refused just when the plain version refuses them" (seed: u64) 
       expect review.plan() fails InvalidAnswer(_)
     } else {
       expect review.plan().repairs == review.repairs()
+    }
+  }
+}
+
+test "plans that ignore case agree with the plain version, given lower case" (seed: u64) {
+  for review in mixed_case_reviews_from(seed) {
+    lowered = lowered_by_hand(review)
+    expect review.world.plan() == lowered.world.plan()
+    if lowered.is_refused() {
+      expect refusal(review) is not none and refusal(review) == refusal(lowered)
+    } else {
+      expect with_sorted_evidence(review.plan()) == with_sorted_evidence(expected_plan(lowered))
     }
   }
 }

@@ -1,7 +1,8 @@
 // Random answers for the random imports, and a slow, plain version of what answers mean.
 
 import idmatch {
-  Answer, Identifier, Person, Plan, Policy, Record, Repair, Source, resolve_with_answers,
+  Answer, Identifier, InvalidAnswer, Person, Plan, Policy, Record, Repair, Source,
+  resolve_with_answers,
 }
 import random { Rng }
 import ./worlds { World, worlds_from }
@@ -47,6 +48,11 @@ fn any_value(edit rng: Rng, record: Record) -> Identifier {
 
 pub fn Review.plan(self) -> Plan {
   resolve_with_answers(Policy(@world.kinds), @world.stored, @world.batch, @answers)
+}
+
+pub fn refusal(review: Review) -> InvalidAnswer? {
+  _ = review.plan() catch InvalidAnswer(flaw) { return flaw }
+  none
 }
 
 pub fn ids_in(answer: Answer) -> List<Text> {

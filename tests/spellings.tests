@@ -1,0 +1,111 @@
+// The random imports and answers in mixed case, and a plain version of what ignoring case means.
+
+import idmatch { Identifier, Policy, identifiers_to_look_up }
+import random { Rng }
+import ./reviews { Review, refusal, reviews_from }
+
+const capitals = "ABCDEFGHIJKLMNOPQRSTUVWXYZ"
+const small_letters = "abcdefghijklmnopqrstuvwxyz"
+
+// Some of these should be refused, since two spellings of a kind that's compared exactly mismatch.
+pub fn mixed_case_reviews_from(seed: u64) -> List<Review> {
+  var rng = random.new(seed), reviews = reviews_from(seed)
+  for edit review in reviews {
+    for edit kind in review.world.kinds { kind.ignores_case = rng.below(3) > 0 }
+    review.rewrite(each => in_random_case(edit rng, with_letters(each.value)))
+  }
+
+  reviews
+}
+
+// "_" sorts between the capitals and the small letters.
+fn with_letters(number: Str) -> Text {
+  number
+    .replace("0", "na")
+    .replace("1", "z")
+    .replace("2", "a")
+    .replace("3", "_b")
+    .replace("4", "éa")
+    .replace("5", "Éa")
+}
+
+fn in_random_case(edit rng: Rng, value: Str) -> Text {
+  Text.from_chars(value.char_list().map(char => {
+    if rng.below(2) == 0 {
+      translated(char, capitals, small_letters)
+    } else {
+      translated(char, small_letters, capitals)
+    }
+  }))
+}
+
+fn translated(char: Char, before: Str, after: Str) -> Char {
+  if before.char_list().find(char) is some(at) { after.char_list()[at] } else { char }
+}
+
+fn Review.ignores_case_of(self, identifier: Identifier) -> Bool {
+  @world.kinds.any(kind => kind.name == identifier.kind and kind.ignores_case)
+}
+
+fn Review.reading_of(self, identifier: Identifier) -> Text {
+  if not @ignores_case_of(identifier) { return identifier.value }
+  Text.from_chars(
+    identifier.value.char_list().map(char => translated(char, capitals, small_letters))
+  )
+}
+
+// What a caller would pass who lower-cased the values themselves, and had them compared exactly.
+pub fn lowered_by_hand(review: Review) -> Review {
+  var lowered = copy review
+  lowered.rewrite(each => review.reading_of(each))
+  for edit kind in lowered.world.kinds { kind.ignores_case = false }
+  lowered
+}
+
+// Replaces each value in the policy, the store, the batch and the strikes.
+fn Review.rewrite(edit self, spelling: fn(Identifier) -> Text) {
+  for edit kind in @world.kinds {
+    kind.meaningless = kind.meaningless.map(value => spelling(Identifier(kind.name, value)))
+  }
+
+  for edit entity in @world.stored {
+    for edit each in entity.identifiers { each.value = spelling(each) }
+  }
+
+  for edit row in @world.batch {
+    for edit each in row.identifiers { each.value = spelling(each) }
+  }
+
+  for edit answer in @answers {
+    if edit answer is :strike(_, _, struck) { struck.value = spelling(struck) }
+  }
+}
+
+test "changing the case of values whose kind ignores it changes no plan or refusal" (seed: u64) {
+  var rng = random.new(~seed)
+  for review in mixed_case_reviews_from(seed) {
+    var other = copy review
+    other.rewrite(each => {
+      if review.ignores_case_of(each) { in_random_case(edit rng, each.value) } else { each.value }
+    })
+
+    expect other.world.plan() == review.world.plan()
+    expect refusal(other) == refusal(review)
+    if refusal(review) is none { expect other.plan() == review.plan() }
+  }
+}
+
+test "searching the store without regard to case gives the same plan as all of it" (seed: u64) {
+  for review in mixed_case_reviews_from(seed) {
+    wanted = identifiers_to_look_up(Policy(review.world.kinds), review.world.batch)
+    rows = review.world.batch.map(row => row.id)
+    expect wanted == lowered_by_hand(review).world.held_by(rows).keys().sorted()
+
+    var loaded = copy review.world
+    loaded.stored.retain(entity => {
+      entity.identifiers.any(each => wanted.has(Identifier(each.kind, review.reading_of(each))))
+    })
+
+    expect loaded.plan() == review.world.plan()
+  }
+}
