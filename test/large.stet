@@ -34,6 +34,7 @@ fn run(
   expected: Counts,
   weaker: List<Kind> = [],
   answers: [Answer] = [],
+  ignores_case: Bool = false,
 ) {
   kinds: List<Kind> = [
     Kind { name: "account", is_single_valued: true },
@@ -42,7 +43,7 @@ fn run(
     Kind { name: "phone", can_be_shared: true },
   ]
 
-  policy = Policy(kinds + weaker)
+  policy = Policy((kinds + weaker).map(kind => Kind { ..kind, ignores_case }))
   start = Clock.monotonic()
   plan = if answers.is_empty() {
     resolve(policy, stored, batch)
@@ -151,6 +152,7 @@ fn main() {
 
   run_repairs(size)
   run_placements(size)
+  run_ignoring_case(size)
 }
 
 fn run_repairs(size: Size) {
@@ -182,4 +184,30 @@ fn run_placements(size: Size) {
 
   together = List.filled_by(size, n => Answer.place("{n}", :stored("0")))
   run("every row placed with one entity", rows, rows, Counts { updates: 1 }, answers: together)
+}
+
+fn run_ignoring_case(size: Size) {
+  half = size / 2
+  contacts = List.filled_by(size, contact)
+  var rows = List.filled_by(size, n => contact(n + half))
+  for edit row in rows {
+    for edit each in row.identifiers { each.value = each.value.upper_ascii() }
+  }
+
+  half_new = Counts { creations: half, updates: size - half }
+  run("contacts in capitals, half of them new", contacts, rows, half_new, ignores_case: true)
+
+  answers = List.filled_by(
+    size,
+    n => Answer.strike(:stored, "{n}", Identifier("email", "{n}@Home.Example")),
+  )
+  each_repaired = Counts { ..half_new, repairs: size }
+  run(
+    "those with a strike on every entity",
+    contacts,
+    rows,
+    each_repaired,
+    answers: answers,
+    ignores_case: true,
+  )
 }
