@@ -53,11 +53,14 @@ pub type Match = pools.Match
 // It fails if either list repeats an id, or has a value of a kind that the policy doesn't rank.
 pub fn resolve(policy: Policy, stored: [Record], batch: [Record]) -> Plan fails InvalidRecord {
   // promises.stet spells these out, and README.md has them in plain words.
-  spec input = Input { policy, stored, batch }
+  spec input = Input.as_read(policy, stored, batch)
 
   claim succeeds == (records.are_valid(policy, stored) and records.are_valid(policy, batch))
   claim if succeeds { result.keeps_single_values(policy) }
-  claim if succeeds { result.respects_mismatches(policy, stored, batch) }
+  claim if succeeds {
+    result.respects_mismatches(policy, input.stored, input.batch)
+  }
+
   claim if succeeds { shows_no_answers(result) }
   claim if succeeds { input.is_accounted_for(result) }
   claim if succeeds { input.is_divided_by(result) }
@@ -110,7 +113,7 @@ pub fn resolve_with_answers(
   answers: [Answer],
 ) -> Plan fails InvalidRecord | InvalidAnswer {
   // review_promises.stet spells these out.
-  spec review = Review { input: Input { policy, stored, batch }, answers }
+  spec review = Review.as_read(policy, stored, batch, answers)
 
   claim if answers.is_empty() {
     succeeds == (records.are_valid(policy, stored) and records.are_valid(policy, batch))
@@ -160,7 +163,8 @@ pub fn resolve_with_answers(
 pub fn identifiers_to_look_up(policy: Policy, batch: [Record]) -> List<Identifier> {
   claim every value: Identifier {
     result.has(value)
-      == (policy.is_meaningful(value) and any record in batch { record.identifiers.has(value) })
+      == (policy.is_meaningful(value)
+        and any record in batch { record.as_read(policy).identifiers.has(value) })
   }
 
   identifiers.distinct(batch.flat_map(record => record.cleaned(policy).identifiers))

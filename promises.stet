@@ -6,9 +6,15 @@ import ./matching/identifier { Identifier }
 import ./matching/plan { Creation, Plan, Reason, Withheld }
 import ./matching/policy { Policy }
 import ./matching/pool { Match }
-import ./matching/record { Name, Record }
+import ./matching/record { Name, Record, as_read }
 
 pub spec data Input { policy: Policy, stored: List<Record>, batch: List<Record> }
+
+// What's claimed of a plan is about this input, where two spellings of a value are one if its kind
+// ignores case.
+pub spec fn Input.as_read(policy: Policy, stored: [Record], batch: [Record]) -> Input {
+  Input { policy, stored: as_read(policy, stored), batch: as_read(policy, batch) }
+}
 
 pub spec fn Input.has(self, name: Name) -> Bool {
   any record in if name.source is :batch { @batch } else { @stored } { record.id == name.id }

@@ -3,10 +3,11 @@
 
 import ./idmatch { Answer, Policy, Record, resolve, resolve_with_answers }
 import ./matching/answer { canonical_answers, have_one_order }
-import ./matching/record { Name, canonical }
+import ./matching/record { Name, as_read, canonical }
 import ./promises { Input, are_grouped_alike, differ_only_in_ids, goes_through }
 import ./proofs/clean { clean_plan_has_no_objection }
 import ./proofs/renaming { plans_are_grouped_alike }
+import ./proofs/respelling
 import ./reviewing { apply_answers }
 
 pub proof fn order_is_ignored(
@@ -43,7 +44,15 @@ pub proof fn ids_are_ignored(
 
   if resolve(policy, stored, batch) returns plan {
     if resolve(policy, stored, shuffled) returns other {
-      plans_are_grouped_alike(Input { policy, stored, batch }, plan, renamed, shuffled, other)
+      respelling.reading_keeps_the_names(policy, batch, stored)
+      respelling.reading_keeps_the_names(policy, renamed, stored)
+      plans_are_grouped_alike(
+        Input.as_read(policy, stored, batch),
+        plan,
+        as_read(policy, renamed),
+        as_read(policy, shuffled),
+        other,
+      )
     }
   }
 }
@@ -62,6 +71,8 @@ pub proof fn meaningless_values_are_ignored(
     identical(resolve(policy, other_stored, other_batch), plan)
   }
 
+  are_cleaned_alike(policy, stored, other_stored)
+  are_cleaned_alike(policy, batch, other_batch)
   have_one_canonical_form(policy, stored, other_stored)
   have_one_canonical_form(policy, batch, other_batch)
 }
@@ -73,12 +84,12 @@ pub proof fn clean_import_goes_through(
   batch: [Record],
   people: [List<Name>],
 ) {
-  require Input { policy, stored, batch }.describes(people)
+  require Input.as_read(policy, stored, batch).describes(people)
 
   claim if resolve(policy, stored, batch) returns plan { goes_through(plan, people) }
 
   if resolve(policy, stored, batch) returns plan {
-    clean_plan_has_no_objection(plan, Input { policy, stored, batch }, people)
+    clean_plan_has_no_objection(plan, Input.as_read(policy, stored, batch), people)
   }
 }
 
@@ -116,6 +127,8 @@ pub proof fn meaningless_values_are_ignored_with_answers(
     identical(resolve_with_answers(policy, other_stored, other_batch, answers), plan)
   }
 
+  are_cleaned_alike(policy, stored, other_stored)
+  are_cleaned_alike(policy, batch, other_batch)
   have_one_canonical_form(policy, stored, other_stored)
   have_one_canonical_form(policy, batch, other_batch)
   answers_are_applied_alike(policy, stored, batch, answers, other_stored, other_batch, answers)
@@ -133,6 +146,18 @@ spec fn mean_the_same(policy: Policy, a: [Record], b: [Record]) -> Bool {
     a[i].id == b[i].id
       and a[i].identifiers.filter(each => policy.is_meaningful(each))
         == b[i].identifiers.filter(each => policy.is_meaningful(each))
+  }
+}
+
+proof fn are_cleaned_alike(policy: Policy, a: [Record], b: [Record]) {
+  require mean_the_same(policy, a, b)
+
+  claim a.map(each => each.cleaned(policy)) == b.map(each => each.cleaned(policy))
+
+  prove every i in 0..a.size { a[i].cleaned(policy) == b[i].cleaned(policy) } by {
+    respelling.cleaning_can_come_first(policy, a[i].identifiers)
+    respelling.cleaning_can_come_first(policy, b[i].identifiers)
+    respelling.cleaning_goes_by_the_reading(policy, a[i], b[i])
   }
 }
 

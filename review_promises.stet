@@ -5,10 +5,23 @@ import ./matching/answer { Answer, Person }
 import ./matching/decision { Decision, decisions }
 import ./matching/identifier { Identifier }
 import ./matching/plan { Plan, Repair }
+import ./matching/policy { Policy }
 import ./matching/record { Name, Record }
 import ./promises { Input }
 
 pub spec data Review { input: Input, answers: List<Answer> }
+
+pub spec fn Review.as_read(
+  policy: Policy,
+  stored: [Record],
+  batch: [Record],
+  answers: [Answer],
+) -> Review {
+  Review {
+    input: Input.as_read(policy, stored, batch),
+    answers: answers.map(each => each.as_read(policy)),
+  }
+}
 
 pub spec fn entity_named(id: Text) -> Name { Name { source: :stored, id } }
 

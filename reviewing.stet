@@ -8,7 +8,6 @@ import ./matching/policy { Policy }
 import ./matching/pool { Pool }
 import ./matching/record { InvalidRecord, Record, are_valid, canonical, has_id }
 import ./matching/repairing { check_single_values, repaired, repairs_of }
-import ./promises { Input }
 import ./proofs/heeding
 import ./proofs/mending { Reading }
 import ./proofs/run { is_pool_of }
@@ -23,7 +22,7 @@ pub fn apply_answers(
   batch: [Record],
   answers: [Answer],
 ) -> Reviewed fails InvalidRecord | InvalidAnswer {
-  spec review = Review { input: Input { policy, stored, batch }, answers }
+  spec review = Review.as_read(policy, stored, batch, answers)
 
   claim if succeeds { result.follows(review) }
   claim if succeeds {

@@ -81,14 +81,28 @@ pub fn Answers.new(answers: [Answer]) -> Answers {
 // Respells the struck values as the records' are. It also sorts the answers, so that their order
 // can't decide which of two mistakes is reported.
 pub fn canonical_answers(policy: Policy, answers: [Answer]) -> List<Answer> {
+  claim every answer: Answer {
+    result.has(answer) == answers.map(each => each.as_read(policy)).has(answer)
+  }
+
   var respelled = answers.map(answer => answer.respelled(policy))
   respelled.sort_by(answer => answer.sort_key())
   respelled
 }
 
 fn Answer.respelled(self, policy: Policy) -> Answer {
+  claim result == @as_read(policy)
+
   :strike(source, id, value) = self else return self
   :strike(source, id, policy.respelled(value))
+}
+
+pub spec fn Answer.as_read(self, policy: Policy) -> Answer {
+  if self is :strike(source, id, value) {
+    :strike(source, id, policy.reading_of(value))
+  } else {
+    self
+  }
 }
 
 pub proof fn have_one_order(policy: Policy, answers: [Answer], shuffled: [Answer]) {

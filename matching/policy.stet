@@ -1,6 +1,7 @@
 // What the user says about each kind of identifier.
 
 import ./identifier { Identifier }
+import ./letter_case { lowered, lowering_changes_only_case }
 
 pub data Kind {
   name: Text,
@@ -33,10 +34,20 @@ pub type Policy {
   claim every identifier: Identifier {
     @meaningless.has(identifier) == declares(@kinds, identifier)
   }
+  claim every name: Text { @ignoring_case.has(name) == ignores_case(@kinds, name) }
+
+spec fn ignores_case(kinds: [Kind], name: Text) -> Bool {
+  any kind in kinds { kind.name == name and kind.ignores_case }
+}
+
+spec fn Kind.reading_of(self, value: Text) -> Text {
+  if @ignores_case { lowered(value) } else { value }
+}
 
 spec fn declares(kinds: [Kind], identifier: Identifier) -> Bool {
   any kind in kinds {
-    kind.name == identifier.kind and kind.meaningless.has(identifier.value)
+    kind.name == identifier.kind
+      and any value in kind.meaningless { kind.reading_of(value) == identifier.value }
   }
 }
 
@@ -57,7 +68,8 @@ pub fn Policy.new(take kinds: List<Kind>) -> Policy fails RepeatedKind {
       invariant every each: Identifier {
         meaningless.has(each)
           == (declares(kinds[..rank], each)
-            or (each.kind == kind.name and kind.meaningless[..at].has(each.value)))
+            or (each.kind == kind.name
+              and any done in kind.meaningless[..at] { kind.reading_of(done) == each.value }))
       }
 
       meaningless.add(
@@ -82,13 +94,23 @@ pub fn Policy.can_be_shared(self, name: Str) -> Bool {
 
 // The one spelling in which an identifier is compared and reported.
 pub fn Policy.respelled(self, take identifier: Identifier) -> Identifier {
+  claim result == @reading_of(old identifier)
+
   if @ignoring_case.has(identifier.kind) { identifier.value = identifier.value.lower_ascii() }
   identifier
 }
 
+pub spec fn Policy.reading_of(self, identifier: Identifier) -> Identifier {
+  if ignores_case(@kinds, identifier.kind) {
+    Identifier { ..identifier, value: lowered(identifier.value) }
+  } else {
+    identifier
+  }
+}
+
 // A blank value needs no declaration, or every empty cell of an import would link to the others.
 pub fn Policy.is_meaningful(self, identifier: Identifier) -> Bool {
-  claim result == not (identifier.value.is_blank() or declares(@kinds, identifier))
+  claim result == not (identifier.value.is_blank() or declares(@kinds, @reading_of(identifier)))
 
   if identifier.value.is_blank() { return false }
 
@@ -118,4 +140,16 @@ pub spec fn Policy.links_by(self, identifier: Identifier) -> Bool {
 // The strongest kind has rank 0.
 pub spec fn Policy.rank_of(self, identifier: Identifier) -> Int {
   @kinds.find_where(kind => kind.name == identifier.kind) else @kinds.size
+}
+
+pub proof fn reading_keeps_the_meaning(policy: Policy) {
+  claim every each: Identifier {
+    policy.is_meaningful(policy.reading_of(each)) == policy.is_meaningful(each)
+  }
+
+  prove every text: Text {
+    lowered(lowered(text)) == lowered(text) and lowered(text).is_blank() == text.is_blank()
+  } by {
+    lowering_changes_only_case(text)
+  }
 }

@@ -1,7 +1,7 @@
 // Records as the caller gives them, and the canonical form that they're matched in.
 
 import ./identifier { Identifier, distinct }
-import ./policy { Policy }
+import ./policy { Policy, reading_keeps_the_meaning }
 
 // An incoming record or a stored entity. The id only names it, and is never matched.
 pub data Record { id: Text, identifiers: List<Identifier> }
@@ -50,10 +50,11 @@ pub fn canonical(policy: Policy, records: [Record]) -> List<Record> {
   }
 
   claim is_canonical(policy, result)
-  claim are_cleaned(policy, result, records)
+  claim are_cleaned(policy, result, as_read(policy, records))
   claim result.all_distinct(record => record.id) == records.all_distinct(record => record.id)
   claim are_valid(policy, result) == are_valid(policy, records)
 
+  proof reading_keeps_validity(policy, records)
   var cleaned = records.map(record => record.cleaned(policy))
   cleaned.sort_by(record => record.id)
   cleaned
@@ -62,12 +63,33 @@ pub fn canonical(policy: Policy, records: [Record]) -> List<Record> {
 pub fn Record.cleaned(self, policy: Policy) -> Record {
   claim result.id == @id, result.identifiers.all_distinct(each => each)
   claim every each: Identifier {
-    result.identifiers.has(each) == (@identifiers.has(each) and policy.is_meaningful(each))
+    result.identifiers.has(each)
+      == (@as_read(policy).identifiers.has(each) and policy.is_meaningful(each))
   }
 
+  claim result.identifiers
+    == distinct(@as_read(policy).identifiers.filter(each => policy.is_meaningful(each)))
+
   var identifiers = @identifiers.map(identifier => policy.respelled(identifier))
+  prove identifiers == @as_read(policy).identifiers
   identifiers.retain(identifier => policy.is_meaningful(identifier))
+  prove identifiers == @as_read(policy).identifiers.filter(each => policy.is_meaningful(each))
   Record { id: @id, identifiers: distinct(identifiers) }
+}
+
+// The records with each value in lower case if its kind ignores case, and nothing else changed.
+pub spec fn as_read(policy: Policy, records: [Record]) -> List<Record> {
+  records.map(record => record.as_read(policy))
+}
+
+pub spec fn Record.as_read(self, policy: Policy) -> Record {
+  Record { id: @id, identifiers: @identifiers.map(each => policy.reading_of(each)) }
+}
+
+proof fn reading_keeps_validity(policy: Policy, records: [Record]) {
+  claim are_valid(policy, as_read(policy, records)) == are_valid(policy, records)
+
+  reading_keeps_the_meaning(policy)
 }
 
 // Whether these are the originals in some order, each with just its meaningful identifiers.
