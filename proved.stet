@@ -1,7 +1,10 @@
 // Laws that compare two calls of `resolve` or `resolve_with_answers`, or suppose something of the
 // input. This file is only here for its proofs.
 
-import ./idmatch { Answer, Policy, Record, resolve, resolve_with_answers }
+import ./case_promises {
+  are_one_value, are_respelled, has_no_capitals, kind_ignores_case, strikes_are_respelled,
+}
+import ./idmatch { Answer, Identifier, Policy, Record, resolve, resolve_with_answers }
 import ./matching/answer { canonical_answers, have_one_order }
 import ./matching/record { Name, as_read, canonical }
 import ./promises { Input, are_grouped_alike, differ_only_in_ids, goes_through }
@@ -139,6 +142,62 @@ pub proof fn no_answers_change_nothing(policy: Policy, stored: [Record], batch: 
   claim if resolve(policy, stored, batch) returns plan {
     if resolve_with_answers(policy, stored, batch, []) returns same { identical(same, plan) }
   }
+}
+
+// Rule 12. Changing the case of values whose kind ignores it changes nothing in the plan.
+pub proof fn case_is_ignored(
+  policy: Policy,
+  stored: [Record],
+  batch: [Record],
+  other_stored: [Record],
+  other_batch: [Record],
+) {
+  require are_respelled(policy, stored, other_stored), are_respelled(policy, batch, other_batch)
+
+  claim if resolve(policy, stored, batch) returns plan {
+    identical(resolve(policy, other_stored, other_batch), plan)
+  }
+
+  respelling.records_are_read_alike(policy, stored, other_stored)
+  respelling.records_are_read_alike(policy, batch, other_batch)
+  have_one_canonical_form(policy, stored, other_stored)
+  have_one_canonical_form(policy, batch, other_batch)
+}
+
+pub proof fn case_is_ignored_with_answers(
+  policy: Policy,
+  stored: [Record],
+  batch: [Record],
+  answers: [Answer],
+  other_stored: [Record],
+  other_batch: [Record],
+  other_answers: [Answer],
+) {
+  require are_respelled(policy, stored, other_stored), are_respelled(policy, batch, other_batch)
+  require strikes_are_respelled(policy, answers, other_answers)
+
+  claim if resolve_with_answers(policy, stored, batch, answers) returns plan {
+    identical(resolve_with_answers(policy, other_stored, other_batch, other_answers), plan)
+  }
+
+  respelling.records_are_read_alike(policy, stored, other_stored)
+  respelling.records_are_read_alike(policy, batch, other_batch)
+  respelling.answers_are_read_alike(policy, answers, other_answers)
+  have_one_canonical_form(policy, stored, other_stored)
+  have_one_canonical_form(policy, batch, other_batch)
+  answers_are_applied_alike(
+    policy, stored, batch, answers, other_stored, other_batch, other_answers,
+  )
+}
+
+// The other claims are about values as they're read. Reading never makes one of two different
+// values, and leaves a value alone unless its kind ignores case.
+pub proof fn reading_changes_only_case(policy: Policy, a: Identifier, b: Identifier) {
+  claim (policy.reading_of(a) == policy.reading_of(b)) == are_one_value(policy, a, b)
+  claim are_one_value(policy, a, policy.reading_of(a))
+  claim if kind_ignores_case(policy, a) { has_no_capitals(policy.reading_of(a).value) }
+
+  respelling.spellings_are_read_alike(policy, a, b)
 }
 
 spec fn mean_the_same(policy: Policy, a: [Record], b: [Record]) -> Bool {

@@ -1,5 +1,7 @@
 // Why the laws in proved.stet hold of the records as the caller spelled them.
 
+import ../case_promises { are_one_value, are_respelled, is_respelled, strikes_are_respelled }
+import ../matching/answer { Answer, canonical_answers }
 import ../matching/identifier { Identifier }
 import ../matching/policy { Policy, reading_keeps_the_meaning }
 import ../matching/record { Record, as_read }
@@ -23,4 +25,42 @@ pub proof fn cleaning_goes_by_the_reading(policy: Policy, a: Record, b: Record) 
     == b.as_read(policy).identifiers.filter(each => policy.is_meaningful(each))
 
   claim a.cleaned(policy) == b.cleaned(policy)
+}
+
+pub proof fn spellings_are_read_alike(policy: Policy, a: Identifier, b: Identifier) {
+  claim (policy.reading_of(a) == policy.reading_of(b)) == are_one_value(policy, a, b)
+}
+
+pub proof fn records_are_read_alike(policy: Policy, a: [Record], b: [Record]) {
+  require are_respelled(policy, a, b)
+
+  claim a.map(each => each.cleaned(policy)) == b.map(each => each.cleaned(policy))
+
+  prove every i in 0..a.size { a[i].cleaned(policy) == b[i].cleaned(policy) } by {
+    record_is_read_alike(policy, a[i], b[i])
+  }
+}
+
+proof fn record_is_read_alike(policy: Policy, a: Record, b: Record) {
+  require is_respelled(policy, a, b)
+
+  claim a.as_read(policy) == b.as_read(policy)
+
+  prove every at, value in a.identifiers {
+    policy.reading_of(value) == policy.reading_of(b.identifiers[at])
+  } by {
+    spellings_are_read_alike(policy, value, b.identifiers[at])
+  }
+}
+
+pub proof fn answers_are_read_alike(policy: Policy, a: [Answer], b: [Answer]) {
+  require strikes_are_respelled(policy, a, b)
+
+  claim canonical_answers(policy, a) == canonical_answers(policy, b)
+
+  prove every i in 0..a.size { a[i].as_read(policy) == b[i].as_read(policy) } by {
+    if a[i] is :strike(_, _, value) and b[i] is :strike(_, _, other) {
+      spellings_are_read_alike(policy, value, other)
+    }
+  }
 }
