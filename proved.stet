@@ -4,7 +4,7 @@
 import ./case_promises {
   are_one_value, are_respelled, has_no_capitals, kind_ignores_case, strikes_are_respelled,
 }
-import ./idmatch { Answer, Identifier, Policy, Record, resolve, resolve_with_answers }
+import ./idmatch { Answer, Identifier, Kind, Policy, Record, resolve, resolve_with_answers }
 import ./matching/answer { canonical_answers, have_one_order }
 import ./matching/record { Name, as_read, canonical }
 import ./promises { Input, are_grouped_alike, differ_only_in_ids, goes_through }
@@ -198,6 +198,25 @@ pub proof fn reading_changes_only_case(policy: Policy, a: Identifier, b: Identif
   claim if kind_ignores_case(policy, a) { has_no_capitals(policy.reading_of(a).value) }
 
   respelling.spellings_are_read_alike(policy, a, b)
+}
+
+// Rule 3 holds however a meaningless value is declared, and however a record spells it.
+pub proof fn each_spelling_is_meaningless(
+  policy: Policy,
+  kind: Kind,
+  declared: Text,
+  value: Identifier,
+) {
+  require policy.kinds.has(kind), kind.meaningless.has(declared)
+  require are_one_value(policy, Identifier { kind: kind.name, value: declared }, value)
+
+  claim not policy.is_meaningful(value)
+
+  respelling.spellings_are_read_alike(
+    policy,
+    Identifier { kind: kind.name, value: declared },
+    value,
+  )
 }
 
 spec fn mean_the_same(policy: Policy, a: [Record], b: [Record]) -> Bool {
