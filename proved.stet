@@ -75,7 +75,7 @@ pub proof fn meaningless_values_are_ignored(
   }
 
   are_cleaned_alike(policy, stored, other_stored)
-  are_cleaned_alike(policy, batch, other_batch)
+  are_cleaned_alike(policy, batch, other_batch)  // And so is the batch.
   have_one_canonical_form(policy, stored, other_stored)
   have_one_canonical_form(policy, batch, other_batch)
 }
@@ -131,7 +131,7 @@ pub proof fn meaningless_values_are_ignored_with_answers(
   }
 
   are_cleaned_alike(policy, stored, other_stored)
-  are_cleaned_alike(policy, batch, other_batch)
+  are_cleaned_alike(policy, batch, other_batch)  // And so is the batch.
   have_one_canonical_form(policy, stored, other_stored)
   have_one_canonical_form(policy, batch, other_batch)
   answers_are_applied_alike(policy, stored, batch, answers, other_stored, other_batch, answers)
@@ -159,7 +159,7 @@ pub proof fn case_is_ignored(
   }
 
   respelling.records_are_read_alike(policy, stored, other_stored)
-  respelling.records_are_read_alike(policy, batch, other_batch)
+  respelling.records_are_read_alike(policy, batch, other_batch)  // And so is the batch.
   have_one_canonical_form(policy, stored, other_stored)
   have_one_canonical_form(policy, batch, other_batch)
 }
@@ -181,7 +181,7 @@ pub proof fn case_is_ignored_with_answers(
   }
 
   respelling.records_are_read_alike(policy, stored, other_stored)
-  respelling.records_are_read_alike(policy, batch, other_batch)
+  respelling.records_are_read_alike(policy, batch, other_batch)  // And so is the batch.
   respelling.answers_are_read_alike(policy, answers, other_answers)
   have_one_canonical_form(policy, stored, other_stored)
   have_one_canonical_form(policy, batch, other_batch)
@@ -196,8 +196,6 @@ pub proof fn reading_changes_only_case(policy: Policy, a: Identifier, b: Identif
   claim (policy.reading_of(a) == policy.reading_of(b)) == are_one_value(policy, a, b)
   claim are_one_value(policy, a, policy.reading_of(a))
   claim if kind_ignores_case(policy, a) { has_no_capitals(policy.reading_of(a).value) }
-
-  respelling.spellings_are_read_alike(policy, a, b)
 }
 
 // Rule 3 holds however a meaningless value is declared, and however a record spells it.
@@ -234,8 +232,6 @@ proof fn are_cleaned_alike(policy: Policy, a: [Record], b: [Record]) {
 
   prove every i in 0..a.size { a[i].cleaned(policy) == b[i].cleaned(policy) } by {
     respelling.cleaning_can_come_first(policy, a[i].identifiers)
-    respelling.cleaning_can_come_first(policy, b[i].identifiers)
-    respelling.cleaning_goes_by_the_reading(policy, a[i], b[i])
   }
 }
 

@@ -96,7 +96,6 @@ fn contradictions(
   for kind in policy.kinds {
     if kind.is_single_valued and held.count(identifier => identifier.kind == kind.name) > 1 {
       values = held.filter(identifier => identifier.kind == kind.name)
-      prove values.size > 1 and policy.is_mismatch(values[0], values[1])
       prove is_reason_for(:several_values(values), policy, placements, group)
       reasons.push(:several_values(values))
     }

@@ -1,7 +1,6 @@
 // What the user says about each kind of identifier.
 
 import ./identifier { Identifier }
-import ./letter_case { lowered, lowering_changes_only_case }
 
 pub data Kind {
   name: Text,
@@ -37,14 +36,16 @@ pub type Policy {
   claim every name: Text { @ignoring_case.has(name) == ignores_case(@kinds, name) }
 
 spec fn ignores_case(kinds: [Kind], name: Text) -> Bool {
+  opaque
   any kind in kinds { kind.name == name and kind.ignores_case }
 }
 
 spec fn Kind.reading_of(self, value: Text) -> Text {
-  if @ignores_case { lowered(value) } else { value }
+  if @ignores_case { value.lower_ascii() } else { value }
 }
 
 spec fn declares(kinds: [Kind], identifier: Identifier) -> Bool {
+  opaque
   any kind in kinds {
     kind.name == identifier.kind
       and any value in kind.meaningless { kind.reading_of(value) == identifier.value }
@@ -72,9 +73,8 @@ pub fn Policy.new(take kinds: List<Kind>) -> Policy fails RepeatedKind {
               and any done in kind.meaningless[..at] { kind.reading_of(done) == each.value }))
       }
 
-      meaningless.add(
-        Identifier(kind.name, if kind.ignores_case { value.lower_ascii() } else { value })
-      )
+      spelling = if kind.ignores_case { value.lower_ascii() } else { value }
+      meaningless.add(Identifier(kind.name, spelling))
     }
   }
 
@@ -101,8 +101,9 @@ pub fn Policy.respelled(self, take identifier: Identifier) -> Identifier {
 }
 
 pub spec fn Policy.reading_of(self, identifier: Identifier) -> Identifier {
+  opaque
   if ignores_case(@kinds, identifier.kind) {
-    Identifier { ..identifier, value: lowered(identifier.value) }
+    Identifier { ..identifier, value: identifier.value.lower_ascii() }
   } else {
     identifier
   }
@@ -148,8 +149,7 @@ pub proof fn reading_keeps_the_meaning(policy: Policy) {
   }
 
   prove every text: Text {
-    lowered(lowered(text)) == lowered(text) and lowered(text).is_blank() == text.is_blank()
-  } by {
-    lowering_changes_only_case(text)
+    lower = text.lower_ascii()
+    lower.lower_ascii() == lower and lower.is_blank() == text.is_blank()
   }
 }

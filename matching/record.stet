@@ -1,7 +1,7 @@
 // Records as the caller gives them, and the canonical form that they're matched in.
 
 import ./identifier { Identifier, distinct }
-import ./policy { Policy, reading_keeps_the_meaning }
+import ./policy { Policy }
 
 // An incoming record or a stored entity. The id only names it, and is never matched.
 pub data Record { id: Text, identifiers: List<Identifier> }
@@ -57,6 +57,9 @@ pub fn canonical(policy: Policy, records: [Record]) -> List<Record> {
   proof reading_keeps_validity(policy, records)
   var cleaned = records.map(record => record.cleaned(policy))
   cleaned.sort_by(record => record.id)
+
+  // Validity carries over in two stages: reading, and then cleaning.
+  proof cleaning_keeps_validity(policy, cleaned, as_read(policy, records))
   cleaned
 }
 
@@ -88,8 +91,13 @@ pub spec fn Record.as_read(self, policy: Policy) -> Record {
 
 proof fn reading_keeps_validity(policy: Policy, records: [Record]) {
   claim are_valid(policy, as_read(policy, records)) == are_valid(policy, records)
+}
 
-  reading_keeps_the_meaning(policy)
+proof fn cleaning_keeps_validity(policy: Policy, records: [Record], originals: [Record]) {
+  require are_cleaned(policy, records, originals)
+  require records.all_distinct(record => record.id) == originals.all_distinct(record => record.id)
+
+  claim are_valid(policy, records) == are_valid(policy, originals)
 }
 
 // Whether these are the originals in some order, each with just its meaningful identifiers.

@@ -53,6 +53,8 @@ proof fn decision_is_plain(decision: Decision, first: Name, person: [Name], inpu
   prove every id in decision.stored { decision.names(Name { source: :stored, id }) }
   prove every reason in decision.reasons { not input.is_true_of(decision, reason) }
   prove decision.reasons.is_empty() or not input.is_true_of(decision, decision.reasons[0])
+
+  // Naming a withheld value keeps the search short.
   prove decision.withheld.is_empty()
     or input.any_holds(decision.records, decision.stored, decision.withheld[0].disputed.identifier)
 }

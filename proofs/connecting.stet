@@ -97,8 +97,13 @@ proof fn links_connect(case: Case) {
     prove every (member, finding) in case.linker.findings {
       if finding.ruling is :link { pool.is_on_one_side(part, finding.evidence.identifier) }
     } by {
+      // A link's holders are all in its own group.
+      prove case.linker.is_true(member, finding)
+
+      // A link of this group is one that its decision lists.
       prove if case.linker.are_together(member, case.member) {
         case.group.findings.has(finding)
+          and (any link in case.decision.links { link.identifier == finding.evidence.identifier })
           and case.input.is_on_one_side(side, finding.evidence.identifier)
       }
     }

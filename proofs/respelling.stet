@@ -19,14 +19,6 @@ pub proof fn cleaning_can_come_first(policy: Policy, values: [Identifier]) {
   if values.size > 0 { cleaning_can_come_first(policy, values[..values.size - 1]) }
 }
 
-pub proof fn cleaning_goes_by_the_reading(policy: Policy, a: Record, b: Record) {
-  require a.id == b.id
-  require a.as_read(policy).identifiers.filter(each => policy.is_meaningful(each))
-    == b.as_read(policy).identifiers.filter(each => policy.is_meaningful(each))
-
-  claim a.cleaned(policy) == b.cleaned(policy)
-}
-
 pub proof fn spellings_are_read_alike(policy: Policy, a: Identifier, b: Identifier) {
   claim (policy.reading_of(a) == policy.reading_of(b)) == are_one_value(policy, a, b)
 }
@@ -45,12 +37,6 @@ proof fn record_is_read_alike(policy: Policy, a: Record, b: Record) {
   require is_respelled(policy, a, b)
 
   claim a.as_read(policy) == b.as_read(policy)
-
-  prove every at, value in a.identifiers {
-    policy.reading_of(value) == policy.reading_of(b.identifiers[at])
-  } by {
-    spellings_are_read_alike(policy, value, b.identifiers[at])
-  }
 }
 
 pub proof fn answers_are_read_alike(policy: Policy, a: [Answer], b: [Answer]) {
@@ -58,9 +44,5 @@ pub proof fn answers_are_read_alike(policy: Policy, a: [Answer], b: [Answer]) {
 
   claim canonical_answers(policy, a) == canonical_answers(policy, b)
 
-  prove every i in 0..a.size { a[i].as_read(policy) == b[i].as_read(policy) } by {
-    if a[i] is :strike(_, _, value) and b[i] is :strike(_, _, other) {
-      spellings_are_read_alike(policy, value, other)
-    }
-  }
+  prove every i in 0..a.size { a[i].as_read(policy) == b[i].as_read(policy) }
 }
