@@ -14,13 +14,13 @@ fn main() {
   // The strongest kind comes first.
   policy = Policy([
     Kind { name: "account", is_single_valued: true, meaningless: ["0000"] },
-    Kind { name: "email" },
+    Kind { name: "email", ignores_case: true },
     Kind { name: "phone", can_be_shared: true },
   ])
 
   stored = [Record("ann", [("account", "1001"), ("phone", "555-0101")])]
   batch = [
-    Record("row 1", [("email", "ann@example.com")]),
+    Record("row 1", [("email", "Ann@Example.com")]),
     Record("row 2", [("account", "1001"), ("email", "ann@example.com")]),
     Record("row 3", [("account", "0000"), ("email", "di@example.com"), ("phone", "555-0101")]),
     Record("row 4", [("account", "1002"), ("account", "1003")]),
@@ -42,8 +42,8 @@ review row 4: [one entity can't have account 1002 and account 1003]
 [demo/main.stet](demo/main.stet) is a longer example, which prints the evidence too.
 
 ## Using it
-- **Values are compared exactly.** Lower-case your emails and format your phone numbers first, in
-  the lists of meaningless values too.
+- **Values are compared exactly,** unless their kind [ignores case](#ignoring-letter-case). Format
+  your phone numbers first, in the lists of meaningless values too.
 - **Ids only name records,** and are never matched. `resolve` fails with `InvalidRecord` if a list
   repeats an id, or has a value of a kind that you didn't rank.
 - **You needn't load the whole store.** The entities that hold any of
@@ -64,6 +64,21 @@ review row 4: [one entity can't have account 1002 and account 1003]
 
 A link is a `Match`: an identifier, with the ids of the records and stored entities that hold it.
 Its text names the first five of each, and counts the rest.
+
+## Ignoring letter case
+Any kind may say `ignores_case: true`. Its values are then read in lower case, in rows, stored
+entities and strikes, and in its list of meaningless values. So two spellings are one value: they
+match, and are never a mismatch.
+
+- **Only the letters A to Z change.** É and é stay different, and ÉA is read as Éa.
+- **You must search your store without regard to case** for such a kind, since
+  `identifiers_to_look_up` gives its values in lower case. An exact search for ann@example.com would
+  miss a stored Ann@Example.com, and Ann would be created twice. If your database lower-cases É too,
+  have it lower-case both sides of the comparison.
+- **Plans and refusals give these values in lower case,** once each, and sort them that way. So an
+  update or a repair respells what its entity had. That isn't listed as `added` or `removed`, and
+  calls for no repair by itself.
+- **Ids, labels and the names of kinds** are always compared exactly.
 
 ## Answering a conflict
 Resolve the batch again with `resolve_with_answers`, and a list of what your reviewer decided:
@@ -140,8 +155,8 @@ group, or bring it into conflict. But:
   has it already.
 - A new person counts as a stored entity when a value is disputed. A group that joins a new person
   to any other person is a conflict: `placed_apart`.
-- A group with a placed row is never `ambiguous` for having only shareable values. So a new person
-  may be created with no value by which a later import could find them.
+- A group with a placed row is never `ambiguous` for having only shareable values. A new person whose
+  rows give up every value is still created, though no later import can find them by a value.
 
 ## How it decides
 Meaningless and blank values are dropped. Then the kinds are matched one at a time, strongest first.
@@ -172,6 +187,11 @@ Answers count as input too: a strike on each of a million entities about doubled
 and never otherwise. The rest holds for each call of it that returns a plan. A value is *contested*
 if those whom it leads to, along matches at least as strong, mismatch on a stronger kind.
 
+All of this section is about values as they're read, so respelling one doesn't lose or gain it. Two
+values are read as one just if they're the same, or their kind ignores case and they differ only in
+the case of A to Z. Such a kind's values are read in lower case, and each spelling of one that's
+declared meaningless is meaningless. Any other kind's values are read as they're given.
+
 **Of the store, once the creations and updates are carried out:**
 - No entity that's created or updated has two values of a single-valued kind. One that had two
   already is left as it was.
@@ -201,6 +221,8 @@ if those whom it leads to, along matches at least as strong, mismatch on a stron
 
 **Of two calls:**
 - Adding or removing meaningless values, in the batch or the store, leaves the plan the same.
+- Changing the case of A to Z in values whose kind ignores it, in the batch or the store, leaves the
+  plan the same.
 - Shuffling the batch, with each record keeping its id, leaves the plan the same.
 - Shuffling it and giving it new ids, such as row numbers, leaves each record with the same records
   and stored entities.
@@ -223,20 +245,23 @@ if those whom it leads to, along matches at least as strong, mismatch on a stron
   rows that you placed with them, and none that you placed with anyone else.
 - If every row is placed, each conflict has a mismatch among its own rows and entities.
 - Shuffling the batch or the answers, or adding or removing the records' meaningless values, leaves
-  the plan the same.
+  the plan the same. So does changing the case of A to Z in values whose kind ignores it, in rows,
+  stored entities or strikes.
 
 With no answers, it refuses just the input that `resolve` does, and a plan that it returns is the
 same as `resolve`'s, which has no repairs and nothing placed or given up.
 
-`identifiers_to_look_up` is proved to list just the batch's meaningful identifiers. The claims are in
-[idmatch.stet](idmatch.stet) and [proved.stet](proved.stet), and most of their terms are in
-[promises.stet](promises.stet) and [review_promises.stet](review_promises.stet). The proofs stop at
-the plan: you do the loading and the storing.
+`identifiers_to_look_up` is proved to list just the batch's meaningful identifiers, as they're read.
+The claims are in [idmatch.stet](idmatch.stet) and [proved.stet](proved.stet), and most of their terms
+are in [promises.stet](promises.stet), [review_promises.stet](review_promises.stet) and
+[case_promises.stet](case_promises.stet). The proofs stop at the plan: you do the loading and the
+storing.
 
 ## What's only tested
 Whole plans are compared with a slow, plain model, which shares the package's reading of the spec.
 That's done on random imports of up to 60 records and 30 stored entities, with blank and meaningless
 values, and both with random answers and without. Most of the rules above are tried on them too.
+The same imports are also compared with the model in mixed case, with some kinds ignoring it.
 These rest on those tests and on examples:
 - What becomes of a contested value. The rules above always allow it to be ambiguous, so it's only
   tested that a settled row goes ahead. The groups are proved to follow
@@ -254,6 +279,7 @@ These rest on those tests and on examples:
   or created again unless it has no meaningful identifiers.
 - Loading only the entities that were looked up, or that an answer names, gives the same plan.
 - Which answers are refused, what a refusal says, and that a repeated answer counts once.
+- Ignoring case gives just the plan or refusal that you'd get by lower-casing those values yourself.
 - Just which values are given up, and the holders that are listed for them.
 - With answers, where the unplaced rows go, and that a decision's links and reasons are right.
 
