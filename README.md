@@ -184,13 +184,18 @@ Answers count as input too: a strike on each of a million entities about doubled
 
 ## What's proved
 `resolve` refuses its input if a list repeats an id or has a meaningful value of an unranked kind,
-and never otherwise. The rest holds for each call of it that returns a plan. A value is *contested*
-if those whom it leads to, along matches at least as strong, mismatch on a stronger kind.
+and never otherwise. The next three lists hold whenever it returns a plan. "The store" is the
+entities that you passed. That a second import agrees with the first isn't proved.
 
-All of this section is about values as they're read, so respelling one doesn't lose or gain it. Two
-values are read as one just if they're the same, or their kind ignores case and they differ only in
-the case of A to Z. Such a kind's values are read in lower case, and each spelling of one that's
-declared meaningless is meaningless. Any other kind's values are read as they're given.
+Two values count as one only if they're the same, or their kind ignores case and they differ just in
+the case of A to Z. Such a kind's values are read in lower case, so respelling one doesn't lose or
+gain it, and every spelling of a meaningless one is meaningless. Other values are read as given.
+
+Some rules leave out a *contested* value, such as an email that two different accounts give. Start
+from the value's holders, and follow the batch's matches of its kind or a stronger one, leaving out
+kinds that can be shared. It's contested if those you reach have a mismatch on a stronger kind, even
+within one record. The choice to link by such a value, withhold it or make a conflict is mostly
+[only tested](#whats-only-tested).
 
 **Of the store, once the creations and updates are carried out:**
 - No entity that's created or updated has two values of a single-valued kind. One that had two
@@ -198,22 +203,23 @@ declared meaningless is meaningless. Any other kind's values are read as they're
 - The records that go into an entity never mismatch each other, or what it had. So no match, weak or
   strong, overrules a mismatch.
 - An entity that gains a value which can't be shared is then its only holder.
-- No entity loses a meaningful identifier. Each new one that its records bring is either stored or
-  reported as `withheld`, nothing else is stored, and `added` has just what it gains.
+- No entity loses a meaningful identifier, though an update drops its meaningless ones.
+- Each new identifier that an entity's records bring is either stored or reported as `withheld`.
+  Nothing else is added, and `added` has just what it gains.
 
 **Of the decisions:**
 - Each batch record is in exactly one decision, and each stored entity is in at most one.
 - A decision's `links` connect all of its records and entities. Each is a meaningful value that
   can't be shared, and lists just those who hold it, who are all in that decision.
-- Chains are followed. Everyone who holds a meaningful value of the batch is in one decision, unless
-  that value can be shared or is contested.
-- A record that goes ahead is with every stored holder of its values that can't be shared, and every
-  other record that has one and goes ahead, unless their two groups mismatch on a stronger kind. That
-  mismatch may be in a value that's withheld, or that a record in conflict lends to its entity.
-- Each conflict has a reason, and each reason is true. `several_values` lists the two or more values
-  that it has of a single-valued kind, and `several_stored` has two or more entities. `ambiguous`
-  cites a real match of its own, and either that value is contested, or each of the conflict's values
-  is shareable or contested.
+- Chains are followed. A batch record is in the same decision as everyone who has one of its
+  meaningful values, unless that value can be shared or is contested.
+- A record is only created or updated apart from someone who has one of its values if that value is
+  meaningless or can be shared, the other is a row in conflict, or their two groups mismatch on a
+  stronger kind. That mismatch may be in a value that's withheld, or lent by a row in conflict.
+- Each conflict has a reason, and each reason is true. `several_values` lists its two or more values
+  of a single-valued kind, and `several_stored` means that it has two or more entities. `ambiguous`
+  cites a real match on one of its values. That value is contested, or else the conflict has only
+  values that are contested or can be shared.
 - A withheld value is contested, and `overruled_by` is that decision's side of the stronger mismatch.
 - A clean import has no conflicts, withholds nothing and never joins two people. It's clean if
   nobody mismatches themselves or is stored twice, people have only shareable values in common, and
@@ -227,7 +233,8 @@ declared meaningless is meaningless. Any other kind's values are read as they're
 - Shuffling it and giving it new ids, such as row numbers, leaves each record with the same records
   and stored entities.
 
-**Of `resolve_with_answers`,** whatever you answer, for each call that returns a plan:
+**Of `resolve_with_answers`,** whenever it returns a plan. If you give any answers, only this list is
+proved, and it's only tested that good answers are accepted.
 - Each entity that's merged, or loses a value, is in exactly one repair, which is its survivor's. A
   repair has just the meaningful values that its entities had and that weren't struck, `removed` has
   the rest, and it removes or absorbs something.
@@ -239,19 +246,21 @@ declared meaningless is meaningless. Any other kind's values are read as they're
   is then its only holder.
 - Each new value that a creation's or update's rows bring, unless it's struck, is stored or is
   reported as withheld or given up. Nothing else is added.
-- Each row is in exactly one decision, whose `placed` has it just if you placed it. No entity is in
-  two decisions, and an absorbed one is in none.
+- Each row is in exactly one decision, whose `placed` lists just the rows in it that you placed. No
+  entity is in two decisions, and an absorbed one is in none.
 - A placed row is in a conflict or goes to the person you named. A new person's creation has all the
   rows that you placed with them, and none that you placed with anyone else.
 - If every row is placed, each conflict has a mismatch among its own rows and entities.
-- Shuffling the batch or the answers, or adding or removing the records' meaningless values, leaves
-  the plan the same. So does changing the case of A to Z in values whose kind ignores it, in rows,
-  stored entities or strikes.
+- Shuffling the answers, or the batch with each row keeping its id, leaves the plan the same. So does
+  adding or removing the records' meaningless values, or changing the case of A to Z in values whose
+  kind ignores it, in rows, stored entities or strikes.
 
 With no answers, it refuses just the input that `resolve` does, and a plan that it returns is the
 same as `resolve`'s, which has no repairs and nothing placed or given up.
 
-`identifiers_to_look_up` is proved to list just the batch's meaningful identifiers, as they're read.
+`identifiers_to_look_up` is proved to list just the batch's meaningful identifiers, in lower case
+where their kind ignores case.
+
 The claims are in [idmatch.stet](idmatch.stet) and [proved.stet](proved.stet), and most of their terms
 are in [promises.stet](promises.stet), [review_promises.stet](review_promises.stet) and
 [case_promises.stet](case_promises.stet). The proofs stop at the plan: you do the loading and the
@@ -263,11 +272,9 @@ That's done on random imports of up to 60 records and 30 stored entities, with b
 values, and both with random answers and without. Most of the rules above are tried on them too.
 The same imports are also compared with the model in mixed case, with some kinds ignoring it.
 These rest on those tests and on examples:
-- What becomes of a contested value. The rules above always allow it to be ambiguous, so it's only
-  tested that a settled row goes ahead. The groups are proved to follow
-  [matching/round.stet](matching/round.stet), but that restates the design. Which groups a value is
-  overruled for is proved, but not that the plan then withholds it from just those, and sends the
-  rest to review.
+- What becomes of a contested value: that a row which a stronger identifier has settled goes ahead,
+  and that the rest go to review. The rules above would allow a conflict for all of them. The groups
+  are proved to follow [matching/round.stet](matching/round.stet), but that restates the design.
 - A conflict lists all of its reasons, and `overruled_by` is of the strongest kind that would do.
 - A record that has only shareable values, and matches someone, is a conflict and isn't created.
 - After renumbering, a group is still a creation, an update or a conflict, as it was. The order of
@@ -276,12 +283,14 @@ These rest on those tests and on examples:
 - A row that's imported alone and stored, and has a meaningful value that can't be shared, then
   updates that entity and adds nothing.
 - If a batch is imported again, a record that went into an entity isn't put into a different one,
-  or created again unless it has no meaningful identifiers.
+  or created again unless it has no meaningful identifiers. **This can fail** for a rare batch that
+  had conflicts: see bug 1 in [REVIEWS.md](REVIEWS.md).
 - Loading only the entities that were looked up, or that an answer names, gives the same plan.
 - Which answers are refused, what a refusal says, and that a repeated answer counts once.
 - Ignoring case gives just the plan or refusal that you'd get by lower-casing those values yourself.
 - Just which values are given up, and the holders that are listed for them.
-- With answers, where the unplaced rows go, and that a decision's links and reasons are right.
+- With answers, where the unplaced rows go, which values are withheld, and that a decision's links
+  and reasons are right.
 
 That a call ends, with no panic, is only tested, on up to 50,000 records. Indexes that the compiler
 couldn't prove are checked at run time.
