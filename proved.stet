@@ -1,6 +1,7 @@
 // Laws that compare two calls of `resolve` or `resolve_with_answers`, or suppose something of the
 // input. This file is only here for its proofs.
 
+import ./blank_promises { are_blank, is_placeholder }
 import ./case_promises {
   are_one_value, are_respelled, has_no_capitals, kind_ignores_case, strikes_are_respelled,
 }
@@ -215,6 +216,26 @@ pub proof fn each_spelling_is_meaningless(
     Identifier { kind: kind.name, value: declared },
     value,
   )
+}
+
+// The other claims leave it to the policy to say which values are meaningful. This is what it says.
+pub proof fn just_blanks_and_placeholders_are_meaningless(policy: Policy, value: Identifier) {
+  claim policy.is_meaningful(value)
+    == not (are_blank(utf8_chars(value.value)) or is_placeholder(policy, value))
+}
+
+// Rule 3 holds whatever blank characters surround a meaningless value.
+pub proof fn blanks_give_no_meaning(
+  policy: Policy,
+  value: Identifier,
+  padded: Identifier,
+  before: [Int],
+  after: [Int],
+) {
+  require are_blank(before), are_blank(after), padded.kind == value.kind
+  require utf8_chars(padded.value) == before + utf8_chars(value.value) + after
+
+  claim policy.is_meaningful(padded) == policy.is_meaningful(value)
 }
 
 spec fn mean_the_same(policy: Policy, a: [Record], b: [Record]) -> Bool {

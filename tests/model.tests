@@ -6,7 +6,7 @@ import idmatch {
 }
 import random
 import ./reviews { Review, random_answer, refusal, reviews_from }
-import ./spellings { lowered_by_hand, mixed_case_reviews_from }
+import ./spellings { lowered_by_hand, mixed_case_reviews_from, padded_reviews_from }
 import ./worlds { World, worlds_from }
 
 // The ids of some batch records and stored entities, their meaningful identifiers, and what was
@@ -60,6 +60,17 @@ test "plans that ignore case agree with the plain version, given lower case" (se
     expect review.world.plan() == lowered.world.plan()
     if lowered.is_refused() {
       expect refusal(review) is not none and refusal(review) == refusal(lowered)
+    } else {
+      expect with_sorted_evidence(review.plan()) == with_sorted_evidence(expected_plan(lowered))
+    }
+  }
+}
+
+test "so do plans whose values have blanks around them" (seed: u64) {
+  for review in padded_reviews_from(seed) {
+    lowered = lowered_by_hand(review)
+    if lowered.is_refused() {
+      expect review.plan() fails InvalidAnswer(_)
     } else {
       expect with_sorted_evidence(review.plan()) == with_sorted_evidence(expected_plan(lowered))
     }

@@ -1,7 +1,9 @@
-// The random imports and answers in mixed case, and a plain version of what ignoring case means.
+// The random imports and answers in mixed case or with stray blanks, and a plain version of what
+// ignoring case means.
 
 import idmatch { Identifier, Policy, identifiers_to_look_up }
 import random { Rng }
+import ./blanks { blank_chars }
 import ./reviews { Review, refusal, reviews_from }
 
 const capitals = "ABCDEFGHIJKLMNOPQRSTUVWXYZ"
@@ -13,6 +15,19 @@ pub fn mixed_case_reviews_from(seed: u64) -> List<Review> {
   for edit review in reviews {
     for edit kind in review.world.kinds { kind.ignores_case = rng.below(3) > 0 }
     review.rewrite(each => in_random_case(edit rng, with_letters(each.value)))
+  }
+
+  reviews
+}
+
+// Any value may have blanks around it, whether it's declared, held or struck.
+pub fn padded_reviews_from(seed: u64) -> List<Review> {
+  var rng = random.new(~seed), reviews = mixed_case_reviews_from(seed)
+  for edit review in reviews {
+    // One import has few blanks to draw on, so that its padded values often match.
+    blanks = List.filled_by(2, _ => blank_chars[rng.below(blank_chars.size)])
+    ends: List<Text> = ["", "", "", "", "{blanks[0]}", Text.from_chars(blanks)]
+    review.rewrite(each => "{ends[rng.below(ends.size)]}{each.value}{ends[rng.below(ends.size)]}")
   }
 
   reviews
@@ -107,5 +122,13 @@ test "searching the store without regard to case gives the same plan as all of i
     })
 
     expect loaded.plan() == review.world.plan()
+  }
+}
+
+test "just the meaningful values are looked up, each with the blanks around it" (seed: u64) {
+  for review in padded_reviews_from(seed) {
+    rows = review.world.batch.map(row => row.id)
+    expect identifiers_to_look_up(Policy(review.world.kinds), review.world.batch)
+      == lowered_by_hand(review).world.held_by(rows).keys().sorted()
   }
 }

@@ -3,9 +3,10 @@
 
 import idmatch { Identifier, Kind, Match, Plan, Policy, Record, resolve }
 import random { Rng }
+import ./blanks { trimmed_by_hand }
 
 const small_worlds_per_seed = 20
-const blanks: List<Text> = ["", " ", "\t\r\n"]
+const blank_values: List<Text> = ["", " ", "\t\r\n"]
 
 pub data World { kinds: List<Kind>, stored: List<Record>, batch: List<Record> }
 
@@ -66,7 +67,7 @@ fn random_record(edit rng: Rng, id: Str, kinds: [Kind], lowest: Int, value_count
     }
 
     if rng.below(6) == 0 {
-      identifiers.push(Identifier(kind.name, blanks[rng.below(blanks.size)]))
+      identifiers.push(Identifier(kind.name, blank_values[rng.below(blank_values.size)]))
     }
   }
 
@@ -84,7 +85,10 @@ pub fn World.rank_of(self, identifier: Identifier) -> Int {
 }
 
 pub fn World.is_meaningful(self, identifier: Identifier) -> Bool {
-  not blanks.has(identifier.value) and not @kind_of(identifier).meaningless.has(identifier.value)
+  chars = trimmed_by_hand(identifier.value)
+  not chars.is_empty() and not @kinds.any(kind => {
+    kind.name == identifier.kind and kind.meaningless.any(each => trimmed_by_hand(each) == chars)
+  })
 }
 
 // The meaningful identifiers of the batch records and stored entities with these ids.
