@@ -6,7 +6,8 @@ None.
 ## Rules that must always hold
 1. Nobody ends up with two values of a single-valued identifier.
 2. Two people with different account numbers are never made one because something weaker matches.
-3. A value that I declared meaningless links nothing.
+3. A value that I declared meaningless links nothing and is never stored or looked up, whatever blank
+   characters surround it.
 4. Shuffling my batch doesn't change which records are grouped together. Shuffling it, with the same
    ids, or shuffling my answers leaves the plan the same.
 5. Every record that I send is decided exactly once, and I'm shown the identifiers that decided it.

@@ -44,6 +44,9 @@ review row 4: [one entity can't have account 1002 and account 1003]
 ## Using it
 - **Values are compared exactly,** unless their kind [ignores case](#ignoring-letter-case). Format
   your phone numbers first, in the lists of meaningless values too.
+- **Blanks around a placeholder don't count.** A value is meaningless if it equals one that its kind
+  declares, once blank characters are taken off both ends of each. So "n/a" covers "n/a ". Every
+  other value is compared and reported with its spaces, so "a" doesn't match "a ".
 - **Ids only name records,** and are never matched. `resolve` fails with `InvalidRecord` if a list
   repeats an id, or has a value of a kind that you didn't rank.
 - **You needn't load the whole store.** The entities that hold any of

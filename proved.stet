@@ -12,6 +12,7 @@ import ./promises { Input, are_grouped_alike, differ_only_in_ids, goes_through }
 import ./proofs/clean { clean_plan_has_no_objection }
 import ./proofs/renaming { plans_are_grouped_alike }
 import ./proofs/respelling
+import ./proofs/trimming
 import ./reviewing { apply_answers }
 
 pub proof fn order_is_ignored(
@@ -222,6 +223,10 @@ pub proof fn each_spelling_is_meaningless(
 pub proof fn just_blanks_and_placeholders_are_meaningless(policy: Policy, value: Identifier) {
   claim policy.is_meaningful(value)
     == not (are_blank(utf8_chars(value.value)) or is_placeholder(policy, value))
+
+  trimming.only_blanks_leave_nothing(utf8_chars(value.value))
+  trimming.placeholders_are_declared(policy, value)
+  trimming.trimming_can_come_first(value.value)
 }
 
 // Rule 3 holds whatever blank characters surround a meaningless value.
@@ -236,6 +241,10 @@ pub proof fn blanks_give_no_meaning(
   require utf8_chars(padded.value) == before + utf8_chars(value.value) + after
 
   claim policy.is_meaningful(padded) == policy.is_meaningful(value)
+
+  trimming.padding_comes_off(before, utf8_chars(value.value), after)
+  trimming.trimming_can_come_first(value.value)
+  trimming.trimming_can_come_first(padded.value)
 }
 
 spec fn mean_the_same(policy: Policy, a: [Record], b: [Record]) -> Bool {

@@ -1,5 +1,6 @@
 // What the user says about each kind of identifier.
 
+import ./blanks { trimmed, without_blank_ends }
 import ./identifier { Identifier }
 
 pub data Kind {
@@ -11,7 +12,8 @@ pub data Kind {
   // Different entities may hold the same value, as a household does its phone, so it links nothing.
   can_be_shared: Bool = false,
 
-  // Placeholders such as "n/a", which are treated as if they weren't there.
+  // Placeholders such as "n/a", which are treated as if they weren't there. Blank characters
+  // at the ends of one, or of a value that's compared with it, make no difference.
   meaningless: List<Text> = [],
 
   // This kind's values, meaningless ones included, are read with the letters A to Z in lower case.
@@ -31,7 +33,7 @@ pub type Policy {
 }
   claim @kinds.all_distinct(kind => kind.name)
   claim every identifier: Identifier {
-    @meaningless.has(identifier) == declares(@kinds, identifier)
+    @meaningless.has(identifier) == declares(@kinds, identifier.kind, utf8_chars(identifier.value))
   }
   claim every name: Text { @ignoring_case.has(name) == ignores_case(@kinds, name) }
 
@@ -40,15 +42,15 @@ spec fn ignores_case(kinds: [Kind], name: Text) -> Bool {
   any kind in kinds { kind.name == name and kind.ignores_case }
 }
 
-spec fn Kind.reading_of(self, value: Text) -> Text {
-  if @ignores_case { value.lower_ascii() } else { value }
+pub spec fn Kind.bare_chars(self, value: Text) -> [Int] {
+  opaque
+  without_blank_ends(utf8_chars(if @ignores_case { value.lower_ascii() } else { value }))
 }
 
-spec fn declares(kinds: [Kind], identifier: Identifier) -> Bool {
+pub spec fn declares(kinds: [Kind], name: Text, chars: [Int]) -> Bool {
   opaque
   any kind in kinds {
-    kind.name == identifier.kind
-      and any value in kind.meaningless { kind.reading_of(value) == identifier.value }
+    kind.name == name and any value in kind.meaningless { kind.bare_chars(value) == chars }
   }
 }
 
@@ -68,13 +70,21 @@ pub fn Policy.new(take kinds: List<Kind>) -> Policy fails RepeatedKind {
     for at, value in kind.meaningless {
       invariant every each: Identifier {
         meaningless.has(each)
-          == (declares(kinds[..rank], each)
-            or (each.kind == kind.name
-              and any done in kind.meaningless[..at] { kind.reading_of(done) == each.value }))
+          == (declares(kinds[..rank], each.kind, utf8_chars(each.value))
+            or (each.kind == kind.name and any done in kind.meaningless[..at] {
+              kind.bare_chars(done) == utf8_chars(each.value)
+            }))
       }
 
       spelling = if kind.ignores_case { value.lower_ascii() } else { value }
-      meaningless.add(Identifier(kind.name, spelling))
+      bare = trimmed(spelling)
+      prove every text: Text {
+        (text == bare) == (utf8_chars(text) == kind.bare_chars(value))
+      } by {
+        utf8_back(text, bare)
+      }
+
+      meaningless.add(Identifier(kind.name, bare))
     }
   }
 
@@ -109,15 +119,30 @@ pub spec fn Policy.reading_of(self, identifier: Identifier) -> Identifier {
   }
 }
 
-// A blank value needs no declaration, or every empty cell of an import would link to the others.
 pub fn Policy.is_meaningful(self, identifier: Identifier) -> Bool {
-  claim result == not (identifier.value.is_blank() or declares(@kinds, @reading_of(identifier)))
-
-  if identifier.value.is_blank() { return false }
+  claim result == not @is_meaningless(@reading_of(identifier))
 
   // Respelling makes a copy, which a kind that's compared exactly shouldn't pay for.
-  if not @ignoring_case.has(identifier.kind) { return not @meaningless.has(identifier) }
-  not @meaningless.has(@respelled(identifier))
+  if not @ignoring_case.has(identifier.kind) { return not @drops(identifier) }
+  not @drops(@respelled(identifier))
+}
+
+// A blank value needs no declaration, or every empty cell of an import would link to the others.
+fn Policy.drops(self, respelled: Identifier) -> Bool {
+  claim result == @is_meaningless(respelled)
+
+  bare = trimmed(respelled.value)
+  if bare.is_empty() { return true }
+
+  // Most values have nothing to trim, and so need no copy.
+  if bare == respelled.value { return @meaningless.has(respelled) }
+  @meaningless.has(Identifier(respelled.kind, bare))
+}
+
+spec fn Policy.is_meaningless(self, reading: Identifier) -> Bool {
+  opaque
+  chars = without_blank_ends(utf8_chars(reading.value))
+  chars.is_empty() or declares(@kinds, reading.kind, chars)
 }
 
 // Whether one entity may hold all of these, because no single-valued kind has two values among
@@ -148,8 +173,5 @@ pub proof fn reading_keeps_the_meaning(policy: Policy) {
     policy.is_meaningful(policy.reading_of(each)) == policy.is_meaningful(each)
   }
 
-  prove every text: Text {
-    lower = text.lower_ascii()
-    lower.lower_ascii() == lower and lower.is_blank() == text.is_blank()
-  }
+  prove every text: Text { text.lower_ascii().lower_ascii() == text.lower_ascii() }
 }

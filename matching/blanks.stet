@@ -1,0 +1,51 @@
+// Which characters are blank, and how they are taken off the ends of a value.
+
+pub fn trimmed(text: Str) -> Str {
+  claim utf8_chars(result) == without_blank_ends(utf8_chars(text))
+  claim never panics
+  claim terminates
+
+  var rest = text
+  while without_one_blank(rest) is some(shorter) {
+    invariant without_blank_ends(utf8_chars(rest)) == without_blank_ends(utf8_chars(text))
+    decreases rest.size
+
+    rest = shorter
+  }
+
+  rest
+}
+
+// This is none if neither end is blank.
+fn without_one_blank(text: Str) -> Str? {
+  spec chars = utf8_chars(text)
+
+  claim if result is some(rest) {
+    rest.size < text.size and without_blank_ends(utf8_chars(rest)) == without_blank_ends(chars)
+  } else {
+    without_blank_ends(chars) == chars
+  }
+
+  var tail = text, head = text
+  if looks_empty(try tail.next_char()) { return tail }
+
+  last = try head.next_back()
+  proof utf8_chars_cut(text, head.size)
+  prove utf8_chars(text.bytes[head.size..]) == [Int(last)]
+  if looks_empty(last) { head } else { none }
+}
+
+fn looks_empty(char: Char) -> Bool {
+  claim result == is_blank(Int(char))
+
+  char.is_space() or char is '\u{200b}'..='\u{200d}' | '\u{2060}' | '\u{feff}'
+}
+
+pub spec fn is_blank(char: Int) -> Bool { is_blank_char(char) }
+
+pub spec fn without_blank_ends(chars: [Int]) -> [Int] {
+  if chars.is_empty() { return chars }
+  if is_blank(chars[0]) { return without_blank_ends(chars[1..]) }
+  if is_blank(chars[chars.size - 1]) { return without_blank_ends(chars[..chars.size - 1]) }
+  chars
+}
