@@ -25,3 +25,15 @@ test "a repair leaves out a placeholder with blanks around it, which is no misma
   expect outcome(["S account=_0 email=N/A_", "T account=1"], [], [:merge("T", "S")])
     == ["repair S to [account 1]; absorbs T"]
 }
+
+test "a cell with only invisible marks links nobody, and any other value keeps its marks" {
+  batch = [
+    "r1 email=\u{200e} mobile=5",
+    "r2 email=\u{200e} mobile=6",
+    "r3 email=\u{202a}n/a\u{202c} login=_\u{ad} mobile=\u{200e}5",
+  ]
+
+  expect outcome([], batch)
+    == ["create r1; adds mobile 5", "create r2; adds mobile 6", "create r3; adds mobile \u{200e}5"]
+  expect looked_up(batch) == "[mobile 5, mobile 6, mobile \u{200e}5]"
+}
