@@ -41,7 +41,10 @@ fn looks_empty(char: Char) -> Bool {
   char.is_space() or char is '\u{200b}'..='\u{200d}' | '\u{2060}' | '\u{feff}'
 }
 
-pub spec fn is_blank(char: Int) -> Bool { is_blank_char(char) }
+// Stet's own blanks, the soft hyphen, and the characters that set the direction of text.
+pub spec fn is_blank(char: Int) -> Bool {
+  is_blank_char(char) or char is 0xad | 0x61c | 0x200e | 0x200f | 0x202a..=0x202e | 0x2066..=0x2069
+}
 
 pub spec fn without_blank_ends(chars: [Int]) -> [Int] {
   if chars.is_empty() { return chars }
