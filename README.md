@@ -45,8 +45,8 @@ review row 4: [one entity can't have account 1002 and account 1003]
 - **Values are compared exactly,** unless their kind [ignores case](#ignoring-letter-case). Format
   your phone numbers first, in the lists of meaningless values too.
 - **Blanks around a placeholder don't count.** A value is meaningless if it equals one that its kind
-  declares, once blank characters are taken off both ends of each. So "n/a" covers "n/a ". Every
-  other value is compared and reported with its spaces, so "a" doesn't match "a ".
+  declares, once [blank characters](#blank-characters) are taken off both ends of each. So "n/a"
+  covers "n/a ". Every other value is compared and reported with its blanks, so "a" isn't "a ".
 - **Ids only name records,** and are never matched. `resolve` fails with `InvalidRecord` if a list
   repeats an id, or has a value of a kind that you didn't rank.
 - **You needn't load the whole store.** The entities that hold any of
@@ -67,6 +67,18 @@ review row 4: [one entity can't have account 1002 and account 1003]
 
 A link is a `Match`: an identifier, with the ids of the records and stored entities that hold it.
 Its text names the first five of each, and counts the rest.
+
+## Blank characters
+A value with nothing but these in it is *blank*, as an empty one is. It's meaningless for every kind,
+without being declared.
+
+| Blank characters | Their codes |
+|-|-|
+| Tabs and line breaks | U+0009 to U+000D, U+0085, U+2028, U+2029 |
+| Spaces | U+0020, U+00A0, U+1680, U+2000 to U+200A, U+202F, U+205F, U+3000 |
+| Zero-width characters | U+200B to U+200D, U+2060, U+FEFF |
+| The soft hyphen | U+00AD |
+| Text direction marks | U+061C, U+200E, U+200F, U+202A to U+202E, U+2066 to U+2069 |
 
 ## Ignoring letter case
 Any kind may say `ignores_case: true`. Its values are then read in lower case, in rows, stored

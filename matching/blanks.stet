@@ -38,7 +38,10 @@ fn without_one_blank(text: Str) -> Str? {
 fn looks_empty(char: Char) -> Bool {
   claim result == is_blank(Int(char))
 
-  char.is_space() or char is '\u{200b}'..='\u{200d}' | '\u{2060}' | '\u{feff}'
+  char.is_space()
+    or char is '\u{ad}' | '\u{200b}'..='\u{200d}' | '\u{2060}' | '\u{feff}'
+    or char is '\u{61c}' | '\u{200e}' | '\u{200f}'
+    or char is '\u{202a}'..='\u{202e}' | '\u{2066}'..='\u{2069}'
 }
 
 // Stet's own blanks, the soft hyphen, and the characters that set the direction of text.
