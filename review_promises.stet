@@ -130,6 +130,30 @@ pub spec fn Review.loses_only_struck_values(self, plan: Plan) -> Bool {
   }
 }
 
+// Rule 13. No repair has a value that's struck from its entity, or from one that it absorbs.
+pub spec fn Review.no_strike_is_undone(self, repairs: [Repair]) -> Bool {
+  opaque
+  every repair in repairs {
+    every value in repair.identifiers {
+      every id: Text {
+        not (repair.takes_in(id) and @answers.has(:strike(:stored, id, value)))
+      }
+    }
+  }
+}
+
+// Whether each meaningful value that's struck is of a ranked kind, or is held by the one who's
+// named.
+pub spec fn Review.no_strike_is_misspelled(self) -> Bool {
+  opaque
+  every answer in @answers {
+    if answer is :strike(source, id, value) and @input.policy.is_meaningful(value) {
+      (any kind in @input.policy.kinds { kind.name == value.kind })
+        or @input.holds(Name { source, id }, value)
+    }
+  }
+}
+
 pub spec fn Review.is_placed(self, row: Text) -> Bool {
   any person: Person { @answers.has(:place(row, person)) }
 }

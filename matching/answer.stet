@@ -35,6 +35,10 @@ pub type InvalidAnswer =
   | merged_in_a_circle(entities: List<Text>)
   // Its repair would leave this entity with all of these, which are of one single-valued kind.
   | several_values(entity: Text, values: List<Identifier>)
+  // This value is struck from this entity, but its survivor would have it from another.
+  | strike_undone(entity: Text, value: Identifier)
+  // This value is of a kind that isn't ranked, and is struck from a record that doesn't have it.
+  | unknown_kind(source: Source, id: Text, value: Identifier)
 
 pub InvalidAnswer is Shown {
   fn text(self) -> Text {
@@ -49,6 +53,11 @@ pub InvalidAnswer is Shown {
         "{entities.map(entity => "\"{entity}\"").join(" and ")} are merged round a circle"
       :several_values(entity, values) =>
         "\"{entity}\" would be repaired to have {values.map(each => "{each}").join(" and ")}"
+      :strike_undone(entity, value) =>
+        "{value} is struck from \"{entity}\", but not from an entity that it's merged with"
+      :unknown_kind(source, id, value) =>
+        "{value} is of an unranked kind, and is struck from the {source.name} record \"{id}\", "
+          + "which doesn't have it"
     }
   }
 }

@@ -62,7 +62,32 @@ pub fn ids_in(answer: Answer) -> List<Text> {
   }
 }
 
-pub fn Review.is_refused(self) -> Bool {
+pub fn Review.is_refused(self) -> Bool { @has_other_mistakes() or not @failed_strikes().is_empty() }
+
+// The refusal for each strike that would fail.
+pub fn Review.failed_strikes(self) -> List<InvalidAnswer> {
+  var flaws = List<InvalidAnswer>()
+  for answer in @answers {
+    :strike(source, id, value) = answer else continue
+    if not @world.is_meaningful(value) { continue }
+    if source is :stored and @survivor_has(id, value) { flaws.push(:strike_undone(id, value)) }
+
+    is_ranked = @world.kinds.any(kind => kind.name == value.kind)
+    if not is_ranked and not @world.held_by([id]).has(value) {
+      flaws.push(:unknown_kind(source, id, value))
+    }
+  }
+
+  flaws
+}
+
+fn Review.survivor_has(self, id: Text, value: Identifier) -> Bool {
+  @world.stored.any(entity => {
+    @survivor_of(entity.id) == @survivor_of(id) and @unstruck(entity, :stored).has(value)
+  })
+}
+
+pub fn Review.has_other_mistakes(self) -> Bool {
   passed = (@world.batch + @world.stored).map(record => record.id)
   if @answers.flat_map(ids_in).any(id => not passed.has(id)) { return true }
 
