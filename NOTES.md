@@ -27,6 +27,7 @@ None.
     importing such a row again, with no answer, may update whoever has those values.
 12. If a kind ignores case, changing the case of its values' letters A to Z, in a row, a stored entity
     or a strike, never changes the plan. In every rule here, those spellings are one value.
+13. No repair has a value that I struck from its entity, or from one that it absorbs.
 
 ## Other rules that a user would notice
 - If a kind ignores case, so does its list of meaningless values, as rules 3 and 12 need. Declaring
@@ -62,8 +63,11 @@ None.
 - A kind that's single-valued and can be shared, like a birth date, links nothing but can mismatch.
 - Ids are sorted as text, in a decision and between decisions, so "10" comes before "2".
 - A strike comes before records are checked, so a value of an unranked kind can be struck.
-- A strike names an entity as it was passed, so a survivor gets a struck value back from a duplicate
-  that still has it. That value isn't `removed`, and nor is a meaningless one.
+- A strike names an entity as it was passed. So a value of an unranked kind can't be struck from a
+  survivor that lacks it, even if its duplicate has it.
+- A strike that would fail is only reported if there's no other reason to refuse the call. One that a
+  merge would undo is reported before one of an unranked kind.
+- A repair's `removed` leaves out meaningless values.
 - Merging an entity into two others is refused even if those two have one survivor.
 - An entity with two single values is only refused if it's repaired, and not just for being named.
 - A label is never compared with an id, so a new person may have a stored entity's id for a label.

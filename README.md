@@ -149,7 +149,7 @@ set ann to [account 1001, born 1990, email ann@example.com]
 
 | An answer | What it means |
 |-|-|
-| `:strike(source, id, value)` | This value is wrong for this `:batch` row or `:stored` entity. It's dropped from that holder alone, before anything else. If it's absent or meaningless, nothing happens |
+| `:strike(source, id, value)` | This value is wrong for this `:batch` row or `:stored` entity. It's dropped from that holder alone, before anything else. If it's blank or meaningless, nothing happens. The same goes if it's absent, unless it's refused as below |
 | `:merge(duplicate, into)` | These stored entities count as one, with the survivor's id and the values of both. The last entity of a chain of merges survives |
 | `:place(row, person)` | This row belongs to this *person*: `:stored(id)`, or its survivor, or else `:new(label)`. The label isn't stored. A person and their rows begin as one group, even with no value in common |
 
@@ -160,6 +160,11 @@ set ann to [account 1001, born 1990, email ann@example.com]
 - **The call fails with `InvalidAnswer`** if the answers name a row or entity that you didn't pass,
   place one row with two people, merge an entity into itself, into two others or round a circle, or
   leave a repaired entity with two values of a single-valued kind.
+- **So does a strike that would fail,** and the refusal names its row or entity and its value. It's
+  `strike_undone` if the entity's survivor would still have the value, so strike it from each of the
+  merged entities that has it. It's `unknown_kind` if you didn't rank the value's kind, and the row or
+  entity doesn't have that value.
+- **A row can add a value that's struck only from its entity.** To keep it out, strike it from both.
 
 Every decision lists its `placed` rows. Matching goes on as below, so other rows can join a person's
 group, or bring it into conflict. But:

@@ -8,6 +8,7 @@ import ./matching/policy { Policy }
 import ./matching/pool { Pool }
 import ./matching/record { InvalidRecord, Record, are_valid, canonical, has_id }
 import ./matching/repairing { check_single_values, repaired, repairs_of }
+import ./matching/striking { check_struck_kinds, check_struck_values }
 import ./proofs/heeding
 import ./proofs/mending { Reading }
 import ./proofs/run { is_pool_of }
@@ -53,7 +54,14 @@ pub fn apply_answers(
 
   var pool = Pool(repaired(entities, repairs), incoming)
   pool.placements = Placements(policy, pool, people_by_row(given, survivors))
+
+  // These come last, so that any other mistake is the one that's reported.
+  check_struck_values(given, survivors, repairs)
+  check_struck_kinds(policy, given, stored, :stored)
+  check_struck_kinds(policy, given, batch, :batch)
   proof {
+    mending.strikes_are_not_undone(repairs, reading)
+    mending.strikes_are_not_misspelled(stored, batch, reading)
     mending.repairs_are_called_for(repairs, reading)
     mending.rows_are_struck(pool.batch(), unstruck_rows, repairs, reading)
     mending.store_is_repaired(pool.stored(), unrepaired, repairs, reading)
@@ -68,6 +76,8 @@ pub fn apply_answers(
 pub spec fn Reviewed.follows(self, review: Review) -> Bool {
   after = review.after(@repairs)
   review.calls_for(@repairs)
+    and review.no_strike_is_undone(@repairs)
+    and review.no_strike_is_misspelled()
     and is_pool_of(@pool, after)
     and after.stored.all_distinct(entity => entity.id)
     and (every row in review.input.batch { has_id(@pool.batch(), row.id) })

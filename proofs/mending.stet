@@ -5,8 +5,9 @@ import ../matching/identifier { Identifier }
 import ../matching/merging { Survivors }
 import ../matching/plan { Plan, Repair }
 import ../matching/pool { Pool }
-import ../matching/record { Name, Record, Source, are_cleaned, has_id, has_value }
+import ../matching/record { Name, Record, Source, are_cleaned, as_read, has_id, has_value }
 import ../matching/repairing { are_repaired, are_repairs_of, is_repair_of }
+import ../matching/striking { hold_unranked_strikes, lack_struck_values }
 import ../promises { Input }
 import ../review_promises { Review, entity_named }
 import ./run { is_pool_of }
@@ -73,6 +74,28 @@ proof fn repair_is_right(repair: Repair, reading: Reading) {
   prove every id: Text {
     repair.takes_in(id)
       == (has_id(reading.originals, id) and reading.survivors.survivor(id) == repair.stored)
+  }
+}
+
+pub proof fn strikes_are_not_undone(repairs: [Repair], reading: Reading) {
+  require reading.is_right(), lack_struck_values(repairs, reading.given, reading.survivors)
+  require are_repairs_of(repairs, reading.originals, reading.given, reading.survivors)
+
+  claim reading.review.no_strike_is_undone(repairs)
+}
+
+pub proof fn strikes_are_not_misspelled(stored: [Record], batch: [Record], reading: Reading) {
+  spec input = reading.review.input
+
+  require reading.is_right()
+  require input.stored == as_read(input.policy, stored), input.batch == as_read(input.policy, batch)
+  require hold_unranked_strikes(stored, :stored, reading.given, input.policy)
+  require hold_unranked_strikes(batch, :batch, reading.given, input.policy)
+
+  claim reading.review.no_strike_is_misspelled()
+
+  prove every value: Identifier {
+    input.policy.has_kind(value.kind) or input.policy.reading_of(value) == value
   }
 }
 

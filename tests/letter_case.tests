@@ -121,7 +121,10 @@ test "a refusal gives its values in lower case" {
 test "the ids, labels and kinds in answers are compared exactly" {
   expect outcome(["S email=a"], [], [strike("s", "email=a")])
     == [`refused: an answer names the stored record "s", which wasn't passed`]
-  expect outcome(["S email=a"], [], [strike("S", "Email=a")]) == []
+  expect outcome(["S email=a"], [], [strike("S", "Email=a")]) == [
+    `refused: Email a is of an unranked kind, and is struck from the stored record "S", `
+      + "which doesn't have it",
+  ]
   expect outcome([], ["r1", "r2"], [:place("r1", :new("x")), :place("r2", :new("X"))])
     == ["create r1; places r1", "create r2; places r2"]
 }

@@ -21,9 +21,12 @@ test "a repeated merge counts once, and repairs are sorted by their survivors" {
     == ["repair T to []; absorbs U", "repair V to []; absorbs S"]
 }
 
-test "a value that's struck from one of two merged entities is kept from the other" {
-  answers: List<Answer> = [:merge("T", "S"), strike(each("S", "T"), "email=a")]
-  expect outcome(["S email=a", "T email=a"], [], answers) == ["repair S to [email a]; absorbs T"]
+test "a value can't be struck from just one of two merged entities that have it" {
+  entity = each("S", "T")
+  answers: List<Answer> = [:merge("T", "S"), strike(entity, "email=a")]
+  expect outcome(["S email=a", "T email=a"], [], answers) == [
+    "refused: email a is struck from \"{entity}\", but not from an entity that it's merged with",
+  ]
 }
 
 test "an entity can't be merged into itself, or into two others" {

@@ -32,7 +32,7 @@ test "a value is struck from one holder alone, even if a row and an entity have 
 }
 
 test "striking a value that's absent or meaningless does nothing" {
-  answer = strike("S", each("email=z", "fax=5", "account=0", "email="))
+  answer = strike("S", each("email=z", "fax=", "account=0", "email="))
   expect outcome(["S account=0 account=1 account=2 email="], [], [answer]) == []
 }
 
