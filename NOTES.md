@@ -28,6 +28,8 @@ None.
 12. If a kind ignores case, changing the case of its values' letters A to Z, in a row, a stored entity
     or a strike, never changes the plan. In every rule here, those spellings are one value.
 13. No repair has a value that I struck from its entity, or from one that it absorbs.
+14. If I store a plan and import the same batch again, with no answers and no conflict either time,
+    each row with a meaningful identifier updates the entity that it went into, and adds nothing.
 
 ## Other rules that a user would notice
 - If a kind ignores case, so does its list of meaningless values, as rules 3 and 12 need. Declaring

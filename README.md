@@ -54,9 +54,15 @@ review row 4: [one entity can't have account 1002 and account 1003]
 - **A plan is for the store as you passed it,** so load, resolve and save in one transaction.
 - **A row that's imported alone can be imported again.** If it has a meaningful value that can't be
   shared, and you stored its creation or update, it then updates that entity and adds nothing.
-- **A second import of a larger batch can have different conflicts.** A record that was held may be
-  created or updated, and one that went through may be held. So resolve a conflict's records again
-  before you store them by hand.
+- **So can a batch, if neither import has a conflict or any answers.** Each row with a meaningful
+  identifier then updates the entity that it went into, and adds nothing.
+- **If either import has a conflict, the second can move a row.** Even a row that's in no conflict
+  itself may go into another entity, or be created again. To keep it from going elsewhere,
+  [place](#answering-a-conflict) each row with the stored entity that it went into. It then updates
+  that entity or is in a conflict.
+- **A second import can have different conflicts,** even if the first had none. A record that was
+  held may be created or updated, and one that went through may be held. So resolve a conflict's
+  records again before you store them by hand.
 
 | A plan has | With |
 |-|-|
@@ -302,9 +308,8 @@ These rest on those tests and on examples:
 - Lists are in the promised order, and have no repeats.
 - A row that's imported alone and stored, and has a meaningful value that can't be shared, then
   updates that entity and adds nothing.
-- If a batch is imported again, a record that went into an entity isn't put into a different one,
-  or created again unless it has no meaningful identifiers. **This can fail** for a rare batch that
-  had conflicts: see bug 1 in [REVIEWS.md](REVIEWS.md).
+- If you store a plan and import the same batch again, with no answers and no conflict either time,
+  each row with a meaningful identifier updates the entity that it went into, and adds nothing.
 - Loading only the entities that were looked up, or that an answer names, gives the same plan.
 - Which answers are refused, what a refusal says, and that a repeated answer counts once.
 - Ignoring case gives just the plan or refusal that you'd get by lower-casing those values yourself.

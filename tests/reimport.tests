@@ -1,6 +1,9 @@
 // What becomes of a batch that's imported again, once its plan has been carried out.
 
-import ./contacts { contact_policy, outline, records }
+import idmatch { Answer, Kind, Plan }
+import ./contacts { contact_policy, details, outline, records }
+import ./customers { customer_policy }
+import ./reviews { Review }
 import ./worlds { World, worlds_from }
 
 fn outlines_of_two_imports(stored: [Str], batch: [Str]) -> (Text, Text) {
@@ -85,4 +88,118 @@ test "what the first import stored can hold up rows that went through" {
 test "a son who also gives his father's mobile is created, and then updated" {
   expect outlines_of_two_imports(["S born=1960 mobile=5"], ["r1 born=1990 mobile=5 mobile=6"])
     == ("create r1", "update r1 new r1")
+}
+
+// The id that each row's entity has once the plan is stored. A row that's in conflict has none.
+fn entities_by_row(plan: Plan) -> Map<Text, Text> {
+  var entities = Map<Text, Text>()
+  for creation in plan.creations {
+    for row in creation.records { entities[row] = "new {creation.records[0]}" }
+  }
+
+  for update in plan.updates {
+    for row in update.records { entities[row] = update.stored }
+  }
+
+  entities
+}
+
+// Most random batches have a conflict, so this drops rows until neither import has one.
+fn without_conflicts(take world: World) -> World {
+  loop {
+    plan = world.plan()
+    conflicts = if plan.conflicts.is_empty() {
+      world.after(plan).plan().conflicts
+    } else {
+      plan.conflicts
+    }
+
+    if conflicts.is_empty() { return world }
+    world.batch.retain(row => not conflicts.any(conflict => conflict.records[0] == row.id))
+  }
+}
+
+test "with no conflict either time, a row updates the entity that it went into, and adds nothing" (
+  seed: u64,
+) {
+  for world in worlds_from(seed).map(each => without_conflicts(each)) {
+    plan = world.plan()
+    again = world.after(plan).plan()
+    for row in world.batch.map(each => each.id).filter(id => not world.held_by([id]).is_empty()) {
+      expect again.updates.first_where(each => each.records.has(row)) is some(update)
+        and update.stored == entities_by_row(plan)[row]
+        and update.added.is_empty()
+    }
+  }
+}
+
+// A second import, in which each row is placed with the entity that it went into.
+fn placed_again(world: World) -> Plan {
+  plan = world.plan()
+  answers = entities_by_row(plan).map((row, entity) => Answer.place(row, :stored(entity)))
+  Review { world: world.after(plan), answers }.plan()
+}
+
+test "a row that's placed with the entity that it went into goes nowhere else" (seed: u64) {
+  for world in worlds_from(seed) {
+    first = entities_by_row(world.plan())
+    again = placed_again(world)
+    expect not again.creations.any(creation => creation.records.any(row => first.has(row)))
+    for row, entity in entities_by_row(again) {
+      if first.has(row) { expect entity == first[row] }
+    }
+  }
+}
+
+test "a second import can move a row if the first had a conflict, unless the row is placed" {
+  world = World {
+    kinds: customer_policy().kinds,
+    stored: records(["S email=a device=d", "T account=2 email=t login=x mobile=5"]),
+    batch: records([
+      "r1 born=1990 mobile=5 device=d",
+      "r2 email=a email=b born=1960 login=x",
+      "r3 account=1 email=b email=c device=d",
+      "r4 email=c email=t",
+    ]),
+  }
+
+  expect outline(world.plan()) == "update r1 r3 S; conflict r2 T; conflict r4"
+  expect entities_by_row(world.after(world.plan()).plan())["r1"] == "T"
+  expect details(placed_again(world)) == [
+    "conflict r1 r2 r3 S; places r1; places r3; linked by account 1; linked by email a; "
+      + "linked by email b; linked by device d; one entity can't have born 1960 and born 1990",
+    "conflict r4; email c (r3, r4, S) is ambiguous; email t (r4, T) is ambiguous",
+  ]
+}
+
+test "it can also move a row if only the second has a conflict, unless the row is placed" {
+  world = World {
+    kinds: [
+      Kind { name: "born", is_single_valued: true, can_be_shared: true },
+      Kind { name: "card", is_single_valued: true },
+      Kind { name: "mobile" },
+      Kind { name: "account", is_single_valued: true },
+      Kind { name: "fax", is_single_valued: true },
+      Kind { name: "login", is_single_valued: true },
+      Kind { name: "device" },
+      Kind { name: "tag", is_single_valued: true },
+    ],
+    stored: records([
+      "S account=1 mobile=6",
+      "T account=2 fax=f device=d",
+      "U born=1960 card=8 mobile=5 login=y",
+    ]),
+    batch: records([
+      "r1 born=1990 card=8 mobile=5 mobile=6 fax=f login=x",
+      "r2 card=9 mobile=5 fax=g tag=t",
+      "r3 born=1990 login=y device=d tag=t",
+    ]),
+  }
+
+  expect outline(world.plan()) == "create r2; update r1 S; update r3 T"
+  expect outline(world.after(world.plan()).plan()) == "update r2 r3 new r2; conflict r1 T"
+
+  placed = placed_again(world)
+  expect outline(placed) == "update r1 S; update r2 new r2; update r3 T"
+  expect placed.updates.all(update => update.added.is_empty())
 }
