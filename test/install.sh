@@ -1,6 +1,7 @@
 #!/bin/sh
 # Adds the package to an empty project, and runs the README's examples there. Some mistakes, such as
 # an import that starts at the project's root, only show once the package is a dependency.
+# With --release, which slow/release.sh passes, it runs each example's release.
 set -eu
 
 package=$PWD
@@ -13,11 +14,17 @@ readme_block() {
     '/^```/ { is_inside = ($0 == fence && ++seen == place); next } is_inside' "$package/README.md"
 }
 
-stet new "$work/user" tool empty
-cd "$work/user"
-stet add "$package" local/idmatch
 for example in $(seq "$(grep -c '^```stet$' "$package/README.md")"); do
+  stet new "$work/user$example" tool empty
+  cd "$work/user$example"
+  stet add "$package" local/idmatch
   readme_block stet "$example" > src/main.stet
-  stet run src/main.stet > "$work/printed"
+  if [ "${1-}" = --release ]; then
+    STET_CACHE="$work/cache$example" stet release
+    out/main > "$work/printed"
+  else
+    stet run src/main.stet > "$work/printed"
+  fi
+
   readme_block text "$example" | diff - "$work/printed"
 done
