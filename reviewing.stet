@@ -8,7 +8,7 @@ import ./matching/policy { Policy }
 import ./matching/pool { Pool }
 import ./matching/record { InvalidRecord, Record, are_valid, canonical, has_id }
 import ./matching/repairing { check_single_values, repaired, repairs_of }
-import ./matching/striking { check_struck_kinds, check_struck_values }
+import ./matching/striking { check_struck_values, misspelled_strike }
 import ./proofs/heeding
 import ./proofs/mending { Reading }
 import ./proofs/run { is_pool_of }
@@ -46,6 +46,8 @@ pub fn apply_answers(
   spec reading = Reading { review, given, survivors, originals }
   spec unstruck_rows = rows
 
+  misspelled = misspelled_strike(policy, given, originals, :stored)
+    else misspelled_strike(policy, given, rows, :batch)
   repairs = repairs_of(originals, given, survivors)
   entities = given.struck_and_checked(policy, originals, :stored)
   incoming = given.struck_and_checked(policy, rows, :batch)
@@ -57,11 +59,10 @@ pub fn apply_answers(
 
   // These come last, so that any other mistake is the one that's reported.
   check_struck_values(given, survivors, repairs)
-  check_struck_kinds(policy, given, stored, :stored)
-  check_struck_kinds(policy, given, batch, :batch)
+  if misspelled is some(flaw) { fail flaw }
   proof {
     mending.strikes_are_not_undone(repairs, reading)
-    mending.strikes_are_not_misspelled(stored, batch, reading)
+    mending.strikes_are_not_misspelled(unstruck_rows, reading)
     mending.repairs_are_called_for(repairs, reading)
     mending.rows_are_struck(pool.batch(), unstruck_rows, repairs, reading)
     mending.store_is_repaired(pool.stored(), unrepaired, repairs, reading)

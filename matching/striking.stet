@@ -41,15 +41,19 @@ pub fn check_struck_values(answers: Answers, survivors: Survivors, repairs: [Rep
   }
 }
 
-// A kind that isn't ranked may be misspelled, unless the record has that very value. Such a value
-// is never respelled, so these records are as the caller gave them.
-pub fn check_struck_kinds(policy: Policy, answers: Answers, records: [Record], source: Source)
-    fails InvalidAnswer {
-  claim succeeds == hold_unranked_strikes(records, source, answers, policy)
-  claim if answers.is_empty() { succeeds }
+// A kind that isn't ranked may be misspelled, unless the record has that very value. This returns
+// the refusal for one such strike. The records are canonical, and still have their struck values.
+pub fn misspelled_strike(
+  policy: Policy,
+  answers: Answers,
+  records: [Record],
+  source: Source,
+) -> InvalidAnswer? {
+  claim (result is none) == hold_unranked_strikes(records, source, answers, policy)
+  claim if answers.is_empty() { result is none }
 
   var absent = unranked_strikes(policy, answers, source)
-  if absent.is_empty() { return }
+  if absent.is_empty() { return none }
 
   spec struck = absent
   for at, record in records {
@@ -67,7 +71,8 @@ pub fn check_struck_kinds(policy: Policy, answers: Answers, records: [Record], s
     }
   }
 
-  if absent.keys().min() is some((id, value)) { fail :unknown_kind(source, id, value) }
+  (id, value) = try absent.keys().min()
+  :unknown_kind(source, id, value)
 }
 
 fn unranked_strikes(policy: Policy, answers: Answers, source: Source) -> Set<(Text, Identifier)> {

@@ -5,7 +5,7 @@ import ../matching/identifier { Identifier }
 import ../matching/merging { Survivors }
 import ../matching/plan { Plan, Repair }
 import ../matching/pool { Pool }
-import ../matching/record { Name, Record, Source, are_cleaned, as_read, has_id, has_value }
+import ../matching/record { Name, Record, Source, are_cleaned, has_id, has_value }
 import ../matching/repairing { are_repaired, are_repairs_of, is_repair_of }
 import ../matching/striking { hold_unranked_strikes, lack_struck_values }
 import ../promises { Input }
@@ -84,19 +84,14 @@ pub proof fn strikes_are_not_undone(repairs: [Repair], reading: Reading) {
   claim reading.review.no_strike_is_undone(repairs)
 }
 
-pub proof fn strikes_are_not_misspelled(stored: [Record], batch: [Record], reading: Reading) {
+pub proof fn strikes_are_not_misspelled(rows: [Record], reading: Reading) {
   spec input = reading.review.input
 
-  require reading.is_right()
-  require input.stored == as_read(input.policy, stored), input.batch == as_read(input.policy, batch)
-  require hold_unranked_strikes(stored, :stored, reading.given, input.policy)
-  require hold_unranked_strikes(batch, :batch, reading.given, input.policy)
+  require reading.is_right(), are_cleaned(input.policy, rows, input.batch)
+  require hold_unranked_strikes(reading.originals, :stored, reading.given, input.policy)
+  require hold_unranked_strikes(rows, :batch, reading.given, input.policy)
 
   claim reading.review.no_strike_is_misspelled()
-
-  prove every value: Identifier {
-    input.policy.has_kind(value.kind) or input.policy.reading_of(value) == value
-  }
 }
 
 // Whether these records have just the ids and meaningful values of one of the input's lists.
