@@ -169,5 +169,10 @@ pub fn identifiers_to_look_up(policy: Policy, batch: [Record]) -> List<Identifie
         and any record in batch { record.as_read(policy).identifiers.has(value) })
   }
 
-  identifiers.distinct(batch.flat_map(record => record.cleaned(policy).identifiers))
+  values = batch.flat_map(record => record.cleaned(policy).identifiers)
+  prove every value: Identifier {
+    values.has(value) == any record in batch { record.cleaned(policy).identifiers.has(value) }
+  }
+
+  identifiers.distinct(values)
 }

@@ -1,12 +1,14 @@
 // Applies a reviewer's answers to the records, before any are matched.
 
-import ./matching/answer { Answer, Answers, InvalidAnswer, canonical_answers }
+import ./matching/answer { Answer, Answers, InvalidAnswer, Person, canonical_answers }
 import ./matching/merging { Survivors }
 import ./matching/placing { Placements, people_by_row }
 import ./matching/plan { Repair }
 import ./matching/policy { Policy }
 import ./matching/pool { Pool }
-import ./matching/record { InvalidRecord, Record, are_valid, canonical, has_id }
+import ./matching/record {
+  InvalidRecord, Record, Source, are_valid, canonical, has_id, repeat_nothing,
+}
 import ./matching/repairing { check_single_values, repaired, repairs_of }
 import ./matching/striking { check_struck_values, misspelled_strike }
 import ./proofs/heeding
@@ -40,6 +42,7 @@ pub fn apply_answers(
   }
 
   given = Answers(canonical_answers(policy, answers))
+  prove if answers.is_empty() { given.is_empty() }
   survivors = Survivors(given)
   originals = canonical(policy, stored)
   rows = canonical(policy, batch)
@@ -53,9 +56,12 @@ pub fn apply_answers(
   incoming = given.struck_and_checked(policy, rows, :batch)
   check_single_values(policy, repairs)
   spec unrepaired = entities
+  proof ids_were_distinct(entities, reading.originals, :stored, given)
+  proof ids_were_distinct(incoming, unstruck_rows, :batch, given)
+  prove reading.is_right()
 
   var pool = Pool(repaired(entities, repairs), incoming)
-  pool.placements = Placements(policy, pool, people_by_row(given, survivors))
+  place_rows(edit pool, policy, people_by_row(given, survivors))
 
   // These come last, so that any other mistake is the one that's reported.
   check_struck_values(given, survivors, repairs)
@@ -74,6 +80,17 @@ pub fn apply_answers(
   Reviewed { pool, repairs }
 }
 
+fn place_rows(edit pool: Pool, policy: Policy, take people: Map<Text, Person>) {
+  proved require pool.placements.is_empty()
+
+  claim pool.members == old pool.members, pool.batch_size == old pool.batch_size
+  claim pool.placements.people == old people
+  claim pool.placements.cite_holders_in(pool), pool.placements.give_up_enough(policy, pool)
+  claim if (old people).is_empty() { identical(pool.placements, Placements.empty()) }
+
+  pool.placements = Placements(policy, pool, people)
+}
+
 pub spec fn Reviewed.follows(self, review: Review) -> Bool {
   after = review.after(@repairs)
   review.calls_for(@repairs)
@@ -85,4 +102,12 @@ pub spec fn Reviewed.follows(self, review: Review) -> Bool {
     and heeding.has_people_of(@pool, review)
     and @pool.placements.cite_holders_in(@pool)
     and @pool.placements.give_up_enough(review.input.policy, @pool)
+}
+
+proof fn ids_were_distinct(struck: [Record], originals: [Record], source: Source, given: Answers) {
+  require given.are_struck(struck, originals, source),
+    repeat_nothing(struck),
+    given.name_only(struck, source)
+
+  claim originals.all_distinct(record => record.id), given.name_only(originals, source)
 }

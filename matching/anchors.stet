@@ -56,27 +56,68 @@ fn columns_of(stronger: [Kind], pool: Pool, labels: [Size]) -> Map<Str, Column> 
   claim every each: Identifier { round.is_anchor(each) == result.has(each.kind) }
 
   var columns = Map<Str, Column>()
-  for kind in stronger {
+  for rank, kind in stronger {
+    invariant every _, column in columns { column.held.is_empty() }
+    invariant every name: Text {
+      columns.has(name)
+        == any done in stronger[..rank] { done.name == name and done.is_single_valued }
+    }
+
     if kind.is_single_valued { columns[kind.name] = Column {} }
   }
 
   for member, label in labels {
-    for at, identifier in pool.members[member].identifiers {
-      invariant every each: Identifier { round.is_anchor(each) == columns.has(each.kind) }
-      invariant every kind, column in columns {
-        column.sums_up(kind, (group, each) => {
-          (any done in 0..member { labels[done] == group and pool.holds(done, each) })
-            or (group == label and pool.members[member].identifiers[..at].has(each))
-        })
-      }
+    invariant every each: Identifier { round.is_anchor(each) == columns.has(each.kind) }
+    invariant sum_up_members(columns, member, round)
 
-      if edit columns.get(identifier.kind) is some(column) {
-        column.held.get_or_insert(label, Set()).add(identifier)
-      }
-    }
+    spec before = columns
+    add_to_columns(edit columns, label, pool.members[member].identifiers)
+    proof one_more_member_is_summed_up(columns, before, member, round)
   }
 
   columns
+}
+
+fn add_to_columns(edit columns: Map<Str, Column>, label: Size, identifiers: [Identifier]) {
+  from identifiers
+
+  proved require every kind, column in columns {
+    column.sums_up(kind, (group, each) => column.holds(group, each))
+  }
+
+  claim are_added(columns, old columns, label, identifiers)
+
+  for at, identifier in identifiers {
+    invariant are_added(columns, old columns, label, identifiers[..at])
+
+    if edit columns.get(identifier.kind) is some(column) { column.add(label, identifier) }
+  }
+}
+
+spec fn are_added(
+  columns: Map<Str, Column>,
+  before: Map<Str, Column>,
+  label: Size,
+  identifiers: [Identifier],
+) -> Bool {
+  (every kind: Text { columns.has(kind) == before.has(kind) }) and every kind, column in columns {
+    before.get(kind) is some(earlier) and column.sums_up(kind, (group, each) => {
+      earlier.holds(group, each) or (group == label and identifiers.has(each))
+    })
+  }
+}
+
+fn Column.add(edit self, group: Size, identifier: read Identifier) {
+  from identifier
+
+  claim every other: Size {
+    @held.has(other) == ((old @held).has(other) or other == group) and every each: Identifier {
+      @holds(other, each)
+        == ((old self).holds(other, each) or (other == group and each == identifier))
+    }
+  }
+
+  @held.get_or_insert(group, Set()).add(identifier)
 }
 
 pub fn Anchors.is_anchored(self, group: Size) -> Bool {
@@ -134,9 +175,7 @@ pub fn Anchors.telling_apart(
   proved require @round.are_holders(holders, value)
 
   claim every group, own in result { @round.is_overruled_by(own, group, value) }
-  claim every group: Size {
-    if @round.is_overruled(group, value) { result.has(group) }
-  }
+  claim every group: Size { result.has(group) == @round.is_overruled(group, value) }
 
   proof overruling_takes_a_mismatch(holders, value, @round)
   if holders.size < 2 or not @have_mismatch(holders) { return Map() }
@@ -214,21 +253,36 @@ fn Column.sole_holders(self, groups: [Size]) -> Map<read Identifier, Size> {
       }
     }
 
-    spec before = holders
-    values = candidates.intersection(@held[group]).keys()
-    for done, value in values {
-      invariant every own: Identifier {
-        every holder: Size {
-          (holders.get(own) == holder)
-            == (before.get(own) == holder and (holder == group or not values[..done].has(own)))
-        }
-      }
-
-      if holders.get(value) != group { _ = holders.swap_remove(value) }
-    }
+    drop_rivals(edit holders, group, candidates.intersection(@held[group]))
   }
 
   holders
+}
+
+// Drops each of a group's values that another group was taken to be the sole holder of.
+fn drop_rivals(
+  edit holders: Map<read Identifier, Size>,
+  group: Size,
+  values: Set<read Identifier>,
+) {
+  claim every own: Identifier {
+    every holder: Size {
+      (holders.get(own) == holder)
+        == ((old holders).get(own) == holder and (holder == group or not values.has(own)))
+    }
+  }
+
+  for value in values {
+    invariant every own: Identifier {
+      every holder: Size {
+        (holders.get(own) == holder)
+          == ((old holders).get(own) == holder
+            and (holder == group or not values.has(own) or _rest.has(own)))
+      }
+    }
+
+    if holders.get(value) != group { _ = holders.swap_remove(value) }
+  }
 }
 
 // Finds each value that's the only one of any of these groups, and one such group.
@@ -272,5 +326,16 @@ spec fn Column.sums_up(self, kind: Str, is_held: fn(Size, Identifier) -> Bool) -
     (every each: Identifier {
       @holds(group, each) == (each.kind == kind and is_held(group, each))
     }) and @held.has(group) == any each: Identifier { @holds(group, each) }
+  }
+}
+
+// Whether these have just what the first `count` members hold.
+spec fn sum_up_members(columns: Map<Str, Column>, count: Size, round: Round) -> Bool {
+  count <= round.labels.size and every kind, column in columns {
+    column.sums_up(kind, (group, each) => {
+      any member in 0..count {
+        round.labels[member] == group and round.pool.holds(member, each)
+      }
+    })
   }
 }

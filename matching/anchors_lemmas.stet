@@ -30,3 +30,16 @@ proof fn column_settles_its_rank(
     prove if rivals.size > 1 { rivals[0] != rivals[1] }
   }
 }
+
+proof fn one_more_member_is_summed_up(
+  columns: Map<Str, Column>,
+  before: Map<Str, Column>,
+  member: Size,
+  round: Round,
+) {
+  require member < round.labels.size, member < round.pool.members.size
+  require sum_up_members(before, member, round)
+  require are_added(columns, before, round.labels[member], round.pool.members[member].identifiers)
+
+  claim sum_up_members(columns, member + 1, round)
+}

@@ -90,6 +90,7 @@ pub fn Answers.new(answers: [Answer]) -> Answers {
 // Respells the struck values as the records' are. It also sorts the answers, so that their order
 // can't decide which of two mistakes is reported.
 pub fn canonical_answers(policy: Policy, answers: [Answer]) -> List<Answer> {
+  claim result.size == answers.size
   claim every answer: Answer {
     result.has(answer) == answers.map(each => each.as_read(policy)).has(answer)
   }

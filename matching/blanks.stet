@@ -20,8 +20,9 @@ pub fn trimmed(text: Str) -> Str {
 fn without_one_blank(text: Str) -> Str? {
   spec chars = utf8_chars(text)
 
+  claim if result is some(rest) { rest.size < text.size }
   claim if result is some(rest) {
-    rest.size < text.size and without_blank_ends(utf8_chars(rest)) == without_blank_ends(chars)
+    without_blank_ends(utf8_chars(rest)) == without_blank_ends(chars)
   } else {
     without_blank_ends(chars) == chars
   }

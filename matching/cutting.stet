@@ -84,6 +84,11 @@ fn Cut.add_pieces(edit self, chain: [Tie], anchors: Anchors, ties: [Tie]) {
 
   anchored = Set.of(groups_in(chain).filter(group => anchors.is_anchored(group)))
   proof chains_end_at_mismatches(ties, anchors.round)
+  prove every tie in chain {
+    ties.has(tie)
+      and every group in tie.groups { anchored.has(group) == anchors.round.is_anchored(group) }
+  }
+
   pieces = chains(chain, anchored)
   for at, piece in pieces {
     invariant every tie: Tie {
@@ -93,6 +98,7 @@ fn Cut.add_pieces(edit self, chain: [Tie], anchors: Anchors, ties: [Tie]) {
     invariant @is_right(ties, anchors.round)
 
     groups = groups_in(piece)
+    prove every tie in piece { chain.has(tie) and ties.has(tie) }
     proof piece_is_judged_as_one(piece, groups, chain, anchored, ties, anchors.round)
     if anchors.is_bridge(groups) {
       @linked.append(piece.filter(tie => tie.groups.size <= 1))

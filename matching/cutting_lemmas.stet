@@ -15,30 +15,51 @@ proof fn chains_end_at_mismatches(ties: [Tie], round: Round) {
 }
 
 proof fn chain_is_judged_as_one(chain: [Tie], groups: [Size], ties: [Tie], round: Round) {
-  require is_chain(chain, ties, Set()), are_groups_in(groups, chain)
+  require is_chain(chain, ties, Set()),
+    are_groups_in(groups, chain),
+    groups.size <= Size.max_items()
   require every tie in ties { tie.is_real(round) }
 
   claim every tie in chain {
     leads_to_mismatch(tie, ties, round) == round.have_mismatch(groups)
   } by {
-    chains_end_at_mismatches(ties, round)
-    prove every each in chain {
-      if round.have_mismatch(each.groups) { round.have_mismatch(groups) }
-    } by {
-      mismatch_stays(each.groups, groups, round)
+    if round.have_mismatch(groups) {
+      tie_leads_to_mismatch(tie, chain, groups, ties, round)
+    } else {
+      chain_without_mismatch_is_closed(chain, groups, ties, round)
+      prove tie.is_within(groups)
+      unfold leads_to_mismatch(tie, ties, round)
     }
+  }
+}
 
-    prove tie.is_within(groups)
-      and (round.have_mismatch(groups) or no_tie_leaves(groups, ties, _ => true))
-    prove every side: [Size] {
-      if tie.is_within(side)
-          and no_tie_leaves(side, ties, _ => true)
-          and round.have_mismatch(groups) {
-        round.have_mismatch(side)
-      }
-    } by {
-      mismatch_stays(groups, side, round)
-    }
+proof fn tie_leads_to_mismatch(tie: Tie, chain: [Tie], groups: [Size], ties: [Tie], round: Round) {
+  require is_chain(chain, ties, Set()), are_groups_in(groups, chain)
+  require chain.has(tie), round.have_mismatch(groups)
+
+  claim leads_to_mismatch(tie, ties, round)
+
+  prove every side: [Size] {
+    if tie.is_within(side) and no_tie_leaves(side, ties, _ => true) { round.have_mismatch(side) }
+  } by {
+    prove every each in chain { each.is_within(side) }
+    mismatch_stays(groups, side, round)
+  }
+}
+
+proof fn chain_without_mismatch_is_closed(chain: [Tie], groups: [Size], ties: [Tie], round: Round) {
+  require is_chain(chain, ties, Set()), are_groups_in(groups, chain)
+  require every tie in ties { tie.is_real(round) }, not round.have_mismatch(groups)
+
+  claim no_tie_leaves(groups, ties, _ => true)
+
+  chains_end_at_mismatches(ties, round)
+  prove every each in chain { not round.have_mismatch(each.groups) } by {
+    mismatch_stays(each.groups, groups, round)
+  }
+
+  prove every group in groups {
+    any each in chain { each.sources.has(group) }
   }
 }
 
@@ -57,42 +78,87 @@ proof fn piece_is_judged_as_one(
   round: Round,
 ) {
   require is_chain(chain, ties, Set()), are_groups_in(groups, piece)
-  require is_chain(piece, chain, anchored)
-  require every tie in ties {
-    every group in tie.sources { tie.groups.has(group) }
-  }
-
-  require every tie in ties {
-    every group: Size {
-      if not round.is_anchored(group) { tie.sources.has(group) == tie.groups.has(group) }
-    }
-  }
-
+  require is_chain(piece, chain, anchored), groups.size <= Size.max_items()
+  require every tie in ties { tie.is_real(round) }
   require every tie in chain {
     every group in tie.groups { anchored.has(group) == round.is_anchored(group) }
   }
 
   claim every tie in piece { is_on_bridge(tie, ties, round) == round.is_bridge(groups) } by {
-    prove every group in groups {
-      if not round.is_anchored(group) {
-        any each in piece {
-          chain.has(each) and each.sources.has(group) and not anchored.has(group)
-        }
-      }
+    chains_end_at_mismatches(ties, round)
+    if round.is_bridge(groups) {
+      tie_is_on_bridge(tie, piece, groups, chain, anchored, ties, round)
+    } else {
+      piece_is_closed(piece, groups, chain, anchored, ties, round)
+      prove tie.is_within(groups)
+      closed_side_shows_a_bridge(tie, groups, ties, round)
     }
+  }
+}
 
-    prove tie.is_within(groups)
-      and no_tie_leaves(groups, ties, group => not round.is_anchored(group))
-    prove every side: [Size] {
-      if tie.is_within(side)
-          and no_tie_leaves(side, ties, group => not round.is_anchored(group))
-          and round.is_bridge(groups) {
-        round.is_bridge(side)
-      }
-    } by {
-      prove no_tie_leaves(side, chain, group => not round.is_anchored(group))
-      prove no_tie_leaves(side, chain, group => not anchored.has(group))
+proof fn closed_side_shows_a_bridge(tie: Tie, side: [Size], ties: [Tie], round: Round) {
+  require tie.is_within(side), side.size <= Size.max_items()
+  require no_tie_leaves(side, ties, group => not round.is_anchored(group))
+
+  claim if is_on_bridge(tie, ties, round) { round.is_bridge(side) }
+}
+
+proof fn piece_is_closed(
+  piece: [Tie],
+  groups: [Size],
+  chain: [Tie],
+  anchored: Set<Size>,
+  ties: [Tie],
+  round: Round,
+) {
+  require is_chain(chain, ties, Set()),
+    is_chain(piece, chain, anchored),
+    are_groups_in(groups, piece)
+  require every tie in chain {
+    every group in tie.groups {
+      round.is_anchored(group) or (tie.sources.has(group) and not anchored.has(group))
     }
+  }
+
+  claim no_tie_leaves(groups, ties, group => not round.is_anchored(group))
+
+  prove every tie in piece {
+    every other in ties {
+      every group in tie.groups {
+        if other.sources.has(group) and not round.is_anchored(group) { piece.has(other) }
+      }
+    }
+  } by {
+    prove chain.has(tie) and tie.sources.has(group)
+    prove chain.has(other)
+  }
+}
+
+proof fn tie_is_on_bridge(
+  tie: Tie,
+  piece: [Tie],
+  groups: [Size],
+  chain: [Tie],
+  anchored: Set<Size>,
+  ties: [Tie],
+  round: Round,
+) {
+  require is_chain(piece, chain, anchored), are_groups_in(groups, piece)
+  require piece.has(tie), round.is_bridge(groups)
+  require every each in chain {
+    ties.has(each)
+      and every group in each.sources { anchored.has(group) == round.is_anchored(group) }
+  }
+
+  claim is_on_bridge(tie, ties, round)
+
+  prove every side: [Size] {
+    if tie.is_within(side) and no_tie_leaves(side, ties, group => not round.is_anchored(group)) {
+      round.is_bridge(side)
+    }
+  } by {
+    prove no_tie_leaves(side, chain, group => not anchored.has(group))
+    prove every each in piece { each.is_within(side) }
   }
 }
 

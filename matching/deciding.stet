@@ -58,10 +58,12 @@ fn add_decision(edit plan: Plan, policy: Policy, placements: Placements, group: 
     contradictions(policy, placements, group, held) + doubts(policy, placements, group, identifiers)
   if not reasons.is_empty() {
     stored = group.stored.map(entity => entity.id)
-    plan.conflicts.push(Conflict { records, placed, stored, reasons, links })
+    conflict = Conflict { records, placed, stored, reasons, links }
+    prove is_decision_for(Decision.of_conflict(conflict), policy, placements, group)
+    plan.conflicts.push(conflict)
   } else if group.stored.first() is some(entity) {
     added = without(identifiers, known)
-    plan.updates.push(Update {
+    update = Update {
       records,
       placed,
       stored: entity.id,
@@ -70,9 +72,16 @@ fn add_decision(edit plan: Plan, policy: Policy, placements: Placements, group: 
       links,
       withheld,
       given_up,
-    })
+    }
+
+    prove stores_what_it_may(Decision.of_update(update), policy, placements, group)
+    prove is_decision_for(Decision.of_update(update), policy, placements, group)
+    plan.updates.push(update)
   } else {
-    plan.creations.push(Creation { records, placed, identifiers, links, withheld, given_up })
+    creation = Creation { records, placed, identifiers, links, withheld, given_up }
+    prove stores_what_it_may(Decision.of_creation(creation), policy, placements, group)
+    prove is_decision_for(Decision.of_creation(creation), policy, placements, group)
+    plan.creations.push(creation)
   }
 }
 

@@ -51,40 +51,102 @@ pub fn find_groups(linker: Linker, pool: Pool) -> List<Group> {
   }
 
   labels = linker.sets.labels(pool.members.size)
-  var groups = Map<Size, Group>()
-  for member, record in pool.members {
-    invariant every id: Text {
-      times_grouped(groups.values(), id)
-        == pool.batch().first_items(member).count(each => each.id == id)
-    }
-
-    invariant every done in 0..min(member, pool.batch_size) { groups.has(labels[done]) }
-    invariant every label, group in groups {
-      is_label_in_batch(label, linker)
-        and group.has_members_before(member, label, linker)
-        and group.findings.is_empty()
-    }
-
-    if not pool.is_stored(member) {
-      groups.get_or_insert(labels[member], Group {}).records.push(record)
-    } else if edit groups.get(labels[member]) is some(group) {
-      // The group's entities came earlier in the pool, which repeats no id.
-      prove every entity in group.stored { entity.id != record.id }
-      group.stored.push(record)
-    }
+  var groups = groups_of_records(labels, pool)
+  add_entities(edit groups, labels, pool)
+  add_findings(edit groups, labels, linker.findings)
+  prove every label, group in groups {
+    any member in 0..pool.batch_size { group.is_that_of(member, linker) }
+  } by {
+    labeled_group_is_a_members(group, label, labels, linker)
   }
 
-  for at, (member, finding) in linker.findings {
+  groups.values()
+}
+
+// `labels` gives each member's group, and the groups are kept by their labels.
+fn groups_of_records(labels: [Size], pool: Pool) -> Map<Size, Group> {
+  from pool
+
+  proved require labels.size == pool.members.size
+
+  claim every label, group in result {
+    group.has_only_records_before(pool.batch_size, label, labels, pool)
+  }
+
+  claim every id: Text {
+    times_grouped(result.values(), id) == pool.batch().count(record => record.id == id)
+  }
+
+  var groups = Map<Size, Group>()
+  for member, record in pool.batch() {
+    invariant every id: Text {
+      times_grouped(groups.values(), id) == pool.batch()[..member].count(each => each.id == id)
+    }
+
+    invariant every done in 0..member { groups.has(labels[done]) }
     invariant every label, group in groups {
-      is_label_in_batch(label, linker)
-        and group.has_members_before(pool.members.size, label, linker)
-        and group.has_findings_before(at, label, linker)
+      group.has_only_records_before(member, label, labels, pool)
+    }
+
+    groups.get_or_insert(labels[member], Group {}).records.push(record)
+  }
+
+  groups
+}
+
+fn add_entities(edit groups: Map<Size, Group>, labels: [Size], pool: Pool) {
+  from pool
+
+  proved require labels.size == pool.members.size
+  proved require every _, group in groups { group.stored.is_empty() }
+
+  claim every label, group in groups {
+    (old groups).get(label) is some(before)
+      and group.records == before.records
+      and group.findings == before.findings
+      and are_labeled(group.stored, pool.batch_size, labels.size, label, labels, pool)
+      and group.stored.all_distinct(entity => entity.id)
+  }
+
+  claim every id: Text {
+    times_grouped(groups.values(), id) == times_grouped((old groups).values(), id)
+  }
+
+  for member in pool.batch_size..labels.size {
+    invariant every label, group in groups {
+      (old groups).get(label) is some(before)
+        and group.records == before.records
+        and group.findings == before.findings
+        and are_labeled(group.stored, pool.batch_size, member, label, labels, pool)
+        and group.stored.all_distinct(entity => entity.id)
+    }
+
+    if edit groups.get(labels[member]) is some(group) {
+      // The group's entities came earlier in the pool, which repeats no id.
+      prove every entity in group.stored { entity.id != pool.members[member].id }
+      group.stored.push(pool.members[member])
+    }
+  }
+}
+
+fn add_findings(edit groups: Map<Size, Group>, labels: [Size], findings: [(Size, Finding)]) {
+  claim every (member, _) in findings { member < labels.size }
+  claim every label, group in groups {
+    (old groups).get(label) is some(before) and group.adds_findings(before, findings, label, labels)
+  }
+
+  claim every id: Text {
+    times_grouped(groups.values(), id) == times_grouped((old groups).values(), id)
+  }
+
+  for at, (member, finding) in findings {
+    invariant every label, group in groups {
+      (old groups).get(label) is some(before)
+        and group.adds_findings(before, findings[..at], label, labels)
     }
 
     if edit groups.get(labels[member]) is some(group) { group.findings.push(finding) }
   }
-
-  groups.values()
 }
 
 pub spec fn Group.holds(self, value: Identifier) -> Bool {
@@ -103,34 +165,92 @@ pub spec fn Group.is_overruled(self, value: Identifier) -> Bool {
 
 // Whether this has just the members that are linked to one of them, and just their findings.
 pub spec fn Group.is_that_of(self, member: Int, linker: Linker) -> Bool {
-  label = linker.sets.smallest_in_set(member)
-  @has_members_before(linker.pool.members.size, label, linker)
-    and @has_findings_before(linker.findings.size, label, linker)
-}
-
-spec fn Group.has_members_before(self, end: Int, label: Int, linker: Linker) -> Bool {
   members = linker.pool.members
   (every record: Record {
-    @records.has(record) == any member in 0..linker.pool.batch_size {
-      member < end and members[member] == record and linker.sets.smallest_in_set(member) == label
+    @records.has(record) == any other in 0..linker.pool.batch_size {
+      members[other] == record and linker.are_together(other, member)
     }
   })
     and (every entity: Record {
-      @stored.has(entity) == any member in linker.pool.batch_size..members.size {
-        member < end and members[member] == entity and linker.sets.smallest_in_set(member) == label
+      @stored.has(entity) == any other in linker.pool.batch_size..members.size {
+        members[other] == entity and linker.are_together(other, member)
       }
     })
     and @stored.all_distinct(entity => entity.id)
+    and every finding: Finding {
+      @findings.has(finding) == any (other, each) in linker.findings {
+        each == finding and linker.are_together(other, member)
+      }
+    }
 }
 
-spec fn Group.has_findings_before(self, end: Int, label: Int, linker: Linker) -> Bool {
-  every finding: Finding {
-    @findings.has(finding) == any at, (member, each) in linker.findings {
-      at < end and each == finding and linker.sets.smallest_in_set(member) == label
-    }
+// Whether these are just the members from `start` up to `end` that have this label.
+spec fn are_labeled(
+  records: [read Record],
+  start: Size,
+  end: Size,
+  label: Size,
+  labels: [Size],
+  pool: Pool,
+) -> Bool {
+  end <= labels.size and end <= pool.members.size and every record: Record {
+    records.has(record)
+      == any member in start..end { pool.members[member] == record and labels[member] == label }
   }
 }
 
-spec fn is_label_in_batch(label: Int, linker: Linker) -> Bool {
-  any member in 0..linker.pool.batch_size { linker.sets.smallest_in_set(member) == label }
+spec fn Group.has_only_records_before(
+  self,
+  end: Size,
+  label: Size,
+  labels: [Size],
+  pool: Pool,
+) -> Bool {
+  are_labeled(@records, 0, end, label, labels, pool)
+    and labels[..end].has(label)
+    and @stored.is_empty()
+    and @findings.is_empty()
+}
+
+// Whether this is the group that it was, with those of the findings that are filed under its
+// members.
+spec fn Group.adds_findings(
+  self,
+  before: Group,
+  findings: [(Size, Finding)],
+  label: Size,
+  labels: [Size],
+) -> Bool {
+  @records == before.records and @stored == before.stored and every finding: Finding {
+    @findings.has(finding)
+      == (before.findings.has(finding) or is_filed_under(finding, label, findings, labels))
+  }
+}
+
+proof fn labeled_group_is_a_members(group: Group, label: Size, labels: [Size], linker: Linker) {
+  spec pool = linker.pool
+
+  require labels == linker.labels(), labels[..pool.batch_size].has(label)
+  require are_labeled(group.records, 0, pool.batch_size, label, labels, pool)
+  require are_labeled(group.stored, pool.batch_size, labels.size, label, labels, pool)
+  require every (member, _) in linker.findings { member < labels.size }
+  require group.stored.all_distinct(entity => entity.id)
+  require every finding: Finding {
+    group.findings.has(finding) == is_filed_under(finding, label, linker.findings, labels)
+  }
+
+  claim any member in 0..pool.batch_size { group.is_that_of(member, linker) }
+
+  prove every member in 0..pool.batch_size {
+    if labels[member] == label { group.is_that_of(member, linker) }
+  }
+}
+
+spec fn is_filed_under(
+  finding: Finding,
+  label: Size,
+  findings: [(Size, Finding)],
+  labels: [Size],
+) -> Bool {
+  any (member, each) in findings { each == finding and labels.get(member) == label }
 }

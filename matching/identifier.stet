@@ -11,6 +11,9 @@ pub fn Identifier.new(kind: Str, value: Str) -> Identifier { Identifier { kind, 
 
 // Sorts identifiers by kind and then by value, and drops the repeats.
 pub fn distinct(take identifiers: List<Identifier>) -> List<Identifier> {
+  claim result.all_distinct(each => each)
+  claim every each: Identifier { result.has(each) == (old identifiers).has(each) }
+
   identifiers.sort()
   identifiers.dedup()
   identifiers

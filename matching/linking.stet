@@ -9,10 +9,10 @@ import ./anchors { Anchors }
 import ./answer { Person }
 import ./cutting { Cut }
 import ./identifier { Identifier }
-import ./policy { Policy }
+import ./policy { Kind, Policy }
 import ./pool { Match, Pool }
 import ./reach {
-  dispute_has_grounds, has_grounds, is_contested, is_contested_by, is_outranked,
+  dispute_has_grounds, has_grounds, is_contested, is_contested_by, is_outranked, no_match_crosses,
   rests_on_stronger_kinds,
 }
 import ./round {
@@ -134,6 +134,7 @@ fn Linker.match_kind(edit self, rank: Size, policy: Policy, pool: Pool) {
   anchors = Anchors(policy.kinds[..rank], pool, labels)
   cut = Cut.of_kind(policy.kinds[rank].name, pool, labels, anchors)
   prove labels == @labels() and identical(anchors.round, @round(rank))
+  proof round_rests_on_stronger_kinds(self, rank)
 
   prove every tie in cut.disputed {
     has_grounds(tie.evidence.identifier, anchors.round, policy)
@@ -143,6 +144,7 @@ fn Linker.match_kind(edit self, rank: Size, policy: Policy, pool: Pool) {
   }
 
   @follow(cut, anchors)
+  proof cut_has_the_links(cut, policy.kinds[rank], anchors.round)
 }
 
 fn Linker.follow(edit self, cut: Cut, anchors: Anchors) {

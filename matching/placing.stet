@@ -93,6 +93,16 @@ pub fn people_by_row(answers: Answers, survivors: Survivors) -> Map<Text, Person
 
   var people = Map<Text, Person>()
   for answer in answers.all {
+    invariant every row, _ in people {
+      any named: Person { answers.all.has(:place(row, named)) }
+    }
+
+    invariant every done in answers.all {
+      if done is :place(row, named) and not _rest.has(done) {
+        people.get(row) == surviving(named, survivors)
+      }
+    }
+
     :place(row, named) = answer else continue
     person: Person = if named is :stored(entity) { :stored(survivors.of(entity)) } else { named }
     if people.get(row) is some(other) and other != person { fail :placed_twice(row, other, person) }
@@ -126,13 +136,27 @@ pub fn Placements.set_aside_in(self, group: Group, is_placed: Bool) -> List<Froz
 
   if @given_up.is_empty() { return [] }
 
-  rows = group.records.filter(row => @is_placed(row.id) == is_placed)
-  values = distinct(rows.flat_map(row => @set_aside_for(row)))
-  prove every value: Identifier {
-    values.has(value) == @is_set_aside_in(group, value, is_placed)
+  @evidence_for(@values_set_aside_in(group, is_placed))
+}
+
+fn Placements.evidence_for(self, values: [Identifier]) -> List<Frozen<Match>> {
+  proved require every value in values { @given_up.has(value) }
+
+  claim every evidence in result { @given_up.get(evidence.identifier) == evidence }
+  claim every value: Identifier {
+    (any evidence in result { evidence.identifier == value }) == values.has(value)
   }
 
   values.map(value => @given_up[value])
+}
+
+fn Placements.values_set_aside_in(self, group: Group, is_placed: Bool) -> List<Identifier> {
+  claim every value: Identifier {
+    result.has(value) == @is_set_aside_in(group, value, is_placed)
+  }
+
+  rows = group.records.filter(row => @is_placed(row.id) == is_placed)
+  distinct(rows.flat_map(row => @set_aside_for(row)))
 }
 
 fn Placements.set_aside_for(self, row: Record) -> List<Identifier> {

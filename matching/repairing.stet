@@ -129,8 +129,40 @@ pub fn repaired(take entities: List<Record>, repairs: [Repair]) -> List<Record> 
   claim repeat_nothing(result), are_repaired(result, old entities, repairs)
   claim if repairs.is_empty() { result == old entities }
 
+  with_repaired_values(without_absorbed(entities, repairs), repairs)
+}
+
+fn without_absorbed(take entities: List<Record>, repairs: [Repair]) -> List<Record> {
+  proved require repeat_nothing(entities)
+
+  claim repeat_nothing(result)
+  claim every entity: Record {
+    result.has(entity)
+      == ((old entities).has(entity)
+        and not any repair in repairs { repair.absorbed.has(entity.id) })
+  }
+
+  claim if repairs.is_empty() { result == old entities }
+
   absorbed = Set.of(repairs.flat_map(repair => repair.absorbed))
   entities.retain(entity => not absorbed.has(entity.id))
+  entities
+}
+
+fn with_repaired_values(take entities: List<Record>, repairs: [Repair]) -> List<Record> {
+  proved require repairs.all_distinct(repair => repair.stored)
+
+  claim result.size == (old entities).size
+  claim every at, before in old entities {
+    result[at].id == before.id
+      and if any repair in repairs { repair.stored == before.id } {
+        any repair in repairs {
+          repair.stored == before.id and result[at].identifiers == repair.identifiers
+        }
+      } else {
+        result[at] == before
+      }
+  }
 
   identifiers_by_id = Map.of(repairs, repair => (repair.stored, repair.identifiers))
   for edit entity in entities {

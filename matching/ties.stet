@@ -21,10 +21,22 @@ fn Tie.new(overlap: Overlap, labels: [Size], anchors: Anchors) -> Tie {
   proved require anchors.round.pool.is_overlap(overlap), anchors.round.labels == labels
   claim result.evidence == overlap.evidence, result.is_real(anchors.round)
 
-  groups = distinct(overlap.holders.map(member => labels[member]))
+  groups = groups_holding(overlap, labels, anchors.round)
   overruled = anchors.telling_apart(groups, proof_only(overlap.evidence.identifier))
   sources = groups.filter(group => not overruled.has(group))
   Tie { evidence: overlap.evidence, groups, sources }
+}
+
+fn groups_holding(overlap: Overlap, labels: [Size], round: ProofOnly<Round>) -> List<Size> {
+  proved require round.pool.is_overlap(overlap), round.labels == labels
+  claim result.all_distinct(group => group), round.are_holders(result, overlap.evidence.identifier)
+
+  groups = overlap.holders.map(member => labels[member])
+  prove every at, member in overlap.holders {
+    member < labels.size and groups[at] == labels[member] and overlap.holders.has(member)
+  }
+
+  distinct(groups)
 }
 
 // Splits ties into chains. Two ties are in one chain if they share a source that isn't a stop.
@@ -108,6 +120,9 @@ pub fn groups_in(chain: [Tie]) -> List<Size> {
 }
 
 fn distinct(take labels: List<Size>) -> List<Size> {
+  claim result.all_distinct(label => label)
+  claim every label: Size { result.has(label) == (old labels).has(label) }
+
   labels.sort()
   labels.dedup()
   labels

@@ -3,7 +3,7 @@
 
 import ../matching/decision { Decision, decisions }
 import ../matching/identifier { Identifier }
-import ../matching/plan { Plan }
+import ../matching/plan { Plan, Reason, Withheld }
 import ../matching/record { Name }
 import ../promises { Input, goes_through }
 
@@ -27,9 +27,7 @@ pub proof fn clean_plan_has_no_objection(plan: Plan, input: Input, people: [List
 }
 
 spec fn is_plain(decision: Decision, person: [Name]) -> Bool {
-  not decision.is_conflict and decision.withheld.is_empty() and every name: Name {
-    if decision.names(name) { person.has(name) }
-  }
+  not decision.is_conflict and decision.withheld.is_empty() and is_within(decision, person)
 }
 
 proof fn decision_is_plain(decision: Decision, first: Name, person: [Name], input: Input) {
@@ -40,21 +38,89 @@ proof fn decision_is_plain(decision: Decision, first: Name, person: [Name], inpu
 
   claim is_plain(decision, person)
 
-  prove every name: Name {
-    if decision.names(name) { person.has(name) }
+  decision_is_within_the_person(decision, first, person, input)
+  if decision.reasons.size > 0 {
+    no_reason_is_true(decision, decision.reasons[0], first, person, input)
   }
 
+  if decision.withheld.size > 0 {
+    nothing_is_withheld(decision, decision.withheld[0], person, input)
+  }
+}
+
+spec fn is_within(decision: Decision, person: [Name]) -> Bool {
+  every name: Name {
+    if decision.names(name) { person.has(name) }
+  }
+}
+
+proof fn decision_is_within_the_person(
+  decision: Decision,
+  first: Name,
+  person: [Name],
+  input: Input,
+) {
+  require input.is_held_together(decision), decision.names(first)
+  require input.is_one_person(person), person.size <= Size.max_items(), person.has(first)
+
+  claim is_within(decision, person)
+
+  prove every link in decision.links { input.is_on_one_side(person, link.identifier) }
+}
+
+proof fn nothing_is_contested(value: Identifier, person: [Name], input: Input) {
+  require input.is_one_person(person), person.size <= Size.max_items()
+  require input.policy.links_by(value), any name in person { input.holds(name, value) }
+
+  claim input.has_all_reached(person, value), not input.is_contested(value)
+}
+
+proof fn no_reason_is_true(
+  decision: Decision,
+  reason: Reason,
+  first: Name,
+  person: [Name],
+  input: Input,
+) {
+  require input.is_one_person(person), person.size <= Size.max_items(), is_within(decision, person)
+  require decision.names(first),
+    any value: Identifier { input.holds(first, value) and input.policy.links_by(value) }
+
+  claim not input.is_true_of(decision, reason)
+
   prove every value: Identifier {
-    if input.any_holds(decision.records, decision.stored, value) and input.policy.links_by(value) {
-      input.has_all_reached(person, value) and not input.is_contested(value)
+    if input.any_holds(decision.records, decision.stored, value) {
+      any name in person { input.holds(name, value) }
     }
   }
 
-  prove every id in decision.stored { decision.names(Name { source: :stored, id }) }
-  prove every reason in decision.reasons { not input.is_true_of(decision, reason) }
-  prove decision.reasons.is_empty() or not input.is_true_of(decision, decision.reasons[0])
+  match reason {
+    :several_values(_) => prove input.have_no_mismatch(decision.records, decision.stored)
+    :several_stored => prove every id in decision.stored {
+      person.has(Name { source: :stored, id })
+    }
+    :placed_apart => {}
+    :ambiguous(_) => {
+      prove every value: Identifier {
+        if input.any_holds(decision.records, decision.stored, value) {
+          not input.is_contested(value)
+        }
+      } by {
+        if input.policy.links_by(value) { nothing_is_contested(value, person, input) }
+      }
 
-  // Naming a withheld value keeps the search short.
-  prove decision.withheld.is_empty()
-    or input.any_holds(decision.records, decision.stored, decision.withheld[0].disputed.identifier)
+      prove not input.has_nothing_of_its_own(decision)
+    }
+  }
+}
+
+proof fn nothing_is_withheld(decision: Decision, withheld: Withheld, person: [Name], input: Input) {
+  require input.is_one_person(person), person.size <= Size.max_items(), is_within(decision, person)
+  require input.any_holds(decision.records, decision.stored, withheld.disputed.identifier)
+
+  claim not input.is_rightly_withheld(decision, withheld)
+
+  if input.policy.links_by(withheld.disputed.identifier) {
+    nothing_is_contested(withheld.disputed.identifier, person, input)
+  }
 }

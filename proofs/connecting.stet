@@ -1,12 +1,13 @@
 // Why a decision's links are real, and connect all of its members.
 
+import ../matching/deciding { lists_the_links }
 import ../matching/identifier { Identifier }
 import ../matching/linking { Linker }
 import ../matching/plan { Plan }
 import ../matching/pool { Match, Pool }
 import ../matching/record { Name }
 import ../promises { Input }
-import ./run { Case, ids_name_the_group, is_plan_of, is_pool_of, name_of }
+import ./run { Case, ids_name_the_group, is_about, is_plan_of, is_pool_of, name_of }
 
 pub proof fn links_hold_each_decision_together(plan: Plan, linker: Linker, input: Input) {
   require linker.pool.placements.is_empty()
@@ -85,29 +86,64 @@ proof fn links_connect(case: Case) {
       }
     }
   } by {
-    ids_name_the_group(case)
-    members_hold_the_same(pool, case.input)
-
     // Other groups' links don't cross this part, since it has none of their members.
     spec part = members_where(
       pool.members.size,
       member => (any name in side { pool.is_named(member, name) })
         and case.linker.are_together(member, case.member),
     )
-    prove every (member, finding) in case.linker.findings {
-      if finding.ruling is :link { pool.is_on_one_side(part, finding.evidence.identifier) }
-    } by {
-      // A link's holders are all in its own group.
-      prove case.linker.is_true(member, finding)
-
-      // A link of this group is one that its decision lists.
-      prove if case.linker.are_together(member, case.member) {
-        case.group.findings.has(finding)
-          and (any link in case.decision.links { link.identifier == finding.evidence.identifier })
-          and case.input.is_on_one_side(side, finding.evidence.identifier)
-      }
-    }
-
-    prove case.linker.no_link_crosses(part) and case.linker.no_group_crosses(part)
+    prove is_part_of_group(part, side, case)
+    no_link_crosses_the_part(part, side, case)
+    groups_follow_links(case.linker, part)
+    ids_name_the_group(case)
+    group_is_on_one_side(part, side, case)
   }
+}
+
+spec fn is_part_of_group(part: [Size], side: [Name], case: Case) -> Bool {
+  every member in 0..case.linker.pool.members.size {
+    part.has(member)
+      == (side.has(name_of(member, case.linker.pool))
+        and case.linker.are_together(member, case.member))
+  }
+}
+
+proof fn no_link_crosses_the_part(part: [Size], side: [Name], case: Case) {
+  require case.is_right(), case.has_no_placements(), is_part_of_group(part, side, case)
+  require every link in case.decision.links { case.input.is_on_one_side(side, link.identifier) }
+
+  claim case.linker.no_link_crosses(part)
+
+  spec pool = case.linker.pool
+  members_hold_the_same(pool, case.input)
+  prove lists_the_links(case.decision.links, case.group)
+  prove every (member, finding) in case.linker.findings {
+    if finding.ruling is :link { pool.is_on_one_side(part, finding.evidence.identifier) }
+  } by {
+    // A link's holders are all in its own group.
+    prove case.linker.is_true(member, finding)
+
+    // A link of this group is one that its decision lists.
+    if case.linker.are_together(member, case.member) {
+      prove case.group.findings.has(finding)
+      prove case.input.is_on_one_side(side, finding.evidence.identifier)
+    }
+  }
+}
+
+proof fn group_is_on_one_side(part: [Size], side: [Name], case: Case) {
+  require is_about(case.decision, case.member, case.linker), is_part_of_group(part, side, case)
+  require case.linker.no_group_crosses(part)
+
+  claim every a: Name {
+    every b: Name {
+      if case.decision.names(a) and case.decision.names(b) { side.has(a) == side.has(b) }
+    }
+  }
+}
+
+pub proof fn groups_follow_links(linker: Linker, side: [Size]) {
+  require side.size <= linker.pool.members.size
+
+  claim if linker.no_link_crosses(side) { linker.no_group_crosses(side) }
 }

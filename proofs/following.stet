@@ -95,10 +95,43 @@ pub proof fn sides_correspond(start: Identifier, pool: Pool, input: Input) {
       }
     }
   } by {
-    members_hold_the_same(pool, input)
-    matches_are_real(pool, input)
     spec members =
       members_where(pool.members.size, member => any name in names { pool.is_named(member, name) })
-    prove has_all_reached(members, start, input.policy, pool)
+    prove are_named(members, names, pool)
+    named_members_are_reached(members, names, start, pool, input)
+    mismatches_are_real(members, names, pool, input)
   }
+}
+
+spec fn are_named(members: [Size], names: [Name], pool: Pool) -> Bool {
+  every member in 0..pool.members.size { members.has(member) == names.has(name_of(member, pool)) }
+}
+
+proof fn named_members_are_reached(
+  members: [Size],
+  names: [Name],
+  start: Identifier,
+  pool: Pool,
+  input: Input,
+) {
+  require is_pool_of(pool, input), pool.placements.is_empty()
+  require are_named(members, names, pool), input.has_all_reached(names, start)
+
+  claim has_all_reached(members, start, input.policy, pool)
+
+  members_hold_the_same(pool, input)
+  matches_are_real(pool, input)
+  prove every value: Identifier {
+    if input.is_on_one_side(names, value) { pool.is_on_one_side(members, value) }
+  }
+}
+
+proof fn mismatches_are_real(members: [Size], names: [Name], pool: Pool, input: Input) {
+  require is_pool_of(pool, input), are_named(members, names, pool)
+
+  claim every value: Identifier {
+    if mismatch_on(members, value, input.policy, pool) { input.mismatch_on(names, value) }
+  }
+
+  members_hold_the_same(pool, input)
 }

@@ -36,15 +36,63 @@ pub proof fn no_value_is_given_twice(plan: Plan, linker: Linker, input: Input) {
   } by {
     entity_has_an_origin(at, plan, input)
     entity_has_an_origin(other_at, plan, input)
-    prove any decision in decisions(plan) {
-      is_written_by(entity, decision) and adds(decision, value, input)
-    }
-
-    prove any name: Name {
-      name.is_among(entity.records, entity.stored) and name.is_among(other.records, other.stored)
-    }
-
+    holders_overlap(entity, other, value, plan, input)
     entities_are_apart(at, other_at, plan, input)
+  }
+}
+
+proof fn holders_overlap(
+  entity: Entity,
+  other: Entity,
+  value: Identifier,
+  plan: Plan,
+  input: Input,
+) {
+  require input.is_accounted_for(plan), adds_each_value_once(plan, input)
+  require has_an_origin(entity, plan, input), has_an_origin(other, plan, input)
+  require entity.is_written, entity.identifiers.has(value), other.identifiers.has(value)
+  require input.policy.links_by(value), not input.any_holds([], entity.stored, value)
+
+  claim any name: Name {
+    name.is_among(entity.records, entity.stored) and name.is_among(other.records, other.stored)
+  }
+
+  unfold has_an_origin(entity, plan, input)
+  unfold has_an_origin(other, plan, input)
+  unfold adds_each_value_once(plan, input)
+  prove any decision in decisions(plan) {
+    is_written_by(entity, decision) and adds(decision, value, input)
+  }
+
+  prove input.policy.is_meaningful(value) and not is_in_store(value, input)
+  prove any decision in decisions(plan) {
+    is_written_by(other, decision) and adds(decision, value, input)
+  }
+}
+
+spec fn adds_each_value_once(plan: Plan, input: Input) -> Bool {
+  opaque
+  every decision in decisions(plan) {
+    every value: Identifier {
+      if adds(decision, value, input) {
+        not is_in_store(value, input) and every other in decisions(plan) {
+          if adds(other, value, input) {
+            any name: Name { decision.names(name) and other.names(name) }
+          }
+        }
+      }
+    }
+  }
+}
+
+spec fn has_an_origin(entity: Entity, plan: Plan, input: Input) -> Bool {
+  opaque
+  if entity.is_written {
+    any decision in decisions(plan) { is_written_by(entity, decision) }
+  } else {
+    every value in entity.identifiers {
+      if input.policy.is_meaningful(value) { is_in_store(value, input) }
+    }
   }
 }
 
@@ -60,17 +108,7 @@ proof fn additions_are_exclusive(plan: Plan, linker: Linker, input: Input) {
   require linker.pool.placements.cite_holders_in(linker.pool)
   require is_plan_of(plan, linker, input), linker.has_settled(input.policy.kinds.size)
 
-  claim every decision in decisions(plan) {
-    every value: Identifier {
-      if adds(decision, value, input) {
-        not is_in_store(value, input) and every other in decisions(plan) {
-          if adds(other, value, input) {
-            any name: Name { decision.names(name) and other.names(name) }
-          }
-        }
-      }
-    }
-  }
+  claim adds_each_value_once(plan, input)
 
   prove every case: Case {
     every value: Identifier {
@@ -124,14 +162,7 @@ proof fn adder_is_sole_keeper(case: Case, value: Identifier) {
 proof fn entity_has_an_origin(at: Int, plan: Plan, input: Input) {
   require input.is_divided_by(plan), 0 <= at < input.store_after(plan).size
 
-  spec entity = input.store_after(plan)[at]
-  claim if entity.is_written {
-    any decision in decisions(plan) { is_written_by(entity, decision) }
-  } else {
-    every value in entity.identifiers {
-      if input.policy.is_meaningful(value) { is_in_store(value, input) }
-    }
-  }
+  claim has_an_origin(input.store_after(plan)[at], plan, input)
 
   if at < input.stored.size {
     spec before = input.stored[at]

@@ -2,17 +2,18 @@
 
 import ../matching/answer { Person }
 import ../matching/deciding { is_reason_for }
+import ../matching/grouping { Group }
 import ../matching/identifier { Identifier }
 import ../matching/linking { Linker }
-import ../matching/placing { are_people_in, two_people_have }
+import ../matching/placing { Placements, are_people_in, two_people_have }
 import ../matching/plan { Plan, Reason, Repair }
 import ../matching/policy { Policy }
 import ../matching/pool { Pool }
-import ../matching/reach { has_all_reached, is_contested }
+import ../matching/reach { has_all_reached, is_contested, mismatch_on }
 import ../matching/record { Name, Record, has_id }
 import ../matching/repairing { are_repaired, are_repairs_of }
 import ../review_promises { Review, entity_named }
-import ./connecting { findings_are_true, members_where }
+import ./connecting { findings_are_true, groups_follow_links, members_where }
 import ./mending { Reading, survivors_are_real }
 import ./run { Case, group_holds_what_its_members_do, ids_name_the_group, is_plan_of, name_of }
 
@@ -165,21 +166,72 @@ proof fn reason_takes_a_mismatch(case: Case, reason: Reason) {
 
   claim not case.input.have_no_mismatch(case.decision.records, case.decision.stored)
 
+  if reason is :several_values(_) {
+    group_holds_what_its_members_do(case)
+    unfold is_reason_for(reason, policy, pool.placements, case.group)
+    return
+  }
+
   spec person = pool.placements.people[pool.members[case.member].id]
   spec side = members_where(pool.members.size, member => pool.belongs_to(member, person))
-  group_holds_what_its_members_do(case)
   no_match_leaves_a_person(side, person, pool, case.linker.policy)
   group_is_its_person(case, side, person)
-  match reason {
-    :several_values(_) => {}
-    :several_stored => prove case.group.stored[0].id == case.group.stored[1].id
-    :placed_apart => prove not pool.placements.joins_new_person(case.group)
-    :ambiguous(evidence) => {
-      findings_are_true(case)
-      prove case.group.records.has(pool.members[case.member])
-      prove is_contested(evidence.identifier, policy, pool)
-      prove has_all_reached(side, evidence.identifier, policy, pool)
+  group_has_one_person(case, person)
+  one_person_can_only_be_in_doubt(case.group, person, reason, policy, pool.placements)
+  prove every finding in case.group.findings {
+    if finding.ruling is :ambiguous {
+      not case.input.have_no_mismatch(case.decision.records, case.decision.stored)
     }
+  } by {
+    findings_are_true(case)
+    doubt_takes_a_mismatch(case.linker, case.member, finding.evidence.identifier, side)
+    group_holds_what_its_members_do(case)
+  }
+}
+
+spec fn is_all_of(person: Person, group: Group, placements: Placements) -> Bool {
+  group.records.size > 0
+    and group.stored.all_distinct(entity => entity.id)
+    and (every row in group.records { placements.people.get(row.id) == person })
+    and every entity in group.stored { person == :stored(entity.id) }
+}
+
+proof fn one_person_can_only_be_in_doubt(
+  group: Group,
+  person: Person,
+  reason: Reason,
+  policy: Policy,
+  placements: Placements,
+) {
+  require is_all_of(person, group, placements), is_reason_for(reason, policy, placements, group)
+
+  claim reason is :several_values(_)
+    or any finding in group.findings { finding.ruling is :ambiguous }
+
+  prove group.records.has(group.records[0])
+  prove if group.stored.size > 1 { group.stored[0].id == group.stored[1].id }
+  prove not placements.joins_new_person(group)
+}
+
+proof fn doubt_takes_a_mismatch(linker: Linker, member: Int, value: Identifier, side: [Size]) {
+  require linker.group_offers(member, value), linker.pool.is_common(value)
+  require is_contested(value, linker.policy, linker.pool)
+  require no_match_leaves(side, linker.pool, linker.policy), side.size <= linker.pool.members.size
+  require every other in 0..linker.pool.members.size {
+    side.has(other) == linker.are_together(other, member)
+  }
+
+  claim any a: Identifier {
+    linker.group_holds(member, a) and any b: Identifier {
+      linker.policy.is_mismatch(a, b) and linker.group_holds(member, b)
+    }
+  }
+
+  prove linker.policy.links_by(value)
+  prove has_all_reached(side, value, linker.policy, linker.pool)
+
+  prove any stronger: Identifier { mismatch_on(side, stronger, linker.policy, linker.pool) } by {
+    unfold is_contested(value, linker.policy, linker.pool)
   }
 }
 
@@ -220,15 +272,32 @@ proof fn no_match_leaves_a_person(side: [Size], person: Person, pool: Pool, poli
 proof fn group_is_its_person(case: Case, side: [Size], person: Person) {
   spec pool = case.linker.pool
 
-  require case.is_right(), pool.belongs_to(case.member, person)
+  require pool.belongs_to(case.member, person), side.size <= pool.members.size
   require is_person(side, person, pool), no_match_leaves(side, pool, case.linker.policy)
 
   claim every member in 0..pool.members.size {
     side.has(member) == case.linker.are_together(member, case.member)
   }
 
-  claim every row in case.group.records { pool.placements.people.get(row.id) == person }
-  claim every entity in case.group.stored { person == :stored(entity.id) }
+  prove every value: Identifier {
+    if case.linker.has_link(value) { case.linker.policy.links_by(value) and pool.is_common(value) }
+  }
 
-  prove case.linker.no_link_crosses(side) and case.linker.no_group_crosses(side)
+  groups_follow_links(case.linker, side)
+  prove every member: Size {
+    if pool.belongs_to(member, person) { pool.begin_together(member, case.member) }
+  }
+}
+
+proof fn group_has_one_person(case: Case, person: Person) {
+  spec pool = case.linker.pool
+
+  require 0 <= case.member < pool.batch_size, case.group.is_that_of(case.member, case.linker)
+  require every member in 0..pool.members.size {
+    if case.linker.are_together(member, case.member) { pool.belongs_to(member, person) }
+  }
+
+  claim is_all_of(person, case.group, pool.placements)
+
+  prove case.group.records.has(pool.members[case.member])
 }

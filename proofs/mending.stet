@@ -171,6 +171,26 @@ proof fn store_after_repairs(review: Review, repairs: [Repair]) {
             and not any repair in repairs { repair.takes_in(id) }))
     }
   }
+
+  entities_after_repairs(review, repairs)
+}
+
+proof fn entities_after_repairs(review: Review, repairs: [Repair]) {
+  spec after = review.after(repairs)
+  claim every repair in repairs {
+    after.stored.has(Record { id: repair.stored, identifiers: repair.identifiers })
+  }
+
+  claim every entity: Record {
+    after.stored.has(entity)
+      == ((any repair in repairs {
+        repair.stored == entity.id and repair.identifiers == entity.identifiers
+      })
+        or (review.input.stored.has(entity)
+          and not any repair in repairs { repair.takes_in(entity.id) }))
+  }
+
+  unfold review.after(repairs)
 }
 
 pub proof fn store_is_repaired(
@@ -191,11 +211,12 @@ pub proof fn store_is_repaired(
 }
 
 pub proof fn repairs_repeat_no_id(repairs: [Repair], review: Review) {
-  require review.calls_for(repairs), review.input.stored.all_distinct(entity => entity.id)
+  require repairs.all_distinct(repair => repair.stored)
+  require review.input.stored.all_distinct(entity => entity.id)
 
   claim review.after(repairs).stored.all_distinct(entity => entity.id)
 
-  prove repairs.all_distinct(repair => repair.stored)
+  unfold review.after(repairs)
 }
 
 pub proof fn only_struck_values_are_lost(plan: Plan, review: Review) {

@@ -68,6 +68,42 @@ pub proof fn plans_are_grouped_alike(
     pools_are_paired(input, renamed, first.pool, second.pool)
     spec renaming = renaming_of(input, renamed, first.pool, second.pool)
     groupings_agree(renaming, input.policy.kinds, first.labels, second.labels)
+    plans_follow_the_renaming(renaming, plan, other, first.labels, second.labels)
+    prove every at in 0..input.batch.size {
+      renaming.names[at].source is :batch and renaming.new_names[at].source is :batch
+    }
+  }
+}
+
+proof fn plans_follow_the_renaming(
+  renaming: Renaming,
+  plan: Plan,
+  other: Plan,
+  labels: [Size],
+  new_labels: [Size],
+) {
+  require follows(plan, renaming.pool, labels), follows(other, renaming.new_pool, new_labels)
+  require renaming.keeps_groups(labels, new_labels), pairs_every_name(renaming)
+
+  claim every a, name in renaming.names {
+    every b in 0..renaming.names.size {
+      if name.source is :batch and renaming.new_names[a].source is :batch {
+        are_together(plan, name, renaming.names[b])
+          == are_together(other, renaming.new_names[a], renaming.new_names[b])
+      }
+    }
+  }
+}
+
+spec fn pairs_every_name(renaming: Renaming) -> Bool {
+  renaming.names.size == renaming.new_names.size and every at, name in renaming.names {
+    any a in 0..renaming.pool.members.size {
+      any b in 0..renaming.new_pool.members.size {
+        renaming.pairs(a, b)
+          and name_of(a, renaming.pool) == name
+          and name_of(b, renaming.new_pool) == renaming.new_names[at]
+      }
+    }
   }
 }
 
@@ -117,19 +153,64 @@ proof fn pools_are_paired(input: Input, renamed: [Record], pool: Pool, new_pool:
   require is_pool_of(new_pool, new_input), has_distinct_ids(new_input)
   require pool.placements.is_empty(), new_pool.placements.is_empty()
 
-  claim renaming.is_faithful()
-  claim every at, name in renaming.names {
-    any a in 0..pool.members.size {
-      any b in 0..new_pool.members.size {
-        renaming.pairs(a, b)
-          and name_of(a, pool) == name
-          and name_of(b, new_pool) == renaming.new_names[at]
-      }
-    }
-  }
+  claim renaming.is_faithful(), pairs_every_name(renaming)
 
   positions_name_the_members(pool, input)
   positions_name_the_members(new_pool, new_input)
+  names_pair_the_members(renaming)
+  prove every at, record in input.batch + input.stored {
+    record.identifiers == (renamed + input.stored)[at].identifiers
+      and renaming.names[at].source == renaming.new_names[at].source
+  }
+
+  prove every member: Size {
+    every moved: Size {
+      if renaming.pairs(member, moved) {
+        (member < pool.batch_size) == (moved < new_pool.batch_size)
+          and every value: Identifier { pool.holds(member, value) == new_pool.holds(moved, value) }
+      }
+    }
+  } by {
+    unfold renaming.pairs(member, moved)
+  }
+}
+
+// Whether each member has just one of these names, and each name is a member's.
+spec fn name_the_members(names: [Name], pool: Pool) -> Bool {
+  opaque
+  names.all_distinct(name => name)
+    and (every name in names {
+      any member in 0..pool.members.size { pool.is_named(member, name) }
+    })
+    and every member in 0..pool.members.size {
+      any name in names { pool.is_named(member, name) }
+    }
+}
+
+proof fn names_pair_the_members(renaming: Renaming) {
+  require name_the_members(renaming.names, renaming.pool),
+    name_the_members(renaming.new_names, renaming.new_pool)
+  require renaming.names.size == renaming.new_names.size
+
+  claim pairs_every_name(renaming)
+  claim every member in 0..renaming.pool.members.size {
+    any moved: Size { renaming.pairs(member, moved) }
+  }
+
+  claim every moved in 0..renaming.new_pool.members.size {
+    any member: Size { renaming.pairs(member, moved) }
+  }
+
+  claim every member: Size {
+    every moved: Size {
+      every other: Size {
+        if renaming.pairs(member, moved) {
+          renaming.pairs(other, moved) == (other == member)
+            and renaming.pairs(member, other) == (other == moved)
+        }
+      }
+    }
+  }
 }
 
 proof fn positions_name_the_members(pool: Pool, input: Input) {
@@ -137,15 +218,7 @@ proof fn positions_name_the_members(pool: Pool, input: Input) {
 
   require is_pool_of(pool, input), has_distinct_ids(input)
 
-  claim names.all_distinct(name => name)
-  claim every name in names {
-    any member in 0..pool.members.size { pool.is_named(member, name) }
-  }
-
-  claim every member in 0..pool.members.size {
-    any name in names { pool.is_named(member, name) }
-  }
-
+  claim name_the_members(names, pool)
   claim every at, record in input.batch + input.stored {
     every member in 0..pool.members.size {
       every value: Identifier {

@@ -224,12 +224,53 @@ proof fn groups_are_paired(twins: Twins) {
 
   prove every member, group in twins.round.labels {
     every moved, twin in twins.new_round.labels {
-      if twins.renaming.pairs(member, moved) {
-        twins.pairs(group, twin) and twins.are_alike_in(group, twin)
-      }
+      if twins.renaming.pairs(member, moved) { twins.are_alike_in(group, twin) }
     }
   } by {
     paired_groups_are_alike(twins, member, moved)
+  }
+
+  matches_carry_over(twins.renaming)
+  each_group_has_a_twin(twins)
+}
+
+proof fn matches_carry_over(renaming: Renaming) {
+  require renaming.is_faithful()
+
+  claim every value: Identifier {
+    if renaming.pool.is_common(value) { renaming.new_pool.is_common(value) }
+  }
+}
+
+proof fn each_group_has_a_twin(twins: Twins) {
+  require twins.renaming.turns(twins.round, twins.new_round)
+
+  claim every group in twins.round.labels {
+    any twin: Size { twins.pairs(group, twin) }
+  }
+
+  claim every twin in twins.new_round.labels {
+    any group: Size { twins.pairs(group, twin) }
+  }
+
+  prove every member: Size {
+    every moved: Size {
+      if twins.renaming.pairs(member, moved) {
+        twins.pairs(twins.round.labels[member], twins.new_round.labels[moved])
+      }
+    }
+  }
+
+  prove every member, group in twins.round.labels {
+    any twin: Size { twins.pairs(group, twin) }
+  } by {
+    prove any moved: Size { twins.renaming.pairs(member, moved) }
+  }
+
+  prove every moved, twin in twins.new_round.labels {
+    any group: Size { twins.pairs(group, twin) }
+  } by {
+    prove any member: Size { twins.renaming.pairs(member, moved) }
   }
 }
 
@@ -293,16 +334,34 @@ proof fn side_carries_over(twins: Twins, value: Identifier, new_side: [Size], st
     twins.pairs(group, twin)
   })
 
-  prove every each: Identifier {
-    if new_round.encloses(new_side, each) { round.encloses(groups, each) }
-  }
+  prove twins.pairs_sides(groups, new_side)
+  twin_side_is_reached(twins, value, groups, new_side, stops)
+  twin_side_has_as_much(twins, groups, new_side)
+}
 
-  prove every group in groups {
-    every each: Identifier {
-      if round.holds(group, each) {
-        any twin in new_side { new_round.holds(twin, each) }
-      }
-    }
+spec fn Twins.pairs_sides(self, side: [Size], new_side: [Size]) -> Bool {
+  every group: Size {
+    side.has(group) == any twin in new_side { @pairs(group, twin) }
+  }
+}
+
+proof fn twin_side_is_reached(
+  twins: Twins,
+  value: Identifier,
+  side: [Size],
+  new_side: [Size],
+  stops: Bool,
+) {
+  spec round = twins.round
+  spec new_round = twins.new_round
+
+  require twins.are_alike(), twins.pairs_sides(side, new_side)
+  require new_round.has_all_reached(new_side, value, stops)
+
+  claim round.has_all_reached(side, value, stops)
+
+  prove every each: Identifier {
+    if new_round.encloses(new_side, each) { round.encloses(side, each) }
   }
 
   prove every group: Size {
@@ -314,9 +373,21 @@ proof fn side_carries_over(twins: Twins, value: Identifier, new_side: [Size], st
   } by {
     overruling_carries_back(twins, group, twin, each)
   }
+}
 
-  prove round.has_all_reached(groups, value, stops)
-  prove if round.is_bridge(groups) { new_round.is_bridge(new_side) }
+proof fn twin_side_has_as_much(twins: Twins, side: [Size], new_side: [Size]) {
+  require twins.are_alike(), twins.pairs_sides(side, new_side)
+
+  claim if twins.round.have_mismatch(side) { twins.new_round.have_mismatch(new_side) }
+  claim if twins.round.is_bridge(side) { twins.new_round.is_bridge(new_side) }
+
+  prove every group in side {
+    every each: Identifier {
+      if twins.round.holds(group, each) {
+        any twin in new_side { twins.new_round.holds(twin, each) }
+      }
+    }
+  }
 }
 
 proof fn overruling_carries_back(twins: Twins, group: Size, twin: Size, value: Identifier) {
@@ -332,13 +403,39 @@ proof fn overruling_carries_back(twins: Twins, group: Size, twin: Size, value: I
       if new_round.sets_apart(rank, own, twin, value) { round.sets_apart(rank, own, group, value) }
     }
   } by {
-    prove every a: Size {
-      every b: Size {
-        if twins.pairs(a, b) {
-          round.has_kind(a, own.kind) == new_round.has_kind(b, own.kind)
-            and round.is_passed_over(a, rank + 1) == new_round.is_passed_over(b, rank + 1)
-        }
+    twins_have_the_same_kinds(twins, own.kind)
+    twins_are_passed_over_alike(twins, rank + 1)
+    unfold new_round.sets_apart(rank, own, twin, value)
+    unfold round.sets_apart(rank, own, group, value)
+  }
+}
+
+proof fn twins_have_the_same_kinds(twins: Twins, kind: Text) {
+  require twins.are_alike()
+
+  claim every a: Size {
+    every b: Size {
+      if twins.pairs(a, b) {
+        twins.round.has_kind(a, kind) == twins.new_round.has_kind(b, kind)
       }
+    }
+  }
+}
+
+proof fn twins_are_passed_over_alike(twins: Twins, count: Int) {
+  require twins.are_alike()
+
+  claim every a: Size {
+    every b: Size {
+      if twins.pairs(a, b) {
+        twins.round.is_passed_over(a, count) == twins.new_round.is_passed_over(b, count)
+      }
+    }
+  } by {
+    prove every kind in twins.round.stronger {
+      twins.round.has_kind(a, kind.name) == twins.new_round.has_kind(b, kind.name)
+    } by {
+      twins_have_the_same_kinds(twins, kind.name)
     }
   }
 }
@@ -374,35 +471,42 @@ proof fn joins_carry_over(
       renaming.pairs(member, moved)
     })
 
-    prove every member: Size {
-      every moved: Size {
-        if renaming.pairs(member, moved) { side.has(member) == new_side.has(moved) }
-      }
-    }
-
-    prove every member in 0..labels.size {
-      any moved in 0..new_labels.size {
-        renaming.pairs(member, moved) and side.has(member) == new_side.has(moved)
-      }
-    }
-
+    prove renaming.pairs_sides(side, new_side)
     prove splits_no_group(new_side, new_labels)
-    prove splits_no_group(new_side, new_round.labels)
-    prove every c in 0..labels.size {
-      every d in 0..labels.size {
-        if round.labels[c] == round.labels[d] { side.has(c) == side.has(d) }
-      }
-    } by {
-      prove any moved: Size { renaming.pairs(c, moved) }
-      prove any moved: Size { renaming.pairs(d, moved) }
-    }
-
-    prove every value: Identifier {
-      if round.links(kind, value) { round.pool.is_on_one_side(side, value) }
-    } by {
-      prove new_round.pool.is_on_one_side(new_side, value)
-    }
-
+    paired_sides_split_alike(renaming, round.labels, new_round.labels, side, new_side)
     prove splits_no_group(side, labels)
+  }
+}
+
+spec fn Renaming.pairs_sides(self, side: [Size], new_side: [Size]) -> Bool {
+  every member: Size {
+    every moved: Size {
+      if @pairs(member, moved) { side.has(member) == new_side.has(moved) }
+    }
+  }
+}
+
+proof fn paired_sides_split_alike(
+  renaming: Renaming,
+  labels: [Size],
+  new_labels: [Size],
+  side: [Size],
+  new_side: [Size],
+) {
+  require renaming.is_faithful(),
+    renaming.keeps_groups(labels, new_labels),
+    renaming.pairs_sides(side, new_side)
+
+  claim if splits_no_group(new_side, new_labels) { splits_no_group(side, labels) }
+  claim every value: Identifier {
+    if renaming.new_pool.is_on_one_side(new_side, value) {
+      renaming.pool.is_on_one_side(side, value)
+    }
+  }
+
+  prove every member in 0..labels.size {
+    any moved in 0..new_labels.size {
+      renaming.pairs(member, moved) and side.has(member) == new_side.has(moved)
+    }
   }
 }
