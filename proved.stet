@@ -244,7 +244,7 @@ pub proof fn blanks_give_no_meaning(
 
   trimming.padding_comes_off(before, utf8_chars(value.value), after)
   trimming.trimming_can_come_first(value.value)
-  trimming.trimming_can_come_first(padded.value)
+  trimming.trimming_can_come_first(padded.value)  // And so it can with the padding.
 }
 
 spec fn mean_the_same(policy: Policy, a: [Record], b: [Record]) -> Bool {

@@ -67,9 +67,6 @@ fn columns_of(stronger: [Kind], pool: Pool, labels: [Size]) -> Map<Str, Column> 
   }
 
   for member, label in labels {
-    invariant every each: Identifier { round.is_anchor(each) == columns.has(each.kind) }
-    invariant sum_up_members(columns, member, round)
-
     spec before = columns
     add_to_columns(edit columns, label, pool.members[member].identifiers)
     proof one_more_member_is_summed_up(columns, before, member, round)

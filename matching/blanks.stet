@@ -7,7 +7,6 @@ pub fn trimmed(text: Str) -> Str {
 
   var rest = text
   while without_one_blank(rest) is some(shorter) {
-    invariant without_blank_ends(utf8_chars(rest)) == without_blank_ends(utf8_chars(text))
     decreases rest.size
 
     rest = shorter

@@ -28,7 +28,6 @@ proof fn chain_is_judged_as_one(chain: [Tie], groups: [Size], ties: [Tie], round
     } else {
       chain_without_mismatch_is_closed(chain, groups, ties, round)
       prove tie.is_within(groups)
-      unfold leads_to_mismatch(tie, ties, round)
     }
   }
 }
@@ -42,7 +41,6 @@ proof fn tie_leads_to_mismatch(tie: Tie, chain: [Tie], groups: [Size], ties: [Ti
   prove every side: [Size] {
     if tie.is_within(side) and no_tie_leaves(side, ties, _ => true) { round.have_mismatch(side) }
   } by {
-    prove every each in chain { each.is_within(side) }
     mismatch_stays(groups, side, round)
   }
 }
@@ -91,16 +89,8 @@ proof fn piece_is_judged_as_one(
     } else {
       piece_is_closed(piece, groups, chain, anchored, ties, round)
       prove tie.is_within(groups)
-      closed_side_shows_a_bridge(tie, groups, ties, round)
     }
   }
-}
-
-proof fn closed_side_shows_a_bridge(tie: Tie, side: [Size], ties: [Tie], round: Round) {
-  require tie.is_within(side), side.size <= Size.max_items()
-  require no_tie_leaves(side, ties, group => not round.is_anchored(group))
-
-  claim if is_on_bridge(tie, ties, round) { round.is_bridge(side) }
 }
 
 proof fn piece_is_closed(

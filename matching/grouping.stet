@@ -67,7 +67,7 @@ pub fn find_groups(linker: Linker, pool: Pool) -> List<Group> {
 fn groups_of_records(labels: [Size], pool: Pool) -> Map<Size, Group> {
   from pool
 
-  proved require labels.size == pool.members.size
+  require labels.size == pool.members.size
 
   claim every label, group in result {
     group.has_only_records_before(pool.batch_size, label, labels, pool)
@@ -97,7 +97,7 @@ fn groups_of_records(labels: [Size], pool: Pool) -> Map<Size, Group> {
 fn add_entities(edit groups: Map<Size, Group>, labels: [Size], pool: Pool) {
   from pool
 
-  proved require labels.size == pool.members.size
+  require labels.size == pool.members.size
   proved require every _, group in groups { group.stored.is_empty() }
 
   claim every label, group in groups {
@@ -240,10 +240,6 @@ proof fn labeled_group_is_a_members(group: Group, label: Size, labels: [Size], l
   }
 
   claim any member in 0..pool.batch_size { group.is_that_of(member, linker) }
-
-  prove every member in 0..pool.batch_size {
-    if labels[member] == label { group.is_that_of(member, linker) }
-  }
 }
 
 spec fn is_filed_under(

@@ -9,10 +9,10 @@ import ./anchors { Anchors }
 import ./answer { Person }
 import ./cutting { Cut }
 import ./identifier { Identifier }
-import ./policy { Kind, Policy }
+import ./policy { Policy }
 import ./pool { Match, Pool }
 import ./reach {
-  dispute_has_grounds, has_grounds, is_contested, is_contested_by, is_outranked, no_match_crosses,
+  dispute_has_grounds, has_grounds, is_contested, is_contested_by, is_outranked,
   rests_on_stronger_kinds,
 }
 import ./round {
@@ -144,7 +144,6 @@ fn Linker.match_kind(edit self, rank: Size, policy: Policy, pool: Pool) {
   }
 
   @follow(cut, anchors)
-  proof cut_has_the_links(cut, policy.kinds[rank], anchors.round)
 }
 
 fn Linker.follow(edit self, cut: Cut, anchors: Anchors) {

@@ -68,31 +68,4 @@ proof fn round_rests_on_stronger_kinds(linker: Linker, rank: Size) {
   claim every value: Identifier {
     if value.kind == linker.policy.kinds[rank].name { linker.policy.rank_of(value) == rank }
   }
-
-  prove every side: [Size] {
-    if no_match_crosses(side, rank, linker.policy, linker.pool) { linker.no_group_crosses(side) }
-  } by {
-    prove linker.no_link_crosses(side)
-  }
-}
-
-proof fn cut_has_the_links(cut: Cut, kind: Kind, round: Round) {
-  require not kind.can_be_shared
-  require every tie in cut.linked {
-    round.pool.is_match(tie.evidence)
-      and tie.evidence.identifier.kind == kind.name
-      and not round.disputes(tie.evidence.identifier)
-  }
-
-  require every tie in cut.disputed { round.disputes(tie.evidence.identifier) }
-  require every value: Identifier {
-    if value.kind == kind.name and round.pool.is_common(value) {
-      (any tie in cut.linked { tie.evidence.identifier == value })
-        or any tie in cut.disputed { tie.evidence.identifier == value }
-    }
-  }
-
-  claim every value: Identifier {
-    round.links(kind, value) == any tie in cut.linked { tie.evidence.identifier == value }
-  }
 }

@@ -76,7 +76,6 @@ pub fn Record.cleaned(self, policy: Policy) -> Record {
   var identifiers = @identifiers.map(identifier => policy.respelled(identifier))
   prove identifiers == @as_read(policy).identifiers
   identifiers.retain(identifier => policy.is_meaningful(identifier))
-  prove identifiers == @as_read(policy).identifiers.filter(each => policy.is_meaningful(each))
   Record { id: @id, identifiers: distinct(identifiers) }
 }
 

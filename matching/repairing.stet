@@ -94,13 +94,7 @@ fn values_left_in(merged: [Record], answers: Answers) -> List<Identifier> {
   }
 
   var values = List<Identifier>()
-  for at, entity in merged {
-    invariant every value: Identifier {
-      values.has(value) == any done in merged[..at] { answers.leaves(value, done, :stored) }
-    }
-
-    values.append(answers.values_left(entity, :stored))
-  }
+  for entity in merged { values.append(answers.values_left(entity, :stored)) }
 
   distinct(values)
 }

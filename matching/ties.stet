@@ -31,12 +31,7 @@ fn groups_holding(overlap: Overlap, labels: [Size], round: ProofOnly<Round>) -> 
   proved require round.pool.is_overlap(overlap), round.labels == labels
   claim result.all_distinct(group => group), round.are_holders(result, overlap.evidence.identifier)
 
-  groups = overlap.holders.map(member => labels[member])
-  prove every at, member in overlap.holders {
-    member < labels.size and groups[at] == labels[member] and overlap.holders.has(member)
-  }
-
-  distinct(groups)
+  distinct(overlap.holders.map(member => labels[member]))
 }
 
 // Splits ties into chains. Two ties are in one chain if they share a source that isn't a stop.

@@ -38,7 +38,6 @@ proof fn decision_is_plain(decision: Decision, first: Name, person: [Name], inpu
 
   claim is_plain(decision, person)
 
-  decision_is_within_the_person(decision, first, person, input)
   if decision.reasons.size > 0 {
     no_reason_is_true(decision, decision.reasons[0], first, person, input)
   }
@@ -54,27 +53,6 @@ spec fn is_within(decision: Decision, person: [Name]) -> Bool {
   }
 }
 
-proof fn decision_is_within_the_person(
-  decision: Decision,
-  first: Name,
-  person: [Name],
-  input: Input,
-) {
-  require input.is_held_together(decision), decision.names(first)
-  require input.is_one_person(person), person.size <= Size.max_items(), person.has(first)
-
-  claim is_within(decision, person)
-
-  prove every link in decision.links { input.is_on_one_side(person, link.identifier) }
-}
-
-proof fn nothing_is_contested(value: Identifier, person: [Name], input: Input) {
-  require input.is_one_person(person), person.size <= Size.max_items()
-  require input.policy.links_by(value), any name in person { input.holds(name, value) }
-
-  claim input.has_all_reached(person, value), not input.is_contested(value)
-}
-
 proof fn no_reason_is_true(
   decision: Decision,
   reason: Reason,
@@ -88,12 +66,6 @@ proof fn no_reason_is_true(
 
   claim not input.is_true_of(decision, reason)
 
-  prove every value: Identifier {
-    if input.any_holds(decision.records, decision.stored, value) {
-      any name in person { input.holds(name, value) }
-    }
-  }
-
   match reason {
     :several_values(_) => prove input.have_no_mismatch(decision.records, decision.stored)
     :several_stored => prove every id in decision.stored {
@@ -105,11 +77,7 @@ proof fn no_reason_is_true(
         if input.any_holds(decision.records, decision.stored, value) {
           not input.is_contested(value)
         }
-      } by {
-        if input.policy.links_by(value) { nothing_is_contested(value, person, input) }
       }
-
-      prove not input.has_nothing_of_its_own(decision)
     }
   }
 }
@@ -119,8 +87,4 @@ proof fn nothing_is_withheld(decision: Decision, withheld: Withheld, person: [Na
   require input.any_holds(decision.records, decision.stored, withheld.disputed.identifier)
 
   claim not input.is_rightly_withheld(decision, withheld)
-
-  if input.policy.links_by(withheld.disputed.identifier) {
-    nothing_is_contested(withheld.disputed.identifier, person, input)
-  }
 }

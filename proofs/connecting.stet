@@ -92,11 +92,10 @@ proof fn links_connect(case: Case) {
       member => (any name in side { pool.is_named(member, name) })
         and case.linker.are_together(member, case.member),
     )
-    prove is_part_of_group(part, side, case)
     no_link_crosses_the_part(part, side, case)
-    groups_follow_links(case.linker, part)
     ids_name_the_group(case)
-    group_is_on_one_side(part, side, case)
+    groups_follow_links(case.linker, part)  // So the part is all of the group, or none of it.
+    group_is_on_one_side(part, side, case)  // And so the side has all of its names, or none.
   }
 }
 
@@ -142,7 +141,7 @@ proof fn group_is_on_one_side(part: [Size], side: [Name], case: Case) {
   }
 }
 
-pub proof fn groups_follow_links(linker: Linker, side: [Size]) {
+proof fn groups_follow_links(linker: Linker, side: [Size]) {
   require side.size <= linker.pool.members.size
 
   claim if linker.no_link_crosses(side) { linker.no_group_crosses(side) }

@@ -97,7 +97,6 @@ pub proof fn sides_correspond(start: Identifier, pool: Pool, input: Input) {
   } by {
     spec members =
       members_where(pool.members.size, member => any name in names { pool.is_named(member, name) })
-    prove are_named(members, names, pool)
     named_members_are_reached(members, names, start, pool, input)
     mismatches_are_real(members, names, pool, input)
   }
@@ -119,7 +118,6 @@ proof fn named_members_are_reached(
 
   claim has_all_reached(members, start, input.policy, pool)
 
-  members_hold_the_same(pool, input)
   matches_are_real(pool, input)
   prove every value: Identifier {
     if input.is_on_one_side(names, value) { pool.is_on_one_side(members, value) }

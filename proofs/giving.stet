@@ -35,7 +35,7 @@ pub proof fn no_value_is_given_twice(plan: Plan, linker: Linker, input: Input) {
     }
   } by {
     entity_has_an_origin(at, plan, input)
-    entity_has_an_origin(other_at, plan, input)
+    entity_has_an_origin(other_at, plan, input)  // And so has the other.
     holders_overlap(entity, other, value, plan, input)
     entities_are_apart(at, other_at, plan, input)
   }
@@ -55,18 +55,6 @@ proof fn holders_overlap(
 
   claim any name: Name {
     name.is_among(entity.records, entity.stored) and name.is_among(other.records, other.stored)
-  }
-
-  unfold has_an_origin(entity, plan, input)
-  unfold has_an_origin(other, plan, input)
-  unfold adds_each_value_once(plan, input)
-  prove any decision in decisions(plan) {
-    is_written_by(entity, decision) and adds(decision, value, input)
-  }
-
-  prove input.policy.is_meaningful(value) and not is_in_store(value, input)
-  prove any decision in decisions(plan) {
-    is_written_by(other, decision) and adds(decision, value, input)
   }
 }
 

@@ -9,11 +9,11 @@ import ../matching/placing { Placements, are_people_in, two_people_have }
 import ../matching/plan { Plan, Reason, Repair }
 import ../matching/policy { Policy }
 import ../matching/pool { Pool }
-import ../matching/reach { has_all_reached, is_contested, mismatch_on }
+import ../matching/reach { is_contested, mismatch_on }
 import ../matching/record { Name, Record, has_id }
 import ../matching/repairing { are_repaired, are_repairs_of }
 import ../review_promises { Review, entity_named }
-import ./connecting { findings_are_true, groups_follow_links, members_where }
+import ./connecting { findings_are_true, members_where }
 import ./mending { Reading, survivors_are_real }
 import ./run { Case, group_holds_what_its_members_do, ids_name_the_group, is_plan_of, name_of }
 
@@ -168,7 +168,6 @@ proof fn reason_takes_a_mismatch(case: Case, reason: Reason) {
 
   if reason is :several_values(_) {
     group_holds_what_its_members_do(case)
-    unfold is_reason_for(reason, policy, pool.placements, case.group)
     return
   }
 
@@ -207,10 +206,6 @@ proof fn one_person_can_only_be_in_doubt(
 
   claim reason is :several_values(_)
     or any finding in group.findings { finding.ruling is :ambiguous }
-
-  prove group.records.has(group.records[0])
-  prove if group.stored.size > 1 { group.stored[0].id == group.stored[1].id }
-  prove not placements.joins_new_person(group)
 }
 
 proof fn doubt_takes_a_mismatch(linker: Linker, member: Int, value: Identifier, side: [Size]) {
@@ -227,12 +222,7 @@ proof fn doubt_takes_a_mismatch(linker: Linker, member: Int, value: Identifier, 
     }
   }
 
-  prove linker.policy.links_by(value)
-  prove has_all_reached(side, value, linker.policy, linker.pool)
-
-  prove any stronger: Identifier { mismatch_on(side, stronger, linker.policy, linker.pool) } by {
-    unfold is_contested(value, linker.policy, linker.pool)
-  }
+  prove any stronger: Identifier { mismatch_on(side, stronger, linker.policy, linker.pool) }
 }
 
 spec fn is_person(side: [Size], person: Person, pool: Pool) -> Bool {
@@ -281,11 +271,6 @@ proof fn group_is_its_person(case: Case, side: [Size], person: Person) {
 
   prove every value: Identifier {
     if case.linker.has_link(value) { case.linker.policy.links_by(value) and pool.is_common(value) }
-  }
-
-  groups_follow_links(case.linker, side)
-  prove every member: Size {
-    if pool.belongs_to(member, person) { pool.begin_together(member, case.member) }
   }
 }
 

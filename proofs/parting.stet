@@ -6,7 +6,7 @@ import ../matching/linking { Linker }
 import ../matching/plan { Plan }
 import ../matching/record { Name }
 import ../promises { Input, are_together, is_held_back }
-import ./connecting { groups_follow_links, members_hold_the_same }
+import ./connecting { members_hold_the_same }
 import ./run { Case, ids_name_the_group, is_about, is_linker_of, is_plan_of, name_of }
 
 pub proof fn every_parting_has_a_cause(plan: Plan, linker: Linker, input: Input) {
@@ -142,7 +142,6 @@ proof fn group_has_a_record(member: Size, other: Size, linker: Linker) {
 
   prove not linker.no_group_crosses([member])
 
-  groups_follow_links(linker, [member])
   prove any (_, finding) in linker.findings {
     finding.ruling is :link
       and linker.pool.offers(member, finding.evidence.identifier)

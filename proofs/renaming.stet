@@ -69,9 +69,6 @@ pub proof fn plans_are_grouped_alike(
     spec renaming = renaming_of(input, renamed, first.pool, second.pool)
     groupings_agree(renaming, input.policy.kinds, first.labels, second.labels)
     plans_follow_the_renaming(renaming, plan, other, first.labels, second.labels)
-    prove every at in 0..input.batch.size {
-      renaming.names[at].source is :batch and renaming.new_names[at].source is :batch
-    }
   }
 }
 
@@ -158,10 +155,6 @@ proof fn pools_are_paired(input: Input, renamed: [Record], pool: Pool, new_pool:
   positions_name_the_members(pool, input)
   positions_name_the_members(new_pool, new_input)
   names_pair_the_members(renaming)
-  prove every at, record in input.batch + input.stored {
-    record.identifiers == (renamed + input.stored)[at].identifiers
-      and renaming.names[at].source == renaming.new_names[at].source
-  }
 
   prove every member: Size {
     every moved: Size {

@@ -260,18 +260,6 @@ proof fn each_group_has_a_twin(twins: Twins) {
       }
     }
   }
-
-  prove every member, group in twins.round.labels {
-    any twin: Size { twins.pairs(group, twin) }
-  } by {
-    prove any moved: Size { twins.renaming.pairs(member, moved) }
-  }
-
-  prove every moved, twin in twins.new_round.labels {
-    any group: Size { twins.pairs(group, twin) }
-  } by {
-    prove any member: Size { twins.renaming.pairs(member, moved) }
-  }
 }
 
 proof fn paired_groups_are_alike(twins: Twins, member: Int, moved: Int) {
@@ -334,7 +322,6 @@ proof fn side_carries_over(twins: Twins, value: Identifier, new_side: [Size], st
     twins.pairs(group, twin)
   })
 
-  prove twins.pairs_sides(groups, new_side)
   twin_side_is_reached(twins, value, groups, new_side, stops)
   twin_side_has_as_much(twins, groups, new_side)
 }
@@ -380,14 +367,6 @@ proof fn twin_side_has_as_much(twins: Twins, side: [Size], new_side: [Size]) {
 
   claim if twins.round.have_mismatch(side) { twins.new_round.have_mismatch(new_side) }
   claim if twins.round.is_bridge(side) { twins.new_round.is_bridge(new_side) }
-
-  prove every group in side {
-    every each: Identifier {
-      if twins.round.holds(group, each) {
-        any twin in new_side { twins.new_round.holds(twin, each) }
-      }
-    }
-  }
 }
 
 proof fn overruling_carries_back(twins: Twins, group: Size, twin: Size, value: Identifier) {
@@ -431,12 +410,6 @@ proof fn twins_are_passed_over_alike(twins: Twins, count: Int) {
         twins.round.is_passed_over(a, count) == twins.new_round.is_passed_over(b, count)
       }
     }
-  } by {
-    prove every kind in twins.round.stronger {
-      twins.round.has_kind(a, kind.name) == twins.new_round.has_kind(b, kind.name)
-    } by {
-      twins_have_the_same_kinds(twins, kind.name)
-    }
   }
 }
 
@@ -471,7 +444,6 @@ proof fn joins_carry_over(
       renaming.pairs(member, moved)
     })
 
-    prove renaming.pairs_sides(side, new_side)
     prove splits_no_group(new_side, new_labels)
     paired_sides_split_alike(renaming, round.labels, new_round.labels, side, new_side)
     prove splits_no_group(side, labels)

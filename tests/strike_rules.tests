@@ -1,6 +1,6 @@
 // Random imports with several merges, and with strikes that may miss their mark.
 
-import idmatch { Identifier, InvalidAnswer, Source }
+import idmatch { InvalidAnswer, Source }
 import random { Rng }
 import ./reviews { Review, refusal, reviews_from }
 
