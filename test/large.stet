@@ -38,7 +38,7 @@ fn run(
 ) {
   kinds: List<Kind> = [
     Kind { name: "account", is_single_valued: true },
-    Kind { name: "email" },
+    Kind { name: "email", meaningless: ["n/a"] },
     Kind { name: "card", is_single_valued: true },
     Kind { name: "phone", can_be_shared: true },
   ]
@@ -150,6 +150,9 @@ fn main() {
   spread = List.filled_by(size, n => Record("{n}", [(systems[n % systems.size].name, "{n}")]))
   run("hundreds of kinds", spread, spread, Counts { updates: size }, systems)
 
+  padded = List.filled_by(size, n => Record("{n}", [("email", "{" ".repeat(n % 50)}n/a\u{200e}")]))
+  run("a placeholder with blanks around it", padded, padded, Counts { creations: size })
+
   run_repairs(size)
   run_placements(size)
   run_ignoring_case(size)
@@ -171,6 +174,10 @@ fn run_repairs(size: Size) {
   everyone = Record { id: "all", identifiers: contacts.flat_map(each => each.identifiers) }
   all_struck = everyone.identifiers.map(value => Answer.strike(:stored, "all", value))
   run("many strikes on one entity", [everyone], [], Counts { repairs: 1 }, answers: all_struck)
+
+  faxed = List.filled_by(size, n => Record("{n}", [("fax", "{n}")]))
+  faxes = List.filled_by(size, n => Answer.strike(:stored, "{n}", Identifier("fax", "{n}")))
+  run("strikes of an unranked kind", faxed, [], Counts { repairs: size }, answers: faxes)
 }
 
 fn run_placements(size: Size) {
