@@ -217,6 +217,9 @@ Two values count as one only if they're the same, or their kind ignores case and
 the case of A to Z. Such a kind's values are read in lower case, so respelling one doesn't lose or
 gain it, and every spelling of a meaningless one is meaningless. Other values are read as given.
 
+A value is meaningless just if it's blank, or is one that its kind declares once the blanks are off
+both ends of each. Putting blanks around a value never changes whether it's meaningless.
+
 Some rules leave out a *contested* value, such as an email that two different accounts give. Start
 from the value's holders, and follow the batch's matches of its kind or a stronger one, leaving out
 kinds that can be shared. It's contested if those you reach have a mismatch on a stronger kind, even
@@ -264,6 +267,9 @@ proved, and it's only tested that good answers are accepted.
 - Each entity that's merged, or loses a value, is in exactly one repair, which is its survivor's. A
   repair has just the meaningful values that its entities had and that weren't struck, `removed` has
   the rest, and it removes or absorbs something.
+- No repair has a value that you struck from its entity, or from one that it absorbs.
+- Each meaningful value that you struck is of a ranked kind, or else the row or entity that you named
+  had it.
 - No repair, creation or update has two values of a single-valued kind. The rows that go into an
   entity never mismatch each other or the repaired entity, even in a value that's given up.
 - Once the plan is carried out, each meaningful stored value that you didn't strike is with its
@@ -288,16 +294,16 @@ same as `resolve`'s, which has no repairs and nothing placed or given up.
 where their kind ignores case.
 
 The claims are in [idmatch.stet](idmatch.stet) and [proved.stet](proved.stet), and most of their terms
-are in [promises.stet](promises.stet), [review_promises.stet](review_promises.stet) and
-[case_promises.stet](case_promises.stet). The proofs stop at the plan: you do the loading and the
-storing.
+are in [promises.stet](promises.stet), [review_promises.stet](review_promises.stet),
+[case_promises.stet](case_promises.stet) and [blank_promises.stet](blank_promises.stet). The proofs
+stop at the plan: you do the loading and the storing.
 
 ## What's only tested
 Whole plans are compared with a slow, plain model, which shares the package's reading of the spec.
 That's done on random imports of up to 60 records and 30 stored entities, with blank and meaningless
 values, and both with random answers and without. Most of the rules above are tried on them too.
-The same imports are also compared with the model in mixed case, with some kinds ignoring it.
-These rest on those tests and on examples:
+The same imports are also compared with the model in mixed case, with some kinds ignoring it, and
+with blanks around their values. These rest on those tests and on examples:
 - What becomes of a contested value: that a row which a stronger identifier has settled goes ahead,
   and that the rest go to review. The rules above would allow a conflict for all of them. The groups
   are proved to follow [matching/round.stet](matching/round.stet), but that restates the design.
@@ -311,7 +317,7 @@ These rest on those tests and on examples:
 - If you store a plan and import the same batch again, with no answers and no conflict either time,
   each row with a meaningful identifier updates the entity that it went into, and adds nothing.
 - Loading only the entities that were looked up, or that an answer names, gives the same plan.
-- Which answers are refused, what a refusal says, and that a repeated answer counts once.
+- Just which answers are refused, what a refusal says, and that a repeated answer counts once.
 - Ignoring case gives just the plan or refusal that you'd get by lower-casing those values yourself.
 - Just which values are given up, and the holders that are listed for them.
 - With answers, where the unplaced rows go, which values are withheld, and that a decision's links
@@ -319,3 +325,8 @@ These rest on those tests and on examples:
 
 That a call ends, with no panic, is only tested, on up to 50,000 records. Indexes that the compiler
 couldn't prove are checked at run time.
+
+Your program's first `stet release` proves the package's claims again, which takes a minute or two.
+[slow/release.sh](slow/release.sh) tests that by releasing each example above from a new project, so
+run it after you change the package. Such a release doesn't get the package's saved proofs, so
+[test/short_proofs.sh](test/short_proofs.sh) fails if one is committed.
