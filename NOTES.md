@@ -4,44 +4,44 @@
 None.
 
 ## Rules that must always hold
-1. Nobody ends up with two values of a single-valued identifier.
-2. Two people with different account numbers are never made one because something weaker matches.
-3. A value that I declared meaningless links nothing and is never stored or looked up, whatever blank
+1. Nobody ends up with two values of a single-valued identifier, and two people with different
+   account numbers are never made one because something weaker matches.
+2. A value that I declared meaningless links nothing and is never stored or looked up, whatever blank
    characters surround it.
-4. Shuffling my batch doesn't change which records are grouped together. Shuffling it, with the same
+3. Shuffling my batch doesn't change which records are grouped together. Shuffling it, with the same
    ids, or shuffling my answers leaves the plan the same.
-5. Every record that I send is decided exactly once, and I'm shown the identifiers that decided it.
-6. A value that can't be shared is never given to a second entity. A merge only moves it, so it ends
+4. Every record that I send is decided exactly once, and I'm shown the identifiers that decided it.
+5. A value that can't be shared is never given to a second entity. A merge only moves it, so it ends
    with at most one holder, or no more than it had.
-7. If I import one row that has a meaningful value which can't be shared, store its creation or
-   update, and import it again, I get an update of that same entity which adds nothing. That's with
-   no answers, which are for one call and aren't remembered.
-8. Two rows with such a value in common never go into different entities unless a stronger
-   single-valued kind shows that those differ. Nor does a row go ahead apart from a stored holder of
-   its value without such a difference. A holder doesn't count here if I struck its value, or if it
-   gave the value up. Values that are withheld, given up or lent do show a difference.
-9. A placed row goes to the person I named or is in a conflict, never elsewhere. If every row is
-   placed, only a mismatch makes a conflict.
-10. No meaningful stored value is lost unless I struck it. Respelling a value doesn't lose it.
-11. A new person whose rows give up every value is still created, unless those rows mismatch. So
-    importing such a row again, with no answer, may update whoever has those values.
-12. If a kind ignores case, changing the case of its values' letters A to Z, in a row, a stored entity
+6. Two rows with a value in common that can't be shared never go into different entities unless a
+   stronger single-valued kind shows that those differ. Nor does a row go ahead apart from a stored
+   holder of its value without such a difference. A holder doesn't count here if I struck its value,
+   or if it gave the value up. Values that are withheld, given up or lent do show a difference.
+7. If I store a plan and import the same batch again, with no answers and no conflict either time,
+   each row with a meaningful identifier updates the entity that it went into, and adds nothing. If
+   the batch is one row with a meaningful value that can't be shared, and I stored its creation or
+   update, the second import has no conflict.
+8. A placed row goes to the person I named or is in a conflict, never elsewhere. If every row is
+   placed, only a mismatch makes a conflict. Short of a mismatch, a new person is created even if
+   their rows give up every value.
+9. No meaningful stored value is lost unless I struck it, and no repair has a value that I struck from
+   its entity, or from one that it absorbs.
+10. If a kind ignores case, changing the case of its values' letters A to Z, in a row, a stored entity
     or a strike, never changes the plan. In every rule here, those spellings are one value.
-13. No repair has a value that I struck from its entity, or from one that it absorbs.
-14. If I store a plan and import the same batch again, with no answers and no conflict either time,
-    each row with a meaningful identifier updates the entity that it went into, and adds nothing.
 
 ## Other rules that a user would notice
-- If a kind ignores case, so does its list of meaningless values, as rules 3 and 12 need. Declaring
-  "N/A" covers "n/a" too, and the other way round.
+### Conflicts
 - A record with no meaningful identifier is a creation, every time that it's imported.
 - A match never replaces a single value, such as a corrected birth date, and never merges two stored
-  entities, even if one of its links is stronger than the other. Each is a conflict.
-- A conflict holds every record of its group, even one that would have been fine alone.
-- A stored entity that already has two single values makes a conflict of any record that's linked to it.
+  entities, even if one of its links is stronger than the other. Each is a conflict, and so is a link
+  to a stored entity that already has two single values.
+- A conflict holds every record of its group, even one that would have been fine alone. So a record
+  that's ambiguous by one kind holds up whatever a weaker kind links it to, even if that's everyone
+  in the ambiguous match.
 - Stored entities that have a value in common are left alone, unless the batch has that value too.
-- An update's `identifiers` leave out the meaningless values that the entity had.
-- A second single value is a conflict even if it would have been withheld.
+- Ids are sorted as text, in a decision and between decisions, so "10" comes before "2".
+
+### Disputed values
 - A value is *disputed*, and links nobody, if it has holders in several groups, its chain has a stronger
   mismatch, and it lies between two groups that each have a stored entity or a stronger single value.
 - A chain doesn't go on from a group by a value that's overruled for that group. It does go on by the
@@ -50,26 +50,21 @@ None.
 - A group's *rivals* for a value are its other holders that have a stored entity or a stronger single
   value. The value is *overruled* for the group, which goes ahead without it, if for some stronger
   single-valued kind the group has exactly one value, at least one rival has that kind, and each
-  rival either has only other values of it or is passed over. `overruled_by` is of the strongest such
-  kind. Every other holder of a disputed value is `ambiguous`, except one that has no rival and has a
-  stored entity or a stronger single value itself, which keeps it.
+  rival either has only other values of it or is passed over. `overruled_by` is that one value, of the
+  strongest such kind, and may be withheld itself.
+- Every other holder of a disputed value is `ambiguous`, except one that has no rival and has a stored
+  entity or a stronger single value itself, which keeps it.
 - A rival is *passed over* if it has no stored entity, and no value of that kind or of a single-valued
   kind above it. It's still judged by the same rule itself.
-- A row that it takes different kinds to tell from its different rivals is `ambiguous`, so
-  `overruled_by` is always one identifier.
-- A record that's ambiguous by one kind stays in conflict, along with whatever a weaker kind links it to,
-  even if that's everyone in the ambiguous match.
-- A single value that's withheld still overrules weaker matches, so `overruled_by` may not be stored.
-- A record that's in conflict still lends its single values to the entity that it's linked to, so they
-  can overrule someone else's weaker match with that entity.
-- A kind that's single-valued and can be shared, like a birth date, links nothing but can mismatch.
-- Ids are sorted as text, in a decision and between decisions, so "10" comes before "2".
-- A strike comes before records are checked, so a value of an unranked kind can be struck.
-- A strike names an entity as it was passed. So a value of an unranked kind can't be struck from a
-  survivor that lacks it, even if its duplicate has it.
-- A strike that would fail is only reported if there's no other reason to refuse the call. One that a
-  merge would undo is reported before one of an unranked kind.
-- A repair's `removed` leaves out meaningless values.
+
+### Answers
+- Of several reasons to refuse a call, the first in this list is given: a merge into itself or into
+  two others, a circle of merges, an invalid stored entity, an unknown stored id, an invalid row, an
+  unknown row id, `several_values`, `placed_twice`, `strike_undone`, and a strike's `unknown_kind`, in
+  the store and then in the batch.
+- A struck value doesn't make its record invalid, so a value of an unranked kind can be struck. But a
+  strike names an entity as it was passed, so such a value can't be struck from a survivor that lacks
+  it, even if its duplicate has it.
 - Merging an entity into two others is refused even if those two have one survivor.
 - An entity with two single values is only refused if it's repaired, and not just for being named.
 - A label is never compared with an id, so a new person may have a stored entity's id for a label.

@@ -112,7 +112,7 @@ pub spec fn Input.store_after(self, plan: Plan) -> List<Entity> {
     + plan.creations.map(each => Entity.created(each))
 }
 
-// Rules 1 and 2. An entity that isn't written stays as it was, even with two single values.
+// Rule 1. An entity that isn't written stays as it was, even with two single values.
 pub spec fn Input.store_has_no_new_mismatch(self, plan: Plan) -> Bool {
   every entity in @store_after(plan) {
     if entity.is_written {
@@ -129,7 +129,7 @@ pub spec fn Input.store_loses_nothing(self, plan: Plan) -> Bool {
   }
 }
 
-// Rule 6. An entity that gains a value which can't be shared is then its only holder.
+// Rule 5. An entity that gains a value which can't be shared is then its only holder.
 pub spec fn Input.store_has_no_new_duplicate(self, plan: Plan) -> Bool {
   store = @store_after(plan)
   every at, entity in store {
@@ -237,7 +237,7 @@ pub spec fn Input.chains_are_followed(self, plan: Plan) -> Bool {
   }
 }
 
-// Rule 8. A record that goes ahead is with every holder of its values that can't be shared, apart
+// Rule 6. A record that goes ahead is with every holder of its values that can't be shared, apart
 // from records that are in conflict, and those that a stronger kind shows to be someone else.
 pub spec fn Input.only_mismatches_part(self, plan: Plan) -> Bool {
   every decision in decisions(plan) {
@@ -283,7 +283,7 @@ pub spec fn Input.side_holds(self, plan: Plan, name: Name, value: Identifier) ->
   }
 }
 
-// Rule 5. Each conflict has a reason, and all that a plan gives as a reason is true.
+// Rule 4. Each conflict has a reason, and all that a plan gives as a reason is true.
 pub spec fn Input.reasons_are_right(self, plan: Plan) -> Bool {
   every decision in decisions(plan) { @is_explained(decision) }
 }

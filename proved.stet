@@ -146,7 +146,7 @@ pub proof fn no_answers_change_nothing(policy: Policy, stored: [Record], batch: 
   }
 }
 
-// Rule 12. Changing the case of values whose kind ignores it changes nothing in the plan.
+// Rule 10. Changing the case of values whose kind ignores it changes nothing in the plan.
 pub proof fn case_is_ignored(
   policy: Policy,
   stored: [Record],
@@ -200,7 +200,7 @@ pub proof fn reading_changes_only_case(policy: Policy, a: Identifier, b: Identif
   claim if kind_ignores_case(policy, a) { has_no_capitals(policy.reading_of(a).value) }
 }
 
-// Rule 3 holds however a meaningless value is declared, and however a record spells it.
+// Rule 2 holds however a meaningless value is declared, and however a record spells it.
 pub proof fn each_spelling_is_meaningless(
   policy: Policy,
   kind: Kind,
@@ -229,7 +229,7 @@ pub proof fn just_blanks_and_placeholders_are_meaningless(policy: Policy, value:
   trimming.trimming_can_come_first(value.value)
 }
 
-// Rule 3 holds whatever blank characters surround a meaningless value.
+// Rule 2 holds whatever blank characters surround a meaningless value.
 pub proof fn blanks_give_no_meaning(
   policy: Policy,
   value: Identifier,

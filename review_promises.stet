@@ -116,7 +116,7 @@ pub spec fn Review.struck(self, row: Record) -> Record {
   }
 }
 
-// Rule 10. Once all of a plan is carried out, each value that isn't struck is with its survivor.
+// Rule 9. Once all of a plan is carried out, each value that isn't struck is with its survivor.
 pub spec fn Review.loses_only_struck_values(self, plan: Plan) -> Bool {
   every id: Text {
     every value: Identifier {
@@ -130,7 +130,7 @@ pub spec fn Review.loses_only_struck_values(self, plan: Plan) -> Bool {
   }
 }
 
-// Rule 13. No repair has a value that's struck from its entity, or from one that it absorbs.
+// Rule 9. No repair has a value that's struck from its entity, or from one that it absorbs.
 pub spec fn Review.no_strike_is_undone(self, repairs: [Repair]) -> Bool {
   opaque
   every repair in repairs {
@@ -158,7 +158,7 @@ pub spec fn Review.is_placed(self, row: Text) -> Bool {
   any person: Person { @answers.has(:place(row, person)) }
 }
 
-// Rule 9. Each decision lists its placed rows, and is a conflict or is for the person of each.
+// Rule 8. Each decision lists its placed rows, and is a conflict or is for the person of each.
 pub spec fn Review.placements_are_heeded(self, plan: Plan) -> Bool {
   every decision in decisions(plan) { @is_heeded_by(decision) }
 }
