@@ -2,7 +2,8 @@
 // shares the package's reading of the rules.
 
 import idmatch { Identifier, Kind, Match, Person, Plan }
-import ./contacts { identifiers, outline, plan_for }
+import ./helpers/examples { plan_for }
+import ./helpers/notation { identifiers, outline }
 import ./reviews { reviews_from }
 import ./worlds { World, worlds_from }
 

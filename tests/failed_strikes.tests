@@ -1,11 +1,12 @@
 // Strikes that would fail without a word, if they weren't refused.
 
 import idmatch { Answer, Identifier, InvalidRecord }
-import ./customers { outcome }
-import ./reviewer { place, strike }
+import ./helpers/examples { customers, outcome }
+import ./helpers/notation { place, strike }
 
 fn after_merging(strikes: [Answer]) -> List<Text> {
   outcome(
+    customers,
     ["S account=1 email=a", "T email=a email=b"],
     ["r1 email=a"],
     [Answer.merge("T", "S")] + strikes,
@@ -39,38 +40,46 @@ test "a value that's struck from each merged entity that has it is free" {
 test "a struck value can't come back by a chain of merges, or from another duplicate" {
   answers: List<Answer> = [:merge("U", each("S", "T")), :merge("T", "S"), strike("U", "email=a")]
   stored: List<Str> = each(["S email=a", "T", "U"], ["S", "T email=a", "U"])
-  expect outcome(stored, [], answers) == undone("U", "email a")
+  expect outcome(customers, stored, [], answers) == undone("U", "email a")
 }
 
 const store: List<Str> = ["S account=1 email=a"]
 const rows: List<Str> = ["r1 email=a"]
 
 test "a strike whose kind is misspelled is refused" {
-  expect outcome(store, rows, [strike("S", "Email=a")]) == unranked("stored", "S", "Email a")
-  expect outcome(store, rows, [strike("r1", "Email=a")]) == unranked("batch", "r1", "Email a")
+  expect outcome(customers, store, rows, [strike("S", "Email=a")])
+    == unranked("stored", "S", "Email a")
+  expect outcome(customers, store, rows, [strike("r1", "Email=a")])
+    == unranked("batch", "r1", "Email a")
 }
 
 test "a strike isn't refused for a value that's blank, meaningless, or absent and of a ranked kind" {
   blank = Answer.strike(:stored, "S", Identifier("fax", each(" ", "\u{200e}")))
-  expect outcome(store, rows, [strike("S", "email=z"), blank]) == ["update r1 S; linked by email a"]
-  expect outcome(["S email=n/a", "T email=n/a"], [], [:merge("T", "S"), strike("S", "email=n/a")])
-    == ["repair S to []; absorbs T"]
+  expect outcome(customers, store, rows, [strike("S", "email=z"), blank])
+    == ["update r1 S; linked by email a"]
+  expect outcome(
+    customers,
+    ["S email=n/a", "T email=n/a"],
+    [],
+    [:merge("T", "S"), strike("S", "email=n/a")],
+  ) == ["repair S to []; absorbs T"]
 }
 
 test "a value of an unranked kind can be struck from one that has it, and from no other" {
   faxed: List<Str> = ["S account=1 email=a fax=5", "T"]
   fax = strike("S", "fax=5")
-  expect outcome(faxed, rows, [fax])
+  expect outcome(customers, faxed, rows, [fax])
     == ["repair S to [account 1, email a]; removes fax 5", "update r1 S; linked by email a"]
-  expect outcome(faxed, rows, [fax, strike("S", "fax=6")]) == unranked("stored", "S", "fax 6")
-  expect outcome(faxed, rows, [fax, :merge("T", "S"), strike("T", "fax=5")])
+  expect outcome(customers, faxed, rows, [fax, strike("S", "fax=6")])
+    == unranked("stored", "S", "fax 6")
+  expect outcome(customers, faxed, rows, [fax, :merge("T", "S"), strike("T", "fax=5")])
     == unranked("stored", "T", "fax 5")
-  expect outcome(faxed, ["S"], [fax, :strike(:batch, "S", Identifier("fax", "5"))])
+  expect outcome(customers, faxed, ["S"], [fax, :strike(:batch, "S", Identifier("fax", "5"))])
     == unranked("batch", "S", "fax 5")
 }
 
 test "a row may add a value that's struck only from its entity" {
-  expect outcome(store, ["r1 account=1 email=a"], [strike("S", "email=a")]) == [
+  expect outcome(customers, store, ["r1 account=1 email=a"], [strike("S", "email=a")]) == [
     "repair S to [account 1]; removes email a",
     "update r1 S; linked by account 1; adds email a",
   ]
@@ -90,7 +99,10 @@ test "any other reason to refuse a call comes before a strike that would fail" {
   }
 
   answers: List<Answer> = [:merge("T", "S"), failed]
-  expect outcome(["S account=1", "T account=2 email=a"], rows, answers)
+  expect outcome(customers, ["S account=1", "T account=2 email=a"], rows, answers)
     == [`refused: "S" would be repaired to have account 1 and account 2`]
-  expect outcome(["S", "T email=a"], ["r1 fax=5"], answers) fails InvalidRecord { id: "r1", .. }
+  expect outcome(customers, ["S", "T email=a"], ["r1 fax=5"], answers) fails InvalidRecord {
+    id: "r1",
+    ..,
+  }
 }

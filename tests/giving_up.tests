@@ -1,20 +1,22 @@
-import ./reviewer { answered, outcome, place, strike }
+import ./helpers/examples { answered, members, outcome }
+import ./helpers/notation { place, strike }
 
 test "a placed row gives up another entity's values, and only those that its own lacks are listed" {
   stored = ["S account=1 email=a", "T email=a email=b"]
   batch = ["r1 account=1 email=a email=b email=c", "r2 email=c", "r3 email=b"]
-  expect outcome(stored, batch, [place("r1", "S")]) == [
+  expect outcome(members, stored, batch, [place("r1", "S")]) == [
     "update r1 r2 S; places r1; linked by account 1; linked by email c; adds email c; "
       + "gives up email b (r1, r3, T)",
     "update r3 T; linked by email b",
   ]
 
-  expect "{answered(stored, batch, [place("r1", "S")]).updates[1].links}" == "[email b (r3, T)]"
+  expect "{answered(members, stored, batch, [place("r1", "S")]).updates[1].links}"
+    == "[email b (r3, T)]"
 }
 
 test "a given-up value that isn't stored links nobody" {
   batch = ["r1 email=a email=b", "r2 email=a email=c", "r3 email=a"]
-  expect outcome([], batch, [place("r1", "x"), place("r2", "y")]) == [
+  expect outcome(members, [], batch, [place("r1", "x"), place("r2", "y")]) == [
     "create r1; places r1; adds email b; gives up email a (r1, r2, r3)",
     "create r2; places r2; adds email c; gives up email a (r1, r2, r3)",
     "conflict r3; email a (r1, r2, r3) is ambiguous",
@@ -23,7 +25,7 @@ test "a given-up value that isn't stored links nobody" {
 
 test "it doesn't link unplaced rows to each other, and each brings its group into conflict" {
   batch = ["r1 email=a email=b", "r2 email=a", "r3 email=a email=b", "r4 email=a"]
-  expect outcome([], batch, [place("r1", "x"), place("r2", "y")]) == [
+  expect outcome(members, [], batch, [place("r1", "x"), place("r2", "y")]) == [
     "create r2; places r2; gives up email a (r1, r2, r3, r4)",
     "conflict r1 r3; places r1; linked by email b; email a (r1, r2, r3, r4) is ambiguous",
     "conflict r4; email a (r1, r2, r3, r4) is ambiguous",
@@ -31,13 +33,13 @@ test "it doesn't link unplaced rows to each other, and each brings its group int
 }
 
 test "a given-up value still counts in a mismatch" {
-  expect outcome(["S account=1", "T account=2"], ["r1 account=2"], [place("r1", "S")])
+  expect outcome(members, ["S account=1", "T account=2"], ["r1 account=2"], [place("r1", "S")])
     == ["conflict r1 S; places r1; one entity can't have account 1 and account 2"]
 }
 
 test "a given-up value still overrules a weaker match" {
   batch = ["r1 account=1 email=a", "r2 account=2 email=a"]
-  expect outcome(["S account=1"], batch, [place("r1", "x")]) == [
+  expect outcome(members, ["S account=1"], batch, [place("r1", "x")]) == [
     "create r1; places r1; account 1 overrules email a; gives up account 1 (r1, S)",
     "create r2; adds account 2; account 2 overrules email a",
   ]
@@ -45,7 +47,7 @@ test "a given-up value still overrules a weaker match" {
 
 test "an unplaced row can't add the value that its group's placed row gave up" {
   batch = ["r1 email=a", "r2 account=1 email=a"]
-  expect outcome(["S account=1", "T account=2 email=a"], batch, [place("r1", "S")]) == [
+  expect outcome(members, ["S account=1", "T account=2 email=a"], batch, [place("r1", "S")]) == [
     "update r1 r2 S; places r1; linked by account 1; account 1 overrules email a; "
       + "gives up email a (r1, r2, T)",
   ]
@@ -53,17 +55,17 @@ test "an unplaced row can't add the value that its group's placed row gave up" {
 
 test "a value isn't given up to an entity that it's struck from, or that's absorbed" {
   stored = ["S", "T email=a"]
-  expect outcome(stored, ["r1 email=a"], [place("r1", "S"), strike("T", "email=a")])
+  expect outcome(members, stored, ["r1 email=a"], [place("r1", "S"), strike("T", "email=a")])
     == ["repair T to []; removes email a", "update r1 S; places r1; adds email a"]
-  expect outcome(stored, ["r1 email=a"], [place("r1", "S"), :merge("T", "S")])
+  expect outcome(members, stored, ["r1 email=a"], [place("r1", "S"), :merge("T", "S")])
     == ["repair S to [email a]; absorbs T", "update r1 S; places r1; linked by email a"]
 }
 
 test "a new person whose rows give up every value is still created, and can't be found again" {
   batch = ["r1 account=1", "r2 email=a"]
-  expect outcome(["S account=1 email=a"], batch, [place("r1", "x"), place("r2", "x")])
+  expect outcome(members, ["S account=1 email=a"], batch, [place("r1", "x"), place("r2", "x")])
     == ["create r1 r2; places r1; places r2; gives up account 1 (r1, S); gives up email a (r2, S)"]
 
-  expect outcome(["S account=1 email=a", "X"], batch, [])
+  expect outcome(members, ["S account=1 email=a", "X"], batch, [])
     == ["update r1 r2 S; linked by account 1; linked by email a"]
 }

@@ -1,30 +1,23 @@
-import idmatch {
-  Answer, InvalidAnswer, InvalidRecord, Kind, Plan, Policy, identifiers_to_look_up, resolve,
-  resolve_with_answers,
-}
-import ./contacts { details, identifiers, plan_for, records }
-import ./reviewer { described, place, strike }
+import idmatch { InvalidRecord, Kind, Plan, Policy, identifiers_to_look_up }
+import ./helpers/examples { outcome, plan_for }
+import ./helpers/notation { details, identifiers, place, records, strike }
 
-fn policy() -> Policy {
-  Policy([
-    Kind { name: "account", is_single_valued: true, ignores_case: true },
-    Kind { name: "email", meaningless: ["N/A", "none"], ignores_case: true },
-    Kind { name: "token" },
-    Kind { name: "postcode", can_be_shared: true, ignores_case: true },
-  ])
-}
+const any_case = Policy([
+  Kind { name: "account", is_single_valued: true, ignores_case: true },
+  Kind { name: "email", meaningless: ["N/A", "none"], ignores_case: true },
+  Kind { name: "token" },
+  Kind { name: "postcode", can_be_shared: true, ignores_case: true },
+])
 
-fn resolved(stored: [Str], batch: [Str]) -> Plan {
-  resolve(policy(), records(stored), records(batch))
-}
+fn resolved(stored: [Str], batch: [Str]) -> Plan { plan_for(stored, batch, any_case) }
 
 const ann: List<Str> = ["S email=Ann@X.com"]
 const anns_rows: List<Str> = ["r1 email=ANN@x.com", "r2 email=ann@x.com email=Work@X.com"]
 
 test "values are looked up in lower case, once each" {
-  expect identifiers_to_look_up(policy(), records(anns_rows))
+  expect identifiers_to_look_up(any_case, records(anns_rows))
     == identifiers("email=ann@x.com email=work@x.com")
-  expect identifiers_to_look_up(policy(), records(["r1 token=Q email=Z email=b email=NONE"]))
+  expect identifiers_to_look_up(any_case, records(["r1 token=Q email=Z email=b email=NONE"]))
     == identifiers("email=b email=z token=Q")
 }
 
@@ -75,34 +68,24 @@ test "a meaningless value links nothing, however it's declared or spelled" {
   expect details(plan) == ["create r1", "create r2"]
 }
 
-// A line for each repair and each decision, or else the reason for a refusal.
-fn outcome(stored: [Str], batch: [Str], answers: [Answer]) -> List<Text> {
-  plan = resolve_with_answers(
-    policy(),
-    records(stored),
-    records(batch),
-    answers,
-  ) catch InvalidAnswer(flaw) {
-    return ["refused: {flaw}"]
-  }
-
-  plan.repairs.map(described) + details(plan)
-}
-
 test "a strike drops every spelling of its value, and respelling calls for no repair" {
   stored = ["S account=1 email=Old email=OLD", "T email=Keep"]
-  expect outcome(stored, ["r1 email=old"], [strike("S", "email=oLd"), strike("T", "email=z")])
-    == ["repair S to [account 1]; removes email old", "create r1; adds email old"]
+  expect outcome(
+    any_case,
+    stored,
+    ["r1 email=old"],
+    [strike("S", "email=oLd"), strike("T", "email=z")],
+  ) == ["repair S to [account 1]; removes email old", "create r1; adds email old"]
 }
 
 test "a strike on a row ignores case only if its kind does" {
   answers = [strike("r1", "email=aB"), strike("r1", "token=aB")]
-  expect outcome([], ["r1 email=Ab token=ab"], answers) == ["create r1; adds token ab"]
+  expect outcome(any_case, [], ["r1 email=Ab token=ab"], answers) == ["create r1; adds token ab"]
 }
 
 test "a repair respells what its entities had, and a placed row gives up any spelling" {
   stored = ["S account=AB1", "T account=ab1 email=B", "U email=C"]
-  expect outcome(stored, ["r1 email=c"], [:merge("T", "S"), place("r1", "S")]) == [
+  expect outcome(any_case, stored, ["r1 email=c"], [:merge("T", "S"), place("r1", "S")]) == [
     "repair S to [account ab1, email b]; absorbs T",
     "update r1 S; places r1; gives up email c (r1, U)",
   ]
@@ -114,17 +97,17 @@ test "a refusal gives its values in lower case" {
     "T account=AB2 email=B",
     "U email=C",
   ]
-  expect outcome(stored, ["r1 email=c"], [:merge("T", "S"), place("r1", "S")])
+  expect outcome(any_case, stored, ["r1 email=c"], [:merge("T", "S"), place("r1", "S")])
     == [`refused: "S" would be repaired to have account ab1 and account ab2`]
 }
 
 test "the ids, labels and kinds in answers are compared exactly" {
-  expect outcome(["S email=a"], [], [strike("s", "email=a")])
+  expect outcome(any_case, ["S email=a"], [], [strike("s", "email=a")])
     == [`refused: an answer names the stored record "s", which wasn't passed`]
-  expect outcome(["S email=a"], [], [strike("S", "Email=a")]) == [
+  expect outcome(any_case, ["S email=a"], [], [strike("S", "Email=a")]) == [
     `refused: Email a is of an unranked kind, and is struck from the stored record "S", `
       + "which doesn't have it",
   ]
-  expect outcome([], ["r1", "r2"], [:place("r1", :new("x")), :place("r2", :new("X"))])
+  expect outcome(any_case, [], ["r1", "r2"], [:place("r1", :new("x")), :place("r2", :new("X"))])
     == ["create r1; places r1", "create r2; places r2"]
 }

@@ -1,5 +1,6 @@
 import idmatch { InvalidRecord, Kind, Policy, Record, resolve }
-import ./contacts { identifiers, outline, plan_for }
+import ./helpers/examples { plan_for }
+import ./helpers/notation { identifiers, outline }
 
 test "an empty batch changes nothing" {
   expect outline(plan_for([], [])) == ""

@@ -1,10 +1,11 @@
 import idmatch { Policy, identifiers_to_look_up }
-import ./contacts { contact_policy, identifiers, records }
+import ./helpers/examples { contacts }
+import ./helpers/notation { identifiers, records }
 import ./worlds { World, worlds_from }
 
 test "each meaningful identifier is looked up once" {
   batch = records(["r1 home=5 email=a account=0", "r2 email=a mobile="])
-  expect identifiers_to_look_up(contact_policy(), batch) == identifiers("email=a home=5")
+  expect identifiers_to_look_up(contacts, batch) == identifiers("email=a home=5")
 }
 
 test "the entities that a lookup finds give the same plan as the whole store" (seed: u64) {

@@ -1,7 +1,8 @@
 // When a stronger kind settles a disputed value, and when it takes a reviewer.
 
 import idmatch { Identifier, Plan, Record, resolve }
-import ./contacts { contact_policy, details, outline, plan_for }
+import ./helpers/examples { contacts, plan_for }
+import ./helpers/notation { details, outline }
 import ./worlds { World, worlds_from }
 
 test "a row that could be anyone doesn't hold up a match by account" {
@@ -16,7 +17,7 @@ test "nor thousands of them, behind one switchboard" {
   stored = List.filled_by(5000, n => Record("S{n}", [("account", "A-{n}"), ("mobile", "5")]))
   var batch = List.filled_by(5000, n => Record("r{n}", [("account", "A-{n}")]))
   batch.push(Record("doubtful", [("born", "1990"), ("mobile", "5")]))
-  plan = resolve(contact_policy(), stored, batch)
+  plan = resolve(contacts, stored, batch)
   expect plan.updates.size == 5000
   expect plan.conflicts.map(conflict => conflict.records) == [["doubtful"]]
 }

@@ -1,17 +1,19 @@
-import idmatch { resolve }
-import ./contacts { details, identifiers }
-import ./customers { customer_policy, customers, looked_up, outcome }
+import idmatch { identifiers_to_look_up }
+import ./helpers/examples { customers, outcome, plan_for }
+import ./helpers/notation { details, identifiers, records }
+
+fn looked_up(batch: [Str]) -> Text { "{identifiers_to_look_up(customers, records(batch))}" }
 
 test "a placeholder with blanks around it links nobody, and isn't stored or looked up" {
   batch = ["r1 email=n/a_ mobile=5", "r2 email=n/a_ mobile=6", "r3 email=\u{a0}N/A<tab> mobile=7"]
-  expect outcome([], batch)
+  expect outcome(customers, [], batch)
     == ["create r1; adds mobile 5", "create r2; adds mobile 6", "create r3; adds mobile 7"]
   expect looked_up(batch) == "[mobile 5, mobile 6, mobile 7]"
 }
 
 test "a placeholder may be declared with blanks, and any other value keeps its own" {
   batch = ["r1 account=0 account=1 email=a", "r2 email=a_", "r3 email=n_/a", "r4 email=n_/a"]
-  plan = resolve(customer_policy(), customers(["S account=_0 email=a"]), customers(batch))
+  plan = plan_for(["S account=_0 email=a"], batch, customers)
   expect details(plan) == [
     "create r2; adds email a ",
     "create r3 r4; linked by email n /a; adds email n /a",
@@ -22,7 +24,7 @@ test "a placeholder may be declared with blanks, and any other value keeps its o
 }
 
 test "a repair leaves out a placeholder with blanks around it, which is no mismatch" {
-  expect outcome(["S account=_0 email=N/A_", "T account=1"], [], [:merge("T", "S")])
+  expect outcome(customers, ["S account=_0 email=N/A_", "T account=1"], [], [:merge("T", "S")])
     == ["repair S to [account 1]; absorbs T"]
 }
 
@@ -33,7 +35,7 @@ test "a cell with only invisible marks links nobody, and any other value keeps i
     "r3 email=\u{202a}n/a\u{202c} login=_\u{ad} mobile=\u{200e}5",
   ]
 
-  expect outcome([], batch)
+  expect outcome(customers, [], batch)
     == ["create r1; adds mobile 5", "create r2; adds mobile 6", "create r3; adds mobile \u{200e}5"]
   expect looked_up(batch) == "[mobile 5, mobile 6, mobile \u{200e}5]"
 }

@@ -1,5 +1,6 @@
 import idmatch { Identifier, Kind, Policy, resolve }
-import ./contacts { details, identifiers, outline, plan_for, records }
+import ./helpers/examples { plan_for }
+import ./helpers/notation { details, identifiers, outline, records }
 
 test "a weak match doesn't overrule a strong mismatch" {
   plan = plan_for(["S account=1 email=a"], ["r1 account=2 email=a"])

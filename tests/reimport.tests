@@ -1,13 +1,13 @@
 // What becomes of a batch that's imported again, once its plan has been carried out.
 
 import idmatch { Answer, Kind, Plan }
-import ./contacts { contact_policy, details, outline, records }
-import ./customers { customer_policy }
+import ./helpers/examples { contacts, customers }
+import ./helpers/notation { details, outline, records }
 import ./reviews { Review }
 import ./worlds { World, worlds_from }
 
 fn outlines_of_two_imports(stored: [Str], batch: [Str]) -> (Text, Text) {
-  world = World { kinds: contact_policy().kinds, stored: records(stored), batch: records(batch) }
+  world = World { kinds: contacts.kinds, stored: records(stored), batch: records(batch) }
   plan = world.plan()
   (outline(plan), outline(world.after(plan).plan()))
 }
@@ -153,7 +153,7 @@ test "a row that's placed with the entity that it went into goes nowhere else" (
 
 test "a second import can move a row if the first had a conflict, unless the row is placed" {
   world = World {
-    kinds: customer_policy().kinds,
+    kinds: customers.kinds,
     stored: records(["S email=a device=d", "T account=2 email=t login=x mobile=5"]),
     batch: records([
       "r1 born=1990 mobile=5 device=d",

@@ -1,4 +1,5 @@
-import ./contacts { identifiers, outline, plan_for }
+import ./helpers/examples { plan_for }
+import ./helpers/notation { identifiers, outline }
 
 test "people who share a phone stay apart, and each is given it" {
   plan = plan_for(["S email=a home=5"], ["r1 email=b home=5", "r2 email=c home=5"])

@@ -1,17 +1,6 @@
-// A policy for contacts, and a short way to write records and plans.
+// A short way to write an example's records and answers, and to read the plan that comes of them.
 
-import idmatch { Identifier, Kind, Match, Plan, Policy, Record, Withheld, resolve }
-
-pub fn contact_policy() -> Policy {
-  Policy([
-    Kind { name: "account", is_single_valued: true, meaningless: ["0"] },
-    Kind { name: "email", meaningless: ["none"] },
-    Kind { name: "card", is_single_valued: true },
-    Kind { name: "born", is_single_valued: true, can_be_shared: true },
-    Kind { name: "mobile" },
-    Kind { name: "home", can_be_shared: true },
-  ])
-}
+import idmatch { Answer, Identifier, Match, Plan, Record, Repair, Withheld }
 
 // Reads lines such as "r1 account=7 email=a".
 pub fn records(lines: [Str]) -> List<Record> {
@@ -23,13 +12,21 @@ pub fn records(lines: [Str]) -> List<Record> {
 
 pub fn identifiers(text: Str) -> List<Identifier> { text.words().map(identifier) }
 
+// In a value, "_" stands for a space, and "<tab>" for a tab.
 fn identifier(word: Str) -> Identifier {
-  (kind, value) = word.cut('=')
-  Identifier(kind, value else panic("an identifier is written as kind=value"))
+  (kind, rest) = word.cut('=')
+  value = rest else panic("an identifier is written as kind=value")
+  Identifier(kind, value.replace("_", " ").replace("<tab>", "\t"))
 }
 
-pub fn plan_for(stored: [Str], batch: [Str]) -> Plan {
-  resolve(contact_policy(), records(stored), records(batch))
+// A row's id starts with "r".
+pub fn strike(id: Str, value: Str) -> Answer {
+  :strike(if id.starts_with("r") { :batch } else { :stored }, id, identifier(value))
+}
+
+// A stored entity's id is in upper case, and a new person's label is in lower case.
+pub fn place(row: Str, person: Str) -> Answer {
+  :place(row, if person == person.upper_ascii() { :stored(person) } else { :new(person) })
 }
 
 // Writes a plan as in "create r1 r2; update r3 S; conflict r4 T U".
@@ -41,7 +38,7 @@ pub fn outline(plan: Plan) -> Text {
   (creations + updates + conflicts).join("; ")
 }
 
-// Writes each decision as in "update r1 S; linked by email a; adds account 1".
+// Writes each repair and each decision, as in "update r1 S; linked by email a; adds account 1".
 pub fn details(plan: Plan) -> List<Text> {
   creations = plan.creations.map(each => {
     "create {each.records.join(" ")}{ties(each.placed, each.links)}"
@@ -58,7 +55,13 @@ pub fn details(plan: Plan) -> List<Text> {
       + each.reasons.map(reason => "; {reason}").join("")
   })
 
-  creations + updates + conflicts
+  plan.repairs.map(described) + creations + updates + conflicts
+}
+
+fn described(repair: Repair) -> Text {
+  "repair {repair.stored} to {repair.identifiers}"
+    + repair.removed.map(value => "; removes {value}").join("")
+    + repair.absorbed.map(id => "; absorbs {id}").join("")
 }
 
 fn ties(placed: [Text], links: [Frozen<Match>]) -> Text {
