@@ -1,4 +1,4 @@
-import ./helpers/examples { answered, members, outcome }
+import ./helpers/examples { answered, members, outcome, tagged }
 import ./helpers/notation { place, strike }
 
 test "a placed row gives up another entity's values, and only those that its own lacks are listed" {
@@ -68,4 +68,17 @@ test "a new person whose rows give up every value is still created, and can't be
 
   expect outcome(members, ["S account=1 email=a", "X"], batch, [])
     == ["update r1 r2 S; linked by account 1; linked by email a"]
+}
+
+test "a conflict lists its contradictions, then its disputed values, and then the given-up ones" {
+  stored = ["S account=1 email=a", "T account=2 email=a", "U mobile=5", "V mobile=5"]
+  batch = ["r1 login=x mobile=6", "r2 login=x", "r3 email=a login=x mobile=5 mobile=6 tag=1 tag=2"]
+
+  expect outcome(tagged, stored, batch, [place("r1", "x"), place("r2", "y")]) == [
+    "create r2; places r2; gives up login x (r1, r2, r3)",
+    "conflict r1 r3 U V; places r1; linked by mobile 6; linked by mobile 5; "
+      + "one entity can't have tag 1 and tag 2; more than one stored entity matches; "
+      + "a new person matches another person; email a (r3, S, T) is ambiguous; "
+      + "login x (r1, r2, r3) is ambiguous",
+  ]
 }

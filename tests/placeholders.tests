@@ -1,4 +1,4 @@
-import idmatch { identifiers_to_look_up }
+import idmatch { Kind, Policy, identifiers_to_look_up }
 import ./helpers/examples { customers, outcome, plan_for }
 import ./helpers/notation { details, identifiers, records }
 
@@ -38,4 +38,14 @@ test "a cell with only invisible marks links nobody, and any other value keeps i
   expect outcome(customers, [], batch)
     == ["create r1; adds mobile 5", "create r2; adds mobile 6", "create r3; adds mobile \u{200e}5"]
   expect looked_up(batch) == "[mobile 5, mobile 6, mobile \u{200e}5]"
+}
+
+test "a declared placeholder is lower-cased and trimmed just as a record's value is" {
+  policy = Policy([
+    Kind { name: "email", ignores_case: true, meaningless: [" N/É\u{200e}"] },
+    Kind { name: "login", meaningless: [" N/A"] },
+  ])
+
+  expect outcome(policy, [], ["r1 email=n/É_ login=N/A fax=_", "r2 email=N/é login=n/a"])
+    == ["create r1", "create r2; adds email n/é; adds login n/a"]
 }

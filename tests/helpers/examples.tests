@@ -30,6 +30,16 @@ pub const customers = Policy([
   Kind { name: "device" },
 ])
 
+// It has a single-valued kind below all the others.
+pub const tagged = Policy([
+  Kind { name: "account", is_single_valued: true },
+  Kind { name: "email", ignores_case: true },
+  Kind { name: "born", is_single_valued: true, can_be_shared: true },
+  Kind { name: "login" },
+  Kind { name: "mobile" },
+  Kind { name: "tag", is_single_valued: true },
+])
+
 pub fn plan_for(stored: [Str], batch: [Str], policy: Policy = contacts) -> Plan {
   resolve(policy, records(stored), records(batch))
 }
