@@ -132,7 +132,7 @@ pub fn resolve_with_answers(
 
   claim if succeeds { review.loses_only_struck_values(result) }
   claim if succeeds { review.no_strike_is_undone(result.repairs) }
-  claim if succeeds { review.no_strike_is_misspelled() }
+  claim if succeeds { review.no_strike_has_unknown_kind() }
   claim if succeeds { review.placements_are_heeded(result) }
   claim if succeeds and review.places_every_row() { review.each_conflict_has_a_mismatch(result) }
   claim if succeeds {

@@ -142,9 +142,8 @@ pub spec fn Review.no_strike_is_undone(self, repairs: [Repair]) -> Bool {
   }
 }
 
-// Whether each meaningful value that's struck is of a ranked kind, or is held by the one who's
-// named.
-pub spec fn Review.no_strike_is_misspelled(self) -> Bool {
+// No struck value that's meaningful is of an unknown kind, unless the one who's named holds it.
+pub spec fn Review.no_strike_has_unknown_kind(self) -> Bool {
   opaque
   every answer in @answers {
     if answer is :strike(source, id, value) and @input.policy.is_meaningful(value) {

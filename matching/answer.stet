@@ -2,9 +2,7 @@
 
 import ./identifier { Identifier }
 import ./policy { Policy }
-import ./record {
-  InvalidRecord, Record, Source, are_valid, has_id, is_canonical, repeat_nothing, validate,
-}
+import ./record { Record, Source, has_id }
 
 // A label only tells new people apart within one call. It isn't stored, or compared with any id.
 pub type Person = stored(id: Text) | new(label: Text)
@@ -136,30 +134,7 @@ pub fn Answers.ids_named(self, source: Source) -> read Set<Text> {
   if source is :batch { @rows } else { @entities }
 }
 
-// Drops the struck values from canonical records, and then checks what's left.
-pub fn Answers.struck_and_checked(
-  self,
-  policy: Policy,
-  take records: List<Record>,
-  source: Source,
-) -> List<Record> fails InvalidRecord | InvalidAnswer {
-  proved require is_canonical(policy, records)
-
-  claim if succeeds {
-    @are_struck(result, old records, source) and repeat_nothing(result)
-  }
-
-  claim if succeeds { @name_only(result, source) }
-  claim if @is_empty() { succeeds == are_valid(policy, old records) }
-  claim if @is_empty() and succeeds { result == old records }
-
-  struck = @struck(records, source)
-  validate(policy, struck, source)
-  @check_ids(struck, source)
-  struck
-}
-
-fn Answers.check_ids(self, records: [Record], source: Source) fails InvalidAnswer {
+pub fn Answers.check_ids(self, records: [Record], source: Source) fails InvalidAnswer {
   claim succeeds == @name_only(records, source)
 
   var unknown = copy @ids_named(source)
@@ -174,23 +149,6 @@ fn Answers.check_ids(self, records: [Record], source: Source) fails InvalidAnswe
   if unknown.keys().min() is some(id) { fail :unknown_id(source, id) }
 }
 
-fn Answers.struck(self, take records: List<Record>, source: Source) -> List<Record> {
-  claim @are_struck(result, old records, source)
-  claim if @is_empty() { result == old records }
-
-  for edit record in records {
-    if @ids_named(source).has(record.id) { record.identifiers = @values_left(record, source) }
-  }
-
-  records
-}
-
-pub fn Answers.values_left(self, record: Record, source: Source) -> List<Identifier> {
-  claim @are_left(result, record, source)
-
-  record.identifiers.filter(value => not @all.has(:strike(source, record.id, value)))
-}
-
 pub spec fn Answers.is_empty(self) -> Bool {
   @all.is_empty() and @rows.is_empty() and @entities.is_empty()
 }
@@ -199,26 +157,6 @@ pub spec fn Answers.name_only(self, records: [Record], source: Source) -> Bool {
   every id: Text {
     if @ids_named(source).has(id) { has_id(records, id) }
   }
-}
-
-pub spec fn Answers.are_struck(
-  self,
-  records: [Record],
-  originals: [Record],
-  source: Source,
-) -> Bool {
-  records.size == originals.size and every at, original in originals {
-    records[at].id == original.id and @are_left(records[at].identifiers, original, source)
-  }
-}
-
-spec fn Answers.are_left(self, values: [Identifier], record: Record, source: Source) -> Bool {
-  (values.all_distinct(each => each) or not record.identifiers.all_distinct(each => each))
-    and every value: Identifier { values.has(value) == @leaves(value, record, source) }
-}
-
-pub spec fn Answers.leaves(self, value: Identifier, record: Record, source: Source) -> Bool {
-  record.identifiers.has(value) and not @all.has(:strike(source, record.id, value))
 }
 
 spec fn Answer.names_only(self, rows: Set<Text>, entities: Set<Text>) -> Bool {

@@ -151,13 +151,32 @@ pub spec fn are_valid(policy: Policy, records: [Record]) -> Bool {
 pub fn validate(policy: Policy, records: [Record], source: Source) fails InvalidRecord {
   claim if is_canonical(policy, records) { succeeds == are_valid(policy, records) }
 
+  validate_except(policy, records, source, (_, _) => false)
+}
+
+// This lets off the values that `is_let_off` picks, by their record's id.
+pub fn validate_except(
+  policy: Policy,
+  records: [Record],
+  source: Source,
+  is_let_off: pure fn(Text, Identifier) -> Bool,
+) fails InvalidRecord {
+  claim if is_canonical(policy, records) {
+    succeeds
+      == (records.all_distinct(record => record.id) and every record in records {
+        every each in record.identifiers {
+          policy.has_kind(each.kind) or is_let_off(record.id, each)
+        }
+      })
+  }
+
   for at, record in records {
     if at > 0 and records[at - 1].id == record.id {
       fail InvalidRecord { source, id: record.id, flaw: :repeated_id }
     }
 
     for identifier in record.identifiers {
-      if not policy.has_kind(identifier.kind) {
+      if not policy.has_kind(identifier.kind) and not is_let_off(record.id, identifier) {
         fail InvalidRecord { source, id: record.id, flaw: :unknown_kind(identifier.kind) }
       }
     }

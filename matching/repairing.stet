@@ -8,6 +8,7 @@ import ./merging { Survivors }
 import ./plan { Repair }
 import ./policy { Policy }
 import ./record { Record, has_id, has_value, repeat_nothing }
+import ./striking { is_left, values_left }
 
 // The entities are canonical, and still have their struck values.
 pub fn repairs_of(entities: [Record], answers: Answers, survivors: Survivors) -> List<Repair> {
@@ -90,11 +91,11 @@ fn repair_of(survivor: Text, merged: [Record], answers: Answers) -> Repair {
 fn values_left_in(merged: [Record], answers: Answers) -> List<Identifier> {
   claim result.all_distinct(each => each)
   claim every value: Identifier {
-    result.has(value) == any entity in merged { answers.leaves(value, entity, :stored) }
+    result.has(value) == any entity in merged { is_left(value, entity, :stored, answers) }
   }
 
   var values = List<Identifier>()
-  for entity in merged { values.append(answers.values_left(entity, :stored)) }
+  for entity in merged { values.append(values_left(entity, :stored, answers)) }
 
   distinct(values)
 }

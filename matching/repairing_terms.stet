@@ -22,7 +22,7 @@ pub spec fn are_repairs_of(
 
 pub spec fn is_untouched(entity: Record, answers: Answers, survivors: Survivors) -> Bool {
   survivors.survivor(entity.id) == entity.id
-    and every value in entity.identifiers { answers.leaves(value, entity, :stored) }
+    and every value in entity.identifiers { is_left(value, entity, :stored, answers) }
 }
 
 pub spec fn is_repair_of(
@@ -42,7 +42,7 @@ pub spec fn is_repair_of(
     })
     and (every value: Identifier {
       repair.identifiers.has(value) == any entity in entities {
-        survivors.survivor(entity.id) == repair.stored and answers.leaves(value, entity, :stored)
+        survivors.survivor(entity.id) == repair.stored and is_left(value, entity, :stored, answers)
       }
     })
     and every value: Identifier {
@@ -76,9 +76,9 @@ spec fn is_made_from(repair: Repair, merged: [Record], answers: Answers) -> Bool
     })
     and every value: Identifier {
       had = any entity in merged { entity.identifiers.has(value) }
-      is_left = any entity in merged { answers.leaves(value, entity, :stored) }
-      repair.identifiers.has(value) == is_left
-        and repair.removed.has(value) == (had and not is_left)
+      is_kept = any entity in merged { is_left(value, entity, :stored, answers) }
+      repair.identifiers.has(value) == is_kept
+        and repair.removed.has(value) == (had and not is_kept)
     }
 }
 

@@ -14,7 +14,7 @@ import ../matching/record { Name, Record, has_id }
 import ../matching/repairing { are_repaired, are_repairs_of }
 import ../review_promises { Review, entity_named }
 import ./connecting { findings_are_true, members_where }
-import ./mending { Reading, survivors_are_real }
+import ./mending { ReviewForms, survivors_are_real }
 import ./run { Case, group_holds_what_its_members_do, ids_name_the_group, is_plan_of, name_of }
 
 // Whether just the rows that the answers place are placed, each with the person or their survivor.
@@ -40,25 +40,18 @@ spec fn stands_for(person: Person, named: Person, pool: Pool, review: Review) ->
   }
 }
 
-pub proof fn people_are_those_named(
-  pool: Pool,
-  unrepaired: [Record],
-  repairs: [Repair],
-  reading: Reading,
-) {
-  require reading.is_right(),
-    are_people_in(pool.placements.people, reading.given, reading.survivors)
-  require are_repairs_of(repairs, reading.originals, reading.given, reading.survivors)
-  require reading.given.name_only(unrepaired, :stored),
-    are_repaired(pool.stored(), unrepaired, repairs)
-  require reading.given.name_only(pool.batch(), :batch)
+pub proof fn people_are_those_named(pool: Pool, repairs: [Repair], forms: ReviewForms) {
+  require forms.is_right(), are_people_in(pool.placements.people, forms.answers, forms.survivors)
+  require are_repairs_of(repairs, forms.entities, forms.answers, forms.survivors)
+  require are_repaired(pool.stored(), forms.entities, repairs)
+  require forms.answers.name_only(pool.batch(), :batch)
 
-  claim has_people_of(pool, reading.review)
+  claim has_people_of(pool, forms.review)
 
-  survivors_are_real(reading)
+  survivors_are_real(forms)
   prove every id: Text {
-    if reading.given.ids_named(:stored).has(id) {
-      has_id(pool.stored(), reading.survivors.survivor(id))
+    if forms.answers.ids_named(:stored).has(id) {
+      has_id(pool.stored(), forms.survivors.survivor(id))
     }
   }
 }

@@ -7,91 +7,88 @@ import ../matching/plan { Plan, Repair }
 import ../matching/pool { Pool }
 import ../matching/record { Name, Record, Source, are_cleaned, has_id, has_value }
 import ../matching/repairing { are_repaired, are_repairs_of, is_repair_of }
-import ../matching/striking { hold_unranked_strikes, lack_struck_values }
+import ../matching/striking { are_struck_rows, hold_strikes_of_unknown_kinds, lack_struck_values }
 import ../promises { Input }
 import ../review_promises { Review, entity_named }
 import ./run { is_pool_of }
 
 // The caller's answers and store, and the forms that they're worked on in.
-pub spec data Reading {
+pub spec data ReviewForms {
   review: Review,
-  given: Answers,
+  answers: Answers,
   survivors: Survivors,
-  originals: List<Record>,
+  entities: List<Record>,
 }
 
-pub spec fn Reading.is_right(self) -> Bool {
-  (every answer: Answer { @given.all.has(answer) == @review.answers.has(answer) })
-    and @survivors.are_right(@given)
-    and are_cleaned(@review.input.policy, @originals, @review.input.stored)
-    and @given.name_only(@originals, :stored)
+pub spec fn ReviewForms.is_right(self) -> Bool {
+  (every answer: Answer { @answers.all.has(answer) == @review.answers.has(answer) })
+    and @survivors.are_right(@answers)
+    and are_cleaned(@review.input.policy, @entities, @review.input.stored)
+    and @answers.name_only(@entities, :stored)
 }
 
-pub proof fn survivors_are_real(reading: Reading) {
-  require reading.is_right()
+pub proof fn survivors_are_real(forms: ReviewForms) {
+  require forms.is_right()
 
-  claim every id: Text {
-    reading.review.survives_as(id, reading.survivors.survivor(id))
-  }
+  claim every id: Text { forms.review.survives_as(id, forms.survivors.survivor(id)) }
 }
 
-proof fn originals_are_the_store(reading: Reading) {
-  require reading.is_right()
+proof fn entities_are_the_store(forms: ReviewForms) {
+  require forms.is_right()
 
-  spec input = reading.review.input
-  claim every id: Text { has_id(reading.originals, id) == input.has(entity_named(id)) }
+  spec input = forms.review.input
+  claim every id: Text { has_id(forms.entities, id) == input.has(entity_named(id)) }
   claim every id: Text {
     every value: Identifier {
-      has_value(reading.originals, id, value) == input.holds(entity_named(id), value)
+      has_value(forms.entities, id, value) == input.holds(entity_named(id), value)
     }
   }
 }
 
-pub proof fn repairs_are_called_for(repairs: [Repair], reading: Reading) {
-  require reading.is_right()
-  require are_repairs_of(repairs, reading.originals, reading.given, reading.survivors)
-  require every repair in repairs { reading.review.input.policy.allows(repair.identifiers) }
+pub proof fn repairs_are_called_for(repairs: [Repair], forms: ReviewForms) {
+  require forms.is_right()
+  require are_repairs_of(repairs, forms.entities, forms.answers, forms.survivors)
+  require every repair in repairs { forms.review.input.policy.allows(repair.identifiers) }
 
-  claim reading.review.calls_for(repairs)
+  claim forms.review.calls_for(repairs)
 
-  survivors_are_real(reading)
-  originals_are_the_store(reading)
-  prove every repair in repairs { reading.review.is_right(repair) } by {
-    repair_is_right(repair, reading)
+  survivors_are_real(forms)
+  entities_are_the_store(forms)
+  prove every repair in repairs { forms.review.is_right(repair) } by {
+    repair_is_right(repair, forms)
   }
 }
 
-proof fn repair_is_right(repair: Repair, reading: Reading) {
-  require reading.is_right(),
-    is_repair_of(repair, reading.originals, reading.given, reading.survivors)
-  require reading.review.input.policy.allows(repair.identifiers)
+proof fn repair_is_right(repair: Repair, forms: ReviewForms) {
+  require forms.is_right(), is_repair_of(repair, forms.entities, forms.answers, forms.survivors)
+  require forms.review.input.policy.allows(repair.identifiers)
   require repair.removed.size + repair.absorbed.size > 0
 
-  claim reading.review.is_right(repair)
+  claim forms.review.is_right(repair)
 
-  survivors_are_real(reading)
-  originals_are_the_store(reading)
+  survivors_are_real(forms)
+  entities_are_the_store(forms)
   prove every id: Text {
     repair.takes_in(id)
-      == (has_id(reading.originals, id) and reading.survivors.survivor(id) == repair.stored)
+      == (has_id(forms.entities, id) and forms.survivors.survivor(id) == repair.stored)
   }
 }
 
-pub proof fn strikes_are_not_undone(repairs: [Repair], reading: Reading) {
-  require reading.is_right(), lack_struck_values(repairs, reading.given, reading.survivors)
-  require are_repairs_of(repairs, reading.originals, reading.given, reading.survivors)
+pub proof fn strikes_are_not_undone(repairs: [Repair], forms: ReviewForms) {
+  require forms.is_right(), lack_struck_values(repairs, forms.answers, forms.survivors)
+  require are_repairs_of(repairs, forms.entities, forms.answers, forms.survivors)
 
-  claim reading.review.no_strike_is_undone(repairs)
+  claim forms.review.no_strike_is_undone(repairs)
 }
 
-pub proof fn strikes_are_not_misspelled(rows: [Record], reading: Reading) {
-  spec input = reading.review.input
+pub proof fn struck_kinds_are_known(rows: [Record], forms: ReviewForms) {
+  spec input = forms.review.input
 
-  require reading.is_right(), are_cleaned(input.policy, rows, input.batch)
-  require hold_unranked_strikes(reading.originals, :stored, reading.given, input.policy)
-  require hold_unranked_strikes(rows, :batch, reading.given, input.policy)
+  require forms.is_right(), are_cleaned(input.policy, rows, input.batch)
+  require hold_strikes_of_unknown_kinds(forms.entities, :stored, forms.answers, input.policy)
+  require hold_strikes_of_unknown_kinds(rows, :batch, forms.answers, input.policy)
 
-  claim reading.review.no_strike_is_misspelled()
+  claim forms.review.no_strike_has_unknown_kind()
 }
 
 // Whether these records have just the ids and meaningful values of one of the input's lists.
@@ -113,33 +110,28 @@ pub proof fn rows_are_struck(
   struck: [Record],
   rows: [Record],
   repairs: [Repair],
-  reading: Reading,
+  forms: ReviewForms,
 ) {
-  spec input = reading.review.input
+  spec input = forms.review.input
 
-  require reading.is_right(), are_cleaned(input.policy, rows, input.batch)
-  require reading.given.are_struck(struck, rows, :batch)
+  require forms.is_right(), are_cleaned(input.policy, rows, input.batch)
+  require are_struck_rows(struck, rows, forms.answers)
 
-  claim stand_for(struck, :batch, reading.review.after(repairs))
+  claim stand_for(struck, :batch, forms.review.after(repairs))
   claim every row in input.batch { has_id(struck, row.id) }
 
   prove stand_for(rows, :batch, input)
-  striking_keeps_the_rest(struck, rows, :batch, reading.given)
-  batch_after_strikes(reading.review, repairs)
+  striking_keeps_the_rest(struck, rows, forms.answers)
+  batch_after_strikes(forms.review, repairs)
 }
 
-proof fn striking_keeps_the_rest(
-  struck: [Record],
-  records: [Record],
-  source: Source,
-  given: Answers,
-) {
-  require given.are_struck(struck, records, source)
+proof fn striking_keeps_the_rest(struck: [Record], rows: [Record], answers: Answers) {
+  require are_struck_rows(struck, rows, answers)
 
   claim every id: Text {
-    has_id(struck, id) == has_id(records, id) and every value: Identifier {
+    has_id(struck, id) == has_id(rows, id) and every value: Identifier {
       has_value(struck, id, value)
-        == (has_value(records, id, value) and not given.all.has(:strike(source, id, value)))
+        == (has_value(rows, id, value) and not answers.all.has(:strike(:batch, id, value)))
     }
   }
 }
@@ -193,21 +185,14 @@ proof fn entities_after_repairs(review: Review, repairs: [Repair]) {
   unfold review.after(repairs)
 }
 
-pub proof fn store_is_repaired(
-  entities: [Record],
-  struck: [Record],
-  repairs: [Repair],
-  reading: Reading,
-) {
-  require reading.is_right(), reading.review.calls_for(repairs)
-  require reading.given.are_struck(struck, reading.originals, :stored),
-    are_repaired(entities, struck, repairs)
+pub proof fn store_is_repaired(repaired: [Record], repairs: [Repair], forms: ReviewForms) {
+  require forms.is_right(), forms.review.calls_for(repairs)
+  require are_repaired(repaired, forms.entities, repairs)
 
-  claim stand_for(entities, :stored, reading.review.after(repairs))
+  claim stand_for(repaired, :stored, forms.review.after(repairs))
 
-  originals_are_the_store(reading)
-  striking_keeps_the_rest(struck, reading.originals, :stored, reading.given)
-  store_after_repairs(reading.review, repairs)
+  entities_are_the_store(forms)
+  store_after_repairs(forms.review, repairs)
 }
 
 pub proof fn repairs_repeat_no_id(repairs: [Repair], review: Review) {
