@@ -195,9 +195,9 @@ pub proof fn case_is_ignored_with_answers(
 // The other claims are about values as they're read. Reading never makes one of two different
 // values, and leaves a value alone unless its kind ignores case.
 pub proof fn reading_changes_only_case(policy: Policy, a: Identifier, b: Identifier) {
-  claim (policy.reading_of(a) == policy.reading_of(b)) == are_one_value(policy, a, b)
-  claim are_one_value(policy, a, policy.reading_of(a))
-  claim if kind_ignores_case(policy, a) { has_no_capitals(policy.reading_of(a).value) }
+  claim (policy.as_read(a) == policy.as_read(b)) == are_one_value(policy, a, b)
+  claim are_one_value(policy, a, policy.as_read(a))
+  claim if kind_ignores_case(policy, a) { has_no_capitals(policy.as_read(a).value) }
 }
 
 // Rule 2 holds however a meaningless value is declared, and however a record spells it.

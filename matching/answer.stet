@@ -106,11 +106,7 @@ fn Answer.respelled(self, policy: Policy) -> Answer {
 }
 
 pub spec fn Answer.as_read(self, policy: Policy) -> Answer {
-  if self is :strike(source, id, value) {
-    :strike(source, id, policy.reading_of(value))
-  } else {
-    self
-  }
+  if self is :strike(source, id, value) { :strike(source, id, policy.as_read(value)) } else { self }
 }
 
 pub proof fn have_one_order(policy: Policy, answers: [Answer], shuffled: [Answer]) {

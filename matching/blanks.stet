@@ -15,6 +15,12 @@ pub fn trimmed(text: Str) -> Str {
   rest
 }
 
+pub fn has_blank_end(text: Str) -> Bool {
+  claim result or without_blank_ends(utf8_chars(text)) == utf8_chars(text)
+
+  without_one_blank(text) is not none
+}
+
 // This is none if neither end is blank.
 fn without_one_blank(text: Str) -> Str? {
   spec chars = utf8_chars(text)

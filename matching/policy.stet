@@ -1,6 +1,8 @@
 // What the user says about each kind of identifier.
 
-import ./blanks { trimmed, without_blank_ends }
+part reading
+
+import ./blanks { has_blank_end, trimmed, without_blank_ends }
 import ./identifier { Identifier }
 
 pub data Kind {
@@ -28,6 +30,8 @@ pub RepeatedKind is Shown {
 
 pub type Policy {
   pub readonly kinds: List<Kind>,
+
+  // The bare form of each declared value, and the names of the kinds that ignore case.
   meaningless: Set<Identifier>,
   ignoring_case: Set<Text>,
 }
@@ -36,23 +40,6 @@ pub type Policy {
     @meaningless.has(identifier) == declares(@kinds, identifier.kind, utf8_chars(identifier.value))
   }
   claim every name: Text { @ignoring_case.has(name) == ignores_case(@kinds, name) }
-
-spec fn ignores_case(kinds: [Kind], name: Text) -> Bool {
-  opaque
-  any kind in kinds { kind.name == name and kind.ignores_case }
-}
-
-pub spec fn Kind.bare_chars(self, value: Text) -> [Int] {
-  opaque
-  without_blank_ends(utf8_chars(if @ignores_case { value.lower_ascii() } else { value }))
-}
-
-pub spec fn declares(kinds: [Kind], name: Text, chars: [Int]) -> Bool {
-  opaque
-  any kind in kinds {
-    kind.name == name and any value in kind.meaningless { kind.bare_chars(value) == chars }
-  }
-}
 
 // Ranks the kinds in the order that they're given, strongest first.
 pub fn Policy.new(take kinds: List<Kind>) -> Policy fails RepeatedKind {
@@ -65,30 +52,8 @@ pub fn Policy.new(take kinds: List<Kind>) -> Policy fails RepeatedKind {
     }
   }
 
-  var meaningless = Set<Identifier>()
-  for rank, kind in kinds {
-    for at, value in kind.meaningless {
-      invariant every each: Identifier {
-        meaningless.has(each)
-          == (declares(kinds[..rank], each.kind, utf8_chars(each.value))
-            or (each.kind == kind.name and any done in kind.meaningless[..at] {
-              kind.bare_chars(done) == utf8_chars(each.value)
-            }))
-      }
-
-      spelling = if kind.ignores_case { value.lower_ascii() } else { value }
-      bare = trimmed(spelling)
-      prove every text: Text {
-        (text == bare) == (utf8_chars(text) == kind.bare_chars(value))
-      } by {
-        utf8_back(text, bare)
-      }
-
-      meaningless.add(Identifier(kind.name, bare))
-    }
-  }
-
   ignoring_case = Set.of(kinds.filter(kind => kind.ignores_case).map(kind => kind.name))
+  meaningless = bare_placeholders(kinds)
   Policy { kinds, meaningless, ignoring_case }
 }
 
@@ -100,49 +65,6 @@ pub fn Policy.is_single_valued(self, name: Str) -> Bool {
 
 pub fn Policy.can_be_shared(self, name: Str) -> Bool {
   @kinds.any(kind => kind.name == name and kind.can_be_shared)
-}
-
-// The one spelling in which an identifier is compared and reported.
-pub fn Policy.respelled(self, take identifier: Identifier) -> Identifier {
-  claim result == @reading_of(old identifier)
-
-  if @ignoring_case.has(identifier.kind) { identifier.value = identifier.value.lower_ascii() }
-  identifier
-}
-
-pub spec fn Policy.reading_of(self, identifier: Identifier) -> Identifier {
-  opaque
-  if ignores_case(@kinds, identifier.kind) {
-    Identifier { ..identifier, value: identifier.value.lower_ascii() }
-  } else {
-    identifier
-  }
-}
-
-pub fn Policy.is_meaningful(self, identifier: Identifier) -> Bool {
-  claim result == not @is_meaningless(@reading_of(identifier))
-
-  // Respelling makes a copy, which a kind that's compared exactly shouldn't pay for.
-  if not @ignoring_case.has(identifier.kind) { return not @drops(identifier) }
-  not @drops(@respelled(identifier))
-}
-
-// A blank value needs no declaration, or every empty cell of an import would link to the others.
-fn Policy.drops(self, respelled: Identifier) -> Bool {
-  claim result == @is_meaningless(respelled)
-
-  bare = trimmed(respelled.value)
-  if bare.is_empty() { return true }
-
-  // Most values have nothing to trim, and so need no copy.
-  if bare == respelled.value { return @meaningless.has(respelled) }
-  @meaningless.has(Identifier(respelled.kind, bare))
-}
-
-spec fn Policy.is_meaningless(self, reading: Identifier) -> Bool {
-  opaque
-  chars = without_blank_ends(utf8_chars(reading.value))
-  chars.is_empty() or declares(@kinds, reading.kind, chars)
 }
 
 // Whether one entity may hold all of these, because no single-valued kind has two values among
@@ -166,12 +88,4 @@ pub spec fn Policy.links_by(self, identifier: Identifier) -> Bool {
 // The strongest kind has rank 0.
 pub spec fn Policy.rank_of(self, identifier: Identifier) -> Int {
   @kinds.find_where(kind => kind.name == identifier.kind) else @kinds.size
-}
-
-pub proof fn reading_keeps_the_meaning(policy: Policy) {
-  claim every each: Identifier {
-    policy.is_meaningful(policy.reading_of(each)) == policy.is_meaningful(each)
-  }
-
-  prove every text: Text { text.lower_ascii().lower_ascii() == text.lower_ascii() }
 }

@@ -1,7 +1,7 @@
 // Records as the caller gives them, and the canonical form that they're matched in.
 
 import ./identifier { Identifier, distinct }
-import ./policy { Policy }
+import ./policy { Policy, reading_keeps_the_meaning }
 
 // An incoming record or a stored entity. The id only names it, and is never matched.
 pub data Record { id: Text, identifiers: List<Identifier> }
@@ -63,6 +63,7 @@ pub fn canonical(policy: Policy, records: [Record]) -> List<Record> {
   cleaned
 }
 
+// The last step of reading a record's values. reading.stet has the others.
 pub fn Record.cleaned(self, policy: Policy) -> Record {
   claim result.id == @id, result.identifiers.all_distinct(each => each)
   claim every each: Identifier {
@@ -73,9 +74,16 @@ pub fn Record.cleaned(self, policy: Policy) -> Record {
   claim result.identifiers
     == distinct(@as_read(policy).identifiers.filter(each => policy.is_meaningful(each)))
 
-  var identifiers = @identifiers.map(identifier => policy.respelled(identifier))
-  prove identifiers == @as_read(policy).identifiers
-  identifiers.retain(identifier => policy.is_meaningful(identifier))
+  var identifiers = List<Identifier>()
+  identifiers.reserve(@identifiers.size)
+  proof reading_keeps_the_meaning(policy)
+  for at, identifier in @identifiers {
+    invariant identifiers
+      == @as_read(policy).identifiers[..at].filter(each => policy.is_meaningful(each))
+
+    if policy.is_meaningful(identifier) { identifiers.push(policy.respelled(identifier)) }
+  }
+
   Record { id: @id, identifiers: distinct(identifiers) }
 }
 
@@ -85,7 +93,7 @@ pub spec fn as_read(policy: Policy, records: [Record]) -> List<Record> {
 }
 
 pub spec fn Record.as_read(self, policy: Policy) -> Record {
-  Record { id: @id, identifiers: @identifiers.map(each => policy.reading_of(each)) }
+  Record { id: @id, identifiers: @identifiers.map(each => policy.as_read(each)) }
 }
 
 proof fn reading_keeps_validity(policy: Policy, records: [Record]) {

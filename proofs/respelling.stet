@@ -12,15 +12,15 @@ pub proof fn reading_keeps_the_names(policy: Policy, batch: [Record], stored: [R
 }
 
 pub proof fn cleaning_can_come_first(policy: Policy, values: [Identifier]) {
-  claim values.map(each => policy.reading_of(each)).filter(each => policy.is_meaningful(each))
-    == values.filter(each => policy.is_meaningful(each)).map(each => policy.reading_of(each))
+  claim values.map(each => policy.as_read(each)).filter(each => policy.is_meaningful(each))
+    == values.filter(each => policy.is_meaningful(each)).map(each => policy.as_read(each))
 
   reading_keeps_the_meaning(policy)
   if values.size > 0 { cleaning_can_come_first(policy, values[..values.size - 1]) }
 }
 
 pub proof fn spellings_are_read_alike(policy: Policy, a: Identifier, b: Identifier) {
-  claim (policy.reading_of(a) == policy.reading_of(b)) == are_one_value(policy, a, b)
+  claim (policy.as_read(a) == policy.as_read(b)) == are_one_value(policy, a, b)
 }
 
 pub proof fn records_are_read_alike(policy: Policy, a: [Record], b: [Record]) {

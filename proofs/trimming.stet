@@ -3,21 +3,21 @@
 import ../blank_promises { are_alike, are_blank, is_placeholder, without_capitals }
 import ../matching/blanks { is_blank, without_blank_ends }
 import ../matching/identifier { Identifier }
-import ../matching/policy { Kind, Policy, declares }
+import ../matching/policy { Kind, Policy, bare_chars, declares }
 
 pub proof fn placeholders_are_declared(policy: Policy, value: Identifier) {
-  spec chars = without_blank_ends(utf8_chars(policy.reading_of(value).value))
+  spec chars = without_blank_ends(utf8_chars(policy.as_read(value).value))
 
   claim is_placeholder(policy, value) == declares(policy.kinds, value.kind, chars)
 
   prove every kind in policy.kinds {
-    if kind.name == value.kind { kind.bare_chars(value.value) == chars }
+    if kind.name == value.kind { bare_chars(value.value, kind.ignores_case) == chars }
   }
 
   prove every kind in policy.kinds {
     every declared in kind.meaningless {
       are_alike(kind, declared, value.value)
-        == (kind.bare_chars(declared) == kind.bare_chars(value.value))
+        == (bare_chars(declared, kind.ignores_case) == bare_chars(value.value, kind.ignores_case))
     }
   } by {
     alike_values_have_one_form(kind, declared, value.value)
@@ -25,7 +25,8 @@ pub proof fn placeholders_are_declared(policy: Policy, value: Identifier) {
 }
 
 proof fn alike_values_have_one_form(kind: Kind, a: Text, b: Text) {
-  claim are_alike(kind, a, b) == (kind.bare_chars(a) == kind.bare_chars(b))
+  claim are_alike(kind, a, b)
+    == (bare_chars(a, kind.ignores_case) == bare_chars(b, kind.ignores_case))
 
   trimming_can_come_first(a)
   trimming_can_come_first(b)
