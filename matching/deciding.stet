@@ -45,7 +45,7 @@ fn add_decision(edit plan: Plan, policy: Policy, placements: Placements, group: 
   }
 
   withheld = withheld_from(group, known)
-  given_up = given_up_by(group, placements, known)
+  given_up = newly_given_up(group, placements, known)
   left_out = withheld.map(each => each.disputed.identifier) + given_up.map(each => each.identifier)
   identifiers = without(held, left_out)
   prove every value: Identifier {
@@ -115,8 +115,10 @@ fn contradictions(
   reasons
 }
 
-// If a new entity would have only shareable identifiers, no later import could find it, and each
-// would create it again. So then any match at all is a reason to ask, unless a row is placed.
+// The matches that leave it unclear who a group is. There are three causes:
+// - A value is disputed, and no stronger kind settled it for this group.
+// - The group could be anyone, so each of its matches counts, even a shareable or overruled one.
+// - An unplaced row has a value that placed rows gave up, and that no stored entity has.
 fn doubts(
   policy: Policy,
   placements: Placements,
@@ -125,22 +127,33 @@ fn doubts(
 ) -> List<Reason> {
   proved require every value: Identifier {
     if group.holds(value) {
-      identifiers.has(value)
-        or group.is_overruled(value)
-        or placements.is_set_aside_in(group, value, is_placed: true)
+      identifiers.has(value) or group.is_overruled(value) or placements.is_given_up_by(group, value)
     }
   }
 
   claim every reason in result { is_reason_for(reason, policy, placements, group) }
   claim if result.is_empty() { is_beyond_doubt(placements, group) }
 
-  is_findable = identifiers.any(identifier => not policy.can_be_shared(identifier.kind))
-  is_placed = placements.has_row_in(group)
-  prove is_findable or is_placed or is_unfindable(policy, group)
-  unsettled = group.evidence(ruling => ruling is :ambiguous or not (is_findable or is_placed))
-  (unsettled + placements.set_aside_in(group, is_placed: false)).map(
-    evidence => Reason.ambiguous(evidence)
-  )
+  matches = if could_be_anyone(policy, placements, group, identifiers) {
+    prove is_unfindable(policy, group)
+    group.evidence(_ => true)
+  } else {
+    group.evidence(ruling => ruling is :ambiguous)
+  }
+
+  (matches + placements.left_in_doubt_for(group)).map(evidence => Reason.ambiguous(evidence))
+}
+
+// If a new entity would have only shareable identifiers, no later import could find it, and each
+// would create it again. So someone has to say who it is, which placing one of its rows does.
+fn could_be_anyone(
+  policy: Policy,
+  placements: Placements,
+  group: Group,
+  identifiers: [Identifier],
+) -> Bool {
+  identifiers.all(identifier => policy.can_be_shared(identifier.kind))
+    and not placements.has_row_in(group)
 }
 
 // A stored entity keeps the identifiers that it's known by, even those that are disputed.
@@ -159,14 +172,19 @@ fn withheld_from(group: Group, known: [Identifier]) -> List<Withheld> {
   })
 }
 
-fn given_up_by(group: Group, placements: Placements, known: [Identifier]) -> List<Frozen<Match>> {
+// A value that the entity has already isn't listed, since nothing is lost by giving it up.
+fn newly_given_up(
+  group: Group,
+  placements: Placements,
+  known: [Identifier],
+) -> List<Frozen<Match>> {
   claim every each in result { placements.given_up.get(each.identifier) == each }
   claim every value: Identifier {
     (any each in result { each.identifier == value })
-      == (placements.is_set_aside_in(group, value, is_placed: true) and not known.has(value))
+      == (placements.is_given_up_by(group, value) and not known.has(value))
   }
 
-  given_up = placements.set_aside_in(group, is_placed: true)
+  given_up = placements.given_up_by(group)
   if given_up.is_empty() { return given_up }
 
   kept = Set.of(known)

@@ -33,9 +33,7 @@ pub spec fn lists_the_links(links: [Frozen<Match>], group: Group) -> Bool {
 
 pub spec fn is_beyond_doubt(placements: Placements, group: Group) -> Bool {
   (every finding in group.findings { finding.ruling is not :ambiguous })
-    and every value: Identifier {
-      not placements.is_set_aside_in(group, value, is_placed: false)
-    }
+    and every value: Identifier { not placements.is_left_in_doubt_for(group, value) }
 }
 
 pub spec fn stores_what_it_may(
@@ -55,9 +53,7 @@ pub spec fn stores_what_it_may(
       is_withheld = any each in decision.withheld { each.disputed.identifier == value }
       is_given_up = any each in decision.given_up { each.identifier == value }
       is_withheld == (group.is_overruled(value) and not group.has_stored(value))
-        and is_given_up
-          == (placements.is_set_aside_in(group, value, is_placed: true)
-            and not group.has_stored(value))
+        and is_given_up == (placements.is_given_up_by(group, value) and not group.has_stored(value))
         and decision.identifiers.has(value)
           == (group.holds(value) and not is_withheld and not is_given_up)
         and decision.added.has(value)
@@ -86,7 +82,7 @@ pub spec fn is_reason_for(
     }
     :several_stored => group.stored.size > 1
     :placed_apart => placements.joins_new_person(group)
-    :ambiguous(evidence) => placements.is_set_aside_in(group, evidence.identifier, is_placed: false)
+    :ambiguous(evidence) => placements.is_left_in_doubt_for(group, evidence.identifier)
       or any finding in group.findings {
         finding.evidence == evidence
           and (finding.ruling is :ambiguous

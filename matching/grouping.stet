@@ -12,17 +12,17 @@ pub data Group {
   findings: List<Finding> = [],
 }
 
-// The evidence for each finding whose ruling is wanted. Groups that were joined later may each have
-// had the same finding, and it's listed once.
+// The evidence for each finding whose ruling is wanted, once for each value.
 pub fn Group.evidence(self, is_wanted: fn(Ruling) -> Bool) -> List<Frozen<Match>> {
-  each_once(@findings.filter_map(finding => if is_wanted(finding.ruling) {
-    finding.evidence
-  } else {
-    none
-  }))
+  found =
+    @findings.filter_map(finding => if is_wanted(finding.ruling) { finding.evidence } else { none })
+  without_repeated_neighbors(found)
 }
 
-fn each_once(take found: List<Frozen<Match>>) -> List<Frozen<Match>> {
+// A group has a value's finding twice if two of its members were each given one. Those are always
+// neighbors, since the linker rules on a value once and files all of its findings together, and
+// `add_findings` keeps their order. That's only tested.
+fn without_repeated_neighbors(take found: List<Frozen<Match>>) -> List<Frozen<Match>> {
   claim every evidence in result { (old found).has(evidence) }
   claim every evidence in old found {
     any kept in result { kept.identifier == evidence.identifier }

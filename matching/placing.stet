@@ -126,17 +126,29 @@ pub fn Placements.sets_aside(self, row: Text, value: Identifier) -> Bool {
   @given_up.get(value) is some(evidence) and (@is_placed(row) or evidence.stored.is_empty())
 }
 
-// The evidence for each value that's set aside for a group's placed rows, or for its others.
-pub fn Placements.set_aside_in(self, group: Group, is_placed: Bool) -> List<Frozen<Match>> {
+// The values that a group's placed rows give up, each with all who hold it.
+pub fn Placements.given_up_by(self, group: Group) -> List<Frozen<Match>> {
   claim every evidence in result { @given_up.get(evidence.identifier) == evidence }
   claim every value: Identifier {
-    (any evidence in result { evidence.identifier == value })
-      == @is_set_aside_in(group, value, is_placed)
+    (any evidence in result { evidence.identifier == value }) == @is_given_up_by(group, value)
   }
 
   if @given_up.is_empty() { return [] }
 
-  @evidence_for(@values_set_aside_in(group, is_placed))
+  @evidence_for(@set_aside_for_any(group.records.filter(row => @is_placed(row.id))))
+}
+
+// The values of a group's unplaced rows that others gave up, and that no stored entity has. Such a
+// row could be any of those who gave the value up.
+pub fn Placements.left_in_doubt_for(self, group: Group) -> List<Frozen<Match>> {
+  claim every evidence in result { @given_up.get(evidence.identifier) == evidence }
+  claim every value: Identifier {
+    (any evidence in result { evidence.identifier == value }) == @is_left_in_doubt_for(group, value)
+  }
+
+  if @given_up.is_empty() { return [] }
+
+  @evidence_for(@set_aside_for_any(group.records.filter(row => not @is_placed(row.id))))
 }
 
 fn Placements.evidence_for(self, values: [Identifier]) -> List<Frozen<Match>> {
@@ -150,12 +162,12 @@ fn Placements.evidence_for(self, values: [Identifier]) -> List<Frozen<Match>> {
   values.map(value => @given_up[value])
 }
 
-fn Placements.values_set_aside_in(self, group: Group, is_placed: Bool) -> List<Identifier> {
+fn Placements.set_aside_for_any(self, rows: [read Record]) -> List<Identifier> {
   claim every value: Identifier {
-    result.has(value) == @is_set_aside_in(group, value, is_placed)
+    result.has(value)
+      == any row in rows { row.identifiers.has(value) and @sets_aside(row.id, value) }
   }
 
-  rows = group.records.filter(row => @is_placed(row.id) == is_placed)
   distinct(rows.flat_map(row => @set_aside_for(row)))
 }
 

@@ -2,14 +2,15 @@
 
 part of placing
 
-pub spec fn Placements.is_set_aside_in(
-  self,
-  group: Group,
-  value: Identifier,
-  is_placed: Bool,
-) -> Bool {
+pub spec fn Placements.is_given_up_by(self, group: Group, value: Identifier) -> Bool {
   any row in group.records {
-    @is_placed(row.id) == is_placed and row.identifiers.has(value) and @sets_aside(row.id, value)
+    @is_placed(row.id) and row.identifiers.has(value) and @sets_aside(row.id, value)
+  }
+}
+
+pub spec fn Placements.is_left_in_doubt_for(self, group: Group, value: Identifier) -> Bool {
+  any row in group.records {
+    not @is_placed(row.id) and row.identifiers.has(value) and @sets_aside(row.id, value)
   }
 }
 
