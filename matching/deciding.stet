@@ -4,9 +4,10 @@ part deciding_terms
 
 import ./decision { Decision, decisions }
 import ./grouping { Group, times_grouped }
-import ./identifier { Identifier, distinct, without }
+import ./holdings { Holdings, is_withheld_from }
+import ./identifier { Identifier, without }
 import ./placing { Placements }
-import ./plan { Conflict, Creation, Plan, Reason, Update, Withheld }
+import ./plan { Conflict, Creation, Plan, Reason, Update }
 import ./policy { Policy }
 import ./pool { Match }
 
@@ -34,55 +35,60 @@ fn add_decision(edit plan: Plan, policy: Policy, placements: Placements, group: 
       == (old plan).times_decided(id) + group.records.count(record => record.id == id)
   }
 
-  records = group.records.map(record => record.id)
-  placed = records.filter(row => placements.is_placed(row))
-  links = group.evidence(ruling => ruling is :link)
-  prove lists_the_links(links, group)
-  known = group.stored.flat_map(entity => entity.identifiers)
-  held = distinct(known + group.records.flat_map(record => record.identifiers))
-  prove every value: Identifier {
-    held.has(value) == group.holds(value) and known.has(value) == group.has_stored(value)
-  }
-
-  withheld = withheld_from(group, known)
-  given_up = newly_given_up(group, placements, known)
-  left_out = withheld.map(each => each.disputed.identifier) + given_up.map(each => each.identifier)
-  identifiers = without(held, left_out)
-  prove every value: Identifier {
-    left_out.has(value)
-      == ((any each in withheld { each.disputed.identifier == value })
-        or any each in given_up { each.identifier == value })
-  }
-
-  reasons =
-    contradictions(policy, placements, group, held) + doubts(policy, placements, group, identifiers)
+  holdings = Holdings(group, placements)
+  reasons = contradictions(policy, placements, group, holdings.held)
+    + doubts(policy, placements, group, holdings.to_store)
   if not reasons.is_empty() {
-    stored = group.stored.map(entity => entity.id)
-    conflict = Conflict { records, placed, stored, reasons, links }
+    conflict = conflict_for(group, placements, reasons)
     prove is_decision_for(Decision.of_conflict(conflict), policy, placements, group)
     plan.conflicts.push(conflict)
   } else if group.stored.first() is some(entity) {
-    added = without(identifiers, known)
-    update = Update {
-      records,
-      placed,
-      stored: entity.id,
-      identifiers,
-      added,
-      links,
-      withheld,
-      given_up,
-    }
-
+    update = update_for(group, placements, entity.id, holdings)
     prove stores_what_it_may(Decision.of_update(update), policy, placements, group)
     prove is_decision_for(Decision.of_update(update), policy, placements, group)
     plan.updates.push(update)
   } else {
-    creation = Creation { records, placed, identifiers, links, withheld, given_up }
+    creation = creation_for(group, placements, holdings)
     prove stores_what_it_may(Decision.of_creation(creation), policy, placements, group)
     prove is_decision_for(Decision.of_creation(creation), policy, placements, group)
     plan.creations.push(creation)
   }
+}
+
+fn conflict_for(group: Group, placements: Placements, take reasons: List<Reason>) -> Conflict {
+  Members { records, placed, links } = take Members(group, placements)
+  Conflict { records, placed, stored: group.stored.map(entity => entity.id), reasons, links }
+}
+
+fn update_for(
+  group: Group,
+  placements: Placements,
+  stored: Text,
+  take holdings: Holdings,
+) -> Update {
+  Members { records, placed, links } = take Members(group, placements)
+  Holdings { known, to_store, withheld, given_up, .. } = take holdings
+  added = without(to_store, known)
+  Update { records, placed, stored, identifiers: to_store, added, links, withheld, given_up }
+}
+
+fn creation_for(group: Group, placements: Placements, take holdings: Holdings) -> Creation {
+  Members { records, placed, links } = take Members(group, placements)
+  Holdings { to_store, withheld, given_up, .. } = take holdings
+  Creation { records, placed, identifiers: to_store, links, withheld, given_up }
+}
+
+// What every decision says of its rows, and of what holds them together.
+data Members { records: List<Text>, placed: List<Text>, links: List<Frozen<Match>> }
+
+fn Members.new(group: Group, placements: Placements) -> Members {
+  claim result.records == group.records.map(record => record.id)
+  claim result.placed == result.records.filter(row => placements.people.has(row))
+  claim lists_the_links(result.links, group)
+
+  records = group.records.map(record => record.id)
+  placed = records.filter(row => placements.is_placed(row))
+  Members { records, placed, links: group.evidence(ruling => ruling is :link) }
 }
 
 // Identifiers that are withheld or given up count here too, since a second value is no less wrong
@@ -154,39 +160,4 @@ fn could_be_anyone(
 ) -> Bool {
   identifiers.all(identifier => policy.can_be_shared(identifier.kind))
     and not placements.has_row_in(group)
-}
-
-// A stored entity keeps the identifiers that it's known by, even those that are disputed.
-fn withheld_from(group: Group, known: [Identifier]) -> List<Withheld> {
-  claim every each in result { is_withheld_from(each, group) }
-  claim every value: Identifier {
-    (any each in result { each.disputed.identifier == value })
-      == (group.is_overruled(value) and not known.has(value))
-  }
-
-  kept = Set.of(known)
-  group.findings.filter_map(finding => {
-    :overruled(overruled_by) = finding.ruling else return none
-    if kept.has(finding.evidence.identifier) { return none }
-    Withheld { disputed: finding.evidence, overruled_by }
-  })
-}
-
-// A value that the entity has already isn't listed, since nothing is lost by giving it up.
-fn newly_given_up(
-  group: Group,
-  placements: Placements,
-  known: [Identifier],
-) -> List<Frozen<Match>> {
-  claim every each in result { placements.given_up.get(each.identifier) == each }
-  claim every value: Identifier {
-    (any each in result { each.identifier == value })
-      == (placements.is_given_up_by(group, value) and not known.has(value))
-  }
-
-  given_up = placements.given_up_by(group)
-  if given_up.is_empty() { return given_up }
-
-  kept = Set.of(known)
-  given_up.filter(evidence => not kept.has(evidence.identifier))
 }

@@ -61,12 +61,6 @@ pub spec fn stores_what_it_may(
     }
 }
 
-pub spec fn is_withheld_from(withheld: Withheld, group: Group) -> Bool {
-  any finding in group.findings {
-    finding.evidence == withheld.disputed and finding.ruling == :overruled(withheld.overruled_by)
-  }
-}
-
 pub spec fn is_reason_for(
   reason: Reason,
   policy: Policy,

@@ -1,6 +1,7 @@
 // Why a conflict's reasons, and what a withheld value is overruled by, are true of the records.
 
-import ../matching/deciding { is_reason_for, is_unfindable, is_withheld_from }
+import ../matching/deciding { is_reason_for, is_unfindable }
+import ../matching/holdings { is_withheld_from }
 import ../matching/identifier { Identifier }
 import ../matching/linking { Linker }
 import ../matching/plan { Plan, Reason, Withheld }
