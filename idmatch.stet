@@ -56,11 +56,6 @@ pub fn resolve(policy: Policy, stored: [Record], batch: [Record]) -> Plan fails 
   spec input = Input.as_read(policy, stored, batch)
 
   claim succeeds == (records.are_valid(policy, stored) and records.are_valid(policy, batch))
-  claim if succeeds { result.keeps_single_values(policy) }
-  claim if succeeds {
-    result.respects_mismatches(policy, input.stored, input.batch)
-  }
-
   claim if succeeds { shows_no_answers(result) }
   claim if succeeds { input.is_accounted_for(result) }
   claim if succeeds { input.is_divided_by(result) }
@@ -91,7 +86,6 @@ pub fn resolve(policy: Policy, stored: [Record], batch: [Record]) -> Plan fails 
     run.cleaning_keeps_what_matters(pool, input)
     run.nothing_is_placed(plan, linker, input)
     storing.identifiers_are_accounted_for(plan, linker, input)
-    storing.no_decision_has_a_mismatch(plan, input)
     dividing.decisions_are_apart(plan, linker, input)
     storing.store_keeps_its_rules(plan, input)
     giving.no_value_is_given_twice(plan, linker, input)

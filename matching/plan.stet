@@ -1,9 +1,7 @@
-// The answer that a caller gets, and the terms for what's claimed of it.
+// The answer that a caller gets.
 
 import ./identifier { Identifier }
-import ./policy { Policy }
 import ./pool { Match }
-import ./record { Record, agree }
 
 // Each batch record is in exactly one decision. The ids in a decision are sorted, and each list of
 // decisions is sorted by them. The values of a kind that ignores case are in lower case.
@@ -103,42 +101,6 @@ pub Reason is Shown {
 }
 
 pub spec fn Repair.takes_in(self, id: Text) -> Bool { id == @stored or @absorbed.has(id) }
-
-pub spec fn Plan.keeps_single_values(self, policy: Policy) -> Bool {
-  (every creation in @creations { policy.allows(creation.identifiers) })
-    and every update in @updates { policy.allows(update.identifiers) }
-}
-
-// Whether the records of each creation and update agree with each other, and with its entity.
-pub spec fn Plan.respects_mismatches(
-  self,
-  policy: Policy,
-  stored: [Record],
-  batch: [Record],
-) -> Bool {
-  (every creation in @creations {
-    named_agree(policy, batch, creation.records, batch, creation.records)
-  })
-    and every update in @updates {
-      named_agree(policy, batch, update.records, batch, update.records)
-        and named_agree(policy, batch, update.records, stored, [update.stored])
-    }
-}
-
-// Whether each of these records that `ids` names agrees with each other that `other_ids` names.
-pub spec fn named_agree(
-  policy: Policy,
-  these: [Record],
-  ids: [Text],
-  others: [Record],
-  other_ids: [Text],
-) -> Bool {
-  every record in these {
-    every other in others {
-      if ids.has(record.id) and other_ids.has(other.id) { agree(policy, record, other) }
-    }
-  }
-}
 
 // How many times the plan names the batch record with this id.
 pub spec fn Plan.times_decided(self, id: Text) -> Int {

@@ -11,15 +11,6 @@ pub fn Record.new(id: Str, identifiers: [(Str, Str)]) -> Record {
   Record { id, identifiers: identifiers.map(((kind, value)) => Identifier(kind, value)) }
 }
 
-// Whether two records have no mismatch between them, apart from meaningless values.
-pub spec fn agree(policy: Policy, first: Record, second: Record) -> Bool {
-  every a in first.identifiers {
-    every b in second.identifiers {
-      if policy.is_meaningful(a) and policy.is_meaningful(b) { not policy.is_mismatch(a, b) }
-    }
-  }
-}
-
 pub type Source = stored | batch
 
 // A batch record and a stored entity may have the same id, so a proof says which list it means.

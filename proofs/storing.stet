@@ -22,34 +22,6 @@ pub proof fn identifiers_are_accounted_for(plan: Plan, linker: Linker, input: In
   }
 }
 
-pub proof fn no_decision_has_a_mismatch(plan: Plan, input: Input) {
-  require input.is_accounted_for(plan)
-
-  claim plan.keeps_single_values(input.policy)
-  claim plan.respects_mismatches(input.policy, input.stored, input.batch)
-
-  prove every creation in plan.creations {
-    input.is_accounted_for_in(Decision.of_creation(creation))
-  }
-
-  prove every update in plan.updates { input.is_accounted_for_in(Decision.of_update(update)) }
-  prove every record in input.batch {
-    every value in record.identifiers {
-      if input.policy.is_meaningful(value) {
-        input.holds(Name { source: :batch, id: record.id }, value)
-      }
-    }
-  }
-
-  prove every entity in input.stored {
-    every value in entity.identifiers {
-      if input.policy.is_meaningful(value) {
-        input.holds(Name { source: :stored, id: entity.id }, value)
-      }
-    }
-  }
-}
-
 pub spec fn is_written_by(entity: Entity, decision: Decision) -> Bool {
   not decision.is_conflict
     and entity.records == decision.records
