@@ -294,8 +294,7 @@ same as `resolve`'s, which has no repairs and nothing placed or given up.
 where their kind ignores case.
 
 The claims are in [idmatch.stet](idmatch.stet) and [proved.stet](proved.stet), and most of their terms
-are in [promises.stet](promises.stet), [review_promises.stet](review_promises.stet),
-[case_promises.stet](case_promises.stet) and [blank_promises.stet](blank_promises.stet). The proofs
+are in [promises/](promises). The proofs
 stop at the plan: you do the loading and the storing.
 
 ## What's only tested

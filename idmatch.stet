@@ -12,7 +12,7 @@ import ./matching/plan as plans
 import ./matching/policy as policies
 import ./matching/pool as pools
 import ./matching/record as records
-import ./promises { Input, shows_no_answers }
+import ./promises { Input, Review, shows_no_answers }
 import ./proofs/connecting
 import ./proofs/dividing
 import ./proofs/explaining
@@ -23,7 +23,6 @@ import ./proofs/mending
 import ./proofs/parting
 import ./proofs/run
 import ./proofs/storing
-import ./review_promises { Review }
 import ./reviewing { Reviewed, apply_answers }
 
 pub type Identifier = identifiers.Identifier
@@ -52,7 +51,7 @@ pub type Match = pools.Match
 // Links a batch to the stored entities and to itself, and says what to do with each of its records.
 // It fails if either list repeats an id, or has a value of a kind that the policy doesn't rank.
 pub fn resolve(policy: Policy, stored: [Record], batch: [Record]) -> Plan fails InvalidRecord {
-  // promises.stet spells these out, and README.md has them in plain words.
+  // promises.stet has a map of these, and README.md has them in plain words.
   spec input = Input.as_read(policy, stored, batch)
 
   claim succeeds == (records.are_valid(policy, stored) and records.are_valid(policy, batch))
@@ -106,7 +105,6 @@ pub fn resolve_with_answers(
   batch: [Record],
   answers: [Answer],
 ) -> Plan fails InvalidRecord | InvalidAnswer {
-  // review_promises.stet spells these out.
   spec review = Review.as_read(policy, stored, batch, answers)
 
   claim if answers.is_empty() {

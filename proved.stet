@@ -1,14 +1,13 @@
 // Laws that compare two calls of `resolve` or `resolve_with_answers`, or suppose something of the
 // input. This file is only here for its proofs.
 
-import ./blank_promises { are_blank, is_placeholder }
-import ./case_promises {
-  are_one_value, are_respelled, has_no_capitals, kind_ignores_case, strikes_are_respelled,
-}
 import ./idmatch { Answer, Identifier, Kind, Policy, Record, resolve, resolve_with_answers }
 import ./matching/answer { canonical_answers, have_one_order }
 import ./matching/record { Name, as_read, canonical }
-import ./promises { Input, are_grouped_alike, differ_only_in_ids, goes_through }
+import ./promises {
+  Input, are_blank, are_grouped_alike, are_one_value, are_respelled, differ_only_in_ids,
+  goes_through, has_no_capitals, is_placeholder, kind_ignores_case, strikes_are_respelled,
+}
 import ./proofs/clean { clean_plan_has_no_objection }
 import ./proofs/renaming { plans_are_grouped_alike }
 import ./proofs/respelling

@@ -14,10 +14,10 @@ import ./matching/repairing { are_repairs_of, check_single_values, repaired, rep
 import ./matching/striking {
   check_for_undone_strikes, check_for_unknown_kinds, is_struck, struck_rows,
 }
+import ./promises { Review }
 import ./proofs/heeding
 import ./proofs/mending { ReviewForms }
 import ./proofs/run { is_pool_of }
-import ./review_promises { Review }
 
 // A call that isn't refused. Its entities and rows are canonical, and no answer has changed them
 // yet.

@@ -12,7 +12,7 @@ import ../matching/pool { Pool }
 import ../matching/reach { is_contested, mismatch_on }
 import ../matching/record { Name, Record, has_id }
 import ../matching/repairing { are_repaired, are_repairs_of }
-import ../review_promises { Review, entity_named }
+import ../promises { Review, entity_named }
 import ./connecting { findings_are_true, members_where }
 import ./mending { ReviewForms, survivors_are_real }
 import ./run { Case, group_holds_what_its_members_do, ids_name_the_group, is_plan_of, name_of }

@@ -8,8 +8,7 @@ import ../matching/pool { Pool }
 import ../matching/record { Name, Record, Source, are_cleaned, has_id, has_value }
 import ../matching/repairing { are_repaired, are_repairs_of, is_repair_of }
 import ../matching/striking { are_struck_rows, hold_strikes_of_unknown_kinds, lack_struck_values }
-import ../promises { Input }
-import ../review_promises { Review, entity_named }
+import ../promises { Input, Review, entity_named }
 import ./run { is_pool_of }
 
 // The caller's answers and store, and the forms that they're worked on in.

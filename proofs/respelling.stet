@@ -1,11 +1,10 @@
 // Why the laws in proved.stet hold of the records as the caller spelled them.
 
-import ../case_promises { are_one_value, are_respelled, is_respelled, strikes_are_respelled }
 import ../matching/answer { Answer, canonical_answers }
 import ../matching/identifier { Identifier }
 import ../matching/policy { Policy, reading_keeps_the_meaning }
 import ../matching/record { Record, as_read }
-import ../promises { names_in }
+import ../promises { are_one_value, are_respelled, is_respelled, names_in, strikes_are_respelled }
 
 pub proof fn reading_keeps_the_names(policy: Policy, batch: [Record], stored: [Record]) {
   claim names_in(as_read(policy, batch), as_read(policy, stored)) == names_in(batch, stored)

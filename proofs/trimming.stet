@@ -1,9 +1,9 @@
 // Why lower-casing a value and then trimming it finds just the blank values and the placeholders.
 
-import ../blank_promises { are_alike, are_blank, is_placeholder, without_capitals }
 import ../matching/blanks { is_blank, without_blank_ends }
 import ../matching/identifier { Identifier }
 import ../matching/policy { Kind, Policy, bare_chars, declares }
+import ../promises { are_alike, are_blank, is_placeholder, without_capitals }
 
 pub proof fn placeholders_are_declared(policy: Policy, value: Identifier) {
   spec chars = without_blank_ends(utf8_chars(policy.as_read(value).value))

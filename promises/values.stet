@@ -1,9 +1,34 @@
-// The terms for what's claimed of letter case. They don't go by how a value is lower-cased.
+// Which values are meaningless, and which are two spellings of one. These go by a value's
+// characters, and not by how it's trimmed or lower-cased.
 
-import ./matching/answer { Answer }
-import ./matching/identifier { Identifier }
-import ./matching/policy { Policy }
-import ./matching/record { Record }
+part of promises
+
+pub spec fn are_blank(chars: [Int]) -> Bool {
+  every char in chars { is_blank(char) }
+}
+
+pub spec fn without_capitals(chars: [Int]) -> [Int] {
+  chars.map(char => if 'A' <= char <= 'Z' { char - 'A' + 'a' } else { char })
+}
+
+pub spec fn is_placeholder(policy: Policy, value: Identifier) -> Bool {
+  any kind in policy.kinds {
+    kind.name == value.kind
+      and any declared in kind.meaningless { are_alike(kind, declared, value.value) }
+  }
+}
+
+// Whether these are one value of this kind, once the blanks are off both ends of each.
+pub spec fn are_alike(kind: Kind, a: Text, b: Text) -> Bool {
+  opaque
+  first = without_blank_ends(utf8_chars(a))
+  second = without_blank_ends(utf8_chars(b))
+  if kind.ignores_case {
+    without_capitals(first) == without_capitals(second)
+  } else {
+    first == second
+  }
+}
 
 pub spec fn kind_ignores_case(policy: Policy, value: Identifier) -> Bool {
   any kind in policy.kinds { kind.name == value.kind and kind.ignores_case }

@@ -1,27 +1,6 @@
-// The terms for what `resolve_with_answers` claims. Like those in promises.stet, they speak only of
-// the caller's own records and answers, and of the plan.
+// What strikes and merges do to the store, and to the rows.
 
-import ./matching/answer { Answer, Person }
-import ./matching/decision { Decision, decisions }
-import ./matching/identifier { Identifier }
-import ./matching/plan { Plan, Repair }
-import ./matching/policy { Policy }
-import ./matching/record { Name, Record }
-import ./promises { Input }
-
-pub spec data Review { input: Input, answers: List<Answer> }
-
-pub spec fn Review.as_read(
-  policy: Policy,
-  stored: [Record],
-  batch: [Record],
-  answers: [Answer],
-) -> Review {
-  Review {
-    input: Input.as_read(policy, stored, batch),
-    answers: answers.map(each => each.as_read(policy)),
-  }
-}
+part of promises
 
 pub spec fn entity_named(id: Text) -> Name { Name { source: :stored, id } }
 
@@ -149,50 +128,6 @@ pub spec fn Review.no_strike_has_unknown_kind(self) -> Bool {
     if answer is :strike(source, id, value) and @input.policy.is_meaningful(value) {
       (any kind in @input.policy.kinds { kind.name == value.kind })
         or @input.holds(Name { source, id }, value)
-    }
-  }
-}
-
-pub spec fn Review.is_placed(self, row: Text) -> Bool {
-  any person: Person { @answers.has(:place(row, person)) }
-}
-
-// Rule 8. Each decision lists its placed rows, and is a conflict or is for the person of each.
-pub spec fn Review.placements_are_heeded(self, plan: Plan) -> Bool {
-  every decision in decisions(plan) { @is_heeded_by(decision) }
-}
-
-pub spec fn Review.is_heeded_by(self, decision: Decision) -> Bool {
-  (every row: Text {
-    decision.placed.has(row) == (decision.records.has(row) and @is_placed(row))
-  })
-    and every row: Text {
-      every person: Person {
-        if decision.records.has(row) and @answers.has(:place(row, person)) {
-          decision.is_conflict or @is_for(decision, person)
-        }
-      }
-    }
-}
-
-// A new person's creation has all of their rows, and none of anyone else's.
-pub spec fn Review.is_for(self, decision: Decision, person: Person) -> Bool {
-  match person {
-    :stored(entity) => any survivor in decision.stored { @survives_as(entity, survivor) }
-    :new(_) => decision.stored.is_empty() and every row: Text {
-      decision.placed.has(row) == @answers.has(:place(row, person))
-    }
-  }
-}
-
-pub spec fn Review.places_every_row(self) -> Bool {
-  every row in @input.batch { @is_placed(row.id) }
-}
-
-pub spec fn Review.each_conflict_has_a_mismatch(self, plan: Plan) -> Bool {
-  every decision in decisions(plan) {
-    if decision.is_conflict {
-      not @after(plan.repairs).have_no_mismatch(decision.records, decision.stored)
     }
   }
 }
