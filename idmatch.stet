@@ -13,16 +13,16 @@ import ./matching/policy as policies
 import ./matching/pool as pools
 import ./matching/record as records
 import ./promises { Input, Review, shows_no_answers }
-import ./proofs/connecting
-import ./proofs/dividing
-import ./proofs/explaining
-import ./proofs/following
-import ./proofs/giving
-import ./proofs/heeding
-import ./proofs/mending
-import ./proofs/parting
-import ./proofs/run
-import ./proofs/storing
+import ./proofs/chains_are_followed
+import ./proofs/decisions_match_groups
+import ./proofs/links_are_right
+import ./proofs/no_mismatch_or_loss
+import ./proofs/no_second_holder
+import ./proofs/nobody_is_decided_twice
+import ./proofs/only_mismatches_part
+import ./proofs/reasons_are_right
+import ./proofs/repairs_are_right
+import ./proofs/rows_go_where_placed
 import ./reviewing { Reviewed, apply_answers }
 
 pub type Identifier = identifiers.Identifier
@@ -70,7 +70,7 @@ pub fn resolve(policy: Policy, stored: [Record], batch: [Record]) -> Plan fails 
   }
 
   // This is for the law about renaming, in proved.stet.
-  claim if succeeds { run.is_grouped_in_rounds(result, input) }
+  claim if succeeds { decisions_match_groups.is_grouped_in_rounds(result, input) }
 
   entities = records.canonical(policy, stored)
   incoming = records.canonical(policy, batch)
@@ -82,16 +82,16 @@ pub fn resolve(policy: Policy, stored: [Record], batch: [Record]) -> Plan fails 
   linker = linking.Linker(policy, pool)
   plan = deciding.decide(policy, pool.placements, grouping.find_groups(linker, pool))
   proof {
-    run.cleaning_keeps_what_matters(pool, input)
-    run.nothing_is_placed(plan, linker, input)
-    storing.identifiers_are_accounted_for(plan, linker, input)
-    dividing.decisions_are_apart(plan, linker, input)
-    storing.store_keeps_its_rules(plan, input)
-    giving.no_value_is_given_twice(plan, linker, input)
-    connecting.links_hold_each_decision_together(plan, linker, input)
-    following.every_chain_is_followed(plan, linker, input)
-    parting.every_parting_has_a_cause(plan, linker, input)
-    explaining.every_reason_is_true(plan, linker, input)
+    decisions_match_groups.cleaning_keeps_what_matters(pool, input)
+    decisions_match_groups.nothing_is_placed(plan, linker, input)
+    no_mismatch_or_loss.identifiers_are_accounted_for(plan, linker, input)
+    nobody_is_decided_twice.decisions_are_apart(plan, linker, input)
+    no_mismatch_or_loss.store_keeps_its_rules(plan, input)
+    no_second_holder.no_value_is_given_twice(plan, linker, input)
+    links_are_right.links_hold_each_decision_together(plan, linker, input)
+    chains_are_followed.every_chain_is_followed(plan, linker, input)
+    only_mismatches_part.every_parting_has_a_cause(plan, linker, input)
+    reasons_are_right.every_reason_is_true(plan, linker, input)
   }
 
   plan
@@ -138,13 +138,13 @@ pub fn resolve_with_answers(
   proof {
     spec input = review.after(plan.repairs)
     records.distinct_ids_occur_once(pool.batch())
-    storing.identifiers_are_accounted_for(plan, linker, input)
-    dividing.decisions_are_apart(plan, linker, input)
-    storing.store_keeps_its_rules(plan, input)
-    giving.no_value_is_given_twice(plan, linker, input)
-    mending.only_struck_values_are_lost(plan, review)
-    heeding.placed_rows_go_to_their_people(plan, linker, review)
-    heeding.only_mismatches_hold_placed_rows(plan, linker, review)
+    no_mismatch_or_loss.identifiers_are_accounted_for(plan, linker, input)
+    nobody_is_decided_twice.decisions_are_apart(plan, linker, input)
+    no_mismatch_or_loss.store_keeps_its_rules(plan, input)
+    no_second_holder.no_value_is_given_twice(plan, linker, input)
+    repairs_are_right.only_struck_values_are_lost(plan, review)
+    rows_go_where_placed.placed_rows_go_to_their_people(plan, linker, review)
+    rows_go_where_placed.only_mismatches_hold_placed_rows(plan, linker, review)
   }
 
   plan

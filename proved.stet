@@ -8,10 +8,10 @@ import ./promises {
   Input, are_blank, are_grouped_alike, are_one_value, are_respelled, differ_only_in_ids,
   goes_through, has_no_capitals, is_placeholder, kind_ignores_case, strikes_are_respelled,
 }
-import ./proofs/clean { clean_plan_has_no_objection }
-import ./proofs/renaming { plans_are_grouped_alike }
-import ./proofs/respelling
-import ./proofs/trimming
+import ./proofs/blanks_mean_nothing
+import ./proofs/case_changes_nothing
+import ./proofs/clean_imports_go_through { clean_plan_has_no_objection }
+import ./proofs/ids_change_no_group { plans_are_grouped_alike }
 import ./reviewing { apply_answers }
 
 pub proof fn order_is_ignored(
@@ -48,8 +48,8 @@ pub proof fn ids_are_ignored(
 
   if resolve(policy, stored, batch) returns plan {
     if resolve(policy, stored, shuffled) returns other {
-      respelling.reading_keeps_the_names(policy, batch, stored)
-      respelling.reading_keeps_the_names(policy, renamed, stored)
+      case_changes_nothing.reading_keeps_the_names(policy, batch, stored)
+      case_changes_nothing.reading_keeps_the_names(policy, renamed, stored)
       plans_are_grouped_alike(
         Input.as_read(policy, stored, batch),
         plan,
@@ -159,8 +159,8 @@ pub proof fn case_is_ignored(
     identical(resolve(policy, other_stored, other_batch), plan)
   }
 
-  respelling.records_are_read_alike(policy, stored, other_stored)
-  respelling.records_are_read_alike(policy, batch, other_batch)  // And so is the batch.
+  case_changes_nothing.records_are_read_alike(policy, stored, other_stored)
+  case_changes_nothing.records_are_read_alike(policy, batch, other_batch)  // And so is the batch.
   have_one_canonical_form(policy, stored, other_stored)
   have_one_canonical_form(policy, batch, other_batch)
 }
@@ -181,9 +181,9 @@ pub proof fn case_is_ignored_with_answers(
     identical(resolve_with_answers(policy, other_stored, other_batch, other_answers), plan)
   }
 
-  respelling.records_are_read_alike(policy, stored, other_stored)
-  respelling.records_are_read_alike(policy, batch, other_batch)  // And so is the batch.
-  respelling.answers_are_read_alike(policy, answers, other_answers)
+  case_changes_nothing.records_are_read_alike(policy, stored, other_stored)
+  case_changes_nothing.records_are_read_alike(policy, batch, other_batch)  // And so is the batch.
+  case_changes_nothing.answers_are_read_alike(policy, answers, other_answers)
   have_one_canonical_form(policy, stored, other_stored)
   have_one_canonical_form(policy, batch, other_batch)
   answers_are_applied_alike(
@@ -211,7 +211,7 @@ pub proof fn each_spelling_is_meaningless(
 
   claim not policy.is_meaningful(value)
 
-  respelling.spellings_are_read_alike(
+  case_changes_nothing.spellings_are_read_alike(
     policy,
     Identifier { kind: kind.name, value: declared },
     value,
@@ -223,9 +223,9 @@ pub proof fn just_blanks_and_placeholders_are_meaningless(policy: Policy, value:
   claim policy.is_meaningful(value)
     == not (are_blank(utf8_chars(value.value)) or is_placeholder(policy, value))
 
-  trimming.only_blanks_leave_nothing(utf8_chars(value.value))
-  trimming.placeholders_are_declared(policy, value)
-  trimming.trimming_can_come_first(value.value)
+  blanks_mean_nothing.only_blanks_leave_nothing(utf8_chars(value.value))
+  blanks_mean_nothing.placeholders_are_declared(policy, value)
+  blanks_mean_nothing.trimming_can_come_first(value.value)
 }
 
 // Rule 2 holds whatever blank characters surround a meaningless value.
@@ -241,9 +241,9 @@ pub proof fn blanks_give_no_meaning(
 
   claim policy.is_meaningful(padded) == policy.is_meaningful(value)
 
-  trimming.padding_comes_off(before, utf8_chars(value.value), after)
-  trimming.trimming_can_come_first(value.value)
-  trimming.trimming_can_come_first(padded.value)  // And so it can with the padding.
+  blanks_mean_nothing.padding_comes_off(before, utf8_chars(value.value), after)
+  blanks_mean_nothing.trimming_can_come_first(value.value)
+  blanks_mean_nothing.trimming_can_come_first(padded.value)  // And so it can with the padding.
 }
 
 spec fn mean_the_same(policy: Policy, a: [Record], b: [Record]) -> Bool {
@@ -260,7 +260,7 @@ proof fn are_cleaned_alike(policy: Policy, a: [Record], b: [Record]) {
   claim a.map(each => each.cleaned(policy)) == b.map(each => each.cleaned(policy))
 
   prove every i in 0..a.size { a[i].cleaned(policy) == b[i].cleaned(policy) } by {
-    respelling.cleaning_can_come_first(policy, a[i].identifiers)
+    case_changes_nothing.cleaning_can_come_first(policy, a[i].identifiers)
   }
 }
 

@@ -15,9 +15,9 @@ import ./matching/striking {
   check_for_undone_strikes, check_for_unknown_kinds, is_struck, struck_rows,
 }
 import ./promises { Review }
-import ./proofs/heeding
-import ./proofs/mending { ReviewForms }
-import ./proofs/run { is_pool_of }
+import ./proofs/decisions_match_groups { is_pool_of }
+import ./proofs/repairs_are_right { ReviewForms }
+import ./proofs/rows_go_where_placed
 
 // A call that isn't refused. Its entities and rows are canonical, and no answer has changed them
 // yet.
@@ -71,9 +71,9 @@ pub fn check_answers(policy: Policy, stored: [Record], batch: [Record], given: [
   proof {
     spec forms = ReviewForms { review, answers, survivors, entities }
     prove forms.is_right()
-    mending.strikes_are_not_undone(repairs, forms)
-    mending.struck_kinds_are_known(rows, forms)
-    mending.repairs_are_called_for(repairs, forms)
+    repairs_are_right.strikes_are_not_undone(repairs, forms)
+    repairs_are_right.struck_kinds_are_known(rows, forms)
+    repairs_are_right.repairs_are_called_for(repairs, forms)
   }
 
   Accepted { answers, survivors, entities, rows, repairs, people }
@@ -120,11 +120,11 @@ pub fn apply_answers(policy: Policy, stored: [Record], batch: [Record], given: [
   place_rows(edit pool, policy, people)
   proof {
     spec forms = before.forms(review)
-    mending.rows_are_struck(pool.batch(), before.rows, repairs, forms)
-    mending.store_is_repaired(pool.stored(), repairs, forms)
-    mending.lists_make_the_pool(pool, review.after(repairs))
-    mending.repairs_repeat_no_id(repairs, review)
-    heeding.people_are_those_named(pool, repairs, forms)
+    repairs_are_right.rows_are_struck(pool.batch(), before.rows, repairs, forms)
+    repairs_are_right.store_is_repaired(pool.stored(), repairs, forms)
+    repairs_are_right.lists_make_the_pool(pool, review.after(repairs))
+    repairs_are_right.repairs_repeat_no_id(repairs, review)
+    rows_go_where_placed.people_are_those_named(pool, repairs, forms)
   }
 
   Reviewed { pool, repairs }
@@ -171,7 +171,7 @@ pub spec fn Reviewed.follows(self, review: Review) -> Bool {
     and is_pool_of(@pool, after)
     and after.stored.all_distinct(entity => entity.id)
     and (every row in review.input.batch { has_id(@pool.batch(), row.id) })
-    and heeding.has_people_of(@pool, review)
+    and rows_go_where_placed.has_people_of(@pool, review)
     and @pool.placements.cite_holders_in(@pool)
     and @pool.placements.give_up_enough(review.input.policy, @pool)
 }

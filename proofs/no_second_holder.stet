@@ -1,4 +1,4 @@
-// Why a value that can't be shared is never given to a second entity.
+// Rule 5. Why a value that can't be shared is never given to a second entity.
 
 import ../matching/decision { Decision, decisions }
 import ../matching/grouping { Group }
@@ -7,10 +7,10 @@ import ../matching/linking { Linker }
 import ../matching/plan { Plan }
 import ../matching/record { Name }
 import ../promises { Entity, Input }
-import ./run {
+import ./decisions_match_groups {
   Case, group_holds_what_its_members_do, ids_name_the_group, is_about, is_linker_of, is_plan_of,
 }
-import ./storing { entity_is_updated_once, is_written_by }
+import ./no_mismatch_or_loss { entity_is_updated_once, is_written_by }
 
 pub proof fn no_value_is_given_twice(plan: Plan, linker: Linker, input: Input) {
   require linker.pool.placements.cite_holders_in(linker.pool)

@@ -1,4 +1,4 @@
-// Why the store keeps its rules once a plan has been carried out.
+// Rules 1 and 9. Why carrying out a plan gives no entity a mismatch, and loses no stored value.
 
 import ../matching/decision { Decision, decisions }
 import ../matching/grouping { Group }
@@ -6,7 +6,7 @@ import ../matching/linking { Linker }
 import ../matching/plan { Plan }
 import ../matching/record { Name, Record }
 import ../promises { Entity, Input }
-import ./run { Case, group_holds_what_its_members_do, is_plan_of }
+import ./decisions_match_groups { Case, group_holds_what_its_members_do, is_plan_of }
 
 pub proof fn identifiers_are_accounted_for(plan: Plan, linker: Linker, input: Input) {
   require is_plan_of(plan, linker, input)

@@ -1,4 +1,5 @@
-// From two pools that are grouped alike, to two plans that are.
+// Rule 3. Why new ids leave the same records together: pools that are grouped alike give plans that
+// are.
 
 import ../matching/decision { decisions }
 import ../matching/identifier { Identifier }
@@ -8,11 +9,11 @@ import ../matching/pool { Pool }
 import ../matching/record { Name, Record }
 import ../matching/round { is_grouping }
 import ../promises { Input, are_grouped_alike, are_together, differ_only_in_ids, names_in }
-import ./dividing { counted_over_decisions }
-import ./run {
+import ./decisions_match_groups {
   each_decision_is_about_a_group, is_grouped_in_rounds, is_plan_of, is_pool_of, name_of,
 }
-import ./symmetry { Renaming, groupings_agree }
+import ./nobody_is_decided_twice { counted_over_decisions }
+import ./positions_change_no_group { Renaming, groupings_agree }
 
 pub spec fn has_distinct_ids(input: Input) -> Bool {
   input.batch.all_distinct(record => record.id) and input.stored.all_distinct(entity => entity.id)

@@ -1,5 +1,6 @@
-// What each stage of `resolve` claims, gathered in one place, and put in terms of the caller's
-// records.
+// What the other proofs rest on, for `resolve` and `resolve_with_answers` alike. Each decision is
+// about one of the linker's groups, and the pool has just the caller's records, as any answers left
+// them. This gathers what each stage claims, and puts it in terms of those records.
 
 import ../matching/deciding { is_decision_for }
 import ../matching/decision { Decision, decisions }

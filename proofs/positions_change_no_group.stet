@@ -1,11 +1,11 @@
-// Why two pools that differ only in their members' names and positions are grouped alike.
+// Rule 3. Why two pools that differ only in their members' names and positions are grouped alike.
 
 import ../matching/identifier { Identifier }
 import ../matching/policy { Kind }
 import ../matching/pool { Pool }
 import ../matching/record { Name }
 import ../matching/round { Round, is_grouping, splits_no_group }
-import ./connecting { members_where }
+import ./links_are_right { members_where }
 
 // The member that's called `names[at]` in `pool` is called `new_names[at]` in `new_pool`.
 pub spec data Renaming { pool: Pool, names: List<Name>, new_pool: Pool, new_names: List<Name> }

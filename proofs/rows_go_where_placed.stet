@@ -1,4 +1,5 @@
-// Why a placed row goes to its person, and why only a mismatch holds it up if every row is placed.
+// Rule 8. Why a placed row goes to its person, and why only a mismatch holds it up if every row is
+// placed.
 
 import ../matching/answer { Person }
 import ../matching/deciding { is_reason_for }
@@ -13,9 +14,11 @@ import ../matching/reach { is_contested, mismatch_on }
 import ../matching/record { Name, Record, has_id }
 import ../matching/repairing { are_repaired, are_repairs_of }
 import ../promises { Review, entity_named }
-import ./connecting { findings_are_true, members_where }
-import ./mending { ReviewForms, survivors_are_real }
-import ./run { Case, group_holds_what_its_members_do, ids_name_the_group, is_plan_of, name_of }
+import ./decisions_match_groups {
+  Case, group_holds_what_its_members_do, ids_name_the_group, is_plan_of, name_of,
+}
+import ./links_are_right { findings_are_true, members_where }
+import ./repairs_are_right { ReviewForms, survivors_are_real }
 
 // Whether just the rows that the answers place are placed, each with the person or their survivor.
 pub spec fn has_people_of(pool: Pool, review: Review) -> Bool {

@@ -1,4 +1,4 @@
-// Why a decision's links are real, and connect all of its members.
+// Rule 4. Why a decision's links are real, and connect all of its members.
 
 import ../matching/deciding { lists_the_links }
 import ../matching/identifier { Identifier }
@@ -7,7 +7,9 @@ import ../matching/plan { Plan }
 import ../matching/pool { Match, Pool }
 import ../matching/record { Name }
 import ../promises { Input }
-import ./run { Case, ids_name_the_group, is_about, is_plan_of, is_pool_of, name_of }
+import ./decisions_match_groups {
+  Case, ids_name_the_group, is_about, is_plan_of, is_pool_of, name_of,
+}
 
 pub proof fn links_hold_each_decision_together(plan: Plan, linker: Linker, input: Input) {
   require linker.pool.placements.is_empty()

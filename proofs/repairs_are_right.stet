@@ -1,4 +1,5 @@
-// Why the repairs are those that the answers call for, and why the pool has the repaired store.
+// Rule 9. Why the repairs are those that the answers call for, and why the pool has the repaired
+// store.
 
 import ../matching/answer { Answer, Answers }
 import ../matching/identifier { Identifier }
@@ -9,7 +10,7 @@ import ../matching/record { Name, Record, Source, are_cleaned, has_id, has_value
 import ../matching/repairing { are_repaired, are_repairs_of, is_repair_of }
 import ../matching/striking { are_struck_rows, hold_strikes_of_unknown_kinds, lack_struck_values }
 import ../promises { Input, Review, entity_named }
-import ./run { is_pool_of }
+import ./decisions_match_groups { is_pool_of }
 
 // The caller's answers and store, and the forms that they're worked on in.
 pub spec data ReviewForms {

@@ -1,4 +1,5 @@
-// Why a record only goes ahead apart from its match if a stronger kind shows that they differ.
+// Rule 6. Why a record only goes ahead apart from its match if a stronger kind shows that they
+// differ.
 
 import ../matching/decision { Decision, decisions }
 import ../matching/identifier { Identifier }
@@ -6,8 +7,10 @@ import ../matching/linking { Linker }
 import ../matching/plan { Plan }
 import ../matching/record { Name }
 import ../promises { Input, are_together, is_held_back }
-import ./connecting { members_hold_the_same }
-import ./run { Case, ids_name_the_group, is_about, is_linker_of, is_plan_of, name_of }
+import ./decisions_match_groups {
+  Case, ids_name_the_group, is_about, is_linker_of, is_plan_of, name_of,
+}
+import ./links_are_right { members_hold_the_same }
 
 pub proof fn every_parting_has_a_cause(plan: Plan, linker: Linker, input: Input) {
   require linker.pool.placements.is_empty()

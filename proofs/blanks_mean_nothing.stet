@@ -1,4 +1,5 @@
-// Why lower-casing a value and then trimming it finds just the blank values and the placeholders.
+// Rule 2. Why lower-casing a value and then trimming it finds just the blank values and the
+// placeholders.
 
 import ../matching/blanks { is_blank, without_blank_ends }
 import ../matching/identifier { Identifier }

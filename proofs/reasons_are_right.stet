@@ -1,4 +1,5 @@
-// Why a conflict's reasons, and what a withheld value is overruled by, are true of the records.
+// Rule 4. Why a conflict's reasons, and what a withheld value is overruled by, are true of the
+// records.
 
 import ../matching/deciding { is_reason_for, is_unfindable }
 import ../matching/holdings { is_withheld_from }
@@ -7,9 +8,9 @@ import ../matching/linking { Linker }
 import ../matching/plan { Plan, Reason, Withheld }
 import ../matching/reach { is_contested, is_contested_by }
 import ../promises { Input }
-import ./connecting { findings_are_true, matches_are_real }
-import ./following { contest_is_real, sides_correspond }
-import ./run { Case, group_holds_what_its_members_do, is_plan_of }
+import ./chains_are_followed { contest_is_real, sides_correspond }
+import ./decisions_match_groups { Case, group_holds_what_its_members_do, is_plan_of }
+import ./links_are_right { findings_are_true, matches_are_real }
 
 pub proof fn every_reason_is_true(plan: Plan, linker: Linker, input: Input) {
   require linker.pool.placements.is_empty()

@@ -1,4 +1,4 @@
-// Why a match is always followed, unless it leads to a stronger mismatch.
+// Rule 6. Why a match is always followed, unless it leads to a stronger mismatch.
 
 import ../matching/decision { decisions }
 import ../matching/identifier { Identifier }
@@ -8,9 +8,9 @@ import ../matching/pool { Pool }
 import ../matching/reach { has_all_reached, is_contested, mismatch_on }
 import ../matching/record { Name }
 import ../promises { Input }
-import ./connecting { matches_are_real, members_hold_the_same, members_where }
-import ./dividing { counted_over_decisions }
-import ./run { each_decision_is_about_a_group, is_plan_of, is_pool_of, name_of }
+import ./decisions_match_groups { each_decision_is_about_a_group, is_plan_of, is_pool_of, name_of }
+import ./links_are_right { matches_are_real, members_hold_the_same, members_where }
+import ./nobody_is_decided_twice { counted_over_decisions }
 
 pub proof fn every_chain_is_followed(plan: Plan, linker: Linker, input: Input) {
   require linker.pool.placements.is_empty()

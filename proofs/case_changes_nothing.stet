@@ -1,4 +1,4 @@
-// Why the laws in proved.stet hold of the records as the caller spelled them.
+// Rule 10. Why the laws in proved.stet hold of the records as the caller spelled them.
 
 import ../matching/answer { Answer, canonical_answers }
 import ../matching/identifier { Identifier }

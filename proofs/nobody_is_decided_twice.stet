@@ -1,12 +1,12 @@
-// Why no stored entity is in two decisions: they'd be about one group, and decide its records
-// twice.
+// Rule 4. Why no stored entity is in two decisions: they'd be about one group, and decide its
+// records twice.
 
 import ../matching/decision { Decision, decisions }
 import ../matching/linking { Linker }
 import ../matching/plan { Plan }
 import ../matching/record { Name }
 import ../promises { Input }
-import ./run { each_decision_is_about_a_group, is_about, is_plan_of, name_of }
+import ./decisions_match_groups { each_decision_is_about_a_group, is_about, is_plan_of, name_of }
 
 pub proof fn decisions_are_apart(plan: Plan, linker: Linker, input: Input) {
   require is_plan_of(plan, linker, input), every id: Text { plan.times_decided(id) <= 1 }
