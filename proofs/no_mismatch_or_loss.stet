@@ -1,12 +1,15 @@
 // Rules 1 and 9. Why carrying out a plan gives no entity a mismatch, and loses no stored value.
 
+import ../matching/deciding { stores_what_it_may }
 import ../matching/decision { Decision, decisions }
 import ../matching/grouping { Group }
+import ../matching/identifier { Identifier }
 import ../matching/linking { Linker }
 import ../matching/plan { Plan }
 import ../matching/record { Name, Record }
 import ../promises { Entity, Input }
 import ./decisions_match_groups { Case, group_holds_what_its_members_do, is_plan_of }
+import ./links_are_right { findings_are_true }
 
 pub proof fn identifiers_are_accounted_for(plan: Plan, linker: Linker, input: Input) {
   require is_plan_of(plan, linker, input)
@@ -18,8 +21,35 @@ pub proof fn identifiers_are_accounted_for(plan: Plan, linker: Linker, input: In
       case.input.is_accounted_for_in(case.decision)
     }
   } by {
-    group_holds_what_its_members_do(case)
+    decision_is_accounted_for(case)
   }
+}
+
+proof fn decision_is_accounted_for(case: Case) {
+  require case.is_right(), not case.decision.is_conflict
+
+  claim case.input.is_accounted_for_in(case.decision)
+
+  group_holds_what_its_members_do(case)
+
+  // So a value that's left out is one that the group holds.
+  overruled_values_are_held(case)
+
+  // Of all that's known of the decision, only this matters here.
+  prove stores_what_it_may(
+    case.decision, case.input.policy, case.linker.pool.placements, case.group,
+  )
+}
+
+proof fn overruled_values_are_held(case: Case) {
+  require case.is_right()
+
+  claim every value: Identifier {
+    if case.group.is_overruled(value) { case.group.holds(value) }
+  }
+
+  findings_are_true(case)
+  group_holds_what_its_members_do(case)
 }
 
 pub spec fn is_written_by(entity: Entity, decision: Decision) -> Bool {
