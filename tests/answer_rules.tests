@@ -2,8 +2,9 @@
 
 import idmatch { Identifier, Person, Policy, Record, identifiers_to_look_up }
 import random
-import ./reviews { Review, ids_in, random_answer, refusal, reviews_from }
-import ./worlds { worlds_from }
+import ./helpers/answer_model { Review, ids_in, refusal }
+import ./helpers/random_answers { random_answer, reviews_from }
+import ./helpers/random_imports { worlds_from }
 
 test "with no answers, the plan is the one that `resolve` gives" (seed: u64) {
   for world in worlds_from(seed) { expect Review { world, answers: [] }.plan() == world.plan() }

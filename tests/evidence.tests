@@ -4,8 +4,8 @@
 import idmatch { Identifier, Kind, Match, Person, Plan }
 import ./helpers/examples { plan_for }
 import ./helpers/notation { identifiers, outline }
-import ./reviews { reviews_from }
-import ./worlds { World, worlds_from }
+import ./helpers/random_answers { reviews_from }
+import ./helpers/random_imports { World, worlds_from }
 
 // What's held by everyone whom a value leads to, along matches that are at least as strong.
 fn in_reach_of(world: World, value: Identifier) -> Set<Identifier> {

@@ -1,7 +1,7 @@
 import idmatch { Policy, identifiers_to_look_up }
 import ./helpers/examples { contacts }
 import ./helpers/notation { identifiers, records }
-import ./worlds { World, worlds_from }
+import ./helpers/random_imports { World, worlds_from }
 
 test "each meaningful identifier is looked up once" {
   batch = records(["r1 home=5 email=a account=0", "r2 email=a mobile="])

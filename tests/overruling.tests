@@ -3,7 +3,7 @@
 import idmatch { Identifier, Plan, Record, resolve }
 import ./helpers/examples { contacts, plan_for }
 import ./helpers/notation { details, outline }
-import ./worlds { World, worlds_from }
+import ./helpers/random_imports { World, worlds_from }
 
 test "a row that could be anyone doesn't hold up a match by account" {
   stored = ["S account=1 mobile=5", "T account=2 mobile=5"]

@@ -1,4 +1,5 @@
-import idmatch { Kind, Policy, identifiers_to_look_up }
+import idmatch { Identifier, Kind, Policy, identifiers_to_look_up }
+import ./helpers/blanks { blank_set }
 import ./helpers/examples { customers, outcome, plan_for }
 import ./helpers/notation { details, identifiers, records }
 
@@ -48,4 +49,14 @@ test "a declared placeholder is lower-cased and trimmed just as a record's value
 
   expect outcome(policy, [], ["r1 email=n/É_ login=N/A fax=_", "r2 email=N/é login=n/a"])
     == ["create r1", "create r2; adds email n/é; adds login n/a"]
+}
+
+test "of all the characters, just these are blank, alone or at either end of a placeholder" {
+  policy = Policy([Kind { name: "email", meaningless: ["n/a"] }])
+  for point in 0..=0x10ffff {
+    char = Char.of(u32(point)) else continue
+    for value in ["{char}", "{char}n/a", "n/a{char}"] {
+      expect policy.is_meaningful(Identifier("email", value)) != blank_set.has(char)
+    }
+  }
 }

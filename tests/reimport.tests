@@ -1,10 +1,10 @@
 // What becomes of a batch that's imported again, once its plan has been carried out.
 
 import idmatch { Answer, Kind, Plan }
+import ./helpers/answer_model { Review }
 import ./helpers/examples { contacts, customers }
 import ./helpers/notation { details, outline, records }
-import ./reviews { Review }
-import ./worlds { World, worlds_from }
+import ./helpers/random_imports { World, worlds_from }
 
 fn outlines_of_two_imports(stored: [Str], batch: [Str]) -> (Text, Text) {
   world = World { kinds: contacts.kinds, stored: records(stored), batch: records(batch) }

@@ -2,7 +2,7 @@
 
 import idmatch { Identifier, Match, Plan, Record }
 import random
-import ./worlds { World, worlds_from }
+import ./helpers/random_imports { World, worlds_from }
 
 // What every kind of decision has in common.
 data Decision { verdict: Text, records: List<Text>, stored: List<Text>, links: List<Frozen<Match>> }

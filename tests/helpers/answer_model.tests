@@ -1,50 +1,12 @@
-// Random answers for the random imports, and a slow, plain version of what answers mean.
+// A slow, plain version of what answers mean, which uses none of the package's logic.
 
 import idmatch {
   Answer, Identifier, InvalidAnswer, Person, Plan, Policy, Record, Repair, Source,
   resolve_with_answers,
 }
-import random { Rng }
-import ./worlds { World, worlds_from }
+import ./random_imports { World }
 
 pub data Review { world: World, answers: List<Answer> }
-
-// None of these should be refused.
-pub fn reviews_from(seed: u64) -> List<Review> {
-  var rng = random.new(~seed)
-  worlds_from(seed).map(world => {
-    var review = Review { world, answers: [] }
-    for _ in 0..rng.below(min(2 * world.batch.size + 4, 30)) {
-      review.answers.push(random_answer(edit rng, world))
-      if review.is_refused() { _ = review.answers.pop() }
-    }
-
-    review
-  })
-}
-
-pub fn random_answer(edit rng: Rng, world: World) -> Answer {
-  row = any_record(edit rng, world.batch)
-  entity = any_record(edit rng, world.stored)
-  matches = world.stored.filter(each => each.identifiers.any(value => row.identifiers.has(value)))
-  match rng.below(8) {
-    0 => :strike(:batch, row.id, any_value(edit rng, row))
-    1 => :strike(:stored, entity.id, any_value(edit rng, entity))
-    2 | 3 => :merge(entity.id, any_record(edit rng, world.stored).id)
-    4 => :place(row.id, :stored(entity.id))
-    5 => :place(row.id, :stored(any_record(edit rng, matches).id))
-    else => :place(row.id, :new("{rng.below(world.batch.size / 2 + 1)}"))
-  }
-}
-
-// These are sometimes absent.
-fn any_record(edit rng: Rng, records: [Record]) -> Record {
-  records.get(rng.below(records.size + 1)) else Record("nobody", [])
-}
-
-fn any_value(edit rng: Rng, record: Record) -> Identifier {
-  record.identifiers.get(rng.below(record.identifiers.size + 1)) else Identifier("a", "1")
-}
 
 pub fn Review.plan(self) -> Plan {
   resolve_with_answers(Policy(@world.kinds), @world.stored, @world.batch, @answers)
@@ -161,15 +123,4 @@ pub fn Review.after(self, repairs: [Repair]) -> World {
   }
 
   world
-}
-
-test "the random answers have every kind of outcome" {
-  plans = List.filled_by(20, seed => reviews_from(u64(seed))).join([]).map(review => review.plan())
-  repairs = plans.flat_map(plan => plan.repairs)
-  creations = plans.flat_map(plan => plan.creations)
-  updates = plans.flat_map(plan => plan.updates)
-  expect repairs.any(each => each.absorbed.size > 1 and each.removed.size > 0)
-  expect creations.any(each => each.given_up.size > 0 and each.records != each.placed)
-  expect updates.any(each => each.given_up.size > 0 and each.records != each.placed)
-  expect plans.any(plan => plan.conflicts.any(each => each.reasons.has(:placed_apart)))
 }

@@ -41,7 +41,7 @@ fn small_world(edit rng: Rng) -> World {
   World { kinds, stored, batch }
 }
 
-fn large_world(edit rng: Rng) -> World {
+pub fn large_world(edit rng: Rng) -> World {
   kinds = random_kinds(edit rng, 3 + rng.below(4))
   people = 20 + rng.below(40)
   stored = List.filled_by(5 + rng.below(26), at => person(edit rng, "S{at}", kinds, people))
@@ -136,18 +136,4 @@ pub fn World.after(self, plan: Plan) -> World {
   }
 
   World { ..self, stored }
-}
-
-test "the large imports have every kind of outcome" {
-  var rng = random.new(1)
-  plans = List.filled_by(20, _ => large_world(edit rng).plan())
-  creations = plans.flat_map(plan => plan.creations)
-  updates = plans.flat_map(plan => plan.updates)
-  reasons = plans.flat_map(plan => plan.conflicts).flat_map(conflict => conflict.reasons)
-  expect creations.any(each => each.records.size > 3) and updates.any(each => each.records.size > 3)
-  expect creations.any(each => each.withheld.size > 0)
-  expect updates.any(each => each.withheld.size > 0)
-  expect reasons.any(reason => reason is :several_values(_))
-  expect reasons.any(reason => reason is :several_stored)
-  expect reasons.any(reason => reason is :ambiguous(_))
 }

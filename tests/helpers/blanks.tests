@@ -1,7 +1,5 @@
 // The characters that README.md calls blank, and a plain way to take them off a value's ends.
 
-import idmatch { Identifier, Kind, Policy }
-
 pub const blank_chars: List<Char> = [
   "\t\n\u{b}\u{c}\r \u{85}\u{a0}\u{1680}\u{2028}\u{2029}\u{202f}\u{205f}\u{3000}",
   "\u{2000}\u{2001}\u{2002}\u{2003}\u{2004}\u{2005}\u{2006}\u{2007}\u{2008}\u{2009}\u{200a}",
@@ -10,21 +8,11 @@ pub const blank_chars: List<Char> = [
   "\u{202a}\u{202b}\u{202c}\u{202d}\u{202e}\u{2066}\u{2067}\u{2068}\u{2069}",
 ].join("").char_list()
 
-const blank_set = Set.of(blank_chars)
+pub const blank_set = Set.of(blank_chars)
 
 pub fn trimmed_by_hand(value: Str) -> List<Char> {
   chars = value.char_list()
   first = chars.find_where(char => not blank_set.has(char)) else return []
   last = chars.find_last_where(char => not blank_set.has(char)) else panic("one isn't blank")
   copy chars[first..last + 1]
-}
-
-test "of all the characters, just these are blank, alone or at either end of a placeholder" {
-  policy = Policy([Kind { name: "email", meaningless: ["n/a"] }])
-  for point in 0..=0x10ffff {
-    char = Char.of(u32(point)) else continue
-    for value in ["{char}", "{char}n/a", "n/a{char}"] {
-      expect policy.is_meaningful(Identifier("email", value)) != blank_set.has(char)
-    }
-  }
 }

@@ -1,10 +1,11 @@
 // The random imports and answers in mixed case or with stray blanks, and a plain version of what
 // ignoring case means.
 
-import idmatch { Identifier, Policy, identifiers_to_look_up }
+import idmatch { Identifier }
 import random { Rng }
+import ./answer_model { Review }
 import ./blanks { blank_chars }
-import ./reviews { Review, refusal, reviews_from }
+import ./random_answers { reviews_from }
 
 const capitals = "ABCDEFGHIJKLMNOPQRSTUVWXYZ"
 const small_letters = "abcdefghijklmnopqrstuvwxyz"
@@ -14,7 +15,7 @@ pub fn mixed_case_reviews_from(seed: u64) -> List<Review> {
   var rng = random.new(seed), reviews = reviews_from(seed)
   for edit review in reviews {
     for edit kind in review.world.kinds { kind.ignores_case = rng.below(3) > 0 }
-    review.rewrite(each => in_random_case(edit rng, with_letters(each.value)))
+    rewrite(edit review, each => in_random_case(edit rng, with_letters(each.value)))
   }
 
   reviews
@@ -27,7 +28,10 @@ pub fn padded_reviews_from(seed: u64) -> List<Review> {
     // One import has few blanks to draw on, so that its padded values often match.
     blanks = List.filled_by(2, _ => blank_chars[rng.below(blank_chars.size)])
     ends: List<Text> = ["", "", "", "", "{blanks[0]}", Text.from_chars(blanks)]
-    review.rewrite(each => "{ends[rng.below(ends.size)]}{each.value}{ends[rng.below(ends.size)]}")
+    rewrite(
+      edit review,
+      each => "{ends[rng.below(ends.size)]}{each.value}{ends[rng.below(ends.size)]}",
+    )
   }
 
   reviews
@@ -44,7 +48,7 @@ fn with_letters(number: Str) -> Text {
     .replace("5", "Éa")
 }
 
-fn in_random_case(edit rng: Rng, value: Str) -> Text {
+pub fn in_random_case(edit rng: Rng, value: Str) -> Text {
   Text.from_chars(value.char_list().map(char => {
     if rng.below(2) == 0 {
       translated(char, capitals, small_letters)
@@ -58,12 +62,12 @@ fn translated(char: Char, before: Str, after: Str) -> Char {
   if before.char_list().find(char) is some(at) { after.char_list()[at] } else { char }
 }
 
-fn Review.ignores_case_of(self, identifier: Identifier) -> Bool {
-  @world.kinds.any(kind => kind.name == identifier.kind and kind.ignores_case)
+pub fn ignores_case_of(review: Review, identifier: Identifier) -> Bool {
+  review.world.kinds.any(kind => kind.name == identifier.kind and kind.ignores_case)
 }
 
-fn Review.reading_of(self, identifier: Identifier) -> Text {
-  if not @ignores_case_of(identifier) { return identifier.value }
+pub fn read_by_hand(review: Review, identifier: Identifier) -> Text {
+  if not ignores_case_of(review, identifier) { return identifier.value }
   Text.from_chars(
     identifier.value.char_list().map(char => translated(char, capitals, small_letters))
   )
@@ -72,63 +76,26 @@ fn Review.reading_of(self, identifier: Identifier) -> Text {
 // What a caller would pass who lower-cased the values themselves, and had them compared exactly.
 pub fn lowered_by_hand(review: Review) -> Review {
   var lowered = copy review
-  lowered.rewrite(each => review.reading_of(each))
+  rewrite(edit lowered, each => read_by_hand(review, each))
   for edit kind in lowered.world.kinds { kind.ignores_case = false }
   lowered
 }
 
 // Replaces each value in the policy, the store, the batch and the strikes.
-fn Review.rewrite(edit self, spelling: fn(Identifier) -> Text) {
-  for edit kind in @world.kinds {
+pub fn rewrite(edit review: Review, spelling: fn(Identifier) -> Text) {
+  for edit kind in review.world.kinds {
     kind.meaningless = kind.meaningless.map(value => spelling(Identifier(kind.name, value)))
   }
 
-  for edit entity in @world.stored {
+  for edit entity in review.world.stored {
     for edit each in entity.identifiers { each.value = spelling(each) }
   }
 
-  for edit row in @world.batch {
+  for edit row in review.world.batch {
     for edit each in row.identifiers { each.value = spelling(each) }
   }
 
-  for edit answer in @answers {
+  for edit answer in review.answers {
     if edit answer is :strike(_, _, struck) { struck.value = spelling(struck) }
-  }
-}
-
-test "changing the case of values whose kind ignores it changes no plan or refusal" (seed: u64) {
-  var rng = random.new(~seed)
-  for review in mixed_case_reviews_from(seed) {
-    var other = copy review
-    other.rewrite(each => {
-      if review.ignores_case_of(each) { in_random_case(edit rng, each.value) } else { each.value }
-    })
-
-    expect other.world.plan() == review.world.plan()
-    expect refusal(other) == refusal(review)
-    if refusal(review) is none { expect other.plan() == review.plan() }
-  }
-}
-
-test "searching the store without regard to case gives the same plan as all of it" (seed: u64) {
-  for review in mixed_case_reviews_from(seed) {
-    wanted = identifiers_to_look_up(Policy(review.world.kinds), review.world.batch)
-    rows = review.world.batch.map(row => row.id)
-    expect wanted == lowered_by_hand(review).world.held_by(rows).keys().sorted()
-
-    var loaded = copy review.world
-    loaded.stored.retain(entity => {
-      entity.identifiers.any(each => wanted.has(Identifier(each.kind, review.reading_of(each))))
-    })
-
-    expect loaded.plan() == review.world.plan()
-  }
-}
-
-test "just the meaningful values are looked up, each with the blanks around it" (seed: u64) {
-  for review in padded_reviews_from(seed) {
-    rows = review.world.batch.map(row => row.id)
-    expect identifiers_to_look_up(Policy(review.world.kinds), review.world.batch)
-      == lowered_by_hand(review).world.held_by(rows).keys().sorted()
   }
 }
