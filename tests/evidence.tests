@@ -2,6 +2,8 @@
 // shares the package's reading of the rules.
 
 import idmatch { Identifier, Kind, Match, Person, Plan }
+import ./helpers/answer_model { Review }
+import ./helpers/decisions { decisions, rows_in_conflict }
 import ./helpers/examples { plan_for }
 import ./helpers/notation { identifiers, outline }
 import ./helpers/random_answers { reviews_from }
@@ -69,12 +71,9 @@ test "every conflict has a reason, and each reason is true" (seed: u64) {
 
 test "a withheld value is overruled by the entity's own side of a stronger mismatch" (seed: u64) {
   for world in worlds_from(seed) {
-    plan = world.plan()
-    decisions = plan.creations.map(creation => (creation.records, creation.withheld))
-      + plan.updates.map(update => (update.records + [update.stored], update.withheld))
-
-    for (ids, withheld) in decisions {
-      for each in withheld {
+    for decision in decisions(world.plan()) {
+      ids = decision.ids()
+      for each in decision.withheld {
         value = each.disputed.identifier
         expect each.disputed == world.match_of(value)
         expect (each.disputed.records + each.disputed.stored).any(id => not ids.has(id))
@@ -87,10 +86,7 @@ test "a withheld value is overruled by the entity's own side of a stronger misma
 
 // The ids in the decision that names this one. An entity that's in no decision is on its own.
 fn decided_with(plan: Plan, id: Text) -> List<Text> {
-  decisions = plan.creations.map(creation => creation.records)
-    + plan.updates.map(update => update.records + [update.stored])
-    + plan.conflicts.map(conflict => conflict.records + conflict.stored)
-  decisions.first_where(ids => ids.has(id)) else [id]
+  decisions(plan).first_where(each => each.ids().has(id))?.ids() else [id]
 }
 
 fn values_of(world: World, ids: [Text], kind: Kind) -> List<Identifier> {
@@ -142,9 +138,7 @@ test "a match isn't ambiguous for someone who plainly differs from the rest of i
 test "nobody goes ahead without a value while its stored holder could be them" (seed: u64) {
   for world in worlds_from(seed) {
     plan = world.plan()
-    all_withheld = plan.creations.flat_map(creation => creation.withheld)
-      + plan.updates.flat_map(update => update.withheld)
-    for withheld in all_withheld {
+    for withheld in decisions(plan).flat_map(each => each.withheld) {
       for entity in withheld.disputed.stored {
         theirs = values_of(world, decided_with(plan, entity), world.kind_of(withheld.overruled_by))
         expect not theirs.is_empty() and not theirs.has(withheld.overruled_by)
@@ -161,54 +155,43 @@ fn differ_above(world: World, value: Identifier, ids: [Text], other_ids: [Text])
   })
 }
 
-test "a row goes ahead apart from its match only if a stronger kind shows they differ" (seed: u64) {
-  for world in worlds_from(seed) {
-    plan = world.plan()
-    held_back = plan.conflicts.flat_map(conflict => conflict.records)
-    for value in world.matching_values().filter(each => not world.kind_of(each).can_be_shared) {
-      evidence = world.match_of(value)
-      going_ahead = evidence.records.filter(id => not held_back.has(id))
-      for row in going_ahead {
-        ids = decided_with(plan, row)
-        for other in going_ahead + evidence.stored {
-          expect ids.has(other) or differ_above(world, value, ids, decided_with(plan, other))
-        }
+// Rule 6. A row that gave a value up doesn't count as holding it.
+fn expect_only_mismatches_to_part(review: Review, plan: Plan) {
+  world = review.after(plan.repairs)
+  held_back = rows_in_conflict(plan)
+  for value in world.matching_values().filter(each => not world.kind_of(each).can_be_shared) {
+    evidence = world.match_of(value)
+    people = evidence.stored.map(id => Person.stored(id))
+      + evidence.records.filter_map(id => review.person_of(id))
+    is_given_up = Set.of(people).size > 1
+    going_ahead = evidence.records.filter(
+      id => not held_back.has(id) and (not is_given_up or review.person_of(id) is none)
+    )
+    for row in going_ahead {
+      ids = decided_with(plan, row)
+      for other in going_ahead + evidence.stored {
+        expect ids.has(other) or differ_above(world, value, ids, decided_with(plan, other))
       }
     }
   }
 }
 
-test "that holds with answers too, of the values that aren't struck or given up" (seed: u64) {
-  for review in reviews_from(seed) {
-    plan = review.plan()
-    world = review.after(plan.repairs)
-    held_back = plan.conflicts.flat_map(conflict => conflict.records)
-    for value in world.matching_values().filter(each => not world.kind_of(each).can_be_shared) {
-      evidence = world.match_of(value)
-      people = evidence.stored.map(id => Person.stored(id))
-        + evidence.records.filter_map(id => review.person_of(id))
-      is_given_up = Set.of(people).size > 1
-      going_ahead = evidence.records.filter(
-        id => not held_back.has(id) and (not is_given_up or review.person_of(id) is none)
-      )
-      for row in going_ahead {
-        ids = decided_with(plan, row)
-        for other in going_ahead + evidence.stored {
-          expect ids.has(other) or differ_above(world, value, ids, decided_with(plan, other))
-        }
-      }
-    }
+test "a row goes ahead apart from its match only if a stronger kind shows they differ" (seed: u64) {
+  for world in worlds_from(seed) {
+    expect_only_mismatches_to_part(Review { world, answers: [] }, world.plan())
   }
+}
+
+test "with answers, only a stronger mismatch parts a match that isn't struck or given up" (
+  seed: u64,
+) {
+  for review in reviews_from(seed) { expect_only_mismatches_to_part(review, review.plan()) }
 }
 
 test "links are listed strongest first" (seed: u64) {
   for world in worlds_from(seed) {
-    plan = world.plan()
-    lists = plan.creations.map(each => each.links)
-      + plan.updates.map(each => each.links)
-      + plan.conflicts.map(each => each.links)
-    for links in lists {
-      expect links.map(link => world.rank_of(link.identifier)).is_sorted()
+    for decision in decisions(world.plan()) {
+      expect decision.links.map(link => world.rank_of(link.identifier)).is_sorted()
     }
   }
 }

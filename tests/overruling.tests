@@ -1,6 +1,7 @@
 // When a stronger kind settles a disputed value, and when it takes a reviewer.
 
 import idmatch { Identifier, Plan, Record, resolve }
+import ./helpers/decisions { rows_in_conflict }
 import ./helpers/examples { contacts, plan_for }
 import ./helpers/notation { details, outline }
 import ./helpers/random_imports { World, worlds_from }
@@ -126,7 +127,7 @@ test "a row that goes ahead still does if it also gives the value of someone it 
 ) {
   for world in worlds_from(seed) {
     plan = world.plan()
-    held_back = plan.conflicts.flat_map(conflict => conflict.records)
+    held_back = rows_in_conflict(plan)
     for row, record in world.batch {
       if held_back.has(record.id) or not world.can_find(record.id) { continue }
       own = world.strongest_single_value(record.id) else continue

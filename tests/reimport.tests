@@ -2,6 +2,7 @@
 
 import idmatch { Answer, Kind, Plan }
 import ./helpers/answer_model { Review }
+import ./helpers/decisions { entities_by_row, rows_in_conflict }
 import ./helpers/examples { contacts, customers }
 import ./helpers/notation { details, outline, records }
 import ./helpers/random_imports { World, worlds_from }
@@ -17,7 +18,7 @@ test "a second import creates only records that were in conflict or have no iden
 ) {
   for world in worlds_from(seed) {
     plan = world.plan()
-    held_back = plan.conflicts.flat_map(conflict => conflict.records)
+    held_back = rows_in_conflict(plan)
     for creation in world.after(plan).plan().creations {
       expect world.held_by(creation.records).is_empty()
         or creation.records.all(id => held_back.has(id))
@@ -28,15 +29,10 @@ test "a second import creates only records that were in conflict or have no iden
 test "a second import never puts a record into a different entity" (seed: u64) {
   for world in worlds_from(seed) {
     plan = world.plan()
+    first = entities_by_row(plan)
     for again in world.after(plan).plan().updates {
-      for id in again.records {
-        for creation in plan.creations.filter(each => each.records.has(id)) {
-          expect again.stored == "new {creation.records[0]}"
-        }
-
-        for update in plan.updates.filter(each => each.records.has(id)) {
-          expect again.stored == update.stored
-        }
+      for row in again.records {
+        if first.has(row) { expect again.stored == first[row] }
       }
     }
   }
@@ -50,7 +46,7 @@ test "a row that's imported alone and stored then updates that entity, and adds 
       alone = World { ..world, batch: [row] }
       plan = alone.plan()
       if not plan.conflicts.is_empty() { continue }
-      entity = if plan.updates is [update] { update.stored } else { "new {row.id}" }
+      entity = entities_by_row(plan)[row.id]
       again = alone.after(plan).plan()
       expect outline(again) == "update {row.id} {entity}" and again.updates[0].added.is_empty()
     }
@@ -88,20 +84,6 @@ test "what the first import stored can hold up rows that went through" {
 test "a son who also gives his father's mobile is created, and then updated" {
   expect outlines_of_two_imports(["S born=1960 mobile=5"], ["r1 born=1990 mobile=5 mobile=6"])
     == ("create r1", "update r1 new r1")
-}
-
-// The id that each row's entity has once the plan is stored. A row that's in conflict has none.
-fn entities_by_row(plan: Plan) -> Map<Text, Text> {
-  var entities = Map<Text, Text>()
-  for creation in plan.creations {
-    for row in creation.records { entities[row] = "new {creation.records[0]}" }
-  }
-
-  for update in plan.updates {
-    for row in update.records { entities[row] = update.stored }
-  }
-
-  entities
 }
 
 // Most random batches have a conflict, so this drops rows until neither import has one.

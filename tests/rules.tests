@@ -1,38 +1,9 @@
 // The rules that must always hold, tried on random imports without regard to how a plan is made.
 
-import idmatch { Identifier, Match, Plan, Record }
+import idmatch { Identifier, Record }
 import random
+import ./helpers/decisions { decisions }
 import ./helpers/random_imports { World, worlds_from }
-
-// What every kind of decision has in common.
-data Decision { verdict: Text, records: List<Text>, stored: List<Text>, links: List<Frozen<Match>> }
-
-fn decisions(plan: Plan) -> List<Decision> {
-  var all = List<Decision>()
-  for each in plan.creations {
-    all.push(Decision { verdict: "create", records: each.records, stored: [], links: each.links })
-  }
-
-  for each in plan.updates {
-    all.push(Decision {
-      verdict: "update",
-      records: each.records,
-      stored: [each.stored],
-      links: each.links,
-    })
-  }
-
-  for each in plan.conflicts {
-    all.push(Decision {
-      verdict: "conflict",
-      records: each.records,
-      stored: each.stored,
-      links: each.links,
-    })
-  }
-
-  all
-}
 
 fn expect_single_values(world: World, identifiers: Set<Identifier>) {
   for kind in world.kinds {
@@ -82,9 +53,9 @@ test "a shuffled batch is grouped the same way, even if its ids are row numbers"
       old_ids["{row}"] = replace(edit record.id, "{row}")
     }
 
-    expected = decisions(world.plan()).map(each => (each.verdict, each.records, each.stored))
+    expected = decisions(world.plan()).map(each => (each.verdict.name, each.records, each.stored))
     actual = decisions(shuffled.plan()).map(each => {
-      (each.verdict, each.records.map(id => old_ids[id]).sorted(), each.stored)
+      (each.verdict.name, each.records.map(id => old_ids[id]).sorted(), each.stored)
     })
 
     expect actual.sorted() == expected.sorted()
@@ -117,7 +88,7 @@ test "a decision's links are real, and connect everything in it" (seed: u64) {
         }
       }
 
-      expect reached == Set.of(decision.records + decision.stored)
+      expect reached == Set.of(decision.ids())
     }
   }
 }
