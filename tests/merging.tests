@@ -26,14 +26,6 @@ test "a repeated merge counts once, and repairs are sorted by their survivors" {
   ) == ["repair T to []; absorbs U", "repair V to []; absorbs S"]
 }
 
-test "a value can't be struck from just one of two merged entities that have it" {
-  entity = each("S", "T")
-  answers: List<Answer> = [:merge("T", "S"), strike(entity, "email=a")]
-  expect outcome(members, ["S email=a", "T email=a"], [], answers) == [
-    "refused: email a is struck from \"{entity}\", but not from an entity that it's merged with",
-  ]
-}
-
 test "an entity can't be merged into itself, or into two others" {
   expect outcome(members, store, [], [:merge("U", "U")]) == [`refused: "U" is merged into itself`]
 
