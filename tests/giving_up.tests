@@ -23,7 +23,7 @@ test "a given-up value that isn't stored links nobody" {
   ]
 }
 
-test "it doesn't link unplaced rows to each other, and each brings its group into conflict" {
+test "a given-up value that isn't stored puts each unplaced holder's group in its own conflict" {
   batch = ["r1 email=a email=b", "r2 email=a", "r3 email=a email=b", "r4 email=a"]
   expect outcome(members, [], batch, [place("r1", "x"), place("r2", "y")]) == [
     "create r2; places r2; gives up email a (r1, r2, r3, r4)",

@@ -15,7 +15,7 @@ test "plans agree with the plain version, evidence included" (seed: u64) {
   }
 }
 
-test "so do plans with answers" (seed: u64) {
+test "plans with answers agree with the plain version" (seed: u64) {
   for review in reviews_from(seed) {
     expect with_sorted_evidence(review.plan()) == with_sorted_evidence(expected_plan(review))
   }
@@ -46,7 +46,7 @@ test "plans that ignore case agree with the plain version, given lower case" (se
   }
 }
 
-test "so do plans whose values have blanks around them" (seed: u64) {
+test "plans whose values have blanks around them agree with the plain version" (seed: u64) {
   for review in padded_reviews_from(seed) {
     lowered = lowered_by_hand(review)
     if lowered.is_refused() {

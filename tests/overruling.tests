@@ -14,7 +14,7 @@ test "a row that could be anyone doesn't hold up a match by account" {
   }
 }
 
-test "nor thousands of them, behind one switchboard" {
+test "a row that could be anyone doesn't hold up thousands of accounts behind one switchboard" {
   stored = List.filled_by(5000, n => Record("S{n}", [("account", "A-{n}"), ("mobile", "5")]))
   var batch = List.filled_by(5000, n => Record("r{n}", [("account", "A-{n}")]))
   batch.push(Record("doubtful", [("born", "1990"), ("mobile", "5")]))
@@ -106,7 +106,7 @@ test "a match by one email isn't held up because the other is a different accoun
     ]
 }
 
-test "nor because a third row is in doubt over that email" {
+test "a match by one email isn't held up because a third row is in doubt over the other" {
   stored = ["S email=a", "T account=2 email=b"]
   expect details(plan_for(stored, ["r1 account=1 email=a email=b", "r2 email=b"])) == [
     "update r1 S; linked by email a; adds account 1; account 1 overrules email b",
@@ -159,7 +159,7 @@ test "a chain still goes on from a group by its other values" {
   ]
 }
 
-test "the values that are left may still link two stored entities, or two single values" {
+test "once a value is overruled, the rest may still link two stored entities or single values" {
   batch = ["r1 account=1 email=a email=b email=c", "r2 account=2 email=b"]
   expect details(plan_for(["S email=a", "T email=c"], batch)).last()
     == "conflict r1 S T; linked by email a; linked by email c; more than one stored entity matches"

@@ -45,7 +45,7 @@ test "a row that joins a new person to a stored one is a conflict" {
   expect plan.conflicts[0].records == ["r1", "r2"] and plan.conflicts[0].stored == ["S"]
 }
 
-test "so is one that joins two new people" {
+test "a row that joins two new people is a conflict" {
   batch = ["r1 email=a", "r2 email=b", "r3 email=a email=b"]
   expect outcome(members, [], batch, [place("r1", "x"), place("r2", "y")]) == [
     "conflict r1 r2 r3; places r1; places r2; linked by email a; linked by email b; "

@@ -11,7 +11,7 @@ test "a weak match doesn't overrule a strong mismatch" {
   expect creation.withheld[0].overruled_by == Identifier("account", "2")
 }
 
-test "nor do many weak matches" {
+test "many weak matches don't overrule a strong mismatch" {
   plan = plan_for(
     ["S account=1 email=a email=b card=8 mobile=5"],
     ["r1 account=2 email=a email=b card=8 mobile=5"],

@@ -13,7 +13,10 @@ fn outlines_of_two_imports(stored: [Str], batch: [Str]) -> (Text, Text) {
   (outline(plan), outline(world.after(plan).plan()))
 }
 
-test "a second import creates only records that were in conflict or have no identifiers" (
+// This and the next aren't rules. They can be false if either import has a conflict, as the last
+// two examples show of a row that moves, but it takes a case that the random imports haven't drawn.
+// So they catch a change that would make it common.
+test "in the random imports, a second import creates only rows that were held or have no value" (
   seed: u64,
 ) {
   for world in worlds_from(seed) {
@@ -26,7 +29,7 @@ test "a second import creates only records that were in conflict or have no iden
   }
 }
 
-test "a second import never puts a record into a different entity" (seed: u64) {
+test "in the random imports, a second import puts no row into a different entity" (seed: u64) {
   for world in worlds_from(seed) {
     plan = world.plan()
     first = entities_by_row(plan)
@@ -101,7 +104,7 @@ fn without_conflicts(take world: World) -> World {
   }
 }
 
-test "with no conflict either time, a row updates the entity that it went into, and adds nothing" (
+test "if neither import has a conflict, the second updates each row's entity and adds nothing" (
   seed: u64,
 ) {
   for world in worlds_from(seed).map(each => without_conflicts(each)) {
@@ -154,7 +157,7 @@ test "a second import can move a row if the first had a conflict, unless the row
   ]
 }
 
-test "it can also move a row if only the second has a conflict, unless the row is placed" {
+test "a second import can move a row if only the second has a conflict, unless the row is placed" {
   world = World {
     kinds: [
       Kind { name: "born", is_single_valued: true, can_be_shared: true },
