@@ -31,7 +31,6 @@ None.
 
 ## Other rules that a user would notice
 ### Conflicts
-- A record with no meaningful identifier is a creation, every time that it's imported.
 - A match never replaces a single value, such as a corrected birth date, and never merges two stored
   entities, even if one of its links is stronger than the other. Each is a conflict, and so is a link
   to a stored entity that already has two single values.

@@ -1,4 +1,5 @@
-// Results that follow from the rules, but could surprise a user.
+// The results that README.md lists as limits. reimport.tests has those of a second import's
+// conflicts.
 
 import ./helpers/examples { outcome, tagged }
 import ./helpers/notation { place }
