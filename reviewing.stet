@@ -19,9 +19,8 @@ import ./proofs/decisions_match_groups { is_pool_of }
 import ./proofs/repairs_are_right { ReviewForms }
 import ./proofs/rows_go_where_placed
 
-// A call that isn't refused. Its entities and rows are canonical, and no answer has changed them
-// yet.
-pub data Accepted {
+// A call that isn't refused. Its records are canonical, and no answer has changed them yet.
+data Accepted {
   answers: Answers,
   survivors: Survivors,
   entities: List<Record>,
@@ -34,7 +33,7 @@ pub data Accepted {
 pub data Reviewed { pool: Pool, repairs: List<Repair> }
 
 // Every refusal comes from here. The first step that fails gives it, so their order is a rule.
-pub fn check_answers(policy: Policy, stored: [Record], batch: [Record], given: [Answer]) -> Accepted
+fn check_answers(policy: Policy, stored: [Record], batch: [Record], given: [Answer]) -> Accepted
     fails InvalidRecord | InvalidAnswer {
   spec review = Review.as_read(policy, stored, batch, given)
 
@@ -57,13 +56,18 @@ pub fn check_answers(policy: Policy, stored: [Record], batch: [Record], given: [
   prove if given.is_empty() { answers.is_empty() }
 
   survivors = Survivors(answers)  // merged_into_itself or merged_twice, then merged_in_a_circle
+
   entities = canonical(policy, stored)
   check_records(policy, answers, entities, :stored)  // InvalidRecord, then unknown_id
+
   rows = canonical(policy, batch)
   check_records(policy, answers, rows, :batch)  // InvalidRecord, then unknown_id
+
   repairs = repairs_of(entities, answers, survivors)
-  check_single_values(policy, repairs)                         // several_values
-  people = people_by_row(answers, survivors)                   // placed_twice
+  check_single_values(policy, repairs)  // several_values
+
+  people = people_by_row(answers, survivors)  // placed_twice
+
   check_for_undone_strikes(answers, survivors, repairs)        // strike_undone
   check_for_unknown_kinds(policy, answers, entities, :stored)  // unknown_kind
   check_for_unknown_kinds(policy, answers, rows, :batch)       // unknown_kind
@@ -79,8 +83,7 @@ pub fn check_answers(policy: Policy, stored: [Record], batch: [Record], given: [
   Accepted { answers, survivors, entities, rows, repairs, people }
 }
 
-// A value that's struck doesn't make its record invalid, since that's how a reviewer gets rid of
-// it.
+// A struck value doesn't make its record invalid, since that's how a reviewer gets rid of it.
 fn check_records(policy: Policy, answers: Answers, records: [Record], source: Source)
     fails InvalidRecord | InvalidAnswer {
   proved require is_canonical(policy, records)
@@ -145,7 +148,7 @@ spec fn Accepted.forms(self, review: Review) -> ReviewForms {
   ReviewForms { review, answers: @answers, survivors: @survivors, entities: @entities }
 }
 
-pub spec fn Accepted.follows(self, review: Review) -> Bool {
+spec fn Accepted.follows(self, review: Review) -> Bool {
   @forms(review).is_right()
     and are_cleaned(review.input.policy, @rows, review.input.batch)
     and @answers.name_only(@rows, :batch)
@@ -159,7 +162,7 @@ pub spec fn Accepted.follows(self, review: Review) -> Bool {
     and review.no_strike_has_unknown_kind()
 }
 
-pub spec fn Accepted.changes_nothing(self) -> Bool {
+spec fn Accepted.changes_nothing(self) -> Bool {
   @answers.is_empty() and @repairs.is_empty() and @people.is_empty()
 }
 

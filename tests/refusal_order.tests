@@ -44,3 +44,16 @@ test "a bad merge is refused first, and then each list's records before the ids 
     flaw: :unknown_kind("fax"),
   }
 }
+
+test "a circle of merges is refused after any other bad merge, and before an invalid record" {
+  circle: List<Answer> = [:merge("S", "T"), :merge("T", "S")]
+  stored = ["S", "T", "U fax=5"]
+  expect answered(tagged, stored, [], circle + [:merge("U", "U")]) fails :merged_into_itself("U")
+  expect answered(
+    tagged,
+    stored,
+    [],
+    circle + [:merge("U", "S"), :merge("U", "T")],
+  ) fails :merged_twice("U", "S", "T")
+  expect answered(tagged, stored, [], circle) fails :merged_in_a_circle(_)
+}
