@@ -29,7 +29,7 @@ fn bare(take identifier: Identifier, is_case_ignored: Bool) -> Identifier {
   claim utf8_chars(result.value) == bare_chars((old identifier).value, is_case_ignored)
 
   var form = respelled(identifier, is_case_ignored)
-  if has_blank_end(form.value) { form.value = trimmed(form.value) }
+  form.value = trimmed(form.value)
   form
 }
 
