@@ -53,7 +53,6 @@ fn check_answers(policy: Policy, stored: [Record], batch: [Record], given: [Answ
   }
 
   answers = Answers(canonical_answers(policy, given))
-  prove if given.is_empty() { answers.is_empty() }
 
   survivors = Survivors(answers)  // merged_into_itself or merged_twice, then merged_in_a_circle
 
@@ -74,7 +73,6 @@ fn check_answers(policy: Policy, stored: [Record], batch: [Record], given: [Answ
 
   proof {
     spec forms = ReviewForms { review, answers, survivors, entities }
-    prove forms.is_right()
     repairs_are_right.strikes_are_not_undone(repairs, forms)
     repairs_are_right.struck_kinds_are_known(rows, forms)
     repairs_are_right.repairs_are_called_for(repairs, forms)

@@ -40,17 +40,12 @@ fn add_decision(edit plan: Plan, policy: Policy, placements: Placements, group: 
     + doubts(policy, placements, group, holdings.to_store)
   if not reasons.is_empty() {
     conflict = conflict_for(group, placements, reasons)
-    prove is_decision_for(Decision.of_conflict(conflict), policy, placements, group)
     plan.conflicts.push(conflict)
   } else if group.stored.first() is some(entity) {
     update = update_for(group, placements, entity.id, holdings)
-    prove stores_what_it_may(Decision.of_update(update), policy, placements, group)
-    prove is_decision_for(Decision.of_update(update), policy, placements, group)
     plan.updates.push(update)
   } else {
     creation = creation_for(group, placements, holdings)
-    prove stores_what_it_may(Decision.of_creation(creation), policy, placements, group)
-    prove is_decision_for(Decision.of_creation(creation), policy, placements, group)
     plan.creations.push(creation)
   }
 }

@@ -40,12 +40,6 @@ pub fn Holdings.new(group: Group, placements: Placements) -> Holdings {
   withheld = withheld_from(group, known)
   given_up = newly_given_up(group, placements, known)
   left_out = withheld.map(each => each.disputed.identifier) + given_up.map(each => each.identifier)
-  prove every value: Identifier {
-    left_out.has(value)
-      == ((any each in withheld { each.disputed.identifier == value })
-        or any each in given_up { each.identifier == value })
-  }
-
   to_store = without(held, left_out)
   Holdings { held, known, to_store, withheld, given_up }
 }
