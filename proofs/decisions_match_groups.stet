@@ -142,6 +142,7 @@ pub proof fn group_holds_what_its_members_do(case: Case) {
   }
 
   ids_name_the_group(case)
+  group_holds_what_is_linked(case.group, case.member, case.linker)  // This needs no decision.
   spec pool = case.linker.pool
   prove every name: Name {
     every value: Identifier {
@@ -158,4 +159,10 @@ pub proof fn group_holds_what_its_members_do(case: Case) {
       if pool.holds(member, value) { case.input.holds(name_of(member, pool), value) }
     }
   }
+}
+
+proof fn group_holds_what_is_linked(group: Group, member: Int, linker: Linker) {
+  require group.is_that_of(member, linker)
+
+  claim every value: Identifier { group.holds(value) == linker.group_holds(member, value) }
 }
